@@ -1,0 +1,57 @@
+// Appointments, and their leaflets' lines set against the calendar.
+import ./leaflets { Line, Test }
+import ./limits { Act, Limit }
+import ./span { Minute, Span }
+
+pub data Booking { test: Test, start: Minute }
+
+pub fn Booking.end(self) -> Int { @start + @test.length }
+
+pub fn Booking.visit(self) -> Span { Span { from: @start - @test.check_in, until: @end() } }
+
+// A line of a leaflet, for one appointment. Only this file can make or change one, so wherever an
+// instruction goes, it has its leaflet with it and is at that leaflet's interval.
+pub type Instruction {
+  pub readonly booking: Booking,
+  pub readonly line: Line,
+  pub readonly span: Span,
+}
+  claim @booking.test.lines().has(@line)
+  claim @span.from - @booking.start == @line.from and @span.until - @booking.start == @line.until
+
+pub fn Instruction.act(self) -> Act? {
+  if @line.rule is :task(act) { act } else { none }
+}
+
+pub fn Instruction.limit(self) -> Limit? {
+  if @line.rule is :limit(limit) { limit } else { none }
+}
+
+pub fn Instruction.is_visit(self) -> Bool { @act() == :attend }
+
+// Something to do, other than turning up.
+pub fn Instruction.is_preparation(self) -> Bool { @act() is not none and not @is_visit() }
+
+pub fn Booking.instructions(self) -> List<Instruction> {
+  claim result.map(it => it.line) == @test.lines()
+  claim every instruction in result { instruction.booking == self }
+
+  @test.lines().map(line => Instruction {
+    booking: self,
+    line,
+    span: Span { from: @start + line.from, until: @start + line.until },
+  })
+}
+
+// Every line of every booked leaflet, and nothing else.
+pub fn instructions_for(bookings: [Booking]) -> List<Instruction> {
+  claim every booking in bookings {
+    every line in booking.test.lines() {
+      result.any(it => it.booking == booking and it.line == line)
+    }
+  }
+
+  claim every instruction in result { bookings.has(instruction.booking) }
+
+  bookings.flat_map(booking => booking.instructions())
+}
