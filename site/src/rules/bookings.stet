@@ -1,6 +1,6 @@
 // Appointments, and their leaflets' lines set against the calendar.
 import ./leaflets { Line, Test }
-import ./limits { Act, Limit }
+import ./limits { Act, Limit, Topic, forbids }
 import ./span { Minute, Span }
 
 pub data Booking { test: Test, start: Minute }
@@ -31,6 +31,16 @@ pub fn Instruction.is_visit(self) -> Bool { @act() == :attend }
 
 // Something to do, other than turning up.
 pub fn Instruction.is_preparation(self) -> Bool { @act() is not none and not @is_visit() }
+
+pub fn Instruction.is_about(self, topic: Topic) -> Bool { @limit()?.topic == topic }
+
+pub fn Instruction.falls_in(self, nights: [Span]) -> Bool {
+  nights.any(night => night.overlaps(@span))
+}
+
+pub fn Instruction.rules_out(self, act: Act?) -> Bool {
+  @limit() is some(limit) and act is some(wanted) and forbids(limit, wanted)
+}
 
 pub fn Booking.instructions(self) -> List<Instruction> {
   claim result.map(it => it.line) == @test.lines()

@@ -1,0 +1,153 @@
+// Finds the instructions that can't all be followed. Nothing here tries to settle one: that's for
+// staff to do.
+import ./bookings { Booking, Instruction, instructions_for }
+import ./circumstances { Circumstances, Journey, Ride }
+import ./leaflets { Caution, Test, leaves }
+import ./safety
+
+pub type Problem =
+  | clash(task: Instruction, restriction: Instruction)
+  | overlap(first: Booking, second: Booking)
+  | spoiled(earlier: Booking, later: Booking, caution: Caution)
+  | journey(booking: Booking, restriction: Instruction)
+  | night(task: Instruction)
+  | ride(booking: Booking, ride: Ride, restriction: Instruction)
+
+// The tests whose times make this problem, so that moving one of them could end it.
+pub fn Problem.tests(self) -> List<Test> {
+  (a, b) = match self {
+    :clash(task, restriction) => (task.booking, restriction.booking)
+    :overlap(first, second) => (first, second)
+    :spoiled(earlier, later, _) => (earlier, later)
+    :journey(booking, restriction) => (booking, restriction.booking)
+    :night(task) => return [task.booking.test]
+    :ride(booking, _, restriction) => (booking, restriction.booking)
+  }
+
+  // A journey or a ride that breaks its own leaflet would break it at any time of any day.
+  if a == b { [] } else { [a.test, b.test] }
+}
+
+pub fn Problem.is_about_timing(self) -> Bool { not @tests().is_empty() }
+
+// One shared minute is enough. Fitting a task into what's left of its time would change the
+// leaflet's interval, which only staff may do.
+fn do_clash(task: Instruction, restriction: Instruction) -> Bool {
+  restriction.rules_out(task.act()) and restriction.span.overlaps(task.span)
+}
+
+fn clashes(bookings: [Booking]) -> List<Problem> {
+  claim result.is_empty() == safety.has_no_clash(bookings)
+
+  instructions = instructions_for(bookings)
+  proof safety.instructions_agree(bookings)
+  prove every task in instructions {
+    every other in instructions {
+      if do_clash(task, other) { not safety.has_no_clash(bookings) }
+    }
+  } by {
+    clash_is_real(bookings, task, other)
+  }
+
+  prove if not safety.has_no_clash(bookings) {
+    instructions.any(task => instructions.any(it => do_clash(task, it)))
+  }
+
+  instructions.flat_map(task => {
+    instructions.filter(it => do_clash(task, it)).map(it => Problem.clash(task, it))
+  })
+}
+
+proof fn clash_is_real(bookings: [Booking], task: Instruction, restriction: Instruction) {
+  require bookings.has(task.booking) and bookings.has(restriction.booking)
+  claim if do_clash(task, restriction) { not safety.has_no_clash(bookings) }
+
+  if do_clash(task, restriction) and task.act() is some(act) {
+    minute = max(task.span.from, restriction.span.from)
+    prove safety.is_required(bookings, act, minute) and safety.is_forbidden(bookings, act, minute)
+  }
+}
+
+fn comes_before(a: Booking, b: Booking) -> Bool { (a.start, Int(a.test)) < (b.start, Int(b.test)) }
+
+fn overlaps(bookings: [Booking]) -> List<Problem> {
+  claim result.is_empty() == safety.has_no_overlap(bookings)
+
+  bookings.flat_map(first => {
+    bookings
+      .filter(second => comes_before(first, second) and first.visit().overlaps(second.visit()))
+      .map(second => Problem.overlap(first, second))
+  })
+}
+
+fn spoiled_by(earlier: Booking, later: Booking) -> List<Problem> {
+  claim result.is_empty() == safety.has_waited(earlier, later)
+
+  later.test.cautions()
+    .filter(it => leaves(earlier.test, it.trace) and later.start < earlier.end() + it.wait)
+    .map(caution => Problem.spoiled(earlier, later, caution))
+}
+
+fn spoiled_tests(bookings: [Booking]) -> List<Problem> {
+  claim if result.is_empty() { safety.spoils_nothing(bookings) }
+
+  bookings.flat_map(earlier => {
+    bookings
+      .filter(later => comes_before(earlier, later))
+      .flat_map(later => spoiled_by(earlier, later))
+  })
+}
+
+// A restriction that reaches the visit itself is a clash, and isn't reported twice.
+fn journeys(booking: Booking, bookings: [Booking], minutes: Journey) -> List<Problem> {
+  claim if result.is_empty() and safety.can_go_out(bookings, booking.visit()) {
+    safety.can_go_out(bookings, booking.visit().widened(minutes))
+  }
+
+  visit = booking.visit()
+  grounding = instructions_for(bookings).filter(it => it.rules_out(:attend))
+  proof safety.instructions_agree(bookings)
+  prove every minute: Int {
+    safety.is_forbidden(bookings, :attend, minute) == grounding.any(it => it.span.has(minute))
+  }
+
+  prove if safety.can_go_out(bookings, visit) { grounding.all(it => not it.span.overlaps(visit)) }
+
+  grounding
+    .filter(it => it.span.overlaps(visit.widened(minutes)) and not it.span.overlaps(visit))
+    .map(restriction => Problem.journey(booking, restriction))
+}
+
+fn rides(booking: Booking, bookings: [Booking], answer: Ride?) -> List<Problem> {
+  claim if answer is some(ride) {
+    result.is_empty() == safety.is_safe_ride(bookings, booking, ride)
+  }
+
+  ride = answer else return []
+  instructions_for(bookings)
+    .filter(it => it.rules_out(ride.act) and it.span.has(booking.end()))
+    .map(restriction => Problem.ride(booking, ride, restriction))
+}
+
+fn broken_nights(bookings: [Booking], person: Circumstances) -> List<Problem> {
+  instructions_for(bookings)
+    .filter(it => not person.can_get_up and it.is_preparation() and it.falls_in(person.nights))
+    .map(task => Problem.night(task))
+}
+
+pub fn find_problems(bookings: [Booking], person: Circumstances) -> List<Problem> {
+  claim if result.is_empty() { safety.is_safe(bookings, person) }
+
+  prove every booking in bookings {
+    if safety.has_no_clash(bookings) { safety.can_go_out(bookings, booking.visit()) }
+  } by {
+    safety.visit_is_required(bookings, booking)
+  }
+
+  overlaps(bookings)
+    + clashes(bookings)
+    + spoiled_tests(bookings)
+    + bookings.flat_map(it => journeys(it, bookings, person.journey))
+    + broken_nights(bookings, person)
+    + bookings.flat_map(it => rides(it, bookings, person.rides.get(it.test)))
+}

@@ -1,0 +1,77 @@
+import ./span { Span, day, hour }
+
+fn at(test: Test, start: Int) -> Booking { Booking { test, start } }
+
+fn summary(problem: Problem) -> Text {
+  match problem {
+    :clash(task, restriction) => "{task.line.words} / {restriction.line.words}"
+    :overlap(first, second) => "{first.test.name} overlaps {second.test.name}"
+    :spoiled(earlier, later, _) => "{earlier.test.name} spoils {later.test.name}"
+    :journey(booking, _) => "journey to {booking.test.name}"
+    :night(task) => "night: {task.line.words}"
+    :ride(booking, ride, _) => "{ride.name} after {booking.test.name}"
+  }
+}
+
+fn found(bookings: [Booking], person: Circumstances = Circumstances {}) -> List<Text> {
+  find_problems(bookings, person).map(summary)
+}
+
+test "no leaflet clashes with itself" { expect found([at(each(Test.all), 9 * hour)]).is_empty() }
+
+test "drinking for one test clashes with taking nothing for another, even for a minute" {
+  // The scan's litre of water is due from 9:30 to 10:00.
+  scan = at(:pelvis, 11 * hour)
+  clash = "Drink 1 litre of water / Do not drink anything, even water"
+  expect found([scan, at(:abdomen, 12 * hour)]).is_empty()
+  expect found([scan, at(:abdomen, 12 * hour - 1)]) == [clash]
+  expect found([scan, at(:abdomen, 9 * hour)]).is_empty()
+  expect found([scan, at(:abdomen, 9 * hour + 1)]) == [clash]
+}
+
+test "water doesn't clash with water only, but a meal clashes with a fast" {
+  expect found([at(:pelvis, 9 * hour), at(:blood, 10 * hour)]).is_empty()
+  expect found([at(:blood, 9 * hour), at(:treadmill, 11 * hour)])
+    == ["Eat a light meal, such as white toast / Do not eat anything, even sweets or gum"]
+}
+
+test "appointments overlap from the time to check in" {
+  expect found([at(:bone, 9 * hour), at(:blood, 9 * hour + 30)]).is_empty()
+  expect found([at(:bone, 9 * hour), at(:blood, 9 * hour + 29)]) == ["bone overlaps blood"]
+  expect found([at(:bone, 9 * hour), at(:blood, 9 * hour)]) == ["blood overlaps bone"]
+}
+
+test "barium spoils a later scan for a week from its end, and never an earlier one" {
+  barium = at(:barium, 9 * hour)
+  expect found([at(:bone, 7 * day + 9 * hour + 44), barium]) == ["barium spoils bone"]
+  expect found([at(:bone, 7 * day + 9 * hour + 45), barium]).is_empty()
+  expect found([at(:bone, 8 * hour), barium]).is_empty()
+}
+
+test "nobody can be at the hospital, or on the way, while they have to stay at home" {
+  // She has to stay at home from 9:00 to 12:00, and checks in at 13:30.
+  bowel = at(:colonoscopy, 14 * hour)
+  expect found([bowel, at(:bone, 10 * hour)])
+    == ["Be at the hospital / Stay at home, close to a toilet"]
+  expect found([bowel, at(:bone, 8 * hour)], Circumstances { journey: 40 }).is_empty()
+  expect found([bowel, at(:bone, 8 * hour)], Circumstances { journey: 41 }) == ["journey to bone"]
+  expect found([bowel], Circumstances { journey: 90 }).is_empty()
+  expect found([bowel], Circumstances { journey: 91 }) == ["journey to colonoscopy"]
+}
+
+test "a dose in the night is a problem only for someone who can't get up" {
+  bowel = at(:colonoscopy, 9 * hour)
+  nights: List<Span> = [Span { from: -hour, until: 7 * hour }]
+  expect found([bowel], Circumstances { nights }).is_empty()
+  expect found([bowel], Circumstances { nights, can_get_up: false })
+    == ["night: Drink the second litre of bowel preparation"]
+}
+
+test "sedation needs an escort, and eye drops only rule out driving" {
+  ride = each(Ride.all)
+  person = Circumstances { rides: Map.of(Test.all, test => (test, ride)) }
+  expect found([at(:gastroscopy, 0)], person).is_empty() == (ride == :escort)
+  expect found([at(:eyes, 0)], person).is_empty() == (ride != :driving)
+  expect found([at(:blood, 0)], person).is_empty()
+  expect find_problems([at(:gastroscopy, 0)], person).all(it => not it.is_about_timing())
+}

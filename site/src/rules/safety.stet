@@ -1,0 +1,105 @@
+// What it means for appointments to be safe together. This is said minute by minute from the
+// leaflets themselves, apart from the code that looks for problems, and is used only by claims.
+import ./bookings { Booking, instructions_for }
+import ./circumstances { Circumstances, Ride }
+import ./leaflets { Line, leaves }
+import ./limits { Act, forbids }
+import ./span { Span }
+
+spec fn applies(booking: Booking, line: Line, minute: Int) -> Bool {
+  booking.start + line.from <= minute < booking.start + line.until
+}
+
+pub spec fn is_required(bookings: [Booking], act: Act, minute: Int) -> Bool {
+  any booking in bookings {
+    any line in booking.test.lines() { line.rule == :task(act) and applies(booking, line, minute) }
+  }
+}
+
+pub spec fn is_forbidden(bookings: [Booking], act: Act, minute: Int) -> Bool {
+  any booking in bookings {
+    any line in booking.test.lines() {
+      line.rule is :limit(limit) and forbids(limit, act) and applies(booking, line, minute)
+    }
+  }
+}
+
+pub spec fn has_no_clash(bookings: [Booking]) -> Bool {
+  every act: Act {
+    every minute: Int {
+      not (is_required(bookings, act, minute) and is_forbidden(bookings, act, minute))
+    }
+  }
+}
+
+pub spec fn has_no_overlap(bookings: [Booking]) -> Bool {
+  every a in bookings {
+    every b in bookings { a == b or not a.visit().overlaps(b.visit()) }
+  }
+}
+
+pub spec fn has_waited(earlier: Booking, later: Booking) -> Bool {
+  every caution in later.test.cautions() {
+    if leaves(earlier.test, caution.trace) { later.start - earlier.end() >= caution.wait }
+  }
+}
+
+pub spec fn spoils_nothing(bookings: [Booking]) -> Bool {
+  every earlier in bookings {
+    every later in bookings {
+      if earlier.start < later.start { has_waited(earlier, later) }
+    }
+  }
+}
+
+pub spec fn can_go_out(bookings: [Booking], away: Span) -> Bool {
+  every minute: Int {
+    if away.has(minute) { not is_forbidden(bookings, :attend, minute) }
+  }
+}
+
+pub spec fn is_safe_ride(bookings: [Booking], booking: Booking, ride: Ride) -> Bool {
+  match ride {
+    :escort => true
+    :alone => not is_forbidden(bookings, :travel_alone, booking.end())
+    :driving => not is_forbidden(bookings, :drive, booking.end())
+  }
+}
+
+pub spec fn is_safe(bookings: [Booking], person: Circumstances) -> Bool {
+  has_no_clash(bookings)
+    and has_no_overlap(bookings)
+    and spoils_nothing(bookings)
+    and every booking in bookings {
+      can_go_out(bookings, booking.visit().widened(person.journey))
+        and (if person.rides.get(booking.test) is some(ride) {
+          is_safe_ride(bookings, booking, ride)
+        })
+    }
+}
+
+// The code works on instructions, which require and forbid just what the leaflets do.
+pub proof fn instructions_agree(bookings: [Booking]) {
+  claim every act: Act {
+    every minute: Int {
+      is_required(bookings, act, minute)
+        == instructions_for(bookings).any(it => it.act() == act and it.span.has(minute))
+    }
+  }
+
+  claim every act: Act {
+    every minute: Int {
+      is_forbidden(bookings, act, minute)
+        == instructions_for(bookings).any(it => it.rules_out(act) and it.span.has(minute))
+    }
+  }
+}
+
+pub proof fn visit_is_required(bookings: [Booking], booking: Booking) {
+  require bookings.has(booking)
+  claim every minute: Int {
+    if booking.visit().has(minute) { is_required(bookings, :attend, minute) }
+  }
+
+  prove booking.test.lines()[0] == booking.test.visit()
+}
