@@ -15,17 +15,16 @@ pub type Problem =
 
 // The tests whose times make this problem, so that moving one of them could end it.
 pub fn Problem.tests(self) -> List<Test> {
-  (a, b) = match self {
-    :clash(task, restriction) => (task.booking, restriction.booking)
-    :overlap(first, second) => (first, second)
-    :spoiled(earlier, later, _) => (earlier, later)
-    :journey(booking, restriction) => (booking, restriction.booking)
-    :night(task) => return [task.booking.test]
-    :ride(booking, _, restriction) => (booking, restriction.booking)
+  match self {
+    :clash(task, restriction) => [task.booking.test, restriction.booking.test]
+    :overlap(first, second) => [first.test, second.test]
+    :spoiled(earlier, later, _) => [earlier.test, later.test]
+    :night(task) => [task.booking.test]
+    // A journey or a ride that breaks its own leaflet would break it at any time of any day.
+    :journey(booking, restriction) | :ride(booking, _, restriction) => {
+      if booking == restriction.booking { [] } else { [booking.test, restriction.booking.test] }
+    }
   }
-
-  // A journey or a ride that breaks its own leaflet would break it at any time of any day.
-  if a == b { [] } else { [a.test, b.test] }
 }
 
 pub fn Problem.is_about_timing(self) -> Bool { not @tests().is_empty() }
@@ -38,6 +37,7 @@ fn do_clash(task: Instruction, restriction: Instruction) -> Bool {
 
 fn clashes(bookings: [Booking]) -> List<Problem> {
   claim result.is_empty() == safety.has_no_clash(bookings)
+  claim result.all(it => it.is_about_timing())
 
   instructions = instructions_for(bookings)
   proof safety.instructions_agree(bookings)
@@ -72,6 +72,7 @@ fn comes_before(a: Booking, b: Booking) -> Bool { (a.start, Int(a.test)) < (b.st
 
 fn overlaps(bookings: [Booking]) -> List<Problem> {
   claim result.is_empty() == safety.has_no_overlap(bookings)
+  claim result.all(it => it.is_about_timing())
 
   bookings.flat_map(first => {
     bookings
@@ -82,6 +83,7 @@ fn overlaps(bookings: [Booking]) -> List<Problem> {
 
 fn spoiled_by(earlier: Booking, later: Booking) -> List<Problem> {
   claim result.is_empty() == safety.has_waited(earlier, later)
+  claim result.all(it => it.is_about_timing())
 
   later.test.cautions()
     .filter(it => leaves(earlier.test, it.trace) and later.start < earlier.end() + it.wait)
@@ -90,6 +92,7 @@ fn spoiled_by(earlier: Booking, later: Booking) -> List<Problem> {
 
 fn spoiled_tests(bookings: [Booking]) -> List<Problem> {
   claim if result.is_empty() { safety.spoils_nothing(bookings) }
+  claim result.all(it => it.is_about_timing())
 
   bookings.flat_map(earlier => {
     bookings
@@ -100,8 +103,8 @@ fn spoiled_tests(bookings: [Booking]) -> List<Problem> {
 
 // A restriction that reaches the visit itself is a clash, and isn't reported twice.
 fn journeys(booking: Booking, bookings: [Booking], minutes: Journey) -> List<Problem> {
-  claim if result.is_empty() and safety.can_go_out(bookings, booking.visit()) {
-    safety.can_go_out(bookings, booking.visit().widened(minutes))
+  claim if result.is_empty() and safety.can_go_out(bookings, booking, 0) {
+    safety.can_go_out(bookings, booking, minutes)
   }
 
   visit = booking.visit()
@@ -111,7 +114,9 @@ fn journeys(booking: Booking, bookings: [Booking], minutes: Journey) -> List<Pro
     safety.is_forbidden(bookings, :attend, minute) == grounding.any(it => it.span.has(minute))
   }
 
-  prove if safety.can_go_out(bookings, visit) { grounding.all(it => not it.span.overlaps(visit)) }
+  prove if safety.can_go_out(bookings, booking, 0) {
+    grounding.all(it => not it.span.overlaps(visit))
+  }
 
   grounding
     .filter(it => it.span.overlaps(visit.widened(minutes)) and not it.span.overlaps(visit))
@@ -135,18 +140,28 @@ fn broken_nights(bookings: [Booking], person: Circumstances) -> List<Problem> {
     .map(task => Problem.night(task))
 }
 
+// The problems that the leaflets make for each other, whoever the person is.
+fn conflicts(bookings: [Booking]) -> List<Problem> {
+  claim if result.is_empty() { safety.are_compatible(bookings) }
+  claim result.all(it => it.is_about_timing())
+
+  overlaps(bookings) + clashes(bookings) + spoiled_tests(bookings)
+}
+
 pub fn find_problems(bookings: [Booking], person: Circumstances) -> List<Problem> {
   claim if result.is_empty() { safety.is_safe(bookings, person) }
+  claim if result.all(it => not it.is_about_timing()) { safety.are_compatible(bookings) }
 
   prove every booking in bookings {
-    if safety.has_no_clash(bookings) { safety.can_go_out(bookings, booking.visit()) }
+    if safety.has_no_clash(bookings) { safety.can_go_out(bookings, booking, 0) }
   } by {
     safety.visit_is_required(bookings, booking)
   }
 
-  overlaps(bookings)
-    + clashes(bookings)
-    + spoiled_tests(bookings)
+  between_leaflets = conflicts(bookings)
+  prove if not safety.are_compatible(bookings) { between_leaflets[0].is_about_timing() }
+
+  between_leaflets
     + bookings.flat_map(it => journeys(it, bookings, person.journey))
     + broken_nights(bookings, person)
     + bookings.flat_map(it => rides(it, bookings, person.rides.get(it.test)))

@@ -4,7 +4,6 @@ import ./bookings { Booking, instructions_for }
 import ./circumstances { Circumstances, Ride }
 import ./leaflets { Line, leaves }
 import ./limits { Act, forbids }
-import ./span { Span }
 
 spec fn applies(booking: Booking, line: Line, minute: Int) -> Bool {
   booking.start + line.from <= minute < booking.start + line.until
@@ -52,9 +51,15 @@ pub spec fn spoils_nothing(bookings: [Booking]) -> Bool {
   }
 }
 
-pub spec fn can_go_out(bookings: [Booking], away: Span) -> Bool {
+pub spec fn are_compatible(bookings: [Booking]) -> Bool {
+  has_no_clash(bookings) and has_no_overlap(bookings) and spoils_nothing(bookings)
+}
+
+pub spec fn can_go_out(bookings: [Booking], booking: Booking, journey: Int) -> Bool {
   every minute: Int {
-    if away.has(minute) { not is_forbidden(bookings, :attend, minute) }
+    if booking.visit().from - journey <= minute < booking.end() + journey {
+      not is_forbidden(bookings, :attend, minute)
+    }
   }
 }
 
@@ -67,15 +72,12 @@ pub spec fn is_safe_ride(bookings: [Booking], booking: Booking, ride: Ride) -> B
 }
 
 pub spec fn is_safe(bookings: [Booking], person: Circumstances) -> Bool {
-  has_no_clash(bookings)
-    and has_no_overlap(bookings)
-    and spoils_nothing(bookings)
-    and every booking in bookings {
-      can_go_out(bookings, booking.visit().widened(person.journey))
-        and (if person.rides.get(booking.test) is some(ride) {
-          is_safe_ride(bookings, booking, ride)
-        })
-    }
+  can_travel = every booking in bookings { can_go_out(bookings, booking, person.journey) }
+  can_get_home = every booking in bookings {
+    if person.rides.get(booking.test) is some(ride) { is_safe_ride(bookings, booking, ride) }
+  }
+
+  are_compatible(bookings) and can_travel and can_get_home
 }
 
 // The code works on instructions, which require and forbid just what the leaflets do.

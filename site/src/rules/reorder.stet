@@ -1,0 +1,94 @@
+// Looks for times that would work, moving as few appointments as it can. The search only proposes:
+// `Order.checked` decides, by the same rules that judge a person's own appointments.
+import ./bookings { Booking }
+import ./circumstances { Circumstances }
+import ./leaflets { Test }
+import ./problems { find_problems }
+import ./safety
+import ./span { Minute, day, hour }
+
+const most_orders = 3
+
+// Desks seldom have an earlier day to give, so an appointment is only brought forward within its
+// day.
+const furthest_forward = 10 * hour
+
+// The times that a clinic might offer, and the time that it is now.
+pub data Diary { slots: List<Minute>, now: Minute }
+
+// Appointments that could all be kept, earliest first.
+pub type Order { pub readonly bookings: List<Booking> }
+  claim safety.are_compatible(@bookings)
+
+fn Order.checked(bookings: [Booking], person: Circumstances) -> Order? {
+  sorted = bookings.sorted_by(it => it.start)
+  if works(sorted, person) { Order { bookings: sorted } } else { none }
+}
+
+fn works(bookings: [Booking], person: Circumstances) -> Bool {
+  find_problems(bookings, person).all(problem => not problem.is_about_timing())
+}
+
+// The best few orders, which all move the same number of appointments. There are none if no
+// appointment needs to move, or if moving can't help.
+pub fn suggest(bookings: [Booking], person: Circumstances, diary: Diary) -> List<Order> {
+  troubles = find_problems(bookings, person).map(it => it.tests()).filter(it => not it.is_empty())
+  movable = bookings
+    .filter(it => it.start > diary.now and troubles.any(tests => tests.has(it.test)))
+    .map(it => it.test)
+
+  for count in 1..=movable.size {
+    orders = choices(movable, count)
+      .filter(moved => troubles.all(tests => tests.any(test => moved.has(test))))
+      .filter_map(moved => rebook(bookings, moved, person, diary))
+      .sorted_by(order => total_shift(bookings, order))
+
+    if not orders.is_empty() { return orders[..min(orders.size, most_orders)] }
+  }
+
+  []
+}
+
+// Every way to choose `count` of the tests.
+fn choices(tests: [Test], count: Int) -> List<List<Test>> {
+  if count == 0 { return [[]] }
+  first = tests.first() else return []
+  choices(tests[1..], count - 1).map(rest => [first] + rest) + choices(tests[1..], count)
+}
+
+fn rebook(bookings: [Booking], moved: [Test], person: Circumstances, diary: Diary) -> Order? {
+  var placed = bookings.filter(it => not moved.has(it.test))
+  for booking in bookings.filter(it => moved.has(it.test)).sorted_by(it => it.start) {
+    placed.push(try best_slot(booking, placed, person, diary))
+  }
+
+  Order.checked(placed, person)
+}
+
+// The nearest time that fits beside the others. One that lets the person sleep comes first.
+fn best_slot(booking: Booking, others: [Booking], person: Circumstances, diary: Diary) -> Booking? {
+  earliest = max(booking.start - furthest_forward, diary.now + notice_for(booking.test))
+  candidates = diary.slots
+    .filter(start => start >= earliest)
+    .sorted_by(start => (start - booking.start).abs())
+    .map(start => Booking { test: booking.test, start })
+
+  sleeper = Circumstances { ..person, can_get_up: false }
+  candidates.first_where(it => works([it], sleeper) and fits(it, others, person))
+    else candidates.first_where(it => works([it], person) and fits(it, others, person))
+}
+
+// No problem involves more than two appointments, so they can be tried a pair at a time.
+fn fits(booking: Booking, others: [Booking], person: Circumstances) -> Bool {
+  others.all(other => not other.visit().overlaps(booking.visit()))
+    and others.all(other => works([booking, other], person))
+}
+
+// A new time leaves a day to ring the desk before any of its preparation begins.
+fn notice_for(test: Test) -> Int { day - (test.lines().map(line => line.from).min() else 0) }
+
+fn total_shift(bookings: [Booking], order: Order) -> Int {
+  bookings.sum(before => {
+    order.bookings.filter(it => it.test == before.test).sum(it => (it.start - before.start).abs())
+  })
+}

@@ -1,0 +1,73 @@
+import ./span { Span }
+
+fn at(test: Test, start: Int) -> Booking { Booking { test, start } }
+
+// Clinics are open from 8:00 to 16:30 on each of six weeks of days.
+fn diary(now: Int = -7 * day) -> Diary {
+  slots = List.filled_by(42 * 18, i => Minute(i / 18 * day + 8 * hour + i % 18 * 30))
+  Diary { slots, now }
+}
+
+fn sleeper(can_get_up: Bool) -> Circumstances {
+  nights = List.filled_by(43, i => Span { from: i * day - hour, until: i * day + 7 * hour })
+  Circumstances { nights, can_get_up, journey: 30 }
+}
+
+fn suggested(bookings: [Booking], now: Int = -7 * day) -> List<List<Booking>> {
+  suggest(bookings, sleeper(can_get_up: true), diary(now)).map(order => order.bookings)
+}
+
+test "either of two clashing tests can move, and the smaller move comes first" {
+  expect suggested([at(:abdomen, 10 * hour), at(:pelvis, 11 * hour)]) == [
+    [at(:abdomen, 9 * hour), at(:pelvis, 11 * hour)],
+    [at(:abdomen, 10 * hour), at(:pelvis, 12 * hour)],
+  ]
+}
+
+test "barium goes after the scan that it would spoil, or the scan waits a week" {
+  expect suggested([at(:barium, 9 * hour), at(:bone, day + 9 * hour)]) == [
+    [at(:bone, day + 9 * hour), at(:barium, day + 10 * hour)],
+    [at(:barium, 9 * hour), at(:bone, 7 * day + 10 * hour)],
+  ]
+}
+
+test "an appointment that has happened is never moved" {
+  expect suggested([at(:barium, 9 * hour), at(:bone, day + 9 * hour)], now: 12 * hour)
+    == [[at(:barium, 9 * hour), at(:bone, 7 * day + 10 * hour)]]
+  expect suggested([at(:barium, 9 * hour), at(:bone, day + 9 * hour)], now: 2 * day).is_empty()
+}
+
+test "a new time leaves a day's notice before its preparation" {
+  // The scan's water is due 90 minutes ahead, and it's now 8:00.
+  orders = suggested([at(:abdomen, 10 * hour), at(:pelvis, 11 * hour)], now: 8 * hour)
+  expect orders[0] == [at(:abdomen, 10 * hour), at(:pelvis, day + 9 * hour + 30)]
+}
+
+test "someone who can't get up is offered the first time that lets them sleep" {
+  orders = suggest([at(:colonoscopy, 9 * hour)], sleeper(can_get_up: false), diary())
+  expect orders.map(order => order.bookings) == [[at(:colonoscopy, 12 * hour)]]
+}
+
+test "nothing is suggested when nothing is wrong" {
+  expect suggested([at(:blood, 9 * hour), at(:bone, 10 * hour)]).is_empty()
+}
+
+test "all ten tests at one time can be put in order" {
+  orders = suggested(Test.all.map(test => at(test, 9 * hour)))
+  expect orders.map(order => order.size) == [10, 10, 10]
+}
+
+type Slot = Int where 0 <= it < 3 * 18
+
+test "there is always an order, with the same tests" (booked: [(Test, Slot); 4], can_get_up: Bool) {
+  (person, open) = (sleeper(can_get_up), diary())
+  bookings = Map.of(booked, ((test, slot)) => (test, at(test, open.slots[slot]))).values()
+  orders = suggest(bookings, person, open)
+  expect orders.is_empty() == works(bookings, person)
+  for order in orders {
+    expect order.bookings.map(it => Int(it.test)).sorted()
+      == bookings.map(it => Int(it.test)).sorted()
+    expect order.bookings.all(it => open.slots.has(it.start))
+    expect find_problems(order.bookings, person).is_empty()
+  }
+}
