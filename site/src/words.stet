@@ -1,0 +1,82 @@
+// Times, dates and intervals in plain words.
+import time { Date }
+import ./calendar { MinuteOfDay }
+import ./rules/leaflets { Line, Test }
+import ./rules/span { day, hour }
+
+const weekdays: [Str; 7] = [
+  "Monday", "Tuesday", "Wednesday", "Thursday", "Friday", "Saturday", "Sunday",
+]
+
+// People mix up 12 am and 12 pm, so those are never written.
+pub fn time_of_day(minute: MinuteOfDay) -> Text {
+  if minute == 0 { return "midnight" }
+  if minute == 12 * hour { return "12 noon" }
+  half = if minute < 12 * hour { "am" } else { "pm" }
+  "{(minute / hour + 11) % 12 + 1}:{(minute % hour).zero_pad(2)} {half}"
+}
+
+pub fn clock(minute: Int) -> Text {
+  time_of_day(calendar.minute_of_day(calendar.time_at(minute)))
+}
+
+pub fn weekday(date: Date) -> Text { weekdays[time.days_between(date.monday(), date)] }
+
+pub fn full_date(date: Date) -> Text {
+  "{weekday(date)} {date.day} {time.month_names[date.month - 1]}"
+}
+
+pub fn clock_and_date(minute: Int) -> Text {
+  link = if clock(minute) == "midnight" { "at the start of" } else { "on" }
+  "{clock(minute)} {link} {full_date(calendar.date_at(minute))}"
+}
+
+// A time as it's said on the day of `reference`, where only another day needs its date.
+pub fn clock_seen_from(reference: Int, minute: Int) -> Text {
+  is_same_day = calendar.date_at(minute) == calendar.date_at(reference)
+  if is_same_day { clock(minute) } else { clock_and_date(minute) }
+}
+
+// A length of time, exactly.
+pub fn length(minutes: Int) -> Text {
+  if minutes >= 2 * day and minutes % day == 0 { return "{minutes / day} days" }
+  hours = (minutes / hour).with_noun("hour", "hours")
+  rest = (minutes % hour).with_noun("minute", "minutes")
+  if minutes < hour { rest } else if minutes % hour == 0 { hours } else { "{hours} {rest}" }
+}
+
+// When a line applies, as its leaflet says it.
+pub fn interval(test: Test, line: Line) -> Text {
+  from = if line.from < 0 {
+    "{length(-line.from)} before"
+  } else if line.from == 0 {
+    "the start of the test"
+  } else {
+    after_end(line.from - test.length, "the end of the test")
+  }
+
+  until = if line.until < 0 {
+    "{length(-line.until)} before"
+  } else if line.until == 0 {
+    "the test starts"
+  } else {
+    after_end(line.until - test.length, "the test is over")
+  }
+
+  "from {from} until {until}"
+}
+
+fn after_end(minutes: Int, at_end: Str) -> Text {
+  if minutes == 0 { at_end } else { "{length(minutes)} after" }
+}
+
+// Joins the items as in "a, b and c".
+pub fn series(items: [Text], conjunction: Str = "and") -> Text {
+  last = items.last() else return ""
+  if items.size == 1 { last } else { "{items[..items.size - 1].join(", ")} {conjunction} {last}" }
+}
+
+pub fn capitalized(text: Str) -> Text {
+  first = text.first_bytes(1)
+  "{first.upper_ascii()}{text.strip_prefix(first) else text}"
+}
