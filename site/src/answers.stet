@@ -1,0 +1,38 @@
+// What the person has entered, as it's saved. An appointment may still be half filled in.
+import json { Json }
+import time { Date, TimeOfDay }
+import ./calendar
+import ./rules/bookings { Booking }
+import ./rules/leaflets { Test }
+
+// A date further off than this is more likely a year that's mistyped, or only half typed.
+const furthest_days = 2 * 366
+
+pub data Entry { date: Date? = none, time: TimeOfDay? = none }
+
+pub data Answers { entries: Map<Test, Entry> = Map() }
+pub Answers is Json
+
+// What has to be mended before this entry is an appointment.
+pub fn Entry.fault(self, today: Date) -> Text? {
+  date = @date
+    else return if @time is none { "Enter the date and time." } else { "Enter the date." }
+  if time.days_between(today, date).abs() > furthest_days {
+    return "Check the year. That is more than two years from today."
+  }
+
+  if @time is none { "Enter the time." } else { none }
+}
+
+pub fn Entry.booking(self, test: Test, today: Date) -> Booking? {
+  if @fault(today) is not none { return none }
+  Booking { test, start: calendar.minute_at(try @date, calendar.minute_of_day(try @time)) }
+}
+
+// The appointments, earliest first. There are none until all of them are filled in, since a plan
+// that left one out would look safe when it wasn't.
+pub fn Answers.bookings(self, today: Date) -> List<Booking> {
+  var found = List<Booking>()
+  for test, entry in @entries { found.push(entry.booking(test, today) else return []) }
+  found.sorted_by(it => it.start)
+}
