@@ -67,3 +67,32 @@ main { display: grid; grid-template-columns: minmax(0, 1fr); gap: 1.25rem; outli
 
 button.primary, .button.primary { min-height: 2.75rem; padding-inline: 1.25rem; font-size: 1rem }
 .panel h2, .panel h3 { margin: 0 }
+
+.masthead nav { display: flex; gap: 0.25rem }
+
+.masthead nav a {
+  display: flex;
+  align-items: center;
+  gap: 0.45rem;
+  padding: 0.4rem 0.8rem 0.4rem 0.45rem;
+  border-radius: 2rem;
+  color: var(--muted-foreground);
+  font-size: 0.9rem;
+  font-weight: 600;
+  text-decoration: none;
+  white-space: nowrap;
+
+  &:hover { color: var(--foreground) }
+  &[aria-current] { background: var(--card); box-shadow: 0 0 0 1px var(--border); color: var(--foreground) }
+  &[aria-current] .step-number { background: var(--primary); color: var(--primary-foreground) }
+}
+
+.step-number { display: grid; place-items: center; width: 1.5rem; height: 1.5rem; border-radius: 50%; background: var(--accent); font-size: 0.8rem }
+.intro { display: grid; gap: 0.6rem; padding-block: 1rem 0.5rem }
+.lead { max-width: 42rem; margin: 0; font-size: 1.1rem; color: var(--muted-foreground) }
+.notice { justify-items: start }
+
+@media (width < 30rem) {
+  .masthead nav { width: 100%; justify-content: space-between; gap: 0 }
+  .masthead nav a { gap: 0.3rem; padding-inline: 0.3rem 0.55rem; font-size: 0.8rem }
+}

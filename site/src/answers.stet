@@ -1,16 +1,25 @@
 // What the person has entered, as it's saved. An appointment may still be half filled in.
 import json { Json }
 import time { Date, TimeOfDay }
-import ./calendar
+import ./calendar { MinuteOfDay }
 import ./rules/bookings { Booking }
+import ./rules/circumstances { Circumstances, Journey, Ride }
 import ./rules/leaflets { Test }
+import ./rules/span { hour }
 
 // A date further off than this is more likely a year that's mistyped, or only half typed.
 const furthest_days = 2 * 366
 
-pub data Entry { date: Date? = none, time: TimeOfDay? = none }
+pub data Entry { date: Date? = none, time: TimeOfDay? = none, ride: Ride? = none }
 
-pub data Answers { entries: Map<Test, Entry> = Map() }
+pub data Answers {
+  entries: Map<Test, Entry> = Map(),
+  bedtime: MinuteOfDay = 22 * hour + 30,
+  waking: MinuteOfDay = 7 * hour,
+  can_get_up: Bool = true,
+  journey: Journey = 30,
+}
+
 pub Answers is Json
 
 // What has to be mended before this entry is an appointment.
@@ -35,4 +44,14 @@ pub fn Answers.bookings(self, today: Date) -> List<Booking> {
   var found = List<Booking>()
   for test, entry in @entries { found.push(entry.booking(test, today) else return []) }
   found.sorted_by(it => it.start)
+}
+
+pub fn Answers.circumstances(self, bookings: [Booking]) -> Circumstances {
+  var rides = Map<Test, Ride>()
+  for test, entry in @entries {
+    if entry.ride is some(ride) { rides[test] = ride }
+  }
+
+  nights = calendar.nights(calendar.dates_near(bookings), @bedtime, @waking)
+  Circumstances { journey: @journey, nights, can_get_up: @can_get_up, rides }
 }

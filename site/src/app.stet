@@ -1,16 +1,43 @@
 // A guide to getting ready for several hospital appointments at once.
 import icons { Icon }
 import site
+import ./patient
+import ./steps { Step }
 import ./views/appointments { Appointments }
+import ./views/questions { Questions }
 
 const config = site.Config { base: "./" }
 
 view Page() {
-  <header class="masthead">
+  <header class="masthead" id="top">
     <span class="brand"><Icon name={icons.calendar_check}/>"Getting Ready"</span>
+    <nav aria-label="Steps">
+      for step in Step.all {
+        <a href={step.address()} aria-current={if step == steps.current { "step" }}>
+          <span class="step-number" aria-hidden="true">{Int(step) + 1}</span>{step.label}
+        </a>
+      }
+    </nav>
   </header>
-  <main><Appointments/></main>
+  <main id="main" tabindex="-1">
+    match steps.current {
+      :appointments => <Appointments
+        on.done={steps.go_to(if patient.has_questions { :questions } else { :plan })}
+      />
+      _ if patient.bookings.is_empty() => <Unfinished/>
+      :questions => <Questions on.done={steps.go_to(:plan)}/>
+      :plan => <h1>"Your plan"</h1>
+    }
+  </main>
   <footer class="small-print">
     "The leaflets here are samples, and this is not medical advice. If your hospital's leaflet or its staff say something different, follow them. What you enter stays in this browser."
   </footer>
+}
+
+view Unfinished() {
+  <section class="panel notice">
+    <h1>"First, your appointments"</h1>
+    <p>"Each one needs its date and time before anything can be checked."</p>
+    <a class="button primary" href={Step.appointments.address()}>"Enter my appointments"</a>
+  </section>
 }

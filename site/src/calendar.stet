@@ -1,9 +1,14 @@
 // Converts between the rules' real minutes and the clock on the reader's wall.
 import locale
 import time { Date, TimeOfDay }
+import ./rules/bookings { Booking }
 import ./rules/span { Minute, Span, day, hour }
 
 const ms_per_minute = 60_000
+
+// No preparation begins further ahead than this, and no new time is looked for further off.
+const days_before = 5
+const days_after = 6 * 7
 
 pub type MinuteOfDay = Int where 0 <= it < day
 
@@ -35,4 +40,23 @@ pub fn plus_days(date: Date, days: Int) -> Date {
 // From one midnight to the next, which isn't 24 hours when the clocks change.
 pub fn whole_day(date: Date) -> Span {
   Span { from: minute_at(date, 0), until: minute_at(plus_days(date, 1), 0) }
+}
+
+// The dates on which these appointments could have an instruction, even if they were moved.
+pub fn dates_near(bookings: [Booking]) -> List<Date> {
+  var dates = Set<Date>()
+  for booking in bookings {
+    date = date_at(booking.start)
+    for days in -days_before..=days_after { dates.add(plus_days(date, days)) }
+  }
+
+  dates.keys().sorted()
+}
+
+// The sleep that begins on each date. Someone who works nights may wake on the same date.
+pub fn nights(dates: [Date], bedtime: MinuteOfDay, waking: MinuteOfDay) -> List<Span> {
+  dates.map(date => Span {
+    from: minute_at(date, bedtime),
+    until: minute_at(if waking < bedtime { plus_days(date, 1) } else { date }, waking),
+  })
 }

@@ -3,8 +3,11 @@
 import storage
 import time { Date, TimeOfDay }
 import ./answers { Answers, Entry }
-import ./calendar
+import ./calendar { MinuteOfDay }
+import ./rules/circumstances { Journey, Ride }
 import ./rules/leaflets { Test }
+import ./rules/span { hour }
+import ./rules/verdict
 
 live saved = storage.slot("answers", Answers {})
 
@@ -13,6 +16,16 @@ pub var now = calendar.minute_of(Clock.now())
 pub live answers = @saved.value
 pub live today = calendar.date_at(@now)
 pub live bookings = @answers.bookings(@today)
+pub live person = @answers.circumstances(@bookings)
+pub live outcome = verdict.judge(@bookings, @person)
+
+// Sleep is asked about for the hours that most people keep, and for those that this person gave.
+live usual_nights = calendar.nights(calendar.dates_near(@bookings), 20 * hour, 9 * hour)
+
+pub live asks_sleep = circumstances.sleep_matters(@bookings, @usual_nights + @person.nights)
+pub live asks_journey = circumstances.journey_matters(@bookings)
+pub live asks_ride_after = @bookings.filter(it => circumstances.ride_matters(it, @bookings))
+pub live has_questions = @asks_sleep or @asks_journey or not @asks_ride_after.is_empty()
 
 task keep_time {
   loop {
@@ -38,3 +51,12 @@ pub fn set_date(test: Test, date: Date?) {
 pub fn set_time(test: Test, time: TimeOfDay?) {
   @saved.change(it => it.entries.get_or_insert(test, Entry {}).time = time)
 }
+
+pub fn set_ride(test: Test, ride: Ride) {
+  @saved.change(it => it.entries.get_or_insert(test, Entry {}).ride = ride)
+}
+
+pub fn set_bedtime(bedtime: MinuteOfDay) { @saved.change(it => it.bedtime = bedtime) }
+pub fn set_waking(waking: MinuteOfDay) { @saved.change(it => it.waking = waking) }
+pub fn set_can_get_up(can_get_up: Bool) { @saved.change(it => it.can_get_up = can_get_up) }
+pub fn set_journey(journey: Journey) { @saved.change(it => it.journey = journey) }

@@ -1,5 +1,5 @@
 import test_tabs { css, open_tab, role }
-import ./helpers { book }
+import ../helpers { book }
 
 with test_tabs
 

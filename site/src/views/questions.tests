@@ -1,0 +1,61 @@
+import test_tabs { css, open_tab, role }
+import ../helpers { book }
+import ../rules/leaflets { Test }
+
+with test_tabs
+
+test "nothing is asked when nothing matters" {
+  tab = open_tab("/")
+  book(tab, :bone, "2027-03-10", "09:00")
+  tab.click("Continue")
+  expect tab.address() == "/?step=plan"
+  tab.click("About you")
+  expect tab.count(css(".question")) == 0
+}
+
+test "each question is asked only for the appointments that raise it" {
+  (test, time, asked) = each(
+    (Test.blood, "08:30", "Your sleep"),
+    (Test.pelvis, "14:00", "Your journey"),
+    (Test.eyes, "14:00", "Your journey, Your ride home"),
+    (Test.colonoscopy, "09:00", "Your sleep, Your journey, Your ride home"),
+  )
+
+  tab = open_tab("/")
+  book(tab, test, "2027-03-10", time)
+  tab.click("Continue")
+  expect tab.texts(css(".question h2")).join(", ") == asked
+}
+
+test "the ride home has to be chosen, and the answers are kept" {
+  tab = open_tab("/")
+  book(tab, :gastroscopy, "2027-03-10", "09:00")
+  tab.click("Continue")
+  tab.type("Getting to the hospital takes", "45 minutes")
+  tab.click("Check my appointments")
+  expect tab.texts(role(:alert)) == ["Choose how you will get home."]
+  tab.click("An adult will take me home")
+  tab.click("Check my appointments")
+  expect tab.address() == "/?step=plan"
+  tab.back()
+  tab.reload()
+  expect tab.is_checked("An adult will take me home")
+  expect tab.value("Getting to the hospital takes") == "45"
+}
+
+test "a night has to have some length" {
+  tab = open_tab("/")
+  book(tab, :blood, "2027-03-10", "08:30")
+  tab.click("Continue")
+  tab.type("I go to bed at", "7:00 am")
+  tab.click("Check my appointments")
+  expect tab.is_visible("Choose two different times.") and tab.address() == "/?step=questions"
+}
+
+test "no later step shows while one appointment is half filled in" {
+  tab = open_tab("/")
+  book(tab, :bone, "2027-03-10", "09:00")
+  book(tab, :barium, "2027-03-09", "")
+  tab.click(each("About you", "Your plan"))
+  expect tab.texts(css("h1")) == ["First, your appointments"]
+}
