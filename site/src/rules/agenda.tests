@@ -1,0 +1,68 @@
+import ./bookings { Booking }
+import ./circumstances { Circumstances, Ride }
+import ./leaflets { Test }
+import ./span { hour }
+import ./verdict
+
+fn agenda_for(bookings: [Booking]) -> Agenda? {
+  person = Circumstances { journey: 30, rides: Map.of(Test.all, test => (test, Ride.escort)) }
+  if verdict.judge(bookings, person) is :plan(plan) { Agenda.of(plan) } else { none }
+}
+
+fn summary(event: Event) -> (Int, Text) {
+  words: Text = match event {
+    :ends(period) => period.limit.topic.all_clear
+    :begins(period) => period.limit.label
+    :go_home(_) => "Go home"
+    :task(task) => task.line.words
+    :leave_home(_) => "Leave home"
+  }
+
+  (event.minute(), words)
+}
+
+test "two leaflets become one list, in order of time" {
+  bookings = [
+    Booking { test: :blood, start: 9 * hour },
+    Booking { test: :pelvis, start: 10 * hour },
+  ]
+  agenda = agenda_for(bookings) else panic("these fit")
+  expect agenda.events().map(summary) == [
+    (-hour, "No food"),
+    (-hour, "Water only"),
+    (8 * hour + 20, "Leave home"),
+    (8 * hour + 30, "Drink 1 litre of water"),
+    (8 * hour + 50, "Be at the hospital"),
+    (9 * hour, "Keep your bladder full"),
+    (9 * hour + 15, "You can eat as usual"),
+    (9 * hour + 15, "You can drink as usual"),
+    (9 * hour + 50, "Be at the hospital"),
+    (10 * hour + 30, "You can use the toilet"),
+    (10 * hour + 30, "Go home"),
+  ]
+}
+
+test "a looser line is named under the stricter one, and a joined fast is noticed" {
+  bookings = [
+    Booking { test: :blood, start: 9 * hour },
+    Booking { test: :abdomen, start: 10 * hour },
+  ]
+  agenda = agenda_for(bookings) else panic("these fit")
+  [food, water, nothing] = agenda.periods else panic("there are three")
+  expect food.sources.map(it => it.booking.test) == [:blood, :abdomen]
+  expect water.overruled.map(it => it.limit()) == [some(:clear_fluids)] and water.next == :no_drink
+  expect agenda.periods.map(it => it.is_lengthened_fast()) == [true, false, false]
+  expect nothing.span == Span { from: 8 * hour, until: 10 * hour + 30 }
+}
+
+test "no all clear is given while any leaflet still restricts that topic" (
+  booked: [(Test, u8); 3],
+) {
+  bookings = booked.map(((test, slot)) => Booking { test, start: Int(slot) * 15 })
+  agenda = agenda_for(bookings) else return
+  for event in agenda.events() {
+    :ends(period) = event else continue
+    still = instructions_for(bookings).filter(it => it.span.has(event.minute()))
+    expect not still.any(it => it.is_about(period.limit.topic))
+  }
+}
