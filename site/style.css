@@ -96,3 +96,31 @@ button.primary, .button.primary { min-height: 2.75rem; padding-inline: 1.25rem; 
   .masthead nav { width: 100%; justify-content: space-between; gap: 0 }
   .masthead nav a { gap: 0.3rem; padding-inline: 0.3rem 0.55rem; font-size: 0.8rem }
 }
+
+.verdict { display: flex; align-items: center; gap: 0.4rem; margin: 0; font-weight: 700 }
+.overview { display: grid; grid-template-columns: repeat(auto-fit, minmax(min(100%, 24rem), 1fr)); gap: 1.25rem }
+.overview .panel { align-content: start }
+main > .alert { margin: 0; font-size: 0.95rem }
+
+.leaflet-tag {
+  display: inline-block;
+  margin-inline-end: 0.25rem;
+  padding: 0 0.5rem;
+  border-radius: 0.35rem;
+  background: var(--tint);
+  color: var(--ink);
+  font-size: 0.8rem;
+  font-weight: 600;
+}
+
+/* Each topic of restriction has one color too. */
+.topic-food { --topic: 55 }
+.topic-drink { --topic: 245 }
+.topic-toilet { --topic: 305 }
+.topic-home { --topic: 120 }
+.topic-travel { --topic: 350 }
+
+[class*="topic-"] {
+  --ink: light-dark(oklch(0.46 0.12 var(--topic)), oklch(0.82 0.1 var(--topic)));
+  --tint: light-dark(oklch(0.93 0.045 var(--topic)), oklch(0.33 0.06 var(--topic)));
+}

@@ -4,6 +4,7 @@ import site
 import ./patient
 import ./steps { Step }
 import ./views/appointments { Appointments }
+import ./views/plan { PlanScreen }
 import ./views/questions { Questions }
 
 const config = site.Config { base: "./" }
@@ -26,12 +27,26 @@ view Page() {
       />
       _ if patient.bookings.is_empty() => <Unfinished/>
       :questions => <Questions on.done={steps.go_to(:plan)}/>
-      :plan => <h1>"Your plan"</h1>
+      :plan => <Outcome/>
     }
   </main>
   <footer class="small-print">
     "The leaflets here are samples, and this is not medical advice. If your hospital's leaflet or its staff say something different, follow them. What you enter stays in this browser."
   </footer>
+}
+
+view Outcome() {
+  match patient.outcome {
+    :plan(plan) => <PlanScreen plan={plan}/>
+    :referral(_) => <h1>"Ring the booking desk"</h1>
+    :ride_unknown => <section class="panel notice">
+      <h1>"One more question"</h1>
+      <p>
+        "You won't be able to drive after an appointment, so we need to know how you will get home."
+      </p>
+      <a class="button primary" href={Step.questions.address()}>"Say how I will get home"</a>
+    </section>
+  }
 }
 
 view Unfinished() {

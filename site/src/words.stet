@@ -1,6 +1,7 @@
 // Times, dates and intervals in plain words.
 import time { Date }
 import ./calendar { MinuteOfDay }
+import ./rules/agenda { Period }
 import ./rules/leaflets { Line, Test }
 import ./rules/span { day, hour }
 
@@ -35,6 +36,12 @@ pub fn clock_and_date(minute: Int) -> Text {
 pub fn clock_seen_from(reference: Int, minute: Int) -> Text {
   is_same_day = calendar.date_at(minute) == calendar.date_at(reference)
   if is_same_day { clock(minute) } else { clock_and_date(minute) }
+}
+
+// What follows is said too, so that the end of one limit isn't taken for an all clear.
+pub fn ending(period: Period, seen_from: Int) -> Text {
+  then = period.next.map(next => ", then {next.label.lower_ascii()}") else ""
+  "until {clock_seen_from(seen_from, period.span.until)}{then}"
 }
 
 // A length of time, exactly.

@@ -1,8 +1,10 @@
 // Small pieces that several screens share.
 import icons { Drawing, Icon }
+import ../rules/bookings { Instruction }
 import ../rules/leaflets { Test }
+import ../rules/limits { Limit }
 
-table picture(test: Test) -> Drawing {
+pub table picture(test: Test) -> Drawing {
   :blood       => icons.test_tube_diagonal
   :abdomen     => icons.audio_waveform
   :pelvis      => icons.radar
@@ -13,6 +15,25 @@ table picture(test: Test) -> Drawing {
   :colonoscopy => icons.route
   :treadmill   => icons.heart_pulse
   :eyes        => icons.eye
+}
+
+pub table limit_picture(limit: Limit) -> Drawing {
+  :low_fibre                   => icons.wheat_off
+  :no_food                     => icons.utensils_crossed
+  :no_caffeine                 => icons.coffee
+  :clear_fluids or :water_only => icons.droplet
+  :no_drink                    => icons.droplet_off
+  :full_bladder                => icons.toilet
+  :stay_home                   => icons.house
+  :no_driving or :escorted     => icons.car
+}
+
+pub fn task_picture(task: Instruction) -> Drawing {
+  if task.act() == :eat { icons.sandwich } else { icons.glass_water }
+}
+
+pub view LeafletTag(test: Test) {
+  <span class="leaflet-tag test-{test.name}">"{test.title} leaflet"</span>" "
 }
 
 pub view TestIcon(test: Test) {

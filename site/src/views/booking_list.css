@@ -1,0 +1,4 @@
+.bookings { display: grid; gap: 0.9rem; margin: 0; padding: 0; list-style: none }
+li { display: flex; align-items: center; gap: 0.8rem; margin: 0 }
+li > div { display: grid; flex: 1; line-height: 1.35 }
+.when { font-size: 0.9rem; color: var(--muted-foreground) }

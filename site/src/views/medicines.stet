@@ -1,0 +1,26 @@
+// All that the page says about a person's own medicines, which is to ask.
+import icons { Icon }
+import ../rules/bookings { Booking }
+import ../rules/leaflets { Medicine, mentions }
+import ../words
+import ./parts { LeafletTag }
+
+pub view Medicines(bookings: [Booking]) {
+  <section class="panel medicines">
+    <h2><Icon name={icons.pill}/>"Your medicines"</h2>
+    <p>
+      "Nothing here is an instruction about the medicines you already use, not even “No food” or “Nothing to drink”. If a dose falls in one of those times, ask the department what to do."
+    </p>
+    <p><strong>"Ask before the day if you use:"</strong></p>
+    <ul>
+      for medicine in Medicine.all {
+        asking = bookings.filter(it => mentions(it.test, medicine))
+        if asking.is_empty() { continue }
+        <li>
+          "{words.capitalized(medicine.label)} "
+          for booking in asking key booking.test { <LeafletTag test={booking.test}/> }
+        </li>
+      }
+    </ul>
+  </section>
+}

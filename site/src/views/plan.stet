@@ -1,0 +1,90 @@
+// The plan, for appointments that all fit together.
+import icons { Icon }
+import time { Date }
+import ../calendar
+import ../patient
+import ../rules/agenda { Agenda }
+import ../rules/verdict { Plan }
+import ../words
+import ./booking_list { BookingList }
+import ./medicines { Medicines }
+import ./parts { LeafletTag }
+import ./timeline { Timeline }
+
+pub view PlanScreen(plan: Plan) {
+  live agenda = Agenda.of(plan)
+
+  <header class="intro">
+    <p class="verdict success"><Icon name={icons.circle_check}/>"Nothing clashes"</p>
+    <h1>"Your plan"</h1>
+    <p class="lead">
+      if plan.bookings.size == 1 {
+        "Here is your leaflet, with its times worked out."
+      } else {
+        "Your {plan.bookings.size} leaflets are merged into one timeline. Where two restrictions overlap, the stricter one is shown."
+      }
+    </p>
+  </header>
+  <div class="overview">
+    <section class="panel">
+      <h2>"Your appointments"</h2>
+      <BookingList bookings={plan.bookings}/>
+    </section>
+    <Medicines bookings={plan.bookings}/>
+  </div>
+  <Warnings agenda={@agenda}/>
+  for date in dates_of(@agenda) { <Day agenda={@agenda} date={date}/> }
+}
+
+// The dates on which something happens, or a restriction holds.
+fn dates_of(agenda: Agenda) -> List<Date> {
+  var dates = agenda.events().map(event => calendar.date_at(event.minute()))
+  for period in agenda.periods {
+    dates.append(calendar.date_at(period.span.from).through(calendar.date_at(period.span.until)))
+  }
+
+  Set.of(dates).keys().sorted()
+}
+
+view Warnings(agenda: Agenda) {
+  minutes = agenda.events().map(event => event.minute())
+  first = minutes.first() else return
+  last = minutes.last() else return
+
+  if first < patient.now < last {
+    <p class="alert warning">
+      "This plan has already begun. If you have missed a step, ring the department before you go."
+    </p>
+  }
+  for i, fast in agenda.periods.filter(it => it.is_lengthened_fast()) key i {
+    <p class="alert warning">
+      "Together, your leaflets mean {fast.limit.label.lower_ascii()} for {words.length(fast.span.length())}, from {words.clock_and_date(fast.span.from)}. That is longer than any one of them asks, so check with the department if you are frail, pregnant or have diabetes."
+    </p>
+  }
+  if minutes.any(minute => calendar.offset_at(minute) != calendar.offset_at(first)) {
+    <p class="alert">
+      "The clocks change during this plan. Its times allow for that, so follow them as they are written."
+    </p>
+  }
+}
+
+view Day(agenda: Agenda, date: Date) {
+  day = calendar.whole_day(date)
+  carried = agenda.in_force_at(day.from).filter(period => period.span.from < day.from)
+
+  <section class="panel day">
+    <h2>{words.full_date(date)}</h2>
+    if not carried.is_empty() {
+      <ul class="carried">
+        for period in carried key period.limit {
+          <li>
+            "Still in force: " <strong>{period.limit.label}</strong>
+            " {words.ending(period, seen_from: day.from)} "
+            for i, source in period.sources key i { <LeafletTag test={source.booking.test}/> }
+          </li>
+        }
+      </ul>
+    }
+    <Timeline agenda={agenda} day={day}/>
+  </section>
+}

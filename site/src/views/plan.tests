@@ -1,0 +1,135 @@
+import test_tabs { BrowserTab, css, open_tab }
+import ../helpers { book, open_outcome }
+
+with test_tabs
+
+fn open_busy_morning() -> BrowserTab {
+  open_outcome([
+    (:gastroscopy, "2027-03-10", "13:00"),
+    (:blood, "2027-03-10", "08:30"),
+    (:pelvis, "2027-03-10", "09:30"),
+  ])
+}
+
+test "three leaflets read as one timeline" {
+  tab = open_busy_morning()
+  expect tab.texts(css(".bookings .when")) == [
+    "8:30 am on Wednesday 10 March",
+    "9:30 am on Wednesday 10 March",
+    "1:00 pm on Wednesday 10 March",
+  ]
+  expect tab.texts(css(".day h2, .moment time, .headline")) == [
+    "Tuesday 9 March",
+    "10:30 pm",
+    "No food until 2:30 pm on Wednesday 10 March",
+    "Water only until 8:45 am on Wednesday 10 March, then clear fluids only",
+    "Wednesday 10 March",
+    "7:50 am",
+    "Leave home for a journey of 30 minutes",
+    "8:00 am",
+    "Drink 1 litre of water by 8:30 am",
+    "8:20 am",
+    "Check in for your fasting blood test",
+    "8:30 am",
+    "Keep your bladder full until 10:00 am",
+    "8:45 am",
+    "Clear fluids only until 11:00 am, then nothing to drink",
+    "9:20 am",
+    "Check in for your pelvic ultrasound",
+    "10:00 am",
+    "You can use the toilet",
+    "Go home and be back by about 10:30 am",
+    "11:00 am",
+    "Nothing to drink until 2:30 pm",
+    "12 noon",
+    "Leave home for a journey of 30 minutes",
+    "12:30 pm",
+    "Check in for your gastroscopy",
+    "2:30 pm",
+    "You can eat as usual",
+    "You can drink as usual",
+    "No driving or travelling alone until 2:30 pm on Thursday 11 March",
+    "Go home with an adult and be back by about 3:00 pm",
+    "Thursday 11 March",
+    "2:30 pm",
+    "You can drive and travel as usual",
+  ]
+}
+
+test "each instruction names its leaflet and its interval, even one that's overruled" {
+  tab = open_busy_morning()
+  expect tab.texts(css(".limit .source, .task .source")) == [
+    "Fasting blood test leaflet From 10 hours before until the test is over.",
+    "Gastroscopy leaflet From 6 hours before until the test is over.",
+    "Fasting blood test leaflet From 10 hours before until the test is over.",
+    "Gastroscopy leaflet “Clear fluids only”, from 6 hours before until 2 hours before. The stricter rule comes first.",
+    "Pelvic ultrasound leaflet From 1 hour 30 minutes before until 1 hour before.",
+    "Pelvic ultrasound leaflet From 1 hour before until the test is over.",
+    "Gastroscopy leaflet From 6 hours before until 2 hours before.",
+    "Gastroscopy leaflet From 2 hours before until the test is over.",
+    "Gastroscopy leaflet From the end of the test until 24 hours after.",
+  ]
+}
+
+test "a fast that two leaflets lengthen is pointed out" {
+  expect open_busy_morning().texts(css(".alert")) == [
+    "Together, your leaflets mean no food for 16 hours, from 10:30 pm on Tuesday 9 March. That is longer than any one of them asks, so check with the department if you are frail, pregnant or have diabetes.",
+  ]
+}
+
+test "a dose in the night keeps its time, and gets an alarm" {
+  tab = open_outcome([(:colonoscopy, "2027-03-10", "09:00")])
+  expect tab.texts(css(".task .headline, .task .note")) == [
+    "Drink the first litre of bowel preparation by 4:00 pm",
+    "Drink the second litre of bowel preparation by 5:00 am",
+    "This falls in your sleeping hours, so set an alarm.",
+  ]
+}
+
+test "a day with nothing new still says what's in force" {
+  tab = open_outcome([(:colonoscopy, "2027-03-10", "09:00")])
+  expect tab.texts(css(".day h2, .carried li"))[..3] == [
+    "Sunday 7 March",
+    "Monday 8 March",
+    "Still in force: Low-fibre food only until 9:00 am on Tuesday 9 March, then no food Colonoscopy leaflet",
+  ]
+}
+
+test "a drink that's due on the way is to be taken along" {
+  tab = open_outcome([(:pelvis, "2027-03-10", "14:00")])
+  expect tab.count(css(".note")) == 0
+  tab.click("About you")
+  tab.type("Getting to the hospital takes", "1 hour")
+  tab.click("Your plan")
+  expect tab.texts(css(".note")) == ["You will be away from home, so take it with you."]
+}
+
+test "a journey on the morning after sedation has a reminder" {
+  tab = open_outcome([(:gastroscopy, "2027-03-10", "14:00"), (:bone, "2027-03-11", "09:00")])
+  expect tab.texts(css(".note")) == ["“No driving or travelling alone” still applies."]
+}
+
+test "ten hours are ten real hours on the night that the clocks go forward" {
+  tab = open_outcome([(:blood, "2027-03-28", "09:00")], zone: "Europe/London")
+  expect tab.texts(css(".moment time")) == ["10:00 pm", "8:50 am", "9:15 am"]
+  expect tab.has_text(css(".alert"), "The clocks change during this plan.")
+}
+
+test "there's no plan until the ride home is known" {
+  tab = open_tab("/")
+  book(tab, :eyes, "2027-03-10", "09:00")
+  tab.click("Your plan")
+  expect tab.texts(css("h1")) == ["One more question"]
+  tab.click("Say how I will get home")
+  tab.click("On my own, by taxi, bus or on foot")
+  tab.click("Check my appointments")
+  expect tab.is_visible("Go home by taxi, bus or on foot")
+}
+
+test "medicines are only named as something to ask about" {
+  expect open_busy_morning().texts(css(".medicines li")) == [
+    "Insulin or tablets for diabetes Fasting blood test leaflet Gastroscopy leaflet",
+    "Blood thinners Gastroscopy leaflet",
+    "Water tablets Pelvic ultrasound leaflet",
+  ]
+}

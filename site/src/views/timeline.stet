@@ -1,0 +1,163 @@
+// One day of a plan, as a list of what happens at each time.
+import icons { Drawing, Icon }
+import ../patient
+import ../rules/agenda { Agenda, Event, Period }
+import ../rules/bookings { Instruction }
+import ../rules/circumstances { Ride }
+import ../rules/leaflets
+import ../rules/span { Span }
+import ../rules/trips { Trip }
+import ../words
+import ./parts { LeafletTag, limit_picture, task_picture }
+
+pub view Timeline(agenda: Agenda, day: Span) {
+  events = agenda.events().filter(event => day.has(event.minute()))
+  minutes = Set.of(events.map(event => event.minute())).keys()
+
+  <ol class="timeline">
+    for minute in minutes {
+      <li class="moment">
+        <time>{words.clock(minute)}</time>
+        <div class="events">
+          for i, event in events.filter(it => it.minute() == minute) key i {
+            match event {
+              :begins(period) => <Begins period={period}/>
+              :ends(period) => <Ends period={period}/>
+              :task(task) if task.is_visit() => <Visit visit={task}/>
+              :task(task) => <Task task={task} trips={agenda.trips}/>
+              :leave_home(trip) => <LeaveHome trip={trip} holding={agenda.in_force_at(minute)}/>
+              :go_home(trip) => <GoHome trip={trip}/>
+            }
+          }
+        </div>
+      </li>
+    }
+  </ol>
+}
+
+view Row(icon: Drawing, title: Str, detail: Str = "", children: view(), ...div) {
+  <div class="event" ...>
+    <span class="marker"><Icon name={icon}/></span>
+    <p class="headline">
+      <strong>{title}</strong>if not detail.is_empty() { <span>" {detail}"</span> }
+    </p>
+    children()
+  </div>
+}
+
+view Note(icon: Drawing, text: Str) { <p class="note"><Icon name={icon}/>{text}</p> }
+
+// Where an instruction comes from, and its interval as that leaflet gives it.
+view Source(instruction: Instruction, is_overruled: Bool = false) {
+  interval = words.interval(instruction.booking.test, instruction.line)
+
+  <p class="source">
+    <LeafletTag test={instruction.booking.test}/>
+    if is_overruled and instruction.limit() is some(limit) {
+      "“{limit.label}”, {interval}. The stricter rule comes first."
+    } else {
+      "{words.capitalized(interval)}."
+    }
+  </p>
+}
+
+view Begins(period: Period) {
+  from = period.span.from
+  is_fast = period.limit.topic is :food | :drink
+
+  <Row
+    class="limit topic-{period.limit.topic.name}"
+    icon={limit_picture(period.limit)}
+    title={period.limit.label}
+    detail={words.ending(period, seen_from: from)}
+  >
+    <p class="wording">"{leaflets.wording(period.limit)}."</p>
+    for i, source in period.sources key i { <Source instruction={source}/> }
+    for i, looser in period.overruled key i { <Source instruction={looser} is_overruled={true}/> }
+    if is_fast and patient.person.nights.any(night => night.has(from)) and patient.asks_sleep {
+      <Note icon={icons.moon} text="This begins while you are usually asleep."/>
+    }
+  </Row>
+}
+
+view Ends(period: Period) {
+  <Row class="all-clear" icon={icons.check} title={period.limit.topic.all_clear}>
+    <p class="source">
+      for i, source in period.sources.filter(it => it.span.until == period.span.until) key i {
+        <LeafletTag test={source.booking.test}/>
+      }
+      "End of “{period.limit.label}”."
+    </p>
+  </Row>
+}
+
+view Task(task: Instruction, trips: [Trip]) {
+  Span { from, until } = task.span
+
+  <Row
+    class="task"
+    icon={task_picture(task)}
+    title={task.line.words}
+    detail="by {words.clock_seen_from(from, until)}"
+  >
+    <Source instruction={task}/>
+    if task.falls_in(patient.person.nights) {
+      <Note icon={icons.alarm_clock} text="This falls in your sleeping hours, so set an alarm."/>
+    }
+    if trips.any(trip => trip.away.overlaps(task.span)) {
+      <Note icon={icons.backpack} text="You will be away from home, so take it with you."/>
+    }
+  </Row>
+}
+
+view Visit(visit: Instruction) {
+  booking = visit.booking
+
+  <Row
+    class="visit test-{booking.test.name}"
+    icon={parts.picture(booking.test)}
+    title="Check in for your {booking.test.noun}"
+  >
+    <p class="wording">
+      "It starts at {words.clock(booking.start)} and should be over by {words.clock(booking.end())}. If it runs late, so does everything that is timed from its end."
+    </p>
+    <Source instruction={visit}/>
+  </Row>
+}
+
+view LeaveHome(trip: Trip, holding: [Period]) {
+  <Row
+    class="journey"
+    icon={icons.door_open}
+    title="Leave home"
+    detail="for a journey of {words.length(patient.person.journey)}"
+  >
+    if patient.person.nights.any(night => night.has(trip.away.from)) {
+      <Note icon={icons.alarm_clock} text="Set an alarm for this."/>
+    }
+    for period in holding.filter(it => it.limit.topic == :travel) key period.limit {
+      <Note icon={icons.car} text="“{period.limit.label}” still applies."/>
+    }
+  </Row>
+}
+
+table way_home(ride: Ride?) -> Str {
+  some(:escort) => "Go home with an adult"
+  some(:alone)  => "Go home by taxi, bus or on foot"
+  else          => "Go home"
+}
+
+view GoHome(trip: Trip) {
+  ride = if patient.asks_ride_after.has(trip.last) {
+    patient.person.rides.get(trip.last.test)
+  } else {
+    none
+  }
+
+  <Row
+    class="journey"
+    icon={icons.house}
+    title={way_home(ride)}
+    detail="and be back by about {words.clock(trip.away.until)}"
+  ></Row>
+}
