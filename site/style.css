@@ -11,7 +11,7 @@
 
 body { background: var(--paper); line-height: 1.5 }
 h1, h2, h3 { font-family: var(--font-heading); letter-spacing: -0.01em }
-h1 { font-size: clamp(2rem, 5vw, 2.8rem); line-height: 1.1 }
+h1 { margin: 0; font-size: clamp(2rem, 5vw, 2.8rem); line-height: 1.1 }
 h2 { font-size: 1.5rem }
 h3 { font-size: 1.2rem }
 

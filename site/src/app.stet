@@ -1,6 +1,7 @@
 // A guide to getting ready for several hospital appointments at once.
 import icons { Icon }
 import site
+import widgets/tooltips
 import ./patient
 import ./steps { Step }
 import ./views/appointments { Appointments }
@@ -33,6 +34,7 @@ view Page() {
   <footer class="small-print">
     "The leaflets here are samples, and this is not medical advice. If your hospital's leaflet or its staff say something different, follow them. What you enter stays in this browser."
   </footer>
+  <tooltips.Tooltips/>
 }
 
 view Outcome() {

@@ -7,6 +7,7 @@ import ../rules/agenda { Agenda }
 import ../rules/verdict { Plan }
 import ../words
 import ./booking_list { BookingList }
+import ./day_chart { DayChart }
 import ./medicines { Medicines }
 import ./parts { LeafletTag }
 import ./timeline { Timeline }
@@ -23,6 +24,7 @@ pub view PlanScreen(plan: Plan) {
       } else {
         "Your {plan.bookings.size} leaflets are merged into one timeline. Where two restrictions overlap, the stricter one is shown."
       }
+      " If a test runs late, so does everything that is timed from its end."
     </p>
   </header>
   <div class="overview">
@@ -74,6 +76,7 @@ view Day(agenda: Agenda, date: Date) {
 
   <section class="panel day">
     <h2>{words.full_date(date)}</h2>
+    <DayChart agenda={agenda} day={day}/>
     if not carried.is_empty() {
       <ul class="carried">
         for period in carried key period.limit {

@@ -133,3 +133,23 @@ test "medicines are only named as something to ask about" {
     "Water tablets Pelvic ultrasound leaflet",
   ]
 }
+
+test "a day's chart has each bar at its time" {
+  tab = open_outcome([(:ct, "2027-03-10", "12:00"), (:abdomen, "2027-03-10", "09:00")])
+  expect tab.texts(css(".lane-name")) == ["Food", "Drink", "To do", "Hospital"]
+  expect tab.texts(css(".axis span")) == ["6 am", "12 noon", "6 pm"]
+  expect hours_of_bars(tab, ".topic-food") == [(3.0, 12.5)]
+  expect hours_of_bars(tab, ".topic-drink") == [(3.0, 7.0), (7.0, 9.5), (9.5, 12.5)]
+  expect hours_of_bars(tab, ".task") == [(11.0, 11.5), (12.5, 15.5)]
+  expect hours_of_bars(tab, ".test-ct") == [(11.75, 12.5)]
+  expect hours_of_bars(tab, ".night")[..2] == [(0.0, 7.0), (22.5, 24.0)]
+}
+
+// Where the bars begin and end on a day's chart, to the nearest quarter of an hour.
+fn hours_of_bars(tab: BrowserTab, class: Str) -> List<(F64, F64)> {
+  track = tab.bounding_boxes(css(".track"))[0]
+  tab.bounding_boxes(css(".bar{class}")).map(bar => {
+    left = (bar.x - track.x) / track.width
+    ((left * 96.0).round() / 4.0, ((left + bar.width / track.width) * 96.0).round() / 4.0)
+  })
+}

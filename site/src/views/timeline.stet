@@ -119,7 +119,7 @@ view Visit(visit: Instruction) {
     title="Check in for your {booking.test.noun}"
   >
     <p class="wording">
-      "It starts at {words.clock(booking.start)} and should be over by {words.clock(booking.end())}. If it runs late, so does everything that is timed from its end."
+      "It starts at {words.clock(booking.start)} and should be over by {words.clock(booking.end())}."
     </p>
     <Source instruction={visit}/>
   </Row>
