@@ -32,6 +32,8 @@ h3 { font-size: 1.2rem }
   --tint: light-dark(oklch(0.945 0.035 var(--hue)), oklch(0.31 0.05 var(--hue)));
 }
 
+.test-none { --ink: var(--foreground); --tint: var(--accent) }
+
 .test-icon {
   display: inline-grid;
   flex: none;

@@ -1,12 +1,14 @@
 // A guide to getting ready for several hospital appointments at once.
 import icons { Icon }
 import site
+import widgets/toasts
 import widgets/tooltips
 import ./patient
 import ./steps { Step }
 import ./views/appointments { Appointments }
 import ./views/plan { PlanScreen }
 import ./views/questions { Questions }
+import ./views/referral { Referral }
 
 const config = site.Config { base: "./" }
 
@@ -34,13 +36,14 @@ view Page() {
   <footer class="small-print">
     "The leaflets here are samples, and this is not medical advice. If your hospital's leaflet or its staff say something different, follow them. What you enter stays in this browser."
   </footer>
+  <toasts.ToastList/>
   <tooltips.Tooltips/>
 }
 
 view Outcome() {
   match patient.outcome {
     :plan(plan) => <PlanScreen plan={plan}/>
-    :referral(_) => <h1>"Ring the booking desk"</h1>
+    :referral(problems) => <Referral problems={problems}/>
     :ride_unknown => <section class="panel notice">
       <h1>"One more question"</h1>
       <p>

@@ -3,7 +3,7 @@ import time { Date }
 import ./calendar { MinuteOfDay }
 import ./rules/agenda { Period }
 import ./rules/leaflets { Line, Test }
-import ./rules/span { day, hour }
+import ./rules/span { Span, day, hour }
 
 const weekdays: [Str; 7] = [
   "Monday", "Tuesday", "Wednesday", "Thursday", "Friday", "Saturday", "Sunday",
@@ -36,6 +36,12 @@ pub fn clock_and_date(minute: Int) -> Text {
 pub fn clock_seen_from(reference: Int, minute: Int) -> Text {
   is_same_day = calendar.date_at(minute) == calendar.date_at(reference)
   if is_same_day { clock(minute) } else { clock_and_date(minute) }
+}
+
+pub fn between(span: Span) -> Text {
+  is_one_day = calendar.date_at(span.from) == calendar.date_at(span.until)
+  from = if is_one_day { clock(span.from) } else { clock_and_date(span.from) }
+  "from {from} to {clock_and_date(span.until)}"
 }
 
 // What follows is said too, so that the end of one limit isn't taken for an all clear.

@@ -1,4 +1,4 @@
-.chart { --names: 5.2rem; --stripes: repeating-linear-gradient(135deg, var(--accent) 0 3px, transparent 3px 7px); position: relative; display: grid; gap: 3px; font-size: 0.78rem; break-inside: avoid; print-color-adjust: exact }
+.chart { --stripes: repeating-linear-gradient(135deg, var(--accent) 0 3px, transparent 3px 7px); position: relative; display: grid; gap: 3px; font-size: 0.78rem; break-inside: avoid; print-color-adjust: exact }
 .lane { display: grid; grid-template-columns: var(--names) minmax(0, 1fr); align-items: center; gap: 0.9rem }
 .lane-name { color: var(--muted-foreground); line-height: 1.15; text-align: end }
 .track { position: relative; height: 1.9rem; overflow: hidden; border-radius: 6px; background: var(--muted) }
@@ -38,10 +38,12 @@
   box-shadow: none;
 }
 
+.bar.trouble { inset-block: 0; background: none; box-shadow: inset 0 0 0 2px var(--destructive); pointer-events: none }
+
 @container (width < 7rem) { .bar span { display: none } }
 @container (width < 0.95rem) { .bar :global(svg) { display: none } }
 
 @media (width < 36rem) {
-  .chart { --names: 3.3rem; font-size: 0.72rem }
+  .chart { font-size: 0.72rem }
   .key { position: static; justify-content: end }
 }

@@ -45,7 +45,8 @@ table hours_between_ticks(window_hours: Int) -> Int {
   5..=9   => 2
   10..=13 => 3
   14..=26 => 6
-  else    => 12
+  27..=50 => 12
+  else    => 24
 }
 
 // Round hours on the wall clock, without any so near an edge that its label would be cut off.
@@ -60,4 +61,9 @@ fn ticks(window: Span) -> List<Int> {
   Set.of(found.filter(minute => inner.has(minute))).keys()
 }
 
-fn tick_label(minute: Int) -> Text { words.clock(minute).replace(":00", "") }
+// A tick at midnight is named for the day that it begins.
+fn tick_label(minute: Int) -> Text {
+  date = calendar.date_at(minute)
+  if minute == calendar.whole_day(date).from { return words.weekday(date).first_bytes(3) }
+  words.clock(minute).replace(":00", "")
+}

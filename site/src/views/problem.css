@@ -1,0 +1,9 @@
+.problem { --names: 6rem; break-inside: avoid }
+.problem h2 { font-size: 1.3rem }
+.sides { display: grid; grid-template-columns: repeat(auto-fit, minmax(min(100%, 18rem), 1fr)); gap: 1rem 2rem }
+.side { display: grid; align-content: start; justify-items: start; gap: 0.35rem; font-size: 0.95rem }
+.side p { margin: 0 }
+
+@media (width < 36rem) {
+  .problem { --names: 4.4rem }
+}

@@ -1,0 +1,49 @@
+// What someone gets in place of a plan, when their instructions can't all be followed.
+import icons { Icon }
+import widgets/toasts
+import ../desk
+import ../patient
+import ../rules/problems { Problem }
+import ./medicines { Medicines }
+import ./problem { ProblemCard }
+
+pub view Referral(problems: [Problem]) {
+  <header class="intro">
+    <p class="verdict danger">
+      <Icon name={icons.triangle_alert}/>
+      {problems.size.with_noun("thing needs", "things need")}
+      " sorting out"
+    </p>
+    <h1>"Ring the booking desk first"</h1>
+    <p class="lead">
+      "These instructions can't all be followed. Please don't choose between them yourself: staff can decide, and the words to use are below."
+    </p>
+  </header>
+  for i, problem in problems key i {
+    <ProblemCard explanation={desk.explain(problem, patient.person)}/>
+  }
+  <Script paragraphs={desk.script(patient.bookings, problems, patient.person, none)}/>
+  <Medicines bookings={patient.bookings}/>
+}
+
+view Script(paragraphs: List<Text>) {
+  action copy_script() {
+    skip if running
+
+    if await Clipboard.write(paragraphs.join("\n\n")) {
+      toasts.show("Copied.", kind: :success)
+    } else {
+      toasts.show("This browser wouldn't copy it.", kind: :error)
+    }
+  }
+
+  <section class="panel">
+    <h2>"What to say to the desk"</h2>
+    <blockquote class="script">
+      for i, paragraph in paragraphs key i { <p>{paragraph}</p> }
+    </blockquote>
+    <footer>
+      <button on.click={copy_script()}><Icon name={icons.copy_icon}/>"Copy the question"</button>
+    </footer>
+  </section>
+}

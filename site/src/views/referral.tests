@@ -1,0 +1,80 @@
+import test_tabs { BrowserTab, css }
+import ../helpers { open_outcome }
+
+with test_tabs
+
+fn open_clash() -> BrowserTab {
+  open_outcome([(:abdomen, "2027-03-10", "10:00"), (:pelvis, "2027-03-10", "11:00")])
+}
+
+fn answer(tab: BrowserTab, change: fn()) {
+  tab.click("About you")
+  change()
+  tab.click("Check my appointments")
+}
+
+test "a clash is quoted from both leaflets, and there's no plan" {
+  tab = open_clash()
+  expect tab.texts(css(".verdict, h1, .problem h2, .side p")) == [
+    "1 thing needs sorting out",
+    "Ring the booking desk first",
+    "One leaflet says to drink, and another says not to",
+    "The pelvic ultrasound leaflet says “Drink 1 litre of water” from 1 hour 30 minutes before until 1 hour before. That is from 9:30 am to 10:00 am on Wednesday 10 March.",
+    "The abdominal ultrasound leaflet says “Do not drink anything, even water” from 2 hours before until the test is over. That is from 8:00 am to 10:30 am on Wednesday 10 March.",
+  ]
+  expect tab.count(css(".timeline")) == 0
+}
+
+test "a clash's chart marks the minutes that are shared" {
+  // The chart runs from 7:48 to 10:42, which is 174 minutes, and the clash is 102 minutes in.
+  tab = open_clash()
+  marked = tab.attribute(css(".lane:first-child .trouble"), "style") else ""
+  expect marked.contains("left: 58.62%") and marked.contains("width: 17.24%")
+  expect tab.texts(css(".axis span")) == ["8 am", "9 am", "10 am"]
+}
+
+test "the question is copied as it's shown" {
+  tab = open_clash()
+  tab.click("Copy the question")
+  said = tab.texts(css(".script p"))
+  expect said[0]
+    == "I am ringing about my abdominal ultrasound at 10:00 am on Wednesday 10 March and my pelvic ultrasound at 11:00 am on Wednesday 10 March."
+  expect said[1] == tab.texts(css(".side p")).join(" ")
+  expect tab.copied() == said.join("\n\n")
+}
+
+test "a test that spoils another says how long to wait" {
+  tab = open_outcome([(:barium, "2027-03-09", "09:00"), (:bone, "2027-03-11", "14:00")])
+  expect tab.texts(css(".problem h2, .side p")) == [
+    "Your barium meal comes too soon before your bone density scan",
+    "The bone density scan leaflet says to wait 7 days after a test with barium. Barium makes bones look denser than they are. After the barium meal, that means 9:45 am on Tuesday 16 March.",
+    "With checking in, the bone density scan runs from 1:50 pm to 2:20 pm on Thursday 11 March.",
+  ]
+}
+
+test "going home alone after sedation is a question for staff" {
+  tab = open_outcome([(:gastroscopy, "2027-03-10", "14:00")])
+  answer(tab, () => tab.click("On my own, by taxi, bus or on foot"))
+  expect tab.texts(css(".script p"))[1..] == [
+    "I would be going home on my own after the gastroscopy, at about 3:30 pm on Wednesday 10 March. The gastroscopy leaflet says “Do not drive or travel alone, and have an adult stay with you” from the end of the test until 24 hours after. That is from 3:30 pm on Wednesday 10 March to 3:30 pm on Thursday 11 March.",
+    "Can the hospital help me get home, or should I rebook for a day when I have help?",
+  ]
+}
+
+test "a journey that's too long for the leaflet is a question for staff" {
+  tab = open_outcome([(:colonoscopy, "2027-03-10", "14:00")])
+  answer(tab, () => tab.type("Getting to the hospital takes", "2 hours"))
+  expect tab.texts(css(".side p"))[0]
+    == "My journey takes 2 hours, so for the colonoscopy I would be out from 11:30 am to 6:00 pm on Wednesday 10 March."
+  expect tab.texts(css(".script p")).last()
+    == "No other time would help with my journey. What should I do about it?"
+}
+
+test "a dose that someone can't get up for is a question for staff, and isn't moved" {
+  tab = open_outcome([(:colonoscopy, "2027-03-10", "09:00")])
+  answer(tab, () => tab.click("I can get up in the night if I have to"))
+  expect tab.texts(css(".side p")) == [
+    "The colonoscopy leaflet says “Drink the second litre of bowel preparation” from 5 hours before until 4 hours before. That is from 4:00 am to 5:00 am on Wednesday 10 March.",
+    "I sleep from 10:30 pm to 7:00 am, and can't get up in between.",
+  ]
+}
