@@ -33,6 +33,12 @@ pub fn Entry.fault(self, today: Date) -> Text? {
   if @time is none { "Enter the time." } else { none }
 }
 
+// Whoever could give a ride on one day may not be free on another, so that's asked again.
+pub fn Entry.move_to(edit self, date: Date?) {
+  if date != @date { @ride = none }
+  @date = date
+}
+
 pub fn Entry.booking(self, test: Test, today: Date) -> Booking? {
   if @fault(today) is not none { return none }
   Booking { test, start: calendar.minute_at(try @date, calendar.minute_of_day(try @time)) }
@@ -44,6 +50,14 @@ pub fn Answers.bookings(self, today: Date) -> List<Booking> {
   var found = List<Booking>()
   for test, entry in @entries { found.push(entry.booking(test, today) else return []) }
   found.sorted_by(it => it.start)
+}
+
+pub fn Answers.rebook(edit self, bookings: [Booking]) {
+  for booking in bookings {
+    edit entry = @entries.get_or_insert(booking.test, Entry {})
+    entry.move_to(calendar.date_at(booking.start))
+    entry.time = calendar.time_at(booking.start)
+  }
 }
 
 pub fn Answers.circumstances(self, bookings: [Booking]) -> Circumstances {

@@ -37,6 +37,8 @@ pub fn plus_days(date: Date, days: Int) -> Date {
   date.plus_days(days) else panic("the date is off the calendar")
 }
 
+pub fn days_since_monday(date: Date) -> Int { time.days_between(date.monday(), date) }
+
 // From one midnight to the next, which isn't 24 hours when the clocks change.
 pub fn whole_day(date: Date) -> Span {
   Span { from: minute_at(date, 0), until: minute_at(plus_days(date, 1), 0) }
@@ -58,5 +60,13 @@ pub fn nights(dates: [Date], bedtime: MinuteOfDay, waking: MinuteOfDay) -> List<
   dates.map(date => Span {
     from: minute_at(date, bedtime),
     until: minute_at(if waking < bedtime { plus_days(date, 1) } else { date }, waking),
+  })
+}
+
+// The times that a clinic is taken to offer: each half hour from 8:00 to 16:30, on weekdays.
+pub fn clinic_slots(dates: [Date]) -> List<Minute> {
+  dates.filter(date => days_since_monday(date) < 5).flat_map(date => {
+    opening = minute_at(date, 8 * hour)
+    List.filled_by(18, i => Minute(opening + i * 30))
   })
 }

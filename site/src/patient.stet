@@ -2,10 +2,13 @@
 // them.
 import storage
 import time { Date, TimeOfDay }
+import widgets/toasts
 import ./answers { Answers, Entry }
 import ./calendar { MinuteOfDay }
+import ./rules/bookings { Booking }
 import ./rules/circumstances { Journey, Ride }
 import ./rules/leaflets { Test }
+import ./rules/reorder { Diary }
 import ./rules/span { hour }
 import ./rules/verdict
 
@@ -18,6 +21,10 @@ pub live today = calendar.date_at(@now)
 pub live bookings = @answers.bookings(@today)
 pub live person = @answers.circumstances(@bookings)
 pub live outcome = verdict.judge(@bookings, @person)
+
+live slots = calendar.clinic_slots(calendar.dates_near(@bookings))
+
+pub live orders = reorder.suggest(@bookings, @person, Diary { slots: @slots, now: @now })
 
 // Sleep is asked about for the hours that most people keep, and for those that this person gave.
 live usual_nights = calendar.nights(calendar.dates_near(@bookings), 20 * hour, 9 * hour)
@@ -45,7 +52,7 @@ pub fn set_booked(test: Test, is_booked: Bool) {
 }
 
 pub fn set_date(test: Test, date: Date?) {
-  @saved.change(it => it.entries.get_or_insert(test, Entry {}).date = date)
+  @saved.change(it => it.entries.get_or_insert(test, Entry {}).move_to(date))
 }
 
 pub fn set_time(test: Test, time: TimeOfDay?) {
@@ -60,3 +67,24 @@ pub fn set_bedtime(bedtime: MinuteOfDay) { @saved.change(it => it.bedtime = bedt
 pub fn set_waking(waking: MinuteOfDay) { @saved.change(it => it.waking = waking) }
 pub fn set_can_get_up(can_get_up: Bool) { @saved.change(it => it.can_get_up = can_get_up) }
 pub fn set_journey(journey: Journey) { @saved.change(it => it.journey = journey) }
+
+pub fn rebook(bookings: [Booking]) {
+  var rebooked = copy @answers
+  rebooked.rebook(bookings)
+  replace_answers(rebooked, "Your appointments have their new times.")
+}
+
+action replace_answers(replacement: Answers, notice: Text) {
+  restart if running
+
+  before = copy @answers
+  @saved.set(replacement)
+  if not await toasts.show_with_button(notice, "Undo") { return }
+
+  // Undo mustn't erase what has been entered since, in this tab or another.
+  if @answers == replacement {
+    @saved.set(before)
+  } else {
+    toasts.show("That can't be undone, as your answers have changed since.", kind: :warning)
+  }
+}

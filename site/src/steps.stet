@@ -14,10 +14,13 @@ pub fn Step.address(self) -> Href { "?step={@name}" }
 pub fn go_to(step: Step) { router.push(step.address()) }
 
 // A new screen is read from its top, by eye or by a screen reader.
+pub fn show_top() {
+  Window.focus("main")
+  Window.scroll_to("top")
+}
+
 task start_at_top {
   restart on @current
 
-  if router.arrival != :pushed { return }
-  Window.focus("main")
-  Window.scroll_to("top")
+  if router.arrival == :pushed { show_top() }
 }

@@ -21,7 +21,7 @@ pub fn clock(minute: Int) -> Text {
   time_of_day(calendar.minute_of_day(calendar.time_at(minute)))
 }
 
-pub fn weekday(date: Date) -> Text { weekdays[time.days_between(date.monday(), date)] }
+pub fn weekday(date: Date) -> Text { weekdays[calendar.days_since_monday(date)] }
 
 pub fn full_date(date: Date) -> Text {
   "{weekday(date)} {date.day} {time.month_names[date.month - 1]}"

@@ -5,9 +5,16 @@ import ../desk
 import ../patient
 import ../rules/problems { Problem }
 import ./medicines { Medicines }
+import ./orders { Orders }
 import ./problem { ProblemCard }
 
 pub view Referral(problems: [Problem]) {
+  var picked = 0
+
+  // There may be fewer orders than there were when one was picked.
+  live chosen = if @picked < patient.orders.size { @picked } else { 0 }
+  live proposed = patient.orders.get(@chosen).map(order => order.bookings)
+
   <header class="intro">
     <p class="verdict danger">
       <Icon name={icons.triangle_alert}/>
@@ -22,7 +29,10 @@ pub view Referral(problems: [Problem]) {
   for i, problem in problems key i {
     <ProblemCard explanation={desk.explain(problem, patient.person)}/>
   }
-  <Script paragraphs={desk.script(patient.bookings, problems, patient.person, none)}/>
+  <div class="overview">
+    <Script paragraphs={desk.script(patient.bookings, problems, patient.person, @proposed)}/>
+    <Orders orders={patient.orders} chosen={@chosen} on.choose={@picked = value}/>
+  </div>
   <Medicines bookings={patient.bookings}/>
 }
 

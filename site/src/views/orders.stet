@@ -1,0 +1,74 @@
+// The orders that would work, to choose among.
+import icons { Icon }
+import widgets/tabs
+import ../patient
+import ../rules/bookings { Booking }
+import ../rules/reorder { Order }
+import ../steps
+import ../words
+import ./parts { TestIcon }
+
+pub view Orders(orders: [Order], chosen: Int, on.choose: Int) {
+  order = orders.get(chosen) else return
+
+  <section class="panel orders">
+    <h2>"An order that would work"</h2>
+    if orders.size > 1 {
+      <tabs.Tabs
+        id="orders"
+        aria-label="Orders"
+        items={List.filled_by(orders.size, i => Int(i))}
+        selected={chosen}
+        on.select={on.choose(value)}
+      >
+        view label(i) { "Option {i + 1}" }
+      </tabs.Tabs>
+      <tabs.Panel id="orders"><Sequence order={order}/></tabs.Panel>
+    } else {
+      <Sequence order={order}/>
+    }
+    <p class="muted">
+      "These times fit your leaflets, but only the desk knows which are free. Your appointments stand until the desk changes them."
+    </p>
+    <footer>
+      <button
+        class="primary"
+        on.click={
+          patient.rebook(order.bookings)
+          steps.show_top()
+        }
+      >
+        <Icon name={icons.check}/>"The desk agreed to these times"
+      </button>
+    </footer>
+  </section>
+}
+
+view Sequence(order: Order) {
+  <ol class="sequence">
+    for booking in order.bookings key booking.test {
+      <Place
+        booking={booking}
+        before={patient.bookings.first_where(it => it.test == booking.test and it != booking)}
+      />
+    }
+  </ol>
+}
+
+view Place(booking: Booking, before: Booking?) {
+  <li class.moved={before is not none}>
+    <TestIcon test={booking.test}/>
+    <div>
+      <strong>{booking.test.title}</strong>
+      <span>{words.clock_and_date(booking.start)}</span>
+      if before is some(old_booking) {
+        <small>"Now booked for {words.clock_seen_from(booking.start, old_booking.start)}"</small>
+      }
+    </div>
+    if before is not none {
+      <span class="badge primary">"Move"</span>
+    } else {
+      <span class="badge">"Keep"</span>
+    }
+  </li>
+}

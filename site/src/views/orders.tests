@@ -1,0 +1,68 @@
+import test_tabs { BrowserTab, css, open_tab, wait }
+import ../helpers { open_outcome }
+
+with test_tabs
+
+fn open_spoiled_scan() -> BrowserTab {
+  open_outcome([(:barium, "2027-03-05", "09:00"), (:bone, "2027-03-08", "14:00")])
+}
+
+fn question(tab: BrowserTab) -> Text? { tab.texts(css(".script p")).last() }
+
+test "the question asks for the order that's chosen" {
+  tab = open_spoiled_scan()
+  expect tab.texts(css(".sequence li > div > *, .sequence .badge")) == [
+    "Bone density scan",
+    "2:00 pm on Monday 8 March",
+    "Keep",
+    "Barium meal",
+    "3:00 pm on Monday 8 March",
+    "Now booked for 9:00 am on Friday 5 March",
+    "Move",
+  ]
+  expect question(tab)
+    == "Could you move my barium meal to 3:00 pm on Monday 8 March? The order would be bone density scan, then barium meal. If not, what should I do?"
+  tab.click("Option 2")
+  expect question(tab)
+    == "Could you move my bone density scan to 10:00 am on Friday 12 March? The order would be barium meal, then bone density scan. If not, what should I do?"
+}
+
+test "no time is suggested at a weekend" {
+  tab = open_outcome([(:ct, "2027-03-05", "16:00"), (:blood, "2027-03-06", "09:00")])
+  tab.click("Option 2")
+  expect tab.texts(css(".moved span:not([class])")) == ["8:00 am on Monday 8 March"]
+}
+
+test "agreeing to an order gives a plan, and can be undone" {
+  tab = open_spoiled_scan()
+  tab.click("Option 2")
+  tab.click("The desk agreed to these times")
+  expect tab.texts(css("h1, .bookings .when"))
+    == ["Your plan", "9:00 am on Friday 5 March", "10:00 am on Friday 12 March"]
+  tab.click("Undo")
+  expect tab.texts(css("h1")) == ["Ring the booking desk first"]
+}
+
+test "Undo doesn't erase what another tab has entered since" {
+  tab = open_spoiled_scan()
+  tab.click("The desk agreed to these times")
+  other = open_tab("/")
+  other.type("Time of barium meal", "16:00")
+  wait(1s)
+  tab.click("Undo")
+  expect tab.is_visible("That can't be undone, as your answers have changed since.")
+  expect tab.texts(css(".bookings .when"))
+    == ["2:00 pm on Monday 8 March", "4:00 pm on Monday 8 March"]
+}
+
+test "the ride home is asked about again when its day changes" {
+  tab = open_outcome([(:barium, "2027-02-26", "09:00"), (:colonoscopy, "2027-03-03", "14:00")])
+  tab.click("The desk agreed to these times")
+  expect tab.texts(css("h1")) == ["One more question"]
+}
+
+test "when no move can help, the desk is simply asked" {
+  tab = open_outcome([(:barium, "2027-02-25", "09:00"), (:bone, "2027-02-26", "14:00")])
+  expect tab.count(css(".orders")) == 0
+  expect question(tab) == "I can't follow all of this. What should I do?"
+}
