@@ -2,6 +2,7 @@
 import time { Date }
 import ./calendar { MinuteOfDay }
 import ./rules/agenda { Period }
+import ./rules/circumstances { Ride }
 import ./rules/leaflets { Line, Test }
 import ./rules/span { Span, day, hour }
 
@@ -81,6 +82,12 @@ pub fn interval(test: Test, line: Line) -> Text {
 
 fn after_end(minutes: Int, at_end: Str) -> Text {
   if minutes == 0 { at_end } else { "{length(minutes)} after" }
+}
+
+pub table going_home(ride: Ride) -> Str {
+  :escort  => "going home with an adult"
+  :alone   => "going home on my own"
+  :driving => "driving myself home"
 }
 
 // Joins the items as in "a, b and c".

@@ -38,7 +38,7 @@
   box-shadow: none;
 }
 
-.bar.trouble { inset-block: 0; background: none; box-shadow: inset 0 0 0 2px var(--destructive); pointer-events: none }
+.bar.trouble { inset-block: 0; background: color-mix(in oklab, var(--destructive) 22%, transparent); box-shadow: inset 0 0 0 2px var(--destructive); pointer-events: none }
 
 @container (width < 7rem) { .bar span { display: none } }
 @container (width < 0.95rem) { .bar :global(svg) { display: none } }

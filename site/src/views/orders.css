@@ -3,6 +3,6 @@ li { display: flex; align-items: center; gap: 0.8rem; margin: 0; padding: 0.6rem
 li.moved { border-color: var(--primary); box-shadow: 0 0 0 1px var(--primary) }
 li > div { display: grid; flex: 1; line-height: 1.35 }
 li > div span { font-size: 0.92rem }
-small { color: var(--muted-foreground) }
+small { font-size: 0.82rem; color: var(--muted-foreground) }
 p { margin: 0; font-size: 0.88rem }
 .orders :global([role="tabpanel"]) { margin: 0; padding: 0 }

@@ -62,7 +62,7 @@ view Place(booking: Booking, before: Booking?) {
       <strong>{booking.test.title}</strong>
       <span>{words.clock_and_date(booking.start)}</span>
       if before is some(old_booking) {
-        <small>"Now booked for {words.clock_seen_from(booking.start, old_booking.start)}"</small>
+        <small>"Instead of {words.clock_seen_from(booking.start, old_booking.start)}"</small>
       }
     </div>
     if before is not none {

@@ -17,7 +17,7 @@ test "the question asks for the order that's chosen" {
     "Keep",
     "Barium meal",
     "3:00 pm on Monday 8 March",
-    "Now booked for 9:00 am on Friday 5 March",
+    "Instead of 9:00 am on Friday 5 March",
     "Move",
   ]
   expect question(tab)

@@ -1,6 +1,7 @@
 // One problem: the two things that can't both happen, in words and on a line of time.
-import ../desk { Explanation, Side }
+import ../explanations { Explanation, Side }
 import ../rules/span { Span }
+import ../words
 import ./chart { Bar, Chart, Lane }
 import ./parts { LeafletTag }
 
@@ -15,16 +16,15 @@ pub view ProblemCard(explanation: Explanation) {
   trouble = first.span.shared_with(second.span)
 
   <section class="panel problem">
-    <h2>{title}</h2>
+    <h3>{title}</h3>
     <Chart window={window}>
       for i, side in [first, second] key i {
-        <Lane label={side.leaflet?.title else "You"}>
+        <Lane label={side.label}>
           <Bar
             window={window}
             span={side.span}
             class="test-{side.leaflet?.name else "none"}"
-            label={side.label}
-            data-tip={side.label}
+            data-tip={words.capitalized(words.between(side.span))}
           />
           <Bar window={window} span={trouble} class="trouble"/>
         </Lane>

@@ -2,6 +2,7 @@
 import icons { Icon }
 import widgets/toasts
 import ../desk
+import ../explanations
 import ../patient
 import ../rules/problems { Problem }
 import ./medicines { Medicines }
@@ -23,16 +24,17 @@ pub view Referral(problems: [Problem]) {
     </p>
     <h1>"Ring the booking desk first"</h1>
     <p class="lead">
-      "These instructions can't all be followed. Please don't choose between them yourself: staff can decide, and the words to use are below."
+      "These instructions can't all be followed. Please don't choose between them yourself. That is for staff to decide."
     </p>
   </header>
-  for i, problem in problems key i {
-    <ProblemCard explanation={desk.explain(problem, patient.person)}/>
-  }
   <div class="overview">
     <Script paragraphs={desk.script(patient.bookings, problems, patient.person, @proposed)}/>
     <Orders orders={patient.orders} chosen={@chosen} on.choose={@picked = value}/>
   </div>
+  <h2 class="why">"Why, in detail"</h2>
+  for i, problem in problems key i {
+    <ProblemCard explanation={explanations.explain(problem, patient.person)}/>
+  }
   <Medicines bookings={patient.bookings}/>
 }
 

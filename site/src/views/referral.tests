@@ -15,7 +15,7 @@ fn answer(tab: BrowserTab, change: fn()) {
 
 test "a clash is quoted from both leaflets, and there's no plan" {
   tab = open_clash()
-  expect tab.texts(css(".verdict, h1, .problem h2, .side p")) == [
+  expect tab.texts(css(".verdict, h1, .problem h3, .side p")) == [
     "1 thing needs sorting out",
     "Ring the booking desk first",
     "One leaflet says to drink, and another says not to",
@@ -39,16 +39,28 @@ test "the question is copied as it's shown" {
   said = tab.texts(css(".script p"))
   expect said[0]
     == "I am ringing about my abdominal ultrasound at 10:00 am on Wednesday 10 March and my pelvic ultrasound at 11:00 am on Wednesday 10 March."
-  expect said[1] == tab.texts(css(".side p")).join(" ")
+  expect said[1]
+    == "The pelvic ultrasound leaflet says “Drink 1 litre of water” from 9:30 am to 10:00 am on Wednesday 10 March, but the abdominal ultrasound leaflet says “Nothing to drink” from 8:00 am to 10:30 am on Wednesday 10 March."
   expect tab.copied() == said.join("\n\n")
 }
 
 test "a test that spoils another says how long to wait" {
   tab = open_outcome([(:barium, "2027-03-09", "09:00"), (:bone, "2027-03-11", "14:00")])
-  expect tab.texts(css(".problem h2, .side p")) == [
+  expect tab.texts(css(".problem h3, .side p")) == [
     "Your barium meal comes too soon before your bone density scan",
-    "The bone density scan leaflet says to wait 7 days after a test with barium. Barium makes bones look denser than they are. After the barium meal, that means 9:45 am on Tuesday 16 March.",
+    "The bone density scan leaflet says to wait 7 days after a test with barium. Barium makes bones look denser than they are. After the barium meal, that means waiting until 9:45 am on Tuesday 16 March.",
     "With checking in, the bone density scan runs from 1:50 pm to 2:20 pm on Thursday 11 March.",
+  ]
+}
+
+test "each problem has its own sentence for the desk" {
+  tab = open_outcome([
+    (:barium, "2027-03-09", "09:00"), (:bone, "2027-03-11", "14:00"),
+    (:eyes, "2027-03-11", "14:30"),
+  ])
+  expect tab.texts(css(".script p"))[1..3] == [
+    "I have to check in for my eye exam at 2:15 pm, but my bone density scan runs until 2:20 pm.",
+    "The bone density scan leaflet says to wait 7 days after a test with barium, and my barium meal is closer than that.",
   ]
 }
 
@@ -56,9 +68,11 @@ test "going home alone after sedation is a question for staff" {
   tab = open_outcome([(:gastroscopy, "2027-03-10", "14:00")])
   answer(tab, () => tab.click("On my own, by taxi, bus or on foot"))
   expect tab.texts(css(".script p"))[1..] == [
-    "I would be going home on my own after the gastroscopy, at about 3:30 pm on Wednesday 10 March. The gastroscopy leaflet says “Do not drive or travel alone, and have an adult stay with you” from the end of the test until 24 hours after. That is from 3:30 pm on Wednesday 10 March to 3:30 pm on Thursday 11 March.",
+    "I would be going home on my own after my gastroscopy, but the gastroscopy leaflet says “No driving or travelling alone” from 3:30 pm on Wednesday 10 March to 3:30 pm on Thursday 11 March.",
     "Can the hospital help me get home, or should I rebook for a day when I have help?",
   ]
+  expect tab.texts(css(".side p"))[0]
+    == "I would be going home on my own after the gastroscopy, at about 3:30 pm on Wednesday 10 March."
 }
 
 test "a journey that's too long for the leaflet is a question for staff" {

@@ -1,0 +1,99 @@
+// Explains a problem in full, as two things that can't both happen.
+import ./rules/bookings { Booking, Instruction }
+import ./rules/circumstances { Circumstances, Ride }
+import ./rules/leaflets { Caution, Test }
+import ./rules/problems { Problem }
+import ./rules/span { Span }
+import ./words
+
+// One of the two things that can't both happen. It has no leaflet if it's from the person's
+// answers.
+pub data Side { leaflet: Test?, label: Text, span: Span, sentence: Text }
+
+pub data Explanation { title: Text, first: Side, second: Side }
+
+pub fn explain(problem: Problem, person: Circumstances) -> Explanation {
+  (title, first, second) = match problem {
+    :clash(task, restriction) => (clash_title(task), quoted(task), quoted(restriction))
+    :overlap(first, second) => (Text("Two appointments overlap"), visit(first), visit(second))
+    :spoiled(earlier, later, caution) => (
+      "Your {earlier.test.noun} comes too soon before your {later.test.noun}",
+      waiting(earlier, later.test, caution),
+      visit(later),
+    )
+    :journey(booking, restriction) => (
+      Text("You would be travelling when you have to be at home"),
+      journey(booking, person),
+      quoted(restriction),
+    )
+    :night(task) => (Text("A step falls while you are asleep"), quoted(task), sleep(task, person))
+    :ride(booking, ride, restriction) => (
+      "You need another way home from your {booking.test.noun}",
+      way_home(booking, ride, person),
+      quoted(restriction),
+    )
+  }
+
+  Explanation { title, first, second }
+}
+
+fn clash_title(task: Instruction) -> Text {
+  match task.act() {
+    some(:attend) => "An appointment falls when you have to be at home"
+    some(:eat) => "One leaflet says to eat, and another says not to"
+    some(:drink_water) => "One leaflet says to drink, and another says not to"
+    else => "The bowel preparation clashes with another leaflet"
+  }
+}
+
+fn quoted(instruction: Instruction) -> Side {
+  (test, line, span) = (instruction.booking.test, instruction.line, instruction.span)
+  Side {
+    leaflet: test,
+    label: instruction.limit()?.label else line.words,
+    span,
+    sentence: "The {test.noun} leaflet says “{line.words}” {words.interval(test, line)}. That is {words.between(span)}.",
+  }
+}
+
+fn visit(booking: Booking) -> Side {
+  Side {
+    leaflet: booking.test,
+    label: booking.test.title,
+    span: booking.visit(),
+    sentence: "With checking in, the {booking.test.noun} runs {words.between(booking.visit())}.",
+  }
+}
+
+fn waiting(earlier: Booking, later: Test, caution: Caution) -> Side {
+  until = earlier.end() + caution.wait
+  wait = words.length(caution.wait)
+  Side {
+    leaflet: later,
+    label: "Wait after the {earlier.test.noun}",
+    span: Span { from: earlier.start, until },
+    sentence: "The {later.noun} leaflet says to wait {wait} after a test with {caution.trace.label}. {caution.reason}. After the {earlier.test.noun}, that means waiting until {words.clock_and_date(until)}.",
+  }
+}
+
+fn journey(booking: Booking, person: Circumstances) -> Side {
+  span = booking.visit().widened(person.journey)
+  sentence = "My journey takes {words.length(person.journey)}, so for the {booking.test.noun} I would be out {words.between(span)}."
+  Side { leaflet: none, label: "Away from home", span, sentence }
+}
+
+fn sleep(task: Instruction, person: Circumstances) -> Side {
+  span = person.nights.first_where(it => it.overlaps(task.span)) else panic("it's in no night")
+  sentence = "I sleep from {words.clock(span.from)} to {words.clock(span.until)}, and can't get up in between."
+  Side { leaflet: none, label: "Asleep", span, sentence }
+}
+
+fn way_home(booking: Booking, ride: Ride, person: Circumstances) -> Side {
+  how = words.going_home(ride)
+  Side {
+    leaflet: none,
+    label: words.capitalized(how),
+    span: Span { from: booking.end(), until: booking.end() + person.journey },
+    sentence: "I would be {how} after the {booking.test.noun}, at about {words.clock_and_date(booking.end())}.",
+  }
+}
