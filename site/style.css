@@ -64,7 +64,7 @@ main { display: grid; grid-template-columns: minmax(0, 1fr); gap: 1.25rem; outli
   border-radius: 16px;
   background: var(--card);
 
-  & > footer { display: flex; flex-wrap: wrap; justify-content: flex-end; gap: 0.75rem }
+  & > footer { display: flex; flex-wrap: wrap; align-items: center; justify-content: flex-end; gap: 0.75rem }
 }
 
 button.primary, .button.primary { min-height: 2.75rem; padding-inline: 1.25rem; font-size: 1rem }
@@ -125,4 +125,19 @@ main > .alert { margin: 0; font-size: 0.95rem }
 [class*="topic-"] {
   --ink: light-dark(oklch(0.46 0.12 var(--topic)), oklch(0.82 0.1 var(--topic)));
   --tint: light-dark(oklch(0.93 0.045 var(--topic)), oklch(0.33 0.06 var(--topic)));
+}
+
+.example-banner {
+  display: flex;
+  flex-wrap: wrap;
+  align-items: center;
+  justify-content: space-between;
+  gap: 0.5rem 1rem;
+  padding: 0.5rem 0.5rem 0.5rem 1rem;
+  border: 1px dashed var(--primary);
+  border-radius: var(--radius);
+  background: var(--selected);
+  font-size: 0.92rem;
+
+  & button { background: var(--card); font-size: inherit }
 }

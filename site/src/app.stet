@@ -24,6 +24,7 @@ view Page() {
     </nav>
   </header>
   <main id="main" tabindex="-1">
+    if patient.is_example { <ExampleBanner/> }
     match steps.current {
       :appointments => <Appointments
         on.done={steps.go_to(if patient.has_questions { :questions } else { :plan })}
@@ -38,6 +39,20 @@ view Page() {
   </footer>
   <toasts.ToastList/>
   <tooltips.Tooltips/>
+}
+
+view ExampleBanner() {
+  <div class="example-banner">
+    <span><strong>"This is an example."</strong>" Change anything you like: it isn't saved."</span>
+    <button
+      on.click={
+        patient.leave_example()
+        steps.go_to(:appointments)
+      }
+    >
+      "Leave the example"
+    </button>
+  </div>
 }
 
 view Outcome() {

@@ -5,6 +5,7 @@ import time { Date, TimeOfDay }
 import widgets/toasts
 import ./answers { Answers, Entry }
 import ./calendar { MinuteOfDay }
+import ./examples { Example }
 import ./rules/bookings { Booking }
 import ./rules/circumstances { Journey, Ride }
 import ./rules/leaflets { Test }
@@ -14,9 +15,13 @@ import ./rules/verdict
 
 live saved = storage.slot("answers", Answers {})
 
+// While an example is open it stands in for the saved answers, which it never touches.
+var example: Answers? = none
+
 pub var now = calendar.minute_of(Clock.now())
 
-pub live answers = @saved.value
+pub live answers = @example else @saved.value
+pub live is_example = @example is not none
 pub live today = calendar.date_at(@now)
 pub live bookings = @answers.bookings(@today)
 pub live person = @answers.circumstances(@bookings)
@@ -41,8 +46,19 @@ task keep_time {
   }
 }
 
+fn change(make_change: pure fn(edit Answers)) {
+  if edit @example is some(shown) {
+    make_change(edit shown)
+  } else {
+    @saved.change(it => make_change(edit it))
+  }
+}
+
+pub fn show_example(chosen: Example) { @example = chosen.answers(@today) }
+pub fn leave_example() { @example = none }
+
 pub fn set_booked(test: Test, is_booked: Bool) {
-  @saved.change(it => {
+  change(it => {
     if is_booked {
       _ = it.entries.get_or_insert(test, Entry {})
     } else {
@@ -52,21 +68,21 @@ pub fn set_booked(test: Test, is_booked: Bool) {
 }
 
 pub fn set_date(test: Test, date: Date?) {
-  @saved.change(it => it.entries.get_or_insert(test, Entry {}).move_to(date))
+  change(it => it.entries.get_or_insert(test, Entry {}).move_to(date))
 }
 
 pub fn set_time(test: Test, time: TimeOfDay?) {
-  @saved.change(it => it.entries.get_or_insert(test, Entry {}).time = time)
+  change(it => it.entries.get_or_insert(test, Entry {}).time = time)
 }
 
 pub fn set_ride(test: Test, ride: Ride) {
-  @saved.change(it => it.entries.get_or_insert(test, Entry {}).ride = ride)
+  change(it => it.entries.get_or_insert(test, Entry {}).ride = ride)
 }
 
-pub fn set_bedtime(bedtime: MinuteOfDay) { @saved.change(it => it.bedtime = bedtime) }
-pub fn set_waking(waking: MinuteOfDay) { @saved.change(it => it.waking = waking) }
-pub fn set_can_get_up(can_get_up: Bool) { @saved.change(it => it.can_get_up = can_get_up) }
-pub fn set_journey(journey: Journey) { @saved.change(it => it.journey = journey) }
+pub fn set_bedtime(bedtime: MinuteOfDay) { change(it => it.bedtime = bedtime) }
+pub fn set_waking(waking: MinuteOfDay) { change(it => it.waking = waking) }
+pub fn set_can_get_up(can_get_up: Bool) { change(it => it.can_get_up = can_get_up) }
+pub fn set_journey(journey: Journey) { change(it => it.journey = journey) }
 
 pub fn rebook(bookings: [Booking]) {
   var rebooked = copy @answers
@@ -74,16 +90,20 @@ pub fn rebook(bookings: [Booking]) {
   replace_answers(rebooked, "Your appointments have their new times.")
 }
 
+pub fn start_again() {
+  replace_answers(Answers {}, "Your answers have been cleared.")
+}
+
 action replace_answers(replacement: Answers, notice: Text) {
   restart if running
 
-  before = copy @answers
-  @saved.set(replacement)
+  (before, was_example) = (copy @answers, @is_example)
+  change(it => it = copy replacement)
   if not await toasts.show_with_button(notice, "Undo") { return }
 
   // Undo mustn't erase what has been entered since, in this tab or another.
-  if @answers == replacement {
-    @saved.set(before)
+  if @answers == replacement and @is_example == was_example {
+    change(it => it = copy before)
   } else {
     toasts.show("That can't be undone, as your answers have changed since.", kind: :warning)
   }

@@ -7,6 +7,7 @@ import ../rules/leaflets { Test }
 import ../words
 import ./leaflet { LeafletButton }
 import ./parts { TestIcon }
+import ./welcome { Welcome }
 
 pub view Appointments(on.done) {
   // A blank field isn't called a mistake until the person tries to go on.
@@ -23,6 +24,7 @@ pub view Appointments(on.done) {
     on.done()
   }
 
+  <Welcome/>
   <section class="panel">
     <h2>"Which appointments do you have?"</h2>
     <div class="tiles" role="group" aria-label="Your appointments">
@@ -37,7 +39,10 @@ pub view Appointments(on.done) {
           <EntryRow test={test} entry={entry} shows_fault={@has_tried}/>
         }
       </ul>
-      <footer><button class="primary">"Continue"<Icon name={icons.arrow_right}/></button></footer>
+      <footer>
+        <button type="button" class="ghost" on.click={patient.start_again()}>"Start again"</button>
+        <button class="primary">"Continue"<Icon name={icons.arrow_right}/></button>
+      </footer>
     </form>
   }
 }
