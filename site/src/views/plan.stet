@@ -10,6 +10,7 @@ import ./booking_list { BookingList }
 import ./day_chart { DayChart }
 import ./medicines { Medicines }
 import ./parts { LeafletTag }
+import ./right_now { RightNow }
 import ./timeline { Timeline }
 
 pub view PlanScreen(plan: Plan) {
@@ -27,6 +28,7 @@ pub view PlanScreen(plan: Plan) {
       " If a test runs late, so does everything that is timed from its end."
     </p>
   </header>
+  <RightNow agenda={@agenda}/>
   <div class="overview">
     <section class="panel">
       <h2>"Your appointments"</h2>
@@ -51,13 +53,7 @@ fn dates_of(agenda: Agenda) -> List<Date> {
 view Warnings(agenda: Agenda) {
   minutes = agenda.events().map(event => event.minute())
   first = minutes.first() else return
-  last = minutes.last() else return
 
-  if first < patient.now < last {
-    <p class="alert warning">
-      "This plan has already begun. If you have missed a step, ring the department before you go."
-    </p>
-  }
   for i, fast in agenda.periods.filter(it => it.is_lengthened_fast()) key i {
     <p class="alert warning">
       "Together, your leaflets mean {fast.limit.label.lower_ascii()} for {words.length(fast.span.length())}, from {words.clock_and_date(fast.span.from)}. That is longer than any one of them asks, so check with the department if you are frail, pregnant or have diabetes."

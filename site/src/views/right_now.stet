@@ -1,0 +1,52 @@
+// What holds at this minute and what comes next, for someone who is partway through a plan.
+import icons { Icon }
+import ../patient
+import ../rules/agenda { Agenda }
+import ../words
+import ./parts { LeafletTag, limit_picture, task_picture }
+
+pub view RightNow(agenda: Agenda) {
+  now = patient.now
+  events = agenda.events()
+
+  if not events.any(it => it.minute() <= now) { return }
+  if not (events.any(it => it.minute() > now) or agenda.tasks.any(it => it.span.has(now))) {
+    <p class="alert">"Everything in this plan is now in the past."</p>
+    return
+  }
+
+  holding = agenda.in_force_at(now)
+  due = agenda.tasks.filter(it => it.is_preparation() and it.span.has(now))
+
+  <section class="panel right-now">
+    <h2>"Right now, at {words.clock(now)}"</h2>
+    <ul>
+      for i, task in due key i {
+        <li class="task">
+          <Icon name={task_picture(task)}/>
+          <span>
+            <strong>{task.line.words}</strong>
+            " by {words.clock_seen_from(now, task.span.until)} "
+            <LeafletTag test={task.booking.test}/>
+          </span>
+        </li>
+      }
+      for period in holding key period.limit {
+        <li class="topic-{period.limit.topic.name}">
+          <Icon name={limit_picture(period.limit)}/>
+          <span>
+            <strong>{period.limit.label}</strong>" {words.ending(period, seen_from: now)} "
+            for i, source in period.sources key i { <LeafletTag test={source.booking.test}/> }
+          </span>
+        </li>
+      }
+      if holding.is_empty() and due.is_empty() { <li>"Nothing is restricted just now."</li> }
+    </ul>
+    <p class="muted">
+      if events.first_where(it => it.minute() > now) is some(next) {
+        "Your next step is at {words.clock_seen_from(now, next.minute())}. "
+      }
+      "If you have missed a step, ring the department before you go."
+    </p>
+  </section>
+}
