@@ -141,3 +141,25 @@ main > .alert { margin: 0; font-size: 0.95rem }
 
   & button { background: var(--card); font-size: inherit }
 }
+
+.actions { display: flex; flex-wrap: wrap; gap: 0.6rem; margin-top: 0.3rem }
+.actions button, .panel > footer button { min-height: 2.75rem; padding-inline: 1.1rem }
+.actions button:not(.primary) { border: 1px solid var(--border); background: var(--card) }
+
+@media print {
+  :root { --font-size: 13px; font-size: 13px }
+  body { background: none }
+  button, .masthead nav, .actions, .panel > footer, [role="tablist"], .toasts { display: none !important }
+  .masthead, main, .small-print { width: auto }
+  .masthead, .intro { padding-block: 0 0.5rem }
+  .small-print { padding-block: 1rem 0 }
+  h1 { font-size: 2rem }
+  h2, h3 { break-after: avoid }
+
+  /* Blocks break between sheets more reliably than grids do. */
+  main, .panel.day { display: block }
+  main > *, .panel.day > * { margin-bottom: 0.8rem !important }
+  .panel { padding: 0.8rem 0 0; border-width: 1px 0 0; border-radius: 0; background: none }
+  .overview { grid-template-columns: repeat(auto-fit, minmax(16rem, 1fr)); gap: 2rem }
+  .leaflet-tag, .test-icon, .alert { print-color-adjust: exact }
+}

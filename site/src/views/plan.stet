@@ -27,6 +27,11 @@ pub view PlanScreen(plan: Plan) {
       }
       " If a test runs late, so does everything that is timed from its end."
     </p>
+    <div class="actions">
+      <button class="primary" on.click={Window.print()}>
+        <Icon name={icons.printer}/>"Print my plan"
+      </button>
+    </div>
   </header>
   <RightNow agenda={@agenda}/>
   <div class="overview">

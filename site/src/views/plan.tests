@@ -153,3 +153,12 @@ fn hours_of_bars(tab: BrowserTab, class: Str) -> List<(F64, F64)> {
     ((left * 96.0).round() / 4.0, ((left + bar.width / track.width) * 96.0).round() / 4.0)
   })
 }
+
+test "the printout has the whole plan, and no controls" {
+  tab = open_busy_morning()
+  rows = tab.texts(css(".event"))
+  tab.click("Print my plan")
+  tab.set_printing(true)
+  expect tab.texts(css(".event")) == rows and tab.is_visible("Your medicines")
+  expect not tab.is_visible("Print my plan") and not tab.is_visible("About you")
+}

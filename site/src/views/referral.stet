@@ -55,6 +55,7 @@ view Script(paragraphs: List<Text>) {
       for i, paragraph in paragraphs key i { <p>{paragraph}</p> }
     </blockquote>
     <footer>
+      <button on.click={Window.print()}><Icon name={icons.printer}/>"Print"</button>
       <button on.click={copy_script()}><Icon name={icons.copy_icon}/>"Copy the question"</button>
     </footer>
   </section>

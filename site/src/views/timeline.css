@@ -40,3 +40,12 @@ p { margin: 0 }
   time { padding: 0; text-align: start }
   .event { padding-left: 2.6rem }
 }
+
+@media print {
+  .moment { break-inside: avoid }
+  .event { padding-right: 2rem; padding-bottom: 0.6rem }
+  .marker { print-color-adjust: exact }
+
+  /* A box to tick off. */
+  .task::after, .visit::after { content: ""; position: absolute; top: 0.35rem; right: 2px; width: 1.2rem; height: 1.2rem; border: 1.5px solid var(--foreground); border-radius: 3px }
+}
