@@ -16,6 +16,8 @@ pub fn explain(problem: Problem, person: Circumstances) -> Explanation {
   (title, first, second) = match problem {
     :clash(task, restriction) => (clash_title(task), quoted(task), quoted(restriction))
     :overlap(first, second) => (Text("Two appointments overlap"), visit(first), visit(second))
+    :no_time(task, during) =>
+      (Text("A step falls during another test"), quoted(task), visit(during))
     :spoiled(earlier, later, caution) => (
       "Your {earlier.test.noun} comes too soon before your {later.test.noun}",
       waiting(earlier, later.test, caution),

@@ -8,6 +8,7 @@ import ./safety
 pub type Problem =
   | clash(task: Instruction, restriction: Instruction)
   | overlap(first: Booking, second: Booking)
+  | no_time(task: Instruction, during: Booking)
   | spoiled(earlier: Booking, later: Booking, caution: Caution)
   | journey(booking: Booking, restriction: Instruction)
   | night(task: Instruction)
@@ -18,6 +19,7 @@ pub fn Problem.tests(self) -> List<Test> {
   match self {
     :clash(task, restriction) => [task.booking.test, restriction.booking.test]
     :overlap(first, second) => [first.test, second.test]
+    :no_time(task, during) => [task.booking.test, during.test]
     :spoiled(earlier, later, _) => [earlier.test, later.test]
     :night(task) => [task.booking.test]
     // A journey or a ride that breaks its own leaflet would break it at any time of any day.
@@ -134,6 +136,17 @@ fn rides(booking: Booking, bookings: [Booking], answer: Ride?) -> List<Problem> 
     .map(restriction => Problem.ride(booking, ride, restriction))
 }
 
+// No leaflet thinks to forbid a drink inside a scanner, but a task that's due wholly during another
+// test can't be done either. If that test's leaflet does forbid it, it's reported as a clash.
+fn crowded_out(during: Booking, bookings: [Booking]) -> List<Problem> {
+  instructions_for(bookings)
+    .filter(
+      it => it.is_preparation() and during.start <= it.span.from and it.span.until <= during.end()
+    )
+    .filter(task => not during.instructions().any(it => do_clash(task, it)))
+    .map(task => Problem.no_time(task, during))
+}
+
 fn broken_nights(bookings: [Booking], person: Circumstances) -> List<Problem> {
   instructions_for(bookings)
     .filter(it => not person.can_get_up and it.is_preparation() and it.falls_in(person.nights))
@@ -148,9 +161,11 @@ fn conflicts(bookings: [Booking]) -> List<Problem> {
   overlaps(bookings) + clashes(bookings) + spoiled_tests(bookings)
 }
 
-pub fn find_problems(bookings: [Booking], person: Circumstances) -> List<Problem> {
-  claim if result.is_empty() { safety.is_safe(bookings, person) }
-  claim if result.all(it => not it.is_about_timing()) { safety.are_compatible(bookings) }
+// The problems of fitting the leaflets into this person's day.
+fn obstacles(bookings: [Booking], person: Circumstances) -> List<Problem> {
+  claim if result.is_empty() and safety.has_no_clash(bookings) {
+    safety.can_travel(bookings, person)
+  }
 
   prove every booking in bookings {
     if safety.has_no_clash(bookings) { safety.can_go_out(bookings, booking, 0) }
@@ -158,11 +173,17 @@ pub fn find_problems(bookings: [Booking], person: Circumstances) -> List<Problem
     safety.visit_is_required(bookings, booking)
   }
 
-  between_leaflets = conflicts(bookings)
-  prove if not safety.are_compatible(bookings) { between_leaflets[0].is_about_timing() }
-
-  between_leaflets
+  bookings.flat_map(it => crowded_out(it, bookings))
     + bookings.flat_map(it => journeys(it, bookings, person.journey))
     + broken_nights(bookings, person)
     + bookings.flat_map(it => rides(it, bookings, person.rides.get(it.test)))
+}
+
+pub fn find_problems(bookings: [Booking], person: Circumstances) -> List<Problem> {
+  claim if result.is_empty() { safety.can_travel(bookings, person) }
+  claim if result.all(it => not it.is_about_timing()) { safety.are_compatible(bookings) }
+
+  found = conflicts(bookings) + obstacles(bookings, person)
+  prove if not safety.are_compatible(bookings) { found[0].is_about_timing() }
+  found
 }

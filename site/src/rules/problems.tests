@@ -6,6 +6,7 @@ fn summary(problem: Problem) -> Text {
   match problem {
     :clash(task, restriction) => "{task.line.words} / {restriction.line.words}"
     :overlap(first, second) => "{first.test.name} overlaps {second.test.name}"
+    :no_time(task, during) => "{task.line.words} during {during.test.name}"
     :spoiled(earlier, later, _) => "{earlier.test.name} spoils {later.test.name}"
     :journey(booking, _) => "journey to {booking.test.name}"
     :night(task) => "night: {task.line.words}"
@@ -33,6 +34,14 @@ test "water doesn't clash with water only, but a meal clashes with a fast" {
   expect found([at(:pelvis, 9 * hour), at(:blood, 10 * hour)]).is_empty()
   expect found([at(:blood, 9 * hour), at(:treadmill, 11 * hour)])
     == ["Eat a light meal, such as white toast / Do not eat anything, even sweets or gum"]
+}
+
+test "a drink that's due wholly during another test can't be had" {
+  scan = at(:pelvis, 11 * hour)
+  expect found([scan, at(:ct, 9 * hour + 30)]) == ["Drink 1 litre of water during ct"]
+  expect found([scan, at(:ct, 9 * hour + 15)]).is_empty()
+  expect found([scan, at(:abdomen, 9 * hour + 30)])
+    == ["Drink 1 litre of water / Do not drink anything, even water"]
 }
 
 test "appointments overlap from the time to check in" {

@@ -71,13 +71,13 @@ pub spec fn is_safe_ride(bookings: [Booking], booking: Booking, ride: Ride) -> B
   }
 }
 
-pub spec fn is_safe(bookings: [Booking], person: Circumstances) -> Bool {
-  can_travel = every booking in bookings { can_go_out(bookings, booking, person.journey) }
+pub spec fn can_travel(bookings: [Booking], person: Circumstances) -> Bool {
+  can_get_there = every booking in bookings { can_go_out(bookings, booking, person.journey) }
   can_get_home = every booking in bookings {
     if person.rides.get(booking.test) is some(ride) { is_safe_ride(bookings, booking, ride) }
   }
 
-  are_compatible(bookings) and can_travel and can_get_home
+  can_get_there and can_get_home
 }
 
 // The code works on instructions, which require and forbid just what the leaflets do.

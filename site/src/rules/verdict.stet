@@ -6,7 +6,8 @@ import ./safety
 
 // Only `judge` can make a Plan, and the timeline can only be drawn from one.
 pub type Plan { pub readonly bookings: List<Booking>, pub readonly person: Circumstances }
-  claim safety.is_safe(@bookings, @person)
+  claim safety.are_compatible(@bookings)
+  claim safety.can_travel(@bookings, @person)
   // Someone who mustn't drive home is never given a plan without being asked how they'll get there.
   claim every booking in @bookings {
     if safety.is_forbidden(@bookings, :drive, booking.end()) { @person.rides.has(booking.test) }
@@ -15,7 +16,7 @@ pub type Plan { pub readonly bookings: List<Booking>, pub readonly person: Circu
 pub type Verdict = plan(Plan) | referral(List<Problem>) | ride_unknown
 
 pub fn judge(bookings: [Booking], person: Circumstances) -> Verdict {
-  claim if not safety.has_no_clash(bookings) { result is :referral(_) }
+  claim if not safety.are_compatible(bookings) { result is :referral(_) }
   claim if result is :plan(plan) { plan.bookings == bookings and plan.person == person }
 
   found = find_problems(bookings, person)

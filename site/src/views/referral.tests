@@ -64,6 +64,12 @@ test "each problem has its own sentence for the desk" {
   ]
 }
 
+test "a drink that's due inside the scanner is a question for staff" {
+  tab = open_outcome([(:ct, "2027-03-10", "09:30"), (:pelvis, "2027-03-10", "11:00")])
+  expect tab.texts(css(".script p"))[1]
+    == "The pelvic ultrasound leaflet says “Drink 1 litre of water” from 9:30 am to 10:00 am on Wednesday 10 March, but I will be having my CT scan then."
+}
+
 test "going home alone after sedation is a question for staff" {
   tab = open_outcome([(:gastroscopy, "2027-03-10", "14:00")])
   answer(tab, () => tab.click("On my own, by taxi, bus or on foot"))
