@@ -1,8 +1,11 @@
 // The plan, for appointments that all fit together.
+import browser
 import icons { Icon }
 import time { Date }
+import widgets/toasts
 import ../calendar
 import ../patient
+import ../reminders
 import ../rules/agenda { Agenda }
 import ../rules/verdict { Plan }
 import ../words
@@ -31,6 +34,9 @@ pub view PlanScreen(plan: Plan) {
       <button class="primary" on.click={Window.print()}>
         <Icon name={icons.printer}/>"Print my plan"
       </button>
+      <button on.click={download_reminders(@agenda)}>
+        <Icon name={icons.calendar_plus}/>"Add to my calendar"
+      </button>
     </div>
   </header>
   <RightNow agenda={@agenda}/>
@@ -43,6 +49,14 @@ pub view PlanScreen(plan: Plan) {
   </div>
   <Warnings agenda={@agenda}/>
   for date in dates_of(@agenda) { <Day agenda={@agenda} date={date}/> }
+}
+
+fn download_reminders(agenda: Agenda) {
+  Files.download(File([reminders.calendar_file(agenda, patient.now)], "getting-ready.ics"))
+  toasts.show(
+    "Open the file to add its reminders. If an appointment moves, delete them and add them again.",
+    duration: 12s,
+  )
 }
 
 // The dates on which something happens, or a restriction holds.

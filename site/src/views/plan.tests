@@ -162,3 +162,31 @@ test "the printout has the whole plan, and no controls" {
   expect tab.texts(css(".event")) == rows and tab.is_visible("Your medicines")
   expect not tab.is_visible("Print my plan") and not tab.is_visible("About you")
 }
+
+test "the calendar file has the merged plan, in real time" {
+  tab = open_outcome(
+    [(:blood, "2027-07-07", "09:00"), (:abdomen, "2027-07-07", "10:00")],
+    zone: "Europe/London",
+  )
+  tab.click("Add to my calendar")
+  file = tab.downloads()[0].text()
+  expect file.lines().all(line => line.size <= 75)
+  lines = file.replace("\r\n ", "").lines()
+  expect lines
+      .filter(
+        it => it.starts_with("DTSTART") or it.starts_with("DTEND") or it.starts_with("SUMMARY")
+      )
+      .join(" ")
+    == [
+      "DTSTART:20270706T220000Z DTEND:20270707T093000Z SUMMARY:No food",
+      "DTSTART:20270706T220000Z DTEND:20270707T070000Z SUMMARY:Water only",
+      "DTSTART:20270707T070000Z DTEND:20270707T093000Z SUMMARY:Nothing to drink",
+      "DTSTART:20270707T075000Z DTEND:20270707T081500Z SUMMARY:Check in for your fasting blood test",
+      "DTSTART:20270707T085000Z DTEND:20270707T093000Z SUMMARY:Check in for your abdominal ultrasound",
+    ].join(" ")
+  expect lines.any(
+    it => it.starts_with(
+      `DESCRIPTION:Fasting blood test leaflet: Drink only plain water\, from 10 hours before`
+    )
+  )
+}

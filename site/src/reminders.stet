@@ -1,0 +1,59 @@
+// Writes a plan as an iCalendar file (RFC 5545), so that a phone can ring for each step.
+import time
+import ./calendar
+import ./rules/agenda { Agenda, Period }
+import ./rules/bookings { Instruction }
+import ./rules/span { Span }
+import ./words
+
+const longest_line = 75
+
+pub fn calendar_file(agenda: Agenda, now: Int) -> Text {
+  lines = ["BEGIN:VCALENDAR", "VERSION:2.0", "PRODID:-//Getting Ready//Plan//EN"].map(
+    it => Text(it)
+  )
+    + agenda.periods.flat_map(period => event(period.limit.label, period.span, period.sources, now))
+    + agenda.tasks.flat_map(task => event(title_of(task), task.span, [task], now))
+    + [Text("END:VCALENDAR")]
+
+  lines.map(line => folded(line)).join("")
+}
+
+fn title_of(task: Instruction) -> Text {
+  if task.is_visit() { "Check in for your {task.booking.test.noun}" } else { task.line.words }
+}
+
+fn event(title: Str, span: Span, sources: [Instruction], now: Int) -> List<Text> {
+  quotes = sources.map(it => {
+    "{it.booking.test.title} leaflet: {it.line.words}, {words.interval(it.booking.test, it.line)}."
+  })
+
+  [
+    "BEGIN:VEVENT",
+    "UID:{stamp(span.from)}-{title.lower_ascii().replace(" ", "-").replace(",", "")}@getting-ready",
+    "DTSTAMP:{stamp(now)}",
+    "DTSTART:{stamp(span.from)}",
+    "DTEND:{stamp(span.until)}",
+    "SUMMARY:{escaped(title)}",
+    "DESCRIPTION:{escaped(quotes.join(" "))} This is from a sample leaflet. Ask staff about your medicines.",
+    "BEGIN:VALARM",
+    "ACTION:DISPLAY",
+    "DESCRIPTION:{escaped(title)}",
+    "TRIGGER:PT0M",
+    "END:VALARM",
+    "END:VEVENT",
+  ]
+}
+
+fn stamp(minute: Int) -> Text {
+  time.format(calendar.moment_of(minute)).replace(".000", "").replace("-", "").replace(":", "")
+}
+
+fn escaped(text: Str) -> Text { text.replace(",", `\,`).replace(";", `\;`) }
+
+// A long line goes on in lines that begin with a space.
+fn folded(line: Str) -> Text {
+  start = line.first_bytes(longest_line)
+  rest = line.strip_prefix(start) else panic("a line begins with its own first bytes")
+  if rest.is_empty() { "{start}\r\n" } else { "{start}\r\n{folded(" {rest}")}" }
+}
