@@ -94,6 +94,11 @@ button.primary, .button.primary { min-height: 2.75rem; padding-inline: 1.25rem; 
 .lead { max-width: 42rem; margin: 0; font-size: 1.1rem; color: var(--muted-foreground) }
 .notice { justify-items: start }
 
+@media (width < 23.5rem) {
+  .step-number { display: none }
+  .masthead .brand + nav a { padding-inline: 0.7rem }
+}
+
 @media (width < 30rem) {
   .masthead nav { width: 100%; justify-content: space-between; gap: 0 }
   .masthead nav a { gap: 0.3rem; padding-inline: 0.3rem 0.55rem; font-size: 0.8rem }
@@ -143,7 +148,7 @@ main > .alert { margin: 0; font-size: 0.95rem }
 }
 
 .actions { display: flex; flex-wrap: wrap; gap: 0.6rem; margin-top: 0.3rem }
-.actions button, .panel > footer button { min-height: 2.75rem; padding-inline: 1.1rem }
+.actions button, .panel > footer button { min-height: 2.75rem; padding-inline: 1.1rem; white-space: normal }
 .actions button:not(.primary) { border: 1px solid var(--border); background: var(--card) }
 
 @media print {

@@ -57,16 +57,25 @@ view ExampleBanner() {
 
 view Outcome() {
   match patient.outcome {
+    _ if patient.lacks_sleep_hours => <Unanswered
+      why="Your times for going to bed and getting up are the same, so we can't tell when you sleep."
+      link="Say when I sleep"
+    />
     :plan(plan) => <PlanScreen plan={plan}/>
     :referral(problems) => <Referral problems={problems}/>
-    :ride_unknown => <section class="panel notice">
-      <h1>"One more question"</h1>
-      <p>
-        "You won't be able to drive after an appointment, so we need to know how you will get home."
-      </p>
-      <a class="button primary" href={Step.questions.address()}>"Say how I will get home"</a>
-    </section>
+    :ride_unknown => <Unanswered
+      why="You won't be able to drive after an appointment, so we need to know how you will get home."
+      link="Say how I will get home"
+    />
   }
+}
+
+view Unanswered(why: Str, link: Str) {
+  <section class="panel notice">
+    <h1>"One more question"</h1>
+    <p>{why}</p>
+    <a class="button primary" href={Step.questions.address()}>{link}</a>
+  </section>
 }
 
 view Unfinished() {

@@ -37,6 +37,7 @@ live usual_nights = calendar.nights(calendar.dates_near(@bookings), 20 * hour, 9
 pub live asks_sleep = circumstances.sleep_matters(@bookings, @usual_nights + @person.nights)
 pub live asks_journey = circumstances.journey_matters(@bookings)
 pub live asks_ride_after = @bookings.filter(it => circumstances.ride_matters(it, @bookings))
+pub live lacks_sleep_hours = @asks_sleep and @answers.bedtime == @answers.waking
 pub live has_questions = @asks_sleep or @asks_journey or not @asks_ride_after.is_empty()
 
 task keep_time {

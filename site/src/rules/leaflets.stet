@@ -108,7 +108,7 @@ pub table Trace | label: Str {
   barium        | "barium"
   dye           | "contrast dye"
   sedation      | "sedation"
-  gas           | "air in the gut"
+  gas           | "a camera in the gut"
   exertion      | "hard exercise"
   drops         | "eye drops"
 }
@@ -138,7 +138,7 @@ pub fn Test.cautions(self) -> List<Caution> {
     ]
     :abdomen | :pelvis => [
       wait(:barium, 3 * day, "Barium in the gut blocks the sound waves"),
-      wait(:gas, day, "Air left in the gut by a camera test blocks the sound waves"),
+      wait(:gas, day, "The air that it leaves behind blocks the sound waves"),
     ]
     :ct => [wait(:barium, 7 * day, "Barium in the gut leaves streaks on the pictures")]
     :barium => [wait(:sedation, day, "Swallowing barium is not safe soon after sedation")]

@@ -45,5 +45,6 @@
 
 @media (width < 36rem) {
   .chart { font-size: 0.72rem }
+  .axis:has(span:nth-child(6)) span:nth-child(even) { display: none }
   .key { position: static; justify-content: end }
 }

@@ -14,9 +14,7 @@ pub view Questions(on.done) {
 
   fn submit() {
     @has_tried = true
-    if patient.asks_sleep and patient.answers.bedtime == patient.answers.waking {
-      return Window.focus("waking")
-    }
+    if patient.lacks_sleep_hours { return Window.focus("waking") }
 
     match patient.asks_ride_after.first_where(it => not patient.person.rides.has(it.test)) {
       some(booking) => Window.focus("ride-{booking.test.name}-escort")
@@ -74,7 +72,7 @@ view Sleep() {
         </select>
       </label>
     </div>
-    if answers.bedtime == answers.waking {
+    if patient.lacks_sleep_hours {
       <p class="danger" role="alert">"Choose two different times."</p>
     }
     <label class="choice">

@@ -1,0 +1,121 @@
+// Tests of the page as a whole.
+import test_tabs { BrowserTab, css, open_blank_tab, open_tab }
+import ./helpers { book, open_outcome }
+import ./rules/leaflets { Medicine, Test }
+
+with test_tabs
+
+// Ten tests, each a week after the last, with barium at the end.
+fn open_every_plan() -> BrowserTab {
+  open_outcome([
+    (:blood, "2027-03-08", "09:00"),
+    (:abdomen, "2027-03-15", "09:00"),
+    (:pelvis, "2027-03-22", "09:00"),
+    (:bone, "2027-03-29", "09:00"),
+    (:ct, "2027-04-05", "09:00"),
+    (:gastroscopy, "2027-04-12", "09:00"),
+    (:colonoscopy, "2027-04-19", "09:00"),
+    (:treadmill, "2027-04-26", "09:00"),
+    (:eyes, "2027-05-03", "09:00"),
+    (:barium, "2027-05-10", "09:00"),
+  ])
+}
+
+fn open_every_clash() -> BrowserTab {
+  open_outcome(Test.all.map(test => (test, "2027-03-10", "09:00")))
+}
+
+fn names_medicine(text: Str) -> Bool {
+  lower = text.lower_ascii()
+  ["medicine", "tablet", "dose", "insulin", "pill"].any(word => lower.contains(word))
+    or Medicine.all.any(medicine => lower.contains(medicine.label))
+}
+
+test "outside its own panel, neither a plan nor a referral speaks of medicines" {
+  set_time_limit(120s)
+  tab = if each(true, false) { open_every_plan() } else { open_every_clash() }
+  expect tab.count(css(".day, .problem")) >= 10
+  expect not tab.texts(css("main > :not(.overview, .medicines), .overview > :not(.medicines)"))
+    .any(it => names_medicine(it))
+  expect tab.texts(css(".medicines p")) == [
+    "Nothing here is an instruction about the medicines you already use, not even “No food” or “Nothing to drink”. If a dose falls in one of those times, ask the department what to do.",
+    "Ask before the day if you use:",
+  ]
+  expect tab.count(css(".medicines li")) == Medicine.all.size
+}
+
+test "no leaflet's own words speak of medicines" {
+  for test in Test.all {
+    expect not test.lines().any(line => names_medicine(line.words))
+    expect not test.cautions().any(caution => names_medicine(caution.reason))
+  }
+}
+
+test "ten tests at one time can still be put in an order that gives a plan" {
+  set_time_limit(120s)
+  tab = open_every_clash()
+  tab.click("The desk agreed to these times")
+  expect tab.count(css(".problem")) == 0 and tab.count(css(".verdict.danger")) == 0
+}
+
+test "there's no plan while the hours of sleep make no sense" {
+  tab = open_tab("/")
+  book(tab, :treadmill, "2027-03-10", "09:00")
+  tab.click("Continue")
+  tab.type("I go to bed at", "7:00 am")
+  tab.click("Your plan")
+  expect tab.texts(css("h1")) == ["One more question"]
+}
+
+test "someone who sleeps by day gets alarms by their own hours" {
+  tab = open_outcome([(:colonoscopy, "2027-03-10", "09:00")])
+  tab.click("About you")
+  tab.type("I go to bed at", "10:00 am")
+  tab.type("I get up at", "5:00 pm")
+  tab.click("Your plan")
+  expect tab.texts(css(".task:has(.note) .headline"))
+    == ["Drink the first litre of bowel preparation by 4:00 pm"]
+}
+
+test "saved answers that can't be read leave an empty form" {
+  tab = open_blank_tab()
+  tab.store(:local, "answers", `{"journey": -5}`)
+  tab.visit("/?step=nowhere")
+  expect tab.is_visible("Which appointments do you have?") and tab.count(css(".entry")) == 0
+}
+
+test "every screen fits a small phone" {
+  set_time_limit(120s)
+  tab = open_tab("/")
+  tab.resize(340, 700)
+  tab.click(each("One test spoils another", "Three tests that fit"))
+  for step in ["Your plan", "About you", "Appointments"] {
+    tab.click(step)
+    expect not tab.overflows_horizontally(css("html"))
+  }
+}
+
+test "clicking and typing at random breaks nothing" {
+  set_time_limit(120s)
+  tab = open_tab("/")
+  tab.click(each("Two leaflets disagree", "One test spoils another", "Three tests that fit"))
+  tab.run_random_steps(80)
+}
+
+type HalfHour = Int where 0 <= it < 48
+type DayOfMonth = Int where 26 <= it <= 29
+
+test "any appointments around a change of the clocks get a plan or a question" (
+  booked: [(Test, DayOfMonth, HalfHour); 3],
+) {
+  set_time_limit(120s)
+  written = Map.of(
+    booked,
+    ((test, day, half)) => (test, ("2027-03-{day}", "{(half / 2).zero_pad(2)}:{half % 2 * 3}0")),
+  )
+  tab = open_outcome(
+    written.keys().map(test => (test, written[test].0[..], written[test].1[..])),
+    zone: "Europe/London",
+  )
+  expect tab.count(css(".bookings")) + tab.count(css(".script")) == 1
+}
