@@ -51,6 +51,9 @@ pub fn Agenda.of(plan: Plan) -> Agenda {
     result.tasks.has(it) or result.periods.any(period => period.names(it))
   }
 
+  // A period never shows a looser limit than some leaflet sets, or one that no leaflet does.
+  claim every period in result.periods { period.is_strictest(instructions_for(plan.bookings)) }
+
   instructions = instructions_for(plan.bookings)
   knows_journey = circumstances.journey_matters(plan.bookings)
   Agenda {
@@ -60,11 +63,20 @@ pub fn Agenda.of(plan: Plan) -> Agenda {
   }
 }
 
+spec fn Period.is_strictest(self, instructions: [Instruction]) -> Bool {
+  every minute: Int {
+    if @span.has(minute) {
+      merge.strictest_at(instructions, @limit.topic, minute) == @limit
+    }
+  }
+}
+
 spec fn Period.names(self, instruction: Instruction) -> Bool {
   @sources.has(instruction) or @overruled.has(instruction)
 }
 
 fn periods(instructions: [Instruction], topic: Topic) -> List<Period> {
+  claim every period in result { period.is_strictest(instructions) }
   claim every it in instructions {
     if it.is_about(topic) { result.any(period => period.names(it)) }
   }
