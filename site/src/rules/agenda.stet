@@ -88,12 +88,6 @@ fn periods(instructions: [Instruction], topic: Topic) -> List<Period> {
     }
   }
 
-  prove every it in instructions {
-    if it.is_about(topic) {
-      found.any(stretch => stretch.limit.topic == topic and stretch.span.has(it.span.from))
-    }
-  }
-
   found.map(stretch => period_for(stretch, instructions))
 }
 

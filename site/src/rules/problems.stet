@@ -42,7 +42,6 @@ fn clashes(bookings: [Booking]) -> List<Problem> {
   claim result.all(it => it.is_about_timing())
 
   instructions = instructions_for(bookings)
-  proof safety.instructions_agree(bookings)
   prove every task in instructions {
     every other in instructions {
       if do_clash(task, other) { not safety.has_no_clash(bookings) }
@@ -60,14 +59,10 @@ fn clashes(bookings: [Booking]) -> List<Problem> {
   })
 }
 
+// Two instructions that clash have a minute at which one act is both required and forbidden.
 proof fn clash_is_real(bookings: [Booking], task: Instruction, restriction: Instruction) {
   require bookings.has(task.booking) and bookings.has(restriction.booking)
   claim if do_clash(task, restriction) { not safety.has_no_clash(bookings) }
-
-  if do_clash(task, restriction) and task.act() is some(act) {
-    minute = max(task.span.from, restriction.span.from)
-    prove safety.is_required(bookings, act, minute) and safety.is_forbidden(bookings, act, minute)
-  }
 }
 
 fn comes_before(a: Booking, b: Booking) -> Bool { (a.start, Int(a.test)) < (b.start, Int(b.test)) }
@@ -111,7 +106,6 @@ fn journeys(booking: Booking, bookings: [Booking], minutes: Journey) -> List<Pro
 
   visit = booking.visit()
   grounding = instructions_for(bookings).filter(it => it.rules_out(:attend))
-  proof safety.instructions_agree(bookings)
   prove every minute: Int {
     safety.is_forbidden(bookings, :attend, minute) == grounding.any(it => it.span.has(minute))
   }

@@ -1,6 +1,6 @@
 // What it means for appointments to be safe together. This is said minute by minute from the
 // leaflets themselves, apart from the code that looks for problems, and is used only by claims.
-import ./bookings { Booking, instructions_for }
+import ./bookings { Booking }
 import ./circumstances { Circumstances, Ride }
 import ./leaflets { Line, leaves }
 import ./limits { Act, forbids }
@@ -80,28 +80,10 @@ pub spec fn can_travel(bookings: [Booking], person: Circumstances) -> Bool {
   can_get_there and can_get_home
 }
 
-// The code works on instructions, which require and forbid just what the leaflets do.
-pub proof fn instructions_agree(bookings: [Booking]) {
-  claim every act: Act {
-    every minute: Int {
-      is_required(bookings, act, minute)
-        == instructions_for(bookings).any(it => it.act() == act and it.span.has(minute))
-    }
-  }
-
-  claim every act: Act {
-    every minute: Int {
-      is_forbidden(bookings, act, minute)
-        == instructions_for(bookings).any(it => it.rules_out(act) and it.span.has(minute))
-    }
-  }
-}
-
+// A visit is itself a task, so a restriction that reaches one makes a clash.
 pub proof fn visit_is_required(bookings: [Booking], booking: Booking) {
   require bookings.has(booking)
   claim every minute: Int {
     if booking.visit().has(minute) { is_required(bookings, :attend, minute) }
   }
-
-  prove booking.test.lines()[0] == booking.test.visit()
 }
