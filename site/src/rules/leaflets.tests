@@ -11,3 +11,53 @@ test "every trace that a test leaves can spoil some test, and each caution can c
     expect Test.all.any(test => test.cautions().any(caution => caution.trace == trace))
   }
 }
+
+fn summary(line: Line) -> Text {
+  name: Text = match line.rule {
+    :task(act) => act.name
+    :limit(limit) => limit.name
+  }
+
+  "{name} {line.from}..{line.until}"
+}
+
+// The proofs take the leaflets as they find them, so a slip in one would show only here.
+test "each leaflet's times, in minutes from its start" {
+  expect Test.all.map(test => test.lines().map(summary).join(", ")) == [
+    "attend -10..15, no_food -600..15, water_only -600..15",
+    "attend -10..30, no_food -360..30, clear_fluids -360..-120, no_drink -120..30",
+    "attend -10..30, drink_water -90..-60, full_bladder -60..30",
+    "attend -15..30, no_food -240..30, clear_fluids -240..30, drink_water -60..-30, drink_water 30..210",
+    "attend -15..45, no_food -360..45, no_drink -360..45, drink_water 45..225",
+    "attend -10..20",
+    "attend -30..90, no_food -360..90, clear_fluids -360..-120, no_drink -120..90, escorted 90..1530",
+    "attend -30..120, low_fibre -4320..-1440, no_food -1440..120, clear_fluids -1440..-120, drink_bowel_prep -1080..-1020, stay_home -1080..-900, drink_bowel_prep -300..-240, stay_home -300..-120, no_drink -120..120, escorted 120..1560",
+    "attend -15..45, no_caffeine -1440..0, eat -180..-120, no_food -120..45, no_drink 0..45",
+    "attend -15..90, no_driving 90..450",
+  ]
+}
+
+fn waits(later: Test) -> Text {
+  later.cautions()
+    .flat_map(caution => {
+      Test.all
+        .filter(it => it != later and leaves(it, caution.trace))
+        .map(it => "{it.name} {caution.wait / hour}")
+    })
+    .join(", ")
+}
+
+test "the hours that each test has to wait after another" {
+  expect Test.all.map(waits) == [
+    "barium 10, ct 24, treadmill 12",
+    "barium 72, gastroscopy 24, colonoscopy 24",
+    "barium 72, gastroscopy 24, colonoscopy 24",
+    "barium 168",
+    "gastroscopy 24, colonoscopy 24",
+    "barium 168, ct 168",
+    "barium 72, colonoscopy 24",
+    "barium 168, gastroscopy 24",
+    "gastroscopy 24, colonoscopy 24, eyes 6",
+    "gastroscopy 24, colonoscopy 24",
+  ]
+}

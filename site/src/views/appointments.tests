@@ -38,6 +38,8 @@ test "a leaflet can be read whole" {
     "Do not empty your bladder, from 1 hour before until the test is over.",
     "Be at the hospital, from 10 minutes before until the test is over.",
   ]
+  expect tab.texts(css(".cautions li"))[0]
+    == "Wait 3 days after a test with barium. Barium in the gut blocks the sound waves."
   expect tab.is_visible("Ask the department for advice if you use water tablets.")
   tab.click("Close")
   expect tab.count(role(:dialog)) == 0

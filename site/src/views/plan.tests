@@ -71,6 +71,42 @@ test "each instruction names its leaflet and its interval, even one that's overr
   ]
 }
 
+test "each visit says when it starts and ends, and each all clear names the leaflet that ended last" {
+  tab = open_busy_morning()
+  expect tab.texts(css(".visit .wording")) == [
+    "It starts at 8:30 am and should be over by 8:45 am.",
+    "It starts at 9:30 am and should be over by 10:00 am.",
+    "It starts at 1:00 pm and should be over by 2:30 pm.",
+  ]
+  expect tab.texts(css(".all-clear .source"))[..2] == [
+    "Pelvic ultrasound leaflet End of “Keep your bladder full”.",
+    "Gastroscopy leaflet End of “No food”.",
+  ]
+}
+
+test "an early start has its notes about sleep" {
+  tab = open_outcome([(:ct, "2027-03-10", "07:30")])
+  expect tab.texts(css(".event:has(.note) .headline strong, .note")) == [
+    "No food",
+    "This begins while you are usually asleep.",
+    "Clear fluids only",
+    "This begins while you are usually asleep.",
+    "Drink 500 ml of water",
+    "This falls in your sleeping hours, so set an alarm.",
+    "You will be away from home, so take it with you.",
+    "Leave home",
+    "Set an alarm for this.",
+    "Drink plenty of water to clear the dye",
+    "You will be away from home, so take it with you.",
+  ]
+}
+
+test "a fast that begins at midnight is listed once, on the day that it begins" {
+  tab = open_outcome([(:blood, "2027-03-10", "10:00")])
+  expect tab.texts(css(".day h2, .carried li, .moment time"))
+    == ["Wednesday 10 March", "midnight", "9:50 am", "10:15 am"]
+}
+
 test "a fast that two leaflets lengthen is pointed out" {
   expect open_busy_morning().texts(css(".alert")) == [
     "Together, your leaflets mean no food for 16 hours, from 10:30 pm on Tuesday 9 March. That is longer than any one of them asks, so check with the department if you are frail, pregnant or have diabetes.",

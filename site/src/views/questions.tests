@@ -31,6 +31,8 @@ test "the ride home has to be chosen, and the answers are kept" {
   tab = open_tab("/")
   book(tab, :gastroscopy, "2027-03-10", "09:00")
   tab.click("Continue")
+  expect tab.texts(css("legend"))
+    == ["How will you get home after your gastroscopy, at about 10:30 am on Wednesday 10 March?"]
   tab.type("Getting to the hospital takes", "45 minutes")
   tab.click("Check my appointments")
   expect tab.texts(role(:alert)) == ["Choose how you will get home."]

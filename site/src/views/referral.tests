@@ -83,9 +83,11 @@ test "going home alone after sedation is a question for staff" {
 
 test "a journey that's too long for the leaflet is a question for staff" {
   tab = open_outcome([(:colonoscopy, "2027-03-10", "14:00")])
-  answer(tab, () => tab.type("Getting to the hospital takes", "2 hours"))
+  answer(tab, () => tab.type("Getting to the hospital takes", "2 hours 30 minutes"))
+  expect tab.texts(css(".script p"))[1]
+    == "My journey for the colonoscopy takes 2 hours 30 minutes, but the colonoscopy leaflet says “Stay at home” from 9:00 am to 12 noon on Wednesday 10 March."
   expect tab.texts(css(".side p"))[0]
-    == "My journey takes 2 hours, so for the colonoscopy I would be out from 11:30 am to 6:00 pm on Wednesday 10 March."
+    == "My journey takes 2 hours 30 minutes, so for the colonoscopy I would be out from 11:00 am to 6:30 pm on Wednesday 10 March."
   expect tab.texts(css(".script p")).last()
     == "No other time would help with my journey. What should I do about it?"
 }
