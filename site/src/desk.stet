@@ -4,8 +4,7 @@ import ./rules/circumstances { Circumstances }
 import ./rules/problems { Problem }
 import ./words
 
-// What to say, a paragraph at a time. `proposed` is an order that would work, if any
-// does.
+// What to say, a paragraph at a time. `proposed` is an order that would work, if any does.
 pub fn script(
   bookings: [Booking],
   problems: [Problem],
