@@ -45,9 +45,9 @@ one which passes has no clash, overlap or spoiled test. That the search finds on
 tests, moves few of them and never moves one that has begun is only tested.
 
 **The page never advises changing a medicine.**
-This is tested, and not proved. A leaflet's timed lines have no way to name a person's own medicine,
-and its list of medicines only feeds one panel, which says to ask. A test holds that panel to its
-exact words, and searches the rest of a plan and a referral, with all ten leaflets, for any mention.
+This is tested, and not proved. A leaflet lists the medicines that matter to it apart from its timed
+lines, and wherever that list is shown, the page only says to ask staff. Tests hold those sentences to
+their exact words, and search the rest of a plan and a referral, with all ten leaflets, for any mention.
 Bowel preparation is given just as its leaflet has it, and is never moved or dropped to suit another.
 
 The proofs take the leaflets, and the tables of what forbids or spoils what, as they find them. Tests

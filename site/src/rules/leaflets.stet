@@ -162,7 +162,7 @@ pub fn Test.cautions(self) -> List<Caution> {
   }
 }
 
-// A leaflet can only name a medicine, as one to ask staff about. It has no way to say more.
+// The medicines that a leaflet says to ask staff about. They're never named in a timed line.
 pub table Medicine | label: Str {
   diabetes         | "insulin or tablets for diabetes"
   thinners         | "blood thinners"
