@@ -1,0 +1,120 @@
+// No search can know every way to name a medicine. So this doesn't look for what the page mustn't
+// say: wording.txt lists all that it may, and every string in its source has to be there.
+//
+// Before you add a line to that list, read it as a patient would. It mustn't tell her to start,
+// stop, skip, delay or change any medicine.
+const sources = embed "src/"
+const approved_list: Str = embed "wording.txt"
+
+// Reads Stet source, and keeps each string that has a letter in it. A hole is kept as `{}`.
+type Scanner { source: [u8], at: Int = 0, found: List<Text> = [] }
+
+fn strings_in(source: [u8]) -> List<Text> {
+  var scanner = Scanner { source }
+  scanner.read_code()
+  if scanner.at < source.size { panic("a brace closes that never opened") }
+  scanner.found
+}
+
+// Reads up to the brace that closes this block or hole, or else to the end.
+fn Scanner.read_code(edit self) {
+  while @at < @source.size and @source[@at] != '}' {
+    (before, rest) = (@source[..@at], @source[@at..])
+    @at += 1
+    match rest {
+      ['/', '/', ..] => @at += rest.find('\n') else rest.size - 1
+      ['"', ..] => @read_string(is_unseen: leads_to_unseen(before))
+      ['`', ..] => {
+        raw = rest[1..].cut('`').0
+        @keep(raw)
+        @at += raw.size + 1
+      }
+      ['{', ..] => {
+        @read_code()
+        @at += 1
+      }
+      else => {}
+    }
+  }
+}
+
+// A patient never sees a test's title, a panic's message or the value of one of these attributes.
+fn leads_to_unseen(before: [u8]) -> Bool {
+  ["\ntest ", "panic(", " class=", " id=", " name=", " role=", " type=", " aria-hidden="].any(
+    it => before.ends_with(it)
+  )
+}
+
+fn Scanner.read_string(edit self, is_unseen: Bool) {
+  var text = List<u8>()
+  while @source[@at] != '"' {
+    byte = @source[@at]
+    @at += 1
+    text.push(byte)
+    if byte == '\\' {
+      text.push(@source[@at])
+      @at += 1
+    } else if byte == '{' {
+      @read_code()
+      text.push('}')
+      @at += 1
+    }
+  }
+
+  @at += 1
+  if not is_unseen { @keep(text) }
+}
+
+fn Scanner.keep(edit self, text: [u8]) {
+  if text.any(byte => byte is 'a'..='z' | 'A'..='Z') { @found.push(text.utf8_lossy().trim()) }
+}
+
+test "a string is found in markup, in a hole and in backticks, but not in a comment" {
+  source = [
+    `// "Unsaid"`,
+    `view A() { <p class="unsaid" title="One">"Two {if x { "three" } else { "4" }} \"five\""</p> }`,
+    "const raw = `Six`",
+  ].join("\n")
+
+  expect strings_in(source) == ["One", "three", `Two {} \"five\"`, "Six"]
+}
+
+data Phrase { file: Text, words: Text }
+
+fn phrases_in_page() -> List<Phrase> {
+  sources
+    .filter(((file, _)) => file.ends_with(".stet"))
+    .flat_map(((file, source)) => strings_in(source).map(words => Phrase { file, words }))
+}
+
+// The list has each file's name after a `#`, and then that file's strings.
+fn approved_phrases() -> List<Phrase> {
+  var found = List<Phrase>(), file = ""
+  for line in approved_list.lines().filter(it => not it.is_empty()) {
+    match line.strip_prefix("# ") {
+      some(name) => file = name
+      none => found.push(Phrase { file, words: line })
+    }
+  }
+
+  found
+}
+
+test "the page has no words but those that are approved" {
+  approved = Set.of(approved_phrases())
+  expect phrases_in_page().filter(it => not approved.has(it)) == []
+}
+
+test "no words stay approved once the page has dropped them" {
+  said = Set.of(phrases_in_page())
+  expect approved_phrases().filter(it => not said.has(it)) == []
+}
+
+test "only the panel on medicines and a leaflet's own page use the list of medicines" {
+  users = sources
+    .filter(((file, _)) => file.ends_with(".stet"))
+    .filter(((_, source)) => source.replace("Medicines", "").contains("Medicine"))
+    .map(((file, _)) => Text(file))
+
+  expect users == ["rules/leaflets.stet", "views/leaflet.stet", "views/medicines.stet"]
+}

@@ -1,0 +1,379 @@
+# answers.stet
+Enter the date and time.
+Enter the date.
+Check the year. That is more than two years from today.
+Enter the time.
+
+# app.stet
+Getting Ready
+Steps
+step
+The leaflets here are samples, and this is not medical advice. If your hospital's leaflet or its staff say something different, follow them. What you enter stays in this browser.
+This is an example.
+Change anything you like: it isn't saved.
+Leave the example
+Your times for going to bed and getting up are the same, so we can't tell when you sleep.
+Say when I sleep
+You won't be able to drive after an appointment, so we need to know how you will get home.
+Say how I will get home
+One more question
+First, your appointments
+Each one needs its date and time before anything can be checked.
+Enter my appointments
+
+# desk.stet
+my {} at {}
+I am ringing about {}.
+No other time would help with my journey. What should I do about it?
+Can the hospital help me get home, or should I rebook for a day when I have help?
+{}, but {}.
+I have to check in for my {} at {}, but my {} runs until {}.
+{}, but I will be having my {} then.
+The {} leaflet says to wait {} after a test with {}, and my {} is closer than that.
+My journey for the {} takes {}, but {}.
+{}, but I can't get up then.
+I would be {} after my {}, but {}.
+the {} leaflet says “{}” {}
+I can't follow all of this. What should I do?
+my {} to {}
+, then
+The order would be {}.
+Could you move {}?{} If not, what should I do?
+
+# examples.stet
+Two leaflets disagree
+One test spoils another
+Three tests that fit
+
+# explanations.stet
+Two appointments overlap
+A step falls during another test
+Your {} comes too soon before your {}
+You would be travelling when you have to be at home
+A step falls while you are asleep
+You need another way home from your {}
+An appointment falls when you have to be at home
+One leaflet says to eat, and another says not to
+One leaflet says to drink, and another says not to
+The bowel preparation clashes with another leaflet
+The {} leaflet says “{}” {}. That is {}.
+With checking in, the {} runs {}.
+Wait after the {}
+The {} leaflet says to wait {} after a test with {}. {}. After the {}, that means waiting until {}.
+My journey takes {}, so for the {} I would be out {}.
+Away from home
+I sleep from {} to {}, and can't get up in between.
+Asleep
+I would be {} after the {}, at about {}.
+
+# patient.stet
+answers
+Your appointments have their new times.
+Your answers have been cleared.
+Undo
+That can't be undone, as your answers have changed since.
+
+# reminders.stet
+BEGIN:VCALENDAR
+VERSION:2.0
+PRODID:-//Getting Ready//Plan//EN
+END:VCALENDAR
+Check in for your {}
+{} leaflet: {}, {}.
+BEGIN:VEVENT
+UID:{}-{}@getting-ready
+DTSTAMP:{}
+DTSTART:{}
+DTEND:{}
+SUMMARY:{}
+DESCRIPTION:{} This is from a sample leaflet. Ask staff about your medicines.
+BEGIN:VALARM
+ACTION:DISPLAY
+DESCRIPTION:{}
+TRIGGER:PT0M
+END:VALARM
+END:VEVENT
+{}\r\n
+{}\r\n{}
+
+# rules/circumstances.stet
+An adult will take me home
+On my own, by taxi, bus or on foot
+I will drive myself
+
+# rules/leaflets.stet
+Fasting blood test
+fasting blood test
+Abdominal ultrasound
+abdominal ultrasound
+Pelvic ultrasound
+pelvic ultrasound
+CT scan with contrast
+CT scan
+Barium meal
+barium meal
+Bone density scan
+bone density scan
+Gastroscopy
+gastroscopy
+Colonoscopy
+colonoscopy
+Exercise ECG
+exercise ECG
+Dilated eye exam
+eye exam
+Eat only low-fibre food, such as white bread, eggs, fish and white rice
+Do not eat anything, even sweets or gum
+Have no tea, coffee, cola or energy drinks
+Drink only clear fluids, such as water or pale squash, with no milk, tea or coffee
+Drink only plain water
+Do not drink anything, even water
+Do not empty your bladder
+Stay at home, close to a toilet
+Do not drive or cycle, as your sight will be blurred
+Do not drive or travel alone, and have an adult stay with you
+Be at the hospital
+Drink 1 litre of water
+Drink 500 ml of water
+Drink plenty of water to clear the dye
+Drink plenty of water to clear the barium
+Drink the first litre of bowel preparation
+Drink the second litre of bowel preparation
+Eat a light meal, such as white toast
+barium
+contrast dye
+sedation
+a camera in the gut
+hard exercise
+eye drops
+The barium drink breaks the fast
+Contrast dye can change blood results
+Hard exercise can change blood results
+Barium in the gut blocks the sound waves
+The air that it leaves behind blocks the sound waves
+Barium in the gut leaves streaks on the pictures
+Swallowing barium is not safe soon after sedation
+Barium makes bones look denser than they are
+Contrast dye makes bones look denser than they are
+Barium coats the stomach and hides it from the camera
+One sedation has to wear off before the next
+Barium coats the bowel and hides it from the camera
+The treadmill is not safe soon after sedation
+The treadmill is not safe with blurred sight
+The sight tests need you fully alert
+insulin or tablets for diabetes
+blood thinners
+heart or blood pressure medicines
+water tablets
+iron tablets
+calcium supplements
+drops for glaucoma
+
+# rules/limits.stet
+Food
+You can eat as usual
+Drink
+You can drink as usual
+Toilet
+You can use the toilet
+At home
+You can go out
+Travel
+You can drive and travel as usual
+Low-fibre food only
+No food
+No caffeine
+Clear fluids only
+Water only
+Nothing to drink
+Keep your bladder full
+Stay at home
+No driving
+No driving or travelling alone
+
+# steps.stet
+Appointments
+About you
+Your plan
+step
+?step={}
+main
+top
+
+# views/appointments.stet
+time
+date
+Which appointments do you have?
+Your appointments
+When are they?
+Start again
+Continue
+Date
+Date of {}
+Time
+Time of {}
+. This is in the past.
+
+# views/chart.stet
+Asleep
+
+# views/day_chart.stet
+To do
+Hospital
+{} at {}
+{} by {}
+You are usually asleep
+
+# views/leaflet.stet
+Read leaflet: {}
+Read leaflet
+{} leaflet
+Close
+Sample leaflet. Allow {} for the test.
+What to do
+Other tests
+Wait {} after a test with {}. {}.
+Medicines
+or
+Ask the department for advice if you use {}.
+
+# views/medicines.stet
+Your medicines
+Nothing here is an instruction about the medicines you already use, not even “No food” or “Nothing to drink”. If a dose falls in one of those times, ask the department what to do.
+Ask before the day if you use:
+
+# views/orders.stet
+An order that would work
+Orders
+Option {}
+These times fit your leaflets, but only the desk knows which are free. Your appointments stand until the desk changes them.
+The desk agreed to these times
+Instead of {}
+Move
+Keep
+
+# views/parts.stet
+{} leaflet
+
+# views/plan.stet
+Nothing clashes
+Your plan
+Here is your leaflet, with its times worked out.
+Your {} leaflets are merged into one timeline. Where two restrictions overlap, the stricter one is shown.
+If a test runs late, so does everything that is timed from its end.
+Print my plan
+Add to my calendar
+Your appointments
+getting-ready.ics
+Open the file to add its reminders. If an appointment moves, delete them and add them again.
+Together, your leaflets mean {} for {}, from {}. That is longer than any one of them asks, so check with the department if you are frail, pregnant or have diabetes.
+The clocks change during this plan. Its times allow for that, so follow them as they are written.
+Still in force:
+
+# views/problem.stet
+none
+Your answer
+
+# views/questions.stet
+waking
+ride-{}-escort
+About you
+We only ask what makes a difference to these appointments.
+There is nothing to ask. These appointments need nothing at night or on the way, and you can get home as you like.
+Check my appointments
+Your sleep
+Some of your preparation falls when you may be asleep. Its times can't be changed to suit you, but we can tell you when to set an alarm.
+I go to bed at
+I get up at
+Choose two different times.
+I can get up in the night if I have to
+Your journey
+An instruction could come up while you are on your way, so we need to know when you will be travelling.
+Getting to the hospital takes
+The {} leaflet says: “{}”, {}.
+Your ride home
+How will you get home after your {}, at about {}?
+Choose how you will get home.
+
+# views/referral.stet
+thing needs
+things need
+sorting out
+Ring the booking desk first
+These instructions can't all be followed. Please don't choose between them yourself. That is for staff to decide.
+Why, in detail
+\n\n
+Copied.
+This browser wouldn't copy it.
+What to say to the desk
+Print
+Copy the question
+
+# views/right_now.stet
+Everything in this plan is now in the past.
+Right now, at {}
+by {}
+Nothing is restricted just now.
+Your next step is at {}.
+If you have missed a step, ring the department before you go.
+
+# views/timeline.stet
+“{}”, {}. The stricter rule comes first.
+This begins while you are usually asleep.
+End of “{}”.
+by {}
+This falls in your sleeping hours, so set an alarm.
+You will be away from home, so take it with you.
+Check in for your {}
+It starts at {} and should be over by {}.
+Leave home
+for a journey of {}
+Set an alarm for this.
+“{}” still applies.
+Go home with an adult
+Go home by taxi, bus or on foot
+Go home
+and be back by about {}
+
+# views/welcome.stet
+Several tests, several leaflets, one plan
+Tell us what you are booked for. We merge the leaflets into one timeline to print, or give you the exact question to ask if they can't all be followed.
+Examples
+See an example:
+Do not eat anything
+Drink 1 litre of water
+Do not drink anything
+
+# words.stet
+Monday
+Tuesday
+Wednesday
+Thursday
+Friday
+Saturday
+Sunday
+midnight
+12 noon
+am
+pm
+at the start of
+on
+from {} to {}
+, then {}
+until {}{}
+{} days
+hour
+hours
+minute
+minutes
+{} before
+the start of the test
+the end of the test
+the test starts
+the test is over
+from {} until {}
+{} after
+going home with an adult
+going home on my own
+driving myself home
+and
