@@ -125,13 +125,13 @@ eye exam
 Eat only low-fibre food, such as white bread, eggs, fish and white rice
 Do not eat anything, even sweets or gum
 Have no tea, coffee, cola or energy drinks
-Drink only clear fluids, such as water or pale squash, with no milk, tea or coffee
+Drink only clear fluids, such as water or pale squash, with no milk, tea, coffee, cola or energy drinks
 Drink only plain water
 Do not drink anything, even water
 Do not empty your bladder
 Stay at home, close to a toilet
 Do not drive or cycle, as your sight will be blurred
-Do not drive or travel alone, and have an adult stay with you
+Do not drive, cycle or travel alone, and have an adult stay with you
 Be at the hospital
 Drink 1 litre of water
 Drink 500 ml of water
@@ -183,7 +183,7 @@ You can drive and travel as usual
 Low-fibre food only
 No food
 No caffeine
-Clear fluids only
+Clear fluids only (no caffeine)
 Water only
 Nothing to drink
 Keep your bladder full

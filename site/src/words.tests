@@ -38,30 +38,30 @@ test "each leaflet's preparation, word for word" {
     "blood: Do not eat anything, even sweets or gum, from 10 hours before until the test is over",
     "blood: Drink only plain water, from 10 hours before until the test is over",
     "abdomen: Do not eat anything, even sweets or gum, from 6 hours before until the test is over",
-    "abdomen: Drink only clear fluids, such as water or pale squash, with no milk, tea or coffee, from 6 hours before until 2 hours before",
+    "abdomen: Drink only clear fluids, such as water or pale squash, with no milk, tea, coffee, cola or energy drinks, from 6 hours before until 2 hours before",
     "abdomen: Do not drink anything, even water, from 2 hours before until the test is over",
     "pelvis: Drink 1 litre of water, from 1 hour 30 minutes before until 1 hour before",
     "pelvis: Do not empty your bladder, from 1 hour before until the test is over",
     "ct: Do not eat anything, even sweets or gum, from 4 hours before until the test is over",
-    "ct: Drink only clear fluids, such as water or pale squash, with no milk, tea or coffee, from 4 hours before until the test is over",
+    "ct: Drink only clear fluids, such as water or pale squash, with no milk, tea, coffee, cola or energy drinks, from 4 hours before until the test is over",
     "ct: Drink 500 ml of water, from 1 hour before until 30 minutes before",
     "ct: Drink plenty of water to clear the dye, from the end of the test until 3 hours after",
     "barium: Do not eat anything, even sweets or gum, from 6 hours before until the test is over",
     "barium: Do not drink anything, even water, from 6 hours before until the test is over",
     "barium: Drink plenty of water to clear the barium, from the end of the test until 3 hours after",
     "gastroscopy: Do not eat anything, even sweets or gum, from 6 hours before until the test is over",
-    "gastroscopy: Drink only clear fluids, such as water or pale squash, with no milk, tea or coffee, from 6 hours before until 2 hours before",
+    "gastroscopy: Drink only clear fluids, such as water or pale squash, with no milk, tea, coffee, cola or energy drinks, from 6 hours before until 2 hours before",
     "gastroscopy: Do not drink anything, even water, from 2 hours before until the test is over",
-    "gastroscopy: Do not drive or travel alone, and have an adult stay with you, from the end of the test until 24 hours after",
+    "gastroscopy: Do not drive, cycle or travel alone, and have an adult stay with you, from the end of the test until 24 hours after",
     "colonoscopy: Eat only low-fibre food, such as white bread, eggs, fish and white rice, from 3 days before until 24 hours before",
     "colonoscopy: Do not eat anything, even sweets or gum, from 24 hours before until the test is over",
-    "colonoscopy: Drink only clear fluids, such as water or pale squash, with no milk, tea or coffee, from 24 hours before until 2 hours before",
+    "colonoscopy: Drink only clear fluids, such as water or pale squash, with no milk, tea, coffee, cola or energy drinks, from 24 hours before until 2 hours before",
     "colonoscopy: Drink the first litre of bowel preparation, from 18 hours before until 17 hours before",
     "colonoscopy: Stay at home, close to a toilet, from 18 hours before until 15 hours before",
     "colonoscopy: Drink the second litre of bowel preparation, from 5 hours before until 4 hours before",
     "colonoscopy: Stay at home, close to a toilet, from 5 hours before until 2 hours before",
     "colonoscopy: Do not drink anything, even water, from 2 hours before until the test is over",
-    "colonoscopy: Do not drive or travel alone, and have an adult stay with you, from the end of the test until 24 hours after",
+    "colonoscopy: Do not drive, cycle or travel alone, and have an adult stay with you, from the end of the test until 24 hours after",
     "treadmill: Have no tea, coffee, cola or energy drinks, from 24 hours before until the test starts",
     "treadmill: Eat a light meal, such as white toast, from 3 hours before until 2 hours before",
     "treadmill: Do not eat anything, even sweets or gum, from 2 hours before until the test is over",

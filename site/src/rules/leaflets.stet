@@ -37,13 +37,13 @@ pub table wording(limit: Limit) -> Str {
   :low_fibre    => "Eat only low-fibre food, such as white bread, eggs, fish and white rice"
   :no_food      => "Do not eat anything, even sweets or gum"
   :no_caffeine  => "Have no tea, coffee, cola or energy drinks"
-  :clear_fluids => "Drink only clear fluids, such as water or pale squash, with no milk, tea or coffee"
+  :clear_fluids => "Drink only clear fluids, such as water or pale squash, with no milk, tea, coffee, cola or energy drinks"
   :water_only   => "Drink only plain water"
   :no_drink     => "Do not drink anything, even water"
   :full_bladder => "Do not empty your bladder"
   :stay_home    => "Stay at home, close to a toilet"
   :no_driving   => "Do not drive or cycle, as your sight will be blurred"
-  :escorted     => "Do not drive or travel alone, and have an adult stay with you"
+  :escorted     => "Do not drive, cycle or travel alone, and have an adult stay with you"
 }
 
 // Being at the hospital, from checking in until the test is over.

@@ -1,3 +1,5 @@
+import ./limits { forbids }
+
 test "a leaflet that restricts food sends people with diabetes to staff" {
   for test in Test.all {
     fasts = test.lines().any(line => line.rule == :limit(:no_food))
@@ -60,4 +62,25 @@ test "the hours that each test has to wait after another" {
     "gastroscopy 24, colonoscopy 24, eyes 6",
     "gastroscopy 24, colonoscopy 24",
   ]
+}
+
+table words_for(act: Act) -> List<Text> {
+  :drink_caffeine => ["tea", "coffee", "cola", "energy drinks"]
+  :drink_milk     => ["milk"]
+  :drive          => ["drive"]
+  :cycle          => ["cycle"]
+  :travel_alone   => ["travel alone"]
+  else            => []
+}
+
+// A stricter limit is shown in place of a looser one, so its own words have to do the work of both.
+test "a limit's words name each drink and each way of travelling that it rules out" {
+  leaves_only_water = [Limit.water_only, :no_drink]
+  for limit in Limit.all.filter(it => not leaves_only_water.has(it)) {
+    for act in Act.all {
+      for name in words_for(act) {
+        expect (limit, name, wording(limit).contains(name)) == (limit, name, forbids(limit, act))
+      }
+    }
+  }
 }

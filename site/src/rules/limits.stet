@@ -13,7 +13,7 @@ pub table Limit | topic: Topic | strictness: Int | label: Str {
   low_fibre     | :food        | 1               | "Low-fibre food only"
   no_food       | :food        | 2               | "No food"
   no_caffeine   | :drink       | 1               | "No caffeine"
-  clear_fluids  | :drink       | 2               | "Clear fluids only"
+  clear_fluids  | :drink       | 2               | "Clear fluids only (no caffeine)"
   water_only    | :drink       | 3               | "Water only"
   no_drink      | :drink       | 4               | "Nothing to drink"
   full_bladder  | :toilet      | 1               | "Keep your bladder full"
@@ -22,17 +22,34 @@ pub table Limit | topic: Topic | strictness: Int | label: Str {
   escorted      | :travel      | 2               | "No driving or travelling alone"
 }
 
-// There is no act for a person's own medicines, so no instruction can ask for one or rule one out.
-pub type Act = attend | eat | drink_water | drink_bowel_prep | drive | travel_alone
+// What a leaflet can ask for or rule out. `eat` is a light, low-fibre meal. There is no act for a
+// person's own medicines, so no instruction can ask for one or rule one out.
+pub type Act =
+  | attend
+  | eat
+  | eat_fibre
+  | drink_water
+  | drink_squash
+  | drink_milk
+  | drink_caffeine
+  | drink_bowel_prep
+  | use_toilet
+  | drive
+  | cycle
+  | travel_alone
 
 pub table forbids(limit: Limit, act: Act) -> Bool {
-  :no_food                                  | :eat              => true
-  :no_drink                                 | :drink_water      => true
-  :water_only or :no_drink or :full_bladder | :drink_bowel_prep => true
-  :stay_home                                | :attend           => true
-  :no_driving or :escorted                  | :drive            => true
-  :escorted                                 | :travel_alone     => true
-  _                                         | _                 => false
+  :low_fibre                                | :eat_fibre                         => true
+  :no_food                                  | :eat_fibre or :eat                 => true
+  :no_caffeine                              | :drink_caffeine                    => true
+  :clear_fluids or :water_only or :no_drink | :drink_caffeine or :drink_milk     => true
+  :water_only or :no_drink                  | :drink_squash or :drink_bowel_prep => true
+  :no_drink                                 | :drink_water                       => true
+  :full_bladder                             | :use_toilet or :drink_bowel_prep   => true
+  :stay_home                                | :attend                            => true
+  :no_driving or :escorted                  | :drive or :cycle                   => true
+  :escorted                                 | :travel_alone                      => true
+  _                                         | _                                  => false
 }
 
 pub fn Limit.covers(self, other: Limit) -> Bool {
@@ -52,6 +69,15 @@ claim every stricter: Limit {
 claim every a: Limit {
   every b: Limit {
     if a.covers(b) and b.covers(a) { a == b }
+  }
+}
+
+// A limit only outranks another by ruling out something more, so no other ranking would do.
+claim every stricter: Limit {
+  every looser: Limit {
+    if stricter.covers(looser) and stricter != looser {
+      any act: Act { forbids(stricter, act) and not forbids(looser, act) }
+    }
   }
 }
 

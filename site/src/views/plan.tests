@@ -22,7 +22,7 @@ test "three leaflets read as one timeline" {
     "Tuesday 9 March",
     "10:30 pm",
     "No food until 2:30 pm on Wednesday 10 March",
-    "Water only until 8:45 am on Wednesday 10 March, then clear fluids only",
+    "Water only until 8:45 am on Wednesday 10 March, then clear fluids only (no caffeine)",
     "Wednesday 10 March",
     "7:50 am",
     "Leave home for a journey of 30 minutes",
@@ -33,7 +33,7 @@ test "three leaflets read as one timeline" {
     "8:30 am",
     "Keep your bladder full until 10:00 am",
     "8:45 am",
-    "Clear fluids only until 11:00 am, then nothing to drink",
+    "Clear fluids only (no caffeine) until 11:00 am, then nothing to drink",
     "9:20 am",
     "Check in for your pelvic ultrasound",
     "10:00 am",
@@ -62,12 +62,24 @@ test "each instruction names its leaflet and its interval, even one that's overr
     "Fasting blood test leaflet From 10 hours before until the test is over.",
     "Gastroscopy leaflet From 6 hours before until the test is over.",
     "Fasting blood test leaflet From 10 hours before until the test is over.",
-    "Gastroscopy leaflet “Clear fluids only”, from 6 hours before until 2 hours before. The stricter rule comes first.",
+    "Gastroscopy leaflet “Clear fluids only (no caffeine)”, from 6 hours before until 2 hours before. The stricter rule comes first.",
     "Pelvic ultrasound leaflet From 1 hour 30 minutes before until 1 hour before.",
     "Pelvic ultrasound leaflet From 1 hour before until the test is over.",
     "Gastroscopy leaflet From 6 hours before until 2 hours before.",
     "Gastroscopy leaflet From 2 hours before until the test is over.",
     "Gastroscopy leaflet From the end of the test until 24 hours after.",
+  ]
+}
+
+test "caffeine stays ruled out when clear fluids take over from no caffeine" {
+  tab = open_outcome([(:ct, "2027-03-10", "15:00"), (:treadmill, "2027-03-11", "09:00")])
+  expect tab.texts(css(".limit.topic-drink .headline, .limit.topic-drink .wording"))[..6] == [
+    "No caffeine until 11:00 am, then clear fluids only (no caffeine)",
+    "Have no tea, coffee, cola or energy drinks.",
+    "Clear fluids only (no caffeine) until 3:30 pm, then no caffeine",
+    "Drink only clear fluids, such as water or pale squash, with no milk, tea, coffee, cola or energy drinks.",
+    "No caffeine until 9:00 am on Thursday 11 March, then nothing to drink",
+    "Have no tea, coffee, cola or energy drinks.",
   ]
 }
 
@@ -89,7 +101,7 @@ test "an early start has its notes about sleep" {
   expect tab.texts(css(".event:has(.note) .headline strong, .note")) == [
     "No food",
     "This begins while you are usually asleep.",
-    "Clear fluids only",
+    "Clear fluids only (no caffeine)",
     "This begins while you are usually asleep.",
     "Drink 500 ml of water",
     "This falls in your sleeping hours, so set an alarm.",

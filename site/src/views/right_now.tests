@@ -10,7 +10,7 @@ test "the page follows a plan as its day goes by" {
   expect tab.texts(css(".right-now li, .right-now p")) == [
     "Drink 500 ml of water by 1:00 pm CT scan with contrast leaflet",
     "No food until 2:00 pm CT scan with contrast leaflet",
-    "Clear fluids only until 2:00 pm CT scan with contrast leaflet",
+    "Clear fluids only (no caffeine) until 2:00 pm CT scan with contrast leaflet",
     "Your next step is at 1:15 pm. If you have missed a step, ring the department before you go.",
   ]
   wait(2h)
