@@ -28,7 +28,7 @@ No other time would help with my journey. What should I do about it?
 Can the hospital help me get home, or should I rebook for a day when I have help?
 {}, but {}.
 I have to check in for my {} at {}, but my {} runs until {}.
-{}, but I will be having my {} then.
+{}, but I will be having my {} {}.
 The {} leaflet says to wait {} after a test with {}, and my {} is closer than that.
 My journey for the {} takes {}, but {}.
 {}, but I can't get up then.
@@ -58,6 +58,7 @@ One leaflet says to drink, and another says not to
 The bowel preparation clashes with another leaflet
 The {} leaflet says “{}” {}. That is {}.
 With checking in, the {} runs {}.
+The {} itself runs {}.
 Wait after the {}
 The {} leaflet says to wait {} after a test with {}. {}. After the {}, that means waiting until {}.
 My journey takes {}, so for the {} I would be out {}.

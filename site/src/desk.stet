@@ -32,8 +32,7 @@ fn reason(problem: Problem, person: Circumstances) -> Text {
   match problem {
     :clash(task, restriction) => "{words.capitalized(citing(task))}, but {citing(restriction)}."
     :overlap(first, second) => "I have to check in for my {second.test.noun} at {words.clock(second.visit().from)}, but my {first.test.noun} runs until {words.clock(first.end())}."
-    :no_time(task, during) =>
-      "{words.capitalized(citing(task))}, but I will be having my {during.test.noun} then."
+    :no_time(task, during) => "{words.capitalized(citing(task))}, but I will be having my {during.test.noun} {words.between(during.under_way())}."
     :spoiled(earlier, later, caution) => "The {later.test.noun} leaflet says to wait {words.length(caution.wait)} after a test with {caution.trace.label}, and my {earlier.test.noun} is closer than that."
     :journey(booking, restriction) => "My journey for the {booking.test.noun} takes {words.length(person.journey)}, but {citing(restriction)}."
     :night(task) => "{words.capitalized(citing(task))}, but I can't get up then."

@@ -17,7 +17,7 @@ fn Example.appointments(self) -> List<(Test, Int, Int)> {
   match self {
     :clash => [(:blood, 2, 8 * hour + 30), (:abdomen, 2, 10 * hour), (:pelvis, 2, 11 * hour)]
     :spoiled => [(:barium, 0, 9 * hour), (:bone, 1, 10 * hour), (:ct, 3, 14 * hour)]
-    :fits => [(:blood, 0, 9 * hour), (:pelvis, 0, 10 * hour + 30), (:colonoscopy, 4, 10 * hour)]
+    :fits => [(:blood, 0, 9 * hour), (:pelvis, 0, 10 * hour), (:colonoscopy, 4, 10 * hour)]
   }
 }
 

@@ -17,7 +17,7 @@ pub fn explain(problem: Problem, person: Circumstances) -> Explanation {
     :clash(task, restriction) => (clash_title(task), quoted(task), quoted(restriction))
     :overlap(first, second) => (Text("Two appointments overlap"), visit(first), visit(second))
     :no_time(task, during) =>
-      (Text("A step falls during another test"), quoted(task), visit(during))
+      (Text("A step falls during another test"), quoted(task), under_way(during))
     :spoiled(earlier, later, caution) => (
       "Your {earlier.test.noun} comes too soon before your {later.test.noun}",
       waiting(earlier, later.test, caution),
@@ -64,6 +64,15 @@ fn visit(booking: Booking) -> Side {
     label: booking.test.title,
     span: booking.visit(),
     sentence: "With checking in, the {booking.test.noun} runs {words.between(booking.visit())}.",
+  }
+}
+
+fn under_way(booking: Booking) -> Side {
+  Side {
+    leaflet: booking.test,
+    label: booking.test.title,
+    span: booking.under_way(),
+    sentence: "The {booking.test.noun} itself runs {words.between(booking.under_way())}.",
   }
 }
 

@@ -9,6 +9,9 @@ pub fn Booking.end(self) -> Int { @start + @test.length }
 
 pub fn Booking.visit(self) -> Span { Span { from: @start - @test.check_in, until: @end() } }
 
+// The test itself, without the wait after checking in.
+pub fn Booking.under_way(self) -> Span { Span { from: @start, until: @end() } }
+
 // A line of a leaflet, for one appointment. Only this file can make or change one, so wherever an
 // instruction goes, it has its leaflet with it and is at that leaflet's interval.
 pub type Instruction {

@@ -4,6 +4,7 @@ import ./bookings { Booking, Instruction, instructions_for }
 import ./circumstances { Circumstances, Journey, Ride }
 import ./leaflets { Caution, Test, leaves }
 import ./safety
+import ./span { Span }
 
 pub type Problem =
   | clash(task: Instruction, restriction: Instruction)
@@ -130,15 +131,44 @@ fn rides(booking: Booking, bookings: [Booking], answer: Ride?) -> List<Problem> 
     .map(restriction => Problem.ride(booking, ride, restriction))
 }
 
-// No leaflet thinks to forbid a drink inside a scanner, but a task that's due wholly during another
-// test can't be done either. If that test's leaflet does forbid it, it's reported as a clash.
+fn steps_in(bookings: [Booking], span: Span) -> List<Instruction> {
+  claim result.is_empty() == safety.has_no_step_in(bookings, span)
+  claim every step in result { bookings.has(step.booking) }
+
+  instructions_for(bookings).filter(it => it.is_preparation() and it.span.overlaps(span))
+}
+
+// No leaflet thinks to forbid a drink inside a scanner, but it can't be had there either. As with a
+// clash, one shared minute is enough. If the test's leaflet does forbid it, it's reported as a
+// clash.
 fn crowded_out(during: Booking, bookings: [Booking]) -> List<Problem> {
-  instructions_for(bookings)
-    .filter(
-      it => it.is_preparation() and during.start <= it.span.from and it.span.until <= during.end()
-    )
+  proved require bookings.has(during)
+  claim if safety.has_no_clash(bookings) {
+    result.is_empty() == safety.has_no_step_in(bookings, during.under_way())
+  }
+
+  steps = steps_in(bookings, during.under_way())
+  prove every task in steps {
+    every other in during.instructions() {
+      if do_clash(task, other) { not safety.has_no_clash(bookings) }
+    }
+  } by {
+    clash_is_real(bookings, task, other)
+  }
+
+  steps
     .filter(task => not during.instructions().any(it => do_clash(task, it)))
     .map(task => Problem.no_time(task, during))
+}
+
+fn crowded_tests(bookings: [Booking]) -> List<Problem> {
+  claim if safety.has_no_clash(bookings) {
+    result.is_empty() == safety.has_no_step_in_a_test(bookings)
+  }
+
+  claim result.all(it => it.is_about_timing())
+
+  bookings.flat_map(it => crowded_out(it, bookings))
 }
 
 fn broken_nights(bookings: [Booking], person: Circumstances) -> List<Problem> {
@@ -152,7 +182,7 @@ fn conflicts(bookings: [Booking]) -> List<Problem> {
   claim if result.is_empty() { safety.are_compatible(bookings) }
   claim result.all(it => it.is_about_timing())
 
-  overlaps(bookings) + clashes(bookings) + spoiled_tests(bookings)
+  overlaps(bookings) + clashes(bookings) + spoiled_tests(bookings) + crowded_tests(bookings)
 }
 
 // The problems of fitting the leaflets into this person's day.
@@ -167,8 +197,7 @@ fn obstacles(bookings: [Booking], person: Circumstances) -> List<Problem> {
     safety.visit_is_required(bookings, booking)
   }
 
-  bookings.flat_map(it => crowded_out(it, bookings))
-    + bookings.flat_map(it => journeys(it, bookings, person.journey))
+  bookings.flat_map(it => journeys(it, bookings, person.journey))
     + broken_nights(bookings, person)
     + bookings.flat_map(it => rides(it, bookings, person.rides.get(it.test)))
 }

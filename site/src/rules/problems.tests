@@ -36,11 +36,22 @@ test "water doesn't clash with water only, but a meal clashes with a fast" {
     == ["Eat a light meal, such as white toast / Do not eat anything, even sweets or gum"]
 }
 
-test "a drink that's due wholly during another test can't be had" {
+test "a drink that's due during another test is referred, even for a minute" {
+  // The litre of water is due from 9:30 to 10:00, and a bone scan takes 20 minutes.
   scan = at(:pelvis, 11 * hour)
-  expect found([scan, at(:ct, 9 * hour + 30)]) == ["Drink 1 litre of water during ct"]
-  expect found([scan, at(:ct, 9 * hour + 15)]).is_empty()
-  expect found([scan, at(:abdomen, 9 * hour + 30)])
+  crowded = "Drink 1 litre of water during bone"
+  expect found([scan, at(:bone, 9 * hour + 10)]).is_empty()
+  expect found([scan, at(:bone, 9 * hour + each(11, 35, 59))]) == [crowded]
+  expect found([scan, at(:bone, 10 * hour)]).is_empty()
+}
+
+test "two tests can each fall in the other's time for drinking" {
+  expect found([at(:pelvis, 11 * hour), at(:ct, 9 * hour + each(15, 30, 35))])
+    == ["Drink plenty of water to clear the dye during pelvis", "Drink 1 litre of water during ct"]
+}
+
+test "a drink that the other test's leaflet forbids is only reported as a clash" {
+  expect found([at(:pelvis, 11 * hour), at(:abdomen, 9 * hour + 30)])
     == ["Drink 1 litre of water / Do not drink anything, even water"]
 }
 

@@ -4,6 +4,7 @@ import ./bookings { Booking }
 import ./circumstances { Circumstances, Ride }
 import ./leaflets { Line, leaves }
 import ./limits { Act, forbids }
+import ./span { Span }
 
 spec fn applies(booking: Booking, line: Line, minute: Int) -> Bool {
   booking.start + line.from <= minute < booking.start + line.until
@@ -51,8 +52,24 @@ pub spec fn spoils_nothing(bookings: [Booking]) -> Bool {
   }
 }
 
+// A step is a drink or a meal, which is any task but turning up.
+pub spec fn has_no_step_in(bookings: [Booking], span: Span) -> Bool {
+  every act: Act {
+    every minute: Int {
+      if act != :attend and span.has(minute) { not is_required(bookings, act, minute) }
+    }
+  }
+}
+
+pub spec fn has_no_step_in_a_test(bookings: [Booking]) -> Bool {
+  every booking in bookings { has_no_step_in(bookings, booking.under_way()) }
+}
+
 pub spec fn are_compatible(bookings: [Booking]) -> Bool {
-  has_no_clash(bookings) and has_no_overlap(bookings) and spoils_nothing(bookings)
+  has_no_clash(bookings)
+    and has_no_overlap(bookings)
+    and spoils_nothing(bookings)
+    and has_no_step_in_a_test(bookings)
 }
 
 pub spec fn can_go_out(bookings: [Booking], booking: Booking, journey: Int) -> Bool {

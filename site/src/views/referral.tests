@@ -65,9 +65,11 @@ test "each problem has its own sentence for the desk" {
 }
 
 test "a drink that's due inside the scanner is a question for staff" {
-  tab = open_outcome([(:ct, "2027-03-10", "09:30"), (:pelvis, "2027-03-10", "11:00")])
+  tab = open_outcome([(:ct, "2027-03-10", "09:35"), (:pelvis, "2027-03-10", "11:00")])
   expect tab.texts(css(".script p"))[1]
-    == "The pelvic ultrasound leaflet says “Drink 1 litre of water” from 9:30 am to 10:00 am on Wednesday 10 March, but I will be having my CT scan then."
+    == "The pelvic ultrasound leaflet says “Drink 1 litre of water” from 9:30 am to 10:00 am on Wednesday 10 March, but I will be having my CT scan from 9:35 am to 10:05 am on Wednesday 10 March."
+  expect tab.texts(css(".side p"))[1]
+    == "The CT scan itself runs from 9:35 am to 10:05 am on Wednesday 10 March."
 }
 
 test "going home alone after sedation is a question for staff" {
