@@ -1,4 +1,5 @@
 # answers.stet
+ride
 Enter the date and time.
 Enter the date.
 Check the year. That is more than two years from today.
@@ -14,6 +15,8 @@ Change anything you like: it isn't saved.
 Leave the example
 Your times for going to bed and getting up are the same, so we can't tell when you sleep.
 Say when I sleep
+You won't be able to drive to your {}, so we need to know how you will get there.
+Say how I will get there
 You won't be able to drive after an appointment, so we need to know how you will get home.
 Say how I will get home
 One more question
@@ -32,7 +35,7 @@ I have to check in for my {} at {}, but my {} runs until {}.
 The {} leaflet says to wait {} after a test with {}, and my {} is closer than that.
 My journey for the {} takes {}, but {}.
 {}, but I can't get up then.
-I would be {} after my {}, but {}.
+I would be {} {} my {}, but {}.
 the {} leaflet says “{}” {}
 I can't follow all of this. What should I do?
 my {} to {}
@@ -51,11 +54,12 @@ A step falls during another test
 Your {} comes too soon before your {}
 You would be travelling when you have to be at home
 A step falls while you are asleep
-You need another way home from your {}
 An appointment falls when you have to be at home
 One leaflet says to eat, and another says not to
 One leaflet says to drink, and another says not to
 The bowel preparation clashes with another leaflet
+You need another way to get to your {}
+You need another way home from your {}
 The {} leaflet says “{}” {}. That is {}.
 With checking in, the {} runs {}.
 The {} itself runs {}.
@@ -65,7 +69,7 @@ My journey takes {}, so for the {} I would be out {}.
 Away from home
 I sleep from {} to {}, and can't get up in between.
 Asleep
-I would be {} after the {}, at about {}.
+I would be {} {} the {}, at about {}.
 
 # patient.stet
 answers
@@ -96,11 +100,6 @@ END:VALARM
 END:VEVENT
 {}\r\n
 {}\r\n{}
-
-# rules/circumstances.stet
-An adult will take me home
-On my own, by taxi, bus or on foot
-I will drive myself
 
 # rules/leaflets.stet
 Fasting blood test
@@ -277,7 +276,7 @@ Your answer
 
 # views/questions.stet
 waking
-ride-{}-escort
+ride-{}-{}-escort
 About you
 We only ask what makes a difference to these appointments.
 There is nothing to ask. These appointments need nothing at night or on the way, and you can get home as you like.
@@ -291,10 +290,15 @@ I can get up in the night if I have to
 Your journey
 An instruction could come up while you are on your way, so we need to know when you will be travelling.
 Getting to the hospital takes
-The {} leaflet says: “{}”, {}.
-Your ride home
+An adult will take me there
+An adult will take me home
+On my own, by taxi, bus or on foot
+I will drive myself
+How will you get to your {}, leaving at about {}?
 How will you get home after your {}, at about {}?
-Choose how you will get home.
+The {} leaflet says: “{}”, {}.
+Your ride {}
+Choose how you will get {}.
 
 # views/referral.stet
 thing needs
@@ -327,13 +331,15 @@ This falls in your sleeping hours, so set an alarm.
 You will be away from home, so take it with you.
 Check in for your {}
 It starts at {} and should be over by {}.
+Leave home with an adult
+Leave home by taxi, bus or on foot
 Leave home
-for a journey of {}
-Set an alarm for this.
-“{}” still applies.
 Go home with an adult
 Go home by taxi, bus or on foot
 Go home
+for a journey of {}
+Set an alarm for this.
+“{}” still applies.
 and be back by about {}
 
 # views/welcome.stet
@@ -374,7 +380,12 @@ the test starts
 the test is over
 from {} until {}
 {} after
+coming in with an adult
+coming in on my own
+driving myself in
 going home with an adult
 going home on my own
 driving myself home
+for
+after
 and

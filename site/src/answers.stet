@@ -3,14 +3,21 @@ import json { Json }
 import time { Date, TimeOfDay }
 import ./calendar { MinuteOfDay }
 import ./rules/bookings { Booking }
-import ./rules/circumstances { Circumstances, Journey, Ride }
+import ./rules/circumstances { Circumstances, Journey, Ride, Way }
 import ./rules/leaflets { Test }
 import ./rules/span { hour }
 
 // A date further off than this is more likely a year that's mistyped, or only half typed.
 const furthest_days = 2 * 366
 
-pub data Entry { date: Date? = none, time: TimeOfDay? = none, ride: Ride? = none }
+pub data Entry {
+  date: Date? = none,
+  time: TimeOfDay? = none,
+  ride_there: Ride? = none,
+  ride_home: Ride? = none,
+}
+
+pub Entry is Json { ride_home as "ride" }
 
 pub data Answers {
   entries: Map<Test, Entry> = Map(),
@@ -35,8 +42,19 @@ pub fn Entry.fault(self, today: Date) -> Text? {
 
 // Whoever could give a ride on one day may not be free on another, so that's asked again.
 pub fn Entry.move_to(edit self, date: Date?) {
-  if date != @date { @ride = none }
+  if date != @date {
+    @ride_there = none
+    @ride_home = none
+  }
+
   @date = date
+}
+
+pub fn Entry.set_ride(edit self, way: Way, ride: Ride) {
+  match way {
+    :there => @ride_there = ride
+    :home => @ride_home = ride
+  }
 }
 
 pub fn Entry.booking(self, test: Test, today: Date) -> Booking? {
@@ -61,9 +79,10 @@ pub fn Answers.rebook(edit self, bookings: [Booking]) {
 }
 
 pub fn Answers.circumstances(self, bookings: [Booking]) -> Circumstances {
-  var rides = Map<Test, Ride>()
+  var rides = Map<(Test, Way), Ride>()
   for test, entry in @entries {
-    if entry.ride is some(ride) { rides[test] = ride }
+    if entry.ride_there is some(ride) { rides[(test, :there)] = ride }
+    if entry.ride_home is some(ride) { rides[(test, :home)] = ride }
   }
 
   nights = calendar.nights(calendar.dates_near(bookings), @bedtime, @waking)

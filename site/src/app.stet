@@ -63,7 +63,11 @@ view Outcome() {
     />
     :plan(plan) => <PlanScreen plan={plan}/>
     :referral(problems) => <Referral problems={problems}/>
-    :ride_unknown => <Unanswered
+    :ride_unknown(leg) if leg.way == :there => <Unanswered
+      why="You won't be able to drive to your {leg.booking.test.noun}, so we need to know how you will get there."
+      link="Say how I will get there"
+    />
+    :ride_unknown(_) => <Unanswered
       why="You won't be able to drive after an appointment, so we need to know how you will get home."
       link="Say how I will get home"
     />

@@ -1,6 +1,6 @@
 // Explains a problem in full, as two things that can't both happen.
 import ./rules/bookings { Booking, Instruction }
-import ./rules/circumstances { Circumstances, Ride }
+import ./rules/circumstances { Circumstances, Leg, Ride }
 import ./rules/leaflets { Caution, Test }
 import ./rules/problems { Problem }
 import ./rules/span { Span }
@@ -29,11 +29,8 @@ pub fn explain(problem: Problem, person: Circumstances) -> Explanation {
       quoted(restriction),
     )
     :night(task) => (Text("A step falls while you are asleep"), quoted(task), sleep(task, person))
-    :ride(booking, ride, restriction) => (
-      "You need another way home from your {booking.test.noun}",
-      way_home(booking, ride, person),
-      quoted(restriction),
-    )
+    :ride(leg, ride, restriction) =>
+      (ride_title(leg), travel(leg, ride, person), quoted(restriction))
   }
 
   Explanation { title, first, second }
@@ -45,6 +42,13 @@ fn clash_title(task: Instruction) -> Text {
     some(:eat) => "One leaflet says to eat, and another says not to"
     some(:drink_water) => "One leaflet says to drink, and another says not to"
     else => "The bowel preparation clashes with another leaflet"
+  }
+}
+
+fn ride_title(leg: Leg) -> Text {
+  match leg.way {
+    :there => "You need another way to get to your {leg.booking.test.noun}"
+    :home => "You need another way home from your {leg.booking.test.noun}"
   }
 }
 
@@ -99,12 +103,12 @@ fn sleep(task: Instruction, person: Circumstances) -> Side {
   Side { leaflet: none, label: "Asleep", span, sentence }
 }
 
-fn way_home(booking: Booking, ride: Ride, person: Circumstances) -> Side {
-  how = words.going_home(ride)
+fn travel(leg: Leg, ride: Ride, person: Circumstances) -> Side {
+  (how, span) = (words.travelling(leg.way, ride), leg.span(person.journey))
   Side {
     leaflet: none,
     label: words.capitalized(how),
-    span: Span { from: booking.end(), until: booking.end() + person.journey },
-    sentence: "I would be {how} after the {booking.test.noun}, at about {words.clock_and_date(booking.end())}.",
+    span,
+    sentence: "I would be {how} {words.link_to_test(leg.way)} the {leg.booking.test.noun}, at about {words.clock_and_date(span.from)}.",
   }
 }

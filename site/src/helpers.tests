@@ -1,5 +1,6 @@
 // The page's clock starts at 9:00 on Monday 1 March 2027, in UTC.
 import test_tabs { BrowserTab, css, open_blank_tab }
+import ./rules/circumstances { Way }
 import ./rules/leaflets { Test }
 
 pub fn book(tab: BrowserTab, test: Test, date: Str, time: Str) {
@@ -9,16 +10,18 @@ pub fn book(tab: BrowserTab, test: Test, date: Str, time: Str) {
 }
 
 // Opens the last step for these appointments, each of which is a test, a date and a time. Wherever
-// she's asked, the person says that an adult will take her home.
+// she's asked, the person says that an adult will take her.
 pub fn open_outcome(booked: [(Test, Str, Str)], zone: Str = "UTC") -> BrowserTab {
   tab = open_blank_tab()
   tab.set_time_zone(zone)
   tab.visit("/")
   for (test, date, time) in booked { book(tab, test, date, time) }
   tab.click("About you")
-  for test in Test.all {
-    escort = css("#ride-{test.name}-escort")
-    if tab.count(escort) == 1 { tab.click(escort) }
+  for (test, _, _) in booked {
+    for way in Way.all {
+      escort = css("#ride-{way.name}-{test.name}-escort")
+      if tab.count(escort) == 1 { tab.click(escort) }
+    }
   }
 
   tab.click("Check my appointments")

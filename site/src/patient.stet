@@ -7,7 +7,7 @@ import ./answers { Answers, Entry }
 import ./calendar { MinuteOfDay }
 import ./examples { Example }
 import ./rules/bookings { Booking }
-import ./rules/circumstances { Journey, Ride }
+import ./rules/circumstances { Journey, Leg, Ride }
 import ./rules/leaflets { Test }
 import ./rules/reorder { Diary }
 import ./rules/span { hour }
@@ -36,9 +36,12 @@ live usual_nights = calendar.nights(calendar.dates_near(@bookings), 20 * hour, 9
 
 pub live asks_sleep = circumstances.sleep_matters(@bookings, @usual_nights + @person.nights)
 pub live asks_journey = circumstances.journey_matters(@bookings)
-pub live asks_ride_after = @bookings.filter(it => circumstances.ride_matters(it, @bookings))
+
+pub live asks_ride_for = circumstances.legs_of(@bookings)
+  .filter(leg => circumstances.ride_matters(leg, @bookings, @person.journey))
+
 pub live lacks_sleep_hours = @asks_sleep and @answers.bedtime == @answers.waking
-pub live has_questions = @asks_sleep or @asks_journey or not @asks_ride_after.is_empty()
+pub live has_questions = @asks_sleep or @asks_journey or not @asks_ride_for.is_empty()
 
 task keep_time {
   loop {
@@ -76,8 +79,8 @@ pub fn set_time(test: Test, time: TimeOfDay?) {
   change(it => it.entries.get_or_insert(test, Entry {}).time = time)
 }
 
-pub fn set_ride(test: Test, ride: Ride) {
-  change(it => it.entries.get_or_insert(test, Entry {}).ride = ride)
+pub fn set_ride(leg: Leg, ride: Ride) {
+  change(it => it.entries.get_or_insert(leg.booking.test, Entry {}).set_ride(leg.way, ride))
 }
 
 pub fn set_bedtime(bedtime: MinuteOfDay) { change(it => it.bedtime = bedtime) }

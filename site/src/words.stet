@@ -2,7 +2,7 @@
 import time { Date }
 import ./calendar { MinuteOfDay }
 import ./rules/agenda { Period }
-import ./rules/circumstances { Ride }
+import ./rules/circumstances { Ride, Way }
 import ./rules/leaflets { Line, Test }
 import ./rules/span { Span, day, hour }
 
@@ -84,10 +84,19 @@ fn after_end(minutes: Int, at_end: Str) -> Text {
   if minutes == 0 { at_end } else { "{length(minutes)} after" }
 }
 
-pub table going_home(ride: Ride) -> Str {
-  :escort  => "going home with an adult"
-  :alone   => "going home on my own"
-  :driving => "driving myself home"
+pub table travelling(way: Way, ride: Ride) -> Str {
+  :there | :escort  => "coming in with an adult"
+  :there | :alone   => "coming in on my own"
+  :there | :driving => "driving myself in"
+  :home  | :escort  => "going home with an adult"
+  :home  | :alone   => "going home on my own"
+  :home  | :driving => "driving myself home"
+}
+
+// As in "coming in for my scan" and "going home after my scan".
+pub table link_to_test(way: Way) -> Str {
+  :there => "for"
+  :home  => "after"
 }
 
 // Joins the items as in "a, b and c".

@@ -1,11 +1,12 @@
 import ./bookings { Booking }
-import ./circumstances { Circumstances, Ride }
+import ./circumstances { Circumstances }
+import ./helpers { always }
 import ./leaflets { Test }
 import ./span { hour }
 import ./verdict
 
 fn agenda_for(bookings: [Booking]) -> Agenda? {
-  person = Circumstances { journey: 30, rides: Map.of(Test.all, test => (test, Ride.escort)) }
+  person = Circumstances { journey: 30, rides: always(:escort) }
   if verdict.judge(bookings, person) is :plan(plan) { Agenda.of(plan) } else { none }
 }
 

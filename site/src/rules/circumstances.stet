@@ -2,25 +2,34 @@
 import ./bookings { Booking, Instruction, instructions_for }
 import ./leaflets { Test }
 import ./limits { Act }
+import ./safety
 import ./span { Span, hour }
+import ./trips { comes_from_home }
 
 pub const longest_journey = 3 * hour
 
 // Minutes between home and the hospital, one way.
 pub type Journey = Int where 0 <= it <= longest_journey
 
-pub table Ride | label: Str                           | act: Act? {
-  escort       | "An adult will take me home"         | none
-  alone        | "On my own, by taxi, bus or on foot" | :travel_alone
-  driving      | "I will drive myself"                | :drive
+pub table Ride | act: Act? {
+  escort       | none
+  alone        | :travel_alone
+  driving      | :drive
 }
+
+pub type Way = there | home
+
+// The way to one appointment, or the way home from it.
+pub data Leg { booking: Booking, way: Way }
 
 pub data Circumstances {
   journey: Journey = 0,
   nights: List<Span> = [],
   can_get_up: Bool = true,
-  rides: Map<Test, Ride> = Map(),
+  rides: Map<(Test, Way), Ride> = Map(),
 }
+
+pub fn Circumstances.ride_for(self, leg: Leg) -> Ride? { @rides.get((leg.booking.test, leg.way)) }
 
 // Sleep matters if there's something to do in the night, or a fast that begins in it.
 pub fn sleep_matters(bookings: [Booking], nights: [Span]) -> Bool {
@@ -41,11 +50,67 @@ pub fn journey_matters(bookings: [Booking]) -> Bool {
   })
 }
 
-// The limits on travel that hold as this appointment ends, whichever leaflet they come from.
-pub fn travel_limits_after(booking: Booking, bookings: [Booking]) -> List<Instruction> {
-  instructions_for(bookings).filter(it => it.is_about(:travel) and it.span.has(booking.end()))
+pub fn legs_of(bookings: [Booking]) -> List<Leg> {
+  claim every booking in bookings {
+    every way: Way { result.has(Leg { booking, way }) }
+  }
+
+  claim every leg in result { bookings.has(leg.booking) }
+
+  bookings.flat_map(booking => [Leg { booking, way: :there }, Leg { booking, way: :home }])
 }
 
-pub fn ride_matters(booking: Booking, bookings: [Booking]) -> Bool {
-  not travel_limits_after(booking, bookings).is_empty()
+pub fn Leg.span(self, journey: Journey) -> Span {
+  visit = @booking.visit()
+  match @way {
+    :there => Span { from: visit.from - journey, until: visit.from }
+    :home => Span { from: visit.until, until: visit.until + journey }
+  }
+}
+
+fn travel_limits_in(bookings: [Booking], span: Span) -> List<Instruction> {
+  claim every act in [Act.drive, :travel_alone] {
+    result.any(it => it.rules_out(act)) == not safety.is_allowed_in(bookings, act, span)
+  }
+
+  claim every it in result { it.rules_out(:drive) }
+
+  limits = instructions_for(bookings).filter(it => it.is_about(:travel) and it.span.overlaps(span))
+  prove every it in limits {
+    every act: Act {
+      if it.rules_out(act) { not safety.is_allowed_in(bookings, act, span) }
+    }
+  } by {
+    limit_is_real(bookings, it, act, span)
+  }
+
+  limits
+}
+
+proof fn limit_is_real(bookings: [Booking], limit: Instruction, act: Act, span: Span) {
+  require bookings.has(limit.booking) and limit.span.overlaps(span)
+  claim if limit.rules_out(act) { not safety.is_allowed_in(bookings, act, span) }
+}
+
+// The limits on travel that bear on this leg, whichever leaflet they come from. Such a limit only
+// begins as a test ends, so any that holds on the way home already holds as she sets off.
+pub fn travel_limits_on(leg: Leg, bookings: [Booking], journey: Journey) -> List<Instruction> {
+  claim every act in [Act.drive, :travel_alone] {
+    result.any(it => it.rules_out(act)) == safety.is_forbidden_on(bookings, leg, journey, act)
+  }
+
+  claim every it in result { it.rules_out(:drive) }
+
+  span = leg.span(journey)
+  match leg.way {
+    :there if comes_from_home(leg.booking, bookings, journey) => travel_limits_in(bookings, span)
+    :there => []
+    :home => travel_limits_in(bookings, Span { ..span, until: span.from + 1 })
+  }
+}
+
+pub fn ride_matters(leg: Leg, bookings: [Booking], journey: Journey) -> Bool {
+  claim result == safety.is_forbidden_on(bookings, leg, journey, :drive)
+
+  not travel_limits_on(leg, bookings, journey).is_empty()
 }

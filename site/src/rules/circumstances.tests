@@ -2,11 +2,17 @@ import ./span { day }
 
 const nights = [Span { from: -hour, until: 7 * hour }]
 
+fn asked(bookings: [Booking]) -> List<(Test, Way)> {
+  legs_of(bookings)
+    .filter(leg => ride_matters(leg, bookings, 30))
+    .map(leg => (leg.booking.test, leg.way))
+}
+
 test "a bone scan alone raises no question" {
   scan = Booking { test: :bone, start: 8 * hour }
   expect not sleep_matters([scan], nights)
   expect not journey_matters([scan])
-  expect not ride_matters(scan, [scan])
+  expect asked([scan]).is_empty()
 }
 
 test "sleep matters for a dose or a fast that begins in the night" {
@@ -20,11 +26,18 @@ test "the journey matters for a drink on the way, and not for a fast" {
   expect not journey_matters([Booking { test: :blood, start: 9 * hour }])
 }
 
-test "the ride home matters for as long as sedation lasts" {
+test "a ride matters for as long as sedation lasts" {
   sedated = Booking { test: :gastroscopy, start: 9 * hour }
   next_morning = Booking { test: :bone, start: day + 9 * hour }
   next_afternoon = Booking { test: :bone, start: day + 14 * hour }
-  expect ride_matters(sedated, [sedated])
-  expect ride_matters(next_morning, [sedated, next_morning])
-  expect not ride_matters(next_afternoon, [sedated, next_afternoon])
+  expect asked([sedated]) == [(:gastroscopy, :home)]
+  expect asked([sedated, next_morning]) == [(:gastroscopy, :home), (:bone, :there), (:bone, :home)]
+  expect asked([sedated, next_afternoon]) == [(:gastroscopy, :home)]
+}
+
+test "the way there isn't asked about if she is still at the hospital" {
+  // The eye exam ends at 10:30, so she could be home from 11:00 to 12:00 and check in at 12:30.
+  eyes = Booking { test: :eyes, start: 9 * hour }
+  expect not asked([eyes, Booking { test: :bone, start: 12 * hour + 39 }]).has((:bone, :there))
+  expect asked([eyes, Booking { test: :bone, start: 12 * hour + 40 }]).has((:bone, :there))
 }

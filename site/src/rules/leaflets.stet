@@ -103,6 +103,13 @@ pub fn Test.preparation(self) -> List<Line> {
   }
 }
 
+// The way home is checked at the minute that it begins, which is enough only as long as this holds.
+claim every test: Test {
+  every line in test.lines() {
+    if line.rule is :limit(limit) and limit.topic == :travel { line.from == test.length }
+  }
+}
+
 // What a test leaves behind, which can spoil a later one.
 pub table Trace | label: Str {
   barium        | "barium"

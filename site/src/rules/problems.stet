@@ -1,7 +1,7 @@
 // Finds the instructions that can't all be followed. Nothing here tries to settle one: that's for
 // staff to do.
 import ./bookings { Booking, Instruction, instructions_for }
-import ./circumstances { Circumstances, Journey, Ride }
+import ./circumstances { Circumstances, Journey, Leg, Ride, legs_of, travel_limits_on }
 import ./leaflets { Caution, Test, leaves }
 import ./safety
 import ./span { Span }
@@ -13,7 +13,7 @@ pub type Problem =
   | spoiled(earlier: Booking, later: Booking, caution: Caution)
   | journey(booking: Booking, restriction: Instruction)
   | night(task: Instruction)
-  | ride(booking: Booking, ride: Ride, restriction: Instruction)
+  | ride(leg: Leg, ride: Ride, restriction: Instruction)
 
 // The tests whose times make this problem, so that moving one of them could end it.
 pub fn Problem.tests(self) -> List<Test> {
@@ -23,11 +23,14 @@ pub fn Problem.tests(self) -> List<Test> {
     :no_time(task, during) => [task.booking.test, during.test]
     :spoiled(earlier, later, _) => [earlier.test, later.test]
     :night(task) => [task.booking.test]
-    // A journey or a ride that breaks its own leaflet would break it at any time of any day.
-    :journey(booking, restriction) | :ride(booking, _, restriction) => {
-      if booking == restriction.booking { [] } else { [booking.test, restriction.booking.test] }
-    }
+    :journey(booking, restriction) => tests_behind_travel(booking, restriction)
+    :ride(leg, _, restriction) => tests_behind_travel(leg.booking, restriction)
   }
+}
+
+// A journey or a ride that breaks its own leaflet would break it at any time of any day.
+fn tests_behind_travel(booking: Booking, restriction: Instruction) -> List<Test> {
+  if booking == restriction.booking { [] } else { [booking.test, restriction.booking.test] }
 }
 
 pub fn Problem.is_about_timing(self) -> Bool { not @tests().is_empty() }
@@ -120,15 +123,22 @@ fn journeys(booking: Booking, bookings: [Booking], minutes: Journey) -> List<Pro
     .map(restriction => Problem.journey(booking, restriction))
 }
 
-fn rides(booking: Booking, bookings: [Booking], answer: Ride?) -> List<Problem> {
-  claim if answer is some(ride) {
-    result.is_empty() == safety.is_safe_ride(bookings, booking, ride)
-  }
+fn rides(leg: Leg, bookings: [Booking], person: Circumstances) -> List<Problem> {
+  claim result.is_empty()
+    == if person.ride_for(leg) is some(ride) {
+      safety.is_safe_ride(bookings, leg, person.journey, ride)
+    }
 
-  ride = answer else return []
-  instructions_for(bookings)
-    .filter(it => it.rules_out(ride.act) and it.span.has(booking.end()))
-    .map(restriction => Problem.ride(booking, ride, restriction))
+  ride = person.ride_for(leg) else return []
+  travel_limits_on(leg, bookings, person.journey)
+    .filter(it => it.rules_out(ride.act))
+    .map(restriction => Problem.ride(leg, ride, restriction))
+}
+
+fn unsafe_rides(bookings: [Booking], person: Circumstances) -> List<Problem> {
+  claim result.is_empty() == safety.has_safe_rides(bookings, person)
+
+  legs_of(bookings).flat_map(leg => rides(leg, bookings, person))
 }
 
 fn steps_in(bookings: [Booking], span: Span) -> List<Instruction> {
@@ -199,7 +209,7 @@ fn obstacles(bookings: [Booking], person: Circumstances) -> List<Problem> {
 
   bookings.flat_map(it => journeys(it, bookings, person.journey))
     + broken_nights(bookings, person)
-    + bookings.flat_map(it => rides(it, bookings, person.rides.get(it.test)))
+    + unsafe_rides(bookings, person)
 }
 
 pub fn find_problems(bookings: [Booking], person: Circumstances) -> List<Problem> {

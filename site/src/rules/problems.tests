@@ -1,3 +1,4 @@
+import ./helpers { always }
 import ./span { Span, day, hour }
 
 fn at(test: Test, start: Int) -> Booking { Booking { test, start } }
@@ -10,7 +11,7 @@ fn summary(problem: Problem) -> Text {
     :spoiled(earlier, later, _) => "{earlier.test.name} spoils {later.test.name}"
     :journey(booking, _) => "journey to {booking.test.name}"
     :night(task) => "night: {task.line.words}"
-    :ride(booking, ride, _) => "{ride.name} after {booking.test.name}"
+    :ride(leg, ride, _) => "{ride.name} {leg.way.name}: {leg.booking.test.name}"
   }
 }
 
@@ -89,9 +90,30 @@ test "a dose in the night is a problem only for someone who can't get up" {
 
 test "sedation needs an escort, and eye drops only rule out driving" {
   ride = each(Ride.all)
-  person = Circumstances { rides: Map.of(Test.all, test => (test, ride)) }
+  person = Circumstances { rides: always(ride) }
   expect found([at(:gastroscopy, 0)], person).is_empty() == (ride == :escort)
   expect found([at(:eyes, 0)], person).is_empty() == (ride != :driving)
   expect found([at(:blood, 0)], person).is_empty()
   expect find_problems([at(:gastroscopy, 0)], person).all(it => not it.is_about_timing())
+}
+
+fn coming(test: Test, ride: Ride) -> Circumstances {
+  Circumstances { journey: 30, rides: Map.of([test], it => ((it, :there), ride)) }
+}
+
+test "the way in is checked too, for as long as any of it is under a limit" {
+  // Sedation lasts until 10:30 the next day, and she leaves home 40 minutes before the scan.
+  sedated = at(:gastroscopy, 9 * hour)
+  ride = each(Ride.alone, Ride.driving)
+  scan = at(:bone, day + each(10 * hour + 15, 11 * hour + 9))
+  expect found([sedated, scan], coming(:bone, ride)) == ["{ride.name} there: bone"]
+  expect found([sedated, scan], coming(:bone, :escort)).is_empty()
+  expect found([sedated, at(:bone, day + 11 * hour + 10)], coming(:bone, ride)).is_empty()
+  expect find_problems([sedated, scan], coming(:bone, ride)).all(it => it.is_about_timing())
+}
+
+test "after eye drops she may come back by bus, but not drive" {
+  bookings = [at(:eyes, 9 * hour), at(:bone, 15 * hour)]
+  expect found(bookings, coming(:bone, :alone)).is_empty()
+  expect found(bookings, coming(:bone, :driving)) == ["driving there: bone"]
 }

@@ -1,10 +1,10 @@
 // What it means for appointments to be safe together. This is said minute by minute from the
 // leaflets themselves, apart from the code that looks for problems, and is used only by claims.
 import ./bookings { Booking }
-import ./circumstances { Circumstances, Ride }
+import ./circumstances { Circumstances, Journey, Leg, Ride, Way }
 import ./leaflets { Line, leaves }
 import ./limits { Act, forbids }
-import ./span { Span }
+import ./span { Span, hour }
 
 spec fn applies(booking: Booking, line: Line, minute: Int) -> Bool {
   booking.start + line.from <= minute < booking.start + line.until
@@ -80,21 +80,61 @@ pub spec fn can_go_out(bookings: [Booking], booking: Booking, journey: Int) -> B
   }
 }
 
-pub spec fn is_safe_ride(bookings: [Booking], booking: Booking, ride: Ride) -> Bool {
+// She's taken to go home between two appointments if she'd have an hour there.
+pub spec fn comes_from_home(bookings: [Booking], booking: Booking, journey: Int) -> Bool {
+  every earlier in bookings {
+    if earlier.start < booking.start {
+      (booking.visit().from - journey) - (earlier.end() + journey) >= hour
+    }
+  }
+}
+
+pub spec fn is_allowed_in(bookings: [Booking], act: Act, span: Span) -> Bool {
+  every minute: Int {
+    if span.has(minute) { not is_forbidden(bookings, act, minute) }
+  }
+}
+
+pub spec fn is_forbidden_on(bookings: [Booking], leg: Leg, journey: Journey, act: Act) -> Bool {
+  match leg.way {
+    :there => comes_from_home(bookings, leg.booking, journey)
+      and not is_allowed_in(bookings, act, leg.span(journey))
+    :home => is_forbidden(bookings, act, leg.booking.end())
+  }
+}
+
+pub spec fn is_safe_ride(bookings: [Booking], leg: Leg, journey: Journey, ride: Ride) -> Bool {
   match ride {
     :escort => true
-    :alone => not is_forbidden(bookings, :travel_alone, booking.end())
-    :driving => not is_forbidden(bookings, :drive, booking.end())
+    :alone => not is_forbidden_on(bookings, leg, journey, :travel_alone)
+    :driving => not is_forbidden_on(bookings, leg, journey, :drive)
+  }
+}
+
+pub spec fn has_safe_rides(bookings: [Booking], person: Circumstances) -> Bool {
+  every booking in bookings {
+    every way: Way {
+      if person.rides.get((booking.test, way)) is some(ride) {
+        is_safe_ride(bookings, Leg { booking, way }, person.journey, ride)
+      }
+    }
+  }
+}
+
+// Wherever she mustn't drive, there or back, she has said how she will travel.
+pub spec fn knows_rides(bookings: [Booking], person: Circumstances) -> Bool {
+  every booking in bookings {
+    every way: Way {
+      if is_forbidden_on(bookings, Leg { booking, way }, person.journey, :drive) {
+        person.rides.has((booking.test, way))
+      }
+    }
   }
 }
 
 pub spec fn can_travel(bookings: [Booking], person: Circumstances) -> Bool {
-  can_get_there = every booking in bookings { can_go_out(bookings, booking, person.journey) }
-  can_get_home = every booking in bookings {
-    if person.rides.get(booking.test) is some(ride) { is_safe_ride(bookings, booking, ride) }
-  }
-
-  can_get_there and can_get_home
+  can_leave_home = every booking in bookings { can_go_out(bookings, booking, person.journey) }
+  can_leave_home and has_safe_rides(bookings, person)
 }
 
 // A visit is itself a task, so a restriction that reaches one makes a clash.

@@ -9,11 +9,20 @@ const shortest_stay = hour
 // `away` runs from leaving home to getting back.
 pub data Trip { first: Booking, last: Booking, away: Span }
 
+fn can_go_home_between(earlier: Booking, later: Booking, journey: Journey) -> Bool {
+  later.visit().from - earlier.end() >= 2 * journey + shortest_stay
+}
+
+// This is false if the person is still at the hospital from an earlier appointment.
+pub fn comes_from_home(booking: Booking, bookings: [Booking], journey: Journey) -> Bool {
+  bookings.all(it => it.start >= booking.start or can_go_home_between(it, booking, journey))
+}
+
 pub fn trips_for(bookings: [Booking], journey: Journey) -> List<Trip> {
   var found = List<Trip>()
   for booking in bookings.sorted_by(it => it.start) {
     away = booking.visit().widened(journey)
-    if found.last() is some(trip) and away.from - trip.away.until < shortest_stay {
+    if found.last() is some(trip) and not can_go_home_between(trip.last, booking, journey) {
       found[found.size - 1] = Trip {
         ..trip,
         last: booking,

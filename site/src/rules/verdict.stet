@@ -1,6 +1,6 @@
 // Decides between a plan and a referral to staff.
 import ./bookings { Booking }
-import ./circumstances { Circumstances, ride_matters }
+import ./circumstances { Circumstances, Leg, legs_of, ride_matters }
 import ./problems { Problem, find_problems }
 import ./safety
 
@@ -8,12 +8,9 @@ import ./safety
 pub type Plan { pub readonly bookings: List<Booking>, pub readonly person: Circumstances }
   claim safety.are_compatible(@bookings)
   claim safety.can_travel(@bookings, @person)
-  // Someone who mustn't drive home is never given a plan without being asked how they'll get there.
-  claim every booking in @bookings {
-    if safety.is_forbidden(@bookings, :drive, booking.end()) { @person.rides.has(booking.test) }
-  }
+  claim safety.knows_rides(@bookings, @person)
 
-pub type Verdict = plan(Plan) | referral(List<Problem>) | ride_unknown
+pub type Verdict = plan(Plan) | referral(List<Problem>) | ride_unknown(Leg)
 
 pub fn judge(bookings: [Booking], person: Circumstances) -> Verdict {
   claim if not safety.are_compatible(bookings) { result is :referral(_) }
@@ -21,9 +18,15 @@ pub fn judge(bookings: [Booking], person: Circumstances) -> Verdict {
 
   found = find_problems(bookings, person)
   if not found.is_empty() { return :referral(found) }
-  if bookings.any(it => ride_matters(it, bookings) and not person.rides.has(it.test)) {
-    return :ride_unknown
-  }
-
+  if first_unanswered(bookings, person) is some(leg) { return :ride_unknown(leg) }
   :plan(Plan { bookings, person })
+}
+
+// The first leg whose ride matters, and hasn't been given.
+pub fn first_unanswered(bookings: [Booking], person: Circumstances) -> Leg? {
+  claim (result is none) == safety.knows_rides(bookings, person)
+
+  legs_of(bookings).first_where(
+    leg => ride_matters(leg, bookings, person.journey) and person.ride_for(leg) is none
+  )
 }

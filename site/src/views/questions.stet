@@ -1,10 +1,10 @@
-// The second screen, which asks about sleep, travel and the ride home where each one matters.
+// The second screen, which asks about sleep, travel and rides where each one matters.
 import icons { Drawing, Icon }
 import ../calendar { MinuteOfDay }
 import ../patient
-import ../rules/bookings { Booking }
-import ../rules/circumstances { Journey, Ride }
+import ../rules/circumstances { Journey, Leg, Ride, Way }
 import ../rules/span { day }
+import ../rules/verdict
 import ../words
 
 const journeys: List<Journey> = [10, 15, 20, 30, 45, 60, 75, 90, 120, 150, 180]
@@ -16,8 +16,8 @@ pub view Questions(on.done) {
     @has_tried = true
     if patient.lacks_sleep_hours { return Window.focus("waking") }
 
-    match patient.asks_ride_after.first_where(it => not patient.person.rides.has(it.test)) {
-      some(booking) => Window.focus("ride-{booking.test.name}-escort")
+    match verdict.first_unanswered(patient.bookings, patient.person) {
+      some(leg) => Window.focus("ride-{leg.way.name}-{leg.booking.test.name}-escort")
       none => on.done()
     }
   }
@@ -35,8 +35,8 @@ pub view Questions(on.done) {
   <form class="questions" on.submit={submit()}>
     if patient.asks_sleep { <Sleep/> }
     if patient.asks_journey { <Travel/> }
-    for booking in patient.asks_ride_after key booking.test {
-      <RideHome booking={booking} shows_fault={@has_tried}/>
+    for leg in patient.asks_ride_for key (leg.booking.test, leg.way) {
+      <RideQuestion leg={leg} shows_fault={@has_tried}/>
     }
     <button class="primary">"Check my appointments"<Icon name={icons.arrow_right}/></button>
   </form>
@@ -107,34 +107,46 @@ view Travel() {
   </Question>
 }
 
-view RideHome(booking: Booking, shows_fault: Bool) {
-  test = booking.test
-  chosen = patient.person.rides.get(test)
-  limits = circumstances.travel_limits_after(booking, patient.bookings)
-  why = limits.map(
+table choice(way: Way, ride: Ride) -> Str {
+  :there | :escort  => "An adult will take me there"
+  :home  | :escort  => "An adult will take me home"
+  _      | :alone   => "On my own, by taxi, bus or on foot"
+  _      | :driving => "I will drive myself"
+}
+
+fn how_asked(leg: Leg, journey: Journey) -> Text {
+  (noun, leaving) = (leg.booking.test.noun, words.clock_and_date(leg.span(journey).from))
+  match leg.way {
+    :there => "How will you get to your {noun}, leaving at about {leaving}?"
+    :home => "How will you get home after your {noun}, at about {leaving}?"
+  }
+}
+
+view RideQuestion(leg: Leg, shows_fault: Bool) {
+  (test, way, journey) = (leg.booking.test, leg.way, patient.person.journey)
+  chosen = patient.person.ride_for(leg)
+  why = circumstances.travel_limits_on(leg, patient.bookings, journey).map(
     it => "The {it.booking.test.noun} leaflet says: “{it.line.words}”, {words.interval(it.booking.test, it.line)}."
   )
 
-  <Question title="Your ride home" icon={icons.car} why={why.join(" ")}>
-    <fieldset class="ride-{test.name}">
-      <legend>
-        "How will you get home after your {test.noun}, at about {words.clock_and_date(booking.end())}?"
-      </legend>
+  <Question title="Your ride {way.name}" icon={icons.car} why={why.join(" ")}>
+    <fieldset class="ride-{way.name}-{test.name}">
+      <legend>{how_asked(leg, journey)}</legend>
       for ride in Ride.all {
         <label class="choice">
           <input
             type="radio"
-            id="ride-{test.name}-{ride.name}"
-            name="ride-{test.name}"
+            id="ride-{way.name}-{test.name}-{ride.name}"
+            name="ride-{way.name}-{test.name}"
             checked={chosen == ride}
-            on.change={patient.set_ride(test, ride)}
+            on.change={patient.set_ride(leg, ride)}
           />
-          {ride.label}
+          {choice(way, ride)}
         </label>
       }
     </fieldset>
     if shows_fault and chosen is none {
-      <p class="danger" role="alert">"Choose how you will get home."</p>
+      <p class="danger" role="alert">"Choose how you will get {way.name}."</p>
     }
   </Question>
 }

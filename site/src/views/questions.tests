@@ -1,5 +1,5 @@
-import test_tabs { css, open_tab, role }
-import ../helpers { book }
+import test_tabs { css, open_blank_tab, open_tab, role }
+import ../helpers { book, open_outcome }
 import ../rules/leaflets { Test }
 
 with test_tabs
@@ -60,4 +60,45 @@ test "no later step shows while one appointment is half filled in" {
   book(tab, :barium, "2027-03-09", "")
   tab.click(each("About you", "Your plan"))
   expect tab.texts(css("h1")) == ["First, your appointments"]
+}
+
+test "the morning after sedation, there's no plan until the way there is known" {
+  tab = open_tab("/")
+  book(tab, :gastroscopy, "2027-03-10", "09:00")
+  book(tab, :bone, "2027-03-11", "10:15")
+  tab.click("Continue")
+  expect tab.texts(css("legend"))[1..] == [
+    "How will you get to your bone density scan, leaving at about 9:35 am on Thursday 11 March?",
+  ]
+  tab.click("An adult will take me home")
+  tab.click("Check my appointments")
+  expect tab.texts(role(:alert)) == ["Choose how you will get there."]
+  expect tab.is_focused("An adult will take me there")
+  tab.click("Your plan")
+  expect tab.texts(css("h1")) == ["One more question"]
+  tab.click("Say how I will get there")
+  tab.click("An adult will take me there")
+  tab.click("Check my appointments")
+  expect tab.texts(css(".journey strong"))
+    == ["Leave home", "Go home with an adult", "Leave home with an adult", "Go home"]
+}
+
+test "the way there is asked about again when its day changes" {
+  tab = open_outcome([(:gastroscopy, "2027-03-10", "09:00"), (:bone, "2027-03-11", "10:15")])
+  tab.click("Appointments")
+  tab.type("Date of bone density scan", "2027-03-12")
+  tab.type("Date of bone density scan", "2027-03-11")
+  tab.click("Your plan")
+  expect tab.is_visible("Say how I will get there")
+}
+
+test "a ride that was saved before there were two ways is the ride home" {
+  tab = open_blank_tab()
+  tab.store(
+    :local,
+    "answers",
+    `{"entries":[["eyes",{"date":"2027-03-10","time":"09:00:00","ride":"alone"}]]}`,
+  )
+  tab.visit("/?step=plan")
+  expect tab.texts(css(".journey strong")) == ["Leave home", "Go home by taxi, bus or on foot"]
 }

@@ -83,6 +83,19 @@ test "going home alone after sedation is a question for staff" {
     == "I would be going home on my own after the gastroscopy, at about 3:30 pm on Wednesday 10 March."
 }
 
+test "driving in on the morning after sedation is a question for staff" {
+  tab = open_outcome([(:gastroscopy, "2027-03-10", "09:00"), (:bone, "2027-03-11", "10:15")])
+  answer(tab, () => tab.click(css("#ride-there-bone-driving")))
+  expect tab.texts(css(".script p"))[1..] == [
+    "I would be driving myself in for my bone density scan, but the gastroscopy leaflet says “No driving or travelling alone” from 10:30 am on Wednesday 10 March to 10:30 am on Thursday 11 March.",
+    "Could you move my gastroscopy to 8:00 am on Wednesday 10 March? The order would be gastroscopy, then bone density scan. If not, what should I do?",
+  ]
+  expect tab.texts(css(".problem h3, .side p"))[..2] == [
+    "You need another way to get to your bone density scan",
+    "I would be driving myself in for the bone density scan, at about 9:35 am on Thursday 11 March.",
+  ]
+}
+
 test "a journey that's too long for the leaflet is a question for staff" {
   tab = open_outcome([(:colonoscopy, "2027-03-10", "14:00")])
   answer(tab, () => tab.type("Getting to the hospital takes", "2 hours 30 minutes"))

@@ -3,7 +3,7 @@ import icons { Drawing, Icon }
 import ../patient
 import ../rules/agenda { Agenda, Event, Period }
 import ../rules/bookings { Instruction }
-import ../rules/circumstances { Ride }
+import ../rules/circumstances { Leg, Ride, Way }
 import ../rules/leaflets
 import ../rules/span { Span }
 import ../rules/trips { Trip }
@@ -125,11 +125,28 @@ view Visit(visit: Instruction) {
   </Row>
 }
 
+table departure(way: Way, ride: Ride?) -> Str {
+  :there | some(:escort) => "Leave home with an adult"
+  :there | some(:alone)  => "Leave home by taxi, bus or on foot"
+  :there | _             => "Leave home"
+  :home  | some(:escort) => "Go home with an adult"
+  :home  | some(:alone)  => "Go home by taxi, bus or on foot"
+  :home  | _             => "Go home"
+}
+
+// An answer is left out once its question no longer matters.
+fn setting_off(leg: Leg) -> Text {
+  departure(
+    leg.way,
+    if patient.asks_ride_for.has(leg) { patient.person.ride_for(leg) } else { none },
+  )
+}
+
 view LeaveHome(trip: Trip, holding: [Period]) {
   <Row
     class="journey"
     icon={icons.door_open}
-    title="Leave home"
+    title={setting_off(Leg { booking: trip.first, way: :there })}
     detail="for a journey of {words.length(patient.person.journey)}"
   >
     if patient.person.nights.any(night => night.has(trip.away.from)) {
@@ -141,23 +158,11 @@ view LeaveHome(trip: Trip, holding: [Period]) {
   </Row>
 }
 
-table way_home(ride: Ride?) -> Str {
-  some(:escort) => "Go home with an adult"
-  some(:alone)  => "Go home by taxi, bus or on foot"
-  else          => "Go home"
-}
-
 view GoHome(trip: Trip) {
-  ride = if patient.asks_ride_after.has(trip.last) {
-    patient.person.rides.get(trip.last.test)
-  } else {
-    none
-  }
-
   <Row
     class="journey"
     icon={icons.house}
-    title={way_home(ride)}
+    title={setting_off(Leg { booking: trip.last, way: :home })}
     detail="and be back by about {words.clock(trip.away.until)}"
   ></Row>
 }
