@@ -92,20 +92,35 @@ fn spoiled_by(earlier: Booking, later: Booking) -> List<Problem> {
 }
 
 fn spoiled_tests(bookings: [Booking]) -> List<Problem> {
-  claim if result.is_empty() { safety.spoils_nothing(bookings) }
+  claim if safety.has_no_overlap(bookings) { result.is_empty() == safety.spoils_nothing(bookings) }
   claim result.all(it => it.is_about_timing())
 
-  bookings.flat_map(earlier => {
-    bookings
-      .filter(later => comes_before(earlier, later))
-      .flat_map(later => spoiled_by(earlier, later))
-  })
+  // Two tests that start together overlap, so it doesn't matter which is taken as the earlier.
+  prove every a in bookings {
+    every b in bookings {
+      if safety.has_no_overlap(bookings) { comes_before(a, b) == (a.start < b.start) }
+    }
+  }
+
+  bookings.flat_map(earlier => spoiled_after(earlier, bookings))
+}
+
+fn spoiled_after(earlier: Booking, bookings: [Booking]) -> List<Problem> {
+  claim result.is_empty() == every later in bookings {
+    if comes_before(earlier, later) { safety.has_waited(earlier, later) }
+  }
+
+  claim result.all(it => it.is_about_timing())
+
+  bookings
+    .filter(later => comes_before(earlier, later))
+    .flat_map(later => spoiled_by(earlier, later))
 }
 
 // A restriction that reaches the visit itself is a clash, and isn't reported twice.
 fn journeys(booking: Booking, bookings: [Booking], minutes: Journey) -> List<Problem> {
-  claim if result.is_empty() and safety.can_go_out(bookings, booking, 0) {
-    safety.can_go_out(bookings, booking, minutes)
+  claim if safety.can_go_out(bookings, booking, 0) {
+    result.is_empty() == safety.can_go_out(bookings, booking, minutes)
   }
 
   visit = booking.visit()
@@ -182,6 +197,9 @@ fn crowded_tests(bookings: [Booking]) -> List<Problem> {
 }
 
 fn broken_nights(bookings: [Booking], person: Circumstances) -> List<Problem> {
+  claim result.is_empty() == safety.can_wake_for_steps(bookings, person)
+  claim result.all(it => it.is_about_timing())
+
   instructions_for(bookings)
     .filter(it => not person.can_get_up and it.is_preparation() and it.falls_in(person.nights))
     .map(task => Problem.night(task))
@@ -189,7 +207,7 @@ fn broken_nights(bookings: [Booking], person: Circumstances) -> List<Problem> {
 
 // The problems that the leaflets make for each other, whoever the person is.
 fn conflicts(bookings: [Booking]) -> List<Problem> {
-  claim if result.is_empty() { safety.are_compatible(bookings) }
+  claim result.is_empty() == safety.are_compatible(bookings)
   claim result.all(it => it.is_about_timing())
 
   overlaps(bookings) + clashes(bookings) + spoiled_tests(bookings) + crowded_tests(bookings)
@@ -197,9 +215,12 @@ fn conflicts(bookings: [Booking]) -> List<Problem> {
 
 // The problems of fitting the leaflets into this person's day.
 fn obstacles(bookings: [Booking], person: Circumstances) -> List<Problem> {
-  claim if result.is_empty() and safety.has_no_clash(bookings) {
-    safety.can_travel(bookings, person)
+  claim if safety.has_no_clash(bookings) {
+    result.is_empty()
+      == (safety.can_travel(bookings, person) and safety.can_wake_for_steps(bookings, person))
   }
+
+  claim safety.can_wake_for_steps(bookings, person) or result.any(it => it.is_about_timing())
 
   prove every booking in bookings {
     if safety.has_no_clash(bookings) { safety.can_go_out(bookings, booking, 0) }
@@ -213,8 +234,10 @@ fn obstacles(bookings: [Booking], person: Circumstances) -> List<Problem> {
 }
 
 pub fn find_problems(bookings: [Booking], person: Circumstances) -> List<Problem> {
-  claim if result.is_empty() { safety.can_travel(bookings, person) }
-  claim if result.all(it => not it.is_about_timing()) { safety.are_compatible(bookings) }
+  claim result.is_empty() == safety.can_be_followed(bookings, person)
+  claim if result.all(it => not it.is_about_timing()) {
+    safety.are_compatible(bookings) and safety.can_wake_for_steps(bookings, person)
+  }
 
   found = conflicts(bookings) + obstacles(bookings, person)
   prove if not safety.are_compatible(bookings) { found[0].is_about_timing() }

@@ -137,6 +137,14 @@ pub spec fn can_travel(bookings: [Booking], person: Circumstances) -> Bool {
   can_leave_home and has_safe_rides(bookings, person)
 }
 
+pub spec fn can_wake_for_steps(bookings: [Booking], person: Circumstances) -> Bool {
+  person.can_get_up or every night in person.nights { has_no_step_in(bookings, night) }
+}
+
+pub spec fn can_be_followed(bookings: [Booking], person: Circumstances) -> Bool {
+  are_compatible(bookings) and can_travel(bookings, person) and can_wake_for_steps(bookings, person)
+}
+
 // A visit is itself a task, so a restriction that reaches one makes a clash.
 pub proof fn visit_is_required(bookings: [Booking], booking: Booking) {
   require bookings.has(booking)

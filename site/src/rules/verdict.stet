@@ -6,14 +6,15 @@ import ./safety
 
 // Only `judge` can make a Plan, and the timeline can only be drawn from one.
 pub type Plan { pub readonly bookings: List<Booking>, pub readonly person: Circumstances }
-  claim safety.are_compatible(@bookings)
-  claim safety.can_travel(@bookings, @person)
+  claim safety.can_be_followed(@bookings, @person)
   claim safety.knows_rides(@bookings, @person)
 
 pub type Verdict = plan(Plan) | referral(List<Problem>) | ride_unknown(Leg)
 
 pub fn judge(bookings: [Booking], person: Circumstances) -> Verdict {
-  claim if not safety.are_compatible(bookings) { result is :referral(_) }
+  spec can_be_followed = safety.can_be_followed(bookings, person)
+  claim (result is :referral(_)) == not can_be_followed
+  claim (result is :plan(_)) == (can_be_followed and safety.knows_rides(bookings, person))
   claim if result is :plan(plan) { plan.bookings == bookings and plan.person == person }
 
   found = find_problems(bookings, person)
