@@ -1,8 +1,9 @@
 // Turns a plan into one list of what happens when.
 import ./bookings { Instruction, instructions_for }
 import ./circumstances
-import ./limits { Limit, Topic }
+import ./limits { Act, Limit, Topic, forbids }
 import ./merge { Stretch }
+import ./safety
 import ./span { Span }
 import ./trips { Trip, trips_for }
 import ./verdict { Plan }
@@ -43,26 +44,50 @@ table rank(event: Event) -> Int {
   :leave_home(_) => 4
 }
 
-pub data Agenda { periods: List<Period>, tasks: List<Instruction>, trips: List<Trip> }
-
-pub fn Agenda.of(plan: Plan) -> Agenda {
-  // Each line of each leaflet is there to be read, even one that a stricter line overrules.
-  claim every it in instructions_for(plan.bookings) {
-    result.tasks.has(it) or result.periods.any(period => period.names(it))
+// Only `Agenda.of` can make one, so whatever is drawn, printed or downloaded starts from this.
+pub type Agenda {
+  pub readonly plan: Plan,
+  pub readonly periods: List<Period>,
+  pub readonly tasks: List<Instruction>,
+  pub readonly trips: List<Trip>,
+}
+  claim @tasks == instructions_for(@plan.bookings).filter(it => it.act() is not none)
+  claim every period in @periods { period.is_true_to(instructions_for(@plan.bookings)) }
+  claim every topic: Topic {
+    leave_nothing_out(@periods, instructions_for(@plan.bookings), topic)
+  }
+  // Whatever the ranks of the limits are, the periods rule out just what the leaflets do.
+  claim every act: Act {
+    every minute: Int {
+      rule_out(@periods, act, minute) == safety.is_forbidden(@plan.bookings, act, minute)
+    }
   }
 
-  // A period never shows a looser limit than some leaflet sets, or one that no leaflet does.
-  claim every period in result.periods { period.is_strictest(instructions_for(plan.bookings)) }
+pub fn Agenda.of(plan: Plan) -> Agenda {
+  claim result.plan == plan
 
   instructions = instructions_for(plan.bookings)
+  prove every act: Act {
+    every minute: Int {
+      safety.is_forbidden(plan.bookings, act, minute)
+        == instructions.any(it => it.rules_out(act) and it.span.has(minute))
+    }
+  }
+
   knows_journey = circumstances.journey_matters(plan.bookings)
   Agenda {
-    periods: Topic.all.flat_map(topic => periods(instructions, topic)),
+    plan,
+    periods: all_periods(instructions),
     tasks: instructions.filter(it => it.act() is not none),
     trips: if knows_journey { trips_for(plan.bookings, plan.person.journey) } else { [] },
   }
 }
 
+spec fn rule_out(periods: [Period], act: Act, minute: Int) -> Bool {
+  periods.any(period => period.span.has(minute) and forbids(period.limit, act))
+}
+
+// A period never shows a looser limit than some leaflet sets, or one that no leaflet does.
 spec fn Period.is_strictest(self, instructions: [Instruction]) -> Bool {
   every minute: Int {
     if @span.has(minute) {
@@ -71,15 +96,66 @@ spec fn Period.is_strictest(self, instructions: [Instruction]) -> Bool {
   }
 }
 
+// Its sources are lines that ask for its limit, and between them they ask for every minute of it.
+spec fn Period.has_sources(self, instructions: [Instruction]) -> Bool {
+  are_real = every it in @sources { instructions.has(it) and it.limit() == @limit }
+  are_real and every minute: Int {
+    if @span.has(minute) { @sources.any(it => it.span.has(minute)) }
+  }
+}
+
+spec fn Period.is_true_to(self, instructions: [Instruction]) -> Bool {
+  @is_strictest(instructions)
+    and @has_sources(instructions)
+    and @next == merge.strictest_at(instructions, @limit.topic, @span.until)
+}
+
 spec fn Period.names(self, instruction: Instruction) -> Bool {
   @sources.has(instruction) or @overruled.has(instruction)
 }
 
-fn periods(instructions: [Instruction], topic: Topic) -> List<Period> {
-  claim every period in result { period.is_strictest(instructions) }
-  claim every it in instructions {
-    if it.is_about(topic) { result.any(period => period.names(it)) }
+// Each restricted minute is in a period, and each line is named in one, even if it's overruled.
+spec fn leave_nothing_out(periods: [Period], instructions: [Instruction], topic: Topic) -> Bool {
+  has_minutes = every minute: Int {
+    if merge.strictest_at(instructions, topic, minute) is some(limit) {
+      periods.any(period => period.limit == limit and period.span.has(minute))
+    }
   }
+
+  has_lines = every it in instructions {
+    if it.is_about(topic) { periods.any(period => period.names(it)) }
+  }
+
+  has_minutes and has_lines
+}
+
+fn all_periods(instructions: [Instruction]) -> List<Period> {
+  claim every period in result { period.is_true_to(instructions) }
+  claim every topic: Topic { leave_nothing_out(result, instructions, topic) }
+  claim every act: Act {
+    every minute: Int {
+      rule_out(result, act, minute)
+        == instructions.any(it => it.rules_out(act) and it.span.has(minute))
+    }
+  }
+
+  found = Topic.all.flat_map(topic => periods(instructions, topic))
+  prove every topic: Topic { leave_nothing_out(found, instructions, topic) }
+  prove every act: Act {
+    every minute: Int {
+      rule_out(found, act, minute)
+        == instructions.any(it => it.rules_out(act) and it.span.has(minute))
+    }
+  } by {
+    merge.strictest_is_enough(instructions, act, minute)
+  }
+
+  found
+}
+
+fn periods(instructions: [Instruction], topic: Topic) -> List<Period> {
+  claim every period in result { period.is_true_to(instructions) }
+  claim leave_nothing_out(result, instructions, topic)
 
   found = merge.stretches(instructions, topic)
   prove every it in instructions {
@@ -93,6 +169,7 @@ fn periods(instructions: [Instruction], topic: Topic) -> List<Period> {
 
 fn period_for(stretch: Stretch, instructions: [Instruction]) -> Period {
   claim result.limit == stretch.limit and result.span == stretch.span
+  claim if result.is_strictest(instructions) { result.is_true_to(instructions) }
   claim every it in instructions {
     if it.is_about(stretch.limit.topic) and stretch.span.has(it.span.from) { result.names(it) }
   }
@@ -114,17 +191,72 @@ pub fn Period.is_lengthened_fast(self) -> Bool {
   is_fast and @sources.all(it => it.span.length() < @span.length())
 }
 
-pub fn Agenda.events(self) -> List<Event> {
-  var events = @tasks.map(task => Event.task(task))
-  for period in @periods {
-    events.push(:begins(period))
-    if period.next is none { events.push(:ends(period)) }
+spec fn Agenda.has(self, event: Event) -> Bool {
+  match event {
+    :ends(period) => @periods.has(period) and period.next is none
+    :begins(period) => @periods.has(period)
+    :task(task) => @tasks.has(task)
+    :leave_home(trip) | :go_home(trip) => @trips.has(trip)
   }
+}
 
-  for trip in @trips { events.extend([:leave_home(trip), :go_home(trip)]) }
+pub fn Agenda.events(self) -> List<Event> {
+  claim every event: Event { result.has(event) == @has(event) }
+  claim every i in 1..result.size { result[i - 1].minute() <= result[i].minute() }
+
+  events = @tasks.map(task => Event.task(task))
+    + @periods.map(period => Event.begins(period))
+    + @periods.filter(period => period.next is none).map(period => Event.ends(period))
+    + @trips.map(trip => Event.leave_home(trip))
+    + @trips.map(trip => Event.go_home(trip))
+
+  prove every event: Event { events.has(event) == @has(event) } by { cases event }
   events.sorted_by(event => (event.minute(), rank(event)))
 }
 
 pub fn Agenda.in_force_at(self, minute: Int) -> List<Period> {
+  claim every act: Act {
+    result.any(it => forbids(it.limit, act)) == safety.is_forbidden(@plan.bookings, act, minute)
+  }
+
   @periods.filter(period => period.span.has(minute))
+}
+
+// What someone who has only the list of events, and no leaflets, can rely on.
+pub proof fn events_can_be_trusted(agenda: Agenda) {
+  spec bookings = agenda.plan.bookings
+  spec events = agenda.events()
+
+  // It rules out just what the leaflets do, at every minute.
+  claim every act: Act {
+    every minute: Int {
+      safety.is_forbidden(bookings, act, minute) == events.any(
+        it => it is :begins(period) and period.span.has(minute) and forbids(period.limit, act)
+      )
+    }
+  }
+
+  // Each line of each leaflet is there to be read.
+  claim every line in instructions_for(bookings) {
+    events.has(:task(line)) or events.any(it => it is :begins(period) and period.names(line))
+  }
+
+  // No all clear is given while any leaflet still restricts that topic.
+  claim every event in events {
+    every line in instructions_for(bookings) {
+      if event is :ends(period) and line.is_about(period.limit.topic) {
+        not line.span.has(event.minute())
+      }
+    }
+  }
+
+  prove every period in agenda.periods { events.has(:begins(period)) }
+  prove every event in events { agenda.has(event) }
+  prove every period in agenda.periods {
+    every line in instructions_for(bookings) {
+      if period.next is none and line.is_about(period.limit.topic) {
+        not line.span.has(period.span.until)
+      }
+    }
+  }
 }

@@ -1,6 +1,6 @@
 // Merges the restrictions of several leaflets, so that the strictest holds at each minute.
 import ./bookings { Instruction }
-import ./limits { Limit, Topic }
+import ./limits { Act, Limit, Topic, forbids }
 import ./span { Span }
 
 // A time during which one limit is the strictest on its topic.
@@ -29,6 +29,23 @@ pub fn strictest_at(instructions: [Instruction], topic: Topic, minute: Int) -> L
   }
 
   strictest
+}
+
+// Keeping to the strictest limit on each topic keeps to every leaflet, and asks nothing more.
+pub proof fn strictest_is_enough(instructions: [Instruction], act: Act, minute: Int) {
+  claim instructions.any(it => it.rules_out(act) and it.span.has(minute)) == any topic: Topic {
+    strictest_at(instructions, topic, minute) is some(limit) and forbids(limit, act)
+  }
+
+  prove instructions.any(it => it.rules_out(act) and it.span.has(minute)) == any limit: Limit {
+    forbids(limit, act) and is_in_force(instructions, limit, minute)
+  }
+
+  prove every looser: Limit {
+    if forbids(looser, act) and is_in_force(instructions, looser, minute) {
+      strictest_at(instructions, looser.topic, minute) is some(limit) and forbids(limit, act)
+    }
+  }
 }
 
 // The first minute after `minute` at which an instruction begins or ends.
