@@ -62,6 +62,12 @@ pub type Agenda {
       rule_out(@periods, act, minute) == safety.is_forbidden(@plan.bookings, act, minute)
     }
   }
+  claim every trip in @trips { trip.is_whole(@plan.bookings, @plan.person.journey) }
+  // Trips may be left out, but not if any leaflet limits travel.
+  claim if instructions_for(@plan.bookings).any(it => it.is_about(:travel))
+      or not @trips.is_empty() {
+        every booking in @plan.bookings { @trips.any(trip => trip.includes(booking)) }
+      }
 
 pub fn Agenda.of(plan: Plan) -> Agenda {
   claim result.plan == plan
@@ -258,5 +264,29 @@ pub proof fn events_can_be_trusted(agenda: Agenda) {
         not line.span.has(period.span.until)
       }
     }
+  }
+}
+
+// From door to door, nobody drives or is alone at a minute when a leaflet says that they mustn't.
+pub proof fn trips_are_safe(agenda: Agenda, trip: Trip, minute: Int) {
+  require agenda.trips.has(trip)
+
+  spec bookings = agenda.plan.bookings
+  spec person = agenda.plan.person
+  claim if trip.away.from <= minute < trip.first.visit().from {
+    safety.may_travel(bookings, person.rides.get((trip.first.test, :there)), minute)
+  }
+
+  claim if trip.last.end() <= minute < trip.away.until {
+    safety.may_travel(bookings, person.rides.get((trip.last.test, :home)), minute)
+  }
+
+  prove trip.is_whole(bookings, person.journey)
+  if trip.away.from <= minute < trip.first.visit().from {
+    safety.way_there_is_safe(bookings, person, trip.first, minute)
+  }
+
+  if trip.last.end() <= minute < trip.away.until {
+    safety.way_home_is_safe(bookings, person, trip.last, minute)
   }
 }

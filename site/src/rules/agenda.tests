@@ -67,3 +67,17 @@ test "no all clear is given while any leaflet still restricts that topic" (
     expect not still.any(it => it.is_about(period.limit.topic))
   }
 }
+
+test "between two appointments on one trip, she never has to be at home" {
+  bowel = Booking { test: :colonoscopy, start: 0 }
+  for start in -24 * hour..0 by 5 {
+    for journey in [0, 30, 90] {
+      person = Circumstances { journey, rides: always(:escort) }
+      :plan(plan) = verdict.judge([bowel, Booking { test: :bone, start }], person) else continue
+      agenda = Agenda.of(plan)
+      at_home = agenda.periods.filter(it => it.limit == :stay_home)
+      expect at_home.size == 2 and not agenda.trips.is_empty()
+      expect not agenda.trips.any(trip => at_home.any(it => it.span.overlaps(trip.away)))
+    }
+  }
+}

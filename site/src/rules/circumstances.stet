@@ -43,6 +43,8 @@ pub fn sleep_matters(bookings: [Booking], nights: [Span]) -> Bool {
 // The journey matters if an instruction could come up on the way there or back. A fast doesn't
 // count, since it's kept just as well on a bus.
 pub fn journey_matters(bookings: [Booking]) -> Bool {
+  claim if instructions_for(bookings).any(it => it.is_about(:travel)) { result }
+
   instructions_for(bookings).any(it => {
     is_awkward = not (it.is_visit() or it.is_about(:food) or it.is_about(:drink))
     is_awkward

@@ -1,3 +1,5 @@
+import ./helpers { always }
+import ./problems { find_problems }
 import ./span { day }
 
 const nights = [Span { from: -hour, until: 7 * hour }]
@@ -40,4 +42,25 @@ test "the way there isn't asked about if she is still at the hospital" {
   eyes = Booking { test: :eyes, start: 9 * hour }
   expect not asked([eyes, Booking { test: :bone, start: 12 * hour + 39 }]).has((:bone, :there))
   expect asked([eyes, Booking { test: :bone, start: 12 * hour + 40 }]).has((:bone, :there))
+}
+
+type QuarterHour = Int where 0 <= it < 4 * 48
+
+// A question that isn't asked keeps its default, or an old answer, so that must make no difference.
+test "an answer that isn't asked for can't change what's found" (
+  booked: [(Test, QuarterHour); 2],
+  journey: Journey,
+  ride: Ride,
+) {
+  bookings = booked.map(((test, slot)) => Booking { test, start: slot * 15 })
+  usual = Circumstances { nights }
+  found = find_problems(bookings, usual)
+  if not journey_matters(bookings) {
+    expect find_problems(bookings, Circumstances { ..usual, journey, rides: always(ride) }) == found
+    expect legs_of(bookings).all(leg => not ride_matters(leg, bookings, journey))
+  }
+
+  if not sleep_matters(bookings, nights) {
+    expect find_problems(bookings, Circumstances { ..usual, can_get_up: false }) == found
+  }
 }

@@ -89,6 +89,14 @@ pub spec fn comes_from_home(bookings: [Booking], booking: Booking, journey: Int)
   }
 }
 
+pub spec fn goes_home(bookings: [Booking], booking: Booking, journey: Int) -> Bool {
+  every later in bookings {
+    if booking.start < later.start {
+      (later.visit().from - journey) - (booking.end() + journey) >= hour
+    }
+  }
+}
+
 pub spec fn is_allowed_in(bookings: [Booking], act: Act, span: Span) -> Bool {
   every minute: Int {
     if span.has(minute) { not is_forbidden(bookings, act, minute) }
@@ -150,5 +158,48 @@ pub proof fn visit_is_required(bookings: [Booking], booking: Booking) {
   require bookings.has(booking)
   claim every minute: Int {
     if booking.visit().has(minute) { is_required(bookings, :attend, minute) }
+  }
+}
+
+// `ride` is none if she wasn't asked, and then she may travel in any way.
+pub spec fn may_travel(bookings: [Booking], ride: Ride?, minute: Int) -> Bool {
+  may_drive = not is_forbidden(bookings, :drive, minute)
+  may_be_alone = not is_forbidden(bookings, :travel_alone, minute)
+  match ride {
+    some(:escort) => true
+    some(:alone) => may_be_alone
+    some(:driving) | none => may_drive and may_be_alone
+  }
+}
+
+pub proof fn way_there_is_safe(
+  bookings: [Booking],
+  person: Circumstances,
+  booking: Booking,
+  minute: Int,
+) {
+  require has_safe_rides(bookings, person) and knows_rides(bookings, person)
+  require bookings.has(booking) and comes_from_home(bookings, booking, person.journey)
+  require booking.visit().from - person.journey <= minute < booking.visit().from
+  claim may_travel(bookings, person.rides.get((booking.test, :there)), minute)
+}
+
+pub proof fn way_home_is_safe(
+  bookings: [Booking],
+  person: Circumstances,
+  booking: Booking,
+  minute: Int,
+) {
+  require has_safe_rides(bookings, person)
+    and knows_rides(bookings, person)
+    and has_no_overlap(bookings)
+  require bookings.has(booking) and goes_home(bookings, booking, person.journey)
+  require booking.end() <= minute < booking.end() + person.journey
+  claim may_travel(bookings, person.rides.get((booking.test, :home)), minute)
+
+  // No other test ends while she's on her way, so no limit on travel begins then.
+  prove every other in bookings { other.end() <= booking.end() or other.end() > minute }
+  prove every act in [Act.drive, :travel_alone] {
+    if is_forbidden(bookings, act, minute) { is_forbidden(bookings, act, booking.end()) }
   }
 }

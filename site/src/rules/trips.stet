@@ -1,6 +1,7 @@
 // Groups appointments into trips to the hospital.
 import ./bookings { Booking }
 import ./circumstances { Journey }
+import ./safety
 import ./span { Span, hour }
 
 // Going home between two appointments is only worth it for at least this long there.
@@ -18,9 +19,52 @@ pub fn comes_from_home(booking: Booking, bookings: [Booking], journey: Journey) 
   bookings.all(it => it.start >= booking.start or can_go_home_between(it, booking, journey))
 }
 
+// It runs from an appointment that she comes from home for, to one that she goes home from.
+pub spec fn Trip.is_whole(self, bookings: [Booking], journey: Journey) -> Bool {
+  @is_timed(bookings, journey)
+    and safety.comes_from_home(bookings, @first, journey)
+    and safety.goes_home(bookings, @last, journey)
+}
+
+spec fn Trip.is_timed(self, bookings: [Booking], journey: Journey) -> Bool {
+  bookings.has(@first)
+    and bookings.has(@last)
+    and @away.from == @first.visit().from - journey
+    and @away.until == @last.end() + journey
+}
+
+pub spec fn Trip.includes(self, booking: Booking) -> Bool {
+  @first.start <= booking.start <= @last.start
+}
+
 pub fn trips_for(bookings: [Booking], journey: Journey) -> List<Trip> {
+  proved require safety.has_no_overlap(bookings)
+  claim every trip in result { trip.is_whole(bookings, journey) }
+  claim every booking in bookings { result.any(trip => trip.includes(booking)) }
+
+  sorted = bookings.sorted_by(it => it.start)
+  prove every a in bookings {
+    every b in bookings {
+      if a.start <= b.start and a != b { a.start < b.start and a.end() <= b.visit().from }
+    }
+  }
+
+  prove every i in 0..sorted.size {
+    every j in i..sorted.size { sorted[i].start <= sorted[j].start }
+  }
+
   var found = List<Trip>()
-  for booking in bookings.sorted_by(it => it.start) {
+  for at, booking in sorted {
+    invariant found.is_empty() == (at == 0)
+    invariant if at > 0 { found[found.size - 1].last == sorted[at - 1] }
+    invariant every trip in found {
+      trip.is_timed(bookings, journey) and trip.first.start <= trip.last.start
+    }
+
+    invariant every trip in found { safety.comes_from_home(bookings, trip.first, journey) }
+    invariant every i in 0..found.size - 1 { safety.goes_home(bookings, found[i].last, journey) }
+    invariant every done in sorted[..at] { found.any(trip => trip.includes(done)) }
+
     away = booking.visit().widened(journey)
     if found.last() is some(trip) and not can_go_home_between(trip.last, booking, journey) {
       found[found.size - 1] = Trip {
