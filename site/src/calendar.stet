@@ -44,15 +44,23 @@ pub fn whole_day(date: Date) -> Span {
   Span { from: minute_at(date, 0), until: minute_at(plus_days(date, 1), 0) }
 }
 
-// The dates on which these appointments could have an instruction, even if they were moved.
-pub fn dates_near(bookings: [Booking]) -> List<Date> {
+fn dates_around(bookings: [Booking], earliest: Int) -> List<Date> {
   var dates = Set<Date>()
   for booking in bookings {
     date = date_at(booking.start)
-    for days in -days_before..=days_after { dates.add(plus_days(date, days)) }
+    for days in earliest..=days_after { dates.add(plus_days(date, days)) }
   }
 
   dates.keys().sorted()
+}
+
+// The dates that these appointments could be moved to.
+pub fn dates_on_offer(bookings: [Booking]) -> List<Date> { dates_around(bookings, earliest: -1) }
+
+// The dates on which these appointments could have an instruction, even if they were moved. They
+// begin well before those on offer, or the first of those would seem to have no night before it.
+pub fn dates_near(bookings: [Booking]) -> List<Date> {
+  dates_around(bookings, earliest: -days_before)
 }
 
 // The sleep that begins on each date. Someone who works nights may wake on the same date.

@@ -27,7 +27,7 @@ pub live bookings = @answers.bookings(@today)
 pub live person = @answers.circumstances(@bookings)
 pub live outcome = verdict.judge(@bookings, @person)
 
-live slots = calendar.clinic_slots(calendar.dates_near(@bookings))
+live slots = calendar.clinic_slots(calendar.dates_on_offer(@bookings))
 
 pub live orders = reorder.suggest(@bookings, @person, Diary { slots: @slots, now: @now })
 

@@ -66,3 +66,14 @@ test "when no move can help, the desk is simply asked" {
   expect tab.count(css(".orders")) == 0
   expect question(tab) == "I can't follow all of this. What should I do?"
 }
+
+test "no time is suggested that she would sleep through, even beside a far later appointment" {
+  // Whatever time a clinic offers, the second litre is due between 3:00 am and 12:30 pm.
+  tab = open_outcome([(:colonoscopy, "2027-03-10", "09:00"), (:bone, "2027-07-07", "14:00")])
+  tab.click("About you")
+  tab.type("I go to bed at", "8:00 pm")
+  tab.type("I get up at", "1:00 pm")
+  tab.click("I can get up in the night if I have to")
+  tab.click("Check my appointments")
+  expect question(tab) == "I can't follow all of this. What should I do?"
+}
