@@ -21,6 +21,10 @@ pub type Order { pub readonly bookings: List<Booking> }
   claim safety.are_compatible(@bookings)
 
 fn Order.checked(bookings: [Booking], person: Circumstances) -> Order? {
+  claim if result is some(order) {
+    is_permutation(order.bookings, bookings) and safety.can_wake_for_steps(order.bookings, person)
+  }
+
   sorted = bookings.sorted_by(it => it.start)
   if works(sorted, person) { Order { bookings: sorted } } else { none }
 }
@@ -29,37 +33,90 @@ fn works(bookings: [Booking], person: Circumstances) -> Bool {
   find_problems(bookings, person).all(problem => not problem.is_about_timing())
 }
 
+// It's these same tests, and any that isn't among `moved` is at the time that it was.
+spec fn Order.moves_only(self, moved: [Test], bookings: [Booking]) -> Bool {
+  has_all = every before in bookings { @bookings.any(it => it.test == before.test) }
+  keeps_rest = every before in bookings { moved.has(before.test) or @bookings.has(before) }
+  has_all and keeps_rest and @bookings.size == bookings.size
+}
+
 // The best few orders, which all move the same number of appointments. There are none if no
 // appointment needs to move, or if moving can't help.
 pub fn suggest(bookings: [Booking], person: Circumstances, diary: Diary) -> List<Order> {
+  spec yet_to_begin = bookings.filter(it => it.start > diary.now).map(it => it.test)
+  claim every order in result { order.moves_only(yet_to_begin, bookings) }
+  claim every order in result { safety.can_wake_for_steps(order.bookings, person) }
+
   troubles = find_problems(bookings, person).map(it => it.tests()).filter(it => not it.is_empty())
   movable = bookings
     .filter(it => it.start > diary.now and troubles.any(tests => tests.has(it.test)))
     .map(it => it.test)
 
+  prove every test in movable { yet_to_begin.has(test) }
   for count in 1..=movable.size {
-    orders = choices(movable, count)
+    options = choices(movable, count)
       .filter(moved => troubles.all(tests => tests.any(test => moved.has(test))))
-      .filter_map(moved => rebook(bookings, moved, person, diary))
-      .sorted_by(order => total_shift(bookings, order))
 
-    if not orders.is_empty() { return orders[..min(orders.size, most_orders)] }
+    prove every moved in options {
+      every test in moved { yet_to_begin.has(test) }
+    }
+
+    orders = best_orders(bookings, options, person, diary)
+    if not orders.is_empty() { return orders }
   }
 
   []
 }
 
+// Each of the options is some tests to move.
+fn best_orders(
+  bookings: [Booking],
+  options: [List<Test>],
+  person: Circumstances,
+  diary: Diary,
+) -> List<Order> {
+  claim every order in result {
+    any moved in options { order.moves_only(moved, bookings) }
+  }
+
+  claim every order in result { safety.can_wake_for_steps(order.bookings, person) }
+
+  orders = options
+    .filter_map(moved => rebook(bookings, moved, person, diary))
+    .sorted_by(order => total_shift(bookings, order))
+
+  orders[..min(orders.size, most_orders)]
+}
+
 // Every way to choose `count` of the tests.
 fn choices(tests: [Test], count: Int) -> List<List<Test>> {
+  claim every choice in result {
+    every test in choice { tests.has(test) }
+  }
+
   if count == 0 { return [[]] }
   first = tests.first() else return []
   choices(tests[1..], count - 1).map(rest => [first] + rest) + choices(tests[1..], count)
 }
 
 fn rebook(bookings: [Booking], moved: [Test], person: Circumstances, diary: Diary) -> Order? {
+  claim if result is some(order) {
+    order.moves_only(moved, bookings) and safety.can_wake_for_steps(order.bookings, person)
+  }
+
   var placed = bookings.filter(it => not moved.has(it.test))
-  for booking in bookings.filter(it => moved.has(it.test)).sorted_by(it => it.start) {
+  spec staying = placed
+  moving = bookings.filter(it => moved.has(it.test)).sorted_by(it => it.start)
+  for at, booking in moving {
+    invariant placed.size == staying.size + at
+    invariant every kept in staying { placed.has(kept) }
+    invariant every done in moving[..at] { placed.any(it => it.test == done.test) }
+
     placed.push(try best_slot(booking, placed, person, diary))
+  }
+
+  prove every before in bookings {
+    if moved.has(before.test) { moving.has(before) } else { staying.has(before) }
   }
 
   Order.checked(placed, person)
@@ -67,6 +124,8 @@ fn rebook(bookings: [Booking], moved: [Test], person: Circumstances, diary: Diar
 
 // The nearest time that fits beside the others. One that lets the person sleep comes first.
 fn best_slot(booking: Booking, others: [Booking], person: Circumstances, diary: Diary) -> Booking? {
+  claim if result is some(slot) { slot.test == booking.test }
+
   earliest = max(booking.start - furthest_forward, diary.now + notice_for(booking.test))
   candidates = diary.slots
     .filter(start => start >= earliest)
