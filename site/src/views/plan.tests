@@ -238,3 +238,20 @@ test "the calendar file has the merged plan, in real time" {
     )
   )
 }
+
+test "the calendar file has each drink and each limit on travel, with its leaflet" {
+  tab = open_outcome([(:pelvis, "2027-03-10", "11:00"), (:eyes, "2027-03-10", "14:00")])
+  tab.click("Add to my calendar")
+  events = tab.downloads()[0]
+    .text()
+    .replace("\r\n ", "")
+    .split_text("BEGIN:VEVENT\r\n")
+    .list()[1..]
+    .map(event => event.lines()[2..6].join(" "))
+  closing = "This is from a sample leaflet. Ask staff about your medicines."
+  expect events.size == 5
+  expect events[1]
+    == "DTSTART:20270310T153000Z DTEND:20270310T213000Z SUMMARY:No driving DESCRIPTION:Dilated eye exam leaflet: Do not drive or cycle\\, as your sight will be blurred\\, from the end of the test until 6 hours after. {closing}"
+  expect events[3]
+    == "DTSTART:20270310T093000Z DTEND:20270310T100000Z SUMMARY:Drink 1 litre of water DESCRIPTION:Pelvic ultrasound leaflet: Drink 1 litre of water\\, from 1 hour 30 minutes before until 1 hour before. {closing}"
+}

@@ -1,0 +1,110 @@
+// The proofs stop at the list of events. Here the drawn timeline is read back, and compared with a
+// plain model that has only the leaflets. Its minutes count from the start of March 2027, in UTC.
+import test_tabs { BrowserTab, css }
+import time { Date }
+import ../helpers { open_outcome }
+import ../rules/leaflets { Line, Test }
+import ../rules/limits { Limit, Topic }
+import ../rules/span { day, hour }
+
+with test_tabs
+
+data Placed { test: Test, line: Line, from: Int, until: Int }
+
+// London's clocks go forward at 1:00 am on 28 March.
+fn on_the_wall(minute: Int) -> (Date, Int) {
+  local = if minute >= 27 * day + hour { minute + hour } else { minute }
+  (Date { year: 2027, month: 3, day: local / day + 1 }, local % day)
+}
+
+fn open_in_london(starts: Map<Test, Int>) -> BrowserTab {
+  typed = starts.map((test, start) => {
+    (date, of_day) = on_the_wall(start)
+    (test, "{date}", "{(of_day / hour).zero_pad(2)}:{(of_day % hour).zero_pad(2)}")
+  })
+
+  open_outcome(typed.map(it => (it.0, it.1[..], it.2[..])), zone: "Europe/London")
+}
+
+fn strictest(lines: [Placed], topic: Topic, minute: Int) -> Limit? {
+  Limit.all
+    .filter(limit => limit.topic == topic)
+    .filter(
+      limit => lines.any(it => it.line.rule == :limit(limit) and it.from <= minute < it.until)
+    )
+    .max_by(limit => limit.strictness)
+}
+
+// All clears come first, then new limits, and then things to do.
+fn titles_at(lines: [Placed], minute: Int) -> List<Text> {
+  changed = Topic.all.filter(it => strictest(lines, it, minute) != strictest(lines, it, minute - 1))
+  changed.filter(it => strictest(lines, it, minute) is none).map(it => Text(it.all_clear))
+    + changed.filter_map(it => strictest(lines, it, minute)).map(it => Text(it.label))
+    + lines.filter(it => it.from == minute and it.line.rule is :task(_)).map(task => {
+      if task.line.rule == :task(:attend) {
+        "Check in for your {task.test.noun}"
+      } else {
+        task.line.words
+      }
+    })
+}
+
+// Each day's heading, each time under it, and each title beside that.
+fn model_rows(lines: [Placed]) -> List<Text> {
+  var rows = List<Text>()
+  for minute in Set.of(lines.flat_map(it => [it.from, it.until])).keys().sorted() {
+    titles = titles_at(lines, minute)
+    if titles.is_empty() { continue }
+    (date, of_day) = on_the_wall(minute)
+    if not rows.has(words.full_date(date)) { rows.push(words.full_date(date)) }
+    rows.push(words.time_of_day(of_day))
+    rows.append(titles)
+  }
+
+  rows
+}
+
+fn expect_timeline(tab: BrowserTab, starts: Map<Test, Int>) {
+  lines = starts.keys().sorted_by(test => starts[test]).flat_map(test => {
+    start = starts[test]
+    test.lines()
+      .map(line => Placed { test, line, from: start + line.from, until: start + line.until })
+  })
+
+  row = ":is(.limit, .all-clear, .task, .visit).event"
+  expect tab.texts(css(".day:has({row}) h2, .moment:has({row}) time, {row} strong"))
+    == model_rows(lines)
+
+  sources = tab.texts(css(".source")).map(it => it.lower_ascii())
+  expect lines.filter(placed => {
+    (leaflet, interval) =
+      ("{placed.test.title} leaflet".lower_ascii(), words.interval(placed.test, placed.line))
+    not sources.any(it => it.starts_with(leaflet) and it.contains("{interval}."))
+  }) == []
+}
+
+test "a crowded weekend is drawn as its leaflets have it" {
+  set_time_limit(120s)
+  starts = Map.of(
+    [
+      (Test.eyes, 25 * day + 9 * hour),
+      (:treadmill, 26 * day + 9 * hour),
+      (:blood, 27 * day + 8 * hour),
+      (:abdomen, 27 * day + 9 * hour),
+      (:colonoscopy, 28 * day + 13 * hour),
+      (:bone, 29 * day + 9 * hour),
+    ],
+    it => it,
+  )
+
+  expect_timeline(open_in_london(starts), starts)
+}
+
+type Start = Int where 25 * 48 <= it < 29 * 48
+
+test "any plan is drawn as its leaflets have it" (booked: [(Test, Start); 3]) {
+  set_time_limit(120s)
+  starts = Map.of(booked, ((test, half_hour)) => (test, half_hour * 30))
+  tab = open_in_london(starts)
+  if tab.count(css(".script")) == 0 { expect_timeline(tab, starts) }
+}
