@@ -157,6 +157,19 @@ test "a journey on the morning after sedation has a reminder" {
   expect tab.texts(css(".note")) == ["“No driving or travelling alone” still applies."]
 }
 
+test "the all clear to drive doesn't lift a limit on leaving home" {
+  // Her sight is back at 4:30 pm, and the bowel preparation keeps her in from 3:00 to 6:00 pm.
+  tab = open_outcome([(:eyes, "2027-03-09", "09:00"), (:colonoscopy, "2027-03-10", "09:00")])
+  expect tab.texts(css(".all-clear:has(.note) strong, .all-clear .note"))
+    == ["You can drive and travel as usual", "“Stay at home” still applies."]
+}
+
+test "the all clear to go out doesn't lift a limit on travel" {
+  tab = open_outcome([(:eyes, "2027-03-09", "12:00"), (:colonoscopy, "2027-03-10", "09:00")])
+  expect tab.texts(css(".all-clear:has(.note) strong, .all-clear .note"))
+    == ["You can go out", "“No driving” still applies."]
+}
+
 test "ten hours are ten real hours on the night that the clocks go forward" {
   tab = open_outcome([(:blood, "2027-03-28", "09:00")], zone: "Europe/London")
   expect tab.texts(css(".moment time")) == ["10:00 pm", "8:50 am", "9:15 am"]

@@ -22,7 +22,7 @@ pub view Timeline(agenda: Agenda, day: Span) {
           for i, event in events.filter(it => it.minute() == minute) key i {
             match event {
               :begins(period) => <Begins period={period}/>
-              :ends(period) => <Ends period={period}/>
+              :ends(period) => <Ends period={period} holding={agenda.in_force_at(minute)}/>
               :task(task) if task.is_visit() => <Visit visit={task}/>
               :task(task) => <Task task={task} trips={agenda.trips}/>
               :leave_home(trip) => <LeaveHome trip={trip} holding={agenda.in_force_at(minute)}/>
@@ -80,7 +80,14 @@ view Begins(period: Period) {
   </Row>
 }
 
-view Ends(period: Period) {
+view StillApplies(period: Period) {
+  <Note icon={limit_picture(period.limit)} text="“{period.limit.label}” still applies."/>
+}
+
+// Both of these limit going out, so the all clear for one mustn't be taken to lift the other.
+fn limits_going_out(period: Period) -> Bool { period.limit.topic is :home | :travel }
+
+view Ends(period: Period, holding: [Period]) {
   <Row class="all-clear" icon={icons.check} title={period.limit.topic.all_clear}>
     <p class="source">
       for i, source in period.sources.filter(it => it.span.until == period.span.until) key i {
@@ -88,6 +95,11 @@ view Ends(period: Period) {
       }
       "End of “{period.limit.label}”."
     </p>
+    if limits_going_out(period) {
+      for other in holding.filter(limits_going_out) key other.limit {
+        <StillApplies period={other}/>
+      }
+    }
   </Row>
 }
 
@@ -153,7 +165,7 @@ view LeaveHome(trip: Trip, holding: [Period]) {
       <Note icon={icons.alarm_clock} text="Set an alarm for this."/>
     }
     for period in holding.filter(it => it.limit.topic == :travel) key period.limit {
-      <Note icon={icons.car} text="“{period.limit.label}” still applies."/>
+      <StillApplies period={period}/>
     }
   </Row>
 }
