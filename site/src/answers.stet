@@ -58,6 +58,8 @@ pub fn Entry.set_ride(edit self, way: Way, ride: Ride) {
 }
 
 pub fn Entry.booking(self, test: Test, today: Date) -> Booking? {
+  claim if result is some(booking) { booking.test == test }
+
   if @fault(today) is not none { return none }
   Booking { test, start: calendar.minute_at(try @date, calendar.minute_of_day(try @time)) }
 }
@@ -65,6 +67,9 @@ pub fn Entry.booking(self, test: Test, today: Date) -> Booking? {
 // The appointments, earliest first. There are none until all of them are filled in, since a plan
 // that left one out would look safe when it wasn't.
 pub fn Answers.bookings(self, today: Date) -> List<Booking> {
+  claim result.is_empty() or result.size == @entries.size
+  claim result.is_empty() or every test, _ in @entries { result.any(it => it.test == test) }
+
   var found = List<Booking>()
   for test, entry in @entries { found.push(entry.booking(test, today) else return []) }
   found.sorted_by(it => it.start)
@@ -79,6 +84,12 @@ pub fn Answers.rebook(edit self, bookings: [Booking]) {
 }
 
 pub fn Answers.circumstances(self, bookings: [Booking]) -> Circumstances {
+  claim result.journey == @journey and result.can_get_up == @can_get_up
+  claim every test: Test {
+    result.rides.get((test, :there)) == @entries.get(test)?.ride_there
+      and result.rides.get((test, :home)) == @entries.get(test)?.ride_home
+  }
+
   var rides = Map<(Test, Way), Ride>()
   for test, entry in @entries {
     if entry.ride_there is some(ride) { rides[(test, :there)] = ride }
