@@ -216,7 +216,7 @@ pub fn Agenda.events(self) -> List<Event> {
     + @trips.map(trip => Event.leave_home(trip))
     + @trips.map(trip => Event.go_home(trip))
 
-  prove every event: Event { events.has(event) == @has(event) } by { cases event }
+  prove every event: Event { events.has(event) == @has(event) }
   events.sorted_by(event => (event.minute(), rank(event)))
 }
 
@@ -281,7 +281,6 @@ pub proof fn trips_are_safe(agenda: Agenda, trip: Trip, minute: Int) {
     safety.may_travel(bookings, person.rides.get((trip.last.test, :home)), minute)
   }
 
-  prove trip.is_whole(bookings, person.journey)
   if trip.away.from <= minute < trip.first.visit().from {
     safety.way_there_is_safe(bookings, person, trip.first, minute)
   }

@@ -36,16 +36,6 @@ pub proof fn strictest_is_enough(instructions: [Instruction], act: Act, minute: 
   claim instructions.any(it => it.rules_out(act) and it.span.has(minute)) == any topic: Topic {
     strictest_at(instructions, topic, minute) is some(limit) and forbids(limit, act)
   }
-
-  prove instructions.any(it => it.rules_out(act) and it.span.has(minute)) == any limit: Limit {
-    forbids(limit, act) and is_in_force(instructions, limit, minute)
-  }
-
-  prove every looser: Limit {
-    if forbids(looser, act) and is_in_force(instructions, looser, minute) {
-      strictest_at(instructions, looser.topic, minute) is some(limit) and forbids(limit, act)
-    }
-  }
 }
 
 // The first minute after `minute` at which an instruction begins or ends.

@@ -55,7 +55,6 @@ pub fn trips_for(bookings: [Booking], journey: Journey) -> List<Trip> {
 
   var found = List<Trip>()
   for at, booking in sorted {
-    invariant found.is_empty() == (at == 0)
     invariant if at > 0 { found[found.size - 1].last == sorted[at - 1] }
     invariant every trip in found {
       trip.is_timed(bookings, journey) and trip.first.start <= trip.last.start
