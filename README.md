@@ -5,7 +5,7 @@ of water while another says to take nothing. This page merges them into one time
 instructions that can't all be followed.
 
 Tick your appointments and say when they are. Answer whichever questions matter about your sleep,
-your journey and your ride home. You get either **a plan** to print or add to a calendar, or **a
+your journey and your rides. You get either **a plan** to print or add to a calendar, or **a
 question for the booking desk** with up to three orders that would work. The first screen has three
 examples to try.
 
@@ -22,49 +22,78 @@ whose pages are experimental, and it has only been tried in Chromium.
 
 **Every instruction names its leaflet and keeps its exact interval.**
 It's proved that each instruction is a line of a booked leaflet, at exactly that line's distance from
-its appointment, and that a plan's contents leave none out, even one that's overruled. Turning those
-minutes into words and clock times, including across a change of the clocks, is only tested.
+its appointment, and that the list of events behind the timeline leaves none out, even one that's
+overruled. It's also proved that every minute of a restriction is asked for by a leaflet that it
+names. Turning those minutes into words and clock times, including across a change of the clocks, is
+only tested. The calendar file leaves out overruled lines, and the trips.
 
 **Overlapping restrictions resolve to the stricter.**
-It's proved that at every minute the merge holds the strictest limit that any leaflet sets on each
-topic, with no minute lost or added, and that each period in a plan has that limit. It's also proved
-that a stricter limit forbids every task that a looser one does. The order of the rows, and that
-"You can eat as usual" never comes early, are only tested.
+It's proved that a stricter limit rules out all that a looser one does and something more, and that
+at every minute the plan holds the strictest limit that any leaflet sets on each topic. The list of
+events is proved to rule out just what the leaflets do at every minute, and nothing more. It's also
+proved to be in order of time, and never to give an all clear while a leaflet still restricts that
+topic. These are only tested: that a limit's words say what it rules out, and the order of events that
+share a minute.
 
 **A requirement that clashes with a restriction is always referred to staff.**
-It's proved that the answer is a referral, and never a plan, if for even one minute one leaflet
-requires what another forbids, if two appointments overlap, or if a test comes too soon after one
-that spoils it. It's also proved that no plan has you travelling while you must stay at home, or
-going home in a way that a leaflet forbids. These are only tested: that appointments which fit do
-get a plan, that a step during another test or one that you can't get up for is referred, and the
-wording of the question.
+It's proved that the rules refer you if any of these is so, for even one minute, and never otherwise:
+
+- One leaflet requires what another forbids.
+- Two appointments overlap, or a test comes too soon after one that spoils it.
+- A drink or a meal is due during a test, or in your sleep if you can't get up.
+- You'd be on a journey while you must stay at home.
+- You'd be driving or alone, on the way there or the way home, when a leaflet forbids it.
+
+It's proved that you otherwise get a plan, once you've said how you'll travel wherever you mustn't
+drive, and that those rides are allowed at every minute of the journeys in it. These are only tested:
+which problems a referral lists and how it words them, that you needn't be at home while you wait
+between two appointments, and that a question which isn't asked couldn't have mattered.
 
 **A suggested order would work.**
 Each one is checked, on every call, by the rules that judge your own appointments. It's proved that
-one which passes has no clash, overlap or spoiled test. That the search finds one, keeps the same
-tests, moves few of them and never moves one that has begun is only tested.
+one which passes has no clash, overlap or spoiled test, and no drink or meal during a test or that you
+can't get up for. It's proved to have the same tests, and to move none that has begun. That the search
+finds one, moves few, and leaves no journey or ride that another leaflet forbids is only tested.
 
 **The page never advises changing a medicine.**
-This is tested, and not proved. A leaflet lists the medicines that matter to it apart from its timed
-lines, and wherever that list is shown, the page only says to ask staff. Tests hold those sentences to
-their exact words, and search the rest of a plan and a referral, with all ten leaflets, for any mention.
+This is tested, and not proved. site/wording.txt lists every string with words in it in the page's Stet
+source, on any screen or in the calendar file, and a test fails on any that isn't listed. So no words
+can be added or changed unnoticed, but **whoever adds a line to that list has to judge it**. The list
+doesn't cover index.html, the style sheets or the words of Stet's own widgets.
+A leaflet lists the medicines that matter to it apart from its timed lines. Tests hold that list to
+the two places that show it, and those to their exact words, which only say to ask staff.
 Bowel preparation is given just as its leaflet has it, and is never moved or dropped to suit another.
 
-The proofs take the leaflets, and the tables of what forbids or spoils what, as they find them. Tests
-repeat each leaflet's times. Everything that's drawn, saved, printed or downloaded is only tested.
+### Where the proofs stop
+
+- They take the leaflets, and the tables of what forbids or spoils what, as they find them. Tests
+  repeat each leaflet's words and times, and both tables.
+- It's proved that the rules get every ticked appointment or none, and your journey, your rides and
+  whether you can get up as they're saved. Working out the minute of each appointment and the nights
+  that you sleep is only tested, and so is saving what you enter.
+- They end at the list of events. Everything that's drawn, printed or downloaded is only tested. One
+  test reads the timeline back for generated appointments, and compares it with a plain model.
+- They say nothing of a call that panics or never ends.
 
 ## Where the brief was silent
 
 - Each kind of test can be booked once, and all are taken to be at one hospital, in the device's time zone.
 - There's no plan until every ticked appointment has a date and a time, within two years of today.
   One in the past is allowed, since last week's barium can spoil tomorrow's scan.
-- A task that only partly overlaps a restriction is referred too, and isn't squeezed into what's left.
-- Suggested times are on weekday half hours from 8:00 to 16:30, up to six weeks later, and leave a
-  day's notice before their preparation. The page can't know which are free.
+- A task that only partly overlaps a restriction or another test is referred too, and isn't squeezed
+  into what's left. That includes the three hours of drinking after a CT scan or a barium meal. A
+  drink in the waiting room, after checking in, is allowed.
+- "Clear fluids only" rules out caffeine, and the limit after sedation rules out cycling, so that
+  each covers the looser limit that it's shown in place of.
+- Not being able to get up only refers a drink or a meal. An appointment or a journey in your
+  sleeping hours doesn't.
+- Suggested times are on weekday half hours from 8:00 to 16:30, up to six weeks after one of your
+  appointments, and leave a day's notice before their preparation. The page can't know which are free.
 - If no move can help, as with having nobody to take you home, the desk is asked without an order.
 - Fasts that join into one that's longer than any leaflet asks still get a plan, with a warning.
-- You're taken to go home between two appointments if you'd have an hour there.
-- The ride home is asked about again when its appointment's date changes.
+- You're taken to go home between two appointments if you'd have an hour there. If not, you
+  aren't asked how you'll get to the second, though the ride home is still checked after each.
+- A ride, there or home, is asked about again when its appointment's date changes.
 
 ## The code
 
