@@ -216,7 +216,22 @@ pub fn Agenda.events(self) -> List<Event> {
     + @trips.map(trip => Event.leave_home(trip))
     + @trips.map(trip => Event.go_home(trip))
 
-  prove every event: Event { events.has(event) == @has(event) }
+  // Each kind of event comes from one of the lists above. Taken all at once, the proof is slow.
+  prove every task in @tasks { events.has(:task(task)) }
+  prove every period in @periods { events.has(:begins(period)) }
+  prove every period in @periods {
+    if period.next is none { events.has(:ends(period)) }
+  }
+
+  prove every trip in @trips { events.has(:leave_home(trip)) }
+  prove every trip in @trips { events.has(:go_home(trip)) }
+  prove every event in events { @has(event) }
+  prove every event: Event {
+    if @has(event) { events.has(event) }
+  } by {
+    cases event
+  }
+
   events.sorted_by(event => (event.minute(), rank(event)))
 }
 
