@@ -115,3 +115,22 @@ test "a dose that someone can't get up for is a question for staff, and isn't mo
     "I sleep from 10:30 pm to 7:00 am, and can't get up in between.",
   ]
 }
+
+test "setting off before she can get up is a question for staff" {
+  tab = open_outcome([(:gastroscopy, "2027-03-10", "08:00")])
+  answer(tab, () => {
+    tab.type("Getting to the hospital takes", "2 hours")
+    tab.click("I can get up in the night if I have to")
+  })
+
+  expect tab.texts(css("h1, .problem h3, .side p")) == [
+    "Ring the booking desk first",
+    "You would be out while you are asleep",
+    "With a journey of 2 hours and checking in, the gastroscopy runs from 5:30 am to 9:30 am on Wednesday 10 March.",
+    "I sleep from 10:30 pm to 7:00 am, and can't get up in between.",
+  ]
+  expect tab.texts(css(".script p"))[1..] == [
+    "With my journey, the gastroscopy runs from 5:30 am to 9:30 am on Wednesday 10 March, but I can't be up then.",
+    "Could you move my gastroscopy to 9:30 am on Wednesday 10 March? If not, what should I do?",
+  ]
+}
