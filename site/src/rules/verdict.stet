@@ -1,6 +1,7 @@
 // Decides between a plan and a referral to staff.
 import ./bookings { Booking }
 import ./circumstances { Circumstances, Leg, legs_of, ride_matters }
+import ./limits { Act }
 import ./problems { Problem, find_problems }
 import ./safety
 
@@ -30,4 +31,14 @@ pub fn first_unanswered(bookings: [Booking], person: Circumstances) -> Leg? {
   legs_of(bookings).first_where(
     leg => ride_matters(leg, bookings, person.journey) and person.ride_for(leg) is none
   )
+}
+
+// Someone who can't get up is never asked for anything in her sleep: not a drink, not a meal, not
+// to be at the hospital, and not to be on her way there.
+pub proof fn plan_lets_her_sleep(plan: Plan, minute: Int) {
+  require not plan.person.can_get_up and plan.person.nights.any(night => night.has(minute))
+  claim every act: Act { not safety.is_required(plan.bookings, act, minute) }
+  claim every booking in plan.bookings {
+    not Leg { booking, way: :there }.span(plan.person.journey).has(minute)
+  }
 }
