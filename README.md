@@ -40,7 +40,8 @@ It's proved that the rules refer you if any of these is so, for even one minute,
 
 - One leaflet requires what another forbids.
 - Two appointments overlap, or a test comes too soon after one that spoils it.
-- A drink or a meal is due during a test, or in your sleep if you can't get up.
+- A drink or a meal is due during a test.
+- You can't get up, and a drink, a meal, an appointment or the way to it falls in your sleep.
 - You'd be on a journey while you must stay at home.
 - You'd be driving or alone, on the way there or the way home, when a leaflet forbids it.
 
@@ -51,7 +52,7 @@ between two appointments, and that a question which isn't asked couldn't have ma
 
 **A suggested order would work.**
 Each one is checked, on every call, by the rules that judge your own appointments. It's proved that
-one which passes has no clash, overlap or spoiled test, and no drink or meal during a test or that you
+one which passes has no clash, overlap or spoiled test, no drink or meal during a test, and nothing that you
 can't get up for. It's proved to have the same tests, and to move none that has begun. That the search
 finds one, moves few, and leaves no journey or ride that another leaflet forbids is only tested.
 
@@ -85,8 +86,7 @@ Bowel preparation is given just as its leaflet has it, and is never moved or dro
   drink in the waiting room, after checking in, is allowed.
 - "Clear fluids only" rules out caffeine, and the limit after sedation rules out cycling, so that
   each covers the looser limit that it's shown in place of.
-- Not being able to get up only refers a drink or a meal. An appointment or a journey in your
-  sleeping hours doesn't.
+- Getting home after your bedtime isn't referred, even if you can't get up.
 - Suggested times are on weekday half hours from 8:00 to 16:30, up to six weeks after one of your
   appointments, and leave a day's notice before their preparation. The page can't know which are free.
 - If no move can help, as with having nobody to take you home, the desk is asked without an order.

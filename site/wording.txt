@@ -35,6 +35,7 @@ I have to check in for my {} at {}, but my {} runs until {}.
 The {} leaflet says to wait {} after a test with {}, and my {} is closer than that.
 My journey for the {} takes {}, but {}.
 {}, but I can't get up then.
+With my journey, the {} runs {}, but I can't be up then.
 I would be {} {} my {}, but {}.
 the {} leaflet says “{}” {}
 I can't follow all of this. What should I do?
@@ -54,6 +55,7 @@ A step falls during another test
 Your {} comes too soon before your {}
 You would be travelling when you have to be at home
 A step falls while you are asleep
+You would be out while you are asleep
 An appointment falls when you have to be at home
 One leaflet says to eat, and another says not to
 One leaflet says to drink, and another says not to
@@ -67,6 +69,7 @@ Wait after the {}
 The {} leaflet says to wait {} after a test with {}. {}. After the {}, that means waiting until {}.
 My journey takes {}, so for the {} I would be out {}.
 Away from home
+With a journey of {} and checking in, the {} runs {}.
 I sleep from {} to {}, and can't get up in between.
 Asleep
 I would be {} {} the {}, at about {}.
@@ -282,13 +285,13 @@ We only ask what makes a difference to these appointments.
 There is nothing to ask. These appointments need nothing at night or on the way, and you can get home as you like.
 Check my appointments
 Your sleep
-Some of your preparation falls when you may be asleep. Its times can't be changed to suit you, but we can tell you when to set an alarm.
+Some of your preparation or travel falls when you may be asleep. Its times can't be changed to suit you, but we can tell you when to set an alarm.
 I go to bed at
 I get up at
 Choose two different times.
 I can get up in the night if I have to
 Your journey
-An instruction could come up while you are on your way, so we need to know when you will be travelling.
+An instruction or your sleep could fall while you are on your way, so we need to know when you will be travelling.
 Getting to the hospital takes
 An adult will take me there
 An adult will take me home

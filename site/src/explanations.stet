@@ -28,7 +28,13 @@ pub fn explain(problem: Problem, person: Circumstances) -> Explanation {
       journey(booking, person),
       quoted(restriction),
     )
-    :night(task) => (Text("A step falls while you are asleep"), quoted(task), sleep(task, person))
+    :night(task) =>
+      (Text("A step falls while you are asleep"), quoted(task), sleep(task.span, person))
+    :night_out(booking) => (
+      Text("You would be out while you are asleep"),
+      outing(booking, person),
+      sleep(booking.outing(person.journey), person),
+    )
     :ride(leg, ride, restriction) =>
       (ride_title(leg), travel(leg, ride, person), quoted(restriction))
   }
@@ -97,8 +103,14 @@ fn journey(booking: Booking, person: Circumstances) -> Side {
   Side { leaflet: none, label: "Away from home", span, sentence }
 }
 
-fn sleep(task: Instruction, person: Circumstances) -> Side {
-  span = person.nights.first_where(it => it.overlaps(task.span)) else panic("it's in no night")
+fn outing(booking: Booking, person: Circumstances) -> Side {
+  span = booking.outing(person.journey)
+  sentence = "With a journey of {words.length(person.journey)} and checking in, the {booking.test.noun} runs {words.between(span)}."
+  Side { leaflet: booking.test, label: booking.test.title, span, sentence }
+}
+
+fn sleep(awake: Span, person: Circumstances) -> Side {
+  span = person.nights.first_where(it => it.overlaps(awake)) else panic("it's in no night")
   sentence = "I sleep from {words.clock(span.from)} to {words.clock(span.until)}, and can't get up in between."
   Side { leaflet: none, label: "Asleep", span, sentence }
 }

@@ -34,8 +34,10 @@ pub live orders = reorder.suggest(@bookings, @person, Diary { slots: @slots, now
 // Sleep is asked about for the hours that most people keep, and for those that this person gave.
 live usual_nights = calendar.nights(calendar.dates_near(@bookings), 20 * hour, 9 * hour)
 
-pub live asks_sleep = circumstances.sleep_matters(@bookings, @usual_nights + @person.nights)
-pub live asks_journey = circumstances.journey_matters(@bookings)
+pub live asks_sleep =
+  circumstances.sleep_matters(@bookings, @usual_nights + @person.nights, @person.journey)
+
+pub live asks_journey = circumstances.journey_matters(@bookings, @person)
 
 pub live asks_ride_for = circumstances.legs_of(@bookings)
   .filter(leg => circumstances.ride_matters(leg, @bookings, @person.journey))

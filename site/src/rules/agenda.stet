@@ -80,7 +80,7 @@ pub fn Agenda.of(plan: Plan) -> Agenda {
     }
   }
 
-  knows_journey = circumstances.journey_matters(plan.bookings)
+  knows_journey = circumstances.journey_matters(plan.bookings, plan.person)
   Agenda {
     plan,
     periods: all_periods(instructions),

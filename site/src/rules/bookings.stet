@@ -12,6 +12,11 @@ pub fn Booking.visit(self) -> Span { Span { from: @start - @test.check_in, until
 // The test itself, without the wait after checking in.
 pub fn Booking.under_way(self) -> Span { Span { from: @start, until: @end() } }
 
+// From setting off until the test is over. The way home is left out, since it wakes nobody.
+pub fn Booking.outing(self, journey: Int) -> Span {
+  Span { from: @visit().from - journey, until: @end() }
+}
+
 // A line of a leaflet, for one appointment. Only this file can make or change one, so wherever an
 // instruction goes, it has its leaflet with it and is at that leaflet's interval.
 pub type Instruction {
@@ -36,10 +41,6 @@ pub fn Instruction.is_visit(self) -> Bool { @act() == :attend }
 pub fn Instruction.is_preparation(self) -> Bool { @act() is not none and not @is_visit() }
 
 pub fn Instruction.is_about(self, topic: Topic) -> Bool { @limit()?.topic == topic }
-
-pub fn Instruction.falls_in(self, nights: [Span]) -> Bool {
-  nights.any(night => night.overlaps(@span))
-}
 
 pub fn Instruction.rules_out(self, act: Act?) -> Bool {
   @limit() is some(limit) and act is some(wanted) and forbids(limit, wanted)

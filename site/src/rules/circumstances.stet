@@ -31,19 +31,25 @@ pub data Circumstances {
 
 pub fn Circumstances.ride_for(self, leg: Leg) -> Ride? { @rides.get((leg.booking.test, leg.way)) }
 
-// Sleep matters if there's something to do in the night, or a fast that begins in it.
-pub fn sleep_matters(bookings: [Booking], nights: [Span]) -> Bool {
+// Sleep matters if there's somewhere to be or something to do in the night, or a fast begins in it.
+pub fn sleep_matters(bookings: [Booking], nights: [Span], journey: Journey) -> Bool {
+  if bookings.any(it => it.outing(journey).falls_in(nights)) { return true }
+
   instructions_for(bookings).any(it => {
     is_fast = it.is_about(:food) or it.is_about(:drink)
-    (it.is_preparation() and it.falls_in(nights))
+    (it.is_preparation() and it.span.falls_in(nights))
       or (is_fast and nights.any(night => night.has(it.span.from)))
   })
 }
 
 // The journey matters if an instruction could come up on the way there or back. A fast doesn't
-// count, since it's kept just as well on a bus.
-pub fn journey_matters(bookings: [Booking]) -> Bool {
+// count, since it's kept just as well on a bus. It also matters if she might have to set off before
+// she can get up.
+pub fn journey_matters(bookings: [Booking], person: Circumstances) -> Bool {
   claim if instructions_for(bookings).any(it => it.is_about(:travel)) { result }
+
+  may_be_early = bookings.any(it => it.outing(longest_journey).falls_in(person.nights))
+  if may_be_early and not person.can_get_up { return true }
 
   instructions_for(bookings).any(it => {
     is_awkward = not (it.is_visit() or it.is_about(:food) or it.is_about(:drink))

@@ -12,20 +12,20 @@ fn asked(bookings: [Booking]) -> List<(Test, Way)> {
 
 test "a bone scan alone raises no question" {
   scan = Booking { test: :bone, start: 8 * hour }
-  expect not sleep_matters([scan], nights)
-  expect not journey_matters([scan])
+  expect not sleep_matters([scan], nights, 30)
+  expect not journey_matters([scan], Circumstances { nights })
   expect asked([scan]).is_empty()
 }
 
 test "sleep matters for a dose or a fast that begins in the night" {
-  expect sleep_matters([Booking { test: :colonoscopy, start: 9 * hour }], nights)
-  expect sleep_matters([Booking { test: :abdomen, start: 9 * hour }], nights)
-  expect not sleep_matters([Booking { test: :abdomen, start: 15 * hour }], nights)
+  expect sleep_matters([Booking { test: :colonoscopy, start: 9 * hour }], nights, 30)
+  expect sleep_matters([Booking { test: :abdomen, start: 9 * hour }], nights, 30)
+  expect not sleep_matters([Booking { test: :abdomen, start: 15 * hour }], nights, 30)
 }
 
 test "the journey matters for a drink on the way, and not for a fast" {
-  expect journey_matters([Booking { test: :pelvis, start: 9 * hour }])
-  expect not journey_matters([Booking { test: :blood, start: 9 * hour }])
+  expect journey_matters([Booking { test: :pelvis, start: 9 * hour }], Circumstances {})
+  expect not journey_matters([Booking { test: :blood, start: 9 * hour }], Circumstances {})
 }
 
 test "a ride matters for as long as sedation lasts" {
@@ -51,16 +51,18 @@ test "an answer that isn't asked for can't change what's found" (
   booked: [(Test, QuarterHour); 2],
   journey: Journey,
   ride: Ride,
+  can_get_up: Bool,
 ) {
   bookings = booked.map(((test, slot)) => Booking { test, start: slot * 15 })
-  usual = Circumstances { nights }
-  found = find_problems(bookings, usual)
-  if not journey_matters(bookings) {
-    expect find_problems(bookings, Circumstances { ..usual, journey, rides: always(ride) }) == found
+  person = Circumstances { nights, journey, can_get_up }
+  found = find_problems(bookings, person)
+  if not journey_matters(bookings, person) {
+    expect find_problems(bookings, Circumstances { ..person, journey: 0, rides: always(ride) })
+      == found
     expect legs_of(bookings).all(leg => not ride_matters(leg, bookings, journey))
   }
 
-  if not sleep_matters(bookings, nights) {
-    expect find_problems(bookings, Circumstances { ..usual, can_get_up: false }) == found
+  if not sleep_matters(bookings, nights, journey) {
+    expect find_problems(bookings, Circumstances { ..person, can_get_up: not can_get_up }) == found
   }
 }

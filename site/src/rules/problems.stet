@@ -13,6 +13,7 @@ pub type Problem =
   | spoiled(earlier: Booking, later: Booking, caution: Caution)
   | journey(booking: Booking, restriction: Instruction)
   | night(task: Instruction)
+  | night_out(booking: Booking)
   | ride(leg: Leg, ride: Ride, restriction: Instruction)
 
 // The tests whose times make this problem, so that moving one of them could end it.
@@ -23,6 +24,7 @@ pub fn Problem.tests(self) -> List<Test> {
     :no_time(task, during) => [task.booking.test, during.test]
     :spoiled(earlier, later, _) => [earlier.test, later.test]
     :night(task) => [task.booking.test]
+    :night_out(booking) => [booking.test]
     :journey(booking, restriction) => tests_behind_travel(booking, restriction)
     :ride(leg, _, restriction) => tests_behind_travel(leg.booking, restriction)
   }
@@ -201,8 +203,17 @@ fn broken_nights(bookings: [Booking], person: Circumstances) -> List<Problem> {
   claim result.all(it => it.is_about_timing())
 
   instructions_for(bookings)
-    .filter(it => not person.can_get_up and it.is_preparation() and it.falls_in(person.nights))
+    .filter(it => not person.can_get_up and it.is_preparation() and it.span.falls_in(person.nights))
     .map(task => Problem.night(task))
+}
+
+fn nights_out(bookings: [Booking], person: Circumstances) -> List<Problem> {
+  claim result.is_empty() == safety.can_wake_for_visits(bookings, person)
+  claim result.all(it => it.is_about_timing())
+
+  bookings
+    .filter(it => not person.can_get_up and it.outing(person.journey).falls_in(person.nights))
+    .map(booking => Problem.night_out(booking))
 }
 
 // The problems that the leaflets make for each other, whoever the person is.
@@ -216,11 +227,10 @@ fn conflicts(bookings: [Booking]) -> List<Problem> {
 // The problems of fitting the leaflets into this person's day.
 fn obstacles(bookings: [Booking], person: Circumstances) -> List<Problem> {
   claim if safety.has_no_clash(bookings) {
-    result.is_empty()
-      == (safety.can_travel(bookings, person) and safety.can_wake_for_steps(bookings, person))
+    result.is_empty() == (safety.can_travel(bookings, person) and safety.can_wake(bookings, person))
   }
 
-  claim safety.can_wake_for_steps(bookings, person) or result.any(it => it.is_about_timing())
+  claim safety.can_wake(bookings, person) or result.any(it => it.is_about_timing())
 
   prove every booking in bookings {
     if safety.has_no_clash(bookings) { safety.can_go_out(bookings, booking, 0) }
@@ -230,13 +240,14 @@ fn obstacles(bookings: [Booking], person: Circumstances) -> List<Problem> {
 
   bookings.flat_map(it => journeys(it, bookings, person.journey))
     + broken_nights(bookings, person)
+    + nights_out(bookings, person)
     + unsafe_rides(bookings, person)
 }
 
 pub fn find_problems(bookings: [Booking], person: Circumstances) -> List<Problem> {
   claim result.is_empty() == safety.can_be_followed(bookings, person)
   claim if result.all(it => not it.is_about_timing()) {
-    safety.are_compatible(bookings) and safety.can_wake_for_steps(bookings, person)
+    safety.are_compatible(bookings) and safety.can_wake(bookings, person)
   }
 
   found = conflicts(bookings) + obstacles(bookings, person)

@@ -11,6 +11,7 @@ fn summary(problem: Problem) -> Text {
     :spoiled(earlier, later, _) => "{earlier.test.name} spoils {later.test.name}"
     :journey(booking, _) => "journey to {booking.test.name}"
     :night(task) => "night: {task.line.words}"
+    :night_out(booking) => "night out: {booking.test.name}"
     :ride(leg, ride, _) => "{ride.name} {leg.way.name}: {leg.booking.test.name}"
   }
 }
@@ -86,6 +87,16 @@ test "a dose in the night is a problem only for someone who can't get up" {
   expect found([bowel], Circumstances { nights }).is_empty()
   expect found([bowel], Circumstances { nights, can_get_up: false })
     == ["night: Drink the second litre of bowel preparation"]
+}
+
+test "she has to be up from setting off until the test is over, but not for the way home" {
+  // She leaves 40 minutes before a bone scan, which takes 20.
+  nights: List<Span> = [Span { from: -hour, until: 7 * hour }]
+  sleeper = Circumstances { journey: 30, nights, can_get_up: false }
+  expect found([at(:bone, each(-hour - 20, 7 * hour + 40))], sleeper).is_empty()
+  scan = at(:bone, each(-hour - 19, 7 * hour + 39))
+  expect found([scan], sleeper) == ["night out: bone"]
+  expect found([scan], Circumstances { ..sleeper, can_get_up: true }).is_empty()
 }
 
 test "sedation needs an escort, and eye drops only rule out driving" {

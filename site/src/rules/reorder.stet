@@ -22,7 +22,7 @@ pub type Order { pub readonly bookings: List<Booking> }
 
 fn Order.checked(bookings: [Booking], person: Circumstances) -> Order? {
   claim if result is some(order) {
-    is_permutation(order.bookings, bookings) and safety.can_wake_for_steps(order.bookings, person)
+    is_permutation(order.bookings, bookings) and safety.can_wake(order.bookings, person)
   }
 
   sorted = bookings.sorted_by(it => it.start)
@@ -45,7 +45,7 @@ spec fn Order.moves_only(self, moved: [Test], bookings: [Booking]) -> Bool {
 pub fn suggest(bookings: [Booking], person: Circumstances, diary: Diary) -> List<Order> {
   spec yet_to_begin = bookings.filter(it => it.start > diary.now).map(it => it.test)
   claim every order in result { order.moves_only(yet_to_begin, bookings) }
-  claim every order in result { safety.can_wake_for_steps(order.bookings, person) }
+  claim every order in result { safety.can_wake(order.bookings, person) }
 
   troubles = find_problems(bookings, person).map(it => it.tests()).filter(it => not it.is_empty())
   movable = bookings
@@ -79,7 +79,7 @@ fn best_orders(
     any moved in options { order.moves_only(moved, bookings) }
   }
 
-  claim every order in result { safety.can_wake_for_steps(order.bookings, person) }
+  claim every order in result { safety.can_wake(order.bookings, person) }
 
   orders = options
     .filter_map(moved => rebook(bookings, moved, person, diary))
@@ -101,7 +101,7 @@ fn choices(tests: [Test], count: Int) -> List<List<Test>> {
 
 fn rebook(bookings: [Booking], moved: [Test], person: Circumstances, diary: Diary) -> Order? {
   claim if result is some(order) {
-    order.moves_only(moved, bookings) and safety.can_wake_for_steps(order.bookings, person)
+    order.moves_only(moved, bookings) and safety.can_wake(order.bookings, person)
   }
 
   var placed = bookings.filter(it => not moved.has(it.test))

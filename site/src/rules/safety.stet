@@ -149,8 +149,22 @@ pub spec fn can_wake_for_steps(bookings: [Booking], person: Circumstances) -> Bo
   person.can_get_up or every night in person.nights { has_no_step_in(bookings, night) }
 }
 
+pub spec fn can_wake_for_visits(bookings: [Booking], person: Circumstances) -> Bool {
+  person.can_get_up or every booking in bookings {
+    every night in person.nights {
+      every minute: Int {
+        if booking.visit().from - person.journey <= minute < booking.end() { not night.has(minute) }
+      }
+    }
+  }
+}
+
+pub spec fn can_wake(bookings: [Booking], person: Circumstances) -> Bool {
+  can_wake_for_steps(bookings, person) and can_wake_for_visits(bookings, person)
+}
+
 pub spec fn can_be_followed(bookings: [Booking], person: Circumstances) -> Bool {
-  are_compatible(bookings) and can_travel(bookings, person) and can_wake_for_steps(bookings, person)
+  are_compatible(bookings) and can_travel(bookings, person) and can_wake(bookings, person)
 }
 
 // A visit is itself a task, so a restriction that reaches one makes a clash.

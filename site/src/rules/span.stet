@@ -21,6 +21,8 @@ pub fn Span.overlaps(self, other: Span) -> Bool {
   @has(first) and other.has(first)
 }
 
+pub fn Span.falls_in(self, nights: [Span]) -> Bool { nights.any(night => night.overlaps(self)) }
+
 // The minutes that both spans have, which are none if they don't overlap.
 pub fn Span.shared_with(self, other: Span) -> Span {
   claim every minute: Int { result.has(minute) == (@has(minute) and other.has(minute)) }

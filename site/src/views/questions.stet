@@ -58,7 +58,7 @@ view Sleep() {
   <Question
     title="Your sleep"
     icon={icons.moon}
-    why="Some of your preparation falls when you may be asleep. Its times can't be changed to suit you, but we can tell you when to set an alarm."
+    why="Some of your preparation or travel falls when you may be asleep. Its times can't be changed to suit you, but we can tell you when to set an alarm."
   >
     <div class="pair">
       <label>
@@ -96,7 +96,7 @@ view Travel() {
   <Question
     title="Your journey"
     icon={icons.bus}
-    why="An instruction could come up while you are on your way, so we need to know when you will be travelling."
+    why="An instruction or your sleep could fall while you are on your way, so we need to know when you will be travelling."
   >
     <label>
       "Getting to the hospital takes"

@@ -6,7 +6,7 @@ with test_tabs
 
 test "nothing is asked when nothing matters" {
   tab = open_tab("/")
-  book(tab, :bone, "2027-03-10", "09:00")
+  book(tab, :bone, "2027-03-10", "10:00")
   tab.click("Continue")
   expect tab.address() == "/?step=plan"
   tab.click("About you")
@@ -16,6 +16,7 @@ test "nothing is asked when nothing matters" {
 test "each question is asked only for the appointments that raise it" {
   (test, time, asked) = each(
     (Test.blood, "08:30", "Your sleep"),
+    (Test.bone, "09:00", "Your sleep"),
     (Test.pelvis, "14:00", "Your journey"),
     (Test.eyes, "14:00", "Your journey, Your ride home"),
     (Test.colonoscopy, "09:00", "Your sleep, Your journey, Your ride home"),
@@ -25,6 +26,16 @@ test "each question is asked only for the appointments that raise it" {
   book(tab, test, "2027-03-10", time)
   tab.click("Continue")
   expect tab.texts(css(".question h2")).join(", ") == asked
+}
+
+test "someone who can't get up is asked about her journey to an early appointment" {
+  tab = open_tab("/")
+  book(tab, :blood, "2027-03-10", "08:30")
+  tab.click("Continue")
+  tab.click("I can get up in the night if I have to")
+  tab.type("Getting to the hospital takes", "1 hour 30 minutes")
+  tab.click("Check my appointments")
+  expect tab.texts(css(".problem h3")) == ["You would be out while you are asleep"]
 }
 
 test "the ride home has to be chosen, and the answers are kept" {

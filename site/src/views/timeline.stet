@@ -113,7 +113,7 @@ view Task(task: Instruction, trips: [Trip]) {
     detail="by {words.clock_seen_from(from, until)}"
   >
     <Source instruction={task}/>
-    if task.falls_in(patient.person.nights) {
+    if task.span.falls_in(patient.person.nights) {
       <Note icon={icons.alarm_clock} text="This falls in your sleeping hours, so set an alarm."/>
     }
     if trips.any(trip => trip.away.overlaps(task.span)) {
