@@ -77,3 +77,12 @@ test "no time is suggested that she would sleep through, even beside a far later
   tab.click("Check my appointments")
   expect question(tab) == "I can't follow all of this. What should I do?"
 }
+
+test "a colonoscopy isn't moved once its bowel preparation has come due" {
+  // The first litre is due at 3:00 pm today, and keeps her at home until 6:00 pm.
+  tab = open_outcome([(:colonoscopy, "2027-03-02", "09:00"), (:eyes, "2027-03-01", "17:00")])
+  wait(7h)
+  tab.reload()
+  expect tab.texts(css(".moved strong")) == ["Dilated eye exam"]
+  expect not tab.is_visible("Option 2")
+}
