@@ -47,6 +47,13 @@ pub fn suggest(bookings: [Booking], person: Circumstances, diary: Diary) -> List
   claim every order in result { order.moves_only(yet_to_begin, bookings) }
   claim every order in result { safety.can_wake(order.bookings, person) }
 
+  // Whatever else is moved, a dose that she may have taken still keeps her at home for as long.
+  claim every order in result {
+    every booking in bookings {
+      if safety.has_come_due(booking, :drink_bowel_prep, diary.now) { order.bookings.has(booking) }
+    }
+  }
+
   troubles = find_problems(bookings, person).map(it => it.tests()).filter(it => not it.is_empty())
   movable = bookings
     .filter(it => it.start > diary.now and troubles.any(tests => tests.has(it.test)))

@@ -16,6 +16,10 @@ pub spec fn is_required(bookings: [Booking], act: Act, minute: Int) -> Bool {
   }
 }
 
+pub spec fn has_come_due(booking: Booking, act: Act, now: Int) -> Bool {
+  any line in booking.test.lines() { line.rule == :task(act) and booking.start + line.from <= now }
+}
+
 pub spec fn is_forbidden(bookings: [Booking], act: Act, minute: Int) -> Bool {
   any booking in bookings {
     any line in booking.test.lines() {
