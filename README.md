@@ -53,7 +53,7 @@ between two appointments, and that a question which isn't asked couldn't have ma
 **A suggested order would work.**
 Each one is checked, on every call, by the rules that judge your own appointments. It's proved that
 one which passes has no clash, overlap or spoiled test, no drink or meal during a test, and nothing that you
-can't get up for. It's proved to have the same tests, and to move none that has begun. That the search
+can't get up for. It's proved to have the same tests, and to move none that has begun or whose bowel preparation has come due. That the search
 finds one, moves few, and leaves no journey or ride that another leaflet forbids is only tested.
 
 **The page never advises changing a medicine.**

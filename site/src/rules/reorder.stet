@@ -34,16 +34,16 @@ fn works(bookings: [Booking], person: Circumstances) -> Bool {
 }
 
 // It's these same tests, and any that isn't among `moved` is at the time that it was.
-spec fn Order.moves_only(self, moved: [Test], bookings: [Booking]) -> Bool {
+spec fn Order.moves_only(self, moved: [Booking], bookings: [Booking]) -> Bool {
   has_all = every before in bookings { @bookings.any(it => it.test == before.test) }
-  keeps_rest = every before in bookings { moved.has(before.test) or @bookings.has(before) }
+  keeps_rest = every before in bookings { moved.has(before) or @bookings.has(before) }
   has_all and keeps_rest and @bookings.size == bookings.size
 }
 
 // The best few orders, which all move the same number of appointments. There are none if no
 // appointment needs to move, or if moving can't help.
 pub fn suggest(bookings: [Booking], person: Circumstances, diary: Diary) -> List<Order> {
-  spec yet_to_begin = bookings.filter(it => it.start > diary.now).map(it => it.test)
+  spec yet_to_begin = bookings.filter(it => it.start > diary.now)
   claim every order in result { order.moves_only(yet_to_begin, bookings) }
   claim every order in result { safety.can_wake(order.bookings, person) }
 
@@ -55,17 +55,15 @@ pub fn suggest(bookings: [Booking], person: Circumstances, diary: Diary) -> List
   }
 
   troubles = find_problems(bookings, person).map(it => it.tests()).filter(it => not it.is_empty())
-  movable = bookings
-    .filter(it => it.start > diary.now and troubles.any(tests => tests.has(it.test)))
-    .map(it => it.test)
+  movable =
+    bookings.filter(it => can_move(it, diary.now) and troubles.any(tests => tests.has(it.test)))
 
-  prove every test in movable { yet_to_begin.has(test) }
   for count in 1..=movable.size {
     options = choices(movable, count)
-      .filter(moved => troubles.all(tests => tests.any(test => moved.has(test))))
+      .filter(moved => troubles.all(tests => moved.any(it => tests.has(it.test))))
 
     prove every moved in options {
-      every test in moved { yet_to_begin.has(test) }
+      every it in moved { yet_to_begin.has(it) and can_move(it, diary.now) }
     }
 
     orders = best_orders(bookings, options, person, diary)
@@ -75,10 +73,18 @@ pub fn suggest(bookings: [Booking], person: Circumstances, diary: Diary) -> List
   []
 }
 
-// Each of the options is some tests to move.
+// Moving a test doesn't undo its bowel preparation, so it's for staff to move once that is due.
+fn can_move(booking: Booking, now: Minute) -> Bool {
+  claim result == (booking.start > now and not safety.has_come_due(booking, :drink_bowel_prep, now))
+
+  doses = booking.test.lines().filter(line => line.rule == :task(:drink_bowel_prep))
+  booking.start > now and doses.all(dose => booking.start + dose.from > now)
+}
+
+// Each of the options is some appointments to move.
 fn best_orders(
   bookings: [Booking],
-  options: [List<Test>],
+  options: [List<Booking>],
   person: Circumstances,
   diary: Diary,
 ) -> List<Order> {
@@ -95,25 +101,25 @@ fn best_orders(
   orders[..min(orders.size, most_orders)]
 }
 
-// Every way to choose `count` of the tests.
-fn choices(tests: [Test], count: Int) -> List<List<Test>> {
+// Every way to choose `count` of the appointments.
+fn choices(bookings: [Booking], count: Int) -> List<List<Booking>> {
   claim every choice in result {
-    every test in choice { tests.has(test) }
+    every booking in choice { bookings.has(booking) }
   }
 
   if count == 0 { return [[]] }
-  first = tests.first() else return []
-  choices(tests[1..], count - 1).map(rest => [first] + rest) + choices(tests[1..], count)
+  first = bookings.first() else return []
+  choices(bookings[1..], count - 1).map(rest => [first] + rest) + choices(bookings[1..], count)
 }
 
-fn rebook(bookings: [Booking], moved: [Test], person: Circumstances, diary: Diary) -> Order? {
+fn rebook(bookings: [Booking], moved: [Booking], person: Circumstances, diary: Diary) -> Order? {
   claim if result is some(order) {
     order.moves_only(moved, bookings) and safety.can_wake(order.bookings, person)
   }
 
-  var placed = bookings.filter(it => not moved.has(it.test))
+  var placed = bookings.filter(it => not moved.has(it))
   spec staying = placed
-  moving = bookings.filter(it => moved.has(it.test)).sorted_by(it => it.start)
+  moving = bookings.filter(it => moved.has(it)).sorted_by(it => it.start)
   for at, booking in moving {
     invariant placed.size == staying.size + at
     invariant every kept in staying { placed.has(kept) }
@@ -123,7 +129,7 @@ fn rebook(bookings: [Booking], moved: [Test], person: Circumstances, diary: Diar
   }
 
   prove every before in bookings {
-    if moved.has(before.test) { moving.has(before) } else { staying.has(before) }
+    if moved.has(before) { moving.has(before) } else { staying.has(before) }
   }
 
   Order.checked(placed, person)

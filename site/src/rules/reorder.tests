@@ -37,6 +37,13 @@ test "an appointment that has happened is never moved" {
   expect suggested([at(:barium, 9 * hour), at(:bone, day + 9 * hour)], now: 2 * day).is_empty()
 }
 
+test "a colonoscopy can be moved until the minute that its first litre is due" {
+  bookings = [at(:barium, 9 * hour), at(:colonoscopy, 3 * day + 9 * hour)]
+  first_litre = 2 * day + 15 * hour
+  expect suggested(bookings, now: first_litre - 1).size == 1
+  expect suggested(bookings, now: first_litre).is_empty()
+}
+
 test "a new time leaves a day's notice before its preparation" {
   // The scan's water is due 90 minutes ahead, and it's now 8:00.
   orders = suggested([at(:abdomen, 10 * hour), at(:pelvis, 11 * hour)], now: 8 * hour)
