@@ -86,3 +86,13 @@ test "a colonoscopy isn't moved once its bowel preparation has come due" {
   expect tab.texts(css(".moved strong")) == ["Dilated eye exam"]
   expect not tab.is_visible("Option 2")
 }
+
+test "the time that she asked the desk for is the one that's saved, though the call takes a while" {
+  // 10:30 tomorrow is the first time that leaves a day's notice, and only until 9:01.
+  tab = open_outcome([(:abdomen, "2027-03-01", "15:00"), (:pelvis, "2027-03-01", "16:00")])
+  expect tab.texts(css(".moved span:not([class])")) == ["10:30 am on Tuesday 2 March"]
+  wait(5m)
+  tab.click("The desk agreed to these times")
+  expect tab.texts(css(".bookings .when"))
+    == ["3:00 pm on Monday 1 March", "10:30 am on Tuesday 2 March"]
+}
