@@ -1,5 +1,6 @@
 import test_tabs { BrowserTab, css, open_tab, wait }
 import ../helpers { open_outcome }
+import ../rules/leaflets { Test }
 
 with test_tabs
 
@@ -95,4 +96,35 @@ test "the time that she asked the desk for is the one that's saved, though the c
   tab.click("The desk agreed to these times")
   expect tab.texts(css(".bookings .when"))
     == ["3:00 pm on Monday 1 March", "10:30 am on Tuesday 2 March"]
+}
+
+type Slot = Int where 0 <= it < 2 * 18
+type Delay = Int where 1 <= it <= 180
+
+// Books two tests for one half hour from 8:00 to 16:30, today or tomorrow.
+fn open_overlap(first: Test, second: Test, slot: Slot) -> BrowserTab {
+  date = if slot < 18 { "2027-03-01" } else { "2027-03-02" }
+  time = "{(8 + slot % 18 / 2).zero_pad(2)}:{slot % 2 * 3}0"
+  open_outcome(Set.of([first, second]).keys().map(test => (test, date, time[..])))
+}
+
+test "the question and its order stay as she read them, however long she waits" (
+  first: Test,
+  second: Test,
+  slot: Slot,
+  minutes: Delay,
+) {
+  set_time_limit(120s)
+  tab = open_overlap(first, second, slot)
+  if tab.is_visible("Option 2") { tab.click("Option 2") }
+  (read, times) =
+    (tab.texts(css(".script p, .sequence li")), tab.texts(css(".sequence div > span")))
+  wait(1m * minutes)
+  expect tab.texts(css(".script p, .sequence li")) == read
+  if times.is_empty() { return }
+
+  tab.click("The desk agreed to these times")
+  tab.click("Appointments")
+  saved = tab.texts(css(".entry-note")).map(it => Text(it.cut('.').0))
+  expect saved.sorted() == times.sorted()
 }
