@@ -89,6 +89,7 @@ Bowel preparation is given just as its leaflet has it, and is never moved or dro
 - Getting home after your bedtime isn't referred, even if you can't get up.
 - Suggested times are on weekday half hours from 8:00 to 16:30, up to six weeks after one of your
   appointments, and leave a day's notice before their preparation. The page can't know which are free.
+  They stay as they are while their screen is open, with a warning once they're out of date.
 - If no move can help, as with having nobody to take you home, the desk is asked without an order.
 - Fasts that join into one that's longer than any leaflet asks still get a plan, with a warning.
 - You're taken to go home between two appointments if you'd have an hour there. If not, you

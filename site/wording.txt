@@ -250,6 +250,8 @@ An order that would work
 Orders
 Option {}
 These times fit your leaflets, but only the desk knows which are free. Your appointments stand until the desk changes them.
+Time has passed since these were suggested, and they may now be too soon. Unless the desk has agreed to them, get new ones.
+Suggest new times
 The desk agreed to these times
 Instead of {}
 Move

@@ -9,8 +9,8 @@ import ./examples { Example }
 import ./rules/bookings { Booking }
 import ./rules/circumstances { Journey, Leg, Ride }
 import ./rules/leaflets { Test }
-import ./rules/reorder { Diary }
-import ./rules/span { hour }
+import ./rules/reorder { Diary, Order }
+import ./rules/span { Minute, hour }
 import ./rules/verdict
 
 live saved = storage.slot("answers", Answers {})
@@ -29,7 +29,9 @@ pub live outcome = verdict.judge(@bookings, @person)
 
 live slots = calendar.clinic_slots(calendar.dates_on_offer(@bookings))
 
-pub live orders = reorder.suggest(@bookings, @person, Diary { slots: @slots, now: @now })
+pub fn orders_at(minute: Minute) -> List<Order> {
+  reorder.suggest(@bookings, @person, Diary { slots: @slots, now: minute })
+}
 
 // Sleep is asked about for the hours that most people keep, and for those that this person gave.
 live usual_nights = calendar.nights(calendar.dates_near(@bookings), 20 * hour, 9 * hour)

@@ -8,7 +8,7 @@ import ../steps
 import ../words
 import ./parts { TestIcon }
 
-pub view Orders(orders: [Order], chosen: Int, on.choose: Int) {
+pub view Orders(orders: [Order], chosen: Int, is_stale: Bool, on.choose: Int, on.refresh) {
   order = orders.get(chosen) else return
 
   <section class="panel orders">
@@ -30,7 +30,15 @@ pub view Orders(orders: [Order], chosen: Int, on.choose: Int) {
     <p class="muted">
       "These times fit your leaflets, but only the desk knows which are free. Your appointments stand until the desk changes them."
     </p>
+    if is_stale {
+      <p class="alert warning" role="status">
+        "Time has passed since these were suggested, and they may now be too soon. Unless the desk has agreed to them, get new ones."
+      </p>
+    }
     <footer>
+      if is_stale {
+        <button on.click={on.refresh()}>"Suggest new times"</button>
+      }
       <button
         class="primary"
         on.click={

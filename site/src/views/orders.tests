@@ -98,6 +98,18 @@ test "the time that she asked the desk for is the one that's saved, though the c
     == ["3:00 pm on Monday 1 March", "10:30 am on Tuesday 2 March"]
 }
 
+test "times that have gone out of date are pointed out, and only replaced when she asks" {
+  tab = open_outcome([(:abdomen, "2027-03-01", "15:00"), (:pelvis, "2027-03-01", "16:00")])
+  expect tab.count(css(".orders .alert")) == 0
+  wait(5m)
+  expect tab.has_text(css(".orders .alert"), "they may now be too soon")
+  tab.click("Suggest new times")
+  expect tab.texts(css(".moved span:not([class]), .orders .alert"))
+    == ["11:00 am on Tuesday 2 March"]
+  wait(5m)
+  expect tab.count(css(".orders .alert")) == 0
+}
+
 type Slot = Int where 0 <= it < 2 * 18
 type Delay = Int where 1 <= it <= 180
 

@@ -5,6 +5,7 @@ import ../desk
 import ../explanations
 import ../patient
 import ../rules/problems { Problem }
+import ../steps
 import ./medicines { Medicines }
 import ./orders { Orders }
 import ./problem { ProblemCard }
@@ -12,9 +13,14 @@ import ./problem { ProblemCard }
 pub view Referral(problems: [Problem]) {
   var picked = 0
 
+  // The orders don't follow the clock, or they could change while she's on the phone to the desk.
+  var suggested_at = patient.now
+  live orders = patient.orders_at(@suggested_at)
+  live is_stale = patient.now != @suggested_at and patient.orders_at(patient.now) != @orders
+
   // There may be fewer orders than there were when one was picked.
-  live chosen = if @picked < patient.orders.size { @picked } else { 0 }
-  live proposed = patient.orders.get(@chosen).map(order => order.bookings)
+  live chosen = if @picked < @orders.size { @picked } else { 0 }
+  live proposed = @orders.get(@chosen).map(order => order.bookings)
 
   <header class="intro">
     <p class="verdict danger">
@@ -29,7 +35,16 @@ pub view Referral(problems: [Problem]) {
   </header>
   <div class="overview">
     <Script paragraphs={desk.script(patient.bookings, problems, patient.person, @proposed)}/>
-    <Orders orders={patient.orders} chosen={@chosen} on.choose={@picked = value}/>
+    <Orders
+      orders={@orders}
+      chosen={@chosen}
+      is_stale={@is_stale}
+      on.choose={@picked = value}
+      on.refresh={
+        @suggested_at = patient.now
+        steps.show_top()
+      }
+    />
   </div>
   <h2 class="why">"Why, in detail"</h2>
   for i, problem in problems key i {
