@@ -140,3 +140,27 @@ test "the question and its order stay as she read them, however long she waits" 
   saved = tab.texts(css(".entry-note")).map(it => Text(it.cut('.').0))
   expect saved.sorted() == times.sorted()
 }
+
+test "an order says which rides it would need, before she asks for it" {
+  // The scan would be moved to the morning after sedation.
+  tab = open_outcome([(:colonoscopy, "2027-03-02", "10:00"), (:bone, "2027-03-01", "18:00")])
+  expect tab.texts(css(".orders h2, .sequence strong, .need")) == [
+    "An order that would work",
+    "Colonoscopy",
+    "An adult would have to take you home.",
+    "Bone density scan",
+    "An adult would have to take you there.",
+    "An adult would have to take you home.",
+  ]
+}
+
+test "an order that leaves her journey unsettled isn't said to work" {
+  tab = open_outcome([(:colonoscopy, "2027-03-10", "14:00"), (:bone, "2027-03-10", "10:00")])
+  tab.click("About you")
+  tab.type("Getting to the hospital takes", "2 hours")
+  tab.click("Your plan")
+  expect tab.texts(css(".orders h2, .orders .alert")) == [
+    "An order that would help",
+    "Even at these times, your journey or your ride home would still need sorting out.",
+  ]
+}
