@@ -1,5 +1,6 @@
 import test_tabs { BrowserTab, css, open_tab, wait }
 import ../helpers { open_outcome }
+import ../rules/circumstances { Ride, Way }
 import ../rules/leaflets { Test }
 
 with test_tabs
@@ -163,4 +164,40 @@ test "an order that leaves her journey unsettled isn't said to work" {
     "An order that would help",
     "Even at these times, your journey or your ride home would still need sorting out.",
   ]
+}
+
+// Wherever she's asked and hasn't yet said, she says that an adult will take her.
+fn take_an_adult(tab: BrowserTab) {
+  for test in Test.all {
+    for way in Way.all {
+      if tab.count(css(".ride-{way.name}-{test.name}:not(:has(:checked))")) == 1 {
+        tab.click(css("#ride-{way.name}-{test.name}-escort"))
+      }
+    }
+  }
+}
+
+test "an order that would work gives a plan, with no rides but those that it named" (
+  other: Test,
+  slot: Slot,
+  ride: Ride,
+  lives_far: Bool,
+) {
+  set_time_limit(120s)
+  limiting = each(Test.eyes, Test.gastroscopy, Test.colonoscopy)
+  tab = open_overlap(limiting, other, slot)
+  tab.click("About you")
+  tab.click(css("#ride-home-{limiting.name}-{ride.name}"))
+  if lives_far { tab.type("Getting to the hospital takes", "2 hours") }
+  tab.click("Your plan")
+  if tab.count(css(".orders")) == 0 { return }
+
+  (would_work, needs) = (tab.is_visible("An order that would work"), tab.count(css(".need")))
+  tab.click("The desk agreed to these times")
+  tab.click("About you")
+  tab.click(css("#ride-home-{limiting.name}-{ride.name}"))
+  expect tab.count(css("fieldset")) == needs
+  take_an_adult(tab)
+  tab.click("Check my appointments")
+  expect (tab.texts(css("h1")) == ["Your plan"]) == would_work
 }
