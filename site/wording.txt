@@ -247,8 +247,10 @@ Ask before the day if you use:
 
 # views/orders.stet
 An order that would work
+An order that would help
 Orders
 Option {}
+Even at these times, your journey or your ride home would still need sorting out.
 These times fit your leaflets, but only the desk knows which are free. Your appointments stand until the desk changes them.
 Time has passed since these were suggested, and they may now be too soon. Unless the desk has agreed to them, get new ones.
 Suggest new times
@@ -256,6 +258,8 @@ The desk agreed to these times
 Instead of {}
 Move
 Keep
+An adult would have to take you {}.
+You could not drive {}.
 
 # views/parts.stet
 {} leaflet

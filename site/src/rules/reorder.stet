@@ -29,6 +29,13 @@ fn Order.checked(bookings: [Booking], person: Circumstances) -> Order? {
   if works(sorted, person) { Order { bookings: sorted } } else { none }
 }
 
+// This is false if she has a journey or a ride that would break its own leaflet at any time.
+pub fn Order.settles_all(self, person: Circumstances) -> Bool {
+  claim result == safety.can_be_followed(@bookings, person)
+
+  find_problems(@bookings, person).is_empty()
+}
+
 fn works(bookings: [Booking], person: Circumstances) -> Bool {
   find_problems(bookings, person).all(problem => not problem.is_about_timing())
 }

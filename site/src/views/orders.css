@@ -4,5 +4,6 @@ li.moved { border-color: var(--primary); box-shadow: 0 0 0 1px var(--primary) }
 li > div { display: grid; flex: 1; line-height: 1.35 }
 li > div span { font-size: 0.92rem }
 small { font-size: 0.82rem; color: var(--muted-foreground) }
+.need { font-weight: 600; color: var(--warning) }
 p { margin: 0; font-size: 0.88rem }
 .orders :global([role="tabpanel"]) { margin: 0; padding: 0 }

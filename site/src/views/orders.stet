@@ -3,6 +3,7 @@ import icons { Icon }
 import widgets/tabs
 import ../patient
 import ../rules/bookings { Booking }
+import ../rules/circumstances { Leg, Way }
 import ../rules/reorder { Order }
 import ../steps
 import ../words
@@ -10,9 +11,12 @@ import ./parts { TestIcon }
 
 pub view Orders(orders: [Order], chosen: Int, is_stale: Bool, on.choose: Int, on.refresh) {
   order = orders.get(chosen) else return
+  settles_all = order.settles_all(patient.person)
 
   <section class="panel orders">
-    <h2>"An order that would work"</h2>
+    <h2>
+      if settles_all { "An order that would work" } else { "An order that would help" }
+    </h2>
     if orders.size > 1 {
       <tabs.Tabs
         id="orders"
@@ -26,6 +30,11 @@ pub view Orders(orders: [Order], chosen: Int, is_stale: Bool, on.choose: Int, on
       <tabs.Panel id="orders"><Sequence order={order}/></tabs.Panel>
     } else {
       <Sequence order={order}/>
+    }
+    if not settles_all {
+      <p class="alert warning">
+        "Even at these times, your journey or your ride home would still need sorting out."
+      </p>
     }
     <p class="muted">
       "These times fit your leaflets, but only the desk knows which are free. Your appointments stand until the desk changes them."
@@ -57,13 +66,14 @@ view Sequence(order: Order) {
     for booking in order.bookings key booking.test {
       <Place
         booking={booking}
+        order={order}
         before={patient.bookings.first_where(it => it.test == booking.test and it != booking)}
       />
     }
   </ol>
 }
 
-view Place(booking: Booking, before: Booking?) {
+view Place(booking: Booking, order: Order, before: Booking?) {
   <li class.moved={before is not none}>
     <TestIcon test={booking.test}/>
     <div>
@@ -72,6 +82,7 @@ view Place(booking: Booking, before: Booking?) {
       if before is some(old_booking) {
         <small>"Instead of {words.clock_seen_from(booking.start, old_booking.start)}"</small>
       }
+      for way in Way.all { <Need leg={Leg { booking, way }} order={order}/> }
     </div>
     if before is not none {
       <span class="badge primary">"Move"</span>
@@ -79,4 +90,19 @@ view Place(booking: Booking, before: Booking?) {
       <span class="badge">"Keep"</span>
     }
   </li>
+}
+
+// New times can need a ride that the old ones didn't, and she has to know that before she asks.
+view Need(leg: Leg, order: Order) {
+  limits = circumstances.travel_limits_on(leg, order.bookings, patient.person.journey)
+
+  if limits.is_empty() { return }
+
+  <small class="need">
+    if limits.any(it => it.rules_out(:travel_alone)) {
+      "An adult would have to take you {leg.way.name}."
+    } else {
+      "You could not drive {leg.way.name}."
+    }
+  </small>
 }

@@ -143,8 +143,10 @@ test "the question and its order stay as she read them, however long she waits" 
 }
 
 test "an order says which rides it would need, before she asks for it" {
-  // The scan would be moved to the morning after sedation.
+  // By 4:30 pm, the first time with a day's notice is on the morning after sedation.
   tab = open_outcome([(:colonoscopy, "2027-03-02", "10:00"), (:bone, "2027-03-01", "18:00")])
+  wait(7h + 30m)
+  tab.reload()
   expect tab.texts(css(".orders h2, .sequence strong, .need")) == [
     "An order that would work",
     "Colonoscopy",
@@ -153,6 +155,12 @@ test "an order says which rides it would need, before she asks for it" {
     "An adult would have to take you there.",
     "An adult would have to take you home.",
   ]
+}
+
+test "after eye drops, an order only says that she couldn't drive" {
+  tab = open_outcome([(:eyes, "2027-03-10", "14:00"), (:bone, "2027-03-10", "14:00")])
+  expect tab.texts(css(".sequence strong, .need"))
+    == ["Bone density scan", "Dilated eye exam", "You could not drive home."]
 }
 
 test "an order that leaves her journey unsettled isn't said to work" {
@@ -167,8 +175,8 @@ test "an order that leaves her journey unsettled isn't said to work" {
 }
 
 // Wherever she's asked and hasn't yet said, she says that an adult will take her.
-fn take_an_adult(tab: BrowserTab) {
-  for test in Test.all {
+fn take_an_adult(tab: BrowserTab, tests: [Test]) {
+  for test in tests {
     for way in Way.all {
       if tab.count(css(".ride-{way.name}-{test.name}:not(:has(:checked))")) == 1 {
         tab.click(css("#ride-{way.name}-{test.name}-escort"))
@@ -177,14 +185,16 @@ fn take_an_adult(tab: BrowserTab) {
   }
 }
 
+type LimitsTravel = Test where it is :eyes | :gastroscopy | :colonoscopy
+
 test "an order that would work gives a plan, with no rides but those that it named" (
+  limiting: LimitsTravel,
   other: Test,
   slot: Slot,
   ride: Ride,
   lives_far: Bool,
 ) {
   set_time_limit(120s)
-  limiting = each(Test.eyes, Test.gastroscopy, Test.colonoscopy)
   tab = open_overlap(limiting, other, slot)
   tab.click("About you")
   tab.click(css("#ride-home-{limiting.name}-{ride.name}"))
@@ -197,7 +207,7 @@ test "an order that would work gives a plan, with no rides but those that it nam
   tab.click("About you")
   tab.click(css("#ride-home-{limiting.name}-{ride.name}"))
   expect tab.count(css("fieldset")) == needs
-  take_an_adult(tab)
+  take_an_adult(tab, [limiting, other])
   tab.click("Check my appointments")
   expect (tab.texts(css("h1")) == ["Your plan"]) == would_work
 }
