@@ -176,6 +176,17 @@ test "ten hours are ten real hours on the night that the clocks go forward" {
   expect tab.has_text(css(".alert"), "The clocks change during this plan.")
 }
 
+test "a time in the hour that the clocks repeat says which of the two it is" {
+  (time, fast) = each(
+    ("10:30", "1:30 am (before the clocks go back)"),
+    ("11:30", "1:30 am (after the clocks go back)"),
+    ("12:00", "2:00 am"),
+  )
+
+  tab = open_outcome([(:blood, "2027-10-31", time)], zone: "Europe/London")
+  expect tab.texts(css(".moment time"))[0] == fast
+}
+
 test "there's no plan until the ride home is known" {
   tab = open_tab("/")
   book(tab, :eyes, "2027-03-10", "09:00")
