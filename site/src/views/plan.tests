@@ -187,6 +187,31 @@ test "a time in the hour that the clocks repeat says which of the two it is" {
   expect tab.texts(css(".moment time"))[0] == fast
 }
 
+// Each quarter of an hour later for the test is a quarter of an hour later for its fast.
+test "no two times are written alike, around any change of the clocks" {
+  set_time_limit(120s)
+  (zone, date) = each(
+    ("Europe/London", "2027-03-28"),
+    ("Europe/London", "2027-10-31"),
+    ("America/Havana", "2027-11-07"),
+    ("Australia/Lord_Howe", "2027-04-04"),
+  )
+
+  tab = open_outcome([(:blood, date, "09:00")], zone: zone)
+  var written = List<Text>()
+  for quarter in 9 * 4..13 * 4 {
+    tab.click("Appointments")
+    tab.type(
+      "Time of fasting blood test",
+      "{(quarter / 4).zero_pad(2)}:{(quarter % 4 * 15).zero_pad(2)}",
+    )
+    tab.click("Your plan")
+    written.push(tab.texts(css(".moment time"))[0])
+  }
+
+  expect Set.of(written).keys() == written
+}
+
 test "there's no plan until the ride home is known" {
   tab = open_tab("/")
   book(tab, :eyes, "2027-03-10", "09:00")
