@@ -372,6 +372,8 @@ midnight
 12 noon
 am
 pm
+before
+{} ({} the clocks go back)
 at the start of
 on
 from {} to {}

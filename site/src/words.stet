@@ -18,8 +18,14 @@ pub fn time_of_day(minute: MinuteOfDay) -> Text {
   "{(minute / hour + 11) % 12 + 1}:{(minute % hour).zero_pad(2)} {half}"
 }
 
-pub fn clock(minute: Int) -> Text {
+// The time as a clock shows it, which is the same for two minutes when the clocks go back.
+pub fn clock_face(minute: Int) -> Text {
   time_of_day(calendar.minute_of_day(calendar.time_at(minute)))
+}
+
+pub fn clock(minute: Int) -> Text {
+  twin = calendar.twin_of(minute) else return clock_face(minute)
+  "{clock_face(minute)} ({if minute < twin { "before" } else { "after" }} the clocks go back)"
 }
 
 pub fn weekday(date: Date) -> Text { weekdays[calendar.days_since_monday(date)] }
@@ -29,7 +35,7 @@ pub fn full_date(date: Date) -> Text {
 }
 
 pub fn clock_and_date(minute: Int) -> Text {
-  link = if clock(minute) == "midnight" { "at the start of" } else { "on" }
+  link = if clock_face(minute) == "midnight" { "at the start of" } else { "on" }
   "{clock(minute)} {link} {full_date(calendar.date_at(minute))}"
 }
 

@@ -65,5 +65,5 @@ fn ticks(window: Span) -> List<Int> {
 fn tick_label(minute: Int) -> Text {
   date = calendar.date_at(minute)
   if minute == calendar.whole_day(date).from { return words.weekday(date).first_bytes(3) }
-  words.clock(minute).replace(":00", "")
+  words.clock_face(minute).replace(":00", "")
 }

@@ -1,7 +1,7 @@
 .timeline { margin: 0; padding: 0; list-style: none }
 .timeline:empty { display: none }
 .moment { display: grid; grid-template-columns: 5.2rem minmax(0, 1fr); gap: 0.9rem; margin: 0 }
-time { padding-top: 0.25rem; font-weight: 700; font-variant-numeric: tabular-nums; text-align: end; white-space: nowrap }
+time { padding-top: 0.25rem; font-weight: 700; font-variant-numeric: tabular-nums; text-align: end }
 p { margin: 0 }
 
 .event { position: relative; display: grid; gap: 0.2rem; padding: 0.25rem 0 1.1rem 2.9rem; break-inside: avoid }
