@@ -14,6 +14,16 @@ test "appointments are read back in words, and are still there after a reload" {
   expect tab.texts(css(".entry-name strong")) == ["Barium meal"]
 }
 
+test "an appointment in another year is read back with its year" {
+  tab = open_tab("/")
+  book(tab, :abdomen, "2027-03-10", "10:00")
+  book(tab, :pelvis, "2028-03-10", "11:00")
+  read_back: List<Text> = ["10:00 am on Wednesday 10 March", "11:00 am on Friday 10 March 2028"]
+  expect tab.texts(css(".entry-note")) == read_back
+  tab.click("Your plan")
+  expect tab.texts(css(".bookings .when")) == read_back
+}
+
 test "a half-filled appointment is pointed out when the person tries to go on" {
   tab = open_tab("/")
   book(tab, :ct, "2027-03-10", "")
