@@ -1,5 +1,7 @@
 // Tests of the page as a whole.
 import test_tabs { BrowserTab, css, open_blank_tab, open_tab }
+import time { Date }
+import ./calendar
 import ./helpers { book, open_outcome }
 import ./rules/leaflets { Medicine, Test }
 
@@ -100,6 +102,19 @@ test "clicking and typing at random breaks nothing" {
   tab = open_tab("/")
   tab.click(each("Two leaflets disagree", "One test spoils another", "Three tests that fit"))
   tab.run_random_steps(80)
+}
+
+type DaysAway = Int where -700 <= it <= 700
+
+test "wherever an appointment is named, its year is too, unless it's this year" (days: DaysAway) {
+  set_time_limit(120s)
+  date = calendar.plus_days(Date { year: 2027, month: 3, day: 1 }, days)
+  tab = open_outcome([(:bone, "{date}", "14:00"), (:blood, "{date}", each("14:00", "15:00"))])
+  var named = tab.texts(css(".when, .script p:first-child, .sequence li:not(.moved) div > span"))
+  tab.click("Appointments")
+  named.append(tab.texts(css(".entry-note")))
+  expect named.size >= 3
+  expect named.filter(it => it.contains(" {date.year}") != (date.year != 2027)) == []
 }
 
 type HalfHour = Int where 0 <= it < 48
