@@ -106,10 +106,14 @@ test "clicking and typing at random breaks nothing" {
 
 type DaysAway = Int where -700 <= it <= 700
 
-test "wherever an appointment is named, its year is too, unless it's this year" (days: DaysAway) {
+test "wherever an appointment is named, its year is too, unless it's this year" (
+  days: DaysAway,
+  do_overlap: Bool,
+) {
   set_time_limit(120s)
   date = calendar.plus_days(Date { year: 2027, month: 3, day: 1 }, days)
-  tab = open_outcome([(:bone, "{date}", "14:00"), (:blood, "{date}", each("14:00", "15:00"))])
+  second = if do_overlap { "14:00" } else { "15:00" }
+  tab = open_outcome([(:bone, "{date}", "14:00"), (:blood, "{date}", second)])
   var named = tab.texts(css(".when, .script p:first-child, .sequence li:not(.moved) div > span"))
   tab.click("Appointments")
   named.append(tab.texts(css(".entry-note")))

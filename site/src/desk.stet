@@ -1,4 +1,5 @@
 // The question for the booking desk, in words that are short enough to say on the phone.
+import time { Date }
 import ./rules/bookings { Booking, Instruction }
 import ./rules/circumstances { Circumstances }
 import ./rules/problems { Problem }
@@ -10,11 +11,12 @@ pub fn script(
   problems: [Problem],
   person: Circumstances,
   proposed: List<Booking>?,
+  today: Date,
 ) -> List<Text> {
-  booked = bookings.map(it => "my {it.test.noun} at {words.clock_and_date(it.start)}")
+  booked = bookings.map(it => "my {it.test.noun} at {words.appointment(it.start, today)}")
   var paragraphs: List<Text> = ["I am ringing about {words.series(booked)}."]
   paragraphs.append(problems.map(problem => reason(problem, person)))
-  if problems.any(it => it.is_about_timing()) { paragraphs.push(ask_to_move(bookings, proposed)) }
+  if problems.any(it => it.is_about_timing()) { paragraphs.push(ask_to_move(bookings, proposed, today)) }
   if problems.any(it => it is :journey(_, _) and not it.is_about_timing()) {
     paragraphs.push("No other time would help with my journey. What should I do about it?")
   }
@@ -46,11 +48,11 @@ fn citing(instruction: Instruction) -> Text {
   "the {instruction.booking.test.noun} leaflet says “{said}” {words.between(instruction.span)}"
 }
 
-fn ask_to_move(bookings: [Booking], proposed: List<Booking>?) -> Text {
+fn ask_to_move(bookings: [Booking], proposed: List<Booking>?, today: Date) -> Text {
   order = proposed else return "I can't follow all of this. What should I do?"
   moves = order
     .filter(it => not bookings.has(it))
-    .map(it => "my {it.test.noun} to {words.clock_and_date(it.start)}")
+    .map(it => "my {it.test.noun} to {words.appointment(it.start, today)}")
   sequence = order.map(it => Text(it.test.noun)).join(", then ")
   result = if order.size > 1 { " The order would be {sequence}." } else { "" }
   "Could you move {words.series(moves)}?{result} If not, what should I do?"

@@ -39,6 +39,12 @@ pub fn clock_and_date(minute: Int) -> Text {
   "{clock(minute)} {link} {full_date(calendar.date_at(minute))}"
 }
 
+// A mistyped year would hide a clash, so an appointment has its year unless that's this one.
+pub fn appointment(start: Int, today: Date) -> Text {
+  year = calendar.date_at(start).year
+  if year == today.year { clock_and_date(start) } else { "{clock_and_date(start)} {year}" }
+}
+
 // A time as it's said on the day of `reference`, where only another day needs its date.
 pub fn clock_seen_from(reference: Int, minute: Int) -> Text {
   is_same_day = calendar.date_at(minute) == calendar.date_at(reference)

@@ -91,7 +91,7 @@ view EntryRow(test: Test, entry: Entry, shows_fault: Bool) {
     </label>
     if entry.booking(test, patient.today) is some(booking) {
       <p class="entry-note">
-        {words.clock_and_date(booking.start)}
+        {words.appointment(booking.start, patient.today)}
         if booking.start < patient.now { <strong class="warning">". This is in the past."</strong> }
       </p>
     } else if shows_fault and entry.fault(patient.today) is some(fault) {

@@ -1,3 +1,4 @@
+import ../patient
 import ../rules/bookings { Booking }
 import ../words
 import ./leaflet { LeafletButton }
@@ -10,7 +11,7 @@ pub view BookingList(bookings: [Booking]) {
         <TestIcon test={booking.test}/>
         <div>
           <strong>{booking.test.title}</strong>
-          <span class="when">{words.clock_and_date(booking.start)}</span>
+          <span class="when">{words.appointment(booking.start, patient.today)}</span>
         </div>
         <LeafletButton test={booking.test}/>
       </li>

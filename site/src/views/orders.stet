@@ -78,7 +78,7 @@ view Place(booking: Booking, order: Order, before: Booking?) {
     <TestIcon test={booking.test}/>
     <div>
       <strong>{booking.test.title}</strong>
-      <span>{words.clock_and_date(booking.start)}</span>
+      <span>{words.appointment(booking.start, patient.today)}</span>
       if before is some(old_booking) {
         <small>"Instead of {words.clock_seen_from(booking.start, old_booking.start)}"</small>
       }
