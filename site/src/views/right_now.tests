@@ -20,6 +20,11 @@ test "the page follows a plan as its day goes by" {
   expect tab.is_visible("Everything in this plan is now in the past.")
 }
 
+test "after sedation, driving is ruled out even with company" {
+  tab = open_outcome([(:gastroscopy, "2027-02-28", "14:00")])
+  expect tab.texts(css(".right-now strong")) == ["No driving, and no travelling alone"]
+}
+
 test "between two appointments, nothing is restricted" {
   tab = open_outcome([(:blood, "2027-02-26", "09:00"), (:bone, "2027-03-03", "14:00")])
   expect tab.texts(css(".right-now li")) == ["Nothing is restricted just now."]
