@@ -14,6 +14,17 @@ test "every trace that a test leaves can spoil some test, and each caution can c
   }
 }
 
+// In "do not drive or travel alone", the last word seems to let her drive with company.
+test "a limit on driving says so in a clause that nothing softens" {
+  limit = each(Limit.all.filter(it => forbids(it, :drive)))
+  said = each(limit.label, wording(limit)).lower_ascii()
+  clauses = said.replace(", and ", ".").replace(", do ", ".do ").split('.').list()
+  on_driving = clauses.filter(it => it.starts_with("no driving") or it.starts_with("do not drive"))
+  expect on_driving.size == 1
+  expect not ["alone", "on your own", "unless", "without"].any(it => on_driving[0].contains(it))
+  expect clauses.any(it => it.contains("alone")) == forbids(limit, :travel_alone)
+}
+
 fn summary(line: Line) -> Text {
   name: Text = match line.rule {
     :task(act) => act.name
