@@ -134,7 +134,7 @@ Do not drink anything, even water
 Do not empty your bladder
 Stay at home, close to a toilet
 Do not drive or cycle, as your sight will be blurred
-Do not drive, cycle or travel alone, and have an adult stay with you
+Do not drive or cycle at all, do not travel alone, and have an adult stay with you
 Be at the hospital
 Drink 1 litre of water
 Drink 500 ml of water
@@ -192,7 +192,7 @@ Nothing to drink
 Keep your bladder full
 Stay at home
 No driving
-No driving or travelling alone
+No driving, and no travelling alone
 
 # steps.stet
 Appointments

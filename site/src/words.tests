@@ -52,7 +52,7 @@ test "each leaflet's preparation, word for word" {
     "gastroscopy: Do not eat anything, even sweets or gum, from 6 hours before until the test is over",
     "gastroscopy: Drink only clear fluids, such as water or pale squash, with no milk, tea, coffee, cola or energy drinks, from 6 hours before until 2 hours before",
     "gastroscopy: Do not drink anything, even water, from 2 hours before until the test is over",
-    "gastroscopy: Do not drive, cycle or travel alone, and have an adult stay with you, from the end of the test until 24 hours after",
+    "gastroscopy: Do not drive or cycle at all, do not travel alone, and have an adult stay with you, from the end of the test until 24 hours after",
     "colonoscopy: Eat only low-fibre food, such as white bread, eggs, fish and white rice, from 3 days before until 24 hours before",
     "colonoscopy: Do not eat anything, even sweets or gum, from 24 hours before until the test is over",
     "colonoscopy: Drink only clear fluids, such as water or pale squash, with no milk, tea, coffee, cola or energy drinks, from 24 hours before until 2 hours before",
@@ -61,7 +61,7 @@ test "each leaflet's preparation, word for word" {
     "colonoscopy: Drink the second litre of bowel preparation, from 5 hours before until 4 hours before",
     "colonoscopy: Stay at home, close to a toilet, from 5 hours before until 2 hours before",
     "colonoscopy: Do not drink anything, even water, from 2 hours before until the test is over",
-    "colonoscopy: Do not drive, cycle or travel alone, and have an adult stay with you, from the end of the test until 24 hours after",
+    "colonoscopy: Do not drive or cycle at all, do not travel alone, and have an adult stay with you, from the end of the test until 24 hours after",
     "treadmill: Have no tea, coffee, cola or energy drinks, from 24 hours before until the test starts",
     "treadmill: Eat a light meal, such as white toast, from 3 hours before until 2 hours before",
     "treadmill: Do not eat anything, even sweets or gum, from 2 hours before until the test is over",

@@ -43,7 +43,7 @@ pub table wording(limit: Limit) -> Str {
   :full_bladder => "Do not empty your bladder"
   :stay_home    => "Stay at home, close to a toilet"
   :no_driving   => "Do not drive or cycle, as your sight will be blurred"
-  :escorted     => "Do not drive, cycle or travel alone, and have an adult stay with you"
+  :escorted     => "Do not drive or cycle at all, do not travel alone, and have an adult stay with you"
 }
 
 // Being at the hospital, from checking in until the test is over.

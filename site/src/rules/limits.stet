@@ -19,7 +19,7 @@ pub table Limit | topic: Topic | strictness: Int | label: Str {
   full_bladder  | :toilet      | 1               | "Keep your bladder full"
   stay_home     | :home        | 1               | "Stay at home"
   no_driving    | :travel      | 1               | "No driving"
-  escorted      | :travel      | 2               | "No driving or travelling alone"
+  escorted      | :travel      | 2               | "No driving, and no travelling alone"
 }
 
 // What a leaflet can ask for or rule out. `eat` is a light, low-fibre meal. There is no act for a

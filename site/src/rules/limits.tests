@@ -15,6 +15,6 @@ test "each limit's topic, and all that it rules out" {
     "toilet, Keep your bladder full: drink_bowel_prep use_toilet",
     "home, Stay at home: attend",
     "travel, No driving: drive cycle",
-    "travel, No driving or travelling alone: drive cycle travel_alone",
+    "travel, No driving, and no travelling alone: drive cycle travel_alone",
   ]
 }

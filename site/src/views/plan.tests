@@ -48,7 +48,7 @@ test "three leaflets read as one timeline" {
     "2:30 pm",
     "You can eat as usual",
     "You can drink as usual",
-    "No driving or travelling alone until 2:30 pm on Thursday 11 March",
+    "No driving, and no travelling alone until 2:30 pm on Thursday 11 March",
     "Go home with an adult and be back by about 3:00 pm",
     "Thursday 11 March",
     "2:30 pm",
@@ -154,7 +154,7 @@ test "a drink that's due on the way is to be taken along" {
 
 test "a journey on the morning after sedation has a reminder" {
   tab = open_outcome([(:gastroscopy, "2027-03-10", "14:00"), (:bone, "2027-03-11", "09:00")])
-  expect tab.texts(css(".note")) == ["“No driving or travelling alone” still applies."]
+  expect tab.texts(css(".note")) == ["“No driving, and no travelling alone” still applies."]
 }
 
 test "the all clear to drive doesn't lift a limit on leaving home" {

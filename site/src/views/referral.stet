@@ -34,7 +34,9 @@ pub view Referral(problems: [Problem]) {
     </p>
   </header>
   <div class="overview">
-    <Script paragraphs={desk.script(patient.bookings, problems, patient.person, @proposed, patient.today)}/>
+    <Script
+      paragraphs={desk.script(patient.bookings, problems, patient.person, @proposed, patient.today)}
+    />
     <Orders
       orders={@orders}
       chosen={@chosen}

@@ -76,7 +76,7 @@ test "going home alone after sedation is a question for staff" {
   tab = open_outcome([(:gastroscopy, "2027-03-10", "14:00")])
   answer(tab, () => tab.click("On my own, by taxi, bus or on foot"))
   expect tab.texts(css(".script p"))[1..] == [
-    "I would be going home on my own after my gastroscopy, but the gastroscopy leaflet says “No driving or travelling alone” from 3:30 pm on Wednesday 10 March to 3:30 pm on Thursday 11 March.",
+    "I would be going home on my own after my gastroscopy, but the gastroscopy leaflet says “No driving, and no travelling alone” from 3:30 pm on Wednesday 10 March to 3:30 pm on Thursday 11 March.",
     "Can the hospital help me get home, or should I rebook for a day when I have help?",
   ]
   expect tab.texts(css(".side p"))[0]
@@ -87,7 +87,7 @@ test "driving in on the morning after sedation is a question for staff" {
   tab = open_outcome([(:gastroscopy, "2027-03-10", "09:00"), (:bone, "2027-03-11", "10:15")])
   answer(tab, () => tab.click(css("#ride-there-bone-driving")))
   expect tab.texts(css(".script p"))[1..] == [
-    "I would be driving myself in for my bone density scan, but the gastroscopy leaflet says “No driving or travelling alone” from 10:30 am on Wednesday 10 March to 10:30 am on Thursday 11 March.",
+    "I would be driving myself in for my bone density scan, but the gastroscopy leaflet says “No driving, and no travelling alone” from 10:30 am on Wednesday 10 March to 10:30 am on Thursday 11 March.",
     "Could you move my gastroscopy to 8:00 am on Wednesday 10 March? The order would be gastroscopy, then bone density scan. If not, what should I do?",
   ]
   expect tab.texts(css(".problem h3, .side p"))[..2] == [
