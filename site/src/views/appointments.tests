@@ -24,6 +24,15 @@ test "an appointment in another year is read back with its year" {
   expect tab.texts(css(".bookings .when")) == read_back
 }
 
+test "an appointment that's unticked by mistake can be put back" {
+  tab = open_tab("/")
+  book(tab, :ct, "2027-03-10", "14:05")
+  tab.click("CT scan with contrast")
+  expect tab.is_visible("Your CT scan has been removed.")
+  tab.click("Undo")
+  expect tab.texts(css(".entry-note")) == ["2:05 pm on Wednesday 10 March"]
+}
+
 test "a half-filled appointment is pointed out when the person tries to go on" {
   tab = open_tab("/")
   book(tab, :ct, "2027-03-10", "")
