@@ -2,6 +2,7 @@
 import test_tabs { BrowserTab, css, open_blank_tab, open_tab }
 import time { Date }
 import ./calendar
+import ./examples { Example }
 import ./helpers { book, open_outcome }
 import ./rules/leaflets { Medicine, Test }
 
@@ -102,6 +103,25 @@ test "clicking and typing at random breaks nothing" {
   tab = open_tab("/")
   tab.click(each("Two leaflets disagree", "One test spoils another", "Three tests that fit"))
   tab.run_random_steps(80)
+}
+
+test "no one click on the first screen loses an answer for good" {
+  set_time_limit(120s)
+  tab = open_outcome([(:eyes, "2027-03-10", "09:00"), (:gastroscopy, "2027-03-12", "14:00")])
+  tab.click("Appointments")
+  tab.click("Barium meal")
+  tab.type("Time of barium meal", "11:00")
+  before = tab.stored(:local, "answers")
+  labels =
+    Test.all.map(it => it.title) + Example.all.map(it => it.label) + ["Start again", "Continue"]
+  label = each(labels)
+  rows = tab.count(css(".entry"))
+  tab.click(label)
+
+  // Ticking another test only adds a row, which unticking it takes away.
+  if tab.count(css(".entry")) > rows { tab.click(label) }
+  if tab.stored(:local, "answers") != before { tab.click("Undo") }
+  expect tab.stored(:local, "answers") == before
 }
 
 type DaysAway = Int where -700 <= it <= 700
