@@ -76,6 +76,7 @@ I would be {} {} the {}, at about {}.
 
 # patient.stet
 answers
+Your {} has been removed.
 Your appointments have their new times.
 Your answers have been cleared.
 Undo

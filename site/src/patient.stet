@@ -66,13 +66,13 @@ pub fn show_example(chosen: Example) { @example = chosen.answers(@today) }
 pub fn leave_example() { @example = none }
 
 pub fn set_booked(test: Test, is_booked: Bool) {
-  change(it => {
-    if is_booked {
-      _ = it.entries.get_or_insert(test, Entry {})
-    } else {
-      it.entries.retain((other, _) => other != test)
-    }
-  })
+  if is_booked {
+    change(it => { _ = it.entries.get_or_insert(test, Entry {}) })
+  } else {
+    var rest = copy @answers
+    rest.entries.retain((other, _) => other != test)
+    replace_answers(rest, "Your {test.noun} has been removed.")
+  }
 }
 
 pub fn set_date(test: Test, date: Date?) {
