@@ -31,7 +31,8 @@ pub fn date_at(minute: Int) -> Date { time.date(moment_of(minute) + offset_at(mi
 
 pub fn time_at(minute: Int) -> TimeOfDay { time.time_of_day(moment_of(minute) + offset_at(minute)) }
 
-// When the clocks go back they show some times twice. This is the other minute with this one's time.
+// When the clocks go back they show some times twice. This is the other minute with this one's
+// time.
 pub fn twin_of(minute: Int) -> Int? {
   shift = (offset_at(minute - day) - offset_at(minute + day)).ms() / ms_per_minute
   if shift <= 0 { return none }

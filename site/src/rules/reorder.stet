@@ -47,12 +47,24 @@ spec fn Order.moves_only(self, moved: [Booking], bookings: [Booking]) -> Bool {
   has_all and keeps_rest and @bookings.size == bookings.size
 }
 
+spec fn has_notice(booking: Booking, diary: Diary) -> Bool {
+  diary.slots.has(booking.start)
+    and every line in booking.test.lines() { booking.start + line.from >= diary.now + day }
+}
+
+spec fn Order.gives_notice(self, bookings: [Booking], diary: Diary) -> Bool {
+  every it in @bookings { bookings.has(it) or has_notice(it, diary) }
+}
+
 // The best few orders, which all move the same number of appointments. There are none if no
 // appointment needs to move, or if moving can't help.
 pub fn suggest(bookings: [Booking], person: Circumstances, diary: Diary) -> List<Order> {
   spec yet_to_begin = bookings.filter(it => it.start > diary.now)
   claim every order in result { order.moves_only(yet_to_begin, bookings) }
   claim every order in result { safety.can_wake(order.bookings, person) }
+
+  // A new time is one that a clinic offers, and none of its leaflet begins within a day from now.
+  claim every order in result { order.gives_notice(bookings, diary) }
 
   // Whatever else is moved, a dose that she may have taken still keeps her at home for as long.
   claim every order in result {
@@ -100,6 +112,7 @@ fn best_orders(
   }
 
   claim every order in result { safety.can_wake(order.bookings, person) }
+  claim every order in result { order.gives_notice(bookings, diary) }
 
   orders = options
     .filter_map(moved => rebook(bookings, moved, person, diary))
@@ -124,11 +137,14 @@ fn rebook(bookings: [Booking], moved: [Booking], person: Circumstances, diary: D
     order.moves_only(moved, bookings) and safety.can_wake(order.bookings, person)
   }
 
+  claim if result is some(order) { order.gives_notice(bookings, diary) }
+
   var placed = bookings.filter(it => not moved.has(it))
   spec staying = placed
   moving = bookings.filter(it => moved.has(it)).sorted_by(it => it.start)
   for at, booking in moving {
     invariant placed.size == staying.size + at
+    invariant every it in placed { bookings.has(it) or has_notice(it, diary) }
     invariant every kept in staying { placed.has(kept) }
     invariant every done in moving[..at] { placed.any(it => it.test == done.test) }
 
@@ -144,7 +160,7 @@ fn rebook(bookings: [Booking], moved: [Booking], person: Circumstances, diary: D
 
 // The nearest time that fits beside the others. One that lets the person sleep comes first.
 fn best_slot(booking: Booking, others: [Booking], person: Circumstances, diary: Diary) -> Booking? {
-  claim if result is some(slot) { slot.test == booking.test }
+  claim if result is some(slot) { slot.test == booking.test and has_notice(slot, diary) }
 
   earliest = max(booking.start - furthest_forward, diary.now + notice_for(booking.test))
   candidates = diary.slots
