@@ -18,6 +18,20 @@ whose pages are experimental, and it has only been tried in Chromium.
     stet test --thorough --scripts     # runs the tests, some of them in Chromium
     stet release                       # writes the site to site/dist
 
+## Open questions for the owner
+
+- **Should a very long fast be referred?** Fasts that join still get a plan, with a warning that the
+  calendar file and a suggested order leave out. Three tests can mean 43 hours with no food. A limit
+  needs a clinician.
+- **Should it ask who stays with you after sedation?** The leaflet wants an adult there for 24 hours,
+  and the page only asks about the rides.
+- **Must the questions be answered?** The link "Your plan" skips sleep and the journey, and takes
+  30 minutes and 10:30 pm to 7:00 am. Sleep is only asked about if something falls between 8:00 pm
+  and 9:00 am or in the hours that you last gave, so someone who sleeps by day may never be asked.
+- **Should a problem that's wholly past be ignored?** It still gives a referral, with no order, even
+  if a later appointment could be planned or moved.
+- **Should the calendar file have the trips?** It rings at the time to check in, and not to leave home.
+
 ## The rules that it keeps
 
 **Every instruction names its leaflet and keeps its exact interval.**
@@ -48,13 +62,16 @@ It's proved that the rules refer you if any of these is so, for even one minute,
 It's proved that you otherwise get a plan, once you've said how you'll travel wherever you mustn't
 drive, and that those rides are allowed at every minute of the journeys in it. These are only tested:
 which problems a referral lists and how it words them, that you needn't be at home while you wait
-between two appointments, and that a question which isn't asked couldn't have mattered.
+between two appointments, and that a saved answer which isn't asked for again couldn't have mattered.
 
-**A suggested order would work.**
+**A suggested order would work, or else says what it leaves unsettled.**
 Each one is checked, on every call, by the rules that judge your own appointments. It's proved that
-one which passes has no clash, overlap or spoiled test, no drink or meal during a test, and nothing that you
-can't get up for. It's proved to have the same tests, and to move none that has begun or whose bowel preparation has come due. That the search
-finds one, moves few, and leaves no journey or ride that another leaflet forbids is only tested.
+one which passes has no clash, overlap or spoiled test, no drink or meal during a test, and nothing
+that you can't get up for. It's proved to have the same tests, to move none that has begun or whose
+bowel preparation has come due, and to leave a day before anything is asked for at a new time. The test
+for whether it also settles your journey and the rides that you've given is proved. These are only
+tested: that the heading follows that test, that each ride it needs is named, that the search finds
+an order and moves few, and that the times you read are the ones that get saved.
 
 **The page never advises changing a medicine.**
 This is tested, and not proved. site/wording.txt lists every string with words in it in the page's Stet
@@ -80,7 +97,8 @@ Bowel preparation is given just as its leaflet has it, and is never moved or dro
 
 - Each kind of test can be booked once, and all are taken to be at one hospital, in the device's time zone.
 - There's no plan until every ticked appointment has a date and a time, within two years of today.
-  One in the past is allowed, since last week's barium can spoil tomorrow's scan.
+  One in the past is allowed, since last week's barium can spoil tomorrow's scan. One in another
+  year is named with its year.
 - A task that only partly overlaps a restriction or another test is referred too, and isn't squeezed
   into what's left. That includes the three hours of drinking after a CT scan or a barium meal. A
   drink in the waiting room, after checking in, is allowed.
@@ -89,9 +107,9 @@ Bowel preparation is given just as its leaflet has it, and is never moved or dro
 - Getting home after your bedtime isn't referred, even if you can't get up.
 - Suggested times are on weekday half hours from 8:00 to 16:30, up to six weeks after one of your
   appointments, and leave a day's notice before their preparation. The page can't know which are free.
-  They stay as they are while their screen is open, with a warning once they're out of date.
+  They stay as they are while their screen is open, with a warning once they're out of date. Opening
+  it again works them out afresh.
 - If no move can help, as with having nobody to take you home, the desk is asked without an order.
-- Fasts that join into one that's longer than any leaflet asks still get a plan, with a warning.
 - You're taken to go home between two appointments if you'd have an hour there. If not, you
   aren't asked how you'll get to the second, though the ride home is still checked after each.
 - A ride, there or home, is asked about again when its appointment's date changes.
