@@ -71,7 +71,8 @@ that you can't get up for. It's proved to have the same tests, to move none that
 bowel preparation has come due, and to leave a day before anything is asked for at a new time. The test
 for whether it also settles your journey and the rides that you've given is proved. These are only
 tested: that the heading follows that test, that each ride it needs is named, that the search finds
-an order and moves few, and that the times you read are the ones that get saved.
+an order and moves few, and that the times you read are the ones that get saved. An order is judged by
+your answers so far, and its new times may raise a question about your sleep or your journey.
 
 **The page never advises changing a medicine.**
 This is tested, and not proved. site/wording.txt lists every string with words in it in the page's Stet
