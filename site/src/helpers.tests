@@ -1,4 +1,5 @@
 // The page's clock starts at 9:00 on Monday 1 March 2027, in UTC.
+import clock { FakeClock }
 import test_tabs { BrowserTab, css, open_blank_tab }
 import ./rules/circumstances { Way }
 import ./rules/leaflets { Test }
@@ -7,6 +8,18 @@ pub fn book(tab: BrowserTab, test: Test, date: Str, time: Str) {
   tab.click(test.title)
   tab.type("Date of {test.noun}", date)
   tab.type("Time of {test.noun}", time)
+}
+
+// A clock that starts at 9:00 in London on Monday 7 June 2027.
+pub fn june() -> FakeClock { FakeClock { ms: 1_812_355_200_000 } }
+
+// Enters these appointments in London, and answers nothing else.
+pub fn enter(booked: [(Test, Str, Str)]) -> BrowserTab {
+  tab = open_blank_tab()
+  tab.set_time_zone("Europe/London")
+  tab.visit("/")
+  for (test, date, time) in booked { book(tab, test, date, time) }
+  tab
 }
 
 // Opens the last step for these appointments, each of which is a test, a date and a time. Wherever

@@ -1,5 +1,5 @@
 import test_tabs { css, open_blank_tab, open_tab, role }
-import ../helpers { book, open_outcome }
+import ../helpers { book, enter, june, open_outcome }
 import ../rules/leaflets { Test }
 
 with test_tabs
@@ -112,4 +112,46 @@ test "a ride that was saved before there were two ways is the ride home" {
   )
   tab.visit("/?step=plan")
   expect tab.texts(css(".journey strong")) == ["Leave home", "Go home by taxi, bus or on foot"]
+}
+
+test "there's no plan from a journey that she never gave" with Clock = june() {
+  tab = enter([(:pelvis, "2027-06-15", "09:00")])
+  tab.click("Your plan")
+  expect tab.texts(css("h1")) == ["One more question"]
+  tab.click(css(".notice a"))
+  tab.type("Getting to the hospital takes", "2 hours")
+  tab.click("Check my appointments")
+  leaving = css(".moment:first-child time, .moment:first-child .headline")
+  expect tab.texts(leaving) == ["6:50 am", "Leave home for a journey of 2 hours"]
+  tab.reload()
+  expect tab.texts(leaving) == ["6:50 am", "Leave home for a journey of 2 hours"]
+}
+
+test "sleep is asked about once a new time makes it matter" with Clock = june() {
+  tab = enter([(:abdomen, "2027-06-15", "15:00"), (:pelvis, "2027-06-15", "16:00")])
+  tab.click("Continue")
+  expect tab.texts(css(".question:not(.optional) h2")) == ["Your journey"]
+  tab.click("Check my appointments")
+  expect tab.texts(css(".moved strong, .moved span:not([class])"))
+    == ["Abdominal ultrasound", "2:00 pm on Tuesday 15 June"]
+  tab.click("The desk agreed to these times")
+  expect tab.texts(css("h1")) == ["One more question"]
+  tab.click("Say when I sleep")
+  tab.click("Check my appointments")
+  expect tab.texts(css("h1")) == ["Your plan"]
+}
+
+test "someone who sleeps by day can say so, and nobody else has to" with Clock = june() {
+  tab = enter([(:pelvis, "2027-06-15", "14:00")])
+  tab.click("About you")
+  sleeps_by_day = each(true, false)
+  if sleeps_by_day {
+    tab.type("I go to bed at", "9:00 am")
+    tab.type("I get up at", "4:00 pm")
+    tab.click("I can get up in the night if I have to")
+  }
+
+  tab.click("Check my appointments")
+  expect tab.texts(css("h1"))
+    == [if sleeps_by_day { "Ring the booking desk first" } else { "Your plan" }]
 }
