@@ -1,4 +1,4 @@
-import test_tabs { css, open_blank_tab, open_tab, role }
+import test_tabs { BrowserTab, css, open_blank_tab, open_tab, role }
 import ../helpers { book, enter, june, open_outcome }
 import ../rules/leaflets { Test }
 
@@ -154,4 +154,51 @@ test "someone who sleeps by day can say so, and nobody else has to" with Clock =
   tab.click("Check my appointments")
   expect tab.texts(css("h1"))
     == [if sleeps_by_day { "Ring the booking desk first" } else { "Your plan" }]
+}
+
+// These raise the questions on sleep and the journey, each at some times only, and never a ride.
+type NeedsNoRide = Test where it is :blood | :abdomen | :pelvis | :bone
+type ClinicHour = Int where 8 <= it <= 16
+type Move = book(NeedsNoRide, ClinicHour) | check | agree | reload | start_again
+
+// The questions that "About you" now needs answered. It leaves that screen open.
+fn needed(tab: BrowserTab) -> List<Text> {
+  tab.click("About you")
+  tab.texts(css(".question:not(.optional) h2"))
+}
+
+test "whatever she does, there's a plan only once she has confirmed each question that matters" (
+  first: (NeedsNoRide, ClinicHour),
+  moves: [Move; 4],
+) {
+  set_time_limit(120s)
+  tab = open_tab("/")
+  var confirmed = List<Text>()
+  for move in [Move.book(first.0, first.1)] + moves[..] {
+    match move {
+      :book(test, hour) => {
+        tab.click("Appointments")
+        if not tab.is_checked(test.title) { tab.click(test.title) }
+        tab.type("Date of {test.noun}", "2027-03-10")
+        tab.type("Time of {test.noun}", "{hour.zero_pad(2)}:00")
+      }
+      :check => {
+        confirmed.append(needed(tab))
+        if tab.is_visible("Check my appointments") { tab.click("Check my appointments") }
+      }
+      :agree => if tab.count(css(".orders")) == 1 { tab.click("The desk agreed to these times") }
+      :reload => tab.reload()
+      :start_again => {
+        tab.click("Appointments")
+        if tab.is_visible("Start again") { tab.click("Start again") }
+        confirmed.clear()
+      }
+    }
+
+    unconfirmed = needed(tab).filter(it => not confirmed.has(it))
+    tab.click("Your plan")
+    [heading] = tab.texts(css("h1")) else panic("a screen has one heading")
+    if heading is "Ring the booking desk first" | "First, your appointments" { continue }
+    expect heading == if unconfirmed.is_empty() { "Your plan" } else { "One more question" }
+  }
 }
