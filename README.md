@@ -25,9 +25,6 @@ whose pages are experimental, and it has only been tried in Chromium.
   needs a clinician.
 - **Should it ask who stays with you after sedation?** The leaflet wants an adult there for 24 hours,
   and the page only asks about the rides.
-- **Must the questions be answered?** The link "Your plan" skips sleep and the journey, and takes
-  30 minutes and 10:30 pm to 7:00 am. Sleep is only asked about if something falls between 8:00 pm
-  and 9:00 am or in the hours that you last gave, so someone who sleeps by day may never be asked.
 - **Should a problem that's wholly past be ignored?** It still gives a referral, with no order, even
   if a later appointment could be planned or moved.
 - **Should the calendar file have the trips?** It rings at the time to check in, and not to leave home.
@@ -59,10 +56,18 @@ It's proved that the rules refer you if any of these is so, for even one minute,
 - You'd be on a journey while you must stay at home.
 - You'd be driving or alone, on the way there or the way home, when a leaflet forbids it.
 
-It's proved that you otherwise get a plan, once you've said how you'll travel wherever you mustn't
-drive, and that those rides are allowed at every minute of the journeys in it. These are only tested:
-which problems a referral lists and how it words them, that you needn't be at home while you wait
-between two appointments, and that a saved answer which isn't asked for again couldn't have mattered.
+It's proved that you otherwise get a plan, once you've answered each question that matters. That
+includes how you'll travel wherever you mustn't drive, and those rides are proved to be allowed at
+every minute of the plan's journeys. These are only tested: which problems a referral lists and how it
+words them, that you needn't be at home while you wait between two appointments, and that a saved
+answer which isn't asked for again couldn't have mattered.
+
+**No plan rests on a journey or sleeping hours that mattered and that you were never asked about.**
+Until you've confirmed your journey, it's proved that a plan has no time to leave home, and could be
+followed with any journey of up to three hours. Until you've confirmed your sleep, it's proved that a
+plan has no drink, meal, appointment or way there in the hours that the page has for you, or in those
+that most people keep. These are only tested: that a fast which begins in those hours raises the
+question too, and what counts as confirming.
 
 **A suggested order would work, or else says what it leaves unsettled.**
 Each one is checked, on every call, by the rules that judge your own appointments. It's proved that
@@ -87,9 +92,9 @@ Bowel preparation is given just as its leaflet has it, and is never moved or dro
 
 - They take the leaflets, and the tables of what forbids or spoils what, as they find them. Tests
   repeat each leaflet's words and times, and both tables.
-- It's proved that the rules get every ticked appointment or none, and your journey, your rides and
-  whether you can get up as they're saved. Working out the minute of each appointment and the nights
-  that you sleep is only tested, and so is saving what you enter.
+- It's proved that the rules get every ticked appointment or none, and your journey, your rides,
+  whether you can get up and what you've confirmed as they're saved. Working out the minute of each
+  appointment and the hours of each night is only tested, and so is saving what you enter.
 - They end at the list of events. Everything that's drawn, printed or downloaded is only tested. One
   test reads the timeline back for generated appointments, and compares it with a plain model.
 - They say nothing of a call that panics or never ends.
@@ -113,6 +118,11 @@ Bowel preparation is given just as its leaflet has it, and is never moved or dro
 - If no move can help, as with having nobody to take you home, the desk is asked without an order.
 - You're taken to go home between two appointments if you'd have an hour there. If not, you
   aren't asked how you'll get to the second, though the ride home is still checked after each.
+- "About you" always lets you give your sleeping hours. It only needs them if something falls between
+  8:00 pm and 9:00 am, or in the hours that you last gave.
+- Pressing "Check my appointments" confirms your sleep and your journey, if they matter then, and
+  changing one doesn't. That lasts until you start again. A referral doesn't wait for it, an example
+  opens with both confirmed, and answers that an older page saved open with neither.
 - A ride, there or home, is asked about again when its appointment's date changes.
 
 ## The code

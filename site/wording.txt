@@ -19,6 +19,9 @@ You won't be able to drive to your {}, so we need to know how you will get there
 Say how I will get there
 You won't be able to drive after an appointment, so we need to know how you will get home.
 Say how I will get home
+Some of your preparation or travel falls when you may be asleep, so we need you to confirm your sleeping hours.
+Your plan depends on when you will be travelling, so we need you to confirm how long your journey takes.
+Say how long my journey takes
 One more question
 First, your appointments
 Each one needs its date and time before anything can be checked.
@@ -289,10 +292,11 @@ waking
 ride-{}-{}-escort
 About you
 We only ask what makes a difference to these appointments.
-There is nothing to ask. These appointments need nothing at night or on the way, and you can get home as you like.
+There is nothing that you have to answer. These appointments need nothing at night or on the way, and you can get home as you like.
 Check my appointments
 Your sleep
 Some of your preparation or travel falls when you may be asleep. Its times can't be changed to suit you, but we can tell you when to set an alarm.
+You can skip this, as you have nothing to do at night or in the hours shown here. If you sleep by day, tell us when.
 I go to bed at
 I get up at
 Choose two different times.

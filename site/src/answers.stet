@@ -25,6 +25,8 @@ pub data Answers {
   waking: MinuteOfDay = 7 * hour,
   can_get_up: Bool = true,
   journey: Journey = 30,
+  has_confirmed_sleep: Bool = false,
+  has_confirmed_journey: Bool = false,
 }
 
 pub Answers is Json
@@ -85,6 +87,8 @@ pub fn Answers.rebook(edit self, bookings: [Booking]) {
 
 pub fn Answers.circumstances(self, bookings: [Booking]) -> Circumstances {
   claim result.journey == @journey and result.can_get_up == @can_get_up
+  claim result.has_confirmed_sleep == @has_confirmed_sleep
+  claim result.has_confirmed_journey == @has_confirmed_journey
   claim every test: Test {
     result.rides.get((test, :there)) == @entries.get(test)?.ride_there
       and result.rides.get((test, :home)) == @entries.get(test)?.ride_home
@@ -96,6 +100,14 @@ pub fn Answers.circumstances(self, bookings: [Booking]) -> Circumstances {
     if entry.ride_home is some(ride) { rides[(test, :home)] = ride }
   }
 
-  nights = calendar.nights(calendar.dates_near(bookings), @bedtime, @waking)
-  Circumstances { journey: @journey, nights, can_get_up: @can_get_up, rides }
+  dates = calendar.dates_near(bookings)
+  Circumstances {
+    journey: @journey,
+    nights: calendar.nights(dates, @bedtime, @waking),
+    can_get_up: @can_get_up,
+    rides,
+    usual_nights: calendar.nights(dates, 20 * hour, 9 * hour),
+    has_confirmed_sleep: @has_confirmed_sleep,
+    has_confirmed_journey: @has_confirmed_journey,
+  }
 }

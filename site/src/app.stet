@@ -71,6 +71,14 @@ view Outcome() {
       why="You won't be able to drive after an appointment, so we need to know how you will get home."
       link="Say how I will get home"
     />
+    :sleep_unknown => <Unanswered
+      why="Some of your preparation or travel falls when you may be asleep, so we need you to confirm your sleeping hours."
+      link="Say when I sleep"
+    />
+    :journey_unknown => <Unanswered
+      why="Your plan depends on when you will be travelling, so we need you to confirm how long your journey takes."
+      link="Say how long my journey takes"
+    />
   }
 }
 

@@ -24,7 +24,7 @@ fn Example.appointments(self) -> List<(Test, Int, Int)> {
 // An example falls in the week after next, so that none of its preparation has begun.
 pub fn Example.answers(self, today: Date) -> Answers {
   monday = calendar.plus_days(today.monday(), 14)
-  var answers = Answers {}
+  var answers = Answers { has_confirmed_sleep: true, has_confirmed_journey: true }
   answers.rebook(@appointments().map(((test, days, of_day)) => {
     Booking { test, start: calendar.minute_at(calendar.plus_days(monday, days), of_day) }
   }))

@@ -10,7 +10,7 @@ import ./rules/bookings { Booking }
 import ./rules/circumstances { Journey, Leg, Ride }
 import ./rules/leaflets { Test }
 import ./rules/reorder { Diary, Order }
-import ./rules/span { Minute, hour }
+import ./rules/span { Minute }
 import ./rules/verdict
 
 live saved = storage.slot("answers", Answers {})
@@ -33,12 +33,7 @@ pub fn orders_at(minute: Minute) -> List<Order> {
   reorder.suggest(@bookings, @person, Diary { slots: @slots, now: minute })
 }
 
-// Sleep is asked about for the hours that most people keep, and for those that this person gave.
-live usual_nights = calendar.nights(calendar.dates_near(@bookings), 20 * hour, 9 * hour)
-
-pub live asks_sleep =
-  circumstances.sleep_matters(@bookings, @usual_nights + @person.nights, @person.journey)
-
+pub live asks_sleep = circumstances.asks_sleep(@bookings, @person)
 pub live asks_journey = circumstances.journey_matters(@bookings, @person)
 
 pub live asks_ride_for = circumstances.legs_of(@bookings)
@@ -91,6 +86,15 @@ pub fn set_bedtime(bedtime: MinuteOfDay) { change(it => it.bedtime = bedtime) }
 pub fn set_waking(waking: MinuteOfDay) { change(it => it.waking = waking) }
 pub fn set_can_get_up(can_get_up: Bool) { change(it => it.can_get_up = can_get_up) }
 pub fn set_journey(journey: Journey) { change(it => it.journey = journey) }
+
+// She has only answered the questions that matter now. Any other is asked once it comes to matter.
+pub fn confirm_answers() {
+  (sleep, journey) = (@asks_sleep and not @lacks_sleep_hours, @asks_journey)
+  change(it => {
+    if sleep { it.has_confirmed_sleep = true }
+    if journey { it.has_confirmed_journey = true }
+  })
+}
 
 pub fn rebook(bookings: [Booking]) {
   var rebooked = copy @answers

@@ -63,6 +63,8 @@ pub type Agenda {
     }
   }
   claim every trip in @trips { trip.is_whole(@plan.bookings, @plan.person.journey) }
+  // She's never told when to leave home by a journey that she hasn't confirmed.
+  claim @trips.is_empty() or @plan.person.has_confirmed_journey
   // Trips may be left out, but not if any leaflet limits travel.
   claim if instructions_for(@plan.bookings).any(it => it.is_about(:travel))
       or not @trips.is_empty() {

@@ -1,13 +1,11 @@
 import ./bookings { Booking }
-import ./circumstances { Circumstances }
-import ./helpers { always }
+import ./helpers { accompanied }
 import ./leaflets { Test }
 import ./span { hour }
 import ./verdict
 
 fn agenda_for(bookings: [Booking]) -> Agenda? {
-  person = Circumstances { journey: 30, rides: always(:escort) }
-  if verdict.judge(bookings, person) is :plan(plan) { Agenda.of(plan) } else { none }
+  if verdict.judge(bookings, accompanied(30)) is :plan(plan) { Agenda.of(plan) } else { none }
 }
 
 fn summary(event: Event) -> (Int, Text) {
@@ -72,7 +70,7 @@ test "between two appointments on one trip, she never has to be at home" {
   bowel = Booking { test: :colonoscopy, start: 0 }
   for start in -24 * hour..0 by 5 {
     for journey in [0, 30, 90] {
-      person = Circumstances { journey, rides: always(:escort) }
+      person = accompanied(journey)
       :plan(plan) = verdict.judge([bowel, Booking { test: :bone, start }], person) else continue
       agenda = Agenda.of(plan)
       at_home = agenda.periods.filter(it => it.limit == :stay_home)

@@ -27,12 +27,20 @@ pub data Circumstances {
   nights: List<Span> = [],
   can_get_up: Bool = true,
   rides: Map<(Test, Way), Ride> = Map(),
+  // The hours when most people could be asleep, whatever hers are.
+  usual_nights: List<Span> = [],
+  // Until she confirms them, her sleep and her journey may only be the page's guesses.
+  has_confirmed_sleep: Bool = false,
+  has_confirmed_journey: Bool = false,
 }
 
 pub fn Circumstances.ride_for(self, leg: Leg) -> Ride? { @rides.get((leg.booking.test, leg.way)) }
 
 // Sleep matters if there's somewhere to be or something to do in the night, or a fast begins in it.
 pub fn sleep_matters(bookings: [Booking], nights: [Span], journey: Journey) -> Bool {
+  claim result or every night in nights { safety.has_no_step_in(bookings, night) }
+  claim result or every booking in bookings { not booking.outing(journey).falls_in(nights) }
+
   if bookings.any(it => it.outing(journey).falls_in(nights)) { return true }
 
   instructions_for(bookings).any(it => {
@@ -42,11 +50,20 @@ pub fn sleep_matters(bookings: [Booking], nights: [Span], journey: Journey) -> B
   })
 }
 
+// Sleep is asked about for the hours that most people keep, and for those that this person gave.
+pub fn asks_sleep(bookings: [Booking], person: Circumstances) -> Bool {
+  sleep_matters(bookings, person.usual_nights + person.nights, person.journey)
+}
+
 // The journey matters if an instruction could come up on the way there or back. A fast doesn't
 // count, since it's kept just as well on a bus. It also matters if she might have to set off before
 // she can get up.
 pub fn journey_matters(bookings: [Booking], person: Circumstances) -> Bool {
   claim if instructions_for(bookings).any(it => it.is_about(:travel)) { result }
+  claim result
+    or every booking in bookings { safety.can_go_out(bookings, booking, longest_journey) }
+
+  claim result or every minute: Int { safety.may_travel(bookings, none, minute) }
 
   may_be_early = bookings.any(it => it.outing(longest_journey).falls_in(person.nights))
   if may_be_early and not person.can_get_up { return true }

@@ -171,6 +171,20 @@ pub spec fn can_be_followed(bookings: [Booking], person: Circumstances) -> Bool 
   are_compatible(bookings) and can_travel(bookings, person) and can_wake(bookings, person)
 }
 
+// She could sleep right through the hours that the page has for her, or those that most people
+// keep.
+pub spec fn suits_any_sleeper(bookings: [Booking], person: Circumstances) -> Bool {
+  sleeper = Circumstances { ..person, can_get_up: false }
+  can_wake(bookings, sleeper)
+    and can_wake(bookings, Circumstances { ..sleeper, nights: person.usual_nights })
+}
+
+pub spec fn suits_any_journey(bookings: [Booking], person: Circumstances) -> Bool {
+  every journey: Journey {
+    can_be_followed(bookings, Circumstances { ..person, journey })
+  }
+}
+
 // A visit is itself a task, so a restriction that reaches one makes a clash.
 pub proof fn visit_is_required(bookings: [Booking], booking: Booking) {
   require bookings.has(booking)

@@ -1,6 +1,6 @@
 // Decides between a plan and a referral to staff.
 import ./bookings { Booking }
-import ./circumstances { Circumstances, Leg, legs_of, ride_matters }
+import ./circumstances { Circumstances, Leg, asks_sleep, journey_matters, legs_of, ride_matters }
 import ./limits { Act }
 import ./problems { Problem, find_problems }
 import ./safety
@@ -8,19 +8,39 @@ import ./safety
 // Only `judge` can make a Plan, and the timeline can only be drawn from one.
 pub type Plan { pub readonly bookings: List<Booking>, pub readonly person: Circumstances }
   claim safety.can_be_followed(@bookings, @person)
-  claim safety.knows_rides(@bookings, @person)
+  claim has_answered(@bookings, @person)
+  // Whatever she hasn't confirmed, a wrong guess at it does her no harm.
+  claim @person.has_confirmed_sleep or safety.suits_any_sleeper(@bookings, @person)
+  claim @person.has_confirmed_journey or safety.suits_any_journey(@bookings, @person)
 
-pub type Verdict = plan(Plan) | referral(List<Problem>) | ride_unknown(Leg)
+pub type Verdict =
+  | plan(Plan)
+  | referral(List<Problem>)
+  | ride_unknown(Leg)
+  | sleep_unknown
+  | journey_unknown
+
+// She has answered every question that matters to these appointments.
+spec fn has_answered(bookings: [Booking], person: Circumstances) -> Bool {
+  safety.knows_rides(bookings, person)
+    and (person.has_confirmed_sleep or not asks_sleep(bookings, person))
+    and (person.has_confirmed_journey or not journey_matters(bookings, person))
+}
 
 pub fn judge(bookings: [Booking], person: Circumstances) -> Verdict {
   spec can_be_followed = safety.can_be_followed(bookings, person)
   claim (result is :referral(_)) == not can_be_followed
-  claim (result is :plan(_)) == (can_be_followed and safety.knows_rides(bookings, person))
+  claim (result is :plan(_)) == (can_be_followed and has_answered(bookings, person))
   claim if result is :plan(plan) { plan.bookings == bookings and plan.person == person }
 
   found = find_problems(bookings, person)
   if not found.is_empty() { return :referral(found) }
   if first_unanswered(bookings, person) is some(leg) { return :ride_unknown(leg) }
+  if asks_sleep(bookings, person) and not person.has_confirmed_sleep { return :sleep_unknown }
+  if journey_matters(bookings, person) and not person.has_confirmed_journey {
+    return :journey_unknown
+  }
+
   :plan(Plan { bookings, person })
 }
 

@@ -20,7 +20,8 @@ test "an appointment in another year is read back with its year" {
   book(tab, :pelvis, "2028-03-10", "11:00")
   read_back: List<Text> = ["10:00 am on Wednesday 10 March", "11:00 am on Friday 10 March 2028"]
   expect tab.texts(css(".entry-note")) == read_back
-  tab.click("Your plan")
+  tab.click("Continue")
+  tab.click("Check my appointments")
   expect tab.texts(css(".bookings .when")) == read_back
 }
 

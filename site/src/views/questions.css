@@ -1,6 +1,7 @@
 .questions { display: grid; gap: 1.25rem; max-width: none }
 .questions > button { justify-self: end }
 .panel.question { grid-template-columns: 2fr 3fr; gap: 1rem 3rem }
+.panel.question.optional { border-style: dashed; background: none }
 .asking, .answering { display: grid; align-content: start; gap: 0.75rem }
 h2 { display: flex; align-items: center; gap: 0.6rem }
 h2 :global(svg) { color: var(--primary-text) }

@@ -14,6 +14,7 @@ pub view Questions(on.done) {
 
   fn submit() {
     @has_tried = true
+    patient.confirm_answers()
     if patient.lacks_sleep_hours { return Window.focus("waking") }
 
     match verdict.first_unanswered(patient.bookings, patient.person) {
@@ -28,12 +29,12 @@ pub view Questions(on.done) {
       if patient.has_questions {
         "We only ask what makes a difference to these appointments."
       } else {
-        "There is nothing to ask. These appointments need nothing at night or on the way, and you can get home as you like."
+        "There is nothing that you have to answer. These appointments need nothing at night or on the way, and you can get home as you like."
       }
     </p>
   </header>
   <form class="questions" on.submit={submit()}>
-    if patient.asks_sleep { <Sleep/> }
+    <Sleep/>
     if patient.asks_journey { <Travel/> }
     for leg in patient.asks_ride_for key (leg.booking.test, leg.way) {
       <RideQuestion leg={leg} shows_fault={@has_tried}/>
@@ -42,8 +43,8 @@ pub view Questions(on.done) {
   </form>
 }
 
-view Question(title: Str, icon: Drawing, why: Str, children: view()) {
-  <section class="panel question">
+view Question(title: Str, icon: Drawing, why: Str, children: view(), ...section) {
+  <section class="panel question" ...>
     <div class="asking">
       <h2><Icon name={icon}/>{title}</h2>
       <p class="muted">{why}</p>
@@ -52,14 +53,16 @@ view Question(title: Str, icon: Drawing, why: Str, children: view()) {
   </section>
 }
 
+// This is always shown, since only she knows whether she sleeps by day.
 view Sleep() {
   answers = patient.answers
+  why = if patient.asks_sleep {
+    "Some of your preparation or travel falls when you may be asleep. Its times can't be changed to suit you, but we can tell you when to set an alarm."
+  } else {
+    "You can skip this, as you have nothing to do at night or in the hours shown here. If you sleep by day, tell us when."
+  }
 
-  <Question
-    title="Your sleep"
-    icon={icons.moon}
-    why="Some of your preparation or travel falls when you may be asleep. Its times can't be changed to suit you, but we can tell you when to set an alarm."
-  >
+  <Question title="Your sleep" icon={icons.moon} why={why} class.optional={not patient.asks_sleep}>
     <div class="pair">
       <label>
         "I go to bed at"

@@ -10,7 +10,7 @@ test "nothing is asked when nothing matters" {
   tab.click("Continue")
   expect tab.address() == "/?step=plan"
   tab.click("About you")
-  expect tab.count(css(".question")) == 0
+  expect tab.texts(css(".question h2")) == ["Your sleep"] and tab.count(css(".optional")) == 1
 }
 
 test "each question is asked only for the appointments that raise it" {
@@ -25,7 +25,7 @@ test "each question is asked only for the appointments that raise it" {
   tab = open_tab("/")
   book(tab, test, "2027-03-10", time)
   tab.click("Continue")
-  expect tab.texts(css(".question h2")).join(", ") == asked
+  expect tab.texts(css(".question:not(.optional) h2")).join(", ") == asked
 }
 
 test "someone who can't get up is asked about her journey to an early appointment" {
@@ -110,8 +110,24 @@ test "a ride that was saved before there were two ways is the ride home" {
     "answers",
     `{"entries":[["eyes",{"date":"2027-03-10","time":"09:00:00","ride":"alone"}]]}`,
   )
-  tab.visit("/?step=plan")
+  tab.visit("/?step=questions")
+  tab.click("Check my appointments")
   expect tab.texts(css(".journey strong")) == ["Leave home", "Go home by taxi, bus or on foot"]
+}
+
+test "answers that were saved before they had to be confirmed are kept, and confirmed once" {
+  tab = open_blank_tab()
+  tab.store(
+    :local,
+    "answers",
+    `{"entries":[["pelvis",{"date":"2027-03-10","time":"09:00:00"}]],"bedtime":1380,"waking":360,"can_get_up":true,"journey":120}`,
+  )
+  tab.visit("/?step=plan")
+  tab.click("Say when I sleep")
+  expect tab.value("I get up at") == "360" and tab.value("Getting to the hospital takes") == "120"
+  tab.click("Check my appointments")
+  tab.reload()
+  expect tab.texts(css(".journey .headline"))[0] == "Leave home for a journey of 2 hours"
 }
 
 test "there's no plan from a journey that she never gave" with Clock = june() {
@@ -154,6 +170,33 @@ test "someone who sleeps by day can say so, and nobody else has to" with Clock =
   tab.click("Check my appointments")
   expect tab.texts(css("h1"))
     == [if sleeps_by_day { "Ring the booking desk first" } else { "Your plan" }]
+}
+
+test "a referral comes at once, and a journey alone is asked about by name" {
+  tab = enter([(:abdomen, "2027-03-10", "15:00"), (:pelvis, "2027-03-10", "16:00")])
+  tab.click("Your plan")
+  expect tab.texts(css("h1")) == ["Ring the booking desk first"]
+  tab.click("Option 2")
+  tab.click("The desk agreed to these times")
+  expect tab.texts(css("h1, .notice a")) == ["One more question", "Say how long my journey takes"]
+}
+
+test "hours of sleep that make no sense only stop her where sleep matters" {
+  tab = enter([(:bone, "2027-03-10", "14:00")])
+  tab.click("About you")
+  tab.type("I go to bed at", "7:00 am")
+  tab.click("Check my appointments")
+  expect tab.texts(css("h1")) == ["Your plan"]
+}
+
+test "an example confirms nothing for her own appointments" {
+  tab = enter([(:pelvis, "2027-03-10", "09:00")])
+  tab.click("Three tests that fit")
+  tab.click("About you")
+  tab.click("Check my appointments")
+  tab.click("Leave the example")
+  tab.click("Your plan")
+  expect tab.texts(css("h1")) == ["One more question"]
 }
 
 // These raise the questions on sleep and the journey, each at some times only, and never a ride.
