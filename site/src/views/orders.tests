@@ -1,5 +1,5 @@
 import test_tabs { BrowserTab, css, open_tab, wait }
-import ../helpers { open_outcome }
+import ../helpers { june, open_outcome }
 import ../rules/circumstances { Ride, Way }
 import ../rules/leaflets { Test }
 
@@ -171,6 +171,21 @@ test "an order that leaves her journey unsettled isn't said to work" {
   expect tab.texts(css(".orders h2, .orders .alert")) == [
     "An order that would help",
     "Even at these times, your journey or your ride home would still need sorting out.",
+  ]
+}
+
+test "an order only helps someone who has nobody to stay with her" with Clock = june() {
+  tab = open_outcome(
+    [(:gastroscopy, "2027-06-15", "14:00"), (:bone, "2027-06-15", "14:00")],
+    zone: "Europe/London",
+  )
+  tab.click("About you")
+  tab.click("No, I will have nobody with me")
+  tab.click("Check my appointments")
+  expect tab.texts(css(".verdict, .orders h2, .orders .alert")) == [
+    "2 things need sorting out",
+    "An order that would help",
+    "Even at these times, you would still need an adult to stay with you.",
   ]
 }
 

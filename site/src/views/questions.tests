@@ -199,6 +199,34 @@ test "an example confirms nothing for her own appointments" {
   expect tab.texts(css("h1")) == ["One more question"]
 }
 
+test "there's no plan with sedation until she says that an adult will stay with her"
+    with Clock = june() {
+  tab = enter([(:gastroscopy, "2027-06-15", "14:00")])
+  tab.click("Continue")
+  tab.click("An adult will take me home")
+  tab.click("Check my appointments")
+  expect tab.texts(role(:alert)) == ["Choose whether an adult will stay with you."]
+  expect tab.texts(css(".stay-gastroscopy legend"))
+    == ["After your gastroscopy, will an adult stay with you until 3:30 pm on Wednesday 16 June?"]
+  expect tab.is_focused("Yes, an adult will stay with me")
+  expect tab.count(css(".stay-gastroscopy :checked")) == 0
+  tab.click("Your plan")
+  expect tab.texts(css("h1")) == ["One more question"]
+  tab.click("Say whether an adult will stay")
+  tab.click("Yes, an adult will stay with me")
+  tab.click("Check my appointments")
+  tab.reload()
+  expect tab.texts(css("h1")) == ["Your plan"]
+
+  tab.click("Appointments")
+  tab.type("Date of gastroscopy", "2027-06-17")
+  tab.click("Continue")
+  tab.click("An adult will take me home")
+  expect tab.has_text(css(".stay-gastroscopy legend"), "until 3:30 pm on Friday 18 June?")
+  tab.click("Your plan")
+  expect tab.texts(css("h1")) == ["One more question"]
+}
+
 // These raise the questions on sleep and the journey, each at some times only, and never a ride.
 type NeedsNoRide = Test where it is :blood | :abdomen | :pelvis | :bone
 type ClinicHour = Int where 8 <= it <= 16

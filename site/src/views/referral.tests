@@ -1,5 +1,5 @@
 import test_tabs { BrowserTab, css }
-import ../helpers { open_outcome }
+import ../helpers { june, open_outcome }
 
 with test_tabs
 
@@ -81,6 +81,22 @@ test "going home alone after sedation is a question for staff" {
   ]
   expect tab.texts(css(".side p"))[0]
     == "I would be going home on my own after the gastroscopy, at about 3:30 pm on Wednesday 10 March."
+}
+
+test "having nobody to stay after sedation is a question for staff" with Clock = june() {
+  tab = open_outcome([(:gastroscopy, "2027-06-15", "14:00")], zone: "Europe/London")
+  answer(tab, () => tab.click("No, I will have nobody with me"))
+  expect tab.texts(css(".verdict, .problem h3, .side p")) == [
+    "1 thing needs sorting out",
+    "You need an adult to stay with you after your gastroscopy",
+    "I have no adult to stay with me until 3:30 pm on Wednesday 16 June.",
+    "The gastroscopy leaflet says “Do not drive or cycle at all, do not travel alone, and have an adult stay with you” from the end of the test until 24 hours after. That is from 3:30 pm on Tuesday 15 June to 3:30 pm on Wednesday 16 June.",
+  ]
+  expect tab.texts(css(".script p"))[1..] == [
+    "I have no adult to stay with me after my gastroscopy, but its leaflet says “Do not drive or cycle at all, do not travel alone, and have an adult stay with you” from 3:30 pm on Tuesday 15 June to 3:30 pm on Wednesday 16 June.",
+    "Can the hospital help, or should I rebook for a day when I have someone to stay with me?",
+  ]
+  expect tab.count(css(".orders")) == 0
 }
 
 test "driving in on the morning after sedation is a question for staff" {
