@@ -27,6 +27,8 @@ pub data Circumstances {
   nights: List<Span> = [],
   can_get_up: Bool = true,
   rides: Map<(Test, Way), Ride> = Map(),
+  // Whether an adult will stay with her after each test, where she has said.
+  stays: Map<Test, Bool> = Map(),
   // The hours when most people could be asleep, whatever hers are.
   usual_nights: List<Span> = [],
   // Until she confirms them, her sleep and her journey may only be the page's guesses.

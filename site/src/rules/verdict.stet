@@ -1,6 +1,7 @@
 // Decides between a plan and a referral to staff.
 import ./bookings { Booking }
 import ./circumstances { Circumstances, Leg, asks_sleep, journey_matters, legs_of, ride_matters }
+import ./leaflets { leaves }
 import ./limits { Act }
 import ./problems { Problem, find_problems }
 import ./safety
@@ -9,6 +10,10 @@ import ./safety
 pub type Plan { pub readonly bookings: List<Booking>, pub readonly person: Circumstances }
   claim safety.can_be_followed(@bookings, @person)
   claim has_answered(@bookings, @person)
+  // She's never sedated unless she has said that an adult will stay with her.
+  claim every booking in @bookings {
+    if leaves(booking.test, :sedation) { @person.stays.get(booking.test) == true }
+  }
   // Whatever she hasn't confirmed, a wrong guess at it does her no harm.
   claim @person.has_confirmed_sleep or safety.suits_any_sleeper(@bookings, @person)
   claim @person.has_confirmed_journey or safety.suits_any_journey(@bookings, @person)
