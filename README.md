@@ -5,9 +5,9 @@ of water while another says to take nothing. This page merges them into one time
 instructions that can't all be followed.
 
 Tick your appointments and say when they are. Answer whichever questions matter about your sleep,
-your journey and your rides. You get either **a plan** to print or add to a calendar, or **a
-question for the booking desk** with up to three orders that would work. The first screen has three
-examples to try.
+your journey, your rides and who will stay with you. You get either **a plan** to print or add to a
+calendar, or **a question for the booking desk** with up to three orders that would work. The first
+screen has three examples to try.
 
 **The ten leaflets are made-up samples. No clinician has checked them, and this isn't medical
 advice.** There's no server, and what you enter stays in your browser. The page is written in Stet,
@@ -23,8 +23,6 @@ whose pages are experimental, and it has only been tried in Chromium.
 - **Should a very long fast be referred?** Fasts that join still get a plan, with a warning that the
   calendar file and a suggested order leave out. Three tests can mean 43 hours with no food. A limit
   needs a clinician.
-- **Should it ask who stays with you after sedation?** The leaflet wants an adult there for 24 hours,
-  and the page only asks about the rides.
 - **Should a problem that's wholly past be ignored?** It still gives a referral, with no order, even
   if a later appointment could be planned or moved.
 - **Should the calendar file have the trips?** It rings at the time to check in, and not to leave home.
@@ -55,6 +53,7 @@ It's proved that the rules refer you if any of these is so, for even one minute,
 - You can't get up, and a drink, a meal, an appointment or the way to it falls in your sleep.
 - You'd be on a journey while you must stay at home.
 - You'd be driving or alone, on the way there or the way home, when a leaflet forbids it.
+- You've said that no adult will stay with you after sedation.
 
 It's proved that you otherwise get a plan, once you've answered each question that matters. That
 includes how you'll travel wherever you mustn't drive, and those rides are proved to be allowed at
@@ -69,15 +68,19 @@ plan has no drink, meal, appointment or way there in the hours that the page has
 that most people keep. These are only tested: that a fast which begins in those hours raises the
 question too, and what counts as confirming.
 
+**You get no plan for a test with sedation unless you've said that an adult will stay with you.**
+That's proved, and so is that a change of its date forgets your answer. The date and time in the
+question are only tested.
+
 **A suggested order would work, or else says what it leaves unsettled.**
 Each one is checked, on every call, by the rules that judge your own appointments. It's proved that
 one which passes has no clash, overlap or spoiled test, no drink or meal during a test, and nothing
 that you can't get up for. It's proved to have the same tests, to move none that has begun or whose
 bowel preparation has come due, and to leave a day before anything is asked for at a new time. The test
-for whether it also settles your journey and the rides that you've given is proved. These are only
-tested: that the heading follows that test, that each ride it needs is named, that the search finds
-an order and moves few, and that the times you read are the ones that get saved. An order is judged by
-your answers so far, and its new times may raise a question about your sleep or your journey.
+for whether it also settles your journey, your rides and who stays with you is proved. These are only
+tested: that the heading follows that test, that each ride or stay it needs is named, that the search
+finds an order and moves few, and that the times you read are the ones that get saved. An order is
+judged by your answers so far, and its new times may raise a question about your sleep or your journey.
 
 **The page never advises changing a medicine.**
 This is tested, and not proved. site/wording.txt lists every string with words in it in the page's Stet
@@ -92,9 +95,9 @@ Bowel preparation is given just as its leaflet has it, and is never moved or dro
 
 - They take the leaflets, and the tables of what forbids or spoils what, as they find them. Tests
   repeat each leaflet's words and times, and both tables.
-- It's proved that the rules get every ticked appointment or none, and your journey, your rides,
-  whether you can get up and what you've confirmed as they're saved. Working out the minute of each
-  appointment and the hours of each night is only tested, and so is saving what you enter.
+- It's proved that the rules get every ticked appointment or none, and your journey, your rides, who
+  stays, whether you can get up and what you've confirmed as they're saved. Working out the minute of
+  each appointment and the hours of each night is only tested, and so is saving what you enter.
 - They end at the list of events. Everything that's drawn, printed or downloaded is only tested. One
   test reads the timeline back for generated appointments, and compares it with a plain model.
 - They say nothing of a call that panics or never ends.
@@ -115,7 +118,8 @@ Bowel preparation is given just as its leaflet has it, and is never moved or dro
   appointments, and leave a day's notice before their preparation. The page can't know which are free.
   They stay as they are while their screen is open, with a warning once they're out of date. Opening
   it again works them out afresh.
-- If no move can help, as with having nobody to take you home, the desk is asked without an order.
+- If no move can help, as with having nobody to take you home or to stay, the desk is asked without an
+  order. Going without sedation is never suggested.
 - You're taken to go home between two appointments if you'd have an hour there. If not, you
   aren't asked how you'll get to the second, though the ride home is still checked after each.
 - "About you" always lets you give your sleeping hours. It only needs them if something falls between
@@ -123,7 +127,7 @@ Bowel preparation is given just as its leaflet has it, and is never moved or dro
 - Pressing "Check my appointments" confirms your sleep and your journey, if they matter then, and
   changing one doesn't. That lasts until you start again. A referral doesn't wait for it, an example
   opens with both confirmed, and answers that an older page saved open with neither.
-- A ride, there or home, is asked about again when its appointment's date changes.
+- A ride, there or home, or an adult to stay, is asked about again when its appointment's date changes.
 
 ## The code
 

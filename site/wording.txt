@@ -19,6 +19,8 @@ You won't be able to drive to your {}, so we need to know how you will get there
 Say how I will get there
 You won't be able to drive after an appointment, so we need to know how you will get home.
 Say how I will get home
+You will be sedated for your {}, so we need to know whether an adult will stay with you afterwards.
+Say whether an adult will stay
 Some of your preparation or travel falls when you may be asleep, so we need you to confirm your sleeping hours.
 Your plan depends on when you will be travelling, so we need you to confirm how long your journey takes.
 Say how long my journey takes
@@ -32,6 +34,7 @@ my {} at {}
 I am ringing about {}.
 No other time would help with my journey. What should I do about it?
 Can the hospital help me get home, or should I rebook for a day when I have help?
+Can the hospital help, or should I rebook for a day when I have someone to stay with me?
 {}, but {}.
 I have to check in for my {} at {}, but my {} runs until {}.
 {}, but I will be having my {} {}.
@@ -40,6 +43,7 @@ My journey for the {} takes {}, but {}.
 {}, but I can't get up then.
 With my journey, the {} runs {}, but I can't be up then.
 I would be {} {} my {}, but {}.
+I have no adult to stay with me after my {}, but its leaflet says “{}” {}.
 the {} leaflet says “{}” {}
 I can't follow all of this. What should I do?
 my {} to {}
@@ -59,6 +63,8 @@ Your {} comes too soon before your {}
 You would be travelling when you have to be at home
 A step falls while you are asleep
 You would be out while you are asleep
+You need an adult to stay with you after your {}
+An adult must stay
 An appointment falls when you have to be at home
 One leaflet says to eat, and another says not to
 One leaflet says to drink, and another says not to
@@ -76,6 +82,8 @@ With a journey of {} and checking in, the {} runs {}.
 I sleep from {} to {}, and can't get up in between.
 Asleep
 I would be {} {} the {}, at about {}.
+I have no adult to stay with me until {}.
+Nobody with me
 
 # patient.stet
 answers
@@ -255,11 +263,13 @@ An order that would help
 Orders
 Option {}
 Even at these times, your journey or your ride home would still need sorting out.
+Even at these times, you would still need an adult to stay with you.
 These times fit your leaflets, but only the desk knows which are free. Your appointments stand until the desk changes them.
 Time has passed since these were suggested, and they may now be too soon. Unless the desk has agreed to them, get new ones.
 Suggest new times
 The desk agreed to these times
 Instead of {}
+An adult would have to stay with you until {}.
 Move
 Keep
 An adult would have to take you {}.
@@ -290,6 +300,7 @@ Your answer
 # views/questions.stet
 waking
 ride-{}-{}-escort
+stay-{}-true
 About you
 We only ask what makes a difference to these appointments.
 There is nothing that you have to answer. These appointments need nothing at night or on the way, and you can get home as you like.
@@ -313,6 +324,11 @@ How will you get home after your {}, at about {}?
 The {} leaflet says: “{}”, {}.
 Your ride {}
 Choose how you will get {}.
+Someone to stay with you
+After your {}, will an adult stay with you until {}?
+Yes, an adult will stay with me
+No, I will have nobody with me
+Choose whether an adult will stay with you.
 
 # views/referral.stet
 thing needs

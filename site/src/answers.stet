@@ -15,6 +15,7 @@ pub data Entry {
   time: TimeOfDay? = none,
   ride_there: Ride? = none,
   ride_home: Ride? = none,
+  will_adult_stay: Bool? = none,
 }
 
 pub Entry is Json { ride_home as "ride" }
@@ -42,11 +43,14 @@ pub fn Entry.fault(self, today: Date) -> Text? {
   if @time is none { "Enter the time." } else { none }
 }
 
-// Whoever could give a ride on one day may not be free on another, so that's asked again.
+// Whoever could give a ride or stay on one day may not be free on another, so that's asked again.
 pub fn Entry.move_to(edit self, date: Date?) {
+  claim if date != old @date { @will_adult_stay is none }
+
   if date != @date {
     @ride_there = none
     @ride_home = none
+    @will_adult_stay = none
   }
 
   @date = date
@@ -94,10 +98,15 @@ pub fn Answers.circumstances(self, bookings: [Booking]) -> Circumstances {
       and result.rides.get((test, :home)) == @entries.get(test)?.ride_home
   }
 
-  var rides = Map<(Test, Way), Ride>()
+  claim every test: Test {
+    result.stays.get(test) == @entries.get(test)?.will_adult_stay
+  }
+
+  var rides = Map<(Test, Way), Ride>(), stays = Map<Test, Bool>()
   for test, entry in @entries {
     if entry.ride_there is some(ride) { rides[(test, :there)] = ride }
     if entry.ride_home is some(ride) { rides[(test, :home)] = ride }
+    if entry.will_adult_stay is some(will_stay) { stays[test] = will_stay }
   }
 
   dates = calendar.dates_near(bookings)
@@ -106,6 +115,7 @@ pub fn Answers.circumstances(self, bookings: [Booking]) -> Circumstances {
     nights: calendar.nights(dates, @bedtime, @waking),
     can_get_up: @can_get_up,
     rides,
+    stays,
     usual_nights: calendar.nights(dates, 20 * hour, 9 * hour),
     has_confirmed_sleep: @has_confirmed_sleep,
     has_confirmed_journey: @has_confirmed_journey,

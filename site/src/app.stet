@@ -71,6 +71,10 @@ view Outcome() {
       why="You won't be able to drive after an appointment, so we need to know how you will get home."
       link="Say how I will get home"
     />
+    :stay_unknown(booking) => <Unanswered
+      why="You will be sedated for your {booking.test.noun}, so we need to know whether an adult will stay with you afterwards."
+      link="Say whether an adult will stay"
+    />
     :sleep_unknown => <Unanswered
       why="Some of your preparation or travel falls when you may be asleep, so we need you to confirm your sleeping hours."
       link="Say when I sleep"

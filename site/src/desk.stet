@@ -30,6 +30,12 @@ pub fn script(
     )
   }
 
+  if problems.any(it => it is :no_stay(_)) {
+    paragraphs.push(
+      "Can the hospital help, or should I rebook for a day when I have someone to stay with me?"
+    )
+  }
+
   paragraphs
 }
 
@@ -43,6 +49,7 @@ fn reason(problem: Problem, person: Circumstances) -> Text {
     :night(task) => "{words.capitalized(citing(task))}, but I can't get up then."
     :night_out(booking) => "With my journey, the {booking.test.noun} runs {words.between(booking.outing(person.journey))}, but I can't be up then."
     :ride(leg, ride, restriction) => "I would be {words.travelling(leg.way, ride)} {words.link_to_test(leg.way)} my {leg.booking.test.noun}, but {citing(restriction)}."
+    :no_stay(restriction) => "I have no adult to stay with me after my {restriction.booking.test.noun}, but its leaflet says “{restriction.line.words}” {words.between(restriction.span)}."
   }
 }
 

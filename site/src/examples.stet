@@ -29,6 +29,10 @@ pub fn Example.answers(self, today: Date) -> Answers {
     Booking { test, start: calendar.minute_at(calendar.plus_days(monday, days), of_day) }
   }))
 
-  for _, edit entry in answers.entries { entry.ride_home = :escort }
+  for _, edit entry in answers.entries {
+    entry.ride_home = :escort
+    entry.will_adult_stay = true
+  }
+
   answers
 }

@@ -37,6 +37,11 @@ pub fn explain(problem: Problem, person: Circumstances) -> Explanation {
     )
     :ride(leg, ride, restriction) =>
       (ride_title(leg), travel(leg, ride, person), quoted(restriction))
+    :no_stay(restriction) => (
+      "You need an adult to stay with you after your {restriction.booking.test.noun}",
+      alone(restriction.span),
+      Side { ..quoted(restriction), label: "An adult must stay" },
+    )
   }
 
   Explanation { title, first, second }
@@ -123,4 +128,9 @@ fn travel(leg: Leg, ride: Ride, person: Circumstances) -> Side {
     span,
     sentence: "I would be {how} {words.link_to_test(leg.way)} the {leg.booking.test.noun}, at about {words.clock_and_date(span.from)}.",
   }
+}
+
+fn alone(span: Span) -> Side {
+  sentence = "I have no adult to stay with me until {words.clock_and_date(span.until)}."
+  Side { leaflet: none, label: "Nobody with me", span, sentence }
 }

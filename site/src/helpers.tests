@@ -23,7 +23,7 @@ pub fn enter(booked: [(Test, Str, Str)]) -> BrowserTab {
 }
 
 // Opens the last step for these appointments, each of which is a test, a date and a time. Wherever
-// she's asked, the person says that an adult will take her.
+// she's asked, the person says that an adult will take her, and will stay.
 pub fn open_outcome(booked: [(Test, Str, Str)], zone: Str = "UTC") -> BrowserTab {
   tab = open_blank_tab()
   tab.set_time_zone(zone)
@@ -35,6 +35,9 @@ pub fn open_outcome(booked: [(Test, Str, Str)], zone: Str = "UTC") -> BrowserTab
       escort = css("#ride-{way.name}-{test.name}-escort")
       if tab.count(escort) == 1 { tab.click(escort) }
     }
+
+    stay = css("#stay-{test.name}-true")
+    if tab.count(stay) == 1 { tab.click(stay) }
   }
 
   tab.click("Check my appointments")

@@ -39,8 +39,12 @@ pub live asks_journey = circumstances.journey_matters(@bookings, @person)
 pub live asks_ride_for = circumstances.legs_of(@bookings)
   .filter(leg => circumstances.ride_matters(leg, @bookings, @person.journey))
 
+pub live asks_stay_for = @bookings.filter_map(booking => booking.stay())
+
 pub live lacks_sleep_hours = @asks_sleep and @answers.bedtime == @answers.waking
-pub live has_questions = @asks_sleep or @asks_journey or not @asks_ride_for.is_empty()
+
+pub live has_questions =
+  @asks_sleep or @asks_journey or not @asks_ride_for.is_empty() or not @asks_stay_for.is_empty()
 
 task keep_time {
   loop {
@@ -80,6 +84,10 @@ pub fn set_time(test: Test, time: TimeOfDay?) {
 
 pub fn set_ride(leg: Leg, ride: Ride) {
   change(it => it.entries.get_or_insert(leg.booking.test, Entry {}).set_ride(leg.way, ride))
+}
+
+pub fn set_stay(test: Test, will_stay: Bool) {
+  change(it => it.entries.get_or_insert(test, Entry {}).will_adult_stay = will_stay)
 }
 
 pub fn set_bedtime(bedtime: MinuteOfDay) { change(it => it.bedtime = bedtime) }

@@ -1,5 +1,5 @@
 // Appointments, and their leaflets' lines set against the calendar.
-import ./leaflets { Line, Test }
+import ./leaflets { Line, Test, leaves }
 import ./limits { Act, Limit, Topic, forbids }
 import ./span { Minute, Span }
 
@@ -55,6 +55,13 @@ pub fn Booking.instructions(self) -> List<Instruction> {
     line,
     span: Span { from: @start + line.from, until: @start + line.until },
   })
+}
+
+// The line of its leaflet that wants an adult to stay with her, which every test with sedation has.
+pub fn Booking.stay(self) -> Instruction? {
+  claim (result is not none) == leaves(@test, :sedation)
+
+  @instructions().first_where(it => it.limit() == :escorted)
 }
 
 // Every line of every booked leaflet, and nothing else.

@@ -11,6 +11,7 @@ pub fn accompanied(journey: Journey) -> Circumstances {
   Circumstances {
     journey,
     rides: always(:escort),
+    stays: Map.of(Test.all, test => (test, true)),
     has_confirmed_sleep: true,
     has_confirmed_journey: true,
   }

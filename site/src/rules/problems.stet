@@ -15,6 +15,7 @@ pub type Problem =
   | night(task: Instruction)
   | night_out(booking: Booking)
   | ride(leg: Leg, ride: Ride, restriction: Instruction)
+  | no_stay(restriction: Instruction)
 
 // The tests whose times make this problem, so that moving one of them could end it.
 pub fn Problem.tests(self) -> List<Test> {
@@ -27,6 +28,7 @@ pub fn Problem.tests(self) -> List<Test> {
     :night_out(booking) => [booking.test]
     :journey(booking, restriction) => tests_behind_travel(booking, restriction)
     :ride(leg, _, restriction) => tests_behind_travel(leg.booking, restriction)
+    :no_stay(_) => []
   }
 }
 
@@ -158,6 +160,15 @@ fn unsafe_rides(bookings: [Booking], person: Circumstances) -> List<Problem> {
   legs_of(bookings).flat_map(leg => rides(leg, bookings, person))
 }
 
+fn lone_recoveries(bookings: [Booking], person: Circumstances) -> List<Problem> {
+  claim result.is_empty() == safety.has_no_lone_recovery(bookings, person)
+
+  bookings
+    .filter(it => person.stays.get(it.test) == false)
+    .filter_map(it => it.stay())
+    .map(restriction => Problem.no_stay(restriction))
+}
+
 fn steps_in(bookings: [Booking], span: Span) -> List<Instruction> {
   claim result.is_empty() == safety.has_no_step_in(bookings, span)
   claim every step in result { bookings.has(step.booking) }
@@ -250,7 +261,7 @@ pub fn find_problems(bookings: [Booking], person: Circumstances) -> List<Problem
     safety.are_compatible(bookings) and safety.can_wake(bookings, person)
   }
 
-  found = conflicts(bookings) + obstacles(bookings, person)
+  found = conflicts(bookings) + obstacles(bookings, person) + lone_recoveries(bookings, person)
   prove if not safety.are_compatible(bookings) { found[0].is_about_timing() }
   found
 }

@@ -13,6 +13,7 @@ fn summary(problem: Problem) -> Text {
     :night(task) => "night: {task.line.words}"
     :night_out(booking) => "night out: {booking.test.name}"
     :ride(leg, ride, _) => "{ride.name} {leg.way.name}: {leg.booking.test.name}"
+    :no_stay(restriction) => "nobody stays: {restriction.booking.test.name}"
   }
 }
 
@@ -106,6 +107,15 @@ test "sedation needs an escort, and eye drops only rule out driving" {
   expect found([at(:eyes, 0)], person).is_empty() == (ride != :driving)
   expect found([at(:blood, 0)], person).is_empty()
   expect find_problems([at(:gastroscopy, 0)], person).all(it => not it.is_about_timing())
+}
+
+test "having nobody to stay is a problem after sedation only, and no move mends it" {
+  test = each(Test.all)
+  lives_alone = Circumstances { stays: Map.of(Test.all, it => (it, false)) }
+  is_sedated = test is :gastroscopy | :colonoscopy
+  expect found([at(test, 0)], lives_alone)
+    == if is_sedated { ["nobody stays: {test.name}"] } else { [] }
+  expect find_problems([at(test, 0)], lives_alone).all(it => not it.is_about_timing())
 }
 
 fn coming(test: Test, ride: Ride) -> Circumstances {

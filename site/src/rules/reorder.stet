@@ -3,7 +3,7 @@
 import ./bookings { Booking }
 import ./circumstances { Circumstances }
 import ./leaflets { Test }
-import ./problems { find_problems }
+import ./problems { Problem, find_problems }
 import ./safety
 import ./span { Minute, day, hour }
 
@@ -29,11 +29,11 @@ fn Order.checked(bookings: [Booking], person: Circumstances) -> Order? {
   if works(sorted, person) { Order { bookings: sorted } } else { none }
 }
 
-// This is false if she has a journey or a ride that would break its own leaflet at any time.
-pub fn Order.settles_all(self, person: Circumstances) -> Bool {
-  claim result == safety.can_be_followed(@bookings, person)
+// What no move can mend: a journey or a ride that breaks its own leaflet, or having nobody to stay.
+pub fn Order.unsettled(self, person: Circumstances) -> List<Problem> {
+  claim result.is_empty() == safety.can_be_followed(@bookings, person)
 
-  find_problems(@bookings, person).is_empty()
+  find_problems(@bookings, person)
 }
 
 fn works(bookings: [Booking], person: Circumstances) -> Bool {

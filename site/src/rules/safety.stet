@@ -149,6 +149,19 @@ pub spec fn can_travel(bookings: [Booking], person: Circumstances) -> Bool {
   can_leave_home and has_safe_rides(bookings, person)
 }
 
+// She hasn't said that she'd be left alone after sedation.
+pub spec fn has_no_lone_recovery(bookings: [Booking], person: Circumstances) -> Bool {
+  every booking in bookings {
+    if leaves(booking.test, :sedation) { person.stays.get(booking.test) != false }
+  }
+}
+
+pub spec fn knows_stays(bookings: [Booking], person: Circumstances) -> Bool {
+  every booking in bookings {
+    if leaves(booking.test, :sedation) { person.stays.has(booking.test) }
+  }
+}
+
 pub spec fn can_wake_for_steps(bookings: [Booking], person: Circumstances) -> Bool {
   person.can_get_up or every night in person.nights { has_no_step_in(bookings, night) }
 }
@@ -168,7 +181,10 @@ pub spec fn can_wake(bookings: [Booking], person: Circumstances) -> Bool {
 }
 
 pub spec fn can_be_followed(bookings: [Booking], person: Circumstances) -> Bool {
-  are_compatible(bookings) and can_travel(bookings, person) and can_wake(bookings, person)
+  are_compatible(bookings)
+    and can_travel(bookings, person)
+    and can_wake(bookings, person)
+    and has_no_lone_recovery(bookings, person)
 }
 
 // She could sleep right through the hours that the page has for her, or those that most people

@@ -22,12 +22,14 @@ pub type Verdict =
   | plan(Plan)
   | referral(List<Problem>)
   | ride_unknown(Leg)
+  | stay_unknown(Booking)
   | sleep_unknown
   | journey_unknown
 
 // She has answered every question that matters to these appointments.
 spec fn has_answered(bookings: [Booking], person: Circumstances) -> Bool {
   safety.knows_rides(bookings, person)
+    and safety.knows_stays(bookings, person)
     and (person.has_confirmed_sleep or not asks_sleep(bookings, person))
     and (person.has_confirmed_journey or not journey_matters(bookings, person))
 }
@@ -40,7 +42,8 @@ pub fn judge(bookings: [Booking], person: Circumstances) -> Verdict {
 
   found = find_problems(bookings, person)
   if not found.is_empty() { return :referral(found) }
-  if first_unanswered(bookings, person) is some(leg) { return :ride_unknown(leg) }
+  if first_unanswered_ride(bookings, person) is some(leg) { return :ride_unknown(leg) }
+  if first_unanswered_stay(bookings, person) is some(booking) { return :stay_unknown(booking) }
   if asks_sleep(bookings, person) and not person.has_confirmed_sleep { return :sleep_unknown }
   if journey_matters(bookings, person) and not person.has_confirmed_journey {
     return :journey_unknown
@@ -50,12 +53,19 @@ pub fn judge(bookings: [Booking], person: Circumstances) -> Verdict {
 }
 
 // The first leg whose ride matters, and hasn't been given.
-pub fn first_unanswered(bookings: [Booking], person: Circumstances) -> Leg? {
+pub fn first_unanswered_ride(bookings: [Booking], person: Circumstances) -> Leg? {
   claim (result is none) == safety.knows_rides(bookings, person)
 
   legs_of(bookings).first_where(
     leg => ride_matters(leg, bookings, person.journey) and person.ride_for(leg) is none
   )
+}
+
+// The first appointment that needs an adult to stay, for which she hasn't said whether one will.
+pub fn first_unanswered_stay(bookings: [Booking], person: Circumstances) -> Booking? {
+  claim (result is none) == safety.knows_stays(bookings, person)
+
+  bookings.first_where(it => it.stay() is not none and not person.stays.has(it.test))
 }
 
 // Someone who can't get up is never asked for anything in her sleep: not a drink, not a meal, not

@@ -11,11 +11,11 @@ import ./parts { TestIcon }
 
 pub view Orders(orders: [Order], chosen: Int, is_stale: Bool, on.choose: Int, on.refresh) {
   order = orders.get(chosen) else return
-  settles_all = order.settles_all(patient.person)
+  unsettled = order.unsettled(patient.person)
 
   <section class="panel orders">
     <h2>
-      if settles_all { "An order that would work" } else { "An order that would help" }
+      if unsettled.is_empty() { "An order that would work" } else { "An order that would help" }
     </h2>
     if orders.size > 1 {
       <tabs.Tabs
@@ -31,9 +31,14 @@ pub view Orders(orders: [Order], chosen: Int, is_stale: Bool, on.choose: Int, on
     } else {
       <Sequence order={order}/>
     }
-    if not settles_all {
+    if unsettled.any(it => it is not :no_stay(_)) {
       <p class="alert warning">
         "Even at these times, your journey or your ride home would still need sorting out."
+      </p>
+    }
+    if unsettled.any(it => it is :no_stay(_)) {
+      <p class="alert warning">
+        "Even at these times, you would still need an adult to stay with you."
       </p>
     }
     <p class="muted">
@@ -83,6 +88,11 @@ view Place(booking: Booking, order: Order, before: Booking?) {
         <small>"Instead of {words.clock_seen_from(booking.start, old_booking.start)}"</small>
       }
       for way in Way.all { <Need leg={Leg { booking, way }} order={order}/> }
+      if booking.stay() is some(stay) {
+        <small class="need">
+          "An adult would have to stay with you until {words.clock_and_date(stay.span.until)}."
+        </small>
+      }
     </div>
     if before is not none {
       <span class="badge primary">"Move"</span>

@@ -63,6 +63,15 @@ test "the ride home is asked about again when its day changes" {
   expect tab.texts(css("h1")) == ["One more question"]
 }
 
+test "an adult who would stay on the old day is asked about again for the new one" {
+  tab = open_outcome([(:barium, "2027-02-26", "09:00"), (:colonoscopy, "2027-03-03", "14:00")])
+  tab.click("The desk agreed to these times")
+  tab.click("About you")
+  tab.click("An adult will take me home")
+  tab.click("Your plan")
+  expect tab.texts(css("h1, .notice a")) == ["One more question", "Say whether an adult will stay"]
+}
+
 test "when no move can help, the desk is simply asked" {
   tab = open_outcome([(:barium, "2027-02-25", "09:00"), (:bone, "2027-02-26", "14:00")])
   expect tab.count(css(".orders")) == 0
@@ -151,6 +160,7 @@ test "an order says which rides it would need, before she asks for it" {
     "An order that would work",
     "Colonoscopy",
     "An adult would have to take you home.",
+    "An adult would have to stay with you until 12 noon on Wednesday 3 March.",
     "Bone density scan",
     "An adult would have to take you there.",
     "An adult would have to take you home.",
@@ -189,7 +199,7 @@ test "an order only helps someone who has nobody to stay with her" with Clock = 
   ]
 }
 
-// Wherever she's asked and hasn't yet said, she says that an adult will take her.
+// Wherever she's asked and hasn't yet said, she says that an adult will take her, and will stay.
 fn take_an_adult(tab: BrowserTab, tests: [Test]) {
   for test in tests {
     for way in Way.all {
@@ -197,12 +207,16 @@ fn take_an_adult(tab: BrowserTab, tests: [Test]) {
         tab.click(css("#ride-{way.name}-{test.name}-escort"))
       }
     }
+
+    if tab.count(css(".stay-{test.name}:not(:has(:checked))")) == 1 {
+      tab.click(css("#stay-{test.name}-true"))
+    }
   }
 }
 
 type LimitsTravel = Test where it is :eyes | :gastroscopy | :colonoscopy
 
-test "an order that would work gives a plan, with no rides but those that it named" (
+test "an order that would work gives a plan, with no help but what it named" (
   limiting: LimitsTravel,
   other: Test,
   slot: Slot,

@@ -2,6 +2,7 @@
 import icons { Drawing, Icon }
 import ../calendar { MinuteOfDay }
 import ../patient
+import ../rules/bookings { Instruction }
 import ../rules/circumstances { Journey, Leg, Ride, Way }
 import ../rules/span { day }
 import ../rules/verdict
@@ -17,10 +18,15 @@ pub view Questions(on.done) {
     patient.confirm_answers()
     if patient.lacks_sleep_hours { return Window.focus("waking") }
 
-    match verdict.first_unanswered(patient.bookings, patient.person) {
-      some(leg) => Window.focus("ride-{leg.way.name}-{leg.booking.test.name}-escort")
-      none => on.done()
+    if verdict.first_unanswered_ride(patient.bookings, patient.person) is some(leg) {
+      return Window.focus("ride-{leg.way.name}-{leg.booking.test.name}-escort")
     }
+
+    if verdict.first_unanswered_stay(patient.bookings, patient.person) is some(booking) {
+      return Window.focus("stay-{booking.test.name}-true")
+    }
+
+    on.done()
   }
 
   <header class="intro">
@@ -38,6 +44,9 @@ pub view Questions(on.done) {
     if patient.asks_journey { <Travel/> }
     for leg in patient.asks_ride_for key (leg.booking.test, leg.way) {
       <RideQuestion leg={leg} shows_fault={@has_tried}/>
+    }
+    for stay in patient.asks_stay_for key stay.booking.test {
+      <StayQuestion stay={stay} shows_fault={@has_tried}/>
     }
     <button class="primary">"Check my appointments"<Icon name={icons.arrow_right}/></button>
   </form>
@@ -125,12 +134,15 @@ fn how_asked(leg: Leg, journey: Journey) -> Text {
   }
 }
 
+fn quoting(instruction: Instruction) -> Text {
+  (test, line) = (instruction.booking.test, instruction.line)
+  "The {test.noun} leaflet says: “{line.words}”, {words.interval(test, line)}."
+}
+
 view RideQuestion(leg: Leg, shows_fault: Bool) {
   (test, way, journey) = (leg.booking.test, leg.way, patient.person.journey)
   chosen = patient.person.ride_for(leg)
-  why = circumstances.travel_limits_on(leg, patient.bookings, journey).map(
-    it => "The {it.booking.test.noun} leaflet says: “{it.line.words}”, {words.interval(it.booking.test, it.line)}."
-  )
+  why = circumstances.travel_limits_on(leg, patient.bookings, journey).map(quoting)
 
   <Question title="Your ride {way.name}" icon={icons.car} why={why.join(" ")}>
     <fieldset class="ride-{way.name}-{test.name}">
@@ -150,6 +162,38 @@ view RideQuestion(leg: Leg, shows_fault: Bool) {
     </fieldset>
     if shows_fault and chosen is none {
       <p class="danger" role="alert">"Choose how you will get {way.name}."</p>
+    }
+  </Question>
+}
+
+view StayQuestion(stay: Instruction, shows_fault: Bool) {
+  test = stay.booking.test
+  chosen = patient.person.stays.get(test)
+
+  <Question title="Someone to stay with you" icon={icons.users} why={quoting(stay)}>
+    <fieldset class="stay-{test.name}">
+      <legend>
+        "After your {test.noun}, will an adult stay with you until {words.clock_and_date(stay.span.until)}?"
+      </legend>
+      for will_stay in [true, false] {
+        <label class="choice">
+          <input
+            type="radio"
+            id="stay-{test.name}-{will_stay}"
+            name="stay-{test.name}"
+            checked={chosen == will_stay}
+            on.change={patient.set_stay(test, will_stay)}
+          />
+          if will_stay {
+            "Yes, an adult will stay with me"
+          } else {
+            "No, I will have nobody with me"
+          }
+        </label>
+      }
+    </fieldset>
+    if shows_fault and chosen is none {
+      <p class="danger" role="alert">"Choose whether an adult will stay with you."</p>
     }
   </Question>
 }

@@ -19,7 +19,11 @@ test "each question is asked only for the appointments that raise it" {
     (Test.bone, "09:00", "Your sleep"),
     (Test.pelvis, "14:00", "Your journey"),
     (Test.eyes, "14:00", "Your journey, Your ride home"),
-    (Test.colonoscopy, "09:00", "Your sleep, Your journey, Your ride home"),
+    (
+      Test.colonoscopy,
+      "09:00",
+      "Your sleep, Your journey, Your ride home, Someone to stay with you",
+    ),
   )
 
   tab = open_tab("/")
@@ -42,8 +46,11 @@ test "the ride home has to be chosen, and the answers are kept" {
   tab = open_tab("/")
   book(tab, :gastroscopy, "2027-03-10", "09:00")
   tab.click("Continue")
-  expect tab.texts(css("legend"))
-    == ["How will you get home after your gastroscopy, at about 10:30 am on Wednesday 10 March?"]
+  expect tab.texts(css("legend")) == [
+    "How will you get home after your gastroscopy, at about 10:30 am on Wednesday 10 March?",
+    "After your gastroscopy, will an adult stay with you until 10:30 am on Thursday 11 March?",
+  ]
+  tab.click("Yes, an adult will stay with me")
   tab.type("Getting to the hospital takes", "45 minutes")
   tab.click("Check my appointments")
   expect tab.texts(role(:alert)) == ["Choose how you will get home."]
@@ -80,7 +87,9 @@ test "the morning after sedation, there's no plan until the way there is known" 
   tab.click("Continue")
   expect tab.texts(css("legend"))[1..] == [
     "How will you get to your bone density scan, leaving at about 9:35 am on Thursday 11 March?",
+    "After your gastroscopy, will an adult stay with you until 10:30 am on Thursday 11 March?",
   ]
+  tab.click("Yes, an adult will stay with me")
   tab.click("An adult will take me home")
   tab.click("Check my appointments")
   expect tab.texts(role(:alert)) == ["Choose how you will get there."]
@@ -225,6 +234,17 @@ test "there's no plan with sedation until she says that an adult will stay with 
   expect tab.has_text(css(".stay-gastroscopy legend"), "until 3:30 pm on Friday 18 June?")
   tab.click("Your plan")
   expect tab.texts(css("h1")) == ["One more question"]
+}
+
+test "each test with sedation has its own answer, which a new time on the same day keeps" {
+  tab = open_outcome([(:gastroscopy, "2027-03-10", "14:00"), (:colonoscopy, "2027-03-17", "14:00")])
+  tab.click("Appointments")
+  tab.type("Time of gastroscopy", "15:00")
+  tab.type("Date of colonoscopy", "2027-03-18")
+  tab.click("Continue")
+  expect tab.is_checked(css("#stay-gastroscopy-true"))
+  expect tab.count(css(".stay-colonoscopy")) == 1
+    and tab.count(css(".stay-colonoscopy :checked")) == 0
 }
 
 // These raise the questions on sleep and the journey, each at some times only, and never a ride.
