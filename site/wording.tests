@@ -4,6 +4,9 @@
 // Before you add a line to that list, read it as a patient would. It mustn't tell her to start,
 // stop, skip, delay or change any medicine.
 const sources = embed "src/"
+const public_files = embed "public/"
+const page: Str = embed "index.html"
+const styles: Str = embed "style.css"
 const approved_list: Str = embed "wording.txt"
 
 // Reads Stet source, and keeps each string that has a letter in it. A hole is kept as `{}`.
@@ -81,10 +84,21 @@ test "a string is found in markup, in a hole and in backticks, but not in a comm
 
 data Phrase { file: Text, words: Text }
 
+fn site_files() -> Map<Text, Text> {
+  var files = Map.of(sources, ((file, source)) => (Text(file), source.utf8_lossy()))
+  for (file, source) in public_files { files["public/{file}"] = source.utf8_lossy() }
+  files["index.html"] = page
+  files["style.css"] = styles
+  files
+}
+
+fn phrases_in(file: Str, source: Str) -> List<Phrase> {
+  found = if file.ends_with(".stet") { strings_in(source) } else { [] }
+  found.map(words => Phrase { file, words })
+}
+
 fn phrases_in_page() -> List<Phrase> {
-  sources
-    .filter(((file, _)) => file.ends_with(".stet"))
-    .flat_map(((file, source)) => strings_in(source).map(words => Phrase { file, words }))
+  site_files().map((file, source) => phrases_in(file, source)).flat_map(it => it)
 }
 
 // The list has each file's name after a `#`, and then that file's strings.
@@ -103,6 +117,21 @@ fn approved_phrases() -> List<Phrase> {
 test "the page has no words but those that are approved" {
   approved = Set.of(approved_phrases())
   expect phrases_in_page().filter(it => not approved.has(it)) == []
+}
+
+fn is_caught(file: Str, edited: Str) -> Bool {
+  approved = Set.of(approved_phrases())
+  phrases_in(file, edited).any(it => not approved.has(it))
+}
+
+test "advice on a medicine is caught in a style sheet" {
+  advice = `.medicines::after { content: "Skip your insulin while you fast." }`
+  expect is_caught("views/medicines.css", site_files()["views/medicines.css"] + advice)
+}
+
+test "advice on a medicine is caught in index.html" {
+  advice = "<p>Stop your blood thinners two days before.</p>"
+  expect is_caught("index.html", page.replace("</body>", "{advice}</body>"))
 }
 
 test "no words stay approved once the page has dropped them" {
