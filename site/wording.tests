@@ -134,6 +134,52 @@ test "advice on a medicine is caught in index.html" {
   expect is_caught("index.html", page.replace("</body>", "{advice}</body>"))
 }
 
+test "every way to show words is caught, in every style sheet" {
+  rule = each(
+    `p::after { content: 'Skip it' }`,
+    `p::after { content: "" ";}" "Skip it" }`,
+    `p::after { content: "\53\54\49\50" }`,
+    `p::after { content: "停药" }`,
+    `/* It's */ p::after { content: "/* Skip it */" } /* It's */`,
+    `p::after { content: "Skip it"`,
+    `:root { --advice: "Skip it" }`,
+    `li { list-style-type: "Skip it" }`,
+    `p { background: URL(data:image/svg+xml;base64,U2tpcA==) }`,
+    `p { background: \75rl(skip.svg) }`,
+    `p::after { content: attr(class) }`,
+    `p::after { content: counter(letter, upper-alpha) }`,
+    `@counter-style advice { system: cyclic; symbols: Skip }`,
+    `@import url(advice.css);`,
+  )
+
+  sheets = site_files().filter((file, _) => file.ends_with(".css"))
+  expect sheets.has("style.css") and sheets.has("views/medicines.css")
+  for file, source in sheets {
+    expect is_caught(file, source + rule) and is_caught(file, rule + source)
+  }
+}
+
+test "a change of layout or a comment needs no approval" {
+  expect not is_caught("style.css", styles + `/* It's "wide". */ p { justify-content: end }`)
+}
+
+test "every way to show words is caught, anywhere in index.html" {
+  addition = each(
+    "Stop it",
+    "&#83;&#84;",
+    `<img alt='Stop it'>`,
+    `<style>p::after { content: "Stop it" }</style>`,
+    `<script>document.write("Stop it")</script>`,
+  )
+
+  for at in 0..=page.size {
+    expect is_caught(
+      "index.html",
+      concat([page.bytes[..at], addition, page.bytes[at..]]).utf8_lossy(),
+    )
+  }
+}
+
 test "no words stay approved once the page has dropped them" {
   said = Set.of(phrases_in_page())
   expect approved_phrases().filter(it => not said.has(it)) == []
