@@ -84,9 +84,10 @@ judged by your answers so far, and its new times may raise a question about your
 
 **The page never advises changing a medicine.**
 This is tested, and not proved. site/wording.txt lists every string with words in it in the page's Stet
-source, on any screen or in the calendar file, and a test fails on any that isn't listed. So no words
-can be added or changed unnoticed, but **whoever adds a line to that list has to judge it**. The list
-doesn't cover index.html, the style sheets or the words of Stet's own widgets.
+source, on any screen or in the calendar file. It also lists every line of index.html, and every piece
+of a style sheet that could show words. A test fails on any that isn't listed. So no words can be added
+or changed unnoticed, but **whoever adds a line to that list has to judge it**. The list doesn't cover
+what's inside a picture, or the words of Stet's own look and widgets.
 A leaflet lists the medicines that matter to it apart from its timed lines. Tests hold that list to
 the two places that show it, and those to their exact words, which only say to ask staff.
 Bowel preparation is given just as its leaflet has it, and is never moved or dropped to suit another.

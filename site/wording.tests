@@ -1,5 +1,6 @@
 // No search can know every way to name a medicine. So this doesn't look for what the page mustn't
-// say: wording.txt lists all that it may, and every string in its source has to be there.
+// say: wording.txt lists all that it may, and every string in its Stet source has to be there. So
+// does each line of index.html, and each piece of a style sheet that could show words.
 //
 // Before you add a line to that list, read it as a patient would. It mustn't tell her to start,
 // stop, skip, delay or change any medicine.
@@ -82,6 +83,49 @@ test "a string is found in markup, in a hole and in backticks, but not in a comm
   expect strings_in(source) == ["One", "three", `Two {} \"five\"`, "Six"]
 }
 
+// A style sheet's selectors, declarations and at-rules, without its comments.
+fn pieces_of(sheet: [u8]) -> List<Text> {
+  var pieces = List<Text>(), piece = List<u8>(), at = 0, depth = 0
+  while at < sheet.size {
+    (byte, rest) = (sheet[at], sheet[at..])
+    if rest.starts_with("/*") {
+      at += 4 + (rest[2..].find_bytes("*/") else rest.size)
+      continue
+    }
+
+    token = rest[..token_size(rest)]
+    at += token.size
+    if byte == '(' { depth += 1 } else if byte == ')' { depth -= 1 }
+    if depth == 0 and byte is '{' | '}' | ';' {
+      pieces.push(piece.utf8_lossy())
+      piece.clear()
+    } else {
+      piece.extend(token)
+    }
+  }
+
+  pieces.push(piece.utf8_lossy())
+  pieces.map(it => it.words().list().join(" "))
+}
+
+// A string is taken whole, and anything else a byte at a time.
+fn token_size(rest: [u8]) -> Int {
+  if rest[0] is not '"' | '\'' { return 1 }
+  var at = 1
+  while at < rest.size and rest[at] != rest[0] {
+    at += if rest[at] == '\\' { 2 } else { 1 }
+  }
+
+  min(at + 1, rest.size)
+}
+
+// Words can come from a string, another file, an attribute or a counter, and an escape can hide
+// any.
+fn could_show_words(piece: Str) -> Bool {
+  lower = piece.lower_ascii()
+  [`"`, "'", "url(", "attr(", "counter", "symbols", `\`].any(mark => lower.contains(mark))
+}
+
 data Phrase { file: Text, words: Text }
 
 fn site_files() -> Map<Text, Text> {
@@ -93,7 +137,13 @@ fn site_files() -> Map<Text, Text> {
 }
 
 fn phrases_in(file: Str, source: Str) -> List<Phrase> {
-  found = if file.ends_with(".stet") { strings_in(source) } else { [] }
+  found: List<Text> = match file.cut_last('.').1 {
+    some("stet") => strings_in(source)
+    some("css") => pieces_of(source).filter(it => could_show_words(it))
+    some("html") => source.lines().filter(it => not it.is_blank()).map(it => Text(it.trim()))
+    else => []
+  }
+
   found.map(words => Phrase { file, words })
 }
 

@@ -85,6 +85,21 @@ I would be {} {} the {}, at about {}.
 I have no adult to stay with me until {}.
 Nobody with me
 
+# index.html
+<!doctype html>
+<html lang="en-GB">
+<head>
+<meta charset="utf-8">
+<meta name="viewport" content="width=device-width, initial-scale=1">
+<title>Getting Ready for Several Appointments</title>
+<meta name="description" content="Merges the leaflets for several hospital tests into one timeline, and spots instructions that cannot all be followed.">
+<link rel="icon" href="icon.svg">
+%SCRIPTS%
+%STYLES%
+</head>
+<body></body>
+</html>
+
 # patient.stet
 answers
 Your {} has been removed.
@@ -215,6 +230,13 @@ step
 main
 top
 
+# style.css
+@import "stet/look"
+--font-heading: "Iowan Old Style", Charter, Georgia, "Liberation Serif", serif
+[class*="test-"]
+[class*="topic-"]
+button, .masthead nav, .actions, .panel > footer, [role="tablist"], .toasts
+
 # views/appointments.stet
 time
 date
@@ -228,6 +250,9 @@ Date of {}
 Time
 Time of {}
 . This is in the past.
+
+# views/chart.css
+content: ""
 
 # views/chart.stet
 Asleep
@@ -256,6 +281,9 @@ Ask the department for advice if you use {}.
 Your medicines
 Nothing here is an instruction about the medicines you already use, not even “No food” or “Nothing to drink”. If a dose falls in one of those times, ask the department what to do.
 Ask before the day if you use:
+
+# views/orders.css
+.orders :global([role="tabpanel"])
 
 # views/orders.stet
 An order that would work
@@ -352,6 +380,9 @@ Nothing is restricted just now.
 Your next step is at {}.
 If you have missed a step, ring the department before you go.
 
+# views/timeline.css
+content: ""
+
 # views/timeline.stet
 “{}”, {}. The stricter rule comes first.
 This begins while you are usually asleep.
@@ -371,6 +402,9 @@ for a journey of {}
 Set an alarm for this.
 “{}” still applies.
 and be back by about {}
+
+# views/welcome.css
+content: ""
 
 # views/welcome.stet
 Several tests, several leaflets, one plan
