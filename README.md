@@ -20,12 +20,10 @@ whose pages are experimental, and it has only been tried in Chromium.
 
 ## Open questions for the owner
 
-- **Should a very long fast be referred?** Fasts that join still get a plan, with a warning that the
-  calendar file and a suggested order leave out. Three tests can mean 43 hours with no food. A limit
-  needs a clinician.
-- **Should a problem that's wholly past be ignored?** It still gives a referral, with no order, even
-  if a later appointment could be planned or moved.
-- **Should the calendar file have the trips?** It rings at the time to check in, and not to leave home.
+- **Is an appointment that has begun, but isn't over, "still to come"?** It's taken to be, so that you
+  can untick past problems and get the rest of its instructions.
+- **Should a later time on the same day ask again who will stay?** Only a new date does, though the
+  24 hours then end later than the ones that you said yes to.
 
 ## The rules that it keeps
 
@@ -34,7 +32,7 @@ It's proved that each instruction is a line of a booked leaflet, at exactly that
 its appointment, and that the list of events behind the timeline leaves none out, even one that's
 overruled. It's also proved that every minute of a restriction is asked for by a leaflet that it
 names. Turning those minutes into words and clock times, including across a change of the clocks, is
-only tested. The calendar file leaves out overruled lines, and the trips.
+only tested. The calendar file leaves out overruled lines, and the way home.
 
 **Overlapping restrictions resolve to the stricter.**
 It's proved that a stricter limit rules out all that a looser one does and something more, and that
@@ -114,6 +112,14 @@ Bowel preparation is given just as its leaflet has it, and is never moved or dro
   drink in the waiting room, after checking in, is allowed.
 - "Clear fluids only" rules out caffeine, and the limit after sedation rules out cycling, so that
   each covers the looser limit that it's shown in place of.
+- Fasts that join get a plan however long they are, since a limit needs a clinician. One that's longer
+  than any of its leaflets asks has the same warning in the plan, in its calendar entry, and beside any
+  suggested order that has it.
+- The calendar file has an entry with an alarm for each "Leave home" row of the plan, at that time and
+  in those words.
+- A past problem is still referred. An appointment is over once every line of its leaflet has ended. If
+  all your problems involve only appointments that are over, and another isn't over, the page names the
+  ones in those problems and says that you can untick them to plan the rest.
 - Getting home after your bedtime isn't referred, even if you can't get up.
 - Suggested times are on weekday half hours from 8:00 to 16:30, up to six weeks after one of your
   appointments, and leave a day's notice before their preparation. The page can't know which are free.
