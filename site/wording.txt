@@ -317,7 +317,6 @@ Add to my calendar
 Your appointments
 getting-ready.ics
 Open the file to add its reminders. If an appointment moves, delete them and add them again.
-Together, your leaflets mean {} for {}, from {}. That is longer than any one of them asks, so check with the department if you are frail, pregnant or have diabetes.
 The clocks change during this plan. Its times allow for that, so follow them as they are written.
 Still in force:
 
@@ -434,6 +433,7 @@ on
 from {} to {}
 , then {}
 until {}{}
+Together, your leaflets mean {} for {}, from {}. That is longer than any one of them asks, so check with the department if you are frail, pregnant or have diabetes.
 {} days
 hour
 hours

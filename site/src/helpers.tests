@@ -43,3 +43,11 @@ pub fn open_outcome(booked: [(Test, Str, Str)], zone: Str = "UTC") -> BrowserTab
   tab.click("Check my appointments")
   tab
 }
+
+// Downloads the plan, and gives each entry's lines, unfolded and without their escapes.
+pub fn calendar_entries(tab: BrowserTab) -> List<List<Text>> {
+  tab.click("Add to my calendar")
+  file = tab.downloads().last() else panic("nothing was downloaded")
+  unfolded = file.text().replace("\r\n ", "").replace(`\,`, ",")
+  unfolded.split_text("BEGIN:VEVENT\r\n").list()[1..].map(entry => entry.lines().map(it => Text(it)))
+}

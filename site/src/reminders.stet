@@ -12,21 +12,29 @@ pub fn calendar_file(agenda: Agenda, now: Int) -> Text {
   lines = ["BEGIN:VCALENDAR", "VERSION:2.0", "PRODID:-//Getting Ready//Plan//EN"].map(
     it => Text(it)
   )
-    + agenda.periods.flat_map(period => event(period.limit.label, period.span, period.sources, now))
+    + agenda.periods.flat_map(period => period_event(period, now))
     + agenda.tasks.flat_map(task => event(title_of(task), task.span, [task], now))
     + [Text("END:VCALENDAR")]
 
   lines.map(line => folded(line)).join("")
 }
 
+fn period_event(period: Period, now: Int) -> List<Text> {
+  warning = if period.is_lengthened_fast() { words.fast_warning(period) } else { none }
+  event(period.limit.label, period.span, period.sources, now, note: warning)
+}
+
 fn title_of(task: Instruction) -> Text {
   if task.is_visit() { "Check in for your {task.booking.test.noun}" } else { task.line.words }
 }
 
-fn event(title: Str, span: Span, sources: [Instruction], now: Int) -> List<Text> {
-  quotes = sources.map(it => {
+fn event(title: Str, span: Span, sources: [Instruction], now: Int, note: Text? = none) -> List<Text> {
+  var sentences = sources.map(it => {
     "{it.booking.test.title} leaflet: {it.line.words}, {words.interval(it.booking.test, it.line)}."
   })
+
+  // A phone may show only the start of a description.
+  if note is some(first) { sentences.insert(0, first) }
 
   [
     "BEGIN:VEVENT",
@@ -35,7 +43,7 @@ fn event(title: Str, span: Span, sources: [Instruction], now: Int) -> List<Text>
     "DTSTART:{stamp(span.from)}",
     "DTEND:{stamp(span.until)}",
     "SUMMARY:{escaped(title)}",
-    "DESCRIPTION:{escaped(quotes.join(" "))} This is from a sample leaflet. Ask staff about your medicines.",
+    "DESCRIPTION:{escaped(sentences.join(" "))} This is from a sample leaflet. Ask staff about your medicines.",
     "BEGIN:VALARM",
     "ACTION:DISPLAY",
     "DESCRIPTION:{escaped(title)}",

@@ -63,6 +63,10 @@ pub fn ending(period: Period, seen_from: Int) -> Text {
   "until {clock_seen_from(seen_from, period.span.until)}{then}"
 }
 
+pub fn fast_warning(fast: Period) -> Text {
+  "Together, your leaflets mean {fast.limit.label.lower_ascii()} for {length(fast.span.length())}, from {clock_and_date(fast.span.from)}. That is longer than any one of them asks, so check with the department if you are frail, pregnant or have diabetes."
+}
+
 // A length of time, exactly.
 pub fn length(minutes: Int) -> Text {
   if minutes >= 2 * day and minutes % day == 0 { return "{minutes / day} days" }

@@ -1,5 +1,5 @@
 // Turns a plan into one list of what happens when.
-import ./bookings { Instruction, instructions_for }
+import ./bookings { Booking, Instruction, instructions_for }
 import ./circumstances
 import ./limits { Act, Limit, Topic, forbids }
 import ./merge { Stretch }
@@ -197,6 +197,11 @@ fn period_for(stretch: Stretch, instructions: [Instruction]) -> Period {
 pub fn Period.is_lengthened_fast(self) -> Bool {
   is_fast = @limit == :no_food or @limit == :no_drink
   is_fast and @sources.all(it => it.span.length() < @span.length())
+}
+
+// The ones that a plan for these appointments would have, which can be known before there is a plan.
+pub fn lengthened_fasts(bookings: [Booking]) -> List<Period> {
+  all_periods(instructions_for(bookings)).filter(it => it.is_lengthened_fast())
 }
 
 spec fn Agenda.has(self, event: Event) -> Bool {

@@ -2,6 +2,7 @@
 import icons { Icon }
 import widgets/tabs
 import ../patient
+import ../rules/agenda
 import ../rules/bookings { Booking }
 import ../rules/circumstances { Leg, Way }
 import ../rules/reorder { Order }
@@ -30,6 +31,9 @@ pub view Orders(orders: [Order], chosen: Int, is_stale: Bool, on.choose: Int, on
       <tabs.Panel id="orders"><Sequence order={order}/></tabs.Panel>
     } else {
       <Sequence order={order}/>
+    }
+    for i, fast in agenda.lengthened_fasts(order.bookings) key i {
+      <p class="alert warning fast">{words.fast_warning(fast)}</p>
     }
     if unsettled.any(it => it is not :no_stay(_)) {
       <p class="alert warning">

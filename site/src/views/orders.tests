@@ -1,5 +1,5 @@
 import test_tabs { BrowserTab, css, open_tab, wait }
-import ../helpers { june, open_outcome }
+import ../helpers { calendar_entries, june, open_outcome }
 import ../rules/circumstances { Ride, Way }
 import ../rules/leaflets { Test }
 
@@ -212,6 +212,52 @@ fn take_an_adult(tab: BrowserTab, tests: [Test]) {
       tab.click(css("#stay-{test.name}-true"))
     }
   }
+}
+
+test "a long fast is pointed out beside its order, in the plan and in the calendar"
+    with Clock = june() {
+  warning: Text = "Together, your leaflets mean no food for 30 hours 15 minutes, from 10:00 am on Monday 14 June. That is longer than any one of them asks, so check with the department if you are frail, pregnant or have diabetes."
+  tab = open_outcome(
+    [(:colonoscopy, "2027-06-15", "10:00"), (:blood, "2027-06-15", "14:00")],
+    zone: "Europe/London",
+  )
+  expect tab.texts(css(".moved strong, .moved span:not([class]), .orders .alert"))
+    == ["Fasting blood test", "4:00 pm on Tuesday 15 June", warning]
+  tab.click("The desk agreed to these times")
+  tab.click("About you")
+  take_an_adult(tab, [:colonoscopy, :blood])
+  tab.click("Check my appointments")
+  expect tab.texts(css("h1, main > .alert")) == ["Your plan", warning]
+  [fast] = calendar_entries(tab).filter(entry => entry.any(it => it.contains("Together")))
+    else panic("just one entry has a warning")
+  expect fast[4] == "SUMMARY:No food" and fast[5].starts_with("DESCRIPTION:{warning} Colonoscopy")
+}
+
+test "a colonoscopy alone has no warning of a long fast" with Clock = june() {
+  tab = open_outcome([(:colonoscopy, "2027-06-15", "10:00")], zone: "Europe/London")
+  expect tab.texts(css("h1, main > .alert")) == ["Your plan"]
+  entries = calendar_entries(tab)
+  expect entries.any(entry => entry.has("SUMMARY:No food"))
+  expect not entries.any(entry => entry.any(it => it.contains("Together")))
+}
+
+test "each order warns of just the fasts that its own plan would, with or without drink" {
+  booked: List<(Test, Str, Str)> = each(
+    [(Test.colonoscopy, "2027-03-10", "10:00"), (Test.blood, "2027-03-10", "14:00")],
+    [(Test.abdomen, "2027-03-10", "10:00"), (Test.barium, "2027-03-10", "10:00")],
+    [(Test.abdomen, "2027-03-10", "10:00"), (Test.gastroscopy, "2027-03-10", "10:00")],
+  )
+
+  tab = open_outcome(booked)
+  tab.click(each("Option 1", "Option 2"))
+  warnings = tab.texts(css(".orders .alert"))
+  tab.click("The desk agreed to these times")
+  tab.click("About you")
+  take_an_adult(tab, booked.map(it => it.0))
+  tab.click("Check my appointments")
+  expect tab.texts(css("h1")) == ["Your plan"] and tab.texts(css("main > .alert")) == warnings
+  lines = calendar_entries(tab).flat_map(it => it).filter(it => it.contains("Together"))
+  expect lines.size == warnings.size and warnings.all(it => lines.any(line => line.contains(it)))
 }
 
 type LimitsTravel = Test where it is :eyes | :gastroscopy | :colonoscopy

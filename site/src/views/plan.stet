@@ -74,9 +74,7 @@ view Warnings(agenda: Agenda) {
   first = minutes.first() else return
 
   for i, fast in agenda.periods.filter(it => it.is_lengthened_fast()) key i {
-    <p class="alert warning">
-      "Together, your leaflets mean {fast.limit.label.lower_ascii()} for {words.length(fast.span.length())}, from {words.clock_and_date(fast.span.from)}. That is longer than any one of them asks, so check with the department if you are frail, pregnant or have diabetes."
-    </p>
+    <p class="alert warning">{words.fast_warning(fast)}</p>
   }
   if minutes.any(minute => calendar.offset_at(minute) != calendar.offset_at(first)) {
     <p class="alert">
