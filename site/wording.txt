@@ -391,13 +391,6 @@ This falls in your sleeping hours, so set an alarm.
 You will be away from home, so take it with you.
 Check in for your {}
 It starts at {} and should be over by {}.
-Leave home with an adult
-Leave home by taxi, bus or on foot
-Leave home
-Go home with an adult
-Go home by taxi, bus or on foot
-Go home
-for a journey of {}
 Set an alarm for this.
 “{}” still applies.
 and be back by about {}
@@ -452,6 +445,13 @@ driving myself in
 going home with an adult
 going home on my own
 driving myself home
+Leave home with an adult
+Leave home by taxi, bus or on foot
+Leave home
+Go home with an adult
+Go home by taxi, bus or on foot
+Go home
+for a journey of {}
 for
 after
 and

@@ -49,5 +49,7 @@ pub fn calendar_entries(tab: BrowserTab) -> List<List<Text>> {
   tab.click("Add to my calendar")
   file = tab.downloads().last() else panic("nothing was downloaded")
   unfolded = file.text().replace("\r\n ", "").replace(`\,`, ",")
-  unfolded.split_text("BEGIN:VEVENT\r\n").list()[1..].map(entry => entry.lines().map(it => Text(it)))
+  unfolded.split_text("BEGIN:VEVENT\r\n")
+    .list()[1..]
+    .map(entry => entry.lines().map(it => Text(it)))
 }

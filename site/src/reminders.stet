@@ -3,7 +3,9 @@ import time
 import ./calendar
 import ./rules/agenda { Agenda, Period }
 import ./rules/bookings { Instruction }
+import ./rules/circumstances { Leg }
 import ./rules/span { Span }
+import ./rules/trips { Trip }
 import ./words
 
 const longest_line = 75
@@ -14,6 +16,7 @@ pub fn calendar_file(agenda: Agenda, now: Int) -> Text {
   )
     + agenda.periods.flat_map(period => period_event(period, now))
     + agenda.tasks.flat_map(task => event(title_of(task), task.span, [task], now))
+    + agenda.trips.flat_map(trip => leaving_event(trip, agenda, now))
     + [Text("END:VCALENDAR")]
 
   lines.map(line => folded(line)).join("")
@@ -24,11 +27,33 @@ fn period_event(period: Period, now: Int) -> List<Text> {
   event(period.limit.label, period.span, period.sources, now, note: warning)
 }
 
+// It quotes the visit that she's leaving for, and any limit on how she gets there.
+fn leaving_event(trip: Trip, agenda: Agenda, now: Int) -> List<Text> {
+  (plan, leg) = (agenda.plan, Leg { booking: trip.first, way: :there })
+  title = words.setting_off(leg, plan)
+  sources = agenda.tasks.filter(it => it.is_visit() and it.booking == trip.first)
+    + circumstances.travel_limits_on(leg, plan.bookings, plan.person.journey)
+
+  event(
+    title,
+    leg.span(plan.person.journey),
+    sources,
+    now,
+    note: "{title} {words.for_journey(plan)}.",
+  )
+}
+
 fn title_of(task: Instruction) -> Text {
   if task.is_visit() { "Check in for your {task.booking.test.noun}" } else { task.line.words }
 }
 
-fn event(title: Str, span: Span, sources: [Instruction], now: Int, note: Text? = none) -> List<Text> {
+fn event(
+  title: Str,
+  span: Span,
+  sources: [Instruction],
+  now: Int,
+  note: Text? = none,
+) -> List<Text> {
   var sentences = sources.map(it => {
     "{it.booking.test.title} leaflet: {it.line.words}, {words.interval(it.booking.test, it.line)}."
   })

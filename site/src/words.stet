@@ -2,9 +2,10 @@
 import time { Date }
 import ./calendar { MinuteOfDay }
 import ./rules/agenda { Period }
-import ./rules/circumstances { Ride, Way }
+import ./rules/circumstances { Leg, Ride, Way, ride_matters }
 import ./rules/leaflets { Line, Test }
 import ./rules/span { Span, day, hour }
+import ./rules/verdict { Plan }
 
 const weekdays: [Str; 7] = [
   "Monday", "Tuesday", "Wednesday", "Thursday", "Friday", "Saturday", "Sunday",
@@ -108,6 +109,23 @@ pub table travelling(way: Way, ride: Ride) -> Str {
   :home  | :alone   => "going home on my own"
   :home  | :driving => "driving myself home"
 }
+
+table departure(way: Way, ride: Ride?) -> Str {
+  :there | some(:escort) => "Leave home with an adult"
+  :there | some(:alone)  => "Leave home by taxi, bus or on foot"
+  :there | _             => "Leave home"
+  :home  | some(:escort) => "Go home with an adult"
+  :home  | some(:alone)  => "Go home by taxi, bus or on foot"
+  :home  | _             => "Go home"
+}
+
+// An answer is left out once its question no longer matters.
+pub fn setting_off(leg: Leg, plan: Plan) -> Text {
+  is_asked = ride_matters(leg, plan.bookings, plan.person.journey)
+  departure(leg.way, if is_asked { plan.person.ride_for(leg) } else { none })
+}
+
+pub fn for_journey(plan: Plan) -> Text { "for a journey of {length(plan.person.journey)}" }
 
 // As in "coming in for my scan" and "going home after my scan".
 pub table link_to_test(way: Way) -> Str {

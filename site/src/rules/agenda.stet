@@ -199,7 +199,8 @@ pub fn Period.is_lengthened_fast(self) -> Bool {
   is_fast and @sources.all(it => it.span.length() < @span.length())
 }
 
-// The ones that a plan for these appointments would have, which can be known before there is a plan.
+// The ones that a plan for these appointments would have, which can be known before there is a
+// plan.
 pub fn lengthened_fasts(bookings: [Booking]) -> List<Period> {
   all_periods(instructions_for(bookings)).filter(it => it.is_lengthened_fast())
 }

@@ -1,5 +1,5 @@
 import test_tabs { BrowserTab, css, open_tab }
-import ../helpers { book, open_outcome }
+import ../helpers { book, calendar_entries, open_outcome }
 
 with test_tabs
 
@@ -298,9 +298,26 @@ test "the calendar file has each drink and each limit on travel, with its leafle
     .list()[1..]
     .map(event => event.lines()[2..6].join(" "))
   closing = "This is from a sample leaflet. Ask staff about your medicines."
-  expect events.size == 5
+  expect events.size == 7
   expect events[1]
     == "DTSTART:20270310T153000Z DTEND:20270310T213000Z SUMMARY:No driving DESCRIPTION:Dilated eye exam leaflet: Do not drive or cycle\\, as your sight will be blurred\\, from the end of the test until 6 hours after. {closing}"
   expect events[3]
     == "DTSTART:20270310T093000Z DTEND:20270310T100000Z SUMMARY:Drink 1 litre of water DESCRIPTION:Pelvic ultrasound leaflet: Drink 1 litre of water\\, from 1 hour 30 minutes before until 1 hour before. {closing}"
+}
+
+test "the calendar rings for each time that she leaves home, and says how she must travel" {
+  tab = open_outcome([(:gastroscopy, "2027-03-10", "09:00"), (:bone, "2027-03-11", "10:15")])
+  leaving = calendar_entries(tab).filter(entry => entry[4].starts_with("SUMMARY:Leave home"))
+  expect leaving.map(entry => entry[2..5].join(" ")) == [
+    "DTSTART:20270310T080000Z DTEND:20270310T083000Z SUMMARY:Leave home",
+    "DTSTART:20270311T093500Z DTEND:20270311T100500Z SUMMARY:Leave home with an adult",
+  ]
+  expect leaving[1][5..11] == [
+    "DESCRIPTION:Leave home with an adult for a journey of 30 minutes. Bone density scan leaflet: Be at the hospital, from 10 minutes before until the test is over. Gastroscopy leaflet: Do not drive or cycle at all, do not travel alone, and have an adult stay with you, from the end of the test until 24 hours after. This is from a sample leaflet. Ask staff about your medicines.",
+    "BEGIN:VALARM",
+    "ACTION:DISPLAY",
+    "DESCRIPTION:Leave home with an adult",
+    "TRIGGER:PT0M",
+    "END:VALARM",
+  ]
 }

@@ -1,5 +1,5 @@
 import test_tabs { BrowserTab, css, open_blank_tab, open_tab, role }
-import ../helpers { book, enter, june, open_outcome }
+import ../helpers { book, calendar_entries, enter, june, open_outcome }
 import ../rules/leaflets { Test }
 
 with test_tabs
@@ -148,6 +148,9 @@ test "there's no plan from a journey that she never gave" with Clock = june() {
   tab.click("Check my appointments")
   leaving = css(".moment:first-child time, .moment:first-child .headline")
   expect tab.texts(leaving) == ["6:50 am", "Leave home for a journey of 2 hours"]
+  entry = calendar_entries(tab).last() else panic("the calendar is empty")
+  expect entry[2] == "DTSTART:20270615T055000Z" and entry[4] == "SUMMARY:Leave home"
+  expect entry.has("TRIGGER:PT0M")
   tab.reload()
   expect tab.texts(leaving) == ["6:50 am", "Leave home for a journey of 2 hours"]
 }

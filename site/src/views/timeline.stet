@@ -3,10 +3,11 @@ import icons { Drawing, Icon }
 import ../patient
 import ../rules/agenda { Agenda, Event, Period }
 import ../rules/bookings { Instruction }
-import ../rules/circumstances { Leg, Ride, Way }
+import ../rules/circumstances { Leg }
 import ../rules/leaflets
 import ../rules/span { Span }
 import ../rules/trips { Trip }
+import ../rules/verdict { Plan }
 import ../words
 import ./parts { LeafletTag, limit_picture, task_picture }
 
@@ -25,8 +26,12 @@ pub view Timeline(agenda: Agenda, day: Span) {
               :ends(period) => <Ends period={period} holding={agenda.in_force_at(minute)}/>
               :task(task) if task.is_visit() => <Visit visit={task}/>
               :task(task) => <Task task={task} trips={agenda.trips}/>
-              :leave_home(trip) => <LeaveHome trip={trip} holding={agenda.in_force_at(minute)}/>
-              :go_home(trip) => <GoHome trip={trip}/>
+              :leave_home(trip) => <LeaveHome
+                trip={trip}
+                plan={agenda.plan}
+                holding={agenda.in_force_at(minute)}
+              />
+              :go_home(trip) => <GoHome trip={trip} plan={agenda.plan}/>
             }
           }
         </div>
@@ -137,29 +142,12 @@ view Visit(visit: Instruction) {
   </Row>
 }
 
-table departure(way: Way, ride: Ride?) -> Str {
-  :there | some(:escort) => "Leave home with an adult"
-  :there | some(:alone)  => "Leave home by taxi, bus or on foot"
-  :there | _             => "Leave home"
-  :home  | some(:escort) => "Go home with an adult"
-  :home  | some(:alone)  => "Go home by taxi, bus or on foot"
-  :home  | _             => "Go home"
-}
-
-// An answer is left out once its question no longer matters.
-fn setting_off(leg: Leg) -> Text {
-  departure(
-    leg.way,
-    if patient.asks_ride_for.has(leg) { patient.person.ride_for(leg) } else { none },
-  )
-}
-
-view LeaveHome(trip: Trip, holding: [Period]) {
+view LeaveHome(trip: Trip, plan: Plan, holding: [Period]) {
   <Row
     class="journey"
     icon={icons.door_open}
-    title={setting_off(Leg { booking: trip.first, way: :there })}
-    detail="for a journey of {words.length(patient.person.journey)}"
+    title={words.setting_off(Leg { booking: trip.first, way: :there }, plan)}
+    detail={words.for_journey(plan)}
   >
     if patient.person.nights.any(night => night.has(trip.away.from)) {
       <Note icon={icons.alarm_clock} text="Set an alarm for this."/>
@@ -170,11 +158,11 @@ view LeaveHome(trip: Trip, holding: [Period]) {
   </Row>
 }
 
-view GoHome(trip: Trip) {
+view GoHome(trip: Trip, plan: Plan) {
   <Row
     class="journey"
     icon={icons.house}
-    title={setting_off(Leg { booking: trip.last, way: :home })}
+    title={words.setting_off(Leg { booking: trip.last, way: :home }, plan)}
     detail="and be back by about {words.clock(trip.away.until)}"
   ></Row>
 }

@@ -2,7 +2,7 @@
 // plain model that has only the leaflets. Its minutes count from the start of March 2027, in UTC.
 import test_tabs { BrowserTab, css }
 import time { Date }
-import ../helpers { open_outcome }
+import ../helpers { calendar_entries, open_outcome }
 import ../rules/leaflets { Line, Test }
 import ../rules/limits { Limit, Topic }
 import ../rules/span { day, hour }
@@ -83,6 +83,35 @@ fn expect_timeline(tab: BrowserTab, starts: Map<Test, Int>) {
   }) == []
 }
 
+// The calendar has each "Leave home" row, at its time and in its words, and no other.
+fn expect_alarms(tab: BrowserTab) {
+  rows = tab.texts(css(".day h2, .moment time, .journey .headline"))
+  var drawn = List<Text>(), date = "", clock = ""
+  for row in rows {
+    if row.ends_with(" March") {
+      date = row
+    } else if row.starts_with("Leave home") {
+      drawn.push("{date}, {clock}: {row}")
+    } else if not row.starts_with("Go home") {
+      clock = row
+    }
+  }
+
+  leaving = calendar_entries(tab).filter(entry => entry[4].starts_with("SUMMARY:Leave home"))
+  expect drawn == leaving.map(entry => {
+    (local_date, of_day) = on_the_wall(minute_in(entry[2]))
+    said = entry[5].cut(':').1?.cut('.').0
+    "{words.full_date(local_date)}, {words.time_of_day(of_day)}: {said else ""}"
+  })
+}
+
+// Reads a line such as "DTSTART:20270326T083000Z".
+fn minute_in(line: Str) -> Int {
+  [date, hours, minutes] = [14, 17, 19].filter_map(at => line.bytes[at..at + 2].utf8()?.to_int())
+    else panic("the line has no time")
+  (date - 1) * day + hours * hour + minutes
+}
+
 test "a crowded weekend is drawn as its leaflets have it" {
   set_time_limit(120s)
   starts = Map.of(
@@ -97,7 +126,9 @@ test "a crowded weekend is drawn as its leaflets have it" {
     it => it,
   )
 
-  expect_timeline(open_in_london(starts), starts)
+  tab = open_in_london(starts)
+  expect_timeline(tab, starts)
+  expect_alarms(tab)
 }
 
 type Start = Int where 25 * 48 <= it < 29 * 48
@@ -106,5 +137,7 @@ test "any plan is drawn as its leaflets have it" (booked: [(Test, Start); 3]) {
   set_time_limit(120s)
   starts = Map.of(booked, ((test, half_hour)) => (test, half_hour * 30))
   tab = open_in_london(starts)
-  if tab.count(css(".script")) == 0 { expect_timeline(tab, starts) }
+  if tab.count(css(".script")) > 0 { return }
+  expect_timeline(tab, starts)
+  expect_alarms(tab)
 }
