@@ -59,6 +59,10 @@ every minute of the plan's journeys. These are only tested: which problems a ref
 words them, that you needn't be at home while you wait between two appointments, and that a saved
 answer which isn't asked for again couldn't have mattered.
 
+Where a referral says that you can untick some appointments, it's proved that none of their
+instructions still applies or is yet to. When it says so, and that unticking them leaves no problem,
+are only tested.
+
 **No plan rests on a journey or sleeping hours that mattered and that you were never asked about.**
 Until you've confirmed your journey, it's proved that a plan has no time to leave home, and could be
 followed with any journey of up to three hours. Until you've confirmed your sleep, it's proved that a

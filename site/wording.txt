@@ -364,6 +364,10 @@ sorting out
 Ring the booking desk first
 These instructions can't all be followed. Please don't choose between them yourself. That is for staff to decide.
 Why, in detail
+your {} at {}
+is over. You can untick it to plan the rest.
+are over. You can untick them to plan the rest.
+Change my appointments
 \n\n
 Copied.
 This browser wouldn't copy it.

@@ -17,6 +17,11 @@ pub fn Booking.outing(self, journey: Int) -> Span {
   Span { from: @visit().from - journey, until: @end() }
 }
 
+// Every line of its leaflet has ended.
+pub fn Booking.is_over(self, now: Int) -> Bool {
+  @test.lines().all(line => @start + line.until <= now)
+}
+
 // A line of a leaflet, for one appointment. Only this file can make or change one, so wherever an
 // instruction goes, it has its leaflet with it and is at that leaflet's interval.
 pub type Instruction {

@@ -3,6 +3,7 @@
 import ./bookings { Booking, Instruction, instructions_for }
 import ./circumstances { Circumstances, Journey, Leg, Ride, legs_of, travel_limits_on }
 import ./leaflets { Caution, Test, leaves }
+import ./limits { Act }
 import ./safety
 import ./span { Span }
 
@@ -17,24 +18,30 @@ pub type Problem =
   | ride(leg: Leg, ride: Ride, restriction: Instruction)
   | no_stay(restriction: Instruction)
 
-// The tests whose times make this problem, so that moving one of them could end it.
-pub fn Problem.tests(self) -> List<Test> {
+// The appointments that this problem involves. One may be listed twice.
+pub fn Problem.bookings(self) -> List<Booking> {
   match self {
-    :clash(task, restriction) => [task.booking.test, restriction.booking.test]
-    :overlap(first, second) => [first.test, second.test]
-    :no_time(task, during) => [task.booking.test, during.test]
-    :spoiled(earlier, later, _) => [earlier.test, later.test]
-    :night(task) => [task.booking.test]
-    :night_out(booking) => [booking.test]
-    :journey(booking, restriction) => tests_behind_travel(booking, restriction)
-    :ride(leg, _, restriction) => tests_behind_travel(leg.booking, restriction)
-    :no_stay(_) => []
+    :clash(task, restriction) => [task.booking, restriction.booking]
+    :overlap(first, second) => [first, second]
+    :no_time(task, during) => [task.booking, during]
+    :spoiled(earlier, later, _) => [earlier, later]
+    :night(task) => [task.booking]
+    :night_out(booking) => [booking]
+    :journey(booking, restriction) => [booking, restriction.booking]
+    :ride(leg, _, restriction) => [leg.booking, restriction.booking]
+    :no_stay(restriction) => [restriction.booking]
   }
 }
 
-// A journey or a ride that breaks its own leaflet would break it at any time of any day.
-fn tests_behind_travel(booking: Booking, restriction: Instruction) -> List<Test> {
-  if booking == restriction.booking { [] } else { [booking.test, restriction.booking.test] }
+// The tests whose times make this problem, so that moving one of them could end it. A journey, a
+// ride or a stay that breaks its own leaflet would break it at any time of any day.
+pub fn Problem.tests(self) -> List<Test> {
+  match self {
+    :journey(booking, restriction) if booking == restriction.booking => []
+    :ride(leg, _, restriction) if leg.booking == restriction.booking => []
+    :no_stay(_) => []
+    else => @bookings().map(it => it.test)
+  }
 }
 
 pub fn Problem.is_about_timing(self) -> Bool { not @tests().is_empty() }
@@ -264,4 +271,27 @@ pub fn find_problems(bookings: [Booking], person: Circumstances) -> List<Problem
   found = conflicts(bookings) + obstacles(bookings, person) + lone_recoveries(bookings, person)
   prove if not safety.are_compatible(bookings) { found[0].is_about_timing() }
   found
+}
+
+// The appointments to untick, if every problem is with ones that are over and another isn't over.
+pub fn in_past_problems(problems: [Problem], bookings: [Booking], now: Int) -> List<Booking> {
+  // Unticking them loses no instruction that still applies, or that's yet to.
+  claim every act: Act {
+    every minute: Int {
+      if minute >= now {
+        not safety.is_required(result, act, minute) and not safety.is_forbidden(result, act, minute)
+      }
+    }
+  }
+
+  // Nor does it hide a problem for an appointment that she keeps.
+  claim result.is_empty() or every problem in problems {
+    every it in problem.bookings() {
+      if bookings.has(it) { result.has(it) }
+    }
+  }
+
+  involved = bookings.filter(booking => problems.any(it => it.bookings().has(booking)))
+  is_all_past = involved.all(it => it.is_over(now))
+  if is_all_past and bookings.any(it => not it.is_over(now)) { involved } else { [] }
 }

@@ -138,3 +138,51 @@ test "after eye drops she may come back by bus, but not drive" {
   expect found(bookings, coming(:bone, :alone)).is_empty()
   expect found(bookings, coming(:bone, :driving)) == ["driving there: bone"]
 }
+
+fn to_untick(
+  bookings: [Booking],
+  now: Int,
+  person: Circumstances = Circumstances {},
+) -> List<Test> {
+  in_past_problems(find_problems(bookings, person), bookings, now).map(it => it.test)
+}
+
+test "past problems are named from the minute that their last line ends, until all else is over" {
+  // The drinking after the CT scan ends at 12:30, and the blood test is over at 9:15 a week later.
+  bookings = [
+    at(:eyes, -7 * day),
+    at(:bone, 9 * hour),
+    at(:ct, 9 * hour),
+    at(:blood, 7 * day + 9 * hour),
+  ]
+  expect to_untick(bookings, now: 12 * hour + 29).is_empty()
+  expect to_untick(bookings, now: 12 * hour + 30) == [:bone, :ct]
+  expect to_untick(bookings, now: 7 * day + 9 * hour + 14) == [:bone, :ct]
+  expect to_untick(bookings, now: 7 * day + 9 * hour + 15).is_empty()
+}
+
+test "nothing is named while any problem is with an appointment that isn't over" {
+  past = [at(:abdomen, 10 * hour), at(:pelvis, 11 * hour)]
+  ahead = at(:eyes, 7 * day)
+  expect to_untick(past + [ahead], now: day) == [:abdomen, :pelvis]
+  expect to_untick(past + [ahead], now: day, person: Circumstances { rides: always(:driving) })
+    .is_empty()
+  expect to_untick(past + [ahead, at(:bone, 7 * day)], now: day).is_empty()
+}
+
+type HalfHour = Int where 0 <= it < 3 * 48
+
+test "unticking the appointments that are named leaves some to plan, and no problem" (
+  booked: [(Test, HalfHour); 3],
+  ahead: Test,
+  ride: Ride,
+  will_stay: Bool,
+) {
+  starts = Map.of(booked[..] + [(ahead, 0)], ((test, half)) => (test, half * 30))
+  bookings = starts.map((test, start) => at(test, if test == ahead { 9 * day } else { start }))
+  person = Circumstances { rides: always(ride), stays: Map.of(Test.all, it => (it, will_stay)) }
+  named = to_untick(bookings, now: 5 * day, person: person)
+  if named.is_empty() { return }
+  rest = bookings.filter(it => not named.has(it.test))
+  expect not rest.is_empty() and found(rest, person).is_empty()
+}

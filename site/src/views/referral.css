@@ -2,3 +2,5 @@
 .script p { margin: 0 }
 .script p:last-child { font-weight: 700 }
 .why { margin: 1rem 0 0 }
+.panel.past { border: 2px solid var(--primary) }
+.past p { margin: 0 }

@@ -4,8 +4,9 @@ import widgets/toasts
 import ../desk
 import ../explanations
 import ../patient
-import ../rules/problems { Problem }
-import ../steps
+import ../rules/problems { Problem, in_past_problems }
+import ../steps { Step }
+import ../words
 import ./medicines { Medicines }
 import ./orders { Orders }
 import ./problem { ProblemCard }
@@ -33,6 +34,7 @@ pub view Referral(problems: [Problem]) {
       "These instructions can't all be followed. Please don't choose between them yourself. That is for staff to decide."
     </p>
   </header>
+  <PastProblems problems={problems}/>
   <div class="overview">
     <Script
       paragraphs={desk.script(patient.bookings, problems, patient.person, @proposed, patient.today)}
@@ -53,6 +55,27 @@ pub view Referral(problems: [Problem]) {
     <ProblemCard explanation={explanations.explain(problem, patient.person)}/>
   }
   <Medicines bookings={patient.bookings}/>
+}
+
+view PastProblems(problems: [Problem]) {
+  over = in_past_problems(problems, patient.bookings, patient.now)
+
+  if over.is_empty() { return }
+
+  // Each has its date, since one that only seems to be over may have been mistyped.
+  named = over.map(it => "your {it.test.noun} at {words.appointment(it.start, patient.today)}")
+
+  <section class="panel notice past">
+    <p>
+      {words.capitalized(words.series(named))}
+      if over.size == 1 {
+        " is over. You can untick it to plan the rest."
+      } else {
+        " are over. You can untick them to plan the rest."
+      }
+    </p>
+    <a class="button" href={Step.appointments.address()}>"Change my appointments"</a>
+  </section>
 }
 
 view Script(paragraphs: List<Text>) {

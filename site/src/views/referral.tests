@@ -1,5 +1,5 @@
-import test_tabs { BrowserTab, css }
-import ../helpers { june, open_outcome }
+import test_tabs { BrowserTab, css, wait }
+import ../helpers { enter, june, open_outcome }
 
 with test_tabs
 
@@ -148,5 +148,45 @@ test "setting off before she can get up is a question for staff" {
   expect tab.texts(css(".script p"))[1..] == [
     "With my journey, the gastroscopy runs from 5:30 am to 9:30 am on Wednesday 10 March, but I can't be up then.",
     "Could you move my gastroscopy to 9:30 am on Wednesday 10 March? If not, what should I do?",
+  ]
+}
+
+test "appointments that are over can be unticked, to plan the rest" with Clock = june() {
+  tab = enter([
+    (:abdomen, "2027-06-01", "10:00"),
+    (:pelvis, "2027-06-01", "11:00"),
+    (:bone, "2027-06-15", "11:00"),
+  ])
+  tab.click("Your plan")
+  expect tab.texts(css("h1, .past p")) == [
+    "Ring the booking desk first",
+    "Your abdominal ultrasound at 10:00 am on Tuesday 1 June and your pelvic ultrasound at 11:00 am on Tuesday 1 June are over. You can untick them to plan the rest.",
+  ]
+  tab.click("Change my appointments")
+  tab.click("Abdominal ultrasound")
+  tab.click("Pelvic ultrasound")
+  tab.click("Continue")
+  expect tab.texts(css("h1, .bookings strong")) == ["Your plan", "Bone density scan"]
+}
+
+test "nothing is to be unticked if it spoils a test that's still to come" with Clock = june() {
+  tab = enter([(:barium, "2027-06-04", "10:00"), (:ct, "2027-06-10", "10:00")])
+  tab.click("Your plan")
+  expect tab.texts(css("h1, .orders h2, .problem h3")) == [
+    "Ring the booking desk first",
+    "An order that would work",
+    "Your barium meal comes too soon before your CT scan",
+  ]
+  expect not tab.has_text(css("main"), "untick")
+}
+
+test "a test with sedation isn't over until its 24 hours are" {
+  // They end at 9:30 today.
+  tab = open_outcome([(:gastroscopy, "2027-02-28", "08:00"), (:bone, "2027-03-10", "14:00")])
+  answer(tab, () => tab.click("No, I will have nobody with me"))
+  expect tab.count(css(".problem")) == 1 and tab.count(css(".past")) == 0
+  wait(31m)
+  expect tab.texts(css(".past p")) == [
+    "Your gastroscopy at 8:00 am on Sunday 28 February is over. You can untick it to plan the rest.",
   ]
 }
