@@ -354,7 +354,7 @@ Choose how you will get {}.
 Someone to stay with you
 After your {}, will an adult stay with you until {}?
 Yes, an adult will stay with me
-No, I will have nobody with me
+No, nobody can stay until then
 Choose whether an adult will stay with you.
 
 # views/referral.stet

@@ -33,7 +33,7 @@ pub view Orders(orders: [Order], chosen: Int, is_stale: Bool, on.choose: Int, on
       <Sequence order={order}/>
     }
     for i, fast in agenda.lengthened_fasts(order.bookings) key i {
-      <p class="alert warning fast">{words.fast_warning(fast)}</p>
+      <p class="alert warning">{words.fast_warning(fast)}</p>
     }
     if unsettled.any(it => it is not :no_stay(_)) {
       <p class="alert warning">

@@ -190,7 +190,7 @@ test "an order only helps someone who has nobody to stay with her" with Clock = 
     zone: "Europe/London",
   )
   tab.click("About you")
-  tab.click("No, I will have nobody with me")
+  tab.click("No, nobody can stay until then")
   tab.click("Check my appointments")
   expect tab.texts(css(".verdict, .orders h2, .orders .alert")) == [
     "2 things need sorting out",

@@ -187,7 +187,7 @@ view StayQuestion(stay: Instruction, shows_fault: Bool) {
           if will_stay {
             "Yes, an adult will stay with me"
           } else {
-            "No, I will have nobody with me"
+            "No, nobody can stay until then"
           }
         </label>
       }

@@ -85,7 +85,7 @@ test "going home alone after sedation is a question for staff" {
 
 test "having nobody to stay after sedation is a question for staff" with Clock = june() {
   tab = open_outcome([(:gastroscopy, "2027-06-15", "14:00")], zone: "Europe/London")
-  answer(tab, () => tab.click("No, I will have nobody with me"))
+  answer(tab, () => tab.click("No, nobody can stay until then"))
   expect tab.texts(css(".verdict, .problem h3, .side p")) == [
     "1 thing needs sorting out",
     "You need an adult to stay with you after your gastroscopy",
@@ -183,7 +183,7 @@ test "nothing is to be unticked if it spoils a test that's still to come" with C
 test "a test with sedation isn't over until its 24 hours are" {
   // They end at 9:30 today.
   tab = open_outcome([(:gastroscopy, "2027-02-28", "08:00"), (:bone, "2027-03-10", "14:00")])
-  answer(tab, () => tab.click("No, I will have nobody with me"))
+  answer(tab, () => tab.click("No, nobody can stay until then"))
   expect tab.count(css(".problem")) == 1 and tab.count(css(".past")) == 0
   wait(31m)
   expect tab.texts(css(".past p")) == [
