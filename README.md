@@ -68,11 +68,11 @@ Until you've confirmed your journey, it's proved that a plan has no time to leav
 followed with any journey of up to three hours. Until you've confirmed your sleep, it's proved that a
 plan has no drink, meal, appointment or way there in the hours that the page has for you, or in those
 that most people keep. These are only tested: that a fast which begins in those hours raises the
-question too, and what counts as confirming.
+question too, that neither question is asked needlessly, and what counts as confirming.
 
 **You get no plan for a test with sedation unless you've said that an adult will stay with you.**
-That's proved, and so is that a change of its date forgets your answer. The date and time in the
-question are only tested.
+That's proved of the answer that's saved. The date and time in the question, and that it's asked again
+when the date changes, are only tested.
 
 **A suggested order would work, or else says what it leaves unsettled.**
 Each one is checked, on every call, by the rules that judge your own appointments. It's proved that

@@ -1,4 +1,4 @@
-import test_tabs { BrowserTab, css, open_blank_tab, open_tab, role }
+import test_tabs { BrowserTab, css, open_blank_tab, open_tab, role, wait }
 import ../helpers { book, calendar_entries, enter, june, open_outcome }
 import ../rules/leaflets { Test }
 
@@ -248,6 +248,18 @@ test "each test with sedation has its own answer, which a new time on the same d
   expect tab.is_checked(css("#stay-gastroscopy-true"))
   expect tab.count(css(".stay-colonoscopy")) == 1
     and tab.count(css(".stay-colonoscopy :checked")) == 0
+}
+
+test "one tab confirms only what it asked, and keeps what another has entered" {
+  tab = enter([(:pelvis, "2027-03-10", "14:00")])
+  tab.click("Continue")
+  other = open_tab("/")
+  other.type("Time of pelvic ultrasound", "15:00")
+  tab.click("Check my appointments")
+  expect tab.texts(css("h1, .when")) == ["Your plan", "3:00 pm on Wednesday 10 March"]
+  other.type("Time of pelvic ultrasound", "09:00")
+  wait(1s)
+  expect tab.texts(css("h1, .notice a")) == ["One more question", "Say when I sleep"]
 }
 
 // These raise the questions on sleep and the journey, each at some times only, and never a ride.
