@@ -20,10 +20,32 @@ whose pages are experimental, and it has only been tried in Chromium.
 
 ## Open questions for the owner
 
-- **Is an appointment that has begun, but isn't over, "still to come"?** It's taken to be, so that you
-  can untick past problems and get the rest of its instructions.
-- **Should a later time on the same day ask again who will stay?** Only a new date does, though the
-  24 hours then end later than the ones that you said yes to.
+- **Should a copy that adds a fast also add "insulin or tablets for diabetes" to the medicines to ask
+  about?** It doesn't, since those stay the sample's. Every sample with a fast lists them, but a copy of
+  the pelvic, bone or eye leaflet with a fast won't.
+- **Should a copy be refused if its second litre of bowel preparation comes before its first?** It's
+  saved, and the plan gives both litres just as she timed them.
+
+## Using your own leaflet
+
+"My leaflet is different", beside a ticked appointment, lets you copy in the leaflet that you were sent.
+
+- You can retime, remove and add lines, up to 12 besides the visit, and set the test's length (5 minutes
+  to 8 hours) and the check-in (up to 2 hours before). Each end of a line is up to 7 days before the
+  test starts or after it ends, in whole minutes.
+- **A line can't have a clock time.** For "from midnight", you count the hours yourself. The copy keeps
+  those hours, so count them again if the appointment moves to another time of day.
+- Lines are chosen, never typed: any sample's restriction, the light meal, or 50 ml to 2 litres of water.
+  The two litres of bowel preparation and the two limits on travel can only be retimed, and a limit on
+  travel begins as the test ends. "Drink plenty of water" can be retimed or removed, but not added.
+- The waits between tests and the medicines to ask about stay the sample's, and are labelled so.
+- Nothing counts until "Save my leaflet". A blank box is refused, and isn't taken for 0.
+- Your copy then replaces the sample's lines everywhere, and is called "your copy" ("my copy" to the
+  desk). A printed plan or referral ends with each copy in full.
+- A copy that clashes with itself or its own test is saved and referred. You're told to check it, and no
+  order is offered, even for another problem. No other referral invites you to change a leaflet.
+- A copy survives a reload, a new date or time, and taking an order. "Use the sample again", unticking
+  the test and starting again each drop it, with Undo. Examples open with the samples.
 
 ## The rules that it keeps
 
@@ -121,9 +143,10 @@ Bowel preparation is given just as its leaflet has it, and is never moved or dro
   suggested order that has it.
 - The calendar file has an entry with an alarm for each "Leave home" row of the plan, at that time and
   in those words.
-- A past problem is still referred. An appointment is over once every line of its leaflet has ended. If
-  all your problems involve only appointments that are over, and another isn't over, the page names the
-  ones in those problems and says that you can untick them to plan the rest.
+- A past problem is still referred. An appointment is over once every line of its leaflet has ended, and
+  until then it's still to come. If all your problems involve only appointments that are over, and another
+  is still to come, the page names the ones in those problems and says that you can untick them to plan
+  the rest.
 - Getting home after your bedtime isn't referred, even if you can't get up.
 - Suggested times are on weekday half hours from 8:00 to 16:30, up to six weeks after one of your
   appointments, and leave a day's notice before their preparation. The page can't know which are free.
@@ -139,6 +162,9 @@ Bowel preparation is given just as its leaflet has it, and is never moved or dro
   changing one doesn't. That lasts until you start again. A referral doesn't wait for it, an example
   opens with both confirmed, and answers that an older page saved open with neither.
 - A ride, there or home, or an adult to stay, is asked about again when its appointment's date changes.
+  So is the adult whenever the hours come to end later than the ones that you said yes to, by a new time
+  or by your copy. If they go back to ending no later, your "Yes" stands.
+- In what to say to the desk, every paragraph with a question is bold.
 
 ## The code
 
