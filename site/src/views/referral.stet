@@ -92,7 +92,11 @@ view Script(paragraphs: List<Text>) {
   <section class="panel">
     <h2>"What to say to the desk"</h2>
     <blockquote class="script">
-      for i, paragraph in paragraphs key i { <p>{paragraph}</p> }
+      for i, paragraph in paragraphs key i {
+        <p>
+          if paragraph.has('?') { <strong>{paragraph}</strong> } else { {paragraph} }
+        </p>
+      }
     </blockquote>
     <footer>
       <button on.click={Window.print()}><Icon name={icons.printer}/>"Print"</button>

@@ -44,6 +44,21 @@ test "the question is copied as it's shown" {
   expect tab.copied() == said.join("\n\n")
 }
 
+test "every question for the desk is bold, and nothing else is" {
+  tab = open_outcome([(:gastroscopy, "2027-03-10", "14:00"), (:bone, "2027-03-10", "14:00")])
+  answer(tab, () => {
+    tab.click(css("#ride-home-gastroscopy-alone"))
+    tab.click("No, nobody can stay until then")
+  })
+
+  expect tab.texts(css(".script p")).size == 7
+  expect tab.texts(css(".script p > strong")) == [
+    "Could you move my gastroscopy to 3:00 pm on Wednesday 10 March? The order would be bone density scan, then gastroscopy. If not, what should I do?",
+    "Can the hospital help me get home, or should I rebook for a day when I have help?",
+    "Can the hospital help, or should I rebook for a day when I have someone to stay with me?",
+  ]
+}
+
 test "a test that spoils another says how long to wait" {
   tab = open_outcome([(:barium, "2027-03-09", "09:00"), (:bone, "2027-03-11", "14:00")])
   expect tab.texts(css(".problem h3, .side p")) == [
