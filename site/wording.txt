@@ -152,6 +152,16 @@ Exercise ECG
 exercise ECG
 Dilated eye exam
 eye exam
+Eat a light meal, such as white toast
+Drink {} of water
+Drink plenty of water to clear the dye
+Drink plenty of water to clear the barium
+Drink the first litre of bowel preparation
+Drink the second litre of bowel preparation
+{} ml
+litre
+litres
+{}.{} litres
 Eat only low-fibre food, such as white bread, eggs, fish and white rice
 Do not eat anything, even sweets or gum
 Have no tea, coffee, cola or energy drinks
@@ -163,13 +173,6 @@ Stay at home, close to a toilet
 Do not drive or cycle, as your sight will be blurred
 Do not drive or cycle at all, do not travel alone, and have an adult stay with you
 Be at the hospital
-Drink 1 litre of water
-Drink 500 ml of water
-Drink plenty of water to clear the dye
-Drink plenty of water to clear the barium
-Drink the first litre of bowel preparation
-Drink the second litre of bowel preparation
-Eat a light meal, such as white toast
 barium
 contrast dye
 sedation

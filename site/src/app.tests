@@ -49,7 +49,7 @@ test "outside its own panel, neither a plan nor a referral speaks of medicines" 
 
 test "no leaflet's own words speak of medicines" {
   for test in Test.all {
-    expect not test.lines().any(line => names_medicine(line.words))
+    expect not test.sample().lines().any(line => names_medicine(line.words))
     expect not test.cautions().any(caution => names_medicine(caution.reason))
   }
 }

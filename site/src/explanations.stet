@@ -69,7 +69,7 @@ fn quoted(instruction: Instruction) -> Side {
     leaflet: test,
     label: instruction.limit()?.label else line.words,
     span,
-    sentence: "The {test.noun} leaflet says “{line.words}” {words.interval(test, line)}. That is {words.between(span)}.",
+    sentence: "The {test.noun} leaflet says “{line.words}” {words.interval(instruction.booking.leaflet(), line)}. That is {words.between(span)}.",
   }
 }
 

@@ -55,7 +55,7 @@ fn event(
   note: Text? = none,
 ) -> List<Text> {
   var sentences = sources.map(it => {
-    "{it.booking.test.title} leaflet: {it.line.words}, {words.interval(it.booking.test, it.line)}."
+    "{it.booking.test.title} leaflet: {it.line.words}, {words.interval(it.booking.leaflet(), it.line)}."
   })
 
   // A phone may show only the start of a description.

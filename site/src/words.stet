@@ -3,7 +3,7 @@ import time { Date }
 import ./calendar { MinuteOfDay }
 import ./rules/agenda { Period }
 import ./rules/circumstances { Leg, Ride, Way, ride_matters }
-import ./rules/leaflets { Line, Test }
+import ./rules/leaflets { Leaflet, Line }
 import ./rules/span { Span, day, hour }
 import ./rules/verdict { Plan }
 
@@ -77,13 +77,13 @@ pub fn length(minutes: Int) -> Text {
 }
 
 // When a line applies, as its leaflet says it.
-pub fn interval(test: Test, line: Line) -> Text {
+pub fn interval(leaflet: Leaflet, line: Line) -> Text {
   from = if line.from < 0 {
     "{length(-line.from)} before"
   } else if line.from == 0 {
     "the start of the test"
   } else {
-    after_end(line.from - test.length, "the end of the test")
+    after_end(line.from - leaflet.length, "the end of the test")
   }
 
   until = if line.until < 0 {
@@ -91,7 +91,7 @@ pub fn interval(test: Test, line: Line) -> Text {
   } else if line.until == 0 {
     "the test starts"
   } else {
-    after_end(line.until - test.length, "the test is over")
+    after_end(line.until - leaflet.length, "the test is over")
   }
 
   "from {from} until {until}"

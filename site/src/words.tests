@@ -1,3 +1,5 @@
+import ./rules/leaflets { Test }
+
 expect [0, 30, 540, 719, 720, 750, 1439].map(it => time_of_day(it))
   == ["midnight", "12:30 am", "9:00 am", "11:59 am", "12 noon", "12:30 pm", "11:59 pm"]
 
@@ -9,21 +11,22 @@ expect series(["a", "b", "c"], conjunction: "or") == "a, b or c" and series(["a"
 expect capitalized("from noon") == "From noon" and capitalized("") == ""
 
 test "intervals are counted back from the start, and on from the end" {
-  expect Test.ct.lines().map(line => interval(:ct, line)) == [
+  expect Test.ct.sample().lines().map(line => interval(Test.ct.sample(), line)) == [
     "from 15 minutes before until the test is over",
     "from 4 hours before until the test is over",
     "from 4 hours before until the test is over",
     "from 1 hour before until 30 minutes before",
     "from the end of the test until 3 hours after",
   ]
-  expect interval(:treadmill, Test.treadmill.lines()[1])
+  expect interval(Test.treadmill.sample(), Test.treadmill.sample().lines()[1])
     == "from 24 hours before until the test starts"
 }
 
 test "no line begins or ends in the middle of its test, which these words couldn't say" {
   for test in Test.all {
-    for line in test.lines() {
-      expect not (0 < line.from < test.length) and not (0 < line.until < test.length)
+    for line in test.sample().lines() {
+      expect not (0 < line.from < test.sample().length)
+        and not (0 < line.until < test.sample().length)
     }
   }
 }
@@ -31,7 +34,9 @@ test "no line begins or ends in the middle of its test, which these words couldn
 // This ties each line's words to its times, so that two lines can't trade words unnoticed.
 test "each leaflet's preparation, word for word" {
   read = Test.all.flat_map(test => {
-    test.preparation().map(line => "{test.name}: {line.words}, {interval(test, line)}")
+    test.sample()
+      .preparation()
+      .map(line => "{test.name}: {line.words}, {interval(test.sample(), line)}")
   })
 
   expect read == [

@@ -1,13 +1,17 @@
 // Appointments, and their leaflets' lines set against the calendar.
-import ./leaflets { Line, Test, leaves }
+import ./leaflets { Leaflet, Line, Test, leaves }
 import ./limits { Act, Limit, Topic, forbids }
 import ./span { Minute, Span }
 
 pub data Booking { test: Test, start: Minute }
 
-pub fn Booking.end(self) -> Int { @start + @test.length }
+pub fn Booking.leaflet(self) -> read Leaflet { @test.sample() }
 
-pub fn Booking.visit(self) -> Span { Span { from: @start - @test.check_in, until: @end() } }
+pub fn Booking.lines(self) -> List<Line> { @leaflet().lines() }
+
+pub fn Booking.end(self) -> Int { @start + @leaflet().length }
+
+pub fn Booking.visit(self) -> Span { Span { from: @start - @leaflet().check_in, until: @end() } }
 
 // The test itself, without the wait after checking in.
 pub fn Booking.under_way(self) -> Span { Span { from: @start, until: @end() } }
@@ -18,9 +22,7 @@ pub fn Booking.outing(self, journey: Int) -> Span {
 }
 
 // Every line of its leaflet has ended.
-pub fn Booking.is_over(self, now: Int) -> Bool {
-  @test.lines().all(line => @start + line.until <= now)
-}
+pub fn Booking.is_over(self, now: Int) -> Bool { @lines().all(line => @start + line.until <= now) }
 
 // A line of a leaflet, for one appointment. Only this file can make or change one, so wherever an
 // instruction goes, it has its leaflet with it and is at that leaflet's interval.
@@ -29,7 +31,7 @@ pub type Instruction {
   pub readonly line: Line,
   pub readonly span: Span,
 }
-  claim @booking.test.lines().has(@line)
+  claim @booking.lines().has(@line)
   claim @span.from - @booking.start == @line.from and @span.until - @booking.start == @line.until
 
 pub fn Instruction.act(self) -> Act? {
@@ -52,10 +54,10 @@ pub fn Instruction.rules_out(self, act: Act?) -> Bool {
 }
 
 pub fn Booking.instructions(self) -> List<Instruction> {
-  claim result.map(it => it.line) == @test.lines()
+  claim result.map(it => it.line) == @lines()
   claim every instruction in result { instruction.booking == self }
 
-  @test.lines().map(line => Instruction {
+  @lines().map(line => Instruction {
     booking: self,
     line,
     span: Span { from: @start + line.from, until: @start + line.until },
@@ -72,9 +74,7 @@ pub fn Booking.stay(self) -> Instruction? {
 // Every line of every booked leaflet, and nothing else.
 pub fn instructions_for(bookings: [Booking]) -> List<Instruction> {
   claim every booking in bookings {
-    every line in booking.test.lines() {
-      result.any(it => it.booking == booking and it.line == line)
-    }
+    every line in booking.lines() { result.any(it => it.booking == booking and it.line == line) }
   }
 
   claim every instruction in result { bookings.has(instruction.booking) }

@@ -1,36 +1,74 @@
-// The sample leaflets. They are modelled on common hospital advice, but are made up for this page.
+// What a leaflet can say, and the samples, which are made up but follow common hospital advice.
 import ./limits { Act, Limit }
 import ./span { day, hour }
 
 // Minutes from the start of an appointment, which are negative before it.
 pub type Offset = Int where -30 * day <= it <= 30 * day
 
-// `noun` is the name as it reads in the middle of a sentence, and `length` includes any recovery.
-pub table Test | title: Str              | noun: Str              | length: Offset | check_in: Offset {
-  blood        | "Fasting blood test"    | "fasting blood test"   | 15             | 10
-  abdomen      | "Abdominal ultrasound"  | "abdominal ultrasound" | 30             | 10
-  pelvis       | "Pelvic ultrasound"     | "pelvic ultrasound"    | 30             | 10
-  ct           | "CT scan with contrast" | "CT scan"              | 30             | 15
-  barium       | "Barium meal"           | "barium meal"          | 45             | 15
-  bone         | "Bone density scan"     | "bone density scan"    | 20             | 10
-  gastroscopy  | "Gastroscopy"           | "gastroscopy"          | 90             | 30
-  colonoscopy  | "Colonoscopy"           | "colonoscopy"          | 120            | 30
-  treadmill    | "Exercise ECG"          | "exercise ECG"         | 45             | 15
-  eyes         | "Dilated eye exam"      | "eye exam"             | 90             | 15
+// `noun` is the name as it reads in the middle of a sentence.
+pub table Test | title: Str              | noun: Str {
+  blood        | "Fasting blood test"    | "fasting blood test"
+  abdomen      | "Abdominal ultrasound"  | "abdominal ultrasound"
+  pelvis       | "Pelvic ultrasound"     | "pelvic ultrasound"
+  ct           | "CT scan with contrast" | "CT scan"
+  barium       | "Barium meal"           | "barium meal"
+  bone         | "Bone density scan"     | "bone density scan"
+  gastroscopy  | "Gastroscopy"           | "gastroscopy"
+  colonoscopy  | "Colonoscopy"           | "colonoscopy"
+  treadmill    | "Exercise ECG"          | "exercise ECG"
+  eyes         | "Dilated eye exam"      | "eye exam"
 }
+
+pub const most_clauses = 12
+
+// A test's length includes any recovery.
+pub type Length = Int where 5 <= it <= 8 * hour
+pub type CheckIn = Int where 0 <= it <= 2 * hour
+pub type Interval = Int where 0 <= it <= 7 * day
+pub type Millilitres = Int where 50 <= it <= 2000 and it % 50 == 0
+
+// All that a leaflet can ask, besides turning up. None holds text, so no words can be typed in.
+pub type Demand =
+  | limit(Limit)
+  | meal
+  | water(Millilitres)
+  | clear_dye
+  | clear_barium
+  | first_litre
+  | second_litre
 
 pub type Rule = task(Act) | limit(Limit)
 
-// One timed line of a leaflet. Its words hold no times, which are always written out from `from`
-// and `until`, so the two can't disagree.
-pub data Line { rule: Rule, words: Text, from: Offset, until: Offset } where from < until
-
-fn must(act: Act, words: Str, from: Offset, until: Offset) -> Line {
-  Line { rule: :task(act), words, from, until }
+pub fn Demand.rule(self) -> Rule {
+  match self {
+    :limit(limit) => :limit(limit)
+    :meal => :task(:eat)
+    :water(_) | :clear_dye | :clear_barium => :task(:drink_water)
+    :first_litre | :second_litre => :task(:drink_bowel_prep)
+  }
 }
 
-fn keep(limit: Limit, from: Offset, until: Offset) -> Line {
-  Line { rule: :limit(limit), words: wording(limit), from, until }
+pub fn Demand.words(self) -> Text {
+  match self {
+    :limit(limit) => wording(limit)
+    :meal => "Eat a light meal, such as white toast"
+    :water(amount) => "Drink {volume(amount)} of water"
+    :clear_dye => "Drink plenty of water to clear the dye"
+    :clear_barium => "Drink plenty of water to clear the barium"
+    :first_litre => "Drink the first litre of bowel preparation"
+    :second_litre => "Drink the second litre of bowel preparation"
+  }
+}
+
+pub fn volume(amount: Millilitres) -> Text {
+  (litres, rest) = (amount / 1000, amount % 1000)
+  if litres == 0 { return "{amount} ml" }
+  if rest == 0 { return litres.with_noun("litre", "litres") }
+  if rest % 100 == 0 {
+    "{litres}.{rest / 100} litres"
+  } else {
+    "{litres}.{(rest / 10).zero_pad(2)} litres"
+  }
 }
 
 pub table wording(limit: Limit) -> Str {
@@ -46,67 +84,163 @@ pub table wording(limit: Limit) -> Str {
   :escorted     => "Do not drive or cycle at all, do not travel alone, and have an adult stay with you"
 }
 
-// Being at the hospital, from checking in until the test is over.
-pub fn Test.visit(self) -> Line { must(:attend, "Be at the hospital", -@check_in, @length) }
+pub fn Demand.limits_travel(self) -> Bool { self is :limit(limit) and limit.topic == :travel }
 
-pub fn Test.lines(self) -> List<Line> { [@visit()] + @preparation() }
+// These can be retimed, but never added or removed.
+const fixed_demands: List<Demand> = [
+  :first_litre, :second_litre, :limit(:no_driving), :limit(:escorted),
+]
 
-pub fn Test.preparation(self) -> List<Line> {
-  over = @length
+pub fn Demand.is_fixed(self) -> Bool { fixed_demands.has(self) }
+
+table times_needed(test: Test, fixed: Demand) -> Int {
+  :colonoscopy                 | :first_litre or :second_litre => 1
+  :gastroscopy or :colonoscopy | :limit(:escorted)             => 1
+  :eyes                        | :limit(:no_driving)           => 1
+  _                            | _                             => 0
+}
+
+// One end of a line, which is some minutes before the test starts or after it ends.
+pub type Edge = before(Interval) | after(Interval)
+
+pub const test_ends = Edge.after(0)
+
+pub fn Edge.offset(self, length: Length) -> Offset {
   match self {
-    :blood => [keep(:no_food, -10 * hour, over), keep(:water_only, -10 * hour, over)]
-    :abdomen => [
-      keep(:no_food, -6 * hour, over),
-      keep(:clear_fluids, -6 * hour, -2 * hour),
-      keep(:no_drink, -2 * hour, over),
-    ]
-    :pelvis => [
-      must(:drink_water, "Drink 1 litre of water", -90, -60),
-      keep(:full_bladder, -60, over),
-    ]
-    :ct => [
-      keep(:no_food, -4 * hour, over),
-      keep(:clear_fluids, -4 * hour, over),
-      must(:drink_water, "Drink 500 ml of water", -60, -30),
-      must(:drink_water, "Drink plenty of water to clear the dye", over, over + 3 * hour),
-    ]
-    :barium => [
-      keep(:no_food, -6 * hour, over),
-      keep(:no_drink, -6 * hour, over),
-      must(:drink_water, "Drink plenty of water to clear the barium", over, over + 3 * hour),
-    ]
-    :bone => []
-    :gastroscopy => [
-      keep(:no_food, -6 * hour, over),
-      keep(:clear_fluids, -6 * hour, -2 * hour),
-      keep(:no_drink, -2 * hour, over),
-      keep(:escorted, over, over + day),
-    ]
-    :colonoscopy => [
-      keep(:low_fibre, -3 * day, -day),
-      keep(:no_food, -day, over),
-      keep(:clear_fluids, -day, -2 * hour),
-      must(:drink_bowel_prep, "Drink the first litre of bowel preparation", -18 * hour, -17 * hour),
-      keep(:stay_home, -18 * hour, -15 * hour),
-      must(:drink_bowel_prep, "Drink the second litre of bowel preparation", -5 * hour, -4 * hour),
-      keep(:stay_home, -5 * hour, -2 * hour),
-      keep(:no_drink, -2 * hour, over),
-      keep(:escorted, over, over + day),
-    ]
-    :treadmill => [
-      keep(:no_caffeine, -day, 0),
-      must(:eat, "Eat a light meal, such as white toast", -3 * hour, -2 * hour),
-      keep(:no_food, -2 * hour, over),
-      keep(:no_drink, 0, over),
-    ]
-    :eyes => [keep(:no_driving, over, over + 6 * hour)]
+    :before(minutes) => -minutes
+    :after(minutes) => length + minutes
   }
 }
 
-// The way home is checked at the minute that it begins, which is enough only as long as this holds.
-claim every test: Test {
-  every line in test.lines() {
-    if line.rule is :limit(limit) and limit.topic == :travel { line.from == test.length }
+pub fn Edge.precedes(self, other: Edge) -> Bool {
+  claim every length: Length { result == (@offset(length) < other.offset(length)) }
+
+  match (self, other) {
+    (:before(mine), :before(theirs)) => mine > theirs
+    (:after(mine), :after(theirs)) => mine < theirs
+    else => self is :before(_)
+  }
+}
+
+// A line as its leaflet has it, which doesn't depend on how long the test takes. The way home is
+// checked at the minute that it begins, which is enough only if a limit on travel begins then too.
+pub data Clause { demand: Demand, from: Edge, until: Edge }
+  where from.precedes(until) and (from == test_ends or not demand.limits_travel())
+
+// A sample, or someone's copy of the leaflet that she was sent.
+pub data Leaflet { test: Test, length: Length, check_in: CheckIn, clauses: List<Clause> }
+  where clauses.size <= most_clauses and has_fixed_demands(test, clauses)
+
+fn has_fixed_demands(test: Test, clauses: [Clause]) -> Bool {
+  fixed_demands.all(fixed => clauses.count(it => it.demand == fixed) == times_needed(test, fixed))
+}
+
+// One timed line of a leaflet. Its words hold no times, which are always written out from `from`
+// and `until`, so the two can't disagree.
+pub data Line { rule: Rule, words: Text, from: Offset, until: Offset } where from < until
+
+pub fn Clause.line(self, length: Length) -> Line {
+  Line {
+    rule: @demand.rule(),
+    words: @demand.words(),
+    from: @from.offset(length),
+    until: @until.offset(length),
+  }
+}
+
+// Being at the hospital, from checking in until the test is over.
+fn Leaflet.visit(self) -> Line {
+  Line { rule: :task(:attend), words: "Be at the hospital", from: -@check_in, until: @length }
+}
+
+pub fn Leaflet.lines(self) -> List<Line> {
+  claim every line in result {
+    if line.rule is :limit(limit) and limit.topic == :travel { line.from == @length }
+  }
+
+  [@visit()] + @preparation()
+}
+
+pub fn Leaflet.preparation(self) -> List<Line> { @clauses.map(it => it.line(@length)) }
+
+const samples: List<Leaflet> = Test.all.map(test => {
+  (length, check_in) = sample_visit(test)
+  Leaflet { test, length, check_in, clauses: sample_clauses(test) }
+})
+
+pub fn Test.sample(self) -> read Leaflet {
+  claim result.test == self
+
+  samples[Int(self)]
+}
+
+table sample_visit(test: Test) -> (Length, CheckIn) {
+  :blood                => (15, 10)
+  :abdomen or :pelvis   => (30, 10)
+  :ct                   => (30, 15)
+  :barium or :treadmill => (45, 15)
+  :bone                 => (20, 10)
+  :gastroscopy          => (90, 30)
+  :colonoscopy          => (120, 30)
+  :eyes                 => (90, 15)
+}
+
+fn must(demand: Demand, from: Edge, until: Edge) -> Clause { Clause { demand, from, until } }
+
+fn keep(limit: Limit, from: Edge, until: Edge) -> Clause { must(:limit(limit), from, until) }
+
+fn sample_clauses(test: Test) -> List<Clause> {
+  over = test_ends
+  match test {
+    :blood => [
+      keep(:no_food, :before(10 * hour), over),
+      keep(:water_only, :before(10 * hour), over),
+    ]
+    :abdomen => [
+      keep(:no_food, :before(6 * hour), over),
+      keep(:clear_fluids, :before(6 * hour), :before(2 * hour)),
+      keep(:no_drink, :before(2 * hour), over),
+    ]
+    :pelvis => [
+      must(:water(1000), :before(90), :before(60)),
+      keep(:full_bladder, :before(60), over),
+    ]
+    :ct => [
+      keep(:no_food, :before(4 * hour), over),
+      keep(:clear_fluids, :before(4 * hour), over),
+      must(:water(500), :before(60), :before(30)),
+      must(:clear_dye, over, :after(3 * hour)),
+    ]
+    :barium => [
+      keep(:no_food, :before(6 * hour), over),
+      keep(:no_drink, :before(6 * hour), over),
+      must(:clear_barium, over, :after(3 * hour)),
+    ]
+    :bone => []
+    :gastroscopy => [
+      keep(:no_food, :before(6 * hour), over),
+      keep(:clear_fluids, :before(6 * hour), :before(2 * hour)),
+      keep(:no_drink, :before(2 * hour), over),
+      keep(:escorted, over, :after(day)),
+    ]
+    :colonoscopy => [
+      keep(:low_fibre, :before(3 * day), :before(day)),
+      keep(:no_food, :before(day), over),
+      keep(:clear_fluids, :before(day), :before(2 * hour)),
+      must(:first_litre, :before(18 * hour), :before(17 * hour)),
+      keep(:stay_home, :before(18 * hour), :before(15 * hour)),
+      must(:second_litre, :before(5 * hour), :before(4 * hour)),
+      keep(:stay_home, :before(5 * hour), :before(2 * hour)),
+      keep(:no_drink, :before(2 * hour), over),
+      keep(:escorted, over, :after(day)),
+    ]
+    :treadmill => [
+      keep(:no_caffeine, :before(day), :before(0)),
+      must(:meal, :before(3 * hour), :before(2 * hour)),
+      keep(:no_food, :before(2 * hour), over),
+      keep(:no_drink, :before(0), over),
+    ]
+    :eyes => [keep(:no_driving, over, :after(6 * hour))]
   }
 }
 

@@ -2,7 +2,7 @@ import ./limits { forbids }
 
 test "a leaflet that restricts food sends people with diabetes to staff" {
   for test in Test.all {
-    fasts = test.lines().any(line => line.rule == :limit(:no_food))
+    fasts = test.sample().lines().any(line => line.rule == :limit(:no_food))
     expect mentions(test, :diabetes) == fasts
   }
 }
@@ -36,7 +36,7 @@ fn summary(line: Line) -> Text {
 
 // The proofs take the leaflets as they find them, so a slip in one would show only here.
 test "each leaflet's times, in minutes from its start" {
-  expect Test.all.map(test => test.lines().map(summary).join(", ")) == [
+  expect Test.all.map(test => test.sample().lines().map(summary).join(", ")) == [
     "attend -10..15, no_food -600..15, water_only -600..15",
     "attend -10..30, no_food -360..30, clear_fluids -360..-120, no_drink -120..30",
     "attend -10..30, drink_water -90..-60, full_bladder -60..30",
@@ -94,4 +94,17 @@ test "a limit's words name each drink and each way of travelling that it rules o
       }
     }
   }
+}
+
+expect [50, 750, 1000, 1050, 1500, 1950, 2000].map(it => volume(it))
+  == ["50 ml", "750 ml", "1 litre", "1.05 litres", "1.5 litres", "1.95 litres", "2 litres"]
+
+test "whatever is timed from the end moves with the length, and nothing else does" {
+  expect Leaflet { ..Test.ct.sample(), length: 2 * hour, check_in: 0 }.lines().map(summary) == [
+    "attend 0..120",
+    "no_food -240..120",
+    "clear_fluids -240..120",
+    "drink_water -60..-30",
+    "drink_water 120..300",
+  ]
 }

@@ -2,7 +2,6 @@
 // `Order.checked` decides, by the same rules that judge a person's own appointments.
 import ./bookings { Booking }
 import ./circumstances { Circumstances }
-import ./leaflets { Test }
 import ./problems { Problem, find_problems }
 import ./safety
 import ./span { Minute, day, hour }
@@ -49,7 +48,7 @@ spec fn Order.moves_only(self, moved: [Booking], bookings: [Booking]) -> Bool {
 
 spec fn has_notice(booking: Booking, diary: Diary) -> Bool {
   diary.slots.has(booking.start)
-    and every line in booking.test.lines() { booking.start + line.from >= diary.now + day }
+    and every line in booking.lines() { booking.start + line.from >= diary.now + day }
 }
 
 spec fn Order.gives_notice(self, bookings: [Booking], diary: Diary) -> Bool {
@@ -96,7 +95,7 @@ pub fn suggest(bookings: [Booking], person: Circumstances, diary: Diary) -> List
 fn can_move(booking: Booking, now: Minute) -> Bool {
   claim result == (booking.start > now and not safety.has_come_due(booking, :drink_bowel_prep, now))
 
-  doses = booking.test.lines().filter(line => line.rule == :task(:drink_bowel_prep))
+  doses = booking.lines().filter(line => line.rule == :task(:drink_bowel_prep))
   booking.start > now and doses.all(dose => booking.start + dose.from > now)
 }
 
@@ -162,7 +161,7 @@ fn rebook(bookings: [Booking], moved: [Booking], person: Circumstances, diary: D
 fn best_slot(booking: Booking, others: [Booking], person: Circumstances, diary: Diary) -> Booking? {
   claim if result is some(slot) { slot.test == booking.test and has_notice(slot, diary) }
 
-  earliest = max(booking.start - furthest_forward, diary.now + notice_for(booking.test))
+  earliest = max(booking.start - furthest_forward, diary.now + notice_for(booking))
   candidates = diary.slots
     .filter(start => start >= earliest)
     .sorted_by(start => (start - booking.start).abs())
@@ -180,7 +179,9 @@ fn fits(booking: Booking, others: [Booking], person: Circumstances) -> Bool {
 }
 
 // A new time leaves a day to ring the desk before any of its preparation begins.
-fn notice_for(test: Test) -> Int { day - (test.lines().map(line => line.from).min() else 0) }
+fn notice_for(booking: Booking) -> Int {
+  day - (booking.lines().map(line => line.from).min() else 0)
+}
 
 fn total_shift(bookings: [Booking], order: Order) -> Int {
   bookings.sum(before => {

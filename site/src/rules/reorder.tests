@@ -1,4 +1,5 @@
 import ./span { Span }
+import ./leaflets { Test }
 
 fn at(test: Test, start: Int) -> Booking { Booking { test, start } }
 

@@ -12,17 +12,17 @@ spec fn applies(booking: Booking, line: Line, minute: Int) -> Bool {
 
 pub spec fn is_required(bookings: [Booking], act: Act, minute: Int) -> Bool {
   any booking in bookings {
-    any line in booking.test.lines() { line.rule == :task(act) and applies(booking, line, minute) }
+    any line in booking.lines() { line.rule == :task(act) and applies(booking, line, minute) }
   }
 }
 
 pub spec fn has_come_due(booking: Booking, act: Act, now: Int) -> Bool {
-  any line in booking.test.lines() { line.rule == :task(act) and booking.start + line.from <= now }
+  any line in booking.lines() { line.rule == :task(act) and booking.start + line.from <= now }
 }
 
 pub spec fn is_forbidden(bookings: [Booking], act: Act, minute: Int) -> Bool {
   any booking in bookings {
-    any line in booking.test.lines() {
+    any line in booking.lines() {
       line.rule is :limit(limit) and forbids(limit, act) and applies(booking, line, minute)
     }
   }

@@ -31,13 +31,13 @@ view Leaflet(test: Test) {
       <TestIcon test={test}/>
       <hgroup>
         <h2>{test.title}</h2>
-        <p>"Sample leaflet. Allow {words.length(test.length)} for the test."</p>
+        <p>"Sample leaflet. Allow {words.length(test.sample().length)} for the test."</p>
       </hgroup>
     </header>
     <h3>"What to do"</h3>
     <ul class="lines">
-      for i, line in test.lines().sorted_by(it => it.from) key i {
-        <li><strong>{line.words}</strong>", {words.interval(test, line)}."</li>
+      for i, line in test.sample().lines().sorted_by(it => it.from) key i {
+        <li><strong>{line.words}</strong>", {words.interval(test.sample(), line)}."</li>
       }
     </ul>
     <h3>"Other tests"</h3>

@@ -136,7 +136,7 @@ fn how_asked(leg: Leg, journey: Journey) -> Text {
 
 fn quoting(instruction: Instruction) -> Text {
   (test, line) = (instruction.booking.test, instruction.line)
-  "The {test.noun} leaflet says: “{line.words}”, {words.interval(test, line)}."
+  "The {test.noun} leaflet says: “{line.words}”, {words.interval(instruction.booking.leaflet(), line)}."
 }
 
 view RideQuestion(leg: Leg, shows_fault: Bool) {

@@ -54,7 +54,7 @@ view Note(icon: Drawing, text: Str) { <p class="note"><Icon name={icon}/>{text}<
 
 // Where an instruction comes from, and its interval as that leaflet gives it.
 view Source(instruction: Instruction, is_overruled: Bool = false) {
-  interval = words.interval(instruction.booking.test, instruction.line)
+  interval = words.interval(instruction.booking.leaflet(), instruction.line)
 
   <p class="source">
     <LeafletTag test={instruction.booking.test}/>

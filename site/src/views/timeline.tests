@@ -67,7 +67,8 @@ fn model_rows(lines: [Placed]) -> List<Text> {
 fn expect_timeline(tab: BrowserTab, starts: Map<Test, Int>) {
   lines = starts.keys().sorted_by(test => starts[test]).flat_map(test => {
     start = starts[test]
-    test.lines()
+    test.sample()
+      .lines()
       .map(line => Placed { test, line, from: start + line.from, until: start + line.until })
   })
 
@@ -77,8 +78,10 @@ fn expect_timeline(tab: BrowserTab, starts: Map<Test, Int>) {
 
   sources = tab.texts(css(".source")).map(it => it.lower_ascii())
   expect lines.filter(placed => {
-    (leaflet, interval) =
-      ("{placed.test.title} leaflet".lower_ascii(), words.interval(placed.test, placed.line))
+    (leaflet, interval) = (
+      "{placed.test.title} leaflet".lower_ascii(),
+      words.interval(placed.test.sample(), placed.line),
+    )
     not sources.any(it => it.starts_with(leaflet) and it.contains("{interval}."))
   }) == []
 }
