@@ -6,9 +6,12 @@ import ./rules/span { Minute, Span, day, hour }
 
 const ms_per_minute = 60_000
 
-// No preparation begins further ahead than this, and no new time is looked for further off.
-const days_before = 5
-const days_after = 6 * 7
+// No new time is looked for further off than this.
+const days_offered = 6 * 7
+
+// A line can be 7 days from its test. The test may run into the next day, a night begins on the day
+// before its morning, and the clocks may change.
+const days_reached = 9
 
 pub type MinuteOfDay = Int where 0 <= it < day
 
@@ -52,23 +55,23 @@ pub fn whole_day(date: Date) -> Span {
   Span { from: minute_at(date, 0), until: minute_at(plus_days(date, 1), 0) }
 }
 
-fn dates_around(bookings: [Booking], earliest: Int) -> List<Date> {
+fn dates_around(bookings: [Booking], margin: Int) -> List<Date> {
   var dates = Set<Date>()
   for booking in bookings {
     date = date_at(booking.start)
-    for days in earliest..=days_after { dates.add(plus_days(date, days)) }
+    for days in -1 - margin..=days_offered + margin { dates.add(plus_days(date, days)) }
   }
 
   dates.keys().sorted()
 }
 
 // The dates that these appointments could be moved to.
-pub fn dates_on_offer(bookings: [Booking]) -> List<Date> { dates_around(bookings, earliest: -1) }
+pub fn dates_on_offer(bookings: [Booking]) -> List<Date> { dates_around(bookings, margin: 0) }
 
 // The dates on which these appointments could have an instruction, even if they were moved. They
-// begin well before those on offer, or the first of those would seem to have no night before it.
+// reach well past those on offer, or the first and last of those would seem to have no nights near.
 pub fn dates_near(bookings: [Booking]) -> List<Date> {
-  dates_around(bookings, earliest: -days_before)
+  dates_around(bookings, margin: days_reached)
 }
 
 // The sleep that begins on each date. Someone who works nights may wake on the same date.

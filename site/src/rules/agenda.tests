@@ -1,5 +1,5 @@
 import ./bookings { Booking }
-import ./helpers { accompanied }
+import ./helpers { accompanied, with_lines }
 import ./leaflets { Test }
 import ./span { hour }
 import ./verdict
@@ -52,6 +52,14 @@ test "a looser line is named under the stricter one, and a joined fast is notice
   expect water.overruled.map(it => it.limit()) == [some(:clear_fluids)] and water.next == :no_drink
   expect agenda.periods.map(it => it.is_lengthened_fast()) == [true, false, false]
   expect nothing.span == Span { from: 8 * hour, until: 10 * hour + 30 }
+}
+
+test "a fast that one copy asks for in two lines isn't lengthened, until another leaflet joins it" {
+  blood = with_lines(:blood, 9 * hour, [(:limit(:no_food), :before(12 * hour), :before(10 * hour))])
+  expect lengthened_fasts([blood]).is_empty()
+  expect lengthened_fasts([blood, Booking { test: :abdomen, start: 8 * hour }]).is_empty()
+  expect lengthened_fasts([blood, Booking { test: :abdomen, start: 10 * hour }]).map(it => it.span)
+    == [Span { from: -3 * hour, until: 10 * hour + 30 }]
 }
 
 test "no all clear is given while any leaflet still restricts that topic" (

@@ -3,9 +3,15 @@ import ./leaflets { Leaflet, Line, Test, leaves }
 import ./limits { Act, Limit, Topic, forbids }
 import ./span { Minute, Span }
 
-pub data Booking { test: Test, start: Minute }
+// Her copy of the leaflet that she was sent, if she has made one, stands in for the sample.
+pub data Booking { test: Test, start: Minute, her_copy: Leaflet? = none }
+  where (her_copy?.test else test) == test
 
-pub fn Booking.leaflet(self) -> read Leaflet { @test.sample() }
+pub fn Booking.leaflet(self) -> read Leaflet {
+  claim result == (@her_copy else @test.sample())
+
+  if @her_copy is some(leaflet) { leaflet } else { @test.sample() }
+}
 
 pub fn Booking.lines(self) -> List<Line> { @leaflet().lines() }
 

@@ -1,3 +1,4 @@
+import ./helpers { Edits, retimed }
 import ./span { hour }
 
 test "a leaflet's lines are placed around its appointment" {
@@ -10,7 +11,14 @@ test "a leaflet's lines are placed around its appointment" {
   ]
 }
 
-test "the visit in a leaflet is the booking's visit" (booking: Booking) {
+test "her copy's lines are placed instead of the sample's" {
+  scan = retimed(:pelvis, 11 * hour, 0, :before(2 * hour), :before(100))
+  expect scan.instructions().map(it => (it.span.from, it.span.until))
+    == [(10 * hour + 50, 11 * hour + 30), (9 * hour, 9 * hour + 20), (10 * hour, 11 * hour + 30)]
+}
+
+test "the visit in a leaflet is the booking's visit" (test: Test, start: Minute, edits: Edits?) {
+  booking = Booking { test, start, her_copy: edits.map(it => it.applied_to(test)) }
   visits = booking.instructions().filter(it => it.is_visit())
   expect visits.map(it => it.span) == [booking.visit()]
 }

@@ -1,5 +1,7 @@
+import ./bookings { Booking }
 import ./circumstances { Circumstances, Journey, Ride, Way }
-import ./leaflets { Test }
+import ./leaflets { CheckIn, Clause, Demand, Edge, Leaflet, Length, Test }
+import ./limits { Limit }
 
 // The same ride there and back, for every test.
 pub fn always(ride: Ride) -> Map<(Test, Way), Ride> {
@@ -15,4 +17,64 @@ pub fn accompanied(journey: Journey) -> Circumstances {
     has_confirmed_sleep: true,
     has_confirmed_journey: true,
   }
+}
+
+// An appointment whose copy is its sample, with these lines added.
+pub fn with_lines(test: Test, start: Int, added: [(Demand, Edge, Edge)]) -> Booking {
+  sample = test.sample()
+  clauses = sample.clauses + added.map(((demand, from, until)) => Clause { demand, from, until })
+  Booking { test, start, her_copy: Leaflet { ..sample, clauses } }
+}
+
+// An appointment whose copy is its sample, with the line at `index` retimed.
+pub fn retimed(test: Test, start: Int, index: Int, from: Edge, until: Edge) -> Booking {
+  var clauses = copy test.sample().clauses
+  clauses[index] = Clause { ..clauses[index], from, until }
+  Booking { test, start, her_copy: Leaflet { ..test.sample(), clauses } }
+}
+
+// Half hours are counted back from the start if they're negative, and else on from the end.
+type HalfHours = Int where -24 <= it <= 8
+pub data Timing { from: HalfHours, half_hours: Int } where 1 <= half_hours <= 12
+pub type Change = keep | remove | retime(Timing)
+pub type Addition = limit(Limit) | meal | water
+
+// What someone might do to a sample, in amounts that make lines meet often.
+pub data Edits {
+  length: Length,
+  check_in: CheckIn,
+  changes: [Change; 9],
+  added: [(Addition, Timing)?; 3],
+}
+
+fn edge(half_hours: Int) -> Edge {
+  if half_hours < 0 { :before(-half_hours * 30) } else { :after(half_hours * 30) }
+}
+
+fn timed(demand: Demand, timing: Timing) -> Clause {
+  from = if demand.limits_travel() { 0 } else { timing.from }
+  Clause { demand, from: edge(from), until: edge(from + timing.half_hours) }
+}
+
+pub fn Edits.applied_to(self, test: Test) -> Leaflet {
+  var clauses = List<Clause>()
+  for i, clause in test.sample().clauses {
+    match @changes[i] {
+      :retime(timing) => clauses.push(timed(clause.demand, timing))
+      :remove if not clause.demand.is_fixed() => {}
+      else => clauses.push(clause)
+    }
+  }
+
+  for (addition, timing) in @added.filter_map(it => it) {
+    demand: Demand = match addition {
+      :limit(limit) => :limit(limit)
+      :meal => :meal
+      :water => :water(250)
+    }
+
+    if not demand.is_fixed() { clauses.push(timed(demand, timing)) }
+  }
+
+  Leaflet { test, length: @length, check_in: @check_in, clauses }
 }

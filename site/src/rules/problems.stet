@@ -88,7 +88,8 @@ fn overlaps(bookings: [Booking]) -> List<Problem> {
 
   bookings.flat_map(first => {
     bookings
-      .filter(second => comes_before(first, second) and first.visit().overlaps(second.visit()))
+      .filter(second => second != first and not comes_before(second, first))
+      .filter(second => first.visit().overlaps(second.visit()))
       .map(second => Problem.overlap(first, second))
   })
 }

@@ -39,9 +39,12 @@ fn works(bookings: [Booking], person: Circumstances) -> Bool {
   find_problems(bookings, person).all(problem => not problem.is_about_timing())
 }
 
-// It's these same tests, and any that isn't among `moved` is at the time that it was.
+spec fn are_alike(a: Booking, b: Booking) -> Bool { a.test == b.test and a.her_copy == b.her_copy }
+
+// It's these same tests with the same leaflets, and any that isn't among `moved` is at the time
+// that it was.
 spec fn Order.moves_only(self, moved: [Booking], bookings: [Booking]) -> Bool {
-  has_all = every before in bookings { @bookings.any(it => it.test == before.test) }
+  has_all = every before in bookings { @bookings.any(it => are_alike(it, before)) }
   keeps_rest = every before in bookings { moved.has(before) or @bookings.has(before) }
   has_all and keeps_rest and @bookings.size == bookings.size
 }
@@ -145,7 +148,7 @@ fn rebook(bookings: [Booking], moved: [Booking], person: Circumstances, diary: D
     invariant placed.size == staying.size + at
     invariant every it in placed { bookings.has(it) or has_notice(it, diary) }
     invariant every kept in staying { placed.has(kept) }
-    invariant every done in moving[..at] { placed.any(it => it.test == done.test) }
+    invariant every done in moving[..at] { placed.any(it => are_alike(it, done)) }
 
     placed.push(try best_slot(booking, placed, person, diary))
   }
@@ -159,13 +162,13 @@ fn rebook(bookings: [Booking], moved: [Booking], person: Circumstances, diary: D
 
 // The nearest time that fits beside the others. One that lets the person sleep comes first.
 fn best_slot(booking: Booking, others: [Booking], person: Circumstances, diary: Diary) -> Booking? {
-  claim if result is some(slot) { slot.test == booking.test and has_notice(slot, diary) }
+  claim if result is some(slot) { are_alike(slot, booking) and has_notice(slot, diary) }
 
   earliest = max(booking.start - furthest_forward, diary.now + notice_for(booking))
   candidates = diary.slots
     .filter(start => start >= earliest)
     .sorted_by(start => (start - booking.start).abs())
-    .map(start => Booking { test: booking.test, start })
+    .map(start => Booking { test: booking.test, start, her_copy: copy booking.her_copy })
 
   sleeper = Circumstances { ..person, can_get_up: false }
   candidates.first_where(it => works([it], sleeper) and fits(it, others, person))

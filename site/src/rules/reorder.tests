@@ -1,4 +1,5 @@
 import ./span { Span }
+import ./helpers { retimed }
 import ./leaflets { Test }
 
 fn at(test: Test, start: Int) -> Booking { Booking { test, start } }
@@ -49,6 +50,25 @@ test "a new time leaves a day's notice before its preparation" {
   // The scan's water is due 90 minutes ahead, and it's now 8:00.
   orders = suggested([at(:abdomen, 10 * hour), at(:pelvis, 11 * hour)], now: 8 * hour)
   expect orders[0] == [at(:abdomen, 10 * hour), at(:pelvis, day + 9 * hour + 30)]
+}
+
+test "an order keeps her copy, and moves its test as far as the copy needs" {
+  pelvis = at(:pelvis, 9 * hour)
+  abdomen = retimed(:abdomen, 11 * hour, 2, :before(4 * hour), :after(0))
+  expect suggested([pelvis, at(:abdomen, 11 * hour)]).is_empty()
+  expect suggested([pelvis, abdomen]).has([pelvis, Booking { ..abdomen, start: 12 * hour }])
+}
+
+test "the day's notice, and whether a dose has come due, go by her copy" {
+  barium = at(:barium, 9 * hour)
+  bowel = retimed(:colonoscopy, 6 * day + 9 * hour, 3, :before(5 * day), :before(5 * day - hour))
+  expect suggested([barium, bowel], now: day + 9 * hour).is_empty()
+  expect suggested([barium, bowel], now: day + 9 * hour - 1)
+    == [[barium, Booking { ..bowel, start: 7 * day + 12 * hour }]]
+
+  blood = retimed(:blood, 9 * hour, 0, :before(3 * day), :after(0))
+  expect suggested([at(:bone, 9 * hour), blood], now: 8 * hour).last()
+    == [at(:bone, 9 * hour), Booking { ..blood, start: 4 * day + 8 * hour }]
 }
 
 test "someone who can't get up is offered the first time that lets them sleep" {
