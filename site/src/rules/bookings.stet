@@ -3,14 +3,15 @@ import ./leaflets { Leaflet, Line, Test, leaves }
 import ./limits { Act, Limit, Topic, forbids }
 import ./span { Minute, Span }
 
-// Her copy of the leaflet that she was sent, if she has made one, stands in for the sample.
-pub data Booking { test: Test, start: Minute, her_copy: Leaflet? = none }
+// Her copy of the leaflet that she was sent, if she has made one, stands in for the sample. It's
+// shared, since each instruction holds its appointment.
+pub data Booking { test: Test, start: Minute, her_copy: Frozen<Leaflet>? = none }
   where (her_copy?.test else test) == test
 
 pub fn Booking.leaflet(self) -> read Leaflet {
-  claim result == (@her_copy else @test.sample())
+  claim result == if @her_copy is some(leaflet) { leaflet.value } else { @test.sample() }
 
-  if @her_copy is some(leaflet) { leaflet } else { @test.sample() }
+  if @her_copy is some(leaflet) { leaflet.value } else { @test.sample() }
 }
 
 pub fn Booking.lines(self) -> List<Line> { @leaflet().lines() }

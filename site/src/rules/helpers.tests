@@ -23,14 +23,14 @@ pub fn accompanied(journey: Journey) -> Circumstances {
 pub fn with_lines(test: Test, start: Int, added: [(Demand, Edge, Edge)]) -> Booking {
   sample = test.sample()
   clauses = sample.clauses + added.map(((demand, from, until)) => Clause { demand, from, until })
-  Booking { test, start, her_copy: Leaflet { ..sample, clauses } }
+  Booking { test, start, her_copy: Frozen.of(Leaflet { ..sample, clauses }) }
 }
 
 // An appointment whose copy is its sample, with the line at `index` retimed.
 pub fn retimed(test: Test, start: Int, index: Int, from: Edge, until: Edge) -> Booking {
   var clauses = copy test.sample().clauses
   clauses[index] = Clause { ..clauses[index], from, until }
-  Booking { test, start, her_copy: Leaflet { ..test.sample(), clauses } }
+  Booking { test, start, her_copy: Frozen.of(Leaflet { ..test.sample(), clauses }) }
 }
 
 // Half hours are counted back from the start if they're negative, and else on from the end.

@@ -33,10 +33,20 @@ pub fn Problem.bookings(self) -> List<Booking> {
   }
 }
 
-// The tests whose times make this problem, so that moving one of them could end it. A journey, a
-// ride or a stay that breaks its own leaflet would break it at any time of any day.
+// The appointment whose lines clash with each other, or with its own test. No sample's do.
+pub fn Problem.faulty_copy(self) -> Booking? {
+  match self {
+    :clash(task, restriction) if task.booking == restriction.booking => task.booking
+    :no_time(task, during) if task.booking == during => during
+    else => none
+  }
+}
+
+// The tests whose times make this problem, so that moving one of them could end it. A line, a
+// journey, a ride or a stay that breaks its own leaflet would break it at any time of any day.
 pub fn Problem.tests(self) -> List<Test> {
   match self {
+    _ if @faulty_copy() is not none => []
     :journey(booking, restriction) if booking == restriction.booking => []
     :ride(leg, _, restriction) if leg.booking == restriction.booking => []
     :no_stay(_) => []
@@ -46,6 +56,9 @@ pub fn Problem.tests(self) -> List<Test> {
 
 pub fn Problem.is_about_timing(self) -> Bool { not @tests().is_empty() }
 
+// An order may leave a journey, a ride or a stay unsettled, and nothing else.
+pub fn Problem.bars_order(self) -> Bool { @is_about_timing() or @faulty_copy() is not none }
+
 // One shared minute is enough. Fitting a task into what's left of its time would change the
 // leaflet's interval, which only staff may do.
 fn do_clash(task: Instruction, restriction: Instruction) -> Bool {
@@ -54,7 +67,7 @@ fn do_clash(task: Instruction, restriction: Instruction) -> Bool {
 
 fn clashes(bookings: [Booking]) -> List<Problem> {
   claim result.is_empty() == safety.has_no_clash(bookings)
-  claim result.all(it => it.is_about_timing())
+  claim result.all(it => it.bars_order())
 
   instructions = instructions_for(bookings)
   prove every task in instructions {
@@ -84,7 +97,7 @@ fn comes_before(a: Booking, b: Booking) -> Bool { (a.start, Int(a.test)) < (b.st
 
 fn overlaps(bookings: [Booking]) -> List<Problem> {
   claim result.is_empty() == safety.has_no_overlap(bookings)
-  claim result.all(it => it.is_about_timing())
+  claim result.all(it => it.bars_order())
 
   bookings.flat_map(first => {
     bookings
@@ -96,7 +109,7 @@ fn overlaps(bookings: [Booking]) -> List<Problem> {
 
 fn spoiled_by(earlier: Booking, later: Booking) -> List<Problem> {
   claim result.is_empty() == safety.has_waited(earlier, later)
-  claim result.all(it => it.is_about_timing())
+  claim result.all(it => it.bars_order())
 
   later.test.cautions()
     .filter(it => leaves(earlier.test, it.trace) and later.start < earlier.end() + it.wait)
@@ -105,7 +118,7 @@ fn spoiled_by(earlier: Booking, later: Booking) -> List<Problem> {
 
 fn spoiled_tests(bookings: [Booking]) -> List<Problem> {
   claim if safety.has_no_overlap(bookings) { result.is_empty() == safety.spoils_nothing(bookings) }
-  claim result.all(it => it.is_about_timing())
+  claim result.all(it => it.bars_order())
 
   // Two tests that start together overlap, so it doesn't matter which is taken as the earlier.
   prove every a in bookings {
@@ -122,7 +135,7 @@ fn spoiled_after(earlier: Booking, bookings: [Booking]) -> List<Problem> {
     if comes_before(earlier, later) { safety.has_waited(earlier, later) }
   }
 
-  claim result.all(it => it.is_about_timing())
+  claim result.all(it => it.bars_order())
 
   bookings
     .filter(later => comes_before(earlier, later))
@@ -212,14 +225,14 @@ fn crowded_tests(bookings: [Booking]) -> List<Problem> {
     result.is_empty() == safety.has_no_step_in_a_test(bookings)
   }
 
-  claim result.all(it => it.is_about_timing())
+  claim result.all(it => it.bars_order())
 
   bookings.flat_map(it => crowded_out(it, bookings))
 }
 
 fn broken_nights(bookings: [Booking], person: Circumstances) -> List<Problem> {
   claim result.is_empty() == safety.can_wake_for_steps(bookings, person)
-  claim result.all(it => it.is_about_timing())
+  claim result.all(it => it.bars_order())
 
   instructions_for(bookings)
     .filter(it => not person.can_get_up and it.is_preparation() and it.span.falls_in(person.nights))
@@ -228,7 +241,7 @@ fn broken_nights(bookings: [Booking], person: Circumstances) -> List<Problem> {
 
 fn nights_out(bookings: [Booking], person: Circumstances) -> List<Problem> {
   claim result.is_empty() == safety.can_wake_for_visits(bookings, person)
-  claim result.all(it => it.is_about_timing())
+  claim result.all(it => it.bars_order())
 
   bookings
     .filter(it => not person.can_get_up and it.outing(person.journey).falls_in(person.nights))
@@ -238,7 +251,7 @@ fn nights_out(bookings: [Booking], person: Circumstances) -> List<Problem> {
 // The problems that the leaflets make for each other, whoever the person is.
 fn conflicts(bookings: [Booking]) -> List<Problem> {
   claim result.is_empty() == safety.are_compatible(bookings)
-  claim result.all(it => it.is_about_timing())
+  claim result.all(it => it.bars_order())
 
   overlaps(bookings) + clashes(bookings) + spoiled_tests(bookings) + crowded_tests(bookings)
 }
@@ -249,7 +262,7 @@ fn obstacles(bookings: [Booking], person: Circumstances) -> List<Problem> {
     result.is_empty() == (safety.can_travel(bookings, person) and safety.can_wake(bookings, person))
   }
 
-  claim safety.can_wake(bookings, person) or result.any(it => it.is_about_timing())
+  claim safety.can_wake(bookings, person) or result.any(it => it.bars_order())
 
   prove every booking in bookings {
     if safety.has_no_clash(bookings) { safety.can_go_out(bookings, booking, 0) }
@@ -265,12 +278,12 @@ fn obstacles(bookings: [Booking], person: Circumstances) -> List<Problem> {
 
 pub fn find_problems(bookings: [Booking], person: Circumstances) -> List<Problem> {
   claim result.is_empty() == safety.can_be_followed(bookings, person)
-  claim if result.all(it => not it.is_about_timing()) {
+  claim if result.all(it => not it.bars_order()) {
     safety.are_compatible(bookings) and safety.can_wake(bookings, person)
   }
 
   found = conflicts(bookings) + obstacles(bookings, person) + lone_recoveries(bookings, person)
-  prove if not safety.are_compatible(bookings) { found[0].is_about_timing() }
+  prove if not safety.are_compatible(bookings) { found[0].bars_order() }
   found
 }
 

@@ -1,4 +1,5 @@
-import ./helpers { always }
+import ./helpers { always, with_lines }
+import ./leaflets { Demand, Edge }
 import ./span { Span, day, hour }
 
 fn at(test: Test, start: Int) -> Booking { Booking { test, start } }
@@ -56,6 +57,38 @@ test "two tests can each fall in the other's time for drinking" {
 test "a drink that the other test's leaflet forbids is only reported as a clash" {
   expect found([at(:pelvis, 11 * hour), at(:abdomen, 9 * hour + 30)])
     == ["Drink 1 litre of water / Do not drink anything, even water"]
+}
+
+fn faulty(bookings: [Booking]) -> List<Test> {
+  find_problems(bookings, Circumstances {}).filter_map(it => it.faulty_copy()?.test)
+}
+
+test "a copy can clash with itself, or with its own test, and no move mends that" {
+  (added, problem) = each(
+    (
+      (Demand.limit(:no_drink), Edge.before(61), Edge.before(0)),
+      "Drink 1 litre of water / Do not drink anything, even water",
+    ),
+    (
+      (Demand.limit(:stay_home), Edge.before(hour), Edge.before(9)),
+      "Be at the hospital / Stay at home, close to a toilet",
+    ),
+    ((Demand.water(250), Edge.before(0), Edge.after(0)), "Drink 250 ml of water during pelvis"),
+  )
+
+  scan = with_lines(:pelvis, 11 * hour, [added])
+  expect found([scan]) == [problem] and faulty([scan]) == [:pelvis]
+  expect not find_problems([scan], Circumstances {})[0].is_about_timing()
+}
+
+test "a copy that only clashes with another leaflet, or with her journey, isn't faulty" {
+  bone = with_lines(:bone, 11 * hour, [(:water(250), :before(hour), :before(30))])
+  bookings = [bone, each(at(:abdomen, 10 * hour), at(:eyes, 9 * hour))]
+  expect found(bookings).size == 1 and faulty(bookings).is_empty()
+
+  grounded = with_lines(:bone, 11 * hour, [(:limit(:stay_home), :after(0), :after(hour))])
+  expect find_problems([grounded], Circumstances { journey: 30 }).map(it => it.faulty_copy())
+    == [none]
 }
 
 test "appointments overlap from the time to check in" {

@@ -36,7 +36,7 @@ pub fn Order.unsettled(self, person: Circumstances) -> List<Problem> {
 }
 
 fn works(bookings: [Booking], person: Circumstances) -> Bool {
-  find_problems(bookings, person).all(problem => not problem.is_about_timing())
+  find_problems(bookings, person).all(problem => not problem.bars_order())
 }
 
 spec fn are_alike(a: Booking, b: Booking) -> Bool { a.test == b.test and a.her_copy == b.her_copy }
@@ -75,7 +75,10 @@ pub fn suggest(bookings: [Booking], person: Circumstances, diary: Diary) -> List
     }
   }
 
-  troubles = find_problems(bookings, person).map(it => it.tests()).filter(it => not it.is_empty())
+  found = find_problems(bookings, person)
+  if found.any(it => it.faulty_copy() is not none) { return [] }
+
+  troubles = found.map(it => it.tests()).filter(it => not it.is_empty())
   movable =
     bookings.filter(it => can_move(it, diary.now) and troubles.any(tests => tests.has(it.test)))
 
@@ -168,7 +171,7 @@ fn best_slot(booking: Booking, others: [Booking], person: Circumstances, diary: 
   candidates = diary.slots
     .filter(start => start >= earliest)
     .sorted_by(start => (start - booking.start).abs())
-    .map(start => Booking { test: booking.test, start, her_copy: copy booking.her_copy })
+    .map(start => Booking { ..booking, start })
 
   sleeper = Circumstances { ..person, can_get_up: false }
   candidates.first_where(it => works([it], sleeper) and fits(it, others, person))

@@ -1,5 +1,5 @@
 import ./span { Span }
-import ./helpers { retimed }
+import ./helpers { retimed, with_lines }
 import ./leaflets { Test }
 
 fn at(test: Test, start: Int) -> Booking { Booking { test, start } }
@@ -74,6 +74,13 @@ test "the day's notice, and whether a dose has come due, go by her copy" {
 test "someone who can't get up is offered the first time that lets them sleep" {
   orders = suggest([at(:colonoscopy, 9 * hour)], sleeper(can_get_up: false), diary())
   expect orders.map(order => order.bookings) == [[at(:colonoscopy, 12 * hour)]]
+}
+
+test "nothing is suggested while a copy clashes with itself, even for another problem" {
+  clashing = [at(:abdomen, 10 * hour), at(:pelvis, 11 * hour)]
+  bone = with_lines(:bone, 15 * hour, [(:meal, :before(0), :after(0))])
+  expect suggested(clashing + [at(:bone, 15 * hour)]).size == 2
+  expect suggested(clashing + [bone]).is_empty()
 }
 
 test "nothing is suggested when nothing is wrong" {
