@@ -40,6 +40,7 @@ I have to check in for my {} at {}, but my {} runs until {}.
 {}, but I will be having my {} {}.
 The {} leaflet says to wait {} after a test with {}, and my {} is closer than that.
 My journey for the {} takes {}, but {}.
+I would be waiting between my {} and my {} {}, but {}.
 {}, but I can't get up then.
 With my journey, the {} runs {}, but I can't be up then.
 I would be {} {} my {}, but {}.
@@ -61,6 +62,7 @@ Two appointments overlap
 A step falls during another test
 Your {} comes too soon before your {}
 You would be travelling when you have to be at home
+You would be between appointments when you have to be at home
 A step falls while you are asleep
 You would be out while you are asleep
 You need an adult to stay with you after your {}
@@ -78,6 +80,7 @@ Wait after the {}
 The {} leaflet says to wait {} after a test with {}. {}. After the {}, that means waiting until {}.
 My journey takes {}, so for the {} I would be out {}.
 Away from home
+My journey takes {}, so between the {} and the {} I would not have an hour at home. I would be waiting {}.
 With a journey of {} and checking in, the {} runs {}.
 I sleep from {} to {}, and can't get up in between.
 Asleep

@@ -46,6 +46,7 @@ fn reason(problem: Problem, person: Circumstances) -> Text {
     :no_time(task, during) => "{words.capitalized(citing(task))}, but I will be having my {during.test.noun} {words.between(during.under_way())}."
     :spoiled(earlier, later, caution) => "The {later.test.noun} leaflet says to wait {words.length(caution.wait)} after a test with {caution.trace.label}, and my {earlier.test.noun} is closer than that."
     :journey(booking, restriction) => "My journey for the {booking.test.noun} takes {words.length(person.journey)}, but {citing(restriction)}."
+    :waiting(wait, restriction) => "I would be waiting between my {wait.earlier.test.noun} and my {wait.later.test.noun} {words.between(wait.span())}, but {citing(restriction)}."
     :night(task) => "{words.capitalized(citing(task))}, but I can't get up then."
     :night_out(booking) => "With my journey, the {booking.test.noun} runs {words.between(booking.outing(person.journey))}, but I can't be up then."
     :ride(leg, ride, restriction) => "I would be {words.travelling(leg.way, ride)} {words.link_to_test(leg.way)} my {leg.booking.test.noun}, but {citing(restriction)}."

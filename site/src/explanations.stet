@@ -4,6 +4,7 @@ import ./rules/circumstances { Circumstances, Leg, Ride }
 import ./rules/leaflets { Caution, Test }
 import ./rules/problems { Problem }
 import ./rules/span { Span }
+import ./rules/trips { Wait }
 import ./words
 
 // One of the two things that can't both happen. It has no leaflet if it's from the person's
@@ -26,6 +27,11 @@ pub fn explain(problem: Problem, person: Circumstances) -> Explanation {
     :journey(booking, restriction) => (
       Text("You would be travelling when you have to be at home"),
       journey(booking, person),
+      quoted(restriction),
+    )
+    :waiting(wait, restriction) => (
+      Text("You would be between appointments when you have to be at home"),
+      kept_out(wait, person),
       quoted(restriction),
     )
     :night(task) =>
@@ -106,6 +112,11 @@ fn journey(booking: Booking, person: Circumstances) -> Side {
   span = booking.visit().widened(person.journey)
   sentence = "My journey takes {words.length(person.journey)}, so for the {booking.test.noun} I would be out {words.between(span)}."
   Side { leaflet: none, label: "Away from home", span, sentence }
+}
+
+fn kept_out(wait: Wait, person: Circumstances) -> Side {
+  sentence = "My journey takes {words.length(person.journey)}, so between the {wait.earlier.test.noun} and the {wait.later.test.noun} I would not have an hour at home. I would be waiting {words.between(wait.span())}."
+  Side { leaflet: none, label: "Away from home", span: wait.span(), sentence }
 }
 
 fn outing(booking: Booking, person: Circumstances) -> Side {

@@ -87,3 +87,18 @@ test "between two appointments on one trip, she never has to be at home" {
     }
   }
 }
+
+test "however briefly a copy keeps her at home, no trip has her out then" {
+  var plans = 0
+  for after in 0..5 * hour by 20 {
+    scan = with_lines(:bone, 0, [(:limit(:stay_home), :after(after), :after(after + 10))])
+    for start in hour..6 * hour by 25 {
+      agenda = agenda_for([scan, Booking { test: :blood, start }]) else continue
+      plans += 1
+      at_home = Span { from: 20 + after, until: 30 + after }
+      expect not trips_for(agenda.plan.bookings, 30).any(trip => trip.away.overlaps(at_home))
+    }
+  }
+
+  expect plans > 50
+}

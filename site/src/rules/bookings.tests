@@ -1,4 +1,4 @@
-import ./helpers { Edits, retimed }
+import ./helpers { Edits, booked_with, retimed }
 import ./span { hour }
 
 test "a leaflet's lines are placed around its appointment" {
@@ -18,7 +18,7 @@ test "her copy's lines are placed instead of the sample's" {
 }
 
 test "the visit in a leaflet is the booking's visit" (test: Test, start: Minute, edits: Edits?) {
-  booking = Booking { test, start, her_copy: edits.map(it => Frozen.of(it.applied_to(test))) }
+  booking = booked_with(test, start, edits)
   visits = booking.instructions().filter(it => it.is_visit())
   expect visits.map(it => it.span) == [booking.visit()]
 }

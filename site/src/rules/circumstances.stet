@@ -4,7 +4,7 @@ import ./leaflets { Test }
 import ./limits { Act }
 import ./safety
 import ./span { Span, hour }
-import ./trips { comes_from_home }
+import ./trips { comes_from_home, waits_for }
 
 pub const longest_journey = 3 * hour
 
@@ -59,18 +59,26 @@ pub fn asks_sleep(bookings: [Booking], person: Circumstances) -> Bool {
 
 // The journey matters if an instruction could come up on the way there or back. A fast doesn't
 // count, since it's kept just as well on a bus. It also matters if she might have to set off before
-// she can get up.
+// she can get up, or might not get home between two appointments when she has to.
 pub fn journey_matters(bookings: [Booking], person: Circumstances) -> Bool {
   claim if instructions_for(bookings).any(it => it.is_about(:travel)) { result }
   claim result
     or every booking in bookings { safety.can_go_out(bookings, booking, longest_journey) }
 
+  claim result or safety.can_wait(bookings, longest_journey)
   claim result or every minute: Int { safety.may_travel(bookings, none, minute) }
 
   may_be_early = bookings.any(it => it.outing(longest_journey).falls_in(person.nights))
   if may_be_early and not person.can_get_up { return true }
 
-  instructions_for(bookings).any(it => {
+  instructions = instructions_for(bookings)
+  may_be_kept_out = waits_for(bookings, longest_journey).any(wait => {
+    instructions.any(it => it.rules_out(:attend) and it.span.overlaps(wait.span()))
+  })
+
+  if may_be_kept_out { return true }
+
+  instructions.any(it => {
     is_awkward = not (it.is_visit() or it.is_about(:food) or it.is_about(:drink))
     is_awkward
       and bookings.any(booking => booking.visit().widened(longest_journey).overlaps(it.span))

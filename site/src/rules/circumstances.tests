@@ -1,4 +1,4 @@
-import ./helpers { always }
+import ./helpers { Edits, always, booked_with, with_lines }
 import ./problems { find_problems }
 import ./span { day }
 
@@ -28,6 +28,16 @@ test "the journey matters for a drink on the way, and not for a fast" {
   expect not journey_matters([Booking { test: :blood, start: 9 * hour }], Circumstances {})
 }
 
+test "the journey matters if a long one would keep her from getting home when she has to" {
+  // From 12:30 to 12:40 is more than three hours from either visit.
+  scan = with_lines(:bone, 9 * hour, [(:limit(:stay_home), :after(190), :after(200))])
+  expect journey_matters([scan, Booking { test: :blood, start: 16 * hour + 29 }], Circumstances {})
+  expect not journey_matters(
+    [scan, Booking { test: :blood, start: 16 * hour + 30 }],
+    Circumstances {},
+  )
+}
+
 test "a ride matters for as long as sedation lasts" {
   sedated = Booking { test: :gastroscopy, start: 9 * hour }
   next_morning = Booking { test: :bone, start: day + 9 * hour }
@@ -48,12 +58,12 @@ type QuarterHour = Int where 0 <= it < 4 * 48
 
 // A question that isn't asked keeps its default, or an old answer, so that must make no difference.
 test "an answer that isn't asked for can't change what's found" (
-  booked: [(Test, QuarterHour); 2],
+  booked: [(Test, QuarterHour, Edits?); 2],
   journey: Journey,
   ride: Ride,
   can_get_up: Bool,
 ) {
-  bookings = booked.map(((test, slot)) => Booking { test, start: slot * 15 })
+  bookings = booked.map(((test, slot, edits)) => booked_with(test, slot * 15, edits))
   person = Circumstances { nights, journey, can_get_up }
   found = find_problems(bookings, person)
   if not journey_matters(bookings, person) {

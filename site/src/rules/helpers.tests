@@ -78,3 +78,7 @@ pub fn Edits.applied_to(self, test: Test) -> Leaflet {
 
   Leaflet { test, length: @length, check_in: @check_in, clauses }
 }
+
+pub fn booked_with(test: Test, start: Int, edits: Edits?) -> Booking {
+  Booking { test, start, her_copy: edits.map(it => Frozen.of(it.applied_to(test))) }
+}

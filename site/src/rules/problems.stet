@@ -6,6 +6,7 @@ import ./leaflets { Caution, Test, leaves }
 import ./limits { Act }
 import ./safety
 import ./span { Span }
+import ./trips { Wait, waits_for }
 
 pub type Problem =
   | clash(task: Instruction, restriction: Instruction)
@@ -13,6 +14,7 @@ pub type Problem =
   | no_time(task: Instruction, during: Booking)
   | spoiled(earlier: Booking, later: Booking, caution: Caution)
   | journey(booking: Booking, restriction: Instruction)
+  | waiting(wait: Wait, restriction: Instruction)
   | night(task: Instruction)
   | night_out(booking: Booking)
   | ride(leg: Leg, ride: Ride, restriction: Instruction)
@@ -28,6 +30,7 @@ pub fn Problem.bookings(self) -> List<Booking> {
     :night(task) => [task.booking]
     :night_out(booking) => [booking]
     :journey(booking, restriction) => [booking, restriction.booking]
+    :waiting(wait, restriction) => [wait.earlier, wait.later, restriction.booking]
     :ride(leg, _, restriction) => [leg.booking, restriction.booking]
     :no_stay(restriction) => [restriction.booking]
   }
@@ -163,6 +166,23 @@ fn journeys(booking: Booking, bookings: [Booking], minutes: Journey) -> List<Pro
     .map(restriction => Problem.journey(booking, restriction))
 }
 
+// A copy can keep her at home so briefly that it all falls between two appointments on one trip. A
+// restriction that reaches a journey isn't reported twice.
+pub fn waits_away(bookings: [Booking], journey: Journey) -> List<Problem> {
+  claim if bookings.all(it => safety.can_go_out(bookings, it, journey)) {
+    result.is_empty() == safety.can_wait(bookings, journey)
+  }
+
+  instructions_for(bookings)
+    .filter(it => it.rules_out(:attend))
+    .filter(it => not bookings.any(booking => booking.visit().widened(journey).overlaps(it.span)))
+    .filter_map(restriction => {
+      wait =
+        try waits_for(bookings, journey).first_where(it => it.span().overlaps(restriction.span))
+      Problem.waiting(wait, restriction)
+    })
+}
+
 fn rides(leg: Leg, bookings: [Booking], person: Circumstances) -> List<Problem> {
   claim result.is_empty()
     == if person.ride_for(leg) is some(ride) {
@@ -271,6 +291,7 @@ fn obstacles(bookings: [Booking], person: Circumstances) -> List<Problem> {
   }
 
   bookings.flat_map(it => journeys(it, bookings, person.journey))
+    + waits_away(bookings, person.journey)
     + broken_nights(bookings, person)
     + nights_out(bookings, person)
     + unsafe_rides(bookings, person)

@@ -11,6 +11,7 @@ fn summary(problem: Problem) -> Text {
     :no_time(task, during) => "{task.line.words} during {during.test.name}"
     :spoiled(earlier, later, _) => "{earlier.test.name} spoils {later.test.name}"
     :journey(booking, _) => "journey to {booking.test.name}"
+    :waiting(wait, _) => "waiting for {wait.later.test.name}"
     :night(task) => "night: {task.line.words}"
     :night_out(booking) => "night out: {booking.test.name}"
     :ride(leg, ride, _) => "{ride.name} {leg.way.name}: {leg.booking.test.name}"
@@ -113,6 +114,15 @@ test "nobody can be at the hospital, or on the way, while they have to stay at h
   expect found([bowel, at(:bone, 8 * hour)], Circumstances { journey: 41 }) == ["journey to bone"]
   expect found([bowel], Circumstances { journey: 90 }).is_empty()
   expect found([bowel], Circumstances { journey: 91 }) == ["journey to colonoscopy"]
+}
+
+test "nor can she be waiting between two appointments while she has to stay at home" {
+  // The scan ends at 9:20, and she has to be at home from 10:00 to 10:30.
+  scan = with_lines(:bone, 9 * hour, [(:limit(:stay_home), :after(40), :after(70))])
+  person = Circumstances { journey: 30 }
+  expect found([scan, at(:blood, 11 * hour + 9)], person) == ["journey to blood"]
+  expect found([scan, at(:blood, 11 * hour + each(10, 29))], person) == ["waiting for blood"]
+  expect found([scan, at(:blood, 11 * hour + 30)], person).is_empty()
 }
 
 test "a dose in the night is a problem only for someone who can't get up" {

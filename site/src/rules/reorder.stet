@@ -2,7 +2,7 @@
 // `Order.checked` decides, by the same rules that judge a person's own appointments.
 import ./bookings { Booking }
 import ./circumstances { Circumstances }
-import ./problems { Problem, find_problems }
+import ./problems { Problem, find_problems, waits_away }
 import ./safety
 import ./span { Minute, day, hour }
 
@@ -178,10 +178,12 @@ fn best_slot(booking: Booking, others: [Booking], person: Circumstances, diary: 
     else candidates.first_where(it => works([it], person) and fits(it, others, person))
 }
 
-// No problem involves more than two appointments, so they can be tried a pair at a time.
+// Only a wait away from home can involve three appointments, so the rest are tried a pair at a
+// time.
 fn fits(booking: Booking, others: [Booking], person: Circumstances) -> Bool {
   others.all(other => not other.visit().overlaps(booking.visit()))
     and others.all(other => works([booking, other], person))
+    and waits_away([booking] + others, person.journey).is_empty()
 }
 
 // A new time leaves a day to ring the desk before any of its preparation begins.

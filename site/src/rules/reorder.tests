@@ -1,6 +1,6 @@
 import ./span { Span }
 import ./helpers { retimed, with_lines }
-import ./leaflets { Test }
+import ./leaflets { Demand, Edge, Test }
 
 fn at(test: Test, start: Int) -> Booking { Booking { test, start } }
 
@@ -74,6 +74,18 @@ test "the day's notice, and whether a dose has come due, go by her copy" {
 test "someone who can't get up is offered the first time that lets them sleep" {
   orders = suggest([at(:colonoscopy, 9 * hour)], sleeper(can_get_up: false), diary())
   expect orders.map(order => order.bookings) == [[at(:colonoscopy, 12 * hour)]]
+}
+
+test "a test isn't moved to where a third leaflet would want her at home between two" {
+  // She has to be at home from 11:00 to 11:10, and at 12 noon she'd be waiting since 10:15.
+  at_home = (Demand.limit(:stay_home), Edge.before(day), Edge.before(day - 10))
+  bookings = [
+    at(:blood, 10 * hour),
+    at(:bone, 12 * hour),
+    with_lines(:eyes, day + 11 * hour, [at_home]),
+  ]
+  expect suggested(bookings).has([bookings[0], at(:bone, 12 * hour + 30), bookings[2]])
+  expect suggested(bookings).size == 3
 }
 
 test "nothing is suggested while a copy clashes with itself, even for another problem" {

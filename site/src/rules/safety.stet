@@ -107,6 +107,22 @@ pub spec fn is_allowed_in(bookings: [Booking], act: Act, span: Span) -> Bool {
   }
 }
 
+// If she wouldn't have that hour she waits at the hospital, and then mustn't be needed at home.
+pub spec fn can_wait(bookings: [Booking], journey: Int) -> Bool {
+  every earlier in bookings {
+    every later in bookings {
+      if earlier.start < later.start
+          and (later.visit().from - journey) - (earlier.end() + journey) < hour {
+        every minute: Int {
+          if earlier.end() <= minute < later.visit().from {
+            not is_forbidden(bookings, :attend, minute)
+          }
+        }
+      }
+    }
+  }
+}
+
 pub spec fn is_forbidden_on(bookings: [Booking], leg: Leg, journey: Journey, act: Act) -> Bool {
   match leg.way {
     :there => comes_from_home(bookings, leg.booking, journey)
@@ -146,7 +162,7 @@ pub spec fn knows_rides(bookings: [Booking], person: Circumstances) -> Bool {
 
 pub spec fn can_travel(bookings: [Booking], person: Circumstances) -> Bool {
   can_leave_home = every booking in bookings { can_go_out(bookings, booking, person.journey) }
-  can_leave_home and has_safe_rides(bookings, person)
+  can_leave_home and can_wait(bookings, person.journey) and has_safe_rides(bookings, person)
 }
 
 // She hasn't said that she'd be left alone after sedation.

@@ -19,6 +19,21 @@ pub fn comes_from_home(booking: Booking, bookings: [Booking], journey: Journey) 
   bookings.all(it => it.start >= booking.start or can_go_home_between(it, booking, journey))
 }
 
+// Two appointments that are too close to go home between.
+pub data Wait { earlier: Booking, later: Booking }
+
+pub fn Wait.span(self) -> Span { Span { from: @earlier.end(), until: @later.visit().from } }
+
+pub fn waits_for(bookings: [Booking], journey: Journey) -> List<Wait> {
+  bookings.flat_map(earlier => {
+    bookings
+      .filter(
+        later => earlier.start < later.start and not can_go_home_between(earlier, later, journey)
+      )
+      .map(later => Wait { earlier, later })
+  })
+}
+
 // It runs from an appointment that she comes from home for, to one that she goes home from.
 pub spec fn Trip.is_whole(self, bookings: [Booking], journey: Journey) -> Bool {
   @is_timed(bookings, journey)
