@@ -9,7 +9,9 @@ Enter the time.
 Getting Ready
 Steps
 step
-The leaflets here are samples, and this is not medical advice. If your hospital's leaflet or its staff say something different, follow them. What you enter stays in this browser.
+Apart from what you have copied in, the leaflets here are samples, and this is not medical advice.
+The leaflets here are samples, and this is not medical advice.
+If your hospital's leaflet or its staff say something different, follow them. What you enter stays in this browser.
 This is an example.
 Change anything you like: it isn't saved.
 Leave the example
@@ -38,14 +40,17 @@ Can the hospital help, or should I rebook for a day when I have someone to stay 
 {}, but {}.
 I have to check in for my {} at {}, but my {} runs until {}.
 {}, but I will be having my {} {}.
-The {} leaflet says to wait {} after a test with {}, and my {} is closer than that.
+{} says to wait {} after a test with {}, and my {} is closer than that.
 My journey for the {} takes {}, but {}.
 I would be waiting between my {} and my {} {}, but {}.
 {}, but I can't get up then.
 With my journey, the {} runs {}, but I can't be up then.
 I would be {} {} my {}, but {}.
-I have no adult to stay with me after my {}, but its leaflet says “{}” {}.
-the {} leaflet says “{}” {}
+I have no adult to stay with me after my {}, but {} says “{}” {}.
+my
+{} says “{}” {}
+its leaflet
+my copy of its leaflet
 I can't follow all of this. What should I do?
 my {} to {}
 , then
@@ -58,6 +63,7 @@ One test spoils another
 Three tests that fit
 
 # explanations.stet
+Your answer
 Two appointments overlap
 A step falls during another test
 Your {} comes too soon before your {}
@@ -73,11 +79,11 @@ One leaflet says to drink, and another says not to
 The bowel preparation clashes with another leaflet
 You need another way to get to your {}
 You need another way home from your {}
-The {} leaflet says “{}” {}. That is {}.
+{} says “{}” {}. That is {}.
 With checking in, the {} runs {}.
 The {} itself runs {}.
 Wait after the {}
-The {} leaflet says to wait {} after a test with {}. {}. After the {}, that means waiting until {}.
+{} says to wait {} after a test with {}. {}. After the {}, that means waiting until {}.
 My journey takes {}, so for the {} I would be out {}.
 Away from home
 My journey takes {}, so between the {} and the {} I would not have an hour at home. I would be waiting {}.
@@ -116,21 +122,24 @@ BEGIN:VCALENDAR
 VERSION:2.0
 PRODID:-//Getting Ready//Plan//EN
 END:VCALENDAR
+UID:
 Check in for your {}
-{} leaflet: {}, {}.
 BEGIN:VEVENT
 UID:{}-{}@getting-ready
 DTSTAMP:{}
 DTSTART:{}
 DTEND:{}
 SUMMARY:{}
-DESCRIPTION:{} This is from a sample leaflet. Ask staff about your medicines.
+DESCRIPTION:{} {} Ask staff about your medicines.
 BEGIN:VALARM
 ACTION:DISPLAY
 DESCRIPTION:{}
 TRIGGER:PT0M
 END:VALARM
 END:VEVENT
+This is from a sample leaflet.
+This is from your copy.
+Any leaflet here that is not your copy is a sample.
 {}\r\n
 {}\r\n{}
 
@@ -309,9 +318,6 @@ Keep
 An adult would have to take you {}.
 You could not drive {}.
 
-# views/parts.stet
-{} leaflet
-
 # views/plan.stet
 Nothing clashes
 Your plan
@@ -328,7 +334,6 @@ Still in force:
 
 # views/problem.stet
 none
-Your answer
 
 # views/questions.stet
 waking
@@ -338,9 +343,9 @@ About you
 We only ask what makes a difference to these appointments.
 There is nothing that you have to answer. These appointments need nothing at night or on the way, and you can get home as you like.
 Check my appointments
-Your sleep
 Some of your preparation or travel falls when you may be asleep. Its times can't be changed to suit you, but we can tell you when to set an alarm.
 You can skip this, as you have nothing to do at night or in the hours shown here. If you sleep by day, tell us when.
+Your sleep
 I go to bed at
 I get up at
 Choose two different times.
@@ -354,7 +359,7 @@ On my own, by taxi, bus or on foot
 I will drive myself
 How will you get to your {}, leaving at about {}?
 How will you get home after your {}, at about {}?
-The {} leaflet says: “{}”, {}.
+{} says: “{}”, {}.
 Your ride {}
 Choose how you will get {}.
 Someone to stay with you
@@ -430,6 +435,7 @@ midnight
 am
 pm
 before
+after
 {} ({} the clocks go back)
 at the start of
 on
@@ -442,6 +448,13 @@ hour
 hours
 minute
 minutes
+{} leaflet
+{} leaflet (your copy)
+your
+the {} leaflet
+{} copy of the {} leaflet
+{} sample leaflet
+the sample {} leaflet
 {} before
 the start of the test
 the end of the test
@@ -463,5 +476,4 @@ Go home by taxi, bus or on foot
 Go home
 for a journey of {}
 for
-after
 and

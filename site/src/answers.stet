@@ -4,7 +4,7 @@ import time { Date, TimeOfDay }
 import ./calendar { MinuteOfDay }
 import ./rules/bookings { Booking }
 import ./rules/circumstances { Circumstances, Journey, Ride, Way }
-import ./rules/leaflets { Test }
+import ./rules/leaflets { Leaflet, Test }
 import ./rules/span { hour }
 
 // A date further off than this is more likely a year that's mistyped, or only half typed.
@@ -16,6 +16,7 @@ pub data Entry {
   ride_there: Ride? = none,
   ride_home: Ride? = none,
   will_adult_stay: Bool? = none,
+  her_copy: Leaflet? = none,
 }
 
 pub Entry is Json { ride_home as "ride" }
@@ -28,7 +29,7 @@ pub data Answers {
   journey: Journey = 30,
   has_confirmed_sleep: Bool = false,
   has_confirmed_journey: Bool = false,
-}
+} where entries.all((test, entry) => (entry.her_copy?.test else test) == test)
 
 pub Answers is Json
 
@@ -64,17 +65,27 @@ pub fn Entry.set_ride(edit self, way: Way, ride: Ride) {
 }
 
 pub fn Entry.booking(self, test: Test, today: Date) -> Booking? {
-  claim if result is some(booking) { booking.test == test }
+  claim if result is some(booking) {
+    booking.test == test and booking.her_copy.map(it => it.value) == @her_copy
+  }
 
   if @fault(today) is not none { return none }
-  Booking { test, start: calendar.minute_at(try @date, calendar.minute_of_day(try @time)) }
+  start = calendar.minute_at(try @date, calendar.minute_of_day(try @time))
+  Booking { test, start, her_copy: @her_copy.map(it => Frozen.of(it)) }
 }
+
+pub fn Answers.copy_for(self, test: Test) -> Leaflet? { @entries.get(test)?.her_copy }
 
 // The appointments, earliest first. There are none until all of them are filled in, since a plan
 // that left one out would look safe when it wasn't.
 pub fn Answers.bookings(self, today: Date) -> List<Booking> {
   claim result.is_empty() or result.size == @entries.size
   claim result.is_empty() or every test, _ in @entries { result.any(it => it.test == test) }
+
+  // Each has the copy that she saved, and only has the sample if she saved none.
+  claim every booking in result {
+    booking.leaflet() == (@copy_for(booking.test) else booking.test.sample())
+  }
 
   var found = List<Booking>()
   for test, entry in @entries { found.push(entry.booking(test, today) else return []) }

@@ -35,7 +35,12 @@ view Page() {
     }
   </main>
   <footer class="small-print">
-    "The leaflets here are samples, and this is not medical advice. If your hospital's leaflet or its staff say something different, follow them. What you enter stays in this browser."
+    if patient.answers.entries.any((_, entry) => entry.her_copy is not none) {
+      "Apart from what you have copied in, the leaflets here are samples, and this is not medical advice."
+    } else {
+      "The leaflets here are samples, and this is not medical advice."
+    }
+    " If your hospital's leaflet or its staff say something different, follow them. What you enter stays in this browser."
   </footer>
   <toasts.ToastList/>
   <tooltips.Tooltips/>

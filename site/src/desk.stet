@@ -44,19 +44,23 @@ fn reason(problem: Problem, person: Circumstances) -> Text {
     :clash(task, restriction) => "{words.capitalized(citing(task))}, but {citing(restriction)}."
     :overlap(first, second) => "I have to check in for my {second.test.noun} at {words.clock(second.visit().from)}, but my {first.test.noun} runs until {words.clock(first.end())}."
     :no_time(task, during) => "{words.capitalized(citing(task))}, but I will be having my {during.test.noun} {words.between(during.under_way())}."
-    :spoiled(earlier, later, caution) => "The {later.test.noun} leaflet says to wait {words.length(caution.wait)} after a test with {caution.trace.label}, and my {earlier.test.noun} is closer than that."
+    :spoiled(earlier, later, caution) => "{words.capitalized(words.sample_of(later))} says to wait {words.length(caution.wait)} after a test with {caution.trace.label}, and my {earlier.test.noun} is closer than that."
     :journey(booking, restriction) => "My journey for the {booking.test.noun} takes {words.length(person.journey)}, but {citing(restriction)}."
     :waiting(wait, restriction) => "I would be waiting between my {wait.earlier.test.noun} and my {wait.later.test.noun} {words.between(wait.span())}, but {citing(restriction)}."
     :night(task) => "{words.capitalized(citing(task))}, but I can't get up then."
     :night_out(booking) => "With my journey, the {booking.test.noun} runs {words.between(booking.outing(person.journey))}, but I can't be up then."
     :ride(leg, ride, restriction) => "I would be {words.travelling(leg.way, ride)} {words.link_to_test(leg.way)} my {leg.booking.test.noun}, but {citing(restriction)}."
-    :no_stay(restriction) => "I have no adult to stay with me after my {restriction.booking.test.noun}, but its leaflet says “{restriction.line.words}” {words.between(restriction.span)}."
+    :no_stay(restriction) => "I have no adult to stay with me after my {restriction.booking.test.noun}, but {its_leaflet(restriction.booking)} says “{restriction.line.words}” {words.between(restriction.span)}."
   }
 }
 
 fn citing(instruction: Instruction) -> Text {
   said = instruction.limit()?.label else instruction.line.words
-  "the {instruction.booking.test.noun} leaflet says “{said}” {words.between(instruction.span)}"
+  "{words.leaflet_of(instruction.booking, whose: "my")} says “{said}” {words.between(instruction.span)}"
+}
+
+fn its_leaflet(booking: Booking) -> Text {
+  if booking.her_copy is none { "its leaflet" } else { "my copy of its leaflet" }
 }
 
 fn ask_to_move(bookings: [Booking], proposed: List<Booking>?, today: Date) -> Text {

@@ -9,7 +9,7 @@ import ./words
 
 // One of the two things that can't both happen. It has no leaflet if it's from the person's
 // answers.
-pub data Side { leaflet: Test?, label: Text, span: Span, sentence: Text }
+pub data Side { leaflet: Test?, source: Text = "Your answer", label: Text, span: Span, sentence: Text }
 
 pub data Explanation { title: Text, first: Side, second: Side }
 
@@ -21,7 +21,7 @@ pub fn explain(problem: Problem, person: Circumstances) -> Explanation {
       (Text("A step falls during another test"), quoted(task), under_way(during))
     :spoiled(earlier, later, caution) => (
       "Your {earlier.test.noun} comes too soon before your {later.test.noun}",
-      waiting(earlier, later.test, caution),
+      waiting(earlier, later, caution),
       visit(later),
     )
     :journey(booking, restriction) => (
@@ -70,18 +70,20 @@ fn ride_title(leg: Leg) -> Text {
 }
 
 fn quoted(instruction: Instruction) -> Side {
-  (test, line, span) = (instruction.booking.test, instruction.line, instruction.span)
+  (booking, line, span) = (instruction.booking, instruction.line, instruction.span)
   Side {
-    leaflet: test,
+    leaflet: booking.test,
+    source: words.label(booking),
     label: instruction.limit()?.label else line.words,
     span,
-    sentence: "The {test.noun} leaflet says “{line.words}” {words.interval(instruction.booking.leaflet(), line)}. That is {words.between(span)}.",
+    sentence: "{words.capitalized(words.leaflet_of(booking))} says “{line.words}” {words.interval(booking.leaflet(), line)}. That is {words.between(span)}.",
   }
 }
 
 fn visit(booking: Booking) -> Side {
   Side {
     leaflet: booking.test,
+    source: words.label(booking),
     label: booking.test.title,
     span: booking.visit(),
     sentence: "With checking in, the {booking.test.noun} runs {words.between(booking.visit())}.",
@@ -91,20 +93,22 @@ fn visit(booking: Booking) -> Side {
 fn under_way(booking: Booking) -> Side {
   Side {
     leaflet: booking.test,
+    source: words.label(booking),
     label: booking.test.title,
     span: booking.under_way(),
     sentence: "The {booking.test.noun} itself runs {words.between(booking.under_way())}.",
   }
 }
 
-fn waiting(earlier: Booking, later: Test, caution: Caution) -> Side {
+fn waiting(earlier: Booking, later: Booking, caution: Caution) -> Side {
   until = earlier.end() + caution.wait
   wait = words.length(caution.wait)
   Side {
-    leaflet: later,
+    leaflet: later.test,
+    source: words.sample_label(later),
     label: "Wait after the {earlier.test.noun}",
     span: Span { from: earlier.start, until },
-    sentence: "The {later.noun} leaflet says to wait {wait} after a test with {caution.trace.label}. {caution.reason}. After the {earlier.test.noun}, that means waiting until {words.clock_and_date(until)}.",
+    sentence: "{words.capitalized(words.sample_of(later))} says to wait {wait} after a test with {caution.trace.label}. {caution.reason}. After the {earlier.test.noun}, that means waiting until {words.clock_and_date(until)}.",
   }
 }
 
@@ -122,7 +126,7 @@ fn kept_out(wait: Wait, person: Circumstances) -> Side {
 fn outing(booking: Booking, person: Circumstances) -> Side {
   span = booking.outing(person.journey)
   sentence = "With a journey of {words.length(person.journey)} and checking in, the {booking.test.noun} runs {words.between(span)}."
-  Side { leaflet: booking.test, label: booking.test.title, span, sentence }
+  Side { leaflet: booking.test, source: words.label(booking), label: booking.test.title, span, sentence }
 }
 
 fn sleep(awake: Span, person: Circumstances) -> Side {

@@ -1,8 +1,11 @@
 // The page's clock starts at 9:00 on Monday 1 March 2027, in UTC.
 import clock { FakeClock }
 import test_tabs { BrowserTab, css, open_blank_tab }
+import json
+import time { Date, TimeOfDay }
+import ./answers { Answers, Entry }
 import ./rules/circumstances { Way }
-import ./rules/leaflets { Test }
+import ./rules/leaflets { Leaflet, Test }
 
 pub fn book(tab: BrowserTab, test: Test, date: Str, time: Str) {
   tab.click(test.title)
@@ -41,6 +44,26 @@ pub fn open_outcome(booked: [(Test, Str, Str)], zone: Str = "UTC") -> BrowserTab
   }
 
   tab.click("Check my appointments")
+  tab
+}
+
+// Opens the last step in London, as it was saved by someone who has confirmed her answers and has an
+// adult for every ride and stay. Each appointment is a test, a date and a time.
+pub fn open_saved(booked: [(Test, Str, Str)], copies: [Leaflet]) -> BrowserTab {
+  entries = Map.of(booked, ((test, date, time)) => (test, Entry {
+    date: Date.parse(date),
+    time: TimeOfDay.parse(time),
+    ride_there: :escort,
+    ride_home: :escort,
+    will_adult_stay: true,
+    her_copy: copies.first_where(it => it.test == test),
+  }))
+
+  tab = open_blank_tab()
+  tab.set_time_zone("Europe/London")
+  answers = Answers { entries, has_confirmed_sleep: true, has_confirmed_journey: true }
+  tab.store(:local, "answers", json.encode(answers))
+  tab.visit("/?step=plan")
   tab
 }
 

@@ -19,7 +19,19 @@ pub fn calendar_file(agenda: Agenda, now: Int) -> Text {
     + agenda.trips.flat_map(trip => leaving_event(trip, agenda, now))
     + [Text("END:VCALENDAR")]
 
-  lines.map(line => folded(line)).join("")
+  with_distinct_ids(lines).map(line => folded(line)).join("")
+}
+
+// Copies can ask for the same drink at the same minute, and a calendar keeps one entry for each id.
+fn with_distinct_ids(lines: [Text]) -> List<Text> {
+  var uses = Map<Text, Int>(), distinct = List<Text>()
+  for line in lines {
+    if line.starts_with("UID:") { uses.get_or_insert(line, 0) += 1 }
+    count = uses.get(line) else 1
+    distinct.push(if count == 1 { line } else { line.replace("@", "-{count}@") })
+  }
+
+  distinct
 }
 
 fn period_event(period: Period, now: Int) -> List<Text> {
@@ -55,7 +67,7 @@ fn event(
   note: Text? = none,
 ) -> List<Text> {
   var sentences = sources.map(it => {
-    "{it.booking.test.title} leaflet: {it.line.words}, {words.interval(it.booking.leaflet(), it.line)}."
+    "{words.label(it.booking)}: {it.line.words}, {words.interval(it.booking.leaflet(), it.line)}."
   })
 
   // A phone may show only the start of a description.
@@ -68,7 +80,7 @@ fn event(
     "DTSTART:{stamp(span.from)}",
     "DTEND:{stamp(span.until)}",
     "SUMMARY:{escaped(title)}",
-    "DESCRIPTION:{escaped(sentences.join(" "))} This is from a sample leaflet. Ask staff about your medicines.",
+    "DESCRIPTION:{escaped(sentences.join(" "))} {origin(sources)} Ask staff about your medicines.",
     "BEGIN:VALARM",
     "ACTION:DISPLAY",
     "DESCRIPTION:{escaped(title)}",
@@ -76,6 +88,13 @@ fn event(
     "END:VALARM",
     "END:VEVENT",
   ]
+}
+
+fn origin(sources: [Instruction]) -> Text {
+  copied = sources.count(it => it.booking.her_copy is not none)
+  if copied == 0 { return "This is from a sample leaflet." }
+  if copied == sources.size { return "This is from your copy." }
+  "Any leaflet here that is not your copy is a sample."
 }
 
 fn stamp(minute: Int) -> Text {

@@ -2,6 +2,7 @@
 import time { Date }
 import ./calendar { MinuteOfDay }
 import ./rules/agenda { Period }
+import ./rules/bookings { Booking }
 import ./rules/circumstances { Leg, Ride, Way, ride_matters }
 import ./rules/leaflets { Leaflet, Line }
 import ./rules/span { Span, day, hour }
@@ -76,10 +77,45 @@ pub fn length(minutes: Int) -> Text {
   if minutes < hour { rest } else if minutes % hour == 0 { hours } else { "{hours} {rest}" }
 }
 
+// Where an instruction comes from, as a label.
+pub fn label(booking: Booking) -> Text {
+  title = booking.test.title
+  if booking.her_copy is none { "{title} leaflet" } else { "{title} leaflet (your copy)" }
+}
+
+// The same in a sentence, where `whose` is "your", or "my" to the desk.
+pub fn leaflet_of(booking: Booking, whose: Str = "your") -> Text {
+  noun = booking.test.noun
+  if booking.her_copy is none { "the {noun} leaflet" } else { "{whose} copy of the {noun} leaflet" }
+}
+
+// The waits and the medicines are always the sample's, which has to be said once she has a copy.
+pub fn sample_label(booking: Booking) -> Text {
+  if booking.her_copy is none { label(booking) } else { "{booking.test.title} sample leaflet" }
+}
+
+pub fn sample_of(booking: Booking) -> Text {
+  if booking.her_copy is none {
+    leaflet_of(booking)
+  } else {
+    "the sample {booking.test.noun} leaflet"
+  }
+}
+
+// A leaflet would say "6 days 8 hours before", and not "152 hours before".
+fn distance(minutes: Int) -> Text {
+  rest = minutes % day
+  if minutes < 2 * day or rest == 0 {
+    length(minutes)
+  } else {
+    "{length(minutes - rest)} {length(rest)}"
+  }
+}
+
 // When a line applies, as its leaflet says it.
 pub fn interval(leaflet: Leaflet, line: Line) -> Text {
   from = if line.from < 0 {
-    "{length(-line.from)} before"
+    "{distance(-line.from)} before"
   } else if line.from == 0 {
     "the start of the test"
   } else {
@@ -87,7 +123,7 @@ pub fn interval(leaflet: Leaflet, line: Line) -> Text {
   }
 
   until = if line.until < 0 {
-    "{length(-line.until)} before"
+    "{distance(-line.until)} before"
   } else if line.until == 0 {
     "the test starts"
   } else {
@@ -98,7 +134,7 @@ pub fn interval(leaflet: Leaflet, line: Line) -> Text {
 }
 
 fn after_end(minutes: Int, at_end: Str) -> Text {
-  if minutes == 0 { at_end } else { "{length(minutes)} after" }
+  if minutes == 0 { at_end } else { "{distance(minutes)} after" }
 }
 
 pub table travelling(way: Way, ride: Ride) -> Str {

@@ -22,6 +22,11 @@ test "intervals are counted back from the start, and on from the end" {
     == "from 24 hours before until the test starts"
 }
 
+test "an interval of over two days is counted in days" {
+  intervals = [47 * hour, 2 * day, 2 * day + 1, 6 * day + 8 * hour]
+  expect intervals.map(distance) == ["47 hours", "2 days", "2 days 1 minute", "6 days 8 hours"]
+}
+
 test "no line begins or ends in the middle of its test, which these words couldn't say" {
   for test in Test.all {
     for line in test.sample().lines() {

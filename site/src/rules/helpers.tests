@@ -19,18 +19,26 @@ pub fn accompanied(journey: Journey) -> Circumstances {
   }
 }
 
-// An appointment whose copy is its sample, with these lines added.
-pub fn with_lines(test: Test, start: Int, added: [(Demand, Edge, Edge)]) -> Booking {
+// A copy of the sample, with these lines added.
+pub fn adding(test: Test, added: [(Demand, Edge, Edge)]) -> Leaflet {
   sample = test.sample()
   clauses = sample.clauses + added.map(((demand, from, until)) => Clause { demand, from, until })
-  Booking { test, start, her_copy: Frozen.of(Leaflet { ..sample, clauses }) }
+  Leaflet { ..sample, clauses }
 }
 
-// An appointment whose copy is its sample, with the line at `index` retimed.
-pub fn retimed(test: Test, start: Int, index: Int, from: Edge, until: Edge) -> Booking {
+// A copy of the sample, with the line at `index` retimed.
+pub fn retiming(test: Test, index: Int, from: Edge, until: Edge) -> Leaflet {
   var clauses = copy test.sample().clauses
   clauses[index] = Clause { ..clauses[index], from, until }
-  Booking { test, start, her_copy: Frozen.of(Leaflet { ..test.sample(), clauses }) }
+  Leaflet { ..test.sample(), clauses }
+}
+
+pub fn with_lines(test: Test, start: Int, added: [(Demand, Edge, Edge)]) -> Booking {
+  Booking { test, start, her_copy: Frozen.of(adding(test, added)) }
+}
+
+pub fn retimed(test: Test, start: Int, index: Int, from: Edge, until: Edge) -> Booking {
+  Booking { test, start, her_copy: Frozen.of(retiming(test, index, from, until)) }
 }
 
 // Half hours are counted back from the start if they're negative, and else on from the end.

@@ -1,4 +1,5 @@
 // What a leaflet can say, and the samples, which are made up but follow common hospital advice.
+import json { Json }
 import ./limits { Act, Limit }
 import ./span { day, hour }
 
@@ -130,6 +131,11 @@ pub data Clause { demand: Demand, from: Edge, until: Edge }
 // A sample, or someone's copy of the leaflet that she was sent.
 pub data Leaflet { test: Test, length: Length, check_in: CheckIn, clauses: List<Clause> }
   where clauses.size <= most_clauses and has_fixed_demands(test, clauses)
+
+pub Demand is Json
+pub Edge is Json
+pub Clause is Json
+pub Leaflet is Json
 
 fn has_fixed_demands(test: Test, clauses: [Clause]) -> Bool {
   fixed_demands.all(fixed => clauses.count(it => it.demand == fixed) == times_needed(test, fixed))

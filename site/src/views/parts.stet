@@ -3,6 +3,7 @@ import icons { Drawing, Icon }
 import ../rules/bookings { Instruction }
 import ../rules/leaflets { Test }
 import ../rules/limits { Limit }
+import ../words
 
 pub table picture(test: Test) -> Drawing {
   :blood       => icons.test_tube_diagonal
@@ -32,8 +33,15 @@ pub fn task_picture(task: Instruction) -> Drawing {
   if task.act() == :eat { icons.sandwich } else { icons.glass_water }
 }
 
-pub view LeafletTag(test: Test) {
-  <span class="leaflet-tag test-{test.name}">"{test.title} leaflet"</span>" "
+pub view LeafletTag(test: Test, label: Str) {
+  <span class="leaflet-tag test-{test.name}">{label}</span>" "
+}
+
+// Names each leaflet once, though a copy may have several of these lines.
+pub view Sources(lines: [Instruction]) {
+  for (test, label) in Set.of(lines.map(it => (it.booking.test, words.label(it.booking)))).keys() key test {
+    <LeafletTag test={test} label={label}/>
+  }
 }
 
 pub view TestIcon(test: Test) {

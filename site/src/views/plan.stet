@@ -12,7 +12,7 @@ import ../words
 import ./booking_list { BookingList }
 import ./day_chart { DayChart }
 import ./medicines { Medicines }
-import ./parts { LeafletTag }
+import ./parts { Sources }
 import ./right_now { RightNow }
 import ./timeline { Timeline }
 
@@ -96,7 +96,7 @@ view Day(agenda: Agenda, date: Date) {
           <li>
             "Still in force: " <strong>{period.limit.label}</strong>
             " {words.ending(period, seen_from: day.from)} "
-            for i, source in period.sources key i { <LeafletTag test={source.booking.test}/> }
+            <Sources lines={period.sources}/>
           </li>
         }
       </ul>

@@ -37,9 +37,9 @@ pub view ProblemCard(explanation: Explanation) {
 view Quote(side: Side) {
   <div class="side test-{side.leaflet?.name else "none"}">
     if side.leaflet is some(test) {
-      <LeafletTag test={test}/>
+      <LeafletTag test={test} label={side.source}/>
     } else {
-      <span class="leaflet-tag">"Your answer"</span>
+      <span class="leaflet-tag">{side.source}</span>
     }
     <p>{side.sentence}</p>
   </div>

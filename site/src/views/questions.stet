@@ -135,8 +135,8 @@ fn how_asked(leg: Leg, journey: Journey) -> Text {
 }
 
 fn quoting(instruction: Instruction) -> Text {
-  (test, line) = (instruction.booking.test, instruction.line)
-  "The {test.noun} leaflet says: “{line.words}”, {words.interval(instruction.booking.leaflet(), line)}."
+  (booking, line) = (instruction.booking, instruction.line)
+  "{words.capitalized(words.leaflet_of(booking))} says: “{line.words}”, {words.interval(booking.leaflet(), line)}."
 }
 
 view RideQuestion(leg: Leg, shows_fault: Bool) {

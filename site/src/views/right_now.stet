@@ -3,7 +3,7 @@ import icons { Icon }
 import ../patient
 import ../rules/agenda { Agenda }
 import ../words
-import ./parts { LeafletTag, limit_picture, task_picture }
+import ./parts { Sources, limit_picture, task_picture }
 
 pub view RightNow(agenda: Agenda) {
   now = patient.now
@@ -27,7 +27,7 @@ pub view RightNow(agenda: Agenda) {
           <span>
             <strong>{task.line.words}</strong>
             " by {words.clock_seen_from(now, task.span.until)} "
-            <LeafletTag test={task.booking.test}/>
+            <Sources lines={[task]}/>
           </span>
         </li>
       }
@@ -36,7 +36,7 @@ pub view RightNow(agenda: Agenda) {
           <Icon name={limit_picture(period.limit)}/>
           <span>
             <strong>{period.limit.label}</strong>" {words.ending(period, seen_from: now)} "
-            for i, source in period.sources key i { <LeafletTag test={source.booking.test}/> }
+            <Sources lines={period.sources}/>
           </span>
         </li>
       }

@@ -9,7 +9,7 @@ import ../rules/span { Span }
 import ../rules/trips { Trip }
 import ../rules/verdict { Plan }
 import ../words
-import ./parts { LeafletTag, limit_picture, task_picture }
+import ./parts { Sources, limit_picture, task_picture }
 
 pub view Timeline(agenda: Agenda, day: Span) {
   events = agenda.events().filter(event => day.has(event.minute()))
@@ -57,7 +57,7 @@ view Source(instruction: Instruction, is_overruled: Bool = false) {
   interval = words.interval(instruction.booking.leaflet(), instruction.line)
 
   <p class="source">
-    <LeafletTag test={instruction.booking.test}/>
+    <Sources lines={[instruction]}/>
     if is_overruled and instruction.limit() is some(limit) {
       "“{limit.label}”, {interval}. The stricter rule comes first."
     } else {
@@ -95,9 +95,7 @@ fn limits_going_out(period: Period) -> Bool { period.limit.topic is :home | :tra
 view Ends(period: Period, holding: [Period]) {
   <Row class="all-clear" icon={icons.check} title={period.limit.topic.all_clear}>
     <p class="source">
-      for i, source in period.sources.filter(it => it.span.until == period.span.until) key i {
-        <LeafletTag test={source.booking.test}/>
-      }
+      <Sources lines={period.sources.filter(it => it.span.until == period.span.until)}/>
       "End of “{period.limit.label}”."
     </p>
     if limits_going_out(period) {
