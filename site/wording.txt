@@ -57,6 +57,16 @@ my {} to {}
 The order would be {}.
 Could you move {}?{} If not, what should I do?
 
+# draft.stet
+Fill in every box. Put 0 for none.
+Use whole numbers, such as 1 hour and 30 minutes.
+The test has to take from 5 minutes to 8 hours.
+Checking in can be up to 2 hours before.
+This can be up to 7 days.
+This line has to end after it begins.
+before the test starts
+after the test ends
+
 # examples.stet
 Two leaflets disagree
 One test spoils another
