@@ -122,6 +122,7 @@ Nobody with me
 # patient.stet
 answers
 Your {} has been removed.
+Your {} uses the sample leaflet again.
 Your appointments have their new times.
 Your answers have been cleared.
 Undo
@@ -270,6 +271,12 @@ Your appointments
 When are they?
 Start again
 Continue
+Using your copy
+My leaflet is different: {}
+My leaflet is different
+Use the sample again: {}
+differs-{}
+Use the sample again
 Date
 Date of {}
 Time
@@ -301,6 +308,39 @@ Wait {} after a test with {}. {}.
 Medicines
 or
 Ask the department for advice if you use {}.
+
+# views/leaflet_form.stet
+.leaflet-form [aria-invalid=true]
+line-{}
+Copy your {} leaflet
+Copy what your leaflet says, and not what suits you.
+For a clock time, such as “from midnight”, count the hours to your test, and count them again if it moves. For “until the test is over”, put 0 after the test ends.
+The waits between tests, and the medicines to ask about, stay the sample's.
+Another line
+Add this line
+A leaflet can have up to {} lines besides the visit.
+Cancel
+Save my leaflet
+Drink water
+Be at the hospital
+The test takes
+Check in
+How much
+Line {}: how much
+From the end of the test
+From
+Line {} from
+Until
+Line {} until
+You can change its times, but you can't remove this line.
+Remove line {}: {}
+Remove
+{}: before or after
+days
+hours
+minutes
+numeric
+off
 
 # views/medicines.stet
 Your medicines

@@ -76,6 +76,8 @@ pub fn Entry.booking(self, test: Test, today: Date) -> Booking? {
 
 pub fn Answers.copy_for(self, test: Test) -> Leaflet? { @entries.get(test)?.her_copy }
 
+pub fn Answers.leaflet_for(self, test: Test) -> Leaflet { @copy_for(test) else test.sample() }
+
 // The appointments, earliest first. There are none until all of them are filled in, since a plan
 // that left one out would look safe when it wasn't.
 pub fn Answers.bookings(self, today: Date) -> List<Booking> {

@@ -16,9 +16,7 @@ pub fn script(
   booked = bookings.map(it => "my {it.test.noun} at {words.appointment(it.start, today)}")
   var paragraphs: List<Text> = ["I am ringing about {words.series(booked)}."]
   paragraphs.append(problems.map(problem => reason(problem, person)))
-  if problems.any(it => it.bars_order()) {
-    paragraphs.push(ask_to_move(bookings, proposed, today))
-  }
+  if problems.any(it => it.bars_order()) { paragraphs.push(ask_to_move(bookings, proposed, today)) }
 
   if problems.any(it => it is :journey(_, _) and not it.is_about_timing()) {
     paragraphs.push("No other time would help with my journey. What should I do about it?")

@@ -9,7 +9,13 @@ import ./words
 
 // One of the two things that can't both happen. It has no leaflet if it's from the person's
 // answers.
-pub data Side { leaflet: Test?, source: Text = "Your answer", label: Text, span: Span, sentence: Text }
+pub data Side {
+  leaflet: Test?,
+  source: Text = "Your answer",
+  label: Text,
+  span: Span,
+  sentence: Text,
+}
 
 pub data Explanation { title: Text, first: Side, second: Side }
 
@@ -126,7 +132,13 @@ fn kept_out(wait: Wait, person: Circumstances) -> Side {
 fn outing(booking: Booking, person: Circumstances) -> Side {
   span = booking.outing(person.journey)
   sentence = "With a journey of {words.length(person.journey)} and checking in, the {booking.test.noun} runs {words.between(span)}."
-  Side { leaflet: booking.test, source: words.label(booking), label: booking.test.title, span, sentence }
+  Side {
+    leaflet: booking.test,
+    source: words.label(booking),
+    label: booking.test.title,
+    span,
+    sentence,
+  }
 }
 
 fn sleep(awake: Span, person: Circumstances) -> Side {

@@ -1,7 +1,7 @@
 // The page's clock starts at 9:00 on Monday 1 March 2027, in UTC.
 import clock { FakeClock }
-import test_tabs { BrowserTab, css, open_blank_tab }
 import json
+import test_tabs { BrowserTab, css, open_blank_tab }
 import time { Date, TimeOfDay }
 import ./answers { Answers, Entry }
 import ./rules/circumstances { Way }
@@ -47,17 +47,23 @@ pub fn open_outcome(booked: [(Test, Str, Str)], zone: Str = "UTC") -> BrowserTab
   tab
 }
 
-// Opens the last step in London, as it was saved by someone who has confirmed her answers and has an
-// adult for every ride and stay. Each appointment is a test, a date and a time.
+// Opens the last step in London, as it was saved by someone who has confirmed her answers and has
+// an adult for every ride and stay. Each appointment is a test, a date and a time.
 pub fn open_saved(booked: [(Test, Str, Str)], copies: [Leaflet]) -> BrowserTab {
-  entries = Map.of(booked, ((test, date, time)) => (test, Entry {
-    date: Date.parse(date),
-    time: TimeOfDay.parse(time),
-    ride_there: :escort,
-    ride_home: :escort,
-    will_adult_stay: true,
-    her_copy: copies.first_where(it => it.test == test),
-  }))
+  entries = Map.of(
+    booked,
+    ((test, date, time)) => (
+      test,
+      Entry {
+        date: Date.parse(date),
+        time: TimeOfDay.parse(time),
+        ride_there: :escort,
+        ride_home: :escort,
+        will_adult_stay: true,
+        her_copy: copies.first_where(it => it.test == test),
+      },
+    ),
+  )
 
   tab = open_blank_tab()
   tab.set_time_zone("Europe/London")
@@ -65,6 +71,14 @@ pub fn open_saved(booked: [(Test, Str, Str)], copies: [Leaflet]) -> BrowserTab {
   tab.store(:local, "answers", json.encode(answers))
   tab.visit("/?step=plan")
   tab
+}
+
+// Opens the form for this test's leaflet, makes some changes, and saves it.
+pub fn copy_leaflet(tab: BrowserTab, test: Test, make_changes: fn()) {
+  tab.click("Appointments")
+  tab.click("My leaflet is different: {test.title}")
+  make_changes()
+  tab.click("Save my leaflet")
 }
 
 // Downloads the plan, and gives each entry's lines, unfolded and without their escapes.

@@ -8,7 +8,7 @@ import ./calendar { MinuteOfDay }
 import ./examples { Example }
 import ./rules/bookings { Booking }
 import ./rules/circumstances { Journey, Leg, Ride }
-import ./rules/leaflets { Test }
+import ./rules/leaflets { Leaflet, Test }
 import ./rules/reorder { Diary, Order }
 import ./rules/span { Minute }
 import ./rules/verdict
@@ -80,6 +80,16 @@ pub fn set_date(test: Test, date: Date?) {
 
 pub fn set_time(test: Test, time: TimeOfDay?) {
   change(it => it.entries.get_or_insert(test, Entry {}).time = time)
+}
+
+pub fn save_copy(leaflet: Leaflet) {
+  change(it => it.entries.get_or_insert(leaflet.test, Entry {}).her_copy = copy leaflet)
+}
+
+pub fn use_sample(test: Test) {
+  var rest = copy @answers
+  if edit rest.entries.get(test) is some(entry) { entry.her_copy = none }
+  replace_answers(rest, "Your {test.noun} uses the sample leaflet again.")
 }
 
 pub fn set_ride(leg: Leg, ride: Ride) {

@@ -34,7 +34,9 @@
 
 .entry label { font-size: 0.85rem }
 .entry input { width: 100%; min-width: 0; min-height: 2.6rem; font-size: 1rem }
-.entry-name { display: grid; justify-items: start }
+.entry-name { display: flex; flex-wrap: wrap; align-items: center; gap: 0 0.6rem }
+.leaflet-links { display: flex; flex-wrap: wrap; gap: 0 1.1rem; width: 100% }
+.leaflet-links > :global(button) { min-height: 2.25rem; font-size: 0.85rem }
 .entry-note { grid-column: 3 / -1; margin: 0; font-size: 0.85rem }
 .entry-note:not(.danger) { color: var(--muted-foreground) }
 

@@ -6,12 +6,14 @@ import ../patient
 import ../rules/leaflets { Test }
 import ../words
 import ./leaflet { LeafletButton }
+import ./leaflet_form { LeafletForm }
 import ./parts { TestIcon }
 import ./welcome { Welcome }
 
 pub view Appointments(on.done) {
   // A blank field isn't called a mistake until the person tries to go on.
   var has_tried = false
+  var copying: Test? = none
 
   fn submit() {
     @has_tried = true
@@ -36,7 +38,7 @@ pub view Appointments(on.done) {
       <h2>"When are they?"</h2>
       <ul class="entries">
         for test, entry in patient.answers.entries key test {
-          <EntryRow test={test} entry={entry} shows_fault={@has_tried}/>
+          <EntryRow test={test} entry={entry} shows_fault={@has_tried} on.differ={@copying = test}/>
         }
       </ul>
       <footer>
@@ -44,6 +46,9 @@ pub view Appointments(on.done) {
         <button class="primary">"Continue"<Icon name={icons.arrow_right}/></button>
       </footer>
     </form>
+  }
+  if @copying is some(test) {
+    <LeafletForm key={test} test={test} on.close={@copying = none}/>
   }
 }
 
@@ -59,7 +64,7 @@ view Tile(test: Test) {
   </label>
 }
 
-view EntryRow(test: Test, entry: Entry, shows_fault: Bool) {
+view EntryRow(test: Test, entry: Entry, shows_fault: Bool, on.differ) {
   // The fields hold text, so that a half-deleted date counts as missing. A field that held a Date
   // would keep the old one, and the plan would be made for that.
   date_text = entry.date.map(it => "{it}") else ""
@@ -67,7 +72,35 @@ view EntryRow(test: Test, entry: Entry, shows_fault: Bool) {
 
   <li class="entry">
     <TestIcon test={test}/>
-    <div class="entry-name"><strong>{test.title}</strong><LeafletButton test={test}/></div>
+    <div class="entry-name">
+      <strong>{test.title}</strong>
+      if entry.her_copy is not none { <span class="badge primary">"Using your copy"</span> }
+      <div class="leaflet-links">
+        <LeafletButton test={test}/>
+        <button
+          type="button"
+          class="link"
+          id="differs-{test.name}"
+          aria-label="My leaflet is different: {test.title}"
+          on.click={on.differ()}
+        >
+          "My leaflet is different"
+        </button>
+        if entry.her_copy is not none {
+          <button
+            type="button"
+            class="link"
+            aria-label="Use the sample again: {test.title}"
+            on.click={
+              patient.use_sample(test)
+              Window.focus("differs-{test.name}")
+            }
+          >
+            "Use the sample again"
+          </button>
+        }
+      </div>
+    </div>
     <label>
       "Date"
       <input

@@ -18,7 +18,9 @@ pub view Medicines(bookings: [Booking]) {
         if asking.is_empty() { continue }
         <li>
           "{words.capitalized(medicine.label)} "
-          for booking in asking key booking.test { <LeafletTag test={booking.test} label={words.sample_label(booking)}/> }
+          for booking in asking key booking.test {
+            <LeafletTag test={booking.test} label={words.sample_label(booking)}/>
+          }
         </li>
       }
     </ul>

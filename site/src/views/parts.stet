@@ -39,7 +39,8 @@ pub view LeafletTag(test: Test, label: Str) {
 
 // Names each leaflet once, though a copy may have several of these lines.
 pub view Sources(lines: [Instruction]) {
-  for (test, label) in Set.of(lines.map(it => (it.booking.test, words.label(it.booking)))).keys() key test {
+  for (test, label) in Set.of(lines.map(it => (it.booking.test, words.label(it.booking)))).keys()
+      key test {
     <LeafletTag test={test} label={label}/>
   }
 }
