@@ -301,8 +301,12 @@ Read leaflet: {}
 Read leaflet
 {} leaflet
 Close
-Sample leaflet. Allow {} for the test.
+For staff to compare with the leaflets that were sent
+Your copy.
+Sample leaflet.
+Allow {} for the test.
 What to do
+The waits between tests, and the medicines to ask about, stay the sample's.
 Other tests
 Wait {} after a test with {}. {}.
 Medicines

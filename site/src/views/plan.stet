@@ -11,6 +11,7 @@ import ../rules/verdict { Plan }
 import ../words
 import ./booking_list { BookingList }
 import ./day_chart { DayChart }
+import ./leaflet { PrintedCopies }
 import ./medicines { Medicines }
 import ./parts { Sources }
 import ./right_now { RightNow }
@@ -49,6 +50,7 @@ pub view PlanScreen(plan: Plan) {
   </div>
   <Warnings agenda={@agenda}/>
   for date in dates_of(@agenda) { <Day agenda={@agenda} date={date}/> }
+  <PrintedCopies/>
 }
 
 fn download_reminders(agenda: Agenda) {

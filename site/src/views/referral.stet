@@ -7,6 +7,7 @@ import ../patient
 import ../rules/problems { Problem, in_past_problems }
 import ../steps { Step }
 import ../words
+import ./leaflet { PrintedCopies }
 import ./medicines { Medicines }
 import ./orders { Orders }
 import ./problem { ProblemCard }
@@ -55,6 +56,7 @@ pub view Referral(problems: [Problem]) {
     <ProblemCard explanation={explanations.explain(problem, patient.person)}/>
   }
   <Medicines bookings={patient.bookings}/>
+  <PrintedCopies/>
 }
 
 view PastProblems(problems: [Problem]) {
