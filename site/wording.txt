@@ -74,7 +74,9 @@ Three tests that fit
 
 # explanations.stet
 Your answer
+Two lines of your copy clash
 Two appointments overlap
+A step falls during its own test
 A step falls during another test
 Your {} comes too soon before your {}
 You would be travelling when you have to be at home
@@ -429,6 +431,10 @@ sorting out
 Ring the booking desk first
 These instructions can't all be followed. Please don't choose between them yourself. That is for staff to decide.
 Why, in detail
+Check your copy of the {} leaflet.
+Its lines clash with each other, or with the test itself. If it says just what the leaflet that you were sent says, ring the desk.
+Check my copy: {}
+Check my copy
 your {} at {}
 is over. You can untick it to plan the rest.
 are over. You can untick them to plan the rest.

@@ -21,8 +21,12 @@ pub data Explanation { title: Text, first: Side, second: Side }
 
 pub fn explain(problem: Problem, person: Circumstances) -> Explanation {
   (title, first, second) = match problem {
+    :clash(task, restriction) if task.booking == restriction.booking and not task.is_visit() =>
+      (Text("Two lines of your copy clash"), quoted(task), quoted(restriction))
     :clash(task, restriction) => (clash_title(task), quoted(task), quoted(restriction))
     :overlap(first, second) => (Text("Two appointments overlap"), visit(first), visit(second))
+    :no_time(task, during) if task.booking == during =>
+      (Text("A step falls during its own test"), quoted(task), under_way(during))
     :no_time(task, during) =>
       (Text("A step falls during another test"), quoted(task), under_way(during))
     :spoiled(earlier, later, caution) => (

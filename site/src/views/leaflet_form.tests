@@ -184,6 +184,58 @@ test "bowel preparation and the limits on travel can't be removed, or added to a
     == kept.filter(it => it.contains("driving"))
 }
 
+test "a copy that clashes with itself is saved and referred, and she's told to check it" {
+  tab = open_june([(:bone, 15, "11:00")])
+  copy_leaflet(tab, :bone, () => {
+    add_line(tab, "Drink water")
+    tab.type("Line 1: how much", "750 ml")
+    retime(tab, "1 from", hours: 1)
+    retime(tab, "1 until", minutes: 30)
+  })
+
+  plan: List<Text> = ["Tuesday 15 June", "10:00 am", "Drink 750 ml of water by 10:30 am"]
+  expect rows(tab, ".task") == plan
+  copy_leaflet(tab, :bone, () => {
+    add_line(tab, "Nothing to drink")
+    retime(tab, "2 from", hours: 2)
+    tab.type("Line 2 until: before or after", "after the test ends")
+  })
+
+  tab.click("Your plan")
+  tab.reload()
+  expect tab.texts(css(".verdict, .faulty strong, .script strong, .orders, .problem h3")) == [
+    "1 thing needs sorting out",
+    "Check your copy of the bone density scan leaflet.",
+    "I can't follow all of this. What should I do?",
+    "Two lines of your copy clash",
+  ]
+  tab.click("Check my copy: Bone density scan")
+  tab.click("Remove line 2: Nothing to drink")
+  tab.click("Save my leaflet")
+  expect tab.is_focused(css("main")) and rows(tab, ".task") == plan
+}
+
+test "a copy that clashes with its own test gets no order, even for another problem" {
+  (line, title) = each(
+    ("Drink water", "A step falls during its own test"),
+    ("Stay at home", "An appointment falls when you have to be at home"),
+  )
+
+  tab = open_june([(:abdomen, 15, "10:00"), (:pelvis, 15, "11:00"), (:bone, 17, "11:00")])
+  expect tab.count(css(".orders")) == 1 and tab.count(css(".faulty")) == 0
+  copy_leaflet(tab, :bone, () => {
+    add_line(tab, line)
+    tab.type("Line 1 until: before or after", "after the test ends")
+  })
+
+  tab.click("Your plan")
+  expect tab.texts(css(".faulty strong, .orders, .problem h3")) == [
+    "Check your copy of the bone density scan leaflet.",
+    "One leaflet says to drink, and another says not to",
+    title,
+  ]
+}
+
 test "a meal that's most of a week before its test gets an alarm, or a referral" {
   tab = open_june([(:bone, 22, "11:00")])
   copy_leaflet(tab, :bone, () => {

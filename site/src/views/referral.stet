@@ -4,10 +4,12 @@ import widgets/toasts
 import ../desk
 import ../explanations
 import ../patient
+import ../rules/leaflets { Test }
 import ../rules/problems { Problem, in_past_problems }
 import ../steps { Step }
 import ../words
 import ./leaflet { PrintedCopies }
+import ./leaflet_form { LeafletForm }
 import ./medicines { Medicines }
 import ./orders { Orders }
 import ./problem { ProblemCard }
@@ -35,6 +37,9 @@ pub view Referral(problems: [Problem]) {
       "These instructions can't all be followed. Please don't choose between them yourself. That is for staff to decide."
     </p>
   </header>
+  for test in Set.of(problems.filter_map(it => it.faulty_copy()?.test)).keys() {
+    <FaultyCopy test={test}/>
+  }
   <PastProblems problems={problems}/>
   <div class="overview">
     <Script
@@ -57,6 +62,30 @@ pub view Referral(problems: [Problem]) {
   }
   <Medicines bookings={patient.bookings}/>
   <PrintedCopies/>
+}
+
+// No other referral invites her to change a leaflet, since she might change it to suit herself.
+view FaultyCopy(test: Test) {
+  var is_open = false
+
+  <section class="panel notice faulty">
+    <p>
+      <strong>"Check your copy of the {test.noun} leaflet."</strong>
+      " Its lines clash with each other, or with the test itself. If it says just what the leaflet that you were sent says, ring the desk."
+    </p>
+    <button aria-label="Check my copy: {test.title}" on.click={@is_open = true}>
+      "Check my copy"
+    </button>
+  </section>
+  if @is_open {
+    <LeafletForm
+      test={test}
+      on.close={
+        @is_open = false
+        steps.show_top()
+      }
+    />
+  }
 }
 
 view PastProblems(problems: [Problem]) {
