@@ -2,13 +2,18 @@
 import json { Json }
 import time { Date, TimeOfDay }
 import ./calendar { MinuteOfDay }
-import ./rules/bookings { Booking }
+import ./rules/bookings { Booking, Instruction }
 import ./rules/circumstances { Circumstances, Journey, Ride, Way }
-import ./rules/leaflets { Leaflet, Test }
+import ./rules/leaflets { Leaflet, Offset, Test }
 import ./rules/span { hour }
 
 // A date further off than this is more likely a year that's mistyped, or only half typed.
 const furthest_days = 2 * 366
+
+// The hours that she was asked about end this long after this time, on her appointment's date.
+pub data StayHours { start: TimeOfDay, minutes: Offset }
+
+pub StayHours is Json
 
 pub data Entry {
   date: Date? = none,
@@ -17,6 +22,7 @@ pub data Entry {
   ride_home: Ride? = none,
   will_adult_stay: Bool? = none,
   her_copy: Leaflet? = none,
+  stay_hours: StayHours? = none,
 }
 
 pub Entry is Json { ride_home as "ride" }
@@ -52,9 +58,54 @@ pub fn Entry.move_to(edit self, date: Date?) {
     @ride_there = none
     @ride_home = none
     @will_adult_stay = none
+    @stay_hours = none
   }
 
   @date = date
+}
+
+pub fn Entry.set_time(edit self, test: Test, time: TimeOfDay?) {
+  // A new time never changes which hours she said yes to.
+  claim if @will_adult_stay == true { @agreed_hours(test) == old @agreed_hours(test) }
+
+  if @will_adult_stay == true {
+    @stay_hours = @agreed_hours(test)
+    if @stay_hours is none { @will_adult_stay = none }
+  }
+
+  @time = time
+}
+
+pub fn Entry.set_stay(edit self, stay: Instruction, will_stay: Bool) {
+  @will_adult_stay = will_stay
+  @stay_hours = StayHours { start: calendar.time_at(stay.booking.start), minutes: stay.line.until }
+}
+
+// An example or an older page saved no hours with its "Yes", which was to the sample's at that
+// time.
+fn Entry.agreed_hours(self, test: Test) -> StayHours? {
+  if @stay_hours is some(hours) { return hours }
+  line = try test.sample().lines().first_where(it => it.rule == :limit(:escorted))
+  StayHours { start: try @time, minutes: line.until }
+}
+
+fn Entry.agreed_until(self, test: Test) -> Int? {
+  hours = try @agreed_hours(test)
+  calendar.minute_at(try @date, calendar.minute_of_day(hours.start)) + hours.minutes
+}
+
+// Her answer, unless it was a "Yes" to hours that ended sooner than they now do.
+pub fn Entry.will_stay(self, test: Test) -> Bool? {
+  claim result is none or result == @will_adult_stay
+  claim if @placed(test)?.stay() is some(stay) and @will_adult_stay == true {
+    (result == true) == (@agreed_until(test) is some(until) and stay.span.until <= until)
+  }
+
+  claim if @will_adult_stay == false { result == false }
+
+  if @will_adult_stay != true { return @will_adult_stay }
+  stay = try @placed(test)?.stay()
+  if stay.span.until <= try @agreed_until(test) { true } else { none }
 }
 
 pub fn Entry.set_ride(edit self, way: Way, ride: Ride) {
@@ -69,7 +120,10 @@ pub fn Entry.booking(self, test: Test, today: Date) -> Booking? {
     booking.test == test and booking.her_copy.map(it => it.value) == @her_copy
   }
 
-  if @fault(today) is not none { return none }
+  if @fault(today) is none { @placed(test) } else { none }
+}
+
+fn Entry.placed(self, test: Test) -> Booking? {
   start = calendar.minute_at(try @date, calendar.minute_of_day(try @time))
   Booking { test, start, her_copy: @her_copy.map(it => Frozen.of(it)) }
 }
@@ -98,7 +152,7 @@ pub fn Answers.rebook(edit self, bookings: [Booking]) {
   for booking in bookings {
     edit entry = @entries.get_or_insert(booking.test, Entry {})
     entry.move_to(calendar.date_at(booking.start))
-    entry.time = calendar.time_at(booking.start)
+    entry.set_time(booking.test, calendar.time_at(booking.start))
   }
 }
 
@@ -112,14 +166,14 @@ pub fn Answers.circumstances(self, bookings: [Booking]) -> Circumstances {
   }
 
   claim every test: Test {
-    result.stays.get(test) == @entries.get(test)?.will_adult_stay
+    result.stays.get(test) == @entries.get(test)?.will_stay(test)
   }
 
   var rides = Map<(Test, Way), Ride>(), stays = Map<Test, Bool>()
   for test, entry in @entries {
     if entry.ride_there is some(ride) { rides[(test, :there)] = ride }
     if entry.ride_home is some(ride) { rides[(test, :home)] = ride }
-    if entry.will_adult_stay is some(will_stay) { stays[test] = will_stay }
+    if entry.will_stay(test) is some(will_stay) { stays[test] = will_stay }
   }
 
   dates = calendar.dates_near(bookings)

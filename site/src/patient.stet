@@ -6,7 +6,7 @@ import widgets/toasts
 import ./answers { Answers, Entry }
 import ./calendar { MinuteOfDay }
 import ./examples { Example }
-import ./rules/bookings { Booking }
+import ./rules/bookings { Booking, Instruction }
 import ./rules/circumstances { Journey, Leg, Ride }
 import ./rules/leaflets { Leaflet, Test }
 import ./rules/reorder { Diary, Order }
@@ -79,7 +79,7 @@ pub fn set_date(test: Test, date: Date?) {
 }
 
 pub fn set_time(test: Test, time: TimeOfDay?) {
-  change(it => it.entries.get_or_insert(test, Entry {}).time = time)
+  change(it => it.entries.get_or_insert(test, Entry {}).set_time(test, time))
 }
 
 pub fn save_copy(leaflet: Leaflet) {
@@ -96,8 +96,8 @@ pub fn set_ride(leg: Leg, ride: Ride) {
   change(it => it.entries.get_or_insert(leg.booking.test, Entry {}).set_ride(leg.way, ride))
 }
 
-pub fn set_stay(test: Test, will_stay: Bool) {
-  change(it => it.entries.get_or_insert(test, Entry {}).will_adult_stay = will_stay)
+pub fn set_stay(stay: Instruction, will_stay: Bool) {
+  change(it => it.entries.get_or_insert(stay.booking.test, Entry {}).set_stay(stay, will_stay))
 }
 
 pub fn set_bedtime(bedtime: MinuteOfDay) { change(it => it.bedtime = bedtime) }

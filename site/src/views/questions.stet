@@ -182,7 +182,7 @@ view StayQuestion(stay: Instruction, shows_fault: Bool) {
             id="stay-{test.name}-{will_stay}"
             name="stay-{test.name}"
             checked={chosen == will_stay}
-            on.change={patient.set_stay(test, will_stay)}
+            on.change={patient.set_stay(stay, will_stay)}
           />
           if will_stay {
             "Yes, an adult will stay with me"

@@ -1,5 +1,5 @@
 import test_tabs { BrowserTab, css, open_blank_tab, open_tab, role, wait }
-import ../helpers { book, calendar_entries, enter, june, open_outcome }
+import ../helpers { book, calendar_entries, copy_leaflet, enter, june, open_outcome, open_saved }
 import ../rules/leaflets { Test }
 
 with test_tabs
@@ -239,15 +239,86 @@ test "there's no plan with sedation until she says that an adult will stay with 
   expect tab.texts(css("h1")) == ["One more question"]
 }
 
-test "each test with sedation has its own answer, which a new time on the same day keeps" {
+test "each test with sedation has its own answer, which an earlier time on the same day keeps" {
   tab = open_outcome([(:gastroscopy, "2027-03-10", "14:00"), (:colonoscopy, "2027-03-17", "14:00")])
   tab.click("Appointments")
-  tab.type("Time of gastroscopy", "15:00")
+  tab.type("Time of gastroscopy", "13:00")
   tab.type("Date of colonoscopy", "2027-03-18")
   tab.click("Continue")
   expect tab.is_checked(css("#stay-gastroscopy-true"))
   expect tab.count(css(".stay-colonoscopy")) == 1
     and tab.count(css(".stay-colonoscopy :checked")) == 0
+}
+
+// Moves the gastroscopy, and gives the heading of the last step.
+fn heading_at(tab: BrowserTab, time: Str) -> List<Text> {
+  tab.click("Appointments")
+  tab.type("Time of gastroscopy", time)
+  tab.click("Your plan")
+  tab.texts(css("h1"))
+}
+
+test "who will stay is asked again whenever a new time ends the hours later than she said yes to"
+    with Clock = june() {
+  // An older page saved her "Yes" without its hours.
+  booked: List<(Test, Str, Str)> = [(:gastroscopy, "2027-06-15", "14:00")]
+  tab = if each(true, false) {
+    open_saved(booked, [])
+  } else {
+    open_outcome(booked, zone: "Europe/London")
+  }
+
+  expect heading_at(tab, "13:00") == ["Your plan"]
+  expect heading_at(tab, "") == ["First, your appointments"]
+  expect heading_at(tab, "14:00") == ["Your plan"]
+  expect heading_at(tab, "14:01") == ["One more question"]
+  expect heading_at(tab, "15:00") == ["One more question"]
+  tab.reload()
+  tab.click("Say whether an adult will stay")
+  expect tab.has_text(css(".stay-gastroscopy legend"), "until 4:30 pm on Wednesday 16 June?")
+  expect tab.count(css(".stay-gastroscopy :checked")) == 0
+  expect heading_at(tab, "14:00") == ["Your plan"]
+  expect heading_at(tab, "15:00") == ["One more question"]
+  tab.click("Say whether an adult will stay")
+  tab.click("Yes, an adult will stay with me")
+  expect heading_at(tab, "15:00") == ["Your plan"]
+}
+
+test "who will stay is asked again when her copy ends the hours later" with Clock = june() {
+  tab = open_saved([(:gastroscopy, "2027-06-15", "14:00")], [])
+  copy_leaflet(tab, :gastroscopy, () => {
+    tab.type("The test takes: hours", "2")
+    tab.type("The test takes: minutes", "0")
+    tab.type("Line 4 until: hours", "48")
+  })
+
+  tab.click("Your plan")
+  tab.click("Say whether an adult will stay")
+  expect tab.has_text(css(".stay-gastroscopy legend"), "until 4:00 pm on Thursday 17 June?")
+  tab.click("Yes, an adult will stay with me")
+  tab.click("Check my appointments")
+  expect tab.texts(css(".moment:has(.topic-food) time, .event.topic-food .headline"))
+    == ["8:00 am", "No food until 4:00 pm"]
+}
+
+test "going back to the sample asks again, if she only said yes to her copy's shorter hours" {
+  tab = open_outcome([(:gastroscopy, "2027-03-10", "14:00")])
+  copy_leaflet(tab, :gastroscopy, () => tab.type("Line 4 until: hours", "12"))
+  tab.click("About you")
+  expect tab.is_checked("Yes, an adult will stay with me")
+  tab.click("No, nobody can stay until then")
+  tab.click("Yes, an adult will stay with me")
+  tab.click("Appointments")
+  tab.click("Use the sample again: Gastroscopy")
+  tab.click("Your plan")
+  expect tab.texts(css(".notice a")) == ["Say whether an adult will stay"]
+}
+
+test "an order that's later on the same day asks again who will stay" {
+  tab = open_outcome([(:gastroscopy, "2027-03-10", "14:00"), (:bone, "2027-03-10", "14:00")])
+  expect tab.texts(css(".moved span:not([class])")) == ["3:00 pm on Wednesday 10 March"]
+  tab.click("The desk agreed to these times")
+  expect tab.texts(css(".notice a")) == ["Say whether an adult will stay"]
 }
 
 test "one tab confirms only what it asked, and keeps what another has entered" {
