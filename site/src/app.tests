@@ -3,8 +3,10 @@ import test_tabs { BrowserTab, css, open_blank_tab, open_tab }
 import time { Date }
 import ./calendar
 import ./examples { Example }
-import ./helpers { book, open_outcome }
-import ./rules/leaflets { Medicine, Test }
+import ./helpers { book, open_outcome, open_saved }
+import ./rules/helpers as rule_helpers { adding }
+import ./rules/leaflets { Demand, Edge, Medicine, Test }
+import ./rules/span
 
 with test_tabs
 
@@ -54,11 +56,24 @@ test "no leaflet's own words speak of medicines" {
   }
 }
 
+test "nor can any line of a copy" (demand: Demand) { expect not names_medicine(demand.words()) }
+
 test "ten tests at one time can still be put in an order that gives a plan" {
   set_time_limit(120s)
   tab = open_every_clash()
   tab.click("The desk agreed to these times")
   expect tab.count(css(".problem")) == 0 and tab.count(css(".verdict.danger")) == 0
+}
+
+test "ten copies of twelve lines, which reach a week each way, can be put in order too" {
+  set_time_limit(120s)
+  week = (Demand.limit(:no_caffeine), Edge.before(7 * span.day), Edge.after(7 * span.day))
+  copies = Test.all.map(it => adding(it, List.filled(12 - it.sample().clauses.size, week)))
+  tab = open_saved(Test.all.map(test => (test, "2027-03-17", "09:00")), copies)
+  tab.click("The desk agreed to these times")
+  expect tab.count(css(".problem")) == 0 and tab.count(css(".verdict.danger")) == 0
+  tab.click("Appointments")
+  expect tab.count(css(".entry .badge")) == 10
 }
 
 test "there's no plan while the hours of sleep make no sense" {

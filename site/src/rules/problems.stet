@@ -68,7 +68,7 @@ fn do_clash(task: Instruction, restriction: Instruction) -> Bool {
   restriction.rules_out(task.act()) and restriction.span.overlaps(task.span)
 }
 
-fn clashes(bookings: [Booking]) -> List<Problem> {
+pub fn clashes(bookings: [Booking]) -> List<Problem> {
   claim result.is_empty() == safety.has_no_clash(bookings)
   claim result.all(it => it.bars_order())
 

@@ -2,7 +2,7 @@
 // `Order.checked` decides, by the same rules that judge a person's own appointments.
 import ./bookings { Booking }
 import ./circumstances { Circumstances }
-import ./problems { Problem, find_problems, waits_away }
+import ./problems { Problem, clashes, find_problems, waits_away }
 import ./safety
 import ./span { Minute, day, hour }
 
@@ -79,8 +79,11 @@ pub fn suggest(bookings: [Booking], person: Circumstances, diary: Diary) -> List
   if found.any(it => it.faulty_copy() is not none) { return [] }
 
   troubles = found.map(it => it.tests()).filter(it => not it.is_empty())
-  movable =
-    bookings.filter(it => can_move(it, diary.now) and troubles.any(tests => tests.has(it.test)))
+
+  // One that no time suits, even by itself, would otherwise be tried again in every choice.
+  movable = bookings
+    .filter(it => can_move(it, diary.now) and troubles.any(tests => tests.has(it.test)))
+    .filter(it => best_slot(it, [], person, diary) is not none)
 
   for count in 1..=movable.size {
     options = choices(movable, count)
@@ -174,15 +177,24 @@ fn best_slot(booking: Booking, others: [Booking], person: Circumstances, diary: 
     .map(start => Booking { ..booking, start })
 
   sleeper = Circumstances { ..person, can_get_up: false }
-  candidates.first_where(it => works([it], sleeper) and fits(it, others, person))
-    else candidates.first_where(it => works([it], person) and fits(it, others, person))
+  candidates.first_where(
+    it => may_fit(it, others) and works([it], sleeper) and fits(it, others, person)
+  )
+    else candidates.first_where(
+      it => may_fit(it, others) and works([it], person) and fits(it, others, person)
+    )
+}
+
+// This is quick, and rules out most times when a copy's lines run for days.
+fn may_fit(booking: Booking, others: [Booking]) -> Bool {
+  others.all(other => not other.visit().overlaps(booking.visit()))
+    and others.all(other => clashes([booking, other]).is_empty())
 }
 
 // Only a wait away from home can involve three appointments, so the rest are tried a pair at a
 // time.
 fn fits(booking: Booking, others: [Booking], person: Circumstances) -> Bool {
-  others.all(other => not other.visit().overlaps(booking.visit()))
-    and others.all(other => works([booking, other], person))
+  others.all(other => works([booking, other], person))
     and waits_away([booking] + others, person.journey).is_empty()
 }
 
