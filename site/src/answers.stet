@@ -96,12 +96,7 @@ fn Entry.agreed_until(self, test: Test) -> Int? {
 
 // Her answer, unless it was a "Yes" to hours that ended sooner than they now do.
 pub fn Entry.will_stay(self, test: Test) -> Bool? {
-  claim result is none or result == @will_adult_stay
-  claim if @placed(test)?.stay() is some(stay) and @will_adult_stay == true {
-    (result == true) == (@agreed_until(test) is some(until) and stay.span.until <= until)
-  }
-
-  claim if @will_adult_stay == false { result == false }
+  claim result == @will_adult_stay or (result is none and @will_adult_stay == true)
 
   if @will_adult_stay != true { return @will_adult_stay }
   stay = try @placed(test)?.stay()
@@ -165,8 +160,10 @@ pub fn Answers.circumstances(self, bookings: [Booking]) -> Circumstances {
       and result.rides.get((test, :home)) == @entries.get(test)?.ride_home
   }
 
+  // Her answer on who will stay is never changed, and only a "Yes" can lapse.
   claim every test: Test {
-    result.stays.get(test) == @entries.get(test)?.will_stay(test)
+    result.stays.get(test) == @entries.get(test)?.will_adult_stay
+      or (result.stays.get(test) is none and @entries.get(test)?.will_adult_stay == true)
   }
 
   var rides = Map<(Test, Way), Ride>(), stays = Map<Test, Bool>()

@@ -9,6 +9,7 @@ pub data Booking { test: Test, start: Minute, her_copy: Frozen<Leaflet>? = none 
   where (her_copy?.test else test) == test
 
 pub fn Booking.leaflet(self) -> read Leaflet {
+  claim result.test == @test
   claim result == if @her_copy is some(leaflet) { leaflet.value } else { @test.sample() }
 
   if @her_copy is some(leaflet) { leaflet.value } else { @test.sample() }

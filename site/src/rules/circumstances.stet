@@ -2,6 +2,7 @@
 import ./bookings { Booking, Instruction, instructions_for }
 import ./leaflets { Test }
 import ./limits { Act }
+import ./problems
 import ./safety
 import ./span { Span, hour }
 import ./trips { comes_from_home, waits_for }
@@ -66,23 +67,28 @@ pub fn journey_matters(bookings: [Booking], person: Circumstances) -> Bool {
     or every booking in bookings { safety.can_go_out(bookings, booking, longest_journey) }
 
   claim result or safety.can_wait(bookings, longest_journey)
+  claim result
+    or safety.can_wake_for_visits(bookings, Circumstances { ..person, journey: longest_journey })
+
   claim result or every minute: Int { safety.may_travel(bookings, none, minute) }
 
   may_be_early = bookings.any(it => it.outing(longest_journey).falls_in(person.nights))
   if may_be_early and not person.can_get_up { return true }
 
-  instructions = instructions_for(bookings)
-  may_be_kept_out = waits_for(bookings, longest_journey).any(wait => {
-    instructions.any(it => it.rules_out(:attend) and it.span.overlaps(wait.span()))
-  })
+  if may_be_kept_out(bookings) { return true }
 
-  if may_be_kept_out { return true }
-
-  instructions.any(it => {
+  instructions_for(bookings).any(it => {
     is_awkward = not (it.is_visit() or it.is_about(:food) or it.is_about(:drink))
     is_awkward
       and bookings.any(booking => booking.visit().widened(longest_journey).overlaps(it.span))
   })
+}
+
+fn may_be_kept_out(bookings: [Booking]) -> Bool {
+  claim result or safety.can_wait(bookings, longest_journey)
+
+  at_home = problems.groundings(bookings)
+  waits_for(bookings, longest_journey).any(wait => at_home.any(it => it.span.overlaps(wait.span())))
 }
 
 pub fn legs_of(bookings: [Booking]) -> List<Leg> {

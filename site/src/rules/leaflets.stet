@@ -160,11 +160,34 @@ fn Leaflet.visit(self) -> Line {
 }
 
 pub fn Leaflet.lines(self) -> List<Line> {
+  claim terminates
+  claim result.any(
+    it => it.rule == :task(:attend) and it.from == -@check_in and it.until == @length
+  )
+
+  // Each of its clauses is there, at exactly its distance from the start or the end, and no other.
+  claim result.size == @clauses.size + 1
+  claim every i, clause in @clauses {
+    result[i + 1].rule == clause.demand.rule()
+      and result[i + 1].from == clause.from.offset(@length)
+      and result[i + 1].until == clause.until.offset(@length)
+  }
+
+  claim result.any(it => it.rule == :limit(:escorted)) == leaves(@test, :sedation)
   claim every line in result {
     if line.rule is :limit(limit) and limit.topic == :travel { line.from == @length }
   }
 
   [@visit()] + @preparation()
+}
+
+// No copy loses a litre of bowel preparation or a limit on travel, and none gains one.
+pub proof fn keeps_fixed_lines(leaflet: Leaflet) {
+  spec litres = if leaflet.test == :colonoscopy { 1 } else { 0 }
+  claim leaflet.clauses.count(it => it.demand == :first_litre) == litres
+  claim leaflet.clauses.count(it => it.demand == :second_litre) == litres
+  claim leaflet.clauses.any(it => it.demand == :limit(:escorted)) == leaves(leaflet.test, :sedation)
+  claim leaflet.clauses.any(it => it.demand == :limit(:no_driving)) == (leaflet.test == :eyes)
 }
 
 pub fn Leaflet.preparation(self) -> List<Line> { @clauses.map(it => it.line(@length)) }

@@ -145,6 +145,20 @@ fn spoiled_after(earlier: Booking, bookings: [Booking]) -> List<Problem> {
     .flat_map(later => spoiled_by(earlier, later))
 }
 
+// The restrictions that keep her at home.
+pub fn groundings(bookings: [Booking]) -> List<Instruction> {
+  claim every minute: Int {
+    safety.is_forbidden(bookings, :attend, minute) == result.any(it => it.span.has(minute))
+  }
+
+  instructions_for(bookings).filter(it => it.rules_out(:attend))
+}
+
+proof fn outing_is_clear(bookings: [Booking], booking: Booking, journey: Journey) {
+  claim safety.can_go_out(bookings, booking, journey)
+    == groundings(bookings).all(it => not it.span.overlaps(booking.visit().widened(journey)))
+}
+
 // A restriction that reaches the visit itself is a clash, and isn't reported twice.
 fn journeys(booking: Booking, bookings: [Booking], minutes: Journey) -> List<Problem> {
   claim if safety.can_go_out(bookings, booking, 0) {
@@ -152,16 +166,9 @@ fn journeys(booking: Booking, bookings: [Booking], minutes: Journey) -> List<Pro
   }
 
   visit = booking.visit()
-  grounding = instructions_for(bookings).filter(it => it.rules_out(:attend))
-  prove every minute: Int {
-    safety.is_forbidden(bookings, :attend, minute) == grounding.any(it => it.span.has(minute))
-  }
-
-  prove if safety.can_go_out(bookings, booking, 0) {
-    grounding.all(it => not it.span.overlaps(visit))
-  }
-
-  grounding
+  proof outing_is_clear(bookings, booking, 0)
+  proof outing_is_clear(bookings, booking, minutes)
+  groundings(bookings)
     .filter(it => it.span.overlaps(visit.widened(minutes)) and not it.span.overlaps(visit))
     .map(restriction => Problem.journey(booking, restriction))
 }
@@ -173,14 +180,44 @@ pub fn waits_away(bookings: [Booking], journey: Journey) -> List<Problem> {
     result.is_empty() == safety.can_wait(bookings, journey)
   }
 
-  instructions_for(bookings)
-    .filter(it => it.rules_out(:attend))
-    .filter(it => not bookings.any(booking => booking.visit().widened(journey).overlaps(it.span)))
-    .filter_map(restriction => {
-      wait =
-        try waits_for(bookings, journey).first_where(it => it.span().overlaps(restriction.span))
-      Problem.waiting(wait, restriction)
-    })
+  (at_home, waits) = (groundings(bookings), waits_for(bookings, journey))
+  between = at_home.filter(
+    it => not bookings.any(booking => it.span.overlaps(booking.visit().widened(journey)))
+  )
+
+  prove every booking in bookings {
+    if safety.can_go_out(bookings, booking, journey) {
+      at_home.all(it => not it.span.overlaps(booking.visit().widened(journey)))
+    }
+  } by {
+    outing_is_clear(bookings, booking, journey)
+  }
+
+  prove if bookings.all(it => safety.can_go_out(bookings, it, journey)) {
+    at_home.all(it => between.has(it))
+  }
+
+  prove every minute: Int {
+    safety.is_forbidden(bookings, :attend, minute) == at_home.any(it => it.span.has(minute))
+  }
+
+  prove every minute: Int {
+    safety.is_waiting(bookings, journey, minute) == waits.any(it => it.span().has(minute))
+  }
+
+  waits_during(between, waits)
+}
+
+fn waits_during(restrictions: [Instruction], waits: [Wait]) -> List<Problem> {
+  claim result.is_empty() == every minute: Int {
+    not (waits.any(it => it.span().has(minute)) and restrictions.any(it => it.span.has(minute)))
+  }
+
+  restrictions.flat_map(restriction => {
+    waits
+      .filter(it => it.span().overlaps(restriction.span))
+      .map(it => Problem.waiting(it, restriction))
+  })
 }
 
 fn rides(leg: Leg, bookings: [Booking], person: Circumstances) -> List<Problem> {
@@ -204,6 +241,7 @@ fn unsafe_rides(bookings: [Booking], person: Circumstances) -> List<Problem> {
 fn lone_recoveries(bookings: [Booking], person: Circumstances) -> List<Problem> {
   claim result.is_empty() == safety.has_no_lone_recovery(bookings, person)
 
+  prove every it in bookings { (it.stay() is not none) == leaves(it.test, :sedation) }
   bookings
     .filter(it => person.stays.get(it.test) == false)
     .filter_map(it => it.stay())
@@ -290,11 +328,13 @@ fn obstacles(bookings: [Booking], person: Circumstances) -> List<Problem> {
     safety.visit_is_required(bookings, booking)
   }
 
-  bookings.flat_map(it => journeys(it, bookings, person.journey))
+  outings = bookings.flat_map(it => journeys(it, bookings, person.journey))
     + waits_away(bookings, person.journey)
-    + broken_nights(bookings, person)
-    + nights_out(bookings, person)
-    + unsafe_rides(bookings, person)
+  nights = broken_nights(bookings, person) + nights_out(bookings, person)
+  spec first_night = outings.size
+  found = outings + nights + unsafe_rides(bookings, person)
+  prove if not safety.can_wake(bookings, person) { found[first_night].bars_order() }
+  found
 }
 
 pub fn find_problems(bookings: [Booking], person: Circumstances) -> List<Problem> {

@@ -150,6 +150,8 @@ fn rebook(bookings: [Booking], moved: [Booking], person: Circumstances, diary: D
   var placed = bookings.filter(it => not moved.has(it))
   spec staying = placed
   moving = bookings.filter(it => moved.has(it)).sorted_by(it => it.start)
+  proof stays_or_moves(bookings, moved)
+  prove staying.size + moving.size == bookings.size
   for at, booking in moving {
     invariant placed.size == staying.size + at
     invariant every it in placed { bookings.has(it) or has_notice(it, diary) }
@@ -164,6 +166,13 @@ fn rebook(bookings: [Booking], moved: [Booking], person: Circumstances, diary: D
   }
 
   Order.checked(placed, person)
+}
+
+proof fn stays_or_moves(bookings: [Booking], moved: [Booking]) {
+  claim bookings.count(it => not moved.has(it)) + bookings.count(it => moved.has(it))
+    == bookings.size
+
+  if bookings.size > 0 { stays_or_moves(bookings[..bookings.size - 1], moved) }
 }
 
 // The nearest time that fits beside the others. One that lets the person sleep comes first.

@@ -1,7 +1,7 @@
 // What it means for appointments to be safe together. This is said minute by minute from the
 // leaflets themselves, apart from the code that looks for problems, and is used only by claims.
 import ./bookings { Booking }
-import ./circumstances { Circumstances, Journey, Leg, Ride, Way }
+import ./circumstances { Circumstances, Journey, Leg, Ride, Way, longest_journey }
 import ./leaflets { Line, leaves }
 import ./limits { Act, forbids }
 import ./span { Span, hour }
@@ -107,19 +107,20 @@ pub spec fn is_allowed_in(bookings: [Booking], act: Act, span: Span) -> Bool {
   }
 }
 
-// If she wouldn't have that hour she waits at the hospital, and then mustn't be needed at home.
-pub spec fn can_wait(bookings: [Booking], journey: Int) -> Bool {
-  every earlier in bookings {
-    every later in bookings {
-      if earlier.start < later.start
-          and (later.visit().from - journey) - (earlier.end() + journey) < hour {
-        every minute: Int {
-          if earlier.end() <= minute < later.visit().from {
-            not is_forbidden(bookings, :attend, minute)
-          }
-        }
-      }
+// If she wouldn't have that hour, she waits at the hospital.
+pub spec fn is_waiting(bookings: [Booking], journey: Int, minute: Int) -> Bool {
+  any earlier in bookings {
+    any later in bookings {
+      earlier.start < later.start
+        and (later.visit().from - journey) - (earlier.end() + journey) < hour
+        and earlier.end() <= minute < later.visit().from
     }
+  }
+}
+
+pub spec fn can_wait(bookings: [Booking], journey: Int) -> Bool {
+  every minute: Int {
+    not (is_waiting(bookings, journey, minute) and is_forbidden(bookings, :attend, minute))
   }
 }
 
@@ -215,6 +216,26 @@ pub spec fn suits_any_journey(bookings: [Booking], person: Circumstances) -> Boo
   every journey: Journey {
     can_be_followed(bookings, Circumstances { ..person, journey })
   }
+}
+
+// If the longest journey would do, and no leaflet limits travel, so would any other.
+pub proof fn shorter_journey_suits(bookings: [Booking], person: Circumstances, journey: Journey) {
+  require can_be_followed(bookings, person)
+  require every booking in bookings { can_go_out(bookings, booking, longest_journey) }
+  require can_wait(bookings, longest_journey)
+  require can_wake_for_visits(bookings, Circumstances { ..person, journey: longest_journey })
+  require every minute: Int { may_travel(bookings, none, minute) }
+  claim can_be_followed(bookings, Circumstances { ..person, journey })
+
+  spec other = Circumstances { ..person, journey }
+  prove every booking in bookings { can_go_out(bookings, booking, journey) }
+  prove every minute: Int {
+    if is_waiting(bookings, journey, minute) { is_waiting(bookings, longest_journey, minute) }
+  }
+
+  prove can_wait(bookings, journey)
+  prove has_safe_rides(bookings, other)
+  prove can_wake_for_visits(bookings, other)
 }
 
 // A visit is itself a task, so a restriction that reaches one makes a clash.

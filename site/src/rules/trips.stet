@@ -25,6 +25,10 @@ pub data Wait { earlier: Booking, later: Booking }
 pub fn Wait.span(self) -> Span { Span { from: @earlier.end(), until: @later.visit().from } }
 
 pub fn waits_for(bookings: [Booking], journey: Journey) -> List<Wait> {
+  claim every minute: Int {
+    result.any(it => it.span().has(minute)) == safety.is_waiting(bookings, journey, minute)
+  }
+
   bookings.flat_map(earlier => {
     bookings
       .filter(

@@ -1,6 +1,8 @@
 // Decides between a plan and a referral to staff.
 import ./bookings { Booking }
-import ./circumstances { Circumstances, Leg, asks_sleep, journey_matters, legs_of, ride_matters }
+import ./circumstances {
+  Circumstances, Journey, Leg, asks_sleep, journey_matters, legs_of, ride_matters,
+}
 import ./leaflets { leaves }
 import ./limits { Act }
 import ./problems { Problem, find_problems }
@@ -47,6 +49,13 @@ pub fn judge(bookings: [Booking], person: Circumstances) -> Verdict {
   if asks_sleep(bookings, person) and not person.has_confirmed_sleep { return :sleep_unknown }
   if journey_matters(bookings, person) and not person.has_confirmed_journey {
     return :journey_unknown
+  }
+
+  prove every journey: Journey {
+    person.has_confirmed_journey
+      or safety.can_be_followed(bookings, Circumstances { ..person, journey })
+  } by {
+    if not person.has_confirmed_journey { safety.shorter_journey_suits(bookings, person, journey) }
   }
 
   :plan(Plan { bookings, person })
