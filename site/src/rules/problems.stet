@@ -167,7 +167,6 @@ fn journeys(booking: Booking, bookings: [Booking], minutes: Journey) -> List<Pro
 
   visit = booking.visit()
   proof outing_is_clear(bookings, booking, 0)
-  proof outing_is_clear(bookings, booking, minutes)
   groundings(bookings)
     .filter(it => it.span.overlaps(visit.widened(minutes)) and not it.span.overlaps(visit))
     .map(restriction => Problem.journey(booking, restriction))
@@ -185,20 +184,9 @@ pub fn waits_away(bookings: [Booking], journey: Journey) -> List<Problem> {
     it => not bookings.any(booking => it.span.overlaps(booking.visit().widened(journey)))
   )
 
-  prove every booking in bookings {
-    if safety.can_go_out(bookings, booking, journey) {
-      at_home.all(it => not it.span.overlaps(booking.visit().widened(journey)))
-    }
-  } by {
-    outing_is_clear(bookings, booking, journey)
-  }
-
+  // If every journey is clear, no restriction was left out as already reported.
   prove if bookings.all(it => safety.can_go_out(bookings, it, journey)) {
     at_home.all(it => between.has(it))
-  }
-
-  prove every minute: Int {
-    safety.is_forbidden(bookings, :attend, minute) == at_home.any(it => it.span.has(minute))
   }
 
   prove every minute: Int {
@@ -292,6 +280,15 @@ fn broken_nights(bookings: [Booking], person: Circumstances) -> List<Problem> {
   claim result.is_empty() == safety.can_wake_for_steps(bookings, person)
   claim result.all(it => it.bars_order())
 
+  prove every night in person.nights {
+    steps_in(bookings, night).is_empty()
+      == instructions_for(bookings).all(it => not (it.is_preparation() and night.overlaps(it.span)))
+  }
+
+  prove every night in person.nights {
+    steps_in(bookings, night).is_empty() == safety.has_no_step_in(bookings, night)
+  }
+
   instructions_for(bookings)
     .filter(it => not person.can_get_up and it.is_preparation() and it.span.falls_in(person.nights))
     .map(task => Problem.night(task))
@@ -343,9 +340,7 @@ pub fn find_problems(bookings: [Booking], person: Circumstances) -> List<Problem
     safety.are_compatible(bookings) and safety.can_wake(bookings, person)
   }
 
-  found = conflicts(bookings) + obstacles(bookings, person) + lone_recoveries(bookings, person)
-  prove if not safety.are_compatible(bookings) { found[0].bars_order() }
-  found
+  conflicts(bookings) + obstacles(bookings, person) + lone_recoveries(bookings, person)
 }
 
 // The appointments to untick, if every problem is with ones that are over and another isn't over.

@@ -153,6 +153,7 @@ fn rebook(bookings: [Booking], moved: [Booking], person: Circumstances, diary: D
   proof stays_or_moves(bookings, moved)
   prove staying.size + moving.size == bookings.size
   for at, booking in moving {
+    // Those that stay are untouched, and each of the others so far has a new time with notice.
     invariant placed.size == staying.size + at
     invariant every it in placed { bookings.has(it) or has_notice(it, diary) }
     invariant every kept in staying { placed.has(kept) }

@@ -228,13 +228,7 @@ pub proof fn shorter_journey_suits(bookings: [Booking], person: Circumstances, j
   claim can_be_followed(bookings, Circumstances { ..person, journey })
 
   spec other = Circumstances { ..person, journey }
-  prove every booking in bookings { can_go_out(bookings, booking, journey) }
-  prove every minute: Int {
-    if is_waiting(bookings, journey, minute) { is_waiting(bookings, longest_journey, minute) }
-  }
-
   prove can_wait(bookings, journey)
-  prove has_safe_rides(bookings, other)
   prove can_wake_for_visits(bookings, other)
 }
 
