@@ -2,14 +2,15 @@
 // plain model that has only the leaflets. Its minutes count from the start of March 2027, in UTC.
 import test_tabs { BrowserTab, css }
 import time { Date }
-import ../helpers { calendar_entries, open_outcome }
-import ../rules/leaflets { Line, Test }
+import ../helpers { calendar_entries, open_outcome, open_saved }
+import ../rules/helpers as rule_helpers { Edits }
+import ../rules/leaflets { Edge, Leaflet, Line, Test }
 import ../rules/limits { Limit, Topic }
 import ../rules/span { day, hour }
 
 with test_tabs
 
-data Placed { test: Test, line: Line, from: Int, until: Int }
+data Placed { test: Test, line: Line, from: Int, until: Int, name: Text, interval: Text }
 
 // London's clocks go forward at 1:00 am on 28 March.
 fn on_the_wall(minute: Int) -> (Date, Int) {
@@ -17,12 +18,15 @@ fn on_the_wall(minute: Int) -> (Date, Int) {
   (Date { year: 2027, month: 3, day: local / day + 1 }, local % day)
 }
 
-fn open_in_london(starts: Map<Test, Int>) -> BrowserTab {
-  typed = starts.map((test, start) => {
+fn as_typed(starts: Map<Test, Int>) -> List<(Test, Text, Text)> {
+  starts.map((test, start) => {
     (date, of_day) = on_the_wall(start)
     (test, "{date}", "{(of_day / hour).zero_pad(2)}:{(of_day % hour).zero_pad(2)}")
   })
+}
 
+fn open_in_london(starts: Map<Test, Int>) -> BrowserTab {
+  typed = as_typed(starts)
   open_outcome(typed.map(it => (it.0, it.1[..], it.2[..])), zone: "Europe/London")
 }
 
@@ -64,12 +68,32 @@ fn model_rows(lines: [Placed]) -> List<Text> {
   rows
 }
 
-fn expect_timeline(tab: BrowserTab, starts: Map<Test, Int>) {
+fn place(edge: Edge, start: Int, leaflet: Leaflet) -> Int {
+  match edge {
+    :before(minutes) => start - minutes
+    :after(minutes) => start + leaflet.length + minutes
+  }
+}
+
+// The visit, and then each line, as the leaflet times them.
+fn placed_lines(leaflet: Leaflet, start: Int, is_copy: Bool) -> List<Placed> {
+  edges = [(Edge.before(leaflet.check_in), Edge.after(0))]
+    + leaflet.clauses.map(it => (it.from, it.until))
+  lines = leaflet.lines()
+  List.filled_by(edges.size, i => Placed {
+    test: leaflet.test,
+    line: lines[i],
+    from: place(edges[i].0, start, leaflet),
+    until: place(edges[i].1, start, leaflet),
+    name: "{leaflet.test.title} leaflet{if is_copy { " (your copy)" } else { "" }}",
+    interval: words.interval(leaflet, lines[i]),
+  })
+}
+
+fn expect_timeline(tab: BrowserTab, starts: Map<Test, Int>, copies: [Leaflet] = []) {
   lines = starts.keys().sorted_by(test => starts[test]).flat_map(test => {
-    start = starts[test]
-    test.sample()
-      .lines()
-      .map(line => Placed { test, line, from: start + line.from, until: start + line.until })
+    her_copy = copies.first_where(it => it.test == test)
+    placed_lines(her_copy else test.sample(), starts[test], her_copy is not none)
   })
 
   row = ":is(.limit, .all-clear, .task, .visit).event"
@@ -78,11 +102,9 @@ fn expect_timeline(tab: BrowserTab, starts: Map<Test, Int>) {
 
   sources = tab.texts(css(".source")).map(it => it.lower_ascii())
   expect lines.filter(placed => {
-    (leaflet, interval) = (
-      "{placed.test.title} leaflet".lower_ascii(),
-      words.interval(placed.test.sample(), placed.line),
+    not sources.any(
+      it => it.starts_with(placed.name.lower_ascii()) and it.contains("{placed.interval}.")
     )
-    not sources.any(it => it.starts_with(leaflet) and it.contains("{interval}."))
   }) == []
 }
 
@@ -142,5 +164,36 @@ test "any plan is drawn as its leaflets have it" (booked: [(Test, Start); 3]) {
   tab = open_in_london(starts)
   if tab.count(css(".script")) > 0 { return }
   expect_timeline(tab, starts)
+  expect_alarms(tab)
+}
+
+type Gap = Int where 0 <= it <= 2 * 48
+
+test "any plan from her copies is drawn as they have it" (
+  first: (Test, Edits),
+  second: (Test, Edits?, Gap)?,
+) {
+  set_time_limit(120s)
+  var starts = Map<Test, Int>()
+  var copies: List<Leaflet> = [first.1.applied_to(first.0)]
+  starts[first.0] = 27 * day + 9 * hour
+  if second is some((test, edits, gap)) and test != first.0 {
+    starts[test] = starts[first.0] + gap * 30
+    if edits is some(made) { copies.push(made.applied_to(test)) }
+  }
+
+  typed = as_typed(starts)
+  tab = open_saved(typed.map(it => (it.0, it.1[..], it.2[..])), copies)
+  if tab.count(css(".script")) > 0 { return }
+
+  // A copy may need the adult for longer than the sample's hours, which are what she said yes to.
+  for test in starts.keys() {
+    if not tab.is_visible("Say whether an adult will stay") { break }
+    tab.click("About you")
+    if tab.count(css(".stay-{test.name}")) == 1 { tab.click(css("#stay-{test.name}-true")) }
+    tab.click("Your plan")
+  }
+
+  expect_timeline(tab, starts, copies: copies)
   expect_alarms(tab)
 }
