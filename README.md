@@ -7,7 +7,7 @@ instructions that can't all be followed.
 Tick your appointments and say when they are. Answer whichever questions matter about your sleep,
 your journey, your rides and who will stay with you. You get either **a plan** to print or add to a
 calendar, or **a question for the booking desk** with up to three orders that would work. The first
-screen has three examples to try.
+screen has three examples to try. If the leaflet that you were sent differs from ours, copy it in.
 
 **The ten leaflets are made-up samples. No clinician has checked them, and this isn't medical
 advice.** There's no server, and what you enter stays in your browser. The page is written in Stet,
@@ -25,6 +25,8 @@ whose pages are experimental, and it has only been tried in Chromium.
   the pelvic, bone or eye leaflet with a fast won't.
 - **Should a copy be refused if its second litre of bowel preparation comes before its first?** It's
   saved, and the plan gives both litres just as she timed them.
+- **If a copy says to stay at home for under an hour between two appointments, should she be sent home
+  for it?** She's referred instead, since she's only taken to go home if she'd have an hour there.
 
 ## Using your own leaflet
 
@@ -39,7 +41,7 @@ whose pages are experimental, and it has only been tried in Chromium.
   The two litres of bowel preparation and the two limits on travel can only be retimed, and a limit on
   travel begins as the test ends. "Drink plenty of water" can be retimed or removed, but not added.
 - The waits between tests and the medicines to ask about stay the sample's, and are labelled so.
-- Nothing counts until "Save my leaflet". A blank box is refused, and isn't taken for 0.
+- Nothing counts until "Save my leaflet", not even Enter. A blank box is refused, and isn't taken for 0.
 - Your copy then replaces the sample's lines everywhere, and is called "your copy" ("my copy" to the
   desk). A printed plan or referral ends with each copy in full.
 - A copy that clashes with itself or its own test is saved and referred. You're told to check it, and no
@@ -48,6 +50,20 @@ whose pages are experimental, and it has only been tried in Chromium.
   the test and starting again each drop it, with Undo. Examples open with the samples.
 
 ## The rules that it keeps
+
+Below, a leaflet is your copy if you've saved one, and otherwise the sample. The proofs hold for every
+copy that can be saved.
+
+**Once you've saved a copy, its test follows the copy and never the sample.**
+It's proved that each appointment that the rules get has the copy that's saved for it, and that its lines
+are the visit and each of the copy's, at exactly their distance from the test's start or end. It's also
+proved that a suggested order keeps each copy. These are only tested: reading the form's boxes, refusing
+them, keeping and dropping a copy, the words of each line, calling it "your copy", the printout, and that
+a copy which clashes with itself gets no order.
+
+**No copy drops a litre of bowel preparation or a limit on travel, or adds one.**
+That's checked whenever a copy is saved or read back, and it's proved that one which passes has each
+litre and limit that its test needs, and no other. If saved answers fail the check, the page opens empty.
 
 **Every instruction names its leaflet and keeps its exact interval.**
 It's proved that each instruction is a line of a booked leaflet, at exactly that line's distance from
@@ -71,15 +87,14 @@ It's proved that the rules refer you if any of these is so, for even one minute,
 - Two appointments overlap, or a test comes too soon after one that spoils it.
 - A drink or a meal is due during a test.
 - You can't get up, and a drink, a meal, an appointment or the way to it falls in your sleep.
-- You'd be on a journey while you must stay at home.
+- You'd be on a journey, or waiting between two appointments, while you must stay at home.
 - You'd be driving or alone, on the way there or the way home, when a leaflet forbids it.
 - You've said that no adult will stay with you after sedation.
 
 It's proved that you otherwise get a plan, once you've answered each question that matters. That
 includes how you'll travel wherever you mustn't drive, and those rides are proved to be allowed at
 every minute of the plan's journeys. These are only tested: which problems a referral lists and how it
-words them, that you needn't be at home while you wait between two appointments, and that a saved
-answer which isn't asked for again couldn't have mattered.
+words them, and that a saved answer which isn't asked for again couldn't have mattered.
 
 Where a referral says that you can untick some appointments, it's proved that none of their
 instructions still applies or is yet to. When it says so, and that unticking them leaves no problem,
@@ -93,8 +108,8 @@ that most people keep. These are only tested: that a fast which begins in those 
 question too, that neither question is asked needlessly, and what counts as confirming.
 
 **You get no plan for a test with sedation unless you've said that an adult will stay with you.**
-That's proved of the answer that's saved. The date and time in the question, and that it's asked again
-when the date changes, are only tested.
+That's proved of the answer that's saved. The date and time in the question are only tested. So is
+asking again when the date changes or the hours end later, and that a "Yes" otherwise stands.
 
 **A suggested order would work, or else says what it leaves unsettled.**
 Each one is checked, on every call, by the rules that judge your own appointments. It's proved that
@@ -112,19 +127,23 @@ source, on any screen or in the calendar file. It also lists every line of index
 of a style sheet that could show words. A test fails on any that isn't listed. So no words can be added
 or changed unnoticed, but **whoever adds a line to that list has to judge it**. The list doesn't cover
 what's inside a picture, or the words of Stet's own look and widgets.
+A copy holds only choices and numbers, so it can't bring in words of its own.
 A leaflet lists the medicines that matter to it apart from its timed lines. Tests hold that list to
 the two places that show it, and those to their exact words, which only say to ask staff.
 Bowel preparation is given just as its leaflet has it, and is never moved or dropped to suit another.
 
 ### Where the proofs stop
 
-- They take the leaflets, and the tables of what forbids or spoils what, as they find them. Tests
-  repeat each leaflet's words and times, and both tables.
-- It's proved that the rules get every ticked appointment or none, and your journey, your rides, who
-  stays, whether you can get up and what you've confirmed as they're saved. Working out the minute of
+- They take the samples, and the tables of what forbids or spoils what, as they find them. Tests
+  repeat each sample's words and times, and both tables. Nothing can check that a copy matches the
+  leaflet that you were sent.
+- It's proved that the rules get every ticked appointment or none, and your journey, your rides, whether
+  you can get up and what you've confirmed as they're saved. So they do who stays, except that a "Yes"
+  may have lapsed. Working out the minute of
   each appointment and the hours of each night is only tested, and so is saving what you enter.
 - They end at the list of events. Everything that's drawn, printed or downloaded is only tested. One
-  test reads the timeline back for generated appointments, and compares it with a plain model.
+  test reads the timeline back for generated appointments, and another for generated copies, and each
+  compares it with a plain model.
 - They say nothing of a call that panics or never ends.
 
 ## Where the brief was silent
@@ -151,7 +170,8 @@ Bowel preparation is given just as its leaflet has it, and is never moved or dro
 - Suggested times are on weekday half hours from 8:00 to 16:30, up to six weeks after one of your
   appointments, and leave a day's notice before their preparation. The page can't know which are free.
   They stay as they are while their screen is open, with a warning once they're out of date. Opening
-  it again works them out afresh.
+  it again works them out afresh. With all ten tests, and most of them restricted for a week each way,
+  the search can take several seconds.
 - If no move can help, as with having nobody to take you home or to stay, the desk is asked without an
   order. Going without sedation is never suggested.
 - You're taken to go home between two appointments if you'd have an hour there. If not, you
@@ -163,19 +183,22 @@ Bowel preparation is given just as its leaflet has it, and is never moved or dro
   opens with both confirmed, and answers that an older page saved open with neither.
 - A ride, there or home, or an adult to stay, is asked about again when its appointment's date changes.
   So is the adult whenever the hours come to end later than the ones that you said yes to, by a new time
-  or by your copy. If they go back to ending no later, your "Yes" stands.
+  or by your copy. If they go back to ending no later, your "Yes" stands. One that an older page saved is
+  taken to be for the sample's hours, at the time that was saved with it.
 - In what to say to the desk, every paragraph with a question is bold.
 
 ## The code
 
 | In site/src | |
 |-|-|
-| rules/ | The rules and their claims, with no vars or views. leaflets.stet has the samples, and safety.stet says what "safe" means apart from the code that decides it |
+| rules/ | The rules and their claims, with no vars or views. leaflets.stet has what a leaflet can say and the samples, and safety.stet says what "safe" means apart from the code that decides it |
 | answers.stet, patient.stet | What's saved, and the page's state |
+| draft.stet | A copy while it's being filled in, and why it may be refused |
 | calendar.stet, words.stet, desk.stet, explanations.stet, reminders.stet | Local time, and all that's put into words |
-| app.stet, views/ | The three screens |
+| app.stet, views/ | The three screens, and the form for a copy |
 
 It uses Stet's look, icons, dialog, tabs, toasts and tooltips. It leaves out extra/data_table, since
 the timeline is a list that must stay in order of time, and extra/sortable, since an order comes from
-times and can't be dragged. The ten tests are all in sight, so they need no combobox, and Undo is one
+times and can't be dragged. The ten tests are all in sight, and a line is one of ten choices, so they need
+no combobox, and Undo is one
 step on a toast, so it needs no extra/undo.
