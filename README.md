@@ -55,11 +55,11 @@ Below, a leaflet is your copy if you've saved one, and otherwise the sample. The
 copy that can be saved.
 
 **Once you've saved a copy, its test follows the copy and never the sample.**
-It's proved that each appointment that the rules get has the copy that's saved for it, and that its lines
-are the visit and each of the copy's, at exactly their distance from the test's start or end. It's also
-proved that a suggested order keeps each copy. These are only tested: reading the form's boxes, refusing
-them, keeping and dropping a copy, the words of each line, calling it "your copy", the printout, and that
-a copy which clashes with itself gets no order.
+It's proved that each appointment that the rules get has the copy that's saved for it, that its lines are
+the visit and each of the copy's and no other, and that a suggested order keeps each copy. These are only
+tested: reading the form's boxes or refusing them, turning each choice into its rule and words and each
+"before" or "after" into minutes, keeping and dropping a copy, calling it "your copy", the printout, and
+that a copy which clashes with itself gets no order.
 
 **No copy drops a litre of bowel preparation or a limit on travel, or adds one.**
 That's checked whenever a copy is saved or read back, and it's proved that one which passes has each
