@@ -20,13 +20,28 @@ whose pages are experimental, and it has only been tried in Chromium.
 
 ## Open questions for the owner
 
-- **Should a copy that adds a fast also add "insulin or tablets for diabetes" to the medicines to ask
-  about?** It doesn't, since those stay the sample's. Every sample with a fast lists them, but a copy of
-  the pelvic, bone or eye leaflet with a fast won't.
-- **Should a copy be refused if its second litre of bowel preparation comes before its first?** It's
-  saved, and the plan gives both litres just as she timed them.
-- **If a copy says to stay at home for under an hour between two appointments, should she be sent home
-  for it?** She's referred instead, since she's only taken to go home if she'd have an hour there.
+- **When two appointments' instructions overlap, how much of the other should the plan for one show?**
+  It keeps the other's restrictions, drinks and meals for as long as it runs, since leaving them out could
+  tell her to eat during a fast or drop a litre of bowel preparation. It leaves out a separate trip to the
+  hospital, and warns of that on the day.
+- **Should it list all the medicines of another leaflet that it quotes?** It only adds "insulin or tablets
+  for diabetes", and only if it shows that leaflet's fast.
+
+## Looking at one appointment
+
+In a plan for two or more, "Just this one" narrows the plan to one appointment. A referral has no such button.
+
+- It's a part of your whole plan, with the same times. It runs from the start of that appointment's
+  preparation until its last instruction ends, with getting there and home if the whole plan has those.
+- Every restriction, drink and meal in that time is kept, whichever leaflet it's from. One that began
+  earlier comes first, under "Already", and a restriction keeps its real start and end.
+- Another appointment's check-in is only kept if it's on the same trip from home.
+- A day that has more in your whole plan says so and names the appointment, in place of its chart.
+- The medicines are that appointment's, and the ones for diabetes if another leaflet's fast is shown.
+- The printout and the calendar file have just what's shown, and the printout ends with only the copies
+  that it quotes. "Right now", which isn't printed, still follows your whole plan.
+- "Show everything", a reload or leaving the screen brings back the whole plan. So does unticking that
+  appointment, or all the others, in another tab.
 
 ## Using your own leaflet
 
@@ -40,7 +55,11 @@ whose pages are experimental, and it has only been tried in Chromium.
 - Lines are chosen, never typed: any sample's restriction, the light meal, or 50 ml to 2 litres of water.
   The two litres of bowel preparation and the two limits on travel can only be retimed, and a limit on
   travel begins as the test ends. "Drink plenty of water" can be retimed or removed, but not added.
-- The waits between tests and the medicines to ask about stay the sample's, and are labelled so.
+- Saving is refused if the second litre begins before the first ends. A copy that was already saved that way
+  still opens and is followed as it is, but has to be mended before it can be saved again.
+- The waits between tests and the medicines to ask about stay the sample's, and are labelled so. But a copy
+  of the pelvic, bone or eye leaflet that has "No food" or "Nothing to drink" adds "insulin or tablets for
+  diabetes", and the page says that this is because your copy has a fast.
 - Nothing counts until "Save my leaflet", not even Enter. A blank box is refused, and isn't taken for 0.
 - Your copy then replaces the sample's lines everywhere, and is called "your copy" ("my copy" to the
   desk). A printed plan or referral ends with each copy in full.
@@ -175,7 +194,8 @@ Bowel preparation is given just as its leaflet has it, and is never moved or dro
 - If no move can help, as with having nobody to take you home or to stay, the desk is asked without an
   order. Going without sedation is never suggested.
 - You're taken to go home between two appointments if you'd have an hour there. If not, you
-  aren't asked how you'll get to the second, though the ride home is still checked after each.
+  aren't asked how you'll get to the second, though the ride home is still checked after each. You aren't
+  sent home for less, so a copy that wants you at home then is referred.
 - "About you" always lets you give your sleeping hours. It only needs them if something falls between
   8:00 pm and 9:00 am, or in the hours that you last gave.
 - Pressing "Check my appointments" confirms your sleep and your journey, if they matter then, and
