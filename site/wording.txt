@@ -64,6 +64,7 @@ The test has to take from 5 minutes to 8 hours.
 Checking in can be up to 2 hours before.
 This can be up to 7 days.
 This line has to end after it begins.
+The second litre can't begin before the first ends.
 before the test starts
 after the test ends
 

@@ -13,6 +13,7 @@ pub table Fault | reason: Str {
   check_in      | "Checking in can be up to 2 hours before."
   interval      | "This can be up to 7 days."
   backwards     | "This line has to end after it begins."
+  early_litre   | "The second litre can't begin before the first ends."
 }
 
 pub data Boxes { days: Text = "0", hours: Text = "0", minutes: Text = "0" }
@@ -107,10 +108,30 @@ pub fn Draft.read_check_in(self) -> CheckIn {
   CheckIn.of(@check_in.total(:check_in)) else fail Fault.check_in
 }
 
+// This is no rule of a Leaflet, since a copy that was saved before it was made has to open still.
+pub fn Draft.has_early_litre(self) -> Bool {
+  first = @lines.first_where(it => it.demand == :first_litre) else return false
+  second = @lines.first_where(it => it.demand == :second_litre) else return false
+  second.from.edge().precedes(first.until.edge())
+}
+
 pub fn Draft.leaflet(self) -> Leaflet {
   claim if succeeds {
     result.test == @test and result.clauses.map(it => it.demand) == @lines.map(it => it.demand)
   }
+
+  // The second litre of bowel preparation never begins before the first ends.
+  claim if succeeds {
+    every first in result.clauses {
+      every second in result.clauses {
+        if first.demand == :first_litre and second.demand == :second_litre {
+          first.until.offset(result.length) <= second.from.offset(result.length)
+        }
+      }
+    }
+  }
+
+  if @has_early_litre() { fail Fault.early_litre }
 
   Leaflet {
     test: @test,

@@ -1,8 +1,25 @@
-import ./rules/helpers { Edits }
+import ./rules/helpers { Edits, retiming }
 
-test "any leaflet comes back from its boxes as it was" (test: Test, edits: Edits?) {
+test "any leaflet comes back from its boxes as it was, unless its second litre is early" (
+  test: Test,
+  edits: Edits?,
+) {
   leaflet = edits.map(it => it.applied_to(test)) else test.sample()
-  expect Draft.of(leaflet).leaflet() == leaflet
+  litres = leaflet.lines().filter(it => it.rule == :task(:drink_bowel_prep))
+  if litres is [first, second] and second.from < first.until {
+    expect Draft.of(leaflet).leaflet() fails Fault.early_litre
+  } else {
+    expect Draft.of(leaflet).leaflet() == leaflet
+  }
+}
+
+test "the second litre can begin as the first ends, and not a minute sooner" {
+  on_time = retiming(:colonoscopy, 5, :before(17 * hour), :before(16 * hour))
+  expect Draft.of(on_time).leaflet() == on_time
+  early = retiming(:colonoscopy, 5, :before(17 * hour + 1), :before(16 * hour))
+  expect Draft.of(early).leaflet() fails Fault.early_litre
+  late = retiming(:colonoscopy, 3, :after(0), :after(hour))
+  expect Draft.of(late).leaflet() fails Fault.early_litre
 }
 
 test "any time comes back from its boxes as it was" (edge: Edge) {

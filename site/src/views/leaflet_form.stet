@@ -15,6 +15,7 @@ pub view LeafletForm(test: Test, on.close) {
 
   live start = patient.answers.entries.get(test)?.booking(test, patient.today)?.start
   live length: Length? = some(@form.read_length()) catch _ { none }
+  live has_early_litre = @form.has_early_litre() catch _ { false }
 
   action save() {
     restart if running
@@ -62,6 +63,7 @@ pub view LeafletForm(test: Test, on.close) {
             number={i + 1}
             start={@start}
             length={@length}
+            is_early={@has_early_litre and line.demand == :second_litre}
             shows_fault={@has_tried}
             on.remove={@form.remove(line.id)}
           />
@@ -136,6 +138,7 @@ view LineFields(
   number: Int,
   start: Int?,
   length: Length?,
+  is_early: Bool,
   shows_fault: Bool,
   on.remove,
 ) {
@@ -166,6 +169,7 @@ view LineFields(
         edge={edit @line.from}
         title="From"
         label="Line {number} from"
+        misplaced={if is_early { :early_litre } else { none }}
         shows_fault={shows_fault}
       />
     }
@@ -174,7 +178,7 @@ view LineFields(
       title="Until"
       label="Line {number} until"
       has_side={not demand.limits_travel()}
-      is_backwards={is_backwards}
+      misplaced={if is_backwards { :backwards } else { none }}
       shows_fault={shows_fault}
     />
     if start is some(at) and length is some(minutes) and clause is some(it) {
@@ -197,18 +201,19 @@ view LineFields(
   </fieldset>
 }
 
+// `misplaced` is what's wrong with a time that can be read, when it's set beside another.
 view End(
   edit edge: DraftEdge,
   title: Str,
   label: Str,
   shows_fault: Bool,
   has_side: Bool = true,
-  is_backwards: Bool = false,
+  misplaced: Fault? = none,
 ) {
-  fault: Fault? = if is_backwards {
-    :backwards
-  } else {
+  fault = if misplaced is none {
     fault_in(() => { _ = @edge.edge() })
+  } else {
+    misplaced
   }
 
   <Time

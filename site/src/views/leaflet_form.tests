@@ -1,5 +1,6 @@
 import test_tabs { BrowserTab, css, open_tab, role, wait }
 import ../helpers { calendar_entries, copy_leaflet, enter, june, open_saved }
+import ../rules/helpers as rule_helpers { retiming }
 
 with test_tabs, Clock = june()
 
@@ -149,6 +150,50 @@ test "a litre of bowel preparation can be retimed to the evening before" {
     "8:00 pm",
     "Drink the second litre of bowel preparation by 9:00 pm",
   ]
+}
+
+fn time_second_litre(tab: BrowserTab, from: Int, until: Int) {
+  retime(tab, "6 from", hours: from)
+  retime(tab, "6 until", hours: until)
+}
+
+test "saving is refused if the second litre begins before the first ends" {
+  (from, until) = each((21, 20), (18, 17))
+  tab = open_june([(:colonoscopy, 15, "14:00")])
+  saved = tab.stored(:local, "answers")
+  copy_leaflet(tab, :colonoscopy, () => time_second_litre(tab, from, until))
+  wait(100ms)
+  reason = "The second litre can't begin before the first ends."
+  expect tab.texts(role(:alert)) == [reason]
+  expect tab.texts(css("[aria-label='Line 6 from'] [role=alert]")) == [reason]
+  expect tab.is_focused("Line 6 from: days") and tab.stored(:local, "answers") == saved
+
+  time_second_litre(tab, 17, 16)
+  tab.click("Save my leaflet")
+  expect rows(tab, ".task") == [
+    "Monday 14 June",
+    "8:00 pm",
+    "Drink the first litre of bowel preparation by 9:00 pm",
+    "9:00 pm",
+    "Drink the second litre of bowel preparation by 10:00 pm",
+  ]
+}
+
+test "a copy that was saved with an early second litre is still followed, but can't be saved again" {
+  early = retiming(:colonoscopy, 5, :before(21 * 60), :before(20 * 60))
+  tab = open_saved([(:colonoscopy, "2027-06-15", "14:00")], [early])
+  plan: List<Text> = [
+    "Monday 14 June",
+    "5:00 pm",
+    "Drink the second litre of bowel preparation by 6:00 pm",
+    "8:00 pm",
+    "Drink the first litre of bowel preparation by 9:00 pm",
+  ]
+  expect rows(tab, ".task") == plan
+  copy_leaflet(tab, :colonoscopy, () => {})
+  expect tab.texts(role(:alert)) == ["The second litre can't begin before the first ends."]
+  tab.click("Cancel")
+  expect rows(tab, ".task") == plan
 }
 
 test "bowel preparation and the limits on travel can't be removed, or added to any leaflet" {
