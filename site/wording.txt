@@ -310,11 +310,13 @@ Sample leaflet.
 Allow {} for the test.
 What to do
 The waits between tests, and the medicines to ask about, stay the sample's.
+A fast adds one more to ask about.
 Other tests
 Wait {} after a test with {}. {}.
 Medicines
 or
 Ask the department for advice if you use {}.
+Ask too if you use {}, because your copy has a fast.
 
 # views/leaflet_form.stet
 .leaflet-form [aria-invalid=true]
@@ -323,6 +325,7 @@ Copy your {} leaflet
 Copy what your leaflet says, and not what suits you.
 For a clock time, such as “from midnight”, count the hours to your test, and count them again if it moves. For “until the test is over”, put 0 after the test ends.
 The waits between tests, and the medicines to ask about, stay the sample's.
+A fast adds one more to ask about.
 Another line
 Add this line
 A leaflet can have up to {} lines besides the visit.
@@ -353,6 +356,7 @@ off
 Your medicines
 Nothing here is an instruction about the medicines you already use, not even “No food” or “Nothing to drink”. If a dose falls in one of those times, ask the department what to do.
 Ask before the day if you use:
+because your copy has a fast
 
 # views/orders.css
 .orders :global([role="tabpanel"])

@@ -195,8 +195,7 @@ fn period_for(stretch: Stretch, instructions: [Instruction]) -> Period {
 
 // Fasts that run into each other are longer than any one leaflet had in mind.
 pub fn Period.is_lengthened_fast(self) -> Bool {
-  is_fast = @limit == :no_food or @limit == :no_drink
-  is_fast and not @sources.any(source => {
+  @limit.is_fast() and not @sources.any(source => {
     // One copy may ask for all of it, in lines that run into each other.
     own = @sources.filter(it => it.booking == source.booking)
     merge.stretches(own, @limit.topic).any(it => it.span.length() >= @span.length())

@@ -1,6 +1,6 @@
 // What a leaflet can say, and the samples, which are made up but follow common hospital advice.
 import json { Json }
-import ./limits { Act, Limit }
+import ./limits { Act, Limit, forbids }
 import ./span { day, hour }
 
 // Minutes from the start of an appointment, which are negative before it.
@@ -353,4 +353,25 @@ pub table mentions(test: Test, medicine: Medicine) -> Bool {
   :bone                        | :calcium  => true
   :eyes                        | :glaucoma => true
   _                            | _         => false
+}
+
+pub fn Leaflet.has_fast(self) -> Bool {
+  @clauses.any(it => it.demand is :limit(limit) and limit.is_fast())
+}
+
+// A copy keeps its sample's medicines, and a fast adds the ones for diabetes.
+pub fn Leaflet.asks_about(self, medicine: Medicine) -> Bool {
+  spec fasts = @lines().any(it => it.rule == :limit(:no_food) or it.rule == :limit(:no_drink))
+  claim result == (mentions(@test, medicine) or (medicine == :diabetes and fasts))
+
+  mentions(@test, medicine) or (medicine == :diabetes and @has_fast())
+}
+
+// Nobody is told to go without a light meal or water by a leaflet that doesn't raise diabetes.
+pub proof fn fasting_raises_diabetes(leaflet: Leaflet) {
+  claim every line in leaflet.lines() {
+    if line.rule is :limit(limit) and (forbids(limit, :eat) or forbids(limit, :drink_water)) {
+      leaflet.asks_about(:diabetes)
+    }
+  }
 }

@@ -1,5 +1,3 @@
-import ./limits { forbids }
-
 test "a leaflet that restricts food sends people with diabetes to staff" {
   for test in Test.all {
     fasts = test.sample().lines().any(line => line.rule == :limit(:no_food))

@@ -52,6 +52,8 @@ pub table forbids(limit: Limit, act: Act) -> Bool {
   _                                         | _                                  => false
 }
 
+pub fn Limit.is_fast(self) -> Bool { self == :no_food or self == :no_drink }
+
 pub fn Limit.covers(self, other: Limit) -> Bool {
   @topic == other.topic and @strictness >= other.strictness
 }

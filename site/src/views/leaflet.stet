@@ -41,6 +41,7 @@ view Leaflet(test: Test, ...article) {
   leaflet = patient.answers.leaflet_for(test)
   is_copy = patient.answers.copy_for(test) is not none
   medicines = Medicine.all.filter(it => mentions(test, it)).map(it => Text(it.label))
+  added = Medicine.all.filter(it => leaflet.asks_about(it) and not mentions(test, it))
 
   <article class="leaflet test-{test.name}" ...>
     <header>
@@ -62,6 +63,7 @@ view Leaflet(test: Test, ...article) {
     if is_copy {
       <p class="muted">
         "The waits between tests, and the medicines to ask about, stay the sample's."
+        if not added.is_empty() { " A fast adds one more to ask about." }
       </p>
     }
     <h3>"Other tests"</h3>
@@ -74,5 +76,8 @@ view Leaflet(test: Test, ...article) {
     </ul>
     <h3>"Medicines"</h3>
     <p>"Ask the department for advice if you use {words.series(medicines, conjunction: "or")}."</p>
+    for medicine in added {
+      <p>"Ask too if you use {medicine.label}, because your copy has a fast."</p>
+    }
   </article>
 }

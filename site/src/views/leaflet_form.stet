@@ -54,6 +54,7 @@ pub view LeafletForm(test: Test, on.close) {
       </p>
       <p class="muted">
         "The waits between tests, and the medicines to ask about, stay the sample's."
+        if not test.sample().has_fast() { " A fast adds one more to ask about." }
       </p>
       <Visit form={edit @form} start={@start} shows_fault={@has_tried}/>
       <div class="lines" id="lines" tabindex="-1">

@@ -14,12 +14,17 @@ pub view Medicines(bookings: [Booking]) {
     <p><strong>"Ask before the day if you use:"</strong></p>
     <ul>
       for medicine in Medicine.all {
-        asking = bookings.filter(it => mentions(it.test, medicine))
+        asking = bookings.filter(it => it.leaflet().asks_about(medicine))
         if asking.is_empty() { continue }
         <li>
           "{words.capitalized(medicine.label)} "
           for booking in asking key booking.test {
-            <LeafletTag test={booking.test} label={words.sample_label(booking)}/>
+            if mentions(booking.test, medicine) {
+              <LeafletTag test={booking.test} label={words.sample_label(booking)}/>
+            } else {
+              <LeafletTag test={booking.test} label={words.label(booking)}/>
+              "because your copy has a fast "
+            }
           }
         </li>
       }
