@@ -1,24 +1,8 @@
 import ./bookings { Booking }
-import ./helpers { accompanied, with_lines }
+import ./helpers { accompanied, agenda_for, summary, with_lines }
 import ./leaflets { Test }
 import ./span { hour }
 import ./verdict
-
-fn agenda_for(bookings: [Booking]) -> Agenda? {
-  if verdict.judge(bookings, accompanied(30)) is :plan(plan) { Agenda.of(plan) } else { none }
-}
-
-fn summary(event: Event) -> (Int, Text) {
-  words: Text = match event {
-    :ends(period) => period.limit.topic.all_clear
-    :begins(period) => period.limit.label
-    :go_home(_) => "Go home"
-    :task(task) => task.line.words
-    :leave_home(_) => "Leave home"
-  }
-
-  (event.minute(), words)
-}
 
 test "two leaflets become one list, in order of time" {
   bookings = [

@@ -1,7 +1,9 @@
+import ./agenda { Agenda, Event }
 import ./bookings { Booking }
 import ./circumstances { Circumstances, Journey, Ride, Way }
 import ./leaflets { CheckIn, Clause, Demand, Edge, Leaflet, Length, Test }
 import ./limits { Limit }
+import ./verdict
 
 // The same ride there and back, for every test.
 pub fn always(ride: Ride) -> Map<(Test, Way), Ride> {
@@ -89,4 +91,20 @@ pub fn Edits.applied_to(self, test: Test) -> Leaflet {
 
 pub fn booked_with(test: Test, start: Int, edits: Edits?) -> Booking {
   Booking { test, start, her_copy: edits.map(it => Frozen.of(it.applied_to(test))) }
+}
+
+pub fn agenda_for(bookings: [Booking]) -> Agenda? {
+  if verdict.judge(bookings, accompanied(30)) is :plan(plan) { Agenda.of(plan) } else { none }
+}
+
+pub fn summary(event: Event) -> (Int, Text) {
+  words: Text = match event {
+    :ends(period) => period.limit.topic.all_clear
+    :begins(period) => period.limit.label
+    :go_home(_) => "Go home"
+    :task(task) => task.line.words
+    :leave_home(_) => "Leave home"
+  }
+
+  (event.minute(), words)
 }

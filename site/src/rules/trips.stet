@@ -52,7 +52,7 @@ spec fn Trip.is_timed(self, bookings: [Booking], journey: Journey) -> Bool {
     and @away.until == @last.end() + journey
 }
 
-pub spec fn Trip.includes(self, booking: Booking) -> Bool {
+pub fn Trip.includes(self, booking: Booking) -> Bool {
   @first.start <= booking.start <= @last.start
 }
 
