@@ -289,6 +289,10 @@ Time of {}
 # views/chart.css
 content: ""
 
+# views/booking_list.stet
+Just this one: {}
+Just this one
+
 # views/chart.stet
 Asleep
 
@@ -381,13 +385,21 @@ You could not drive {}.
 
 # views/plan.stet
 Nothing clashes
+Your plan for your {}
 Your plan
 Here is your leaflet, with its times worked out.
 Your {} leaflets are merged into one timeline. Where two restrictions overlap, the stricter one is shown.
 If a test runs late, so does everything that is timed from its end.
 Print my plan
 Add to my calendar
+Show everything
 Your appointments
+This appointment
+You have {}.
+other appointment
+other appointments
+This is only the part of your plan {}.
+Another leaflet applies then too. Where two restrictions overlap, the stricter one is shown.
 getting-ready.ics
 Open the file to add its reminders. If an appointment moves, delete them and add them again.
 The clocks change during this plan. Its times allow for that, so follow them as they are written.
@@ -463,10 +475,12 @@ If you have missed a step, ring the department before you go.
 content: ""
 
 # views/timeline.stet
+Already
+from {},
 “{}”, {}. The stricter rule comes first.
 This begins while you are usually asleep.
 End of “{}”.
-by {}
+{}by {}
 This falls in your sleeping hours, so set an alarm.
 You will be away from home, so take it with you.
 Check in for your {}

@@ -73,6 +73,12 @@ pub fn open_saved(booked: [(Test, Str, Str)], copies: [Leaflet]) -> BrowserTab {
   tab
 }
 
+// The same, where each appointment is a test, a day in June and a time.
+pub fn open_june(booked: [(Test, Int, Str)], copies: [Leaflet] = []) -> BrowserTab {
+  dated = booked.map(((test, day, time)) => (test, "2027-06-{day}", time))
+  open_saved(dated.map(it => (it.0, it.1[..], it.2)), copies)
+}
+
 // Opens the form for this test's leaflet, makes some changes, and saves it.
 pub fn copy_leaflet(tab: BrowserTab, test: Test, make_changes: fn()) {
   tab.click("Appointments")

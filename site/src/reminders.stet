@@ -4,19 +4,20 @@ import ./calendar
 import ./rules/agenda { Agenda, Period }
 import ./rules/bookings { Instruction }
 import ./rules/circumstances { Leg }
+import ./rules/excerpt { Excerpt }
 import ./rules/span { Span }
 import ./rules/trips { Trip }
 import ./words
 
 const longest_line = 75
 
-pub fn calendar_file(agenda: Agenda, now: Int) -> Text {
+pub fn calendar_file(excerpt: Excerpt, now: Int) -> Text {
   lines = ["BEGIN:VCALENDAR", "VERSION:2.0", "PRODID:-//Getting Ready//Plan//EN"].map(
     it => Text(it)
   )
-    + agenda.periods.flat_map(period => period_event(period, now))
-    + agenda.tasks.flat_map(task => event(title_of(task), task.span, [task], now))
-    + agenda.trips.flat_map(trip => leaving_event(trip, agenda, now))
+    + excerpt.periods().flat_map(period => period_event(period, now))
+    + excerpt.tasks().flat_map(task => event(title_of(task), task.span, [task], now))
+    + excerpt.trips().flat_map(trip => leaving_event(trip, excerpt.whole, now))
     + [Text("END:VCALENDAR")]
 
   with_distinct_ids(lines).map(line => folded(line)).join("")

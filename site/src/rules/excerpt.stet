@@ -54,3 +54,23 @@ pub fn Excerpt.periods(self) -> List<Period> { @whole.periods.filter(it => @show
 pub fn Excerpt.tasks(self) -> List<Instruction> { @whole.tasks.filter(it => @shows(:task(it))) }
 
 pub fn Excerpt.trips(self) -> List<Trip> { @whole.trips.filter(it => @shows(:leave_home(it))) }
+
+// Whether this minute comes before the part that's shown.
+pub fn Excerpt.starts_after(self, minute: Int) -> Bool {
+  @focus is some(focus) and minute < focus.window.from
+}
+
+// Something that began earlier, and goes on, is listed as the part begins.
+pub fn Excerpt.listed_at(self, minute: Int) -> Int {
+  if @focus is some(focus) { max(minute, focus.window.from) } else { minute }
+}
+
+pub fn Excerpt.part_of(self, span: Span) -> Span {
+  if @focus is some(focus) { span.shared_with(focus.window) } else { span }
+}
+
+// The appointments whose leaflets it quotes.
+pub fn Excerpt.quoted(self) -> List<Booking> {
+  lines = @tasks() + @periods().flat_map(it => it.sources + it.overruled)
+  @whole.plan.bookings.filter(booking => lines.any(it => it.booking == booking))
+}

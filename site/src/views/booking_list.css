@@ -2,3 +2,5 @@
 li { display: flex; align-items: center; gap: 0.8rem; margin: 0 }
 li > div { display: grid; flex: 1; line-height: 1.35 }
 .when { font-size: 0.9rem; color: var(--muted-foreground) }
+.choices { display: grid; flex: none; justify-items: center; gap: 0.1rem }
+.choices > button { font-size: 0.85rem }

@@ -1,16 +1,16 @@
 // A day of the plan at a glance.
 import ../patient
-import ../rules/agenda { Agenda }
 import ../rules/bookings { Instruction }
+import ../rules/excerpt { Excerpt }
 import ../rules/limits { Topic }
 import ../rules/span { Span }
 import ../words
 import ./chart { Bar, Chart, Lane }
 import ./parts { limit_picture, picture, task_picture }
 
-pub view DayChart(agenda: Agenda, day: Span) {
-  today = agenda.tasks.filter(task => task.span.overlaps(day))
-  periods = agenda.periods.filter(period => period.span.overlaps(day))
+pub view DayChart(excerpt: Excerpt, day: Span) {
+  today = excerpt.tasks().filter(task => task.span.overlaps(day))
+  periods = excerpt.periods().filter(period => period.span.overlaps(day))
 
   if today.is_empty() and periods.is_empty() { return }
 

@@ -1,6 +1,7 @@
 // A sample leaflet or her copy, whole, so that each line of a plan can be checked against it.
 import widgets/dialog
 import ../patient
+import ../rules/bookings { Booking }
 import ../rules/leaflets { Medicine, Test, mentions }
 import ../words
 import ./parts { TestIcon }
@@ -26,8 +27,8 @@ pub view LeafletButton(test: Test) {
 
 // A printout ends with these, so that staff can check each one against the leaflet that she was
 // sent.
-pub view PrintedCopies() {
-  copied = patient.bookings.filter(it => it.her_copy is not none)
+pub view PrintedCopies(bookings: [Booking]) {
+  copied = bookings.filter(it => it.her_copy is not none)
 
   if copied.is_empty() { return }
 

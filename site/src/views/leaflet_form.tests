@@ -1,14 +1,8 @@
 import test_tabs { BrowserTab, css, open_tab, role, wait }
-import ../helpers { calendar_entries, copy_leaflet, enter, june, open_saved }
+import ../helpers { calendar_entries, copy_leaflet, enter, june, open_june, open_saved }
 import ../rules/helpers as rule_helpers { retiming }
 
 with test_tabs, Clock = june()
-
-// Each appointment is a test, a day in June and a time.
-fn open_june(booked: [(Test, Int, Str)]) -> BrowserTab {
-  dated = booked.map(((test, day, time)) => (test, "2027-06-{day}", time))
-  open_saved(dated.map(it => (it.0, it.1[..], it.2)), [])
-}
 
 // `end` is such as "1 from" or "2 until".
 fn retime(tab: BrowserTab, end: Str, days: Int = 0, hours: Int = 0, minutes: Int = 0) {

@@ -7,7 +7,12 @@ import ../calendar
 import ../patient
 import ../reminders
 import ../rules/agenda { Agenda }
+import ../rules/bookings { Booking }
+import ../rules/excerpt { Excerpt }
+import ../rules/leaflets { Test }
+import ../rules/span { Span }
 import ../rules/verdict { Plan }
+import ../steps
 import ../words
 import ./booking_list { BookingList }
 import ./day_chart { DayChart }
@@ -18,13 +23,35 @@ import ./right_now { RightNow }
 import ./timeline { Timeline }
 
 pub view PlanScreen(plan: Plan) {
+  // This isn't saved or put in the address, so a reload or leaving the screen forgets it.
+  var only: Test? = none
+
   live agenda = Agenda.of(plan)
+  live excerpt = Excerpt.of(@agenda, @only)
+  live listed: List<Booking> = if @excerpt.focus is some(it) { [it.booking] } else { plan.bookings }
+
+  fn show(test: Test?) {
+    @only = test
+    steps.show_top()
+  }
 
   <header class="intro">
     <p class="verdict success"><Icon name={icons.circle_check}/>"Nothing clashes"</p>
-    <h1>"Your plan"</h1>
+    <h1>
+      if @excerpt.focus is some(it) {
+        "Your plan for your {it.booking.test.noun}"
+      } else {
+        "Your plan"
+      }
+    </h1>
     <p class="lead">
-      if plan.bookings.size == 1 {
+      if @excerpt.focus is some(it) {
+        <Scope
+          window={it.window}
+          others={plan.bookings.size - 1}
+          is_merged={@excerpt.quoted().size > 1}
+        />
+      } else if plan.bookings.size == 1 {
         "Here is your leaflet, with its times worked out."
       } else {
         "Your {plan.bookings.size} leaflets are merged into one timeline. Where two restrictions overlap, the stricter one is shown."
@@ -35,26 +62,40 @@ pub view PlanScreen(plan: Plan) {
       <button class="primary" on.click={Window.print()}>
         <Icon name={icons.printer}/>"Print my plan"
       </button>
-      <button on.click={download_reminders(@agenda)}>
+      <button on.click={download_reminders(@excerpt)}>
         <Icon name={icons.calendar_plus}/>"Add to my calendar"
       </button>
+      if @excerpt.focus is not none {
+        <button on.click={show(none)}><Icon name={icons.list}/>"Show everything"</button>
+      }
     </div>
   </header>
   <RightNow agenda={@agenda}/>
   <div class="overview">
     <section class="panel">
-      <h2>"Your appointments"</h2>
-      <BookingList bookings={plan.bookings}/>
+      <h2>
+        if @excerpt.focus is none { "Your appointments" } else { "This appointment" }
+      </h2>
+      <BookingList bookings={@listed} on.choose={show(value)}/>
     </section>
-    <Medicines bookings={plan.bookings}/>
+    <Medicines bookings={@listed}/>
   </div>
-  <Warnings agenda={@agenda}/>
-  for date in dates_of(@agenda) { <Day agenda={@agenda} date={date}/> }
-  <PrintedCopies/>
+  <Warnings excerpt={@excerpt}/>
+  for date in dates_of(@excerpt) { <Day excerpt={@excerpt} date={date}/> }
+  <PrintedCopies bookings={@excerpt.quoted()}/>
 }
 
-fn download_reminders(agenda: Agenda) {
-  Files.download(File([reminders.calendar_file(agenda, patient.now)], "getting-ready.ics"))
+// Someone may be handed this sheet alone, so it says where it stops.
+view Scope(window: Span, others: Int, is_merged: Bool) {
+  <strong>"You have {others.with_noun("other appointment", "other appointments")}."</strong>
+  " This is only the part of your plan {words.between(Span { ..window, until: window.until - 1 })}."
+  if is_merged {
+    " Another leaflet applies then too. Where two restrictions overlap, the stricter one is shown."
+  }
+}
+
+fn download_reminders(excerpt: Excerpt) {
+  Files.download(File([reminders.calendar_file(excerpt, patient.now)], "getting-ready.ics"))
   toasts.show(
     "Open the file to add its reminders. If an appointment moves, delete them and add them again.",
     duration: 12s,
@@ -62,20 +103,22 @@ fn download_reminders(agenda: Agenda) {
 }
 
 // The dates on which something happens, or a restriction holds.
-fn dates_of(agenda: Agenda) -> List<Date> {
-  var dates = agenda.events().map(event => calendar.date_at(event.minute()))
-  for period in agenda.periods {
-    dates.append(calendar.date_at(period.span.from).through(calendar.date_at(period.span.until)))
+fn dates_of(excerpt: Excerpt) -> List<Date> {
+  var dates = excerpt.events().map(event => calendar.date_at(excerpt.listed_at(event.minute())))
+  for period in excerpt.periods() {
+    Span { from, until } = excerpt.part_of(period.span)
+    dates.append(calendar.date_at(from).through(calendar.date_at(until - 1)))
   }
 
   Set.of(dates).keys().sorted()
 }
 
-view Warnings(agenda: Agenda) {
-  minutes = agenda.events().map(event => event.minute())
+view Warnings(excerpt: Excerpt) {
+  periods = excerpt.periods()
+  minutes = excerpt.events().map(event => event.minute()) + periods.map(it => it.span.until)
   first = minutes.first() else return
 
-  for i, fast in agenda.periods.filter(it => it.is_lengthened_fast()) key i {
+  for i, fast in periods.filter(it => it.is_lengthened_fast()) key i {
     <p class="alert warning">{words.fast_warning(fast)}</p>
   }
   if minutes.any(minute => calendar.offset_at(minute) != calendar.offset_at(first)) {
@@ -85,13 +128,14 @@ view Warnings(agenda: Agenda) {
   }
 }
 
-view Day(agenda: Agenda, date: Date) {
+view Day(excerpt: Excerpt, date: Date) {
   day = calendar.whole_day(date)
-  carried = agenda.in_force_at(day.from).filter(period => period.span.from < day.from)
+  carried = excerpt.periods()
+    .filter(period => period.span.has(day.from) and excerpt.listed_at(period.span.from) < day.from)
 
   <section class="panel day">
     <h2>{words.full_date(date)}</h2>
-    <DayChart agenda={agenda} day={day}/>
+    <DayChart excerpt={excerpt} day={day}/>
     if not carried.is_empty() {
       <ul class="carried">
         for period in carried key period.limit {
@@ -103,6 +147,6 @@ view Day(agenda: Agenda, date: Date) {
         }
       </ul>
     }
-    <Timeline agenda={agenda} day={day}/>
+    <Timeline excerpt={excerpt} day={day}/>
   </section>
 }

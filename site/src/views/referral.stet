@@ -61,7 +61,7 @@ pub view Referral(problems: [Problem]) {
     <ProblemCard explanation={explanations.explain(problem, patient.person)}/>
   }
   <Medicines bookings={patient.bookings}/>
-  <PrintedCopies/>
+  <PrintedCopies bookings={patient.bookings}/>
 }
 
 // No other referral invites her to change a leaflet, since she might change it to suit herself.

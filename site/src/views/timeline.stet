@@ -1,9 +1,10 @@
 // One day of a plan, as a list of what happens at each time.
 import icons { Drawing, Icon }
 import ../patient
-import ../rules/agenda { Agenda, Event, Period }
+import ../rules/agenda { Event, Period }
 import ../rules/bookings { Instruction }
 import ../rules/circumstances { Leg }
+import ../rules/excerpt { Excerpt }
 import ../rules/leaflets
 import ../rules/span { Span }
 import ../rules/trips { Trip }
@@ -11,33 +12,54 @@ import ../rules/verdict { Plan }
 import ../words
 import ./parts { Sources, limit_picture, task_picture }
 
-pub view Timeline(agenda: Agenda, day: Span) {
-  events = agenda.events().filter(event => day.has(event.minute()))
+pub view Timeline(excerpt: Excerpt, day: Span) {
+  listed = excerpt.events().filter(event => day.has(excerpt.listed_at(event.minute())))
+  begun = listed.filter(event => excerpt.starts_after(event.minute()))
+  events = listed.filter(event => not excerpt.starts_after(event.minute()))
   minutes = Set.of(events.map(event => event.minute())).keys()
 
   <ol class="timeline">
+    if not begun.is_empty() { <Rows label="Already" events={begun} excerpt={excerpt}/> }
     for minute in minutes {
-      <li class="moment">
-        <time>{words.clock(minute)}</time>
-        <div class="events">
-          for i, event in events.filter(it => it.minute() == minute) key i {
-            match event {
-              :begins(period) => <Begins period={period}/>
-              :ends(period) => <Ends period={period} holding={agenda.in_force_at(minute)}/>
-              :task(task) if task.is_visit() => <Visit visit={task}/>
-              :task(task) => <Task task={task} trips={agenda.trips}/>
-              :leave_home(trip) => <LeaveHome
-                trip={trip}
-                plan={agenda.plan}
-                holding={agenda.in_force_at(minute)}
-              />
-              :go_home(trip) => <GoHome trip={trip} plan={agenda.plan}/>
-            }
-          }
-        </div>
-      </li>
+      <Rows
+        label={words.clock(minute)}
+        events={events.filter(it => it.minute() == minute)}
+        excerpt={excerpt}
+      />
     }
   </ol>
+}
+
+// The rows of one minute, or those that began before the part that's shown and so give their start.
+view Rows(label: Str, events: [Event], excerpt: Excerpt) {
+  agenda = excerpt.whole
+
+  <li class="moment">
+    <time>{label}</time>
+    <div class="events">
+      for i, event in events key i {
+        minute = event.minute()
+        since: Text = if excerpt.starts_after(minute) {
+          "from {words.clock_and_date(minute)}, "
+        } else {
+          ""
+        }
+
+        match event {
+          :begins(period) => <Begins period={period} since={since}/>
+          :ends(period) => <Ends period={period} holding={agenda.in_force_at(minute)}/>
+          :task(task) if task.is_visit() => <Visit visit={task}/>
+          :task(task) => <Task task={task} trips={agenda.trips} since={since}/>
+          :leave_home(trip) => <LeaveHome
+            trip={trip}
+            plan={agenda.plan}
+            holding={agenda.in_force_at(minute)}
+          />
+          :go_home(trip) => <GoHome trip={trip} plan={agenda.plan}/>
+        }
+      }
+    </div>
+  </li>
 }
 
 view Row(icon: Drawing, title: Str, detail: Str = "", children: view(), ...div) {
@@ -66,7 +88,7 @@ view Source(instruction: Instruction, is_overruled: Bool = false) {
   </p>
 }
 
-view Begins(period: Period) {
+view Begins(period: Period, since: Str) {
   from = period.span.from
   is_fast = period.limit.topic is :food | :drink
 
@@ -74,7 +96,7 @@ view Begins(period: Period) {
     class="limit topic-{period.limit.topic.name}"
     icon={limit_picture(period.limit)}
     title={period.limit.label}
-    detail={words.ending(period, seen_from: from)}
+    detail="{since}{words.ending(period, seen_from: from)}"
   >
     <p class="wording">"{leaflets.wording(period.limit)}."</p>
     for i, source in period.sources key i { <Source instruction={source}/> }
@@ -106,14 +128,14 @@ view Ends(period: Period, holding: [Period]) {
   </Row>
 }
 
-view Task(task: Instruction, trips: [Trip]) {
+view Task(task: Instruction, trips: [Trip], since: Str) {
   Span { from, until } = task.span
 
   <Row
     class="task"
     icon={task_picture(task)}
     title={task.line.words}
-    detail="by {words.clock_seen_from(from, until)}"
+    detail="{since}by {words.clock_seen_from(from, until)}"
   >
     <Source instruction={task}/>
     if task.span.falls_in(patient.person.nights) {

@@ -1,0 +1,187 @@
+// Tests of the plan for one appointment.
+import test_tabs { BrowserTab, css, open_tab }
+import ../helpers { calendar_entries, june, open_june }
+import ../rules/helpers as rule_helpers { adding, retiming }
+import ../rules/leaflets { Test }
+import ../rules/span { hour }
+
+with test_tabs, Clock = june()
+
+fn just(tab: BrowserTab, test: Test) { tab.click("Just this one: {test.title}") }
+
+fn days(tab: BrowserTab) -> List<Text> { tab.texts(css(".day h2")) }
+
+fn rows(tab: BrowserTab) -> List<Text> {
+  tab.texts(css(".day h2, .carried li, .moment time, .headline"))
+}
+
+// The start and the title of each entry in the calendar file.
+fn entries(tab: BrowserTab) -> List<Text> {
+  calendar_entries(tab).map(it => "{it[2]} {it[4]}".replace("DTSTART:", "").replace("SUMMARY:", ""))
+}
+
+fn printed_copies(tab: BrowserTab) -> List<Text> {
+  tab.set_printing(true)
+  titles = tab.texts(css("main > :last-child .leaflet h2"))
+  tab.set_printing(false)
+  titles
+}
+
+fn open_weeks_apart() -> BrowserTab {
+  open_june([(:blood, 15, "09:00"), (:gastroscopy, 24, "14:00")])
+}
+
+test "just the gastroscopy has its own two days" {
+  tab = open_weeks_apart()
+  just(tab, :gastroscopy)
+  expect tab.is_focused(css("main"))
+  expect tab.texts(css("h1, .lead, .bookings strong")) == [
+    "Your plan for your gastroscopy",
+    "You have 1 other appointment. This is only the part of your plan from 8:00 am on Thursday 24 June to 3:30 pm on Friday 25 June. If a test runs late, so does everything that is timed from its end.",
+    "Gastroscopy",
+  ]
+  expect rows(tab) == [
+    "Thursday 24 June",
+    "8:00 am",
+    "No food until 3:30 pm",
+    "Clear fluids only (no caffeine) until 12 noon, then nothing to drink",
+    "12 noon",
+    "Nothing to drink until 3:30 pm",
+    "1:00 pm",
+    "Leave home for a journey of 30 minutes",
+    "1:30 pm",
+    "Check in for your gastroscopy",
+    "3:30 pm",
+    "You can eat as usual",
+    "You can drink as usual",
+    "No driving, and no travelling alone until 3:30 pm on Friday 25 June",
+    "Go home with an adult and be back by about 4:00 pm",
+    "Friday 25 June",
+    "Still in force: No driving, and no travelling alone until 3:30 pm Gastroscopy leaflet",
+    "3:30 pm",
+    "You can drive and travel as usual",
+  ]
+}
+
+test "just the blood test has its own medicines and calendar, until she shows everything" {
+  tab = open_weeks_apart()
+  whole = tab.texts(css("main"))
+  just(tab, :blood)
+  expect days(tab) == ["Monday 14 June", "Tuesday 15 June"]
+  expect tab.texts(css(".medicines li"))
+    == ["Insulin or tablets for diabetes Fasting blood test leaflet"]
+  expect entries(tab) == [
+    "20270614T220000Z No food",
+    "20270614T220000Z Water only",
+    "20270615T075000Z Check in for your fasting blood test",
+    "20270615T072000Z Leave home",
+  ]
+  tab.click("Show everything")
+  expect days(tab)[2..] == ["Thursday 24 June", "Friday 25 June"] and entries(tab).size == 10
+  expect tab.texts(css("main")) == whole
+}
+
+test "a printout has just what's shown, and ends with only the copies that it quotes" {
+  set_time_limit(120s)
+  water = adding(:bone, [(:water(750), :before(hour), :before(30))])
+  tab = open_june([(:colonoscopy, 15, "14:00"), (:bone, 24, "11:00")], copies: [water])
+  just(tab, :colonoscopy)
+  expect days(tab) == [
+    "Saturday 12 June", "Sunday 13 June", "Monday 14 June", "Tuesday 15 June", "Wednesday 16 June",
+  ]
+  expect tab.texts(css(".day:has(.event.task) h2, .moment:has(.task) time, .task .headline")) == [
+    "Monday 14 June",
+    "8:00 pm",
+    "Drink the first litre of bowel preparation by 9:00 pm",
+    "Tuesday 15 June",
+    "9:00 am",
+    "Drink the second litre of bowel preparation by 10:00 am",
+  ]
+  expect printed_copies(tab) == []
+
+  tab.click("Show everything")
+  just(tab, :bone)
+  expect rows(tab)[..3] == ["Thursday 24 June", "10:00 am", "Drink 750 ml of water by 10:30 am"]
+  expect printed_copies(tab) == ["Bone density scan"]
+  tab.set_printing(true)
+  expect days(tab) == ["Thursday 24 June"] and tab.is_visible("You have 1 other appointment.")
+  expect not tab.is_visible("Show everything")
+}
+
+test "a reload or leaving the screen brings back the whole plan, and no answer has changed" {
+  tab = open_weeks_apart()
+  (whole, saved) = (tab.texts(css("main")), tab.stored(:local, "answers"))
+  just(tab, :gastroscopy)
+  expect tab.stored(:local, "answers") == saved
+  match each("reload", "link", "back") {
+    "reload" => tab.reload()
+    way => {
+      tab.click("Appointments")
+      if way == "link" { tab.click("Your plan") } else { tab.back() }
+    }
+  }
+
+  expect tab.texts(css("main")) == whole and tab.stored(:local, "answers") == saved
+}
+
+test "only a plan for two or more has the button" {
+  button = css("button", text: "Just this one")
+  expect open_weeks_apart().count(button) == 2
+  alone = open_june([(:gastroscopy, 24, "14:00")])
+  expect alone.texts(css("h1")) == ["Your plan"] and alone.count(button) == 0
+  referral = open_june([(:abdomen, 15, "10:00"), (:pelvis, 15, "11:00")])
+  expect referral.texts(css("h1")) == ["Ring the booking desk first"]
+  expect referral.count(button) == 0
+}
+
+test "it follows another tab, and is the whole plan again once one appointment is left" {
+  tab = open_weeks_apart()
+  just(tab, :blood)
+  other = open_tab("/")
+  other.type("Date of fasting blood test", "2027-06-17")
+  expect days(tab) == ["Wednesday 16 June", "Thursday 17 June"]
+  other.click(each("Fasting blood test", "Gastroscopy"))
+  expect tab.texts(css("h1")) == ["Your plan"] and not tab.is_visible("Show everything")
+}
+
+test "a stricter limit that began earlier comes first, with its real start and each line under it" {
+  set_time_limit(120s)
+  long_fast = retiming(:blood, 0, :before(12 * hour), :after(0))
+  tab = open_june([(:blood, 15, "09:00"), (:abdomen, 15, "13:00")], copies: [long_fast])
+  just(tab, :abdomen)
+  expect rows(tab)[..6] == [
+    "Tuesday 15 June",
+    "Already",
+    "No food from 9:00 pm on Monday 14 June, until 1:30 pm on Tuesday 15 June",
+    "Water only from 11:00 pm on Monday 14 June, until 9:15 am on Tuesday 15 June, then clear fluids only (no caffeine)",
+    "9:15 am",
+    "Clear fluids only (no caffeine) until 11:00 am, then nothing to drink",
+  ]
+  expect tab.texts(css(".moment:first-child .source")) == [
+    "Fasting blood test leaflet (your copy) From 12 hours before until the test is over.",
+    "Abdominal ultrasound leaflet From 6 hours before until the test is over.",
+    "Fasting blood test leaflet (your copy) From 10 hours before until the test is over.",
+    "Abdominal ultrasound leaflet “Clear fluids only (no caffeine)”, from 6 hours before until 2 hours before. The stricter rule comes first.",
+  ]
+  expect tab.has_text(css(".lead"), "Another leaflet applies then too.")
+  expect tab.has_text(css("main > .alert"), "no food for 16 hours 30 minutes")
+  expect entries(tab)[0] == "20270614T200000Z No food"
+  expect printed_copies(tab) == ["Fasting blood test"]
+}
+
+test "the day after sedation, she still isn't to travel alone" {
+  tab = open_june([(:gastroscopy, 14, "14:00"), (:bone, 15, "11:00"), (:blood, 24, "09:00")])
+  just(tab, :bone)
+  expect tab.is_visible("You have 2 other appointments.")
+  expect rows(tab) == [
+    "Tuesday 15 June",
+    "Already",
+    "No driving, and no travelling alone from 3:30 pm on Monday 14 June, until 3:30 pm on Tuesday 15 June",
+    "10:20 am",
+    "Leave home with an adult for a journey of 30 minutes",
+    "10:50 am",
+    "Check in for your bone density scan",
+    "11:20 am",
+    "Go home with an adult and be back by about 11:50 am",
+  ]
+}
