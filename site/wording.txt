@@ -403,6 +403,8 @@ Another leaflet applies then too. Where two restrictions overlap, the stricter o
 getting-ready.ics
 Open the file to add its reminders. If an appointment moves, delete them and add them again.
 The clocks change during this plan. Its times allow for that, so follow them as they are written.
+your {} at {}
+Your whole plan has more on this day, for {}. Follow that too.
 Still in force:
 
 # views/problem.stet

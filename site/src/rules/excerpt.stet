@@ -69,8 +69,23 @@ pub fn Excerpt.part_of(self, span: Span) -> Span {
   if @focus is some(focus) { span.shared_with(focus.window) } else { span }
 }
 
+fn Excerpt.bookings_of(self, lines: [Instruction]) -> List<Booking> {
+  @whole.plan.bookings.filter(booking => lines.any(it => it.booking == booking))
+}
+
 // The appointments whose leaflets it quotes.
 pub fn Excerpt.quoted(self) -> List<Booking> {
-  lines = @tasks() + @periods().flat_map(it => it.sources + it.overruled)
-  @whole.plan.bookings.filter(booking => lines.any(it => it.booking == booking))
+  @bookings_of(@tasks() + @periods().flat_map(it => it.sources + it.overruled))
+}
+
+// The appointments that ask for a fast that it shows.
+pub fn Excerpt.fasting(self) -> List<Booking> {
+  @bookings_of(@periods().filter(it => it.limit.is_fast()).flat_map(it => it.sources))
+}
+
+// The appointments for which the whole plan has more, in this time, than is shown.
+pub fn Excerpt.left_out_of(self, span: Span) -> List<Booking> {
+  tasks = @whole.tasks.filter(it => it.span.overlaps(span) and not @shows(:task(it)))
+  periods = @whole.periods.filter(it => it.span.overlaps(span) and not @shows(:begins(it)))
+  @bookings_of(tasks + periods.flat_map(it => it.sources))
 }

@@ -1,6 +1,6 @@
 // Tests of the plan for one appointment.
 import test_tabs { BrowserTab, css, open_tab }
-import ../helpers { calendar_entries, june, open_june }
+import ../helpers { calendar_entries, june, open_june, open_saved }
 import ../rules/helpers as rule_helpers { adding, retiming }
 import ../rules/leaflets { Test }
 import ../rules/span { hour }
@@ -184,4 +184,58 @@ test "the day after sedation, she still isn't to travel alone" {
     "11:20 am",
     "Go home with an adult and be back by about 11:50 am",
   ]
+}
+
+test "an all clear comes with a warning if another fast begins later that day" {
+  tab = open_june([(:blood, 15, "09:00"), (:gastroscopy, 15, "16:00")])
+  expect tab.count(css(".left-out")) == 0 and tab.count(css(".chart")) == 3
+  just(tab, :blood)
+  expect tab.is_visible("You can eat as usual")
+  expect tab.texts(css(".day:has(.chart) h2")) == ["Monday 14 June"]
+  expect tab.texts(css(".day:has(.left-out) h2, .left-out")) == [
+    "Tuesday 15 June",
+    "Your whole plan has more on this day, for your gastroscopy at 4:00 pm on Tuesday 15 June. Follow that too.",
+  ]
+}
+
+test "another trip during the preparation is only named, and its fast is kept" {
+  tab = open_june([(:blood, 13, "11:00"), (:colonoscopy, 15, "14:00")])
+  just(tab, :colonoscopy)
+  expect tab.texts(css(".day:has(.left-out) :is(h2, .left-out, time, .headline strong)")) == [
+    "Sunday 13 June",
+    "Your whole plan has more on this day, for your fasting blood test at 11:00 am on Sunday 13 June. Follow that too.",
+    "1:00 am",
+    "No food",
+    "Water only",
+    "11:15 am",
+    "You can drink as usual",
+    "Low-fibre food only",
+  ]
+}
+
+test "another leaflet's fast adds the medicines for diabetes, and no others" {
+  (time, diabetes) = each(("14:00", 1), ("20:00", 0))
+  tab = open_june([(:bone, 15, "11:00"), (:gastroscopy, 15, time)])
+  just(tab, :bone)
+  expect tab.texts(css(".medicines li"))
+    == List.filled(diabetes, Text("Insulin or tablets for diabetes Gastroscopy leaflet"))
+      + [Text("Calcium supplements Bone density scan leaflet")]
+}
+
+test "a drink that's under way as the part begins is still due" {
+  tab = open_june([(:ct, 15, "09:00"), (:eyes, 15, "13:00")])
+  just(tab, :eyes)
+  expect rows(tab)[..4] == [
+    "Tuesday 15 June",
+    "Already",
+    "Drink plenty of water to clear the dye from 9:30 am on Tuesday 15 June, by 12:30 pm",
+    "12:15 pm",
+  ]
+}
+
+test "the clocks are only said to change if that's within the part" {
+  tab = open_saved([(:bone, "2027-10-20", "11:00"), (:blood, "2027-10-31", "09:00")], [])
+  test = each(Test.bone, :blood)
+  just(tab, test)
+  expect tab.has_text(css("main"), "The clocks change during this plan.") == (test == :blood)
 }

@@ -5,7 +5,10 @@ import ../rules/leaflets { Medicine, mentions }
 import ../words
 import ./parts { LeafletTag }
 
-pub view Medicines(bookings: [Booking]) {
+// `fasting` may have other appointments, which only matter here because their fasts are shown.
+pub view Medicines(bookings: [Booking], fasting: [Booking] = []) {
+  others = fasting.filter(it => not bookings.has(it))
+
   <section class="panel medicines">
     <h2><Icon name={icons.pill}/>"Your medicines"</h2>
     <p>
@@ -15,6 +18,7 @@ pub view Medicines(bookings: [Booking]) {
     <ul>
       for medicine in Medicine.all {
         asking = bookings.filter(it => it.leaflet().asks_about(medicine))
+          + others.filter(_ => medicine == :diabetes)
         if asking.is_empty() { continue }
         <li>
           "{words.capitalized(medicine.label)} "

@@ -78,7 +78,7 @@ pub view PlanScreen(plan: Plan) {
       </h2>
       <BookingList bookings={@listed} on.choose={show(value)}/>
     </section>
-    <Medicines bookings={@listed}/>
+    <Medicines bookings={@listed} fasting={@excerpt.fasting()}/>
   </div>
   <Warnings excerpt={@excerpt}/>
   for date in dates_of(@excerpt) { <Day excerpt={@excerpt} date={date}/> }
@@ -132,10 +132,19 @@ view Day(excerpt: Excerpt, date: Date) {
   day = calendar.whole_day(date)
   carried = excerpt.periods()
     .filter(period => period.span.has(day.from) and excerpt.listed_at(period.span.from) < day.from)
+  left_out = excerpt.left_out_of(day)
+    .map(it => "your {it.test.noun} at {words.appointment(it.start, patient.today)}")
 
   <section class="panel day">
     <h2>{words.full_date(date)}</h2>
-    <DayChart excerpt={excerpt} day={day}/>
+    // A chart of the whole day would show her as free wherever something is left out.
+    if left_out.is_empty() {
+      <DayChart excerpt={excerpt} day={day}/>
+    } else {
+      <p class="alert warning left-out">
+        "Your whole plan has more on this day, for {words.series(left_out)}. Follow that too."
+      </p>
+    }
     if not carried.is_empty() {
       <ul class="carried">
         for period in carried key period.limit {
