@@ -14,7 +14,7 @@ pub view BookingList(bookings: [Booking], on.choose: Test) {
           <strong>{booking.test.title}</strong>
           <span class="when">{words.appointment(booking.start, patient.today)}</span>
         </div>
-        <span class="choices">
+        <div class="choices">
           if bookings.size >= 2 {
             <button
               type="button"
@@ -25,7 +25,7 @@ pub view BookingList(bookings: [Booking], on.choose: Test) {
             </button>
           }
           <LeafletButton test={booking.test}/>
-        </span>
+        </div>
       </li>
     }
   </ol>
