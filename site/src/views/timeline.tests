@@ -99,13 +99,45 @@ fn expect_timeline(tab: BrowserTab, starts: Map<Test, Int>, copies: [Leaflet] = 
   row = ":is(.limit, .all-clear, .task, .visit).event"
   expect tab.texts(css(".day:has({row}) h2, .moment:has({row}) time, {row} strong"))
     == model_rows(lines)
+  expect_sources(tab, lines)
+}
 
+// Each line is there to be read, with its leaflet and its interval.
+fn expect_sources(tab: BrowserTab, lines: [Placed]) {
   sources = tab.texts(css(".source")).map(it => it.lower_ascii())
   expect lines.filter(placed => {
     not sources.any(
       it => it.starts_with(placed.name.lower_ascii()) and it.contains("{placed.interval}.")
     )
   }) == []
+}
+
+// Each row that has a time of its own, with its day and that time.
+fn timed_rows(tab: BrowserTab) -> List<Text> {
+  (dates, clocks) = (tab.texts(css(".day h2")), tab.texts(css(".moment time")))
+  var rows = List<Text>(), date = "", clock = ""
+  for text in tab.texts(css(".day h2, .moment time, .headline")) {
+    if dates.has(text) {
+      date = text
+    } else if clocks.has(text) {
+      clock = text
+    } else if clock != "Already" {
+      rows.push("{date}, {clock}: {text}")
+    }
+  }
+
+  rows
+}
+
+// The plan for one appointment has each of its lines, and no row that the whole plan hasn't.
+fn expect_part(tab: BrowserTab, leaflet: Leaflet, start: Int, is_copy: Bool) {
+  whole = timed_rows(tab)
+  tab.click("Just this one: {leaflet.test.title}")
+  expect_sources(tab, placed_lines(leaflet, start, is_copy))
+  expect timed_rows(tab).filter(it => not whole.has(it)) == []
+  expect_alarms(tab)
+  tab.click("Show everything")
+  expect timed_rows(tab) == whole
 }
 
 // The calendar has each "Leave home" row, at its time and in its words, and no other.
@@ -154,6 +186,7 @@ test "a crowded weekend is drawn as its leaflets have it" {
   tab = open_in_london(starts)
   expect_timeline(tab, starts)
   expect_alarms(tab)
+  for test, start in starts { expect_part(tab, test.sample(), start, false) }
 }
 
 type Start = Int where 25 * 48 <= it < 29 * 48
@@ -196,4 +229,5 @@ test "any plan from her copies is drawn as they have it" (
 
   expect_timeline(tab, starts, copies: copies)
   expect_alarms(tab)
+  if starts.size == 2 { expect_part(tab, copies[0], starts[first.0], true) }
 }
