@@ -108,11 +108,17 @@ pub fn Draft.read_check_in(self) -> CheckIn {
   CheckIn.of(@check_in.total(:check_in)) else fail Fault.check_in
 }
 
-// This is no rule of a Leaflet, since a copy that was saved before it was made has to open still.
+// This only reads the two litres, so it can be told while other lines are unfinished.
 pub fn Draft.has_early_litre(self) -> Bool {
-  first = @lines.first_where(it => it.demand == :first_litre) else return false
-  second = @lines.first_where(it => it.demand == :second_litre) else return false
-  second.from.edge().precedes(first.until.edge())
+  litres = @lines.filter(it => it.demand is :first_litre | :second_litre)
+  is_second_litre_early(litres.map(it => it.clause()))
+}
+
+fn is_second_litre_early(clauses: [Clause]) -> Bool {
+  clauses.any(first => {
+    first.demand == :first_litre
+      and clauses.any(it => it.demand == :second_litre and it.from.precedes(first.until))
+  })
 }
 
 pub fn Draft.leaflet(self) -> Leaflet {
@@ -131,12 +137,14 @@ pub fn Draft.leaflet(self) -> Leaflet {
     }
   }
 
-  if @has_early_litre() { fail Fault.early_litre }
-
-  Leaflet {
+  leaflet = Leaflet {
     test: @test,
     length: @read_length(),
     check_in: @read_check_in(),
     clauses: @lines.map(it => it.clause()),
   }
+
+  // This is no rule of a Leaflet, since a copy that an older page saved has to open still.
+  if is_second_litre_early(leaflet.clauses) { fail Fault.early_litre }
+  leaflet
 }

@@ -118,11 +118,12 @@ spec fn Period.is_true_to(self, instructions: [Instruction]) -> Bool {
     and @next == merge.strictest_at(instructions, @limit.topic, @span.until)
 }
 
-spec fn Period.names(self, instruction: Instruction) -> Bool {
+pub spec fn Period.names(self, instruction: Instruction) -> Bool {
   @sources.has(instruction) or @overruled.has(instruction)
 }
 
-// Each restricted minute is in a period, and each line is named in one, even if it's overruled.
+// Each restricted minute is in a period, and each line is named in the one that it begins in, even
+// if it's overruled.
 spec fn leave_nothing_out(periods: [Period], instructions: [Instruction], topic: Topic) -> Bool {
   has_minutes = every minute: Int {
     if merge.strictest_at(instructions, topic, minute) is some(limit) {
@@ -131,7 +132,9 @@ spec fn leave_nothing_out(periods: [Period], instructions: [Instruction], topic:
   }
 
   has_lines = every it in instructions {
-    if it.is_about(topic) { periods.any(period => period.names(it)) }
+    if it.is_about(topic) {
+      periods.any(period => period.names(it) and period.span.has(it.span.from))
+    }
   }
 
   has_minutes and has_lines
@@ -252,6 +255,23 @@ pub fn Agenda.in_force_at(self, minute: Int) -> List<Period> {
   }
 
   @periods.filter(period => period.span.has(minute))
+}
+
+pub proof fn period_has_source(agenda: Agenda, period: Period, minute: Int) {
+  require agenda.periods.has(period) and period.span.has(minute)
+  claim period.sources.any(it => agenda.plan.bookings.has(it.booking))
+
+  prove period.has_sources(instructions_for(agenda.plan.bookings))
+  prove period.sources.any(it => it.span.has(minute))
+}
+
+pub proof fn line_has_period(agenda: Agenda, line: Instruction) {
+  require instructions_for(agenda.plan.bookings).has(line) and line.act() is none
+  claim agenda.periods.any(period => period.names(line) and period.span.has(line.span.from))
+
+  if line.limit() is some(limit) {
+    prove leave_nothing_out(agenda.periods, instructions_for(agenda.plan.bookings), limit.topic)
+  }
 }
 
 // What someone who has only the list of events, and no leaflets, can rely on.

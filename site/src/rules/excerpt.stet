@@ -3,8 +3,10 @@
 // That part is cut from the whole plan, and isn't planned afresh from one leaflet, which could give
 // an all clear while another leaflet still has her fasting.
 import ./agenda { Agenda, Event, Period }
-import ./bookings { Booking, Instruction }
+import ./bookings { Booking, Instruction, instructions_for }
 import ./leaflets { Test }
+import ./limits { Act, forbids }
+import ./safety
 import ./span { Span }
 import ./trips { Trip }
 
@@ -12,14 +14,38 @@ import ./trips { Trip }
 // with its trip. It has that last minute too, so that whatever takes over then is shown.
 pub data Focus { booking: Booking, trip: Trip?, window: Span }
 
-fn Focus.on(booking: Booking, agenda: Agenda) -> Focus {
-  trip = agenda.trips.first_where(it => it.includes(booking))
-  var reach = trip?.away else booking.visit()
-  for it in booking.instructions() {
-    reach = Span { from: min(reach.from, it.span.from), until: max(reach.until, it.span.until) }
+// The window has all of the appointment's lines and its trip, and is no longer than that takes.
+spec fn Focus.fits(self, agenda: Agenda) -> Bool {
+  has_trip = match @trip {
+    some(trip) => agenda.trips.has(trip) and trip.includes(@booking)
+    none => agenda.trips.is_empty()
   }
 
-  Focus { booking, trip, window: Span { ..reach, until: reach.until + 1 } }
+  (lines, start) = (@booking.lines(), @booking.start)
+  (from, last) = (@window.from, @window.until - 1)
+  holds_lines = lines.all(it => from <= start + it.from and start + it.until <= last)
+  holds_trip =
+    @trip is none or (@trip is some(trip) and from <= trip.away.from and trip.away.until <= last)
+  is_tight = (lines.any(it => start + it.from == from) or @trip?.away.from == from)
+    and (lines.any(it => start + it.until == last) or @trip?.away.until == last)
+  agenda.plan.bookings.has(@booking) and has_trip and holds_lines and holds_trip and is_tight
+}
+
+fn Focus.on(booking: Booking, agenda: Agenda) -> Focus {
+  proved require agenda.plan.bookings.has(booking)
+  claim result.booking == booking and result.fits(agenda)
+
+  trip = agenda.trips.first_where(it => it.includes(booking))
+  lines = booking.lines()
+  first = lines.min_by(it => it.from) else panic("every leaflet has a visit")
+  last = lines.max_by(it => it.until) else panic("every leaflet has a visit")
+  var from = booking.start + first.from, until = booking.start + last.until
+  if trip is some(it) {
+    from = min(from, it.away.from)
+    until = max(until, it.away.until)
+  }
+
+  Focus { booking, trip, window: Span { from, until: until + 1 } }
 }
 
 // Restrictions, drinks and meals are kept whichever leaflet they're from, but not other trips.
@@ -35,9 +61,15 @@ fn Focus.needs(self, event: Event) -> Bool {
 }
 
 pub type Excerpt { pub readonly whole: Agenda, pub readonly focus: Focus? }
+  claim if @focus is some(focus) { focus.fits(@whole) }
 
 // It's the whole plan unless `only` is one of two or more appointments.
 pub fn Excerpt.of(agenda: Agenda, only: Test?) -> Excerpt {
+  claim result.whole == agenda
+  claim if result.focus is some(focus) { focus.booking.test == only }
+  claim (result.focus is not none)
+    == (agenda.plan.bookings.size >= 2 and agenda.plan.bookings.any(it => it.test == only))
+
   bookings = agenda.plan.bookings
   chosen = if bookings.size >= 2 { bookings.first_where(it => it.test == only) } else { none }
   Excerpt { whole: agenda, focus: chosen.map(booking => Focus.on(booking, agenda)) }
@@ -47,7 +79,15 @@ fn Excerpt.shows(self, event: Event) -> Bool {
   if @focus is some(focus) { focus.needs(event) } else { true }
 }
 
-pub fn Excerpt.events(self) -> List<Event> { @whole.events().filter(it => @shows(it)) }
+pub fn Excerpt.events(self) -> List<Event> {
+  claim every event: Event {
+    result.has(event) == (@whole.events().has(event) and @shows(event))
+  }
+
+  claim if @focus is none { result == @whole.events() }
+
+  @whole.events().filter(it => @shows(it))
+}
 
 pub fn Excerpt.periods(self) -> List<Period> { @whole.periods.filter(it => @shows(:begins(it))) }
 
@@ -70,6 +110,8 @@ pub fn Excerpt.part_of(self, span: Span) -> Span {
 }
 
 fn Excerpt.bookings_of(self, lines: [Instruction]) -> List<Booking> {
+  claim result.is_empty() == not lines.any(it => @whole.plan.bookings.has(it.booking))
+
   @whole.plan.bookings.filter(booking => lines.any(it => it.booking == booking))
 }
 
@@ -85,7 +127,101 @@ pub fn Excerpt.fasting(self) -> List<Booking> {
 
 // The appointments for which the whole plan has more, in this time, than is shown.
 pub fn Excerpt.left_out_of(self, span: Span) -> List<Booking> {
+  // Unless she's warned, no restriction and nothing to do is missing from that time.
+  claim result.is_empty()
+    == (@whole.tasks.all(it => not it.span.overlaps(span) or @tasks().has(it))
+      and @whole.periods.all(it => not it.span.overlaps(span) or @periods().has(it)))
+
   tasks = @whole.tasks.filter(it => it.span.overlaps(span) and not @shows(:task(it)))
   periods = @whole.periods.filter(it => it.span.overlaps(span) and not @shows(:begins(it)))
-  @bookings_of(tasks + periods.flat_map(it => it.sources))
+  prove every period in periods {
+    period.sources.any(it => @whole.plan.bookings.has(it.booking))
+  } by {
+    agenda.period_has_source(@whole, period, max(span.from, period.span.from))
+  }
+
+  sources = periods.flat_map(it => it.sources)
+  prove periods.is_empty() or sources.any(it => @whole.plan.bookings.has(it.booking))
+  spec is_complete = tasks.is_empty() and periods.is_empty()
+  found = @bookings_of(tasks + sources)
+  prove found.is_empty() == is_complete
+  found
+}
+
+// The plan for one appointment has every line of its leaflet.
+pub proof fn has_every_line(excerpt: Excerpt, focus: Focus, line: Instruction) {
+  require excerpt.focus == focus and line.booking == focus.booking
+  require instructions_for(excerpt.whole.plan.bookings).has(line)
+
+  spec events = excerpt.events()
+  claim events.has(:task(line)) or events.any(it => it is :begins(period) and period.names(line))
+
+  prove focus.window.has(line.span.from)
+  prove every period in excerpt.whole.periods {
+    if period.span.overlaps(focus.window) { events.has(:begins(period)) }
+  }
+
+  if line.act() is none {
+    agenda.line_has_period(excerpt.whole, line)
+  } else {
+    prove excerpt.whole.tasks.has(line)
+    prove excerpt.whole.events().has(:task(line))
+    prove events.has(:task(line))
+  }
+}
+
+// It has getting there and home, unless the whole plan has no journeys.
+pub proof fn has_its_trip(excerpt: Excerpt, focus: Focus) {
+  require excerpt.focus == focus
+
+  spec events = excerpt.events()
+  claim (focus.trip is none) == excerpt.whole.trips.is_empty()
+  claim if focus.trip is some(trip) {
+    trip.includes(focus.booking) and events.has(:leave_home(trip)) and events.has(:go_home(trip))
+  }
+
+  if focus.trip is some(trip) {
+    prove excerpt.whole.trips.has(trip)
+    prove excerpt.whole.events().has(:leave_home(trip))
+      and excerpt.whole.events().has(:go_home(trip))
+    prove events.has(:leave_home(trip)) and events.has(:go_home(trip))
+  }
+}
+
+// Someone who has only the plan for one appointment spoils no other while she follows it.
+pub proof fn harms_no_other(excerpt: Excerpt, focus: Focus, minute: Int) {
+  require excerpt.focus == focus and focus.window.has(minute)
+
+  spec bookings = excerpt.whole.plan.bookings
+  spec events = excerpt.events()
+
+  // It rules out just what all the leaflets do.
+  claim every act: Act {
+    safety.is_forbidden(bookings, act, minute) == events.any(
+      it => it is :begins(period) and period.span.has(minute) and forbids(period.limit, act)
+    )
+  }
+
+  // It has each drink and meal that's due, from any leaflet.
+  claim every line in instructions_for(bookings) {
+    if line.is_preparation() and line.span.has(minute) { events.has(:task(line)) }
+  }
+
+  proof agenda.events_can_be_trusted(excerpt.whole)
+  prove every task in excerpt.whole.tasks { excerpt.whole.events().has(:task(task)) }
+}
+
+// It has no other trip, and no restriction, drink or meal from outside its time.
+pub proof fn leaves_out_the_rest(excerpt: Excerpt, focus: Focus) {
+  require excerpt.focus == focus
+  claim every event in excerpt.events() {
+    match event {
+      :begins(period) | :ends(period) => period.span.overlaps(focus.window)
+      :task(task) if task.is_preparation() => task.span.overlaps(focus.window)
+      :task(visit) => visit.booking == focus.booking or any trip in excerpt.whole.trips {
+        trip.includes(focus.booking) and trip.includes(visit.booking)
+      }
+      :leave_home(trip) | :go_home(trip) => trip.includes(focus.booking)
+    }
+  }
 }

@@ -31,6 +31,10 @@ pub view PlanScreen(plan: Plan) {
   live listed: List<Booking> = if @excerpt.focus is some(it) { [it.booking] } else { plan.bookings }
 
   fn show(test: Test?) {
+    // Looking at one appointment never changes her answers, or those of an example.
+    claim patient.change never called
+    claim never uses Storage
+
     @only = test
     steps.show_top()
   }
