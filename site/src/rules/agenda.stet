@@ -261,17 +261,12 @@ pub proof fn period_has_source(agenda: Agenda, period: Period, minute: Int) {
   require agenda.periods.has(period) and period.span.has(minute)
   claim period.sources.any(it => agenda.plan.bookings.has(it.booking))
 
-  prove period.has_sources(instructions_for(agenda.plan.bookings))
   prove period.sources.any(it => it.span.has(minute))
 }
 
 pub proof fn line_has_period(agenda: Agenda, line: Instruction) {
   require instructions_for(agenda.plan.bookings).has(line) and line.act() is none
   claim agenda.periods.any(period => period.names(line) and period.span.has(line.span.from))
-
-  if line.limit() is some(limit) {
-    prove leave_nothing_out(agenda.periods, instructions_for(agenda.plan.bookings), limit.topic)
-  }
 }
 
 // What someone who has only the list of events, and no leaflets, can rely on.

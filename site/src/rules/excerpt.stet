@@ -156,18 +156,11 @@ pub proof fn has_every_line(excerpt: Excerpt, focus: Focus, line: Instruction) {
   spec events = excerpt.events()
   claim events.has(:task(line)) or events.any(it => it is :begins(period) and period.names(line))
 
-  prove focus.window.has(line.span.from)
   prove every period in excerpt.whole.periods {
     if period.span.overlaps(focus.window) { events.has(:begins(period)) }
   }
 
-  if line.act() is none {
-    agenda.line_has_period(excerpt.whole, line)
-  } else {
-    prove excerpt.whole.tasks.has(line)
-    prove excerpt.whole.events().has(:task(line))
-    prove events.has(:task(line))
-  }
+  if line.act() is none { agenda.line_has_period(excerpt.whole, line) }
 }
 
 // It has getting there and home, unless the whole plan has no journeys.
@@ -178,13 +171,6 @@ pub proof fn has_its_trip(excerpt: Excerpt, focus: Focus) {
   claim (focus.trip is none) == excerpt.whole.trips.is_empty()
   claim if focus.trip is some(trip) {
     trip.includes(focus.booking) and events.has(:leave_home(trip)) and events.has(:go_home(trip))
-  }
-
-  if focus.trip is some(trip) {
-    prove excerpt.whole.trips.has(trip)
-    prove excerpt.whole.events().has(:leave_home(trip))
-      and excerpt.whole.events().has(:go_home(trip))
-    prove events.has(:leave_home(trip)) and events.has(:go_home(trip))
   }
 }
 
