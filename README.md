@@ -7,7 +7,8 @@ instructions that can't all be followed.
 Tick your appointments and say when they are. Answer whichever questions matter about your sleep,
 your journey, your rides and who will stay with you. You get either **a plan** to print or add to a
 calendar, or **a question for the booking desk** with up to three orders that would work. The first
-screen has three examples to try. If the leaflet that you were sent differs from ours, copy it in.
+screen has three examples to try. If the leaflet that you were sent differs from ours, copy it in. For a
+shorter plan, look at just one appointment.
 
 **The ten leaflets are made-up samples. No clinician has checked them, and this isn't medical
 advice.** There's no server, and what you enter stays in your browser. The page is written in Stet,
@@ -35,7 +36,7 @@ In a plan for two or more, "Just this one" narrows the plan to one appointment. 
   preparation until its last instruction ends, with getting there and home if the whole plan has those.
 - Every restriction, drink and meal in that time is kept, whichever leaflet it's from. One that began
   earlier comes first, under "Already", and a restriction keeps its real start and end.
-- Another appointment's check-in is only kept if it's on the same trip from home.
+- Another appointment's check-in is only kept if the whole plan has both between one "Leave home" and its "Go home".
 - A day that has more in your whole plan says so and names the appointment, in place of its chart.
 - The medicines are that appointment's, and the ones for diabetes if another leaflet's fast is shown.
 - The printout and the calendar file have just what's shown, and the printout ends with only the copies
@@ -83,6 +84,29 @@ that a copy which clashes with itself gets no order.
 **No copy drops a litre of bowel preparation or a limit on travel, or adds one.**
 That's checked whenever a copy is saved or read back, and it's proved that one which passes has each
 litre and limit that its test needs, and no other. If saved answers fail the check, the page opens empty.
+
+**The form never saves a second litre that begins before the first ends.**
+That's checked on every save, and it's proved that a copy which passes has its litres in that order. That
+the form refuses no other order, and where it shows the reason, are only tested.
+
+**The plan for one appointment has every line of its leaflet, and never loosens another's.**
+These are proved of the list of events behind it:
+
+- It has each line of that leaflet, even one that's overruled, and its trip there and home if the whole
+  plan has journeys. Its time is just long enough to hold those.
+- At every minute of that time, it rules out just what all your leaflets do, and has each drink and meal
+  that's due from any of them.
+- Each of its events is one of the whole plan's, so it gives no all clear that the whole plan doesn't.
+- It has no other trip, and no restriction, drink or meal that lies wholly outside its time.
+
+It's also proved that a day gets an appointment to warn of just when a restriction, a drink, a meal or a
+visit is left out of it. These are only tested: which appointments that warning names, that it keeps its
+all clears, and its days, medicines, calendar file and printout.
+
+**Looking at one appointment never changes your answers, or your whole plan.**
+It's proved that the function behind both buttons neither changes an answer nor uses the browser's storage,
+and that with no appointment chosen the list of events is the whole plan's. That the page and the saved
+answers are the same afterwards is only tested.
 
 **Every instruction names its leaflet and keeps its exact interval.**
 It's proved that each instruction is a line of a booked leaflet, at exactly that line's distance from
@@ -149,6 +173,8 @@ what's inside a picture, or the words of Stet's own look and widgets.
 A copy holds only choices and numbers, so it can't bring in words of its own.
 A leaflet lists the medicines that matter to it apart from its timed lines. Tests hold that list to
 the two places that show it, and those to their exact words, which only say to ask staff.
+It's proved that a leaflet's list is its sample's, with the medicines for diabetes added just when it has "No
+food" or "Nothing to drink". Showing that list, and the reason, are only tested.
 Bowel preparation is given just as its leaflet has it, and is never moved or dropped to suit another.
 
 ### Where the proofs stop
@@ -211,7 +237,7 @@ Bowel preparation is given just as its leaflet has it, and is never moved or dro
 
 | In site/src | |
 |-|-|
-| rules/ | The rules and their claims, with no vars or views. leaflets.stet has what a leaflet can say and the samples, and safety.stet says what "safe" means apart from the code that decides it |
+| rules/ | The rules and their claims, with no vars or views. leaflets.stet has what a leaflet can say and the samples, excerpt.stet cuts out the plan for one appointment, and safety.stet says what "safe" means apart from the code that decides it |
 | answers.stet, patient.stet | What's saved, and the page's state |
 | draft.stet | A copy while it's being filled in, and why it may be refused |
 | calendar.stet, words.stet, desk.stet, explanations.stet, reminders.stet | Local time, and all that's put into words |
