@@ -116,8 +116,27 @@ test "every screen fits a small phone" {
 test "clicking and typing at random breaks nothing" {
   set_time_limit(120s)
   tab = open_tab("/")
+
+  // The empty first screen fits this window. After a reload that shortens the page, the old place
+  // is restored until a person scrolls or clicks, which undoes the scroll that `click` does by
+  // script.
+  tab.resize(1280, 900)
   tab.click(each("Two leaflets disagree", "One test spoils another", "Three tests that fit"))
   tab.run_random_steps(80)
+}
+
+test "a link that a reload leaves half out of sight can still be clicked" {
+  set_time_limit(120s)
+  tab = open_tab("/")
+  tab.click("Two leaflets disagree")
+  tab.click("Appointments")
+  tab.scroll_by(css("html"), 0.0, 300.0)
+  tab.reload()
+  (link, page) = (tab.bounding_box("About you"), tab.bounding_box(css("html")))
+  tab.point_at(css("html"), link.x + link.width / 2.0, link.y + link.height - 2.0 - page.y)
+  tab.pointer_down()
+  tab.pointer_up()
+  expect tab.address() == "/?step=questions"
 }
 
 test "no one click on the first screen loses an answer for good" {
