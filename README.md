@@ -72,56 +72,59 @@ In a plan for two or more, "Just this one" narrows the plan to one appointment. 
 ## The rules that it keeps
 
 Below, a leaflet is your copy if you've saved one, and otherwise the sample. The proofs hold for every
-copy that can be saved.
+copy that can be saved. They end at the list of events behind a plan, so **all that's drawn, printed or
+downloaded is only tested**, with its words and clock times. The other gaps that the rules share are under
+"Where the proofs stop".
 
 **Once you've saved a copy, its test follows the copy and never the sample.**
-It's proved that each appointment that the rules get has the copy that's saved for it, that its lines are
-the visit and each of the copy's and no other, and that a suggested order keeps each copy. These are only
-tested: reading the form's boxes or refusing them, turning each choice into its rule and words and each
-"before" or "after" into minutes, keeping and dropping a copy, calling it "your copy", the printout, and
-that a copy which clashes with itself gets no order.
+It's proved that the rules use the copy that's saved for each appointment, with the visit, each of the copy's
+lines and no other, and that a suggested order keeps each copy. These are only tested: reading the form's
+boxes or refusing them, what each choice and each "before" or "after" means, keeping and dropping a copy,
+and that a copy which clashes with itself gets no order.
 
 **No copy drops a litre of bowel preparation or a limit on travel, or adds one.**
 That's checked whenever a copy is saved or read back, and it's proved that one which passes has each
 litre and limit that its test needs, and no other. If saved answers fail the check, the page opens empty.
+Nothing checks that their times are sensible, so a litre can be saved for after the test.
 
 **The form never saves a second litre that begins before the first ends.**
 That's checked on every save, and it's proved that a copy which passes has its litres in that order. That
-the form refuses no other order, and where it shows the reason, are only tested.
+the form accepts every copy whose litres are in order is only tested.
 
 **The plan for one appointment has every line of its leaflet, and never loosens another's.**
-These are proved of the list of events behind it:
+These are proved:
 
 - It has each line of that leaflet, even one that's overruled, and its trip there and home if the whole
-  plan has journeys. Its time is just long enough to hold those.
-- At every minute of that time, it rules out just what all your leaflets do, and has each drink and meal
-  that's due from any of them.
+  plan has journeys. It runs just long enough to hold those.
+- While it runs, it rules out just what all your leaflets do, and has each drink and meal that's due from
+  any of them.
 - Each of its events is one of the whole plan's, so it gives no all clear that the whole plan doesn't.
 - It has no other trip, and no restriction, drink or meal that lies wholly outside its time.
 
-It's also proved that a day gets an appointment to warn of just when a restriction, a drink, a meal or a
-visit is left out of it. These are only tested: which appointments that warning names, that it keeps its
-all clears, and its days, medicines, calendar file and printout.
+So it isn't enough for another appointment that it mentions. It may have one litre of a bowel preparation
+and not the other.
+
+A day warns that your whole plan has more just when a restriction, a drink, a meal or a check-in is left out
+of it. The check for that is proved, and which appointments it names is only tested. There's no warning for
+a day that isn't shown, for a "Leave home" that's left out by itself, or in the calendar file. Which days and
+medicines are shown, and that the plan keeps its all clears, are only tested.
 
 **Looking at one appointment never changes your answers, or your whole plan.**
-It's proved that the function behind both buttons neither changes an answer nor uses the browser's storage,
-and that with no appointment chosen the list of events is the whole plan's. That the page and the saved
-answers are the same afterwards is only tested.
+It's proved that "Just this one" and "Show everything" neither change an answer nor use the browser's storage,
+and that with no appointment chosen the list of events is the whole plan's.
 
 **Every instruction names its leaflet and keeps its exact interval.**
 It's proved that each instruction is a line of a booked leaflet, at exactly that line's distance from
-its appointment, and that the list of events behind the timeline leaves none out, even one that's
-overruled. It's also proved that every minute of a restriction is asked for by a leaflet that it
-names. Turning those minutes into words and clock times, including across a change of the clocks, is
-only tested. The calendar file leaves out overruled lines, and the way home.
+its appointment, and that the list of events leaves none out, even one that's overruled. It's also proved
+that every minute of a restriction is asked for by a leaflet that it names. The calendar file leaves out
+overruled lines, and the way home.
 
 **Overlapping restrictions resolve to the stricter.**
-It's proved that a stricter limit rules out all that a looser one does and something more, and that
-at every minute the plan holds the strictest limit that any leaflet sets on each topic. The list of
-events is proved to rule out just what the leaflets do at every minute, and nothing more. It's also
-proved to be in order of time, and never to give an all clear while a leaflet still restricts that
-topic. These are only tested: that a limit's words say what it rules out, and the order of events that
-share a minute.
+It's proved that a stricter limit rules out all that a looser one does and something more. It's proved that
+at every minute the plan holds the strictest limit that any leaflet sets on each topic, such as food or drink,
+and rules out nothing more than the leaflets do. Its events are proved to be in order of time, and never to give
+an all clear while a leaflet still restricts that topic. These are only tested: that a limit's words say what
+it rules out, and the order of events that share a minute.
 
 **A requirement that clashes with a restriction is always referred to staff.**
 It's proved that the rules refer you if any of these is so, for even one minute, and never otherwise:
@@ -134,33 +137,42 @@ It's proved that the rules refer you if any of these is so, for even one minute,
 - You'd be driving or alone, on the way there or the way home, when a leaflet forbids it.
 - You've said that no adult will stay with you after sedation.
 
-It's proved that you otherwise get a plan, once you've answered each question that matters. That
-includes how you'll travel wherever you mustn't drive, and those rides are proved to be allowed at
-every minute of the plan's journeys. These are only tested: which problems a referral lists and how it
-words them, and that a saved answer which isn't asked for again couldn't have mattered.
+It's proved that you otherwise get a plan, once you've answered each question that's asked. You're asked
+how you'll travel wherever you mustn't drive, and those rides are proved to be allowed at every minute of
+the plan's journeys. These are only tested: which problems a referral lists, and that a saved answer which
+isn't asked for again couldn't have mattered.
 
-Where a referral says that you can untick some appointments, it's proved that none of their
-instructions still applies or is yet to. When it says so, and that unticking them leaves no problem,
-are only tested.
+Where a referral says that you can untick some appointments, it's proved that every timed line of their
+leaflets has ended. A wait after one, such as the week after barium, may still be running, and isn't checked
+once you untick it. When the page says this, and that unticking them leaves no problem, are only tested.
 
 **No plan rests on a journey or sleeping hours that mattered and that you were never asked about.**
-Until you've confirmed your journey, it's proved that a plan has no time to leave home, and could be
-followed with any journey of up to three hours. Until you've confirmed your sleep, it's proved that a
-plan has no drink, meal, appointment or way there in the hours that the page has for you, or in those
-that most people keep. These are only tested: that a fast which begins in those hours raises the
-question too, that neither question is asked needlessly, and what counts as confirming.
+This is proved for each of the two alone, taking what the page has for the other as true:
+
+- Until you've confirmed your journey, a plan has no time to leave home, and could be followed with any
+  journey of up to three hours. The page takes it that you can get up, unless you've said otherwise.
+- Until you've confirmed your sleep, a plan has no drink, meal, appointment or way there between 8:00 pm and
+  9:00 am, or in the sleeping hours that the page has for you. It takes your journey to be 30 minutes,
+  unless you've said otherwise.
+
+So you may be asked nothing though a long journey would begin in your sleep (bug 1 in REVIEWS.md). If you
+sleep by day the page may not ask, so say so under "About you". These are only tested: that a fast which begins
+in those hours raises the question too, that neither question is asked needlessly, and what counts as confirming.
 
 **You get no plan for a test with sedation unless you've said that an adult will stay with you.**
-That's proved of the answer that's saved. The date and time in the question are only tested. So is
-asking again when the date changes or the hours end later, and that a "Yes" otherwise stands.
+It's proved that such a plan needs a saved "Yes". These are only tested: that it was a "Yes" to the right
+hours, that you're asked again when the date changes or the hours end later, and that it otherwise stands.
 
 **A suggested order would work, or else says what it leaves unsettled.**
-Each one is checked, on every call, by the rules that judge your own appointments. It's proved that
-one which passes has no clash, overlap or spoiled test, no drink or meal during a test, and nothing
-that you can't get up for. It's proved to have the same tests, to move none that has begun or whose
-bowel preparation has come due, and to leave a day before anything is asked for at a new time. The test
-for whether it also settles your journey, your rides and who stays with you is proved. These are only
-tested: that the heading follows that test, that each ride or stay it needs is named, that the search
+Each one is checked, before it's offered, by the rules that judge your own appointments. It's proved that
+one which passes:
+
+- has no clash, overlap or spoiled test, no drink or meal during a test, and nothing that you can't get up for;
+- has the same tests, and moves none that has begun or whose bowel preparation has come due;
+- leaves a day, from when it was worked out, before a moved test or its preparation begins.
+
+The check of whether it also settles your journey, your rides and who stays with you is proved too. These are
+only tested: that its heading follows that check, that each ride or stay it needs is named, that the search
 finds an order and moves few, and that the times you read are the ones that get saved. An order is
 judged by your answers so far, and its new times may raise a question about your sleep or your journey.
 
@@ -169,26 +181,25 @@ This is tested, and not proved. site/wording.txt lists every string with words i
 source, on any screen or in the calendar file. It also lists every line of index.html, and every piece
 of a style sheet that could show words. A test fails on any that isn't listed. So no words can be added
 or changed unnoticed, but **whoever adds a line to that list has to judge it**. The list doesn't cover
-what's inside a picture, or the words of Stet's own look and widgets.
-A copy holds only choices and numbers, so it can't bring in words of its own.
-A leaflet lists the medicines that matter to it apart from its timed lines. Tests hold that list to
-the two places that show it, and those to their exact words, which only say to ask staff.
-It's proved that a leaflet's list is its sample's, with the medicines for diabetes added just when it has "No
-food" or "Nothing to drink". Showing that list, and the reason, are only tested.
-Bowel preparation is given just as its leaflet has it, and is never moved or dropped to suit another.
+what's inside a picture, or the words of Stet's own look and widgets. A copy holds only choices and numbers,
+so it can't bring in words of its own.
+
+A leaflet lists the medicines to ask about apart from its timed lines. It's proved that this list is its
+sample's, with the medicines for diabetes added just when it has "No food" or "Nothing to drink". Tests check
+that only two places show the list, and that both only say to ask staff. Bowel preparation is given just as
+its leaflet has it, and is never moved or dropped to suit another.
 
 ### Where the proofs stop
 
 - They take the samples, and the tables of what forbids or spoils what, as they find them. Tests
   repeat each sample's words and times, and both tables. Nothing can check that a copy matches the
   leaflet that you were sent.
-- It's proved that the rules get every ticked appointment or none, and your journey, your rides, whether
-  you can get up and what you've confirmed as they're saved. So they do who stays, except that a "Yes"
-  may have lapsed. Working out the minute of
-  each appointment and the hours of each night is only tested, and so is saving what you enter.
-- They end at the list of events. Everything that's drawn, printed or downloaded is only tested. One
-  test reads the timeline back for generated appointments, and another for generated copies, and each
-  compares it with a plain model.
+- It's proved that the rules get every ticked appointment or none, and get your answers on your journey,
+  your rides, getting up and who will stay as they're saved, except that a "Yes" to staying may have lapsed.
+  Turning your dates, times and sleeping hours into minutes is only tested, as across a change of the clocks.
+  So is saving what you enter.
+- One test reads the timeline back for generated appointments, and another for generated copies, and each
+  compares it with a plain model. That's the main check that what you read is what was proved.
 - They say nothing of a call that panics or never ends.
 
 ## Where the brief was silent
