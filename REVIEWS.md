@@ -72,3 +72,73 @@ I saw each of these. They may be deliberate, but could hurt someone.
    is then brought forward to the 9th, she gets "Nothing clashes", five days after barium.
 9. **Should a ride be asked about again when only the time changes?** An adult who would take her home from a
    9:00 am eye exam is still taken to come when it moves to 4:00 pm.
+
+## 9 January 2027, a second look, of c8d83a3
+
+The code is as it was above, and so are the dates and her answers. That review's findings aren't repeated.
+
+### What I tried
+
+I read the page's code and the earlier tickets, and drove the released page in Chromium.
+
+- About 890 random sets of one to seven appointments, with varied sleep, journeys, rides and stays. I took 568
+  orders. Each was what the desk was asked for and what got saved, Undo put the old times back, and none that
+  "would work" was then referred. No page took over 4 seconds.
+- About 5,500 random clicks and entries across two tabs, with odd dates and numbers. Nothing panicked.
+- Going Back to the page after another tab had changed it, changing the time zone while it was open, the first
+  version's saved answers, saved answers cut short, and storage that's blocked.
+- Double clicks on "Continue", "Start again", "Remove" and "Save my leaflet" at 11 window sizes, printing in dark
+  mode, and a small phone held both ways.
+- What the page says about alarms, "Right now" during a visit, and copies with longer fasts and longer drinking.
+
+### Bugs
+
+Both are small. I saw no instruction at a wrong time, and no lost data.
+
+**1. An appointment in her sleep can get no word of an alarm.**
+
+- **Input:** with nothing saved, enter a fasting blood test at 7:00 am on the 15th, and press "Continue". Say that
+  she gets up at 8:00 am, and press "Check my appointments". It's the same at 11:00 am for someone who sleeps
+  from 8:00 am to 4:00 pm.
+- **Right answer:** the plan tells her to set an alarm. It asked for her hours by saying "we can tell you when to
+  set an alarm", and she has to check in 70 minutes before she wakes.
+- **What it did:** the plan has "Check in" at 6:50 am, and never mentions an alarm. The calendar's only alarm that
+  morning rings at 6:50 am, when she should already be there. If she adds an eye exam on the 24th, the same
+  blood test gets "Leave home" and "Set an alarm for this."
+
+**2. A referral gives a journey that she was never asked about as "Your answer".**
+
+- **Input:** with nothing saved, enter a bone density scan at 2:20 pm on the 14th and a colonoscopy at 9:00 am on
+  the 15th, and press "Your plan".
+- **Right answer:** an earlier ticket wants the referral at once, but it mustn't call the page's guess her answer.
+  It should say that 30 minutes is a guess, or ask.
+- **What it did:** its only problem has "My journey takes 30 minutes" under "Your answer", and she's to tell the
+  desk so. Nothing says that it's a guess. If she lives 15 minutes away nothing clashes, and she rebooks for no
+  reason. If she lives an hour away, she takes the 2:00 pm that "would work", is only then asked, and is referred
+  again.
+
+### For the owner to decide
+
+I saw each of these. They may be deliberate, but could hurt someone.
+
+1. **Should barium be allowed inside a longer fast?** A barium meal is at 6:00 pm on the 14th, and a blood test at
+   7:30 am on the 15th. Her copy has "No food" and "Water only" from 14 hours before, which is 5:30 pm. She gets
+   "Nothing clashes", since the wait stays the sample's 10 hours. Yet that leaflet's reason for the wait is "The
+   barium drink breaks the fast".
+2. **Should a gap in a copy give an all clear?** For a colonoscopy at 2:00 pm on the 15th, she moves "No food" to
+   20 hours before, and leaves the low-fibre line alone. At 2:00 pm on the 14th the plan says "You can eat as
+   usual", six hours before the first litre, with no warning.
+3. **Should "Right now" show leaving home and checking in while they're due?** With a bone scan at 11:00 am on the
+   15th and a blood test at 11:00 am on the 24th, at 10:52 am on the 15th it says "Nothing is restricted just now.
+   Your next step is at 1:00 am on Thursday 24 June." At the minute that she should leave home, it also names
+   only the step after.
+4. **Should drinking plenty for days count as a step in the night?** Her copy of the CT leaflet has "Drink plenty
+   of water" for 48 hours afterwards. She's told to set an alarm for it, and the plan has only the first of its
+   three days. If she can't get up, she's referred with no order.
+5. **Should the calendar ring in her sleep for a fast?** With an abdominal ultrasound at 10:00 am, it has alarms
+   for "No food" and "Clear fluids only" at 4:00 am, even if she has said that she can't get up.
+6. **Should an example's calendar file say that it's an example?** "Three tests that fit" downloads 18 entries with
+   alarms, two of them for bowel preparation. They read just as her own would, and the file has the same name.
+7. **Should the page name the time zone that it uses?** A calendar file made in Madrid, for an 11:00 am scan in
+   London, has her check in at 9:50 am London time. Every other entry is an hour early too. Only README.md says
+   that times are the device's.
