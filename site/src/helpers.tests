@@ -75,7 +75,7 @@ pub fn open_saved(booked: [(Test, Str, Str)], copies: [Leaflet]) -> BrowserTab {
 
 // The same, where each appointment is a test, a day in June and a time.
 pub fn open_june(booked: [(Test, Int, Str)], copies: [Leaflet] = []) -> BrowserTab {
-  dated = booked.map(((test, day, time)) => (test, "2027-06-{day}", time))
+  dated = booked.map(((test, day, time)) => (test, "2027-06-{day.zero_pad(2)}", time))
   open_saved(dated.map(it => (it.0, it.1[..], it.2)), copies)
 }
 
