@@ -4,13 +4,21 @@ import test_tabs { BrowserTab, css }
 import time { Date }
 import ../helpers { calendar_entries, open_outcome, open_saved }
 import ../rules/helpers as rule_helpers { Edits }
-import ../rules/leaflets { Edge, Leaflet, Line, Test }
+import ../rules/leaflets { Clause, Edge, Leaflet, Line, Test }
 import ../rules/limits { Limit, Topic }
 import ../rules/span { day, hour }
 
 with test_tabs
 
-data Placed { test: Test, line: Line, from: Int, until: Int, name: Text, interval: Text }
+data Placed {
+  test: Test,
+  start: Int,
+  line: Line,
+  from: Int,
+  until: Int,
+  name: Text,
+  interval: Text,
+}
 
 // London's clocks go forward at 1:00 am on 28 March.
 fn on_the_wall(minute: Int) -> (Date, Int) {
@@ -39,10 +47,29 @@ fn strictest(lines: [Placed], topic: Topic, minute: Int) -> Limit? {
     .max_by(limit => limit.strictness)
 }
 
+// A warning for each leaflet that has restricted food or drink, but has left it free at this minute
+// before its test.
+fn gap_warnings(lines: [Placed], topic: Topic, minute: Int) -> List<Text> {
+  if topic is not :food | :drink { return [] }
+  lines.filter(it => it.line.rule == :task(:attend) and minute < it.start).filter_map(visit => {
+    own = lines.filter(it => it.test == visit.test)
+    has_restricted = own.any(it => it.from < minute and strictest(own, topic, it.from) is not none)
+    if not has_restricted or strictest(own, topic, minute) is not none { return none }
+
+    var end = minute
+    while end < visit.start and strictest(own, topic, end) is none { end += 1 }
+    (date, of_day) = on_the_wall(end)
+    link = if of_day == 0 { "at the start of" } else { "on" }
+    dated = if date == on_the_wall(minute).0 { "" } else { " {link} {words.full_date(date)}" }
+    "Your copy of the {visit.test.noun} leaflet has a gap for {topic.name}, which ends at {words.time_of_day(of_day)}{dated}. Check your leaflet or ask the department first."
+  })
+}
+
 // All clears come first, then new limits, and then things to do.
 fn titles_at(lines: [Placed], minute: Int) -> List<Text> {
   changed = Topic.all.filter(it => strictest(lines, it, minute) != strictest(lines, it, minute - 1))
-  changed.filter(it => strictest(lines, it, minute) is none).map(it => Text(it.all_clear))
+  lifted = changed.filter(it => strictest(lines, it, minute) is none)
+  lifted.flat_map(it => [Text(it.all_clear)] + gap_warnings(lines, it, minute))
     + changed.filter_map(it => strictest(lines, it, minute)).map(it => Text(it.label))
     + lines.filter(it => it.from == minute and it.line.rule is :task(_)).map(task => {
       if task.line.rule == :task(:attend) {
@@ -82,6 +109,7 @@ fn placed_lines(leaflet: Leaflet, start: Int, is_copy: Bool) -> List<Placed> {
   lines = leaflet.lines()
   List.filled_by(edges.size, i => Placed {
     test: leaflet.test,
+    start,
     line: lines[i],
     from: place(edges[i].0, start, leaflet),
     until: place(edges[i].1, start, leaflet),
@@ -97,7 +125,7 @@ fn expect_timeline(tab: BrowserTab, starts: Map<Test, Int>, copies: [Leaflet] = 
   })
 
   row = ":is(.limit, .all-clear, .task, .visit).event"
-  expect tab.texts(css(".day:has({row}) h2, .moment:has({row}) time, {row} strong"))
+  expect tab.texts(css(".day:has({row}) h2, .moment:has({row}) time, {row} strong, .gap"))
     == model_rows(lines)
   expect_sources(tab, lines)
 }
@@ -230,4 +258,32 @@ test "any plan from her copies is drawn as they have it" (
   expect_timeline(tab, starts, copies: copies)
   expect_alarms(tab)
   if starts.size == 2 { expect_part(tab, copies[0], starts[first.0], true) }
+}
+
+type Fast = Limit where it.topic is :food | :drink
+type FewHours = Int where 1 <= it <= 6
+
+// Each line is a limit, the hours before the test at which it begins, and the hours that it lasts.
+fn fasting(test: Test, lines: [(Fast, FewHours, FewHours)]) -> Leaflet {
+  clauses = lines.map(((limit, from, hours)) => Clause {
+    demand: :limit(limit),
+    from: :before(from * hour),
+    until: if hours <= from { :before((from - hours) * hour) } else { :after(0) },
+  })
+
+  Leaflet { ..test.sample(), clauses }
+}
+
+test "an all clear has a warning for each copy whose gap it's in, and no other" (
+  first: [(Fast, FewHours, FewHours); 4],
+  second: [(Fast, FewHours, FewHours); 4],
+  apart: FewHours,
+) {
+  set_time_limit(120s)
+  start = 27 * day + 4 * hour
+  starts = Map.of([(Test.bone, start), (Test.blood, start + apart * hour)], it => it)
+  copies = [fasting(:bone, first), fasting(:blood, second)]
+  typed = as_typed(starts)
+  tab = open_saved(typed.map(it => (it.0, it.1[..], it.2[..])), copies)
+  expect_timeline(tab, starts, copies: copies)
 }
