@@ -58,6 +58,12 @@ In a plan for two or more, "Just this one" narrows the plan to one appointment. 
   travel begins as the test ends. "Drink plenty of water" can be retimed or removed, but not added.
 - Saving is refused if the second litre begins before the first ends. A copy that was already saved that way
   still opens and is followed as it is, but has to be mended before it can be saved again.
+- A copy has a **gap** where it restricts food, or drink, and then leaves that free for any minute before its
+  test starts. **The page can't tell a slip from a real gap,** so the copy is saved and followed exactly, with
+  warnings. The form lists each gap above "Save my leaflet". Each "You can eat as usual" or "You can drink as
+  usual" in a gap of its kind, whichever leaflet it's from, names the copy, says when the gap ends, and tells you to
+  check your leaflet or ask the department first. So does "Right now", unless another leaflet restricts that then.
+  The calendar file has no all clears, and no word of a gap.
 - The waits between tests and the medicines to ask about stay the sample's, and are labelled so. But a copy
   of the pelvic, bone or eye leaflet that has "No food" or "Nothing to drink" adds "insulin or tablets for
   diabetes", and the page says that this is because your copy has a fast.
@@ -90,6 +96,11 @@ Nothing checks that their times are sensible, so a litre can be saved for after 
 **The form never saves a second litre that begins before the first ends.**
 That's checked on every save, and it's proved that a copy which passes has its litres in that order. That
 the form accepts every copy whose litres are in order is only tested.
+
+**No all clear in a gap of your copy comes without a warning.**
+It's proved that the rules find a gap at just the minutes that are in one, in each booked leaflet, and when it
+ends. It's proved too that a leaflet's list of gaps has just those minutes. These are only tested: that each all
+clear is drawn with its warnings, that the form and "Right now" show theirs, and that no sample has a gap.
 
 **The plan for one appointment has every line of its leaflet, and never loosens another's.**
 These are proved:
@@ -248,7 +259,7 @@ its leaflet has it, and is never moved or dropped to suit another.
 
 | In site/src | |
 |-|-|
-| rules/ | The rules and their claims, with no vars or views. leaflets.stet has what a leaflet can say and the samples, excerpt.stet cuts out the plan for one appointment, and safety.stet says what "safe" means apart from the code that decides it |
+| rules/ | The rules and their claims, with no vars or views. leaflets.stet has what a leaflet can say and the samples, gaps.stet finds a copy's gaps, excerpt.stet cuts out the plan for one appointment, and safety.stet says what "safe" means apart from the code that decides it |
 | answers.stet, patient.stet | What's saved, and the page's state |
 | draft.stet | A copy while it's being filled in, and why it may be refused |
 | calendar.stet, words.stet, desk.stet, explanations.stet, reminders.stet | Local time, and all that's put into words |

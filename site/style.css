@@ -108,6 +108,7 @@ button.primary, .button.primary { min-height: 2.75rem; padding-inline: 1.25rem; 
 .overview { display: grid; grid-template-columns: repeat(auto-fit, minmax(min(100%, 24rem), 1fr)); gap: 1.25rem }
 .overview .panel { align-content: start }
 main > .alert { margin: 0; font-size: 0.95rem }
+.alert.gap { margin: 0.15rem 0; padding: 0.5rem 0.75rem; font-size: 0.92rem }
 
 .leaflet-tag {
   display: inline-block;

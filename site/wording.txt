@@ -335,6 +335,7 @@ Add this line
 A leaflet can have up to {} lines besides the visit.
 Cancel
 Save my leaflet
+Check this against your leaflet. If it says the same, you can still save.
 Drink water
 Be at the hospital
 The test takes
@@ -524,6 +525,8 @@ from {} to {}
 , then {}
 until {}{}
 Together, your leaflets mean {} for {}, from {}. That is longer than any one of them asks, so check with the department if you are frail, pregnant or have diabetes.
+{} has a gap for {}, which ends at {}. Check your leaflet or ask the department first.
+Your copy has a gap for {}, from {} before until {}.
 {} days
 hour
 hours

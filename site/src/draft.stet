@@ -1,10 +1,11 @@
 // A copy of a leaflet while she's filling it in. Its boxes hold text, so that a blank one is
 // refused and doesn't keep the number that it had.
+import ./rules/gaps { gaps_in }
 import ./rules/leaflets {
   CheckIn, Clause, Demand, Edge, Interval, Leaflet, Length, Test, most_clauses,
 }
-import ./rules/limits { Limit }
-import ./rules/span { day, hour }
+import ./rules/limits { Limit, Topic }
+import ./rules/span { Span, day, hour }
 
 pub table Fault | reason: Str {
   blank         | "Fill in every box. Put 0 for none."
@@ -119,6 +120,12 @@ fn is_second_litre_early(clauses: [Clause]) -> Bool {
     first.demand == :first_litre
       and clauses.any(it => it.demand == :second_litre and it.from.precedes(first.until))
   })
+}
+
+// This only reads that topic's lines. A gap ends by the start of the test, so any length will do.
+pub fn Draft.gaps(self, topic: Topic) -> List<Span> {
+  on_topic = @lines.filter(it => it.demand is :limit(limit) and limit.topic == topic)
+  gaps_in(on_topic.map(it => it.clause().line(@test.sample().length)), topic)
 }
 
 pub fn Draft.leaflet(self) -> Leaflet {

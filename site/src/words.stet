@@ -4,7 +4,9 @@ import ./calendar { MinuteOfDay }
 import ./rules/agenda { Period }
 import ./rules/bookings { Booking }
 import ./rules/circumstances { Leg, Ride, Way, ride_matters }
+import ./rules/gaps { Gap }
 import ./rules/leaflets { Leaflet, Line }
+import ./rules/limits { Topic }
 import ./rules/span { Span, day, hour }
 import ./rules/verdict { Plan }
 
@@ -67,6 +69,16 @@ pub fn ending(period: Period, seen_from: Int) -> Text {
 
 pub fn fast_warning(fast: Period) -> Text {
   "Together, your leaflets mean {fast.limit.label.lower_ascii()} for {length(fast.span.length())}, from {clock_and_date(fast.span.from)}. That is longer than any one of them asks, so check with the department if you are frail, pregnant or have diabetes."
+}
+
+pub fn gap_warning(gap: Gap, seen_from: Int) -> Text {
+  "{capitalized(leaflet_of(gap.booking))} has a gap for {gap.topic.name}, which ends at {clock_seen_from(seen_from, gap.until)}. Check your leaflet or ask the department first."
+}
+
+// The same for the form, where a gap is counted from the start of the test.
+pub fn gap_in_copy(topic: Topic, gap: Span) -> Text {
+  until: Text = if gap.until < 0 { "{distance(-gap.until)} before" } else { "the test starts" }
+  "Your copy has a gap for {topic.name}, from {distance(-gap.from)} before until {until}."
 }
 
 // A length of time, exactly.

@@ -3,7 +3,7 @@
 import ./bookings { Booking }
 import ./circumstances { Circumstances, Journey, Leg, Ride, Way, longest_journey }
 import ./leaflets { Line, leaves }
-import ./limits { Act, forbids }
+import ./limits { Act, Topic, forbids }
 import ./span { Span, hour }
 
 spec fn applies(booking: Booking, line: Line, minute: Int) -> Bool {
@@ -26,6 +26,18 @@ pub spec fn is_forbidden(bookings: [Booking], act: Act, minute: Int) -> Bool {
       line.rule is :limit(limit) and forbids(limit, act) and applies(booking, line, minute)
     }
   }
+}
+
+// In these two, minutes are counted from the start of the test, as a leaflet's lines are.
+spec fn restricts(lines: [Line], topic: Topic, minute: Int) -> Bool {
+  any line in lines {
+    line.rule is :limit(limit) and limit.topic == topic and line.from <= minute < line.until
+  }
+}
+
+pub spec fn is_in_gap(lines: [Line], topic: Topic, minute: Int) -> Bool {
+  was_restricted = any line in lines { line.from < minute and restricts(lines, topic, line.from) }
+  topic is :food | :drink and was_restricted and not restricts(lines, topic, minute) and minute < 0
 }
 
 pub spec fn has_no_clash(bookings: [Booking]) -> Bool {

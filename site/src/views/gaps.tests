@@ -74,6 +74,19 @@ test "a gap for drink ends at the next line, or else as the test starts" {
   expect warnings(tab).size == 1
 }
 
+test "the form's warnings stay in sight on a phone, and while another line is unfinished" {
+  set_time_limit(120s)
+  tab = open_june([(:colonoscopy, 15, "14:00")])
+  tab.resize(340, 700)
+  copy_leaflet(tab, :colonoscopy, () => {
+    tab.type("Line 2 from: hours", "20")
+    tab.type("Line 8 from: hours", "1")
+    tab.type("Line 4 from: hours", "")
+    boxes = tab.bounding_boxes(css(".gap, .leaflet-form footer button"))
+    expect boxes.size == 4 and boxes.all(it => it.y >= 0.0 and it.y + it.height <= 700.0)
+  })
+}
+
 test "another leaflet's all clear is warned of if it's in a gap of its kind, in its own plan too" {
   late_fast = retiming(:colonoscopy, 1, :before(10 * hour), :after(0))
   tab = open_june([(:blood, 14, "15:00"), (:colonoscopy, 15, "14:00")], copies: [late_fast])

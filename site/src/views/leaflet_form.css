@@ -1,6 +1,6 @@
 .leaflet-form { width: 38rem; padding: 0; scroll-padding-block: 3rem 8rem }
 .fields { display: grid; grid-template-columns: minmax(0, 1fr); gap: 0.9rem; padding: 1rem 1rem 0 }
-footer { position: sticky; bottom: 0; display: flex; justify-content: flex-end; gap: 0.5rem; margin: 0 -1rem; padding: 0.6rem 1rem; border-top: 1px solid var(--border); background: var(--card) }
+footer { position: sticky; bottom: 0; display: flex; flex-wrap: wrap; justify-content: flex-end; column-gap: 0.5rem; margin: 0 -1rem; padding: 0.6rem 1rem; border-top: 1px solid var(--border); background: var(--card) }
 header { display: flex; align-items: center; gap: 0.9rem; outline: none }
 h2, p { margin: 0 }
 .muted { font-size: 0.9rem }
@@ -25,6 +25,11 @@ span.side { grid-column: span 2; padding-block: 0.6rem }
 
 .adding { display: grid; grid-template-columns: minmax(0, 1fr) auto; align-items: end; gap: 0.5rem }
 .adding p { grid-column: 1 / -1 }
+
+.gaps { width: 100% }
+.gaps .alert { display: grid; gap: 0.2rem; max-height: 25dvh; margin: 0 0 0.6rem; padding: 0.5rem 0.75rem; overflow-y: auto; font-size: 0.9rem }
+.gap { font-weight: 700 }
+.leaflet-form:has(.gap) { scroll-padding-bottom: calc(8rem + 25dvh) }
 
 @media (width < 40rem) {
   .leaflet-form { width: 100%; max-width: none; height: 100dvh; max-height: none; margin: 0; border-radius: 0 }

@@ -4,6 +4,7 @@ import widgets/dialog
 import ../draft { Boxes, Draft, DraftEdge, DraftLine, Fault, Side, additions }
 import ../patient
 import ../rules/leaflets { Demand, Leaflet, Length, Millilitres, Test, most_clauses }
+import ../rules/limits { Topic }
 import ../rules/span { Span }
 import ../words
 import ./parts { TestIcon }
@@ -85,11 +86,29 @@ pub view LeafletForm(test: Test, on.close) {
         }
       </div>
       <footer>
+        <Gaps form={@form}/>
         <button type="button" on.click={on.close()}>"Cancel"</button>
         <button type="button" class="primary" on.click={save()}>"Save my leaflet"</button>
       </footer>
     </div>
   </dialog.AlertDialog>
+}
+
+// These stay in sight beside the button that saves, however far she has scrolled.
+view Gaps(form: Draft) {
+  warnings = Topic.all.flat_map(topic => {
+    gaps = form.gaps(topic) catch _ { [] }
+    gaps.map(gap => words.gap_in_copy(topic, gap))
+  })
+
+  <div class="gaps" role="status">
+    if not warnings.is_empty() {
+      <div class="alert warning">
+        for warning in warnings { <p class="gap">{warning}</p> }
+        <p>"Check this against your leaflet. If it says the same, you can still save."</p>
+      </div>
+    }
+  </div>
 }
 
 fn name_of(demand: Demand) -> Text {

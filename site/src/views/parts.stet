@@ -1,8 +1,9 @@
 // Small pieces that several screens share.
 import icons { Drawing, Icon }
-import ../rules/bookings { Instruction }
+import ../rules/bookings { Booking, Instruction }
+import ../rules/gaps { gaps_at }
 import ../rules/leaflets { Test }
-import ../rules/limits { Limit }
+import ../rules/limits { Limit, Topic }
 import ../words
 
 pub table picture(test: Test) -> Drawing {
@@ -42,6 +43,13 @@ pub view Sources(lines: [Instruction]) {
   for (test, label) in Set.of(lines.map(it => (it.booking.test, words.label(it.booking)))).keys()
       key test {
     <LeafletTag test={test} label={label}/>
+  }
+}
+
+// This goes with anything that tells her that a topic is free at this minute.
+pub view GapWarnings(bookings: [Booking], topic: Topic, minute: Int) {
+  for gap in gaps_at(bookings, topic, minute) key gap.booking.test {
+    <p class="alert warning gap">{words.gap_warning(gap, seen_from: minute)}</p>
   }
 }
 

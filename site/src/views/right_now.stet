@@ -2,8 +2,9 @@
 import icons { Icon }
 import ../patient
 import ../rules/agenda { Agenda }
+import ../rules/limits { Topic }
 import ../words
-import ./parts { Sources, limit_picture, task_picture }
+import ./parts { GapWarnings, Sources, limit_picture, task_picture }
 
 pub view RightNow(agenda: Agenda) {
   now = patient.now
@@ -42,6 +43,9 @@ pub view RightNow(agenda: Agenda) {
       }
       if holding.is_empty() and due.is_empty() { <li>"Nothing is restricted just now."</li> }
     </ul>
+    for topic in Topic.all.filter(topic => not holding.any(it => it.limit.topic == topic)) {
+      <GapWarnings bookings={agenda.plan.bookings} topic={topic} minute={now}/>
+    }
     <p class="muted">
       if events.first_where(it => it.minute() > now) is some(next) {
         "Your next step is at {words.clock_seen_from(now, next.minute())}. "

@@ -10,7 +10,7 @@ import ../rules/span { Span }
 import ../rules/trips { Trip }
 import ../rules/verdict { Plan }
 import ../words
-import ./parts { Sources, limit_picture, task_picture }
+import ./parts { GapWarnings, Sources, limit_picture, task_picture }
 
 pub view Timeline(excerpt: Excerpt, day: Span) {
   listed = excerpt.events().filter(event => day.has(excerpt.listed_at(event.minute())))
@@ -47,7 +47,11 @@ view Rows(label: Str, events: [Event], excerpt: Excerpt) {
 
         match event {
           :begins(period) => <Begins period={period} since={since}/>
-          :ends(period) => <Ends period={period} holding={agenda.in_force_at(minute)}/>
+          :ends(period) => <Ends
+            period={period}
+            plan={agenda.plan}
+            holding={agenda.in_force_at(minute)}
+          />
           :task(task) if task.is_visit() => <Visit visit={task}/>
           :task(task) => <Task task={task} trips={agenda.trips} since={since}/>
           :leave_home(trip) => <LeaveHome
@@ -114,8 +118,9 @@ view StillApplies(period: Period) {
 // Both of these limit going out, so the all clear for one mustn't be taken to lift the other.
 fn limits_going_out(period: Period) -> Bool { period.limit.topic is :home | :travel }
 
-view Ends(period: Period, holding: [Period]) {
+view Ends(period: Period, plan: Plan, holding: [Period]) {
   <Row class="all-clear" icon={icons.check} title={period.limit.topic.all_clear}>
+    <GapWarnings bookings={plan.bookings} topic={period.limit.topic} minute={period.span.until}/>
     <p class="source">
       <Sources lines={period.sources.filter(it => it.span.until == period.span.until)}/>
       "End of “{period.limit.label}”."
