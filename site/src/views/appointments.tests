@@ -1,5 +1,7 @@
-import test_tabs { css, open_tab, role }
-import ../helpers { book }
+import test_tabs { BrowserTab, css, open_tab, role }
+import ../helpers { book, june, open_june }
+import ../rules/helpers as rule_helpers { retiming }
+import ../rules/span { hour }
 
 with test_tabs
 
@@ -32,6 +34,39 @@ test "an appointment that's unticked by mistake can be put back" {
   expect tab.is_visible("Your CT scan has been removed.")
   tab.click("Undo")
   expect tab.texts(css(".entry-note")) == ["2:05 pm on Wednesday 10 March"]
+}
+
+// A blood test at 9:00 am on the 15th, whose two lines begin 12 hours before.
+fn open_long_fast() -> BrowserTab {
+  var leaflet = retiming(:blood, 0, :before(12 * hour), :after(0))
+  leaflet.clauses[1].from = :before(12 * hour)
+  tab = open_june([(:blood, 15, "09:00")], copies: [leaflet])
+  tab.click("Appointments")
+  tab
+}
+
+test "a double click on a tile loses nothing" with Clock = june() {
+  tab = open_long_fast()
+  saved = tab.stored(:local, "answers")
+  tab.double_click("Fasting blood test")
+  expect tab.texts(css(".entry .badge, .entry-note"))
+    == ["Using your copy", "9:00 am on Tuesday 15 June"]
+  expect not tab.is_visible("Your fasting blood test has been removed.")
+  expect tab.stored(:local, "answers") == saved
+  tab.click("Your plan")
+  expect tab.texts(css(".day h2, .moment time, .headline strong"))[..3]
+    == ["Monday 14 June", "9:00 pm", "No food"]
+}
+
+test "a test that's ticked again after a reload is blank, and has the sample" with Clock = june() {
+  tab = open_long_fast()
+  tab.click("Fasting blood test")
+  tab.reload()
+  tab.click("Fasting blood test")
+  expect tab.value("Date of fasting blood test") == ""
+    and tab.value("Time of fasting blood test") == ""
+  tab.click("My leaflet is different: Fasting blood test")
+  expect tab.value("Line 1 from: hours") == "10"
 }
 
 test "a half-filled appointment is pointed out when the person tries to go on" {
