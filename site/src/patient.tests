@@ -1,0 +1,95 @@
+// What unticking a test drops, and when ticking it brings that back.
+import json
+import test_tabs { BrowserTab, css }
+import ./helpers { june, open_june }
+import ./rules/helpers as rule_helpers { retiming }
+import ./rules/span { hour }
+
+with test_tabs, Clock = june()
+
+// The example "Three tests that fit" has both of these too.
+type Tile = Test where it is :blood | :colonoscopy
+type ClinicHour = Int where 10 <= it <= 16
+type Move = click(Tile) | retime(Tile, ClinicHour) | start_again | reload | switch
+
+// A plain model of her own answers, or an example's. Unticking only hides an entry.
+data Model { entries: Map<Test, Entry>, ticked: Set<Test> }
+
+fn Model.of(entries: Map<Test, Entry>) -> Model {
+  Model { entries, ticked: Set.of(entries.keys()) }
+}
+
+fn Model.shown(self) -> Map<Test, Entry> { @entries.filter((test, _) => @ticked.has(test)) }
+
+fn saved_entries(tab: BrowserTab) -> Map<Test, Entry> {
+  json.decode<Answers>(tab.stored(:local, "answers") else panic("nothing is saved")).entries
+}
+
+fn open_both() -> BrowserTab {
+  long_fast = retiming(:blood, 0, :before(12 * hour), :after(0))
+  tab = open_june([(:blood, 15, "08:30"), (:colonoscopy, 22, "08:30")], copies: [long_fast])
+  tab.click("Appointments")
+  tab
+}
+
+fn make_move(tab: BrowserTab, move: Move, edit model: Model) {
+  match move {
+    :click(test) => {
+      tab.click(test.title)
+      _ = model.entries.get_or_insert(test, Entry {})
+      if model.ticked.has(test) {
+        _ = model.ticked.swap_remove(test)
+      } else {
+        _ = model.ticked.add(test)
+      }
+
+      expect tab.is_visible("Your {test.noun} has been removed.") != model.ticked.has(test)
+    }
+    :retime(test, at) if model.ticked.has(test) => {
+      tab.type("Time of {test.noun}", "{at}:00")
+      model.entries[test].set_time(test, TimeOfDay.parse("{at}:00"))
+    }
+    :start_again if not model.ticked.is_empty() => {
+      tab.click("Start again")
+      model = Model.of(Map())
+    }
+    else => {}
+  }
+}
+
+test "whatever she does, ticking brings back just what unticking dropped from the same answers" (
+  moves: [(Move, Tile); 6],
+) {
+  set_time_limit(120s)
+  tab = open_both()
+  var own = Model.of(saved_entries(tab))
+  var shown_example: Model? = none
+  for move in moves.flat_map(((move, tile)) => [Move.click(tile), move]) {
+    match move {
+      :reload => {
+        tab.reload()
+        own = Model.of(own.shown())
+        shown_example = none
+      }
+      :switch if shown_example is none => {
+        tab.click("Three tests that fit")
+        tab.click("Appointments")
+        times = [(Test.blood, "09:00"), (:pelvis, "10:00"), (:colonoscopy, "10:00")]
+        shown_example = Model.of(Map.of(times, it => (it.0, Entry { time: TimeOfDay.parse(it.1) })))
+      }
+      :switch => {
+        tab.click("Leave the example")
+        shown_example = none
+      }
+      _ if edit shown_example is some(model) => make_move(tab, move, edit model)
+      else => make_move(tab, move, edit own)
+    }
+
+    shown = (shown_example else own).shown()
+    expect saved_entries(tab) == own.shown() and tab.count(css(".entry")) == shown.size
+    expect tab.count(css(".entry .badge")) == shown.count((_, it) => it.her_copy is not none)
+    for test, entry in shown {
+      expect TimeOfDay.parse(tab.value("Time of {test.noun}")) == entry.time
+    }
+  }
+}
