@@ -44,6 +44,13 @@ In a plan for two or more, "Just this one" narrows the plan to one appointment. 
 - "Show everything", a reload or leaving the screen brings back the whole plan. So does unticking that
   appointment, or all the others, in another tab.
 
+## Unticking an appointment
+
+Unticking a test drops its date, its time, your copy, its rides and who will stay. Ticking it again brings all of
+that back, and the notice of its removal goes. What was dropped isn't saved, so this works in that tab, until you
+reload or start again there. It's also forgotten if the test is ticked in another tab. Nothing passes between an
+example and your own answers this way. All of this is tested, and not proved.
+
 ## Using your own leaflet
 
 "My leaflet is different", beside a ticked appointment, lets you copy in the leaflet that you were sent.
@@ -73,7 +80,7 @@ In a plan for two or more, "Just this one" narrows the plan to one appointment. 
 - A copy that clashes with itself or its own test is saved and referred. You're told to check it, and no
   order is offered, even for another problem. No other referral invites you to change a leaflet.
 - A copy survives a reload, a new date or time, and taking an order. "Use the sample again", unticking
-  the test and starting again each drop it, with Undo. Examples open with the samples.
+  the test and starting again each drop it, with Undo. Ticking the test again brings it back too. Examples open with the samples.
 
 ## The rules that it keeps
 

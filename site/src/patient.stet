@@ -18,6 +18,12 @@ live saved = storage.slot("answers", Answers {})
 // While an example is open it stands in for the saved answers, which it never touches.
 var example: Answers? = none
 
+// What unticking each test dropped, by whether that was in an example. It's never saved.
+var unticked = Map<(Bool, Test), Entry>()
+
+// The test whose removal the latest notice was about.
+var noticed_removal: Test? = none
+
 pub var now = calendar.minute_of(Clock.now())
 
 pub live answers = @example else @saved.value
@@ -53,6 +59,18 @@ task keep_time {
   }
 }
 
+// Undo or another tab can tick a test too, and what was dropped before that is then out of date.
+task forget_ticked {
+  restart on @saved.value
+
+  @unticked.retain(((in_example, test), _) => in_example or not @saved.value.entries.has(test))
+}
+
+// This is for the answers that are open, and leaves the others alone.
+fn forget_unticked() {
+  @unticked.retain(((in_example, _), _) => in_example != @is_example)
+}
+
 fn change(make_change: pure fn(edit Answers)) {
   if edit @example is some(shown) {
     make_change(edit shown)
@@ -61,16 +79,23 @@ fn change(make_change: pure fn(edit Answers)) {
   }
 }
 
-pub fn show_example(chosen: Example) { @example = chosen.answers(@today) }
+pub fn show_example(chosen: Example) {
+  @example = chosen.answers(@today)
+  forget_unticked()
+}
+
 pub fn leave_example() { @example = none }
 
 pub fn set_booked(test: Test, is_booked: Bool) {
   if is_booked {
-    change(it => { _ = it.entries.get_or_insert(test, Entry {}) })
+    entry = @unticked.swap_remove((@is_example, test)) else Entry {}
+    change(it => { _ = it.entries.get_or_insert(test, copy entry) })
+    if @noticed_removal == test { replace_answers.stop() }
   } else {
+    if @answers.entries.get(test) is some(entry) { @unticked[(@is_example, test)] = entry }
     var rest = copy @answers
     rest.entries.retain((other, _) => other != test)
-    replace_answers(rest, "Your {test.noun} has been removed.")
+    replace_answers(rest, "Your {test.noun} has been removed.", removed: test)
   }
 }
 
@@ -121,12 +146,14 @@ pub fn rebook(bookings: [Booking]) {
 }
 
 pub fn start_again() {
+  forget_unticked()
   replace_answers(Answers {}, "Your answers have been cleared.")
 }
 
-action replace_answers(replacement: Answers, notice: Text) {
+action replace_answers(replacement: Answers, notice: Text, removed: Test? = none) {
   restart if running
 
+  @noticed_removal = removed
   (before, was_example) = (copy @answers, @is_example)
   change(it => it = copy replacement)
   if not await toasts.show_with_button(notice, "Undo") { return }

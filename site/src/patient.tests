@@ -1,6 +1,6 @@
 // What unticking a test drops, and when ticking it brings that back.
 import json
-import test_tabs { BrowserTab, css }
+import test_tabs { BrowserTab, css, open_tab }
 import ./helpers { june, open_june }
 import ./rules/helpers as rule_helpers { retiming }
 import ./rules/span { hour }
@@ -92,4 +92,32 @@ test "whatever she does, ticking brings back just what unticking dropped from th
       expect TimeOfDay.parse(tab.value("Time of {test.noun}")) == entry.time
     }
   }
+}
+
+test "ticking one test leaves the notice of another's removal" {
+  tab = open_both()
+  before = saved_entries(tab)
+  for title in ["Fasting blood test", "Colonoscopy", "Fasting blood test"] { tab.click(title) }
+  expect tab.is_visible("Your colonoscopy has been removed.")
+  tab.click("Colonoscopy")
+  expect saved_entries(tab) == before and not tab.is_visible("Undo")
+}
+
+test "ticking a test again keeps what another tab has entered meanwhile" {
+  (tab, other) = (open_both(), open_tab("/"))
+  tab.click("Fasting blood test")
+  other.type("Time of colonoscopy", "14:00")
+  tab.click("Fasting blood test")
+  expect other.texts(css(".entry .badge")) == ["Using your copy"]
+  expect tab.value("Time of colonoscopy") == "14:00"
+}
+
+test "a time that she has since replaced never comes back" {
+  (tab, other) = (open_both(), open_tab("/"))
+  tab.click("Fasting blood test")
+  if each(true, false) { tab.click("Undo") } else { other.click("Fasting blood test") }
+  other.type("Time of fasting blood test", "11:00")
+  other.click("Fasting blood test")
+  tab.click("Fasting blood test")
+  expect tab.value("Time of fasting blood test") == ""
 }

@@ -61,14 +61,15 @@ test "a longer fast is in the plan and the calendar, and lasts until she uses th
   expect rows(tab, ".limit")[..2] == ["Tuesday 15 June", "9:00 pm"]
 }
 
-test "unticking the test or starting again drops her copy, and Undo brings it back" {
+test "Undo brings back her copy, and so does ticking its test, unless she has started again" {
   tab = open_long_fast()
-  tab.click(each("Fasting blood test", "Start again"))
-  is_undone = each(true, false)
-  tab.click(if is_undone { "Undo" } else { "Fasting blood test" })
-  expect tab.is_visible("Using your copy") == is_undone
+  (first, second) = (each("Fasting blood test", "Start again"), each("Undo", "Fasting blood test"))
+  tab.click(first)
+  tab.click(second)
+  is_back = second == "Undo" or first == second
+  expect tab.is_visible("Using your copy") == is_back
   tab.click("My leaflet is different: Fasting blood test")
-  expect tab.value("Line 1 from: hours") == if is_undone { "12" } else { "10" }
+  expect tab.value("Line 1 from: hours") == if is_back { "12" } else { "10" }
 }
 
 test "an example opens with the samples, and a copy that's made in it isn't kept" {
