@@ -42,6 +42,54 @@ test "someone who can't get up is asked about her journey to an early appointmen
   expect tab.texts(css(".problem h3")) == ["You would be out while you are asleep"]
 }
 
+fn enter_scan(time: Str) -> BrowserTab {
+  tab = enter([(:bone, "2027-06-15", time)])
+  tab.click("Continue")
+  tab
+}
+
+test "a scan that a long journey would make early asks about both sleep and the journey"
+    with Clock = june() {
+  tab = enter_scan(each("09:45", "12:05", "19:41"))
+  expect tab.texts(css(".question:not(.optional) h2")) == ["Your sleep", "Your journey"]
+  expect not tab.has_text(css("main"), "skip")
+}
+
+test "a scan that no journey would make early or late asks nothing" with Clock = june() {
+  expect enter_scan(each("12:10", "19:40")).texts(css("h1, .journey")) == ["Your plan"]
+}
+
+test "a morning scan is referred if she lives far away and can't get up" with Clock = june() {
+  tab = enter_scan("09:45")
+  tab.click("I can get up in the night if I have to")
+  tab.type("Getting to the hospital takes", "3 hours")
+  tab.click("Check my appointments")
+  expect tab.texts(css("h1, .side:first-child p")) == [
+    "Ring the booking desk first",
+    "With a journey of 3 hours and checking in, the bone density scan runs from 6:35 am to 10:05 am on Tuesday 15 June.",
+  ]
+}
+
+test "a morning scan has a time to leave home" with Clock = june() {
+  tab = enter_scan("09:45")
+  if each(true, false) { tab.click("I can get up in the night if I have to") }
+  tab.click("Check my appointments")
+  expect tab.texts(css(".moment:first-child :is(time, strong, .note)")) == ["9:05 am", "Leave home"]
+}
+
+test "a test in her sleep has a time to leave home, and an alarm" with Clock = june() {
+  tab = enter([(:blood, "2027-06-15", "07:00")])
+  tab.click("Continue")
+  tab.type("I get up at", "8:00 am")
+  tab.type("Getting to the hospital takes", "30 minutes")
+  tab.click("Check my appointments")
+  expect tab.texts(css(".moment:has(.journey .note) :is(time, strong, .note)"))
+    == ["6:20 am", "Leave home", "Set an alarm for this."]
+  entry = calendar_entries(tab).last() else panic("the calendar is empty")
+  expect entry[2] == "DTSTART:20270615T052000Z" and entry[4] == "SUMMARY:Leave home"
+  expect entry.has("TRIGGER:PT0M")
+}
+
 test "the ride home has to be chosen, and the answers are kept" {
   tab = open_tab("/")
   book(tab, :gastroscopy, "2027-03-10", "09:00")
