@@ -65,8 +65,10 @@ pub type Agenda {
   claim every trip in @trips { trip.is_whole(@plan.bookings, @plan.person.journey) }
   // She's never told when to leave home by a journey that she hasn't confirmed.
   claim @trips.is_empty() or @plan.person.has_confirmed_journey
-  // Trips may be left out, but not if any leaflet limits travel.
+  // Trips may be left out, but not if any leaflet limits travel or she could be out at night.
   claim if instructions_for(@plan.bookings).any(it => it.is_about(:travel))
+      or not safety.is_never_out_in(@plan.bookings, @plan.person.nights)
+      or not safety.is_never_out_in(@plan.bookings, @plan.person.usual_nights)
       or not @trips.is_empty() {
         every booking in @plan.bookings { @trips.any(trip => trip.includes(booking)) }
       }

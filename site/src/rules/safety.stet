@@ -230,6 +230,13 @@ pub spec fn suits_any_journey(bookings: [Booking], person: Circumstances) -> Boo
   }
 }
 
+// With no journey would she be on her way or at the hospital in any of these nights.
+pub spec fn is_never_out_in(bookings: [Booking], nights: [Span]) -> Bool {
+  every journey: Journey {
+    can_wake_for_visits(bookings, Circumstances { journey, nights, can_get_up: false })
+  }
+}
+
 // If the longest journey would do, and no leaflet limits travel, so would any other.
 pub proof fn shorter_journey_suits(bookings: [Booking], person: Circumstances, journey: Journey) {
   require can_be_followed(bookings, person)

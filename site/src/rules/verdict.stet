@@ -19,6 +19,11 @@ pub type Plan { pub readonly bookings: List<Booking>, pub readonly person: Circu
   // Whatever she hasn't confirmed, a wrong guess at it does her no harm.
   claim @person.has_confirmed_sleep or safety.suits_any_sleeper(@bookings, @person)
   claim @person.has_confirmed_journey or safety.suits_any_journey(@bookings, @person)
+  // Nor do wrong guesses at both. If any journey would have her out at night, she has confirmed
+  // both.
+  claim (@person.has_confirmed_sleep and @person.has_confirmed_journey)
+    or (safety.is_never_out_in(@bookings, @person.nights)
+      and safety.is_never_out_in(@bookings, @person.usual_nights))
 
 pub type Verdict =
   | plan(Plan)
