@@ -164,18 +164,19 @@ Where a referral says that you can untick some appointments, it's proved that ev
 leaflets has ended. A wait after one, such as the week after barium, may still be running, and isn't checked
 once you untick it. When the page says this, and that unticking them leaves no problem, are only tested.
 
-**No plan rests on a journey or sleeping hours that mattered and that you were never asked about.**
-This is proved for each of the two alone, taking what the page has for the other as true:
+**No plan rests on a journey and sleeping hours that you were never asked about, even where they only matter together.**
+Both matter wherever, with a journey of three hours, the way there or the appointment would fall in the sleeping
+hours that the page has for you, or between 8:00 pm and 9:00 am. These are proved:
 
+- Wherever that's so, you get no plan until you've confirmed both, even if you can get up, and the plan has a
+  trip from home for every appointment.
 - Until you've confirmed your journey, a plan has no time to leave home, and could be followed with any
-  journey of up to three hours. The page takes it that you can get up, unless you've said otherwise.
-- Until you've confirmed your sleep, a plan has no drink, meal, appointment or way there between 8:00 pm and
-  9:00 am, or in the sleeping hours that the page has for you. It takes your journey to be 30 minutes,
-  unless you've said otherwise.
+  journey of up to three hours.
+- Until you've confirmed your sleep, a plan has no drink or meal in those hours either.
 
-So you may be asked nothing though a long journey would begin in your sleep (bug 1 in REVIEWS.md). If you
-sleep by day the page may not ask, so say so under "About you". These are only tested: that a fast which begins
-in those hours raises the question too, that neither question is asked needlessly, and what counts as confirming.
+If you sleep by day the page may not ask, so say so under "About you". These are only tested: that a fast which
+begins in those hours raises the question on sleep too, that neither question is asked needlessly, what counts as
+confirming, and that "Leave home" in your sleeping hours says to set an alarm.
 
 **You get no plan for a test with sedation unless you've said that an adult will stay with you.**
 It's proved that such a plan needs a saved "Yes". These are only tested: that it was a "Yes" to the right
@@ -252,7 +253,7 @@ its leaflet has it, and is never moved or dropped to suit another.
   aren't asked how you'll get to the second, though the ride home is still checked after each. You aren't
   sent home for less, so a copy that wants you at home then is referred.
 - "About you" always lets you give your sleeping hours. It only needs them if something falls between
-  8:00 pm and 9:00 am, or in the hours that you last gave.
+  8:00 pm and 9:00 am, or in the hours that you last gave, counting a journey there of three hours.
 - Pressing "Check my appointments" confirms your sleep and your journey, if they matter then, and
   changing one doesn't. That lasts until you start again. A referral doesn't wait for it, an example
   opens with both confirmed, and answers that an older page saved open with neither.

@@ -39,12 +39,23 @@ pub data Circumstances {
 
 pub fn Circumstances.ride_for(self, leg: Leg) -> Ride? { @rides.get((leg.booking.test, leg.way)) }
 
-// Sleep matters if there's somewhere to be or something to do in the night, or a fast begins in it.
-pub fn sleep_matters(bookings: [Booking], nights: [Span], journey: Journey) -> Bool {
-  claim result or every night in nights { safety.has_no_step_in(bookings, night) }
-  claim result or every booking in bookings { not booking.outing(journey).falls_in(nights) }
+// This makes her sleep and her journey both matter, so it can't go by what the page has for her
+// journey, or by whether she can get up.
+fn may_be_out_in(bookings: [Booking], nights: [Span]) -> Bool {
+  claim result == not safety.is_never_out_in(bookings, nights)
 
-  if bookings.any(it => it.outing(journey).falls_in(nights)) { return true }
+  spec furthest = Circumstances { journey: longest_journey, nights, can_get_up: false }
+  may_be_out = bookings.any(it => it.outing(longest_journey).falls_in(nights))
+  prove may_be_out == not safety.can_wake_for_visits(bookings, furthest)
+  may_be_out
+}
+
+// Sleep matters if she may be out or have something to do in the night, or a fast begins in it.
+pub fn sleep_matters(bookings: [Booking], nights: [Span]) -> Bool {
+  claim result or every night in nights { safety.has_no_step_in(bookings, night) }
+  claim result or safety.is_never_out_in(bookings, nights)
+
+  if may_be_out_in(bookings, nights) { return true }
 
   instructions_for(bookings).any(it => {
     is_fast = it.is_about(:food) or it.is_about(:drink)
@@ -55,12 +66,12 @@ pub fn sleep_matters(bookings: [Booking], nights: [Span], journey: Journey) -> B
 
 // Sleep is asked about for the hours that most people keep, and for those that this person gave.
 pub fn asks_sleep(bookings: [Booking], person: Circumstances) -> Bool {
-  sleep_matters(bookings, person.usual_nights + person.nights, person.journey)
+  sleep_matters(bookings, person.usual_nights) or sleep_matters(bookings, person.nights)
 }
 
 // The journey matters if an instruction could come up on the way there or back. A fast doesn't
-// count, since it's kept just as well on a bus. It also matters if she might have to set off before
-// she can get up, or might not get home between two appointments when she has to.
+// count, since it's kept just as well on a bus. It also matters if she might be out in the night,
+// or might not get home between two appointments when she has to.
 pub fn journey_matters(bookings: [Booking], person: Circumstances) -> Bool {
   claim if instructions_for(bookings).any(it => it.is_about(:travel)) { result }
   claim result
@@ -71,9 +82,12 @@ pub fn journey_matters(bookings: [Booking], person: Circumstances) -> Bool {
     or safety.can_wake_for_visits(bookings, Circumstances { ..person, journey: longest_journey })
 
   claim result or every minute: Int { safety.may_travel(bookings, none, minute) }
+  claim result or safety.is_never_out_in(bookings, person.usual_nights)
+  claim result or safety.is_never_out_in(bookings, person.nights)
 
-  may_be_early = bookings.any(it => it.outing(longest_journey).falls_in(person.nights))
-  if may_be_early and not person.can_get_up { return true }
+  if may_be_out_in(bookings, person.usual_nights) or may_be_out_in(bookings, person.nights) {
+    return true
+  }
 
   if may_be_kept_out(bookings) { return true }
 

@@ -10,17 +10,21 @@ fn asked(bookings: [Booking]) -> List<(Test, Way)> {
     .map(leg => (leg.booking.test, leg.way))
 }
 
-test "a bone scan alone raises no question" {
-  scan = Booking { test: :bone, start: 8 * hour }
-  expect not sleep_matters([scan], nights, 30)
-  expect not journey_matters([scan], Circumstances { nights })
+test "a bone scan alone raises no question, unless a journey of three hours would begin at night" {
+  (start, is_early) = each((10 * hour + 10, false), (10 * hour + 9, true), (8 * hour, true))
+  scan = Booking { test: :bone, start }
+  person = each(Circumstances { nights }, Circumstances { usual_nights: nights })
+  expect asks_sleep([scan], person) == is_early and journey_matters([scan], person) == is_early
   expect asked([scan]).is_empty()
 }
 
 test "sleep matters for a dose or a fast that begins in the night" {
-  expect sleep_matters([Booking { test: :colonoscopy, start: 9 * hour }], nights, 30)
-  expect sleep_matters([Booking { test: :abdomen, start: 9 * hour }], nights, 30)
-  expect not sleep_matters([Booking { test: :abdomen, start: 15 * hour }], nights, 30)
+  for start in [9 * hour, 11 * hour] {
+    expect sleep_matters([Booking { test: :colonoscopy, start }], nights)
+    expect sleep_matters([Booking { test: :abdomen, start }], nights)
+  }
+
+  expect not sleep_matters([Booking { test: :abdomen, start: 15 * hour }], nights)
 }
 
 test "the journey matters for a drink on the way, and not for a fast" {
@@ -72,7 +76,7 @@ test "an answer that isn't asked for can't change what's found" (
     expect legs_of(bookings).all(leg => not ride_matters(leg, bookings, journey))
   }
 
-  if not sleep_matters(bookings, nights, journey) {
+  if not sleep_matters(bookings, nights) {
     expect find_problems(bookings, Circumstances { ..person, can_get_up: not can_get_up }) == found
   }
 }

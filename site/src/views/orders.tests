@@ -104,6 +104,8 @@ test "the time that she asked the desk for is the one that's saved, though the c
   expect tab.texts(css(".moved span:not([class])")) == ["10:30 am on Tuesday 2 March"]
   wait(5m)
   tab.click("The desk agreed to these times")
+  tab.click("Say when I sleep")
+  tab.click("Check my appointments")
   expect tab.texts(css(".bookings .when"))
     == ["3:00 pm on Monday 1 March", "10:30 am on Tuesday 2 March"]
 }

@@ -116,7 +116,7 @@ test "an early start has its notes about sleep" {
 test "a fast that begins at midnight is listed once, on the day that it begins" {
   tab = open_outcome([(:blood, "2027-03-10", "10:00")])
   expect tab.texts(css(".day h2, .carried li, .moment time"))
-    == ["Wednesday 10 March", "midnight", "9:50 am", "10:15 am"]
+    == ["Wednesday 10 March", "midnight", "9:20 am", "9:50 am", "10:15 am"]
 }
 
 test "a fast that two leaflets lengthen is pointed out" {
@@ -172,7 +172,7 @@ test "the all clear to go out doesn't lift a limit on travel" {
 
 test "ten hours are ten real hours on the night that the clocks go forward" {
   tab = open_outcome([(:blood, "2027-03-28", "09:00")], zone: "Europe/London")
-  expect tab.texts(css(".moment time")) == ["10:00 pm", "8:50 am", "9:15 am"]
+  expect tab.texts(css(".moment time")) == ["10:00 pm", "8:20 am", "8:50 am", "9:15 am"]
   expect tab.has_text(css(".alert"), "The clocks change during this plan.")
 }
 
@@ -280,6 +280,7 @@ test "the calendar file has the merged plan, in real time" {
       "DTSTART:20270707T070000Z DTEND:20270707T093000Z SUMMARY:Nothing to drink",
       "DTSTART:20270707T075000Z DTEND:20270707T081500Z SUMMARY:Check in for your fasting blood test",
       "DTSTART:20270707T085000Z DTEND:20270707T093000Z SUMMARY:Check in for your abdominal ultrasound",
+      "DTSTART:20270707T072000Z DTEND:20270707T075000Z SUMMARY:Leave home",
     ].join(" ")
   expect lines.any(
     it => it.starts_with(

@@ -6,7 +6,7 @@ with test_tabs
 
 test "nothing is asked when nothing matters" {
   tab = open_tab("/")
-  book(tab, :bone, "2027-03-10", "10:00")
+  book(tab, :bone, "2027-03-10", "13:00")
   tab.click("Continue")
   expect tab.address() == "/?step=plan"
   tab.click("About you")
@@ -15,8 +15,9 @@ test "nothing is asked when nothing matters" {
 
 test "each question is asked only for the appointments that raise it" {
   (test, time, asked) = each(
-    (Test.blood, "08:30", "Your sleep"),
-    (Test.bone, "09:00", "Your sleep"),
+    (Test.blood, "14:00", "Your sleep"),
+    (Test.blood, "08:30", "Your sleep, Your journey"),
+    (Test.bone, "09:00", "Your sleep, Your journey"),
     (Test.pelvis, "14:00", "Your journey"),
     (Test.eyes, "14:00", "Your journey, Your ride home"),
     (
@@ -57,6 +58,14 @@ test "a scan that a long journey would make early asks about both sleep and the 
 
 test "a scan that no journey would make early or late asks nothing" with Clock = june() {
   expect enter_scan(each("12:10", "19:40")).texts(css("h1, .journey")) == ["Your plan"]
+}
+
+test "someone who sleeps by day is asked about her journey once she says so" with Clock = june() {
+  tab = enter_scan("15:00")
+  tab.click("About you")
+  tab.type("I go to bed at", "6:00 am")
+  tab.type("I get up at", "12 noon")
+  expect tab.texts(css(".question:not(.optional) h2")) == ["Your sleep", "Your journey"]
 }
 
 test "a morning scan is referred if she lives far away and can't get up" with Clock = june() {

@@ -181,6 +181,7 @@ test "appointments that are over can be unticked, to plan the rest" with Clock =
   tab.click("Abdominal ultrasound")
   tab.click("Pelvic ultrasound")
   tab.click("Continue")
+  tab.click("Check my appointments")
   expect tab.texts(css("h1, .bookings strong")) == ["Your plan", "Bone density scan"]
 }
 

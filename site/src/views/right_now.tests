@@ -28,5 +28,5 @@ test "after sedation, driving is ruled out even with company" {
 test "between two appointments, nothing is restricted" {
   tab = open_outcome([(:blood, "2027-02-26", "09:00"), (:bone, "2027-03-03", "14:00")])
   expect tab.texts(css(".right-now li")) == ["Nothing is restricted just now."]
-  expect tab.has_text(css(".right-now"), "Your next step is at 1:50 pm on Wednesday 3 March.")
+  expect tab.has_text(css(".right-now"), "Your next step is at 1:20 pm on Wednesday 3 March.")
 }
