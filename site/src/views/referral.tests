@@ -166,6 +166,55 @@ test "setting off before she can get up is a question for staff" {
   ]
 }
 
+const assumption = "We have assumed that your journey takes 30 minutes. Confirm that before you ring, as it could change what you need to ask."
+
+// With 30 minutes, she'd still be on her way home from the scan as the first litre comes due.
+fn open_unconfirmed() -> BrowserTab {
+  tab = enter([(:bone, "2027-06-14", "14:20"), (:colonoscopy, "2027-06-15", "09:00")])
+  tab.click("Your plan")
+  tab
+}
+
+test "a referral says which journey it has assumed, and doesn't call that her answer"
+    with Clock = june() {
+  set_time_limit(120s)
+  tab = open_unconfirmed()
+  for is_printing in [false, true] {
+    tab.set_printing(is_printing)
+    expect not tab.has_text(css("main"), "Your answer")
+    expect tab.texts(css(".verdict, .assumed p, .script p:nth-child(2), .side:first-child > *"))
+      == [
+        "1 thing needs sorting out",
+        assumption,
+        "With an assumed journey of 30 minutes, I would be out for the bone density scan from 1:40 pm to 3:10 pm on Monday 14 June, but the colonoscopy leaflet says “Stay at home” from 3:00 pm to 6:00 pm on Monday 14 June.",
+        "Assumed by this page",
+        "With an assumed journey of 30 minutes, I would be out for the bone density scan from 1:40 pm to 3:10 pm on Monday 14 June.",
+      ]
+  }
+}
+
+test "a journey that she confirms gives a plan, or else is her answer" with Clock = june() {
+  tab = open_unconfirmed()
+  tab.click("Say how long my journey takes")
+  is_near = each(true, false)
+  tab.type("Getting to the hospital takes", if is_near { "15 minutes" } else { "1 hour" })
+  tab.click("An adult will take me home")
+  tab.click("Yes, an adult will stay with me")
+  tab.click("Check my appointments")
+  expected: List<Text> = if is_near {
+    ["Your plan"]
+  } else {
+    [
+      "Ring the booking desk first",
+      "Your answer",
+      "My journey takes 1 hour, so for the bone density scan I would be out from 1:10 pm to 3:40 pm on Monday 14 June.",
+    ]
+  }
+
+  expect tab.texts(css("h1, .side:first-child > *")) == expected
+  expect not tab.texts(css("main"))[0].lower_ascii().contains("assum")
+}
+
 test "appointments that are over can be unticked, to plan the rest" with Clock = june() {
   tab = enter([
     (:abdomen, "2027-06-01", "10:00"),
