@@ -178,6 +178,12 @@ If you sleep by day the page may not ask, so say so under "About you". These are
 begins in those hours raises the question on sleep too, that neither question is asked needlessly, what counts as
 confirming, and that "Leave home" in your sleeping hours says to set an alarm.
 
+**A referral never gives a journey that you haven't confirmed as your answer.**
+It still comes at once. But while your journey matters and you haven't confirmed it, the referral says which journey
+it has assumed, above the question for the desk and in print. It tells you to confirm that before you ring, and links
+to the question. Each problem, and each reason for the desk, that rests on that journey calls it assumed. This is
+tested, and not proved.
+
 **You get no plan for a test with sedation unless you've said that an adult will stay with you.**
 It's proved that such a plan needs a saved "Yes". These are only tested: that it was a "Yes" to the right
 hours, that you're asked again when the date changes or the hours end later, and that it otherwise stands.

@@ -34,17 +34,21 @@ Enter my appointments
 # desk.stet
 my {} at {}
 I am ringing about {}.
-No other time would help with my journey. What should I do about it?
+my journey
+a journey that long
+No other time would help with {}. What should I do about it?
 Can the hospital help me get home, or should I rebook for a day when I have help?
 Can the hospital help, or should I rebook for a day when I have someone to stay with me?
 {}, but {}.
 I have to check in for my {} at {}, but my {} runs until {}.
 {}, but I will be having my {} {}.
 {} says to wait {} after a test with {}, and my {} is closer than that.
+{}, I would be out for the {} {}, but {}.
 My journey for the {} takes {}, but {}.
 I would be waiting between my {} and my {} {}, but {}.
 {}, but I can't get up then.
-With my journey, the {} runs {}, but I can't be up then.
+With my journey
+{}, the {} runs {}, but I can't be up then.
 I would be {} {} my {}, but {}.
 I have no adult to stay with me after my {}, but {} says “{}” {}.
 my
@@ -97,13 +101,17 @@ With checking in, the {} runs {}.
 The {} itself runs {}.
 Wait after the {}
 {} says to wait {} after a test with {}. {}. After the {}, that means waiting until {}.
-My journey takes {}, so for the {} I would be out {}.
+My journey takes {}, so {}
+Assumed by this page
 Away from home
-My journey takes {}, so between the {} and the {} I would not have an hour at home. I would be waiting {}.
-With a journey of {} and checking in, the {} runs {}.
+for the {} I would be out {}.
+between the {} and the {} I would not have an hour at home. I would be waiting {}.
+With a journey of {}
+{} and checking in, the {} runs {}.
 I sleep from {} to {}, and can't get up in between.
 Asleep
-I would be {} {} the {}, at about {}.
+, if the assumed journey is right
+I would be {} {} the {}, at about {}{}.
 I have no adult to stay with me until {}.
 Nobody with me
 
@@ -451,6 +459,9 @@ sorting out
 Ring the booking desk first
 These instructions can't all be followed. Please don't choose between them yourself. That is for staff to decide.
 Why, in detail
+We have assumed that your journey takes {}.
+Confirm that before you ring, as it could change what you need to ask.
+Say how long my journey takes
 Check your copy of the {} leaflet.
 Its lines clash with each other, or with the test itself. If it says just what the leaflet that you were sent says, ring the desk.
 Check my copy: {}
@@ -559,5 +570,6 @@ Go home with an adult
 Go home by taxi, bus or on foot
 Go home
 for a journey of {}
+With an assumed journey of {}
 for
 and

@@ -19,7 +19,8 @@ pub fn script(
   if problems.any(it => it.bars_order()) { paragraphs.push(ask_to_move(bookings, proposed, today)) }
 
   if problems.any(it => it is :journey(_, _) and not it.is_about_timing()) {
-    paragraphs.push("No other time would help with my journey. What should I do about it?")
+    journey = if person.has_confirmed_journey { "my journey" } else { "a journey that long" }
+    paragraphs.push("No other time would help with {journey}. What should I do about it?")
   }
 
   if problems.any(it => it is :ride(_, _, _) and not it.is_about_timing()) {
@@ -38,15 +39,23 @@ pub fn script(
 }
 
 fn reason(problem: Problem, person: Circumstances) -> Text {
+  is_assumed = not person.has_confirmed_journey
   match problem {
     :clash(task, restriction) => "{words.capitalized(citing(task))}, but {citing(restriction)}."
     :overlap(first, second) => "I have to check in for my {second.test.noun} at {words.clock(second.visit().from)}, but my {first.test.noun} runs until {words.clock(first.end())}."
     :no_time(task, during) => "{words.capitalized(citing(task))}, but I will be having my {during.test.noun} {words.between(during.under_way())}."
     :spoiled(earlier, later, caution) => "{words.capitalized(words.sample_of(later))} says to wait {words.length(caution.wait)} after a test with {caution.trace.label}, and my {earlier.test.noun} is closer than that."
+    :journey(booking, restriction) if is_assumed => "{words.assuming(person)}, I would be out for the {booking.test.noun} {words.between(booking.visit().widened(person.journey))}, but {citing(restriction)}."
     :journey(booking, restriction) => "My journey for the {booking.test.noun} takes {words.length(person.journey)}, but {citing(restriction)}."
-    :waiting(wait, restriction) => "I would be waiting between my {wait.earlier.test.noun} and my {wait.later.test.noun} {words.between(wait.span())}, but {citing(restriction)}."
+    :waiting(wait, restriction) => {
+      waiting = "I would be waiting between my {wait.earlier.test.noun} and my {wait.later.test.noun} {words.between(wait.span())}, but {citing(restriction)}."
+      if is_assumed { "{words.assuming(person)}, {waiting}" } else { waiting }
+    }
     :night(task) => "{words.capitalized(citing(task))}, but I can't get up then."
-    :night_out(booking) => "With my journey, the {booking.test.noun} runs {words.between(booking.outing(person.journey))}, but I can't be up then."
+    :night_out(booking) => {
+      opening: Text = if is_assumed { words.assuming(person) } else { "With my journey" }
+      "{opening}, the {booking.test.noun} runs {words.between(booking.outing(person.journey))}, but I can't be up then."
+    }
     :ride(leg, ride, restriction) => "I would be {words.travelling(leg.way, ride)} {words.link_to_test(leg.way)} my {leg.booking.test.noun}, but {citing(restriction)}."
     :no_stay(restriction) => "I have no adult to stay with me after my {restriction.booking.test.noun}, but {its_leaflet(restriction.booking)} says “{restriction.line.words}” {words.between(restriction.span)}."
   }

@@ -122,20 +122,36 @@ fn waiting(earlier: Booking, later: Booking, caution: Caution) -> Side {
   }
 }
 
+// Her journey is only her answer once she has confirmed it.
+fn away(span: Span, person: Circumstances, outcome: Str) -> Side {
+  (source, sentence) = if person.has_confirmed_journey {
+    ("Your answer", "My journey takes {words.length(person.journey)}, so {outcome}")
+  } else {
+    ("Assumed by this page", "{words.assuming(person)}, {outcome}")
+  }
+
+  Side { leaflet: none, source, label: "Away from home", span, sentence }
+}
+
 fn journey(booking: Booking, person: Circumstances) -> Side {
   span = booking.visit().widened(person.journey)
-  sentence = "My journey takes {words.length(person.journey)}, so for the {booking.test.noun} I would be out {words.between(span)}."
-  Side { leaflet: none, label: "Away from home", span, sentence }
+  away(span, person, "for the {booking.test.noun} I would be out {words.between(span)}.")
 }
 
 fn kept_out(wait: Wait, person: Circumstances) -> Side {
-  sentence = "My journey takes {words.length(person.journey)}, so between the {wait.earlier.test.noun} and the {wait.later.test.noun} I would not have an hour at home. I would be waiting {words.between(wait.span())}."
-  Side { leaflet: none, label: "Away from home", span: wait.span(), sentence }
+  outcome = "between the {wait.earlier.test.noun} and the {wait.later.test.noun} I would not have an hour at home. I would be waiting {words.between(wait.span())}."
+  away(wait.span(), person, outcome)
 }
 
 fn outing(booking: Booking, person: Circumstances) -> Side {
   span = booking.outing(person.journey)
-  sentence = "With a journey of {words.length(person.journey)} and checking in, the {booking.test.noun} runs {words.between(span)}."
+  opening = if person.has_confirmed_journey {
+    "With a journey of {words.length(person.journey)}"
+  } else {
+    words.assuming(person)
+  }
+
+  sentence = "{opening} and checking in, the {booking.test.noun} runs {words.between(span)}."
   Side {
     leaflet: booking.test,
     source: words.label(booking),
@@ -153,11 +169,13 @@ fn sleep(awake: Span, person: Circumstances) -> Side {
 
 fn travel(leg: Leg, ride: Ride, person: Circumstances) -> Side {
   (how, span) = (words.travelling(leg.way, ride), leg.span(person.journey))
+  is_guess = leg.way == :there and not person.has_confirmed_journey
+  proviso = if is_guess { ", if the assumed journey is right" } else { "" }
   Side {
     leaflet: none,
     label: words.capitalized(how),
     span,
-    sentence: "I would be {how} {words.link_to_test(leg.way)} the {leg.booking.test.noun}, at about {words.clock_and_date(span.from)}.",
+    sentence: "I would be {how} {words.link_to_test(leg.way)} the {leg.booking.test.noun}, at about {words.clock_and_date(span.from)}{proviso}.",
   }
 }
 

@@ -3,7 +3,7 @@ import time { Date }
 import ./calendar { MinuteOfDay }
 import ./rules/agenda { Period }
 import ./rules/bookings { Booking }
-import ./rules/circumstances { Leg, Ride, Way, ride_matters }
+import ./rules/circumstances { Circumstances, Leg, Ride, Way, ride_matters }
 import ./rules/gaps { Gap }
 import ./rules/leaflets { Leaflet, Line }
 import ./rules/limits { Topic }
@@ -174,6 +174,11 @@ pub fn setting_off(leg: Leg, plan: Plan) -> Text {
 }
 
 pub fn for_journey(plan: Plan) -> Text { "for a journey of {length(plan.person.journey)}" }
+
+// Until she confirms her journey, a sentence that rests on it begins with this.
+pub fn assuming(person: Circumstances) -> Text {
+  "With an assumed journey of {length(person.journey)}"
+}
 
 // As in "coming in for my scan" and "going home after my scan".
 pub table link_to_test(way: Way) -> Str {

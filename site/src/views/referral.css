@@ -2,6 +2,6 @@
 .script p { margin: 0 }
 .script strong { font-weight: 700 }
 .why { margin: 1rem 0 0 }
-.panel.past, .panel.faulty { border: 2px solid var(--primary) }
-.past p, .faulty p { margin: 0 }
+.panel.past, .panel.faulty, .panel.assumed { border: 2px solid var(--primary) }
+.past p, .faulty p, .assumed p { margin: 0 }
 .faulty button { min-height: 2.75rem; padding-inline: 1.1rem }

@@ -37,6 +37,7 @@ pub view Referral(problems: [Problem]) {
       "These instructions can't all be followed. Please don't choose between them yourself. That is for staff to decide."
     </p>
   </header>
+  <AssumedJourney/>
   for test in Set.of(problems.filter_map(it => it.faulty_copy()?.test)).keys() {
     <FaultyCopy test={test}/>
   }
@@ -62,6 +63,21 @@ pub view Referral(problems: [Problem]) {
   }
   <Medicines bookings={patient.bookings}/>
   <PrintedCopies bookings={patient.bookings}/>
+}
+
+// A referral doesn't wait for her journey, so its problems and its orders may rest on a guess.
+view AssumedJourney() {
+  if patient.person.has_confirmed_journey or not patient.asks_journey { return }
+
+  <section class="panel notice assumed">
+    <p>
+      <strong>
+        "We have assumed that your journey takes {words.length(patient.person.journey)}."
+      </strong>
+      " Confirm that before you ring, as it could change what you need to ask."
+    </p>
+    <a class="button" href={Step.questions.address()}>"Say how long my journey takes"</a>
+  </section>
 }
 
 // No other referral invites her to change a leaflet, since she might change it to suit herself.

@@ -188,7 +188,7 @@ test "a referral says which journey it has assumed, and doesn't call that her an
         assumption,
         "With an assumed journey of 30 minutes, I would be out for the bone density scan from 1:40 pm to 3:10 pm on Monday 14 June, but the colonoscopy leaflet says “Stay at home” from 3:00 pm to 6:00 pm on Monday 14 June.",
         "Assumed by this page",
-        "With an assumed journey of 30 minutes, I would be out for the bone density scan from 1:40 pm to 3:10 pm on Monday 14 June.",
+        "With an assumed journey of 30 minutes, for the bone density scan I would be out from 1:40 pm to 3:10 pm on Monday 14 June.",
       ]
   }
 }
