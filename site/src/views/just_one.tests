@@ -3,7 +3,7 @@ import test_tabs { BrowserTab, css, open_tab }
 import ../helpers { calendar_entries, june, open_june, open_saved }
 import ../rules/helpers as rule_helpers { adding, retiming }
 import ../rules/leaflets { Test }
-import ../rules/span { hour }
+import ../rules/span { day, hour }
 
 with test_tabs, Clock = june()
 
@@ -211,6 +211,47 @@ test "another trip during the preparation is only named, and its fast is kept" {
     "You can drink as usual",
     "Low-fibre food only",
   ]
+}
+
+// Each day that warns that the whole plan has more, and its warning.
+fn warned_days(tab: BrowserTab) -> List<Text> {
+  tab.texts(css(".day:has(.left-out) h2, .left-out"))
+}
+
+test "a day that only has another trip is shown, with its warning" {
+  no_caffeine = adding(:eyes, [(:limit(:no_caffeine), :before(3 * day), :before(2 * day))])
+  tab = open_june([(:bone, 16, "10:00"), (:eyes, 17, "11:00")], copies: [no_caffeine])
+  just(tab, :eyes)
+  expect days(tab) == ["Monday 14 June", "Tuesday 15 June", "Wednesday 16 June", "Thursday 17 June"]
+  expect warned_days(tab) == [
+    "Wednesday 16 June",
+    "Your whole plan has more on this day, for your bone density scan at 10:00 am on Wednesday 16 June. Follow that too.",
+  ]
+  expect tab.count(css(".day:has(.left-out) .event")) == 0
+}
+
+test "another trip is warned of on each day from leaving home until she's back" {
+  (date, time, named) =
+    each((14, "00:30", "12:30 am on Monday 14 June"), (13, "23:20", "11:20 pm on Sunday 13 June"))
+  tab = open_june([(:bone, date, time), (:colonoscopy, 15, "14:00")])
+  just(tab, :colonoscopy)
+  expect days(tab) == [
+    "Saturday 12 June", "Sunday 13 June", "Monday 14 June", "Tuesday 15 June", "Wednesday 16 June",
+  ]
+  warning =
+    "Your whole plan has more on this day, for your bone density scan at {named}. Follow that too."
+  expect warned_days(tab) == ["Sunday 13 June", warning, "Monday 14 June", warning]
+}
+
+test "a trip is warned of on a last day that has no row, and not on the day after" {
+  // She's to drink until 2:30 pm on the 17th.
+  drinking = retiming(:ct, 3, :after(0), :after(2 * day))
+  date = each(17, 18)
+  tab = open_june([(:ct, 15, "14:00"), (:eyes, date, "17:00")], copies: [drinking])
+  just(tab, :ct)
+  expect days(tab)
+    == [Text("Tuesday 15 June"), "Thursday 17 June"][..if date == 17 { 2 } else { 1 }]
+  expect tab.count(css(".left-out")) == if date == 17 { 1 } else { 0 }
 }
 
 test "another leaflet's fast adds the medicines for diabetes, and no others" {
