@@ -127,10 +127,20 @@ pub fn Excerpt.fasting(self) -> List<Booking> {
 
 // The appointments for which the whole plan has more, in this time, than is shown.
 pub fn Excerpt.left_out_of(self, span: Span) -> List<Booking> {
-  // Unless she's warned, no restriction and nothing to do is missing from that time.
+  // Unless she's warned, no restriction, nothing to do and no trip is missing from that time.
   claim result.is_empty()
     == (@whole.tasks.all(it => not it.span.overlaps(span) or @tasks().has(it))
-      and @whole.periods.all(it => not it.span.overlaps(span) or @periods().has(it)))
+      and @whole.periods.all(it => not it.span.overlaps(span) or @periods().has(it))
+      and @whole.trips.all(it => not it.away.overlaps(span) or @trips().has(it)))
+
+  // If she'd be away from home on a trip that isn't shown, each of its appointments is named.
+  claim every trip in @whole.trips {
+    every booking in @whole.plan.bookings {
+      if trip.includes(booking) and trip.away.overlaps(span) and not @trips().has(trip) {
+        result.has(booking)
+      }
+    }
+  }
 
   tasks = @whole.tasks.filter(it => it.span.overlaps(span) and not @shows(:task(it)))
   periods = @whole.periods.filter(it => it.span.overlaps(span) and not @shows(:begins(it)))

@@ -2,7 +2,7 @@
 import test_tabs { BrowserTab, css, open_tab }
 import ../helpers { calendar_entries, june, open_june, open_saved }
 import ../rules/helpers as rule_helpers { adding, retiming }
-import ../rules/leaflets { Test }
+import ../rules/leaflets { Demand, Edge, Test }
 import ../rules/span { day, hour }
 
 with test_tabs, Clock = june()
@@ -252,6 +252,34 @@ test "a trip is warned of on a last day that has no row, and not on the day afte
   expect days(tab)
     == [Text("Tuesday 15 June"), "Thursday 17 June"][..if date == 17 { 2 } else { 1 }]
   expect tab.count(css(".left-out")) == if date == 17 { 1 } else { 0 }
+}
+
+type DaysBefore = Int where 1 <= it <= 5
+type ScanDay = Int where 14 <= it <= 22
+type NearMidnight = Int where -9 <= it <= 9
+
+test "each day that another trip touches, from the first to the last, is shown and names it" (
+  before: DaysBefore,
+  scan_day: ScanDay,
+  tens: NearMidnight,
+) {
+  set_time_limit(120s)
+  line = (Demand.limit(:no_caffeine), Edge.before(before * day), Edge.before(before * day - hour))
+  start = scan_day * day + tens * 10
+  time = "{(start % day / hour).zero_pad(2)}:{(start % hour).zero_pad(2)}"
+  tab = open_june([(:bone, start / day, time), (:eyes, 20, "12:00")], copies: [
+    adding(:eyes, [line]),
+  ])
+  just(tab, :eyes)
+
+  // She leaves 40 minutes before the scan starts, and is back 50 minutes after.
+  covered = List.filled_by(before + 1, i => 20 - before + i)
+  touched = covered.filter(it => (start - 40) / day <= it <= (start + 49) / day)
+  shown = covered.filter(it => touched.has(it) or it == 20 - before or it == 20)
+  expect days(tab).map(it => it.words().list()[1].to_int()) == shown.map(it => some(it))
+  expect tab.texts(css(".day:has(.left-out) h2")).map(it => it.words().list()[1].to_int())
+    == touched.map(it => some(it))
+  expect tab.texts(css(".left-out")).all(it => it.contains("for your bone density scan at"))
 }
 
 test "another leaflet's fast adds the medicines for diabetes, and no others" {
