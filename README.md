@@ -19,15 +19,6 @@ whose pages are experimental, and it has only been tried in Chromium.
     stet test --thorough --scripts     # runs the tests, some of them in Chromium
     stet release                       # writes the site to site/dist
 
-## Open questions for the owner
-
-- **When two appointments' instructions overlap, how much of the other should the plan for one show?**
-  It keeps the other's restrictions, drinks and meals for as long as it runs, since leaving them out could
-  tell her to eat during a fast or drop a litre of bowel preparation. It leaves out a separate trip to the
-  hospital, and warns of that on the day.
-- **Should it list all the medicines of another leaflet that it quotes?** It only adds "insulin or tablets
-  for diabetes", and only if it shows that leaflet's fast.
-
 ## Looking at one appointment
 
 In a plan for two or more, "Just this one" narrows the plan to one appointment. A referral has no such button.
@@ -37,8 +28,11 @@ In a plan for two or more, "Just this one" narrows the plan to one appointment. 
 - Every restriction, drink and meal in that time is kept, whichever leaflet it's from. One that began
   earlier comes first, under "Already", and a restriction keeps its real start and end.
 - Another appointment's check-in is only kept if the whole plan has both between one "Leave home" and its "Go home".
-- A day that has more in your whole plan says so and names the appointment, in place of its chart.
-- The medicines are that appointment's, and the ones for diabetes if another leaflet's fast is shown.
+- A day that has more in your whole plan says so and names the appointment, in place of its chart. Every such
+  day is shown, from the first that it covers to the last, even one with no rows. A trip that's left out counts
+  from leaving home until you're back, and each appointment on it is named.
+- The medicines are that appointment's, and the ones for diabetes if another leaflet's fast is shown. That
+  leaflet's other medicines aren't listed.
 - The printout and the calendar file have just what's shown, and the printout ends with only the copies
   that it quotes. "Right now", which isn't printed, still follows your whole plan.
 - "Show everything", a reload or leaving the screen brings back the whole plan. So does unticking that
@@ -122,10 +116,13 @@ These are proved:
 So it isn't enough for another appointment that it mentions. It may have one litre of a bowel preparation
 and not the other.
 
-A day warns that your whole plan has more just when a restriction, a drink, a meal or a check-in is left out
-of it. The check for that is proved, and which appointments it names is only tested. There's no warning for
-a day that isn't shown, for a "Leave home" that's left out by itself, or in the calendar file. Which days and
-medicines are shown, and that the plan keeps its all clears, are only tested.
+Which medicines are shown, and that the plan keeps its all clears, are only tested.
+
+**The plan for one appointment never leaves out a trip on its days without saying so.**
+A day warns that your whole plan has more just when a restriction, a drink, a meal, a check-in or any minute of
+a trip is left out of it. The check for that is proved, and so is that it names each appointment on such a trip.
+These are only tested: which other appointments it names, and that each such day is shown. The calendar file has
+no such warning.
 
 **Looking at one appointment never changes your answers, or your whole plan.**
 It's proved that "Just this one" and "Show everything" neither change an answer nor use the browser's storage,

@@ -128,19 +128,41 @@ pub fn Excerpt.fasting(self) -> List<Booking> {
 // The appointments for which the whole plan has more, in this time, than is shown.
 pub fn Excerpt.left_out_of(self, span: Span) -> List<Booking> {
   // Unless she's warned, no restriction, nothing to do and no trip is missing from that time.
-  claim result.is_empty()
-    == (@whole.tasks.all(it => not it.span.overlaps(span) or @tasks().has(it))
-      and @whole.periods.all(it => not it.span.overlaps(span) or @periods().has(it))
-      and @whole.trips.all(it => not it.away.overlaps(span) or @trips().has(it)))
+  claim result.is_empty() == (@has_lines_in(span) and @has_trips_in(span))
 
   // If she'd be away from home on a trip that isn't shown, each of its appointments is named.
-  claim every trip in @whole.trips {
+  claim @names_trips_in(span, result)
+
+  (for_lines, for_trips) = (@with_lines_left_out(span), @with_trips_left_out(span))
+  found = @whole.plan.bookings.filter(it => for_lines.has(it) or for_trips.has(it))
+  prove for_lines.is_empty() or found.has(for_lines[0])
+  prove every it in for_trips { found.has(it) }
+  prove found.is_empty() == (for_lines.is_empty() and for_trips.is_empty())
+  found
+}
+
+spec fn Excerpt.has_lines_in(self, span: Span) -> Bool {
+  @whole.tasks.all(it => not it.span.overlaps(span) or @tasks().has(it))
+    and @whole.periods.all(it => not it.span.overlaps(span) or @periods().has(it))
+}
+
+spec fn Excerpt.has_trips_in(self, span: Span) -> Bool {
+  @whole.trips.all(it => not it.away.overlaps(span) or @trips().has(it))
+}
+
+spec fn Excerpt.names_trips_in(self, span: Span, named: [Booking]) -> Bool {
+  every trip in @whole.trips {
     every booking in @whole.plan.bookings {
       if trip.includes(booking) and trip.away.overlaps(span) and not @trips().has(trip) {
-        result.has(booking)
+        named.has(booking)
       }
     }
   }
+}
+
+fn Excerpt.with_lines_left_out(self, span: Span) -> List<Booking> {
+  claim result.is_empty() == @has_lines_in(span)
+  claim every it in result { @whole.plan.bookings.has(it) }
 
   tasks = @whole.tasks.filter(it => it.span.overlaps(span) and not @shows(:task(it)))
   periods = @whole.periods.filter(it => it.span.overlaps(span) and not @shows(:begins(it)))
@@ -156,6 +178,16 @@ pub fn Excerpt.left_out_of(self, span: Span) -> List<Booking> {
   found = @bookings_of(tasks + sources)
   prove found.is_empty() == is_complete
   found
+}
+
+// A trip counts from leaving home until she's back.
+fn Excerpt.with_trips_left_out(self, span: Span) -> List<Booking> {
+  claim result.is_empty() == @has_trips_in(span)
+  claim every it in result { @whole.plan.bookings.has(it) }
+  claim @names_trips_in(span, result)
+
+  trips = @whole.trips.filter(it => it.away.overlaps(span) and not @shows(:leave_home(it)))
+  @whole.plan.bookings.filter(booking => trips.any(it => it.includes(booking)))
 }
 
 // The plan for one appointment has every line of its leaflet.

@@ -48,6 +48,7 @@ pub spec fn Trip.is_whole(self, bookings: [Booking], journey: Journey) -> Bool {
 spec fn Trip.is_timed(self, bookings: [Booking], journey: Journey) -> Bool {
   bookings.has(@first)
     and bookings.has(@last)
+    and @first.start <= @last.start
     and @away.from == @first.visit().from - journey
     and @away.until == @last.end() + journey
 }
@@ -75,10 +76,7 @@ pub fn trips_for(bookings: [Booking], journey: Journey) -> List<Trip> {
   var found = List<Trip>()
   for at, booking in sorted {
     invariant if at > 0 { found[found.size - 1].last == sorted[at - 1] }
-    invariant every trip in found {
-      trip.is_timed(bookings, journey) and trip.first.start <= trip.last.start
-    }
-
+    invariant every trip in found { trip.is_timed(bookings, journey) }
     invariant every trip in found { safety.comes_from_home(bookings, trip.first, journey) }
     invariant every i in 0..found.size - 1 { safety.goes_home(bookings, found[i].last, journey) }
     invariant every done in sorted[..at] { found.any(trip => trip.includes(done)) }

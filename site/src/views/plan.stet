@@ -106,12 +106,18 @@ fn download_reminders(excerpt: Excerpt) {
   )
 }
 
-// The dates on which something happens, or a restriction holds.
+// The dates on which something happens or a restriction holds, and those within the part for one
+// appointment on which something is left out.
 fn dates_of(excerpt: Excerpt) -> List<Date> {
   var dates = excerpt.events().map(event => calendar.date_at(excerpt.listed_at(event.minute())))
   for period in excerpt.periods() {
     Span { from, until } = excerpt.part_of(period.span)
     dates.append(calendar.date_at(from).through(calendar.date_at(until - 1)))
+  }
+
+  if excerpt.focus is some(focus) {
+    covered = calendar.date_at(focus.window.from).through(calendar.date_at(focus.window.until - 1))
+    dates.append(covered.filter(it => not excerpt.left_out_of(calendar.whole_day(it)).is_empty()))
   }
 
   Set.of(dates).keys().sorted()
