@@ -40,10 +40,7 @@ pub fn gaps_in(lines: [Line], topic: Topic) -> List<Span> {
   prove every minute: Int {
     if safety.is_in_gap(lines, topic, minute) { found.any(it => it.has(minute)) }
   } by {
-    if gap_at(lines, topic, minute) is some(gap) {
-      prove ends.has(gap.from)
-      prove gap_at(lines, topic, gap.from) is some(same) and same.has(minute)
-    }
+    if gap_at(lines, topic, minute) is some(gap) { prove ends.has(gap.from) }
   }
 
   found
