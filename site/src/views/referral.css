@@ -5,3 +5,8 @@
 .panel.past, .panel.faulty, .panel.assumed { border: 2px solid var(--primary) }
 .past p, .faulty p, .assumed p { margin: 0 }
 .faulty button { min-height: 2.75rem; padding-inline: 1.1rem }
+
+@media print {
+  .panel.assumed { padding: 0.8rem }
+  .assumed a { display: none }
+}

@@ -182,6 +182,7 @@ test "a referral says which journey it has assumed, and doesn't call that her an
   for is_printing in [false, true] {
     tab.set_printing(is_printing)
     expect not tab.has_text(css("main"), "Your answer")
+    expect tab.is_visible("Say how long my journey takes") != is_printing
     expect tab.texts(css(".verdict, .assumed p, .script p:nth-child(2), .side:first-child > *"))
       == [
         "1 thing needs sorting out",
