@@ -29,8 +29,8 @@ In a plan for two or more, "Just this one" narrows the plan to one appointment. 
   earlier comes first, under "Already", and a restriction keeps its real start and end.
 - Another appointment's check-in is only kept if the whole plan has both between one "Leave home" and its "Go home".
 - A day that has more in your whole plan says so and names the appointment, in place of its chart. Every such
-  day is shown, from the first that it covers to the last, even one with no rows. A trip that's left out counts
-  from leaving home until you're back, and each appointment on it is named.
+  day from the plan's first to its last is shown, even one with no rows. A trip that's left out counts from
+  leaving home until you're back, and each appointment on it is named.
 - The medicines are that appointment's, and the ones for diabetes if another leaflet's fast is shown. That
   leaflet's other medicines aren't listed.
 - The printout and the calendar file have just what's shown, and the printout ends with only the copies
@@ -41,9 +41,9 @@ In a plan for two or more, "Just this one" narrows the plan to one appointment. 
 ## Unticking an appointment
 
 Unticking a test drops its date, its time, your copy, its rides and who will stay. Ticking it again brings all of
-that back, and the notice of its removal goes. What was dropped isn't saved, so this works in that tab, until you
-reload or start again there. It's also forgotten if the test is ticked in another tab. Nothing passes between an
-example and your own answers this way. All of this is tested, and not proved.
+that back, at the end of the list, and the notice of its removal goes. What was dropped isn't saved, so this works
+in that tab, until you reload or start again there. It's also forgotten if the test is ticked in another tab.
+Nothing passes between an example and your own answers this way. This is tested, and not proved.
 
 ## Using your own leaflet
 
@@ -74,7 +74,8 @@ example and your own answers this way. All of this is tested, and not proved.
 - A copy that clashes with itself or its own test is saved and referred. You're told to check it, and no
   order is offered, even for another problem. No other referral invites you to change a leaflet.
 - A copy survives a reload, a new date or time, and taking an order. "Use the sample again", unticking
-  the test and starting again each drop it, with Undo. Ticking the test again brings it back too. Examples open with the samples.
+  the test and starting again each drop it, with Undo. Ticking a test that you unticked brings it back too.
+  Examples open with the samples.
 
 ## The rules that it keeps
 
@@ -114,9 +115,7 @@ These are proved:
 - It has no other trip, and no restriction, drink or meal that lies wholly outside its time.
 
 So it isn't enough for another appointment that it mentions. It may have one litre of a bowel preparation
-and not the other.
-
-Which medicines are shown, and that the plan keeps its all clears, are only tested.
+and not the other. Which medicines are shown, and that the plan keeps its all clears, are only tested.
 
 **The plan for one appointment never leaves out a trip on its days without saying so.**
 A day warns that your whole plan has more just when a restriction, a drink, a meal, a check-in or any minute of
@@ -165,8 +164,8 @@ once you untick it. When the page says this, and that unticking them leaves no p
 Both matter wherever, with a journey of three hours, the way there or the appointment would fall in the sleeping
 hours that the page has for you, or between 8:00 pm and 9:00 am. These are proved:
 
-- Wherever that's so, you get no plan until you've confirmed both, even if you can get up, and the plan has a
-  trip from home for every appointment.
+- Wherever that's so, you get no plan until you've confirmed both, even if you can get up, and every appointment
+  comes between a "Leave home" and its "Go home".
 - Until you've confirmed your journey, a plan has no time to leave home, and could be followed with any
   journey of up to three hours.
 - Until you've confirmed your sleep, a plan has no drink or meal in those hours either.
