@@ -1,6 +1,6 @@
 // How a copy that has been saved is read, and what it's called on each screen.
 import test_tabs { css }
-import ./helpers { calendar_entries, june, open_saved }
+import ./helpers { calendar_entries, june, london, open_stored }
 import ./rules/helpers as rule_helpers { adding, retiming }
 import ./rules/leaflets { Demand, Edge }
 import ./rules/span { day }
@@ -8,9 +8,10 @@ import ./rules/span { day }
 with test_tabs, Clock = june()
 
 test "a plan and its calendar call her copy hers, and only a sample a sample" {
-  tab = open_saved(
+  tab = open_stored(
+    london,
     [(:blood, "2027-06-15", "09:00"), (:abdomen, "2027-06-15", "10:00")],
-    [retiming(:blood, 0, :before(12 * hour), :after(0))],
+    copies: [retiming(:blood, 0, :before(12 * hour), :after(0))],
   )
   expect tab.texts(css(".topic-food .source, .carried li:first-child, .medicines li")) == [
     "Insulin or tablets for diabetes Fasting blood test sample leaflet Abdominal ultrasound leaflet",
@@ -31,7 +32,7 @@ test "a plan and its calendar call her copy hers, and only a sample a sample" {
 
 test "two drinks at one minute are two entries in the calendar" {
   drink = (Demand.water(500), Edge.before(hour), Edge.before(30))
-  tab = open_saved([(:ct, "2027-06-15", "14:00")], [adding(:ct, [drink])])
+  tab = open_stored(london, [(:ct, "2027-06-15", "14:00")], copies: [adding(:ct, [drink])])
   expect calendar_entries(tab).map(it => it[0]).filter(it => it.contains("500-ml")) == [
     "UID:20270615T120000Z-drink-500-ml-of-water@getting-ready",
     "UID:20270615T120000Z-drink-500-ml-of-water-2@getting-ready",
@@ -39,9 +40,10 @@ test "two drinks at one minute are two entries in the calendar" {
 }
 
 test "a wait is still the sample's, and is counted from the end of her copy's test" {
-  tab = open_saved(
+  tab = open_stored(
+    london,
     [(:barium, "2027-06-15", "09:00"), (:bone, "2027-06-22", "10:00")],
-    [Leaflet { ..Test.barium.sample(), length: 2 * hour }, Test.bone.sample()],
+    copies: [Leaflet { ..Test.barium.sample(), length: 2 * hour }, Test.bone.sample()],
   )
   expect tab.texts(css(".script p:nth-child(2), .side > *")) == [
     "The sample bone density scan leaflet says to wait 7 days after a test with barium, and my barium meal is closer than that.",
@@ -53,10 +55,9 @@ test "a wait is still the sample's, and is counted from the end of her copy's te
 }
 
 test "sedation needs an adult, however short her copy's limit is" {
-  tab = open_saved(
-    [(:gastroscopy, "2027-06-15", "14:00")],
-    [retiming(:gastroscopy, 3, :after(0), :after(1))],
-  )
+  tab = open_stored(london, [(:gastroscopy, "2027-06-15", "14:00")], copies: [
+    retiming(:gastroscopy, 3, :after(0), :after(1)),
+  ])
   tab.click("About you")
   expect tab.texts(css(".question:last-of-type .muted")) == [
     "Your copy of the gastroscopy leaflet says: “Do not drive or cycle at all, do not travel alone, and have an adult stay with you”, from the end of the test until 1 minute after.",
@@ -70,9 +71,10 @@ test "sedation needs an adult, however short her copy's limit is" {
 }
 
 test "a wait between two appointments is explained, if her copy wants her at home then" {
-  tab = open_saved(
+  tab = open_stored(
+    london,
     [(:bone, "2027-06-15", "09:00"), (:blood, "2027-06-15", "11:15")],
-    [adding(:bone, [(:limit(:stay_home), :after(40), :after(70))])],
+    copies: [adding(:bone, [(:limit(:stay_home), :after(40), :after(70))])],
   )
   expect tab.texts(css(".script p:nth-child(2), .problem h3, .side:first-child p")) == [
     "I would be waiting between my bone density scan and my fasting blood test from 9:20 am to 11:05 am on Tuesday 15 June, but my copy of the bone density scan leaflet says “Stay at home” from 10:00 am to 10:30 am on Tuesday 15 June.",
@@ -84,7 +86,9 @@ test "a wait between two appointments is explained, if her copy wants her at hom
 test "a line that's a week from its test is checked against that night, at any time on offer" {
   (from, until) =
     each((Edge.before(7 * day), Edge.before(6 * day)), (Edge.after(6 * day), Edge.after(7 * day)))
-  tab = open_saved([(:bone, "2027-06-22", "11:00")], [adding(:bone, [(:meal, from, until)])])
+  tab = open_stored(london, [(:bone, "2027-06-22", "11:00")], copies: [
+    adding(:bone, [(:meal, from, until)]),
+  ])
   tab.click("About you")
   tab.click("I can get up in the night if I have to")
   tab.click("Check my appointments")
@@ -92,7 +96,9 @@ test "a line that's a week from its test is checked against that night, at any t
 }
 
 test "a saved copy isn't read if it has lost a dose, or is for another test" {
-  tab = open_saved([(:colonoscopy, "2027-06-15", "14:00")], [Test.colonoscopy.sample()])
+  tab = open_stored(london, [(:colonoscopy, "2027-06-15", "14:00")], copies: [
+    Test.colonoscopy.sample(),
+  ])
   expect tab.texts(css("h1")) == ["Your plan"]
   (was, now) = each(
     (`"second_litre"`, `"meal"`),

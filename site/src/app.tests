@@ -3,7 +3,7 @@ import test_tabs { BrowserTab, css, open_blank_tab, open_tab }
 import time { Date }
 import ./calendar
 import ./examples { Example }
-import ./helpers { book, open_outcome, open_saved }
+import ./helpers { book, london, open_stored, open_typed_and_confirmed, utc }
 import ./rules/helpers as rule_helpers { adding }
 import ./rules/leaflets { Demand, Edge, Medicine, Test }
 import ./rules/span
@@ -12,7 +12,7 @@ with test_tabs
 
 // Ten tests, each a week after the last, with barium at the end.
 fn open_every_plan() -> BrowserTab {
-  open_outcome([
+  open_typed_and_confirmed(utc, [
     (:blood, "2027-03-08", "09:00"),
     (:abdomen, "2027-03-15", "09:00"),
     (:pelvis, "2027-03-22", "09:00"),
@@ -27,7 +27,7 @@ fn open_every_plan() -> BrowserTab {
 }
 
 fn open_every_clash() -> BrowserTab {
-  open_outcome(Test.all.map(test => (test, "2027-03-10", "09:00")))
+  open_typed_and_confirmed(utc, Test.all.map(test => (test, "2027-03-10", "09:00")))
 }
 
 fn names_medicine(text: Str) -> Bool {
@@ -69,7 +69,7 @@ test "ten copies of twelve lines, which reach a week each way, can be put in ord
   set_time_limit(120s)
   week = (Demand.limit(:no_caffeine), Edge.before(7 * span.day), Edge.after(7 * span.day))
   copies = Test.all.map(it => adding(it, List.filled(12 - it.sample().clauses.size, week)))
-  tab = open_saved(Test.all.map(test => (test, "2027-03-17", "09:00")), copies)
+  tab = open_stored(london, Test.all.map(test => (test, "2027-03-17", "09:00")), copies: copies)
   tab.click("The desk agreed to these times")
   expect tab.count(css(".problem")) == 0 and tab.count(css(".verdict.danger")) == 0
   tab.click("Appointments")
@@ -86,7 +86,7 @@ test "there's no plan while the hours of sleep make no sense" {
 }
 
 test "someone who sleeps by day gets alarms by their own hours" {
-  tab = open_outcome([(:colonoscopy, "2027-03-10", "09:00")])
+  tab = open_typed_and_confirmed(utc, [(:colonoscopy, "2027-03-10", "09:00")])
   tab.click("About you")
   tab.type("I go to bed at", "10:00 am")
   tab.type("I get up at", "5:00 pm")
@@ -141,7 +141,9 @@ test "a link that a reload leaves half out of sight can still be clicked" {
 
 test "no one click on the first screen loses an answer for good" {
   set_time_limit(120s)
-  tab = open_outcome([(:eyes, "2027-03-10", "09:00"), (:gastroscopy, "2027-03-12", "14:00")])
+  tab = open_typed_and_confirmed(utc, [
+    (:eyes, "2027-03-10", "09:00"), (:gastroscopy, "2027-03-12", "14:00"),
+  ])
   tab.click("Appointments")
   tab.click("Barium meal")
   tab.type("Time of barium meal", "11:00")
@@ -167,7 +169,7 @@ test "wherever an appointment is named, its year is too, unless it's this year" 
   set_time_limit(120s)
   date = calendar.plus_days(Date { year: 2027, month: 3, day: 1 }, days)
   second = if do_overlap { "14:00" } else { "15:00" }
-  tab = open_outcome([(:bone, "{date}", "14:00"), (:blood, "{date}", second)])
+  tab = open_typed_and_confirmed(utc, [(:bone, "{date}", "14:00"), (:blood, "{date}", second)])
   var named = tab.texts(css(".when, .script p:first-child, .sequence li:not(.moved) div > span"))
   tab.click("Appointments")
   named.append(tab.texts(css(".entry-note")))
@@ -186,9 +188,9 @@ test "any appointments around a change of the clocks get a plan or a question" (
     booked,
     ((test, day, half)) => (test, ("2027-03-{day}", "{(half / 2).zero_pad(2)}:{half % 2 * 3}0")),
   )
-  tab = open_outcome(
-    written.keys().map(test => (test, written[test].0[..], written[test].1[..])),
-    zone: "Europe/London",
+  tab = open_typed_and_confirmed(
+    london,
+    written.keys().map(test => (test, written[test].0, written[test].1)),
   )
   expect tab.count(css(".bookings")) + tab.count(css(".script")) == 1
 }

@@ -2,30 +2,16 @@
 // the journey, these tests change it by a minute and see what changes.
 import json
 import test_tabs { BrowserTab, css, open_blank_tab }
-import time { Date, TimeOfDay }
-import ./answers { Answers, Entry }
+import ./answers { Answers }
+import ./helpers { Appointment, answers_for }
 import ./rules/circumstances { Journey, longest_journey }
-import ./rules/helpers { adding }
-import ./rules/span { hour }
+import ./rules/helpers as rule_helpers { adding }
 
 with test_tabs
 
-// Each is a test, a day in March and a minute of that day.
-fn answers_for(booked: [(Test, Int, Int)], journey: Journey, ride: Ride) -> Answers {
-  entries = Map.of(
-    booked,
-    ((test, day, minute)) => (
-      test,
-      Entry {
-        date: Date { year: 2027, month: 3, day },
-        time: TimeOfDay.from_ms_since_midnight(minute * 60_000),
-        ride_there: ride,
-        ride_home: ride,
-      },
-    ),
-  )
-
-  Answers { entries, journey, can_get_up: false }
+// She can't get up, so that a journey in the night is a problem too.
+fn sound_sleeper(booked: [Appointment], journey: Journey, ride: Ride) -> Answers {
+  Answers { ..answers_for(booked, ride: ride), journey, can_get_up: false }
 }
 
 // Each side of each problem, and each sentence for the desk but the questions.
@@ -61,18 +47,22 @@ fn expect_no_guess_as_her_answer(answers: Answers) -> List<Text> {
 }
 
 test "each kind of problem that rests on an unconfirmed journey says that it's assumed" {
-  waiting = answers_for([(:bone, 10, 9 * hour), (:blood, 10, 11 * hour + 15)], 30, :escort)
+  waiting =
+    sound_sleeper([(:bone, "2027-03-10", "09:00"), (:blood, "2027-03-10", "11:15")], 30, :escort)
   var kept_out = waiting
   kept_out.entries[:bone].her_copy = adding(:bone, [(:limit(:stay_home), :after(40), :after(70))])
   (answers, title) = each(
     (kept_out, "You would be between appointments when you have to be at home"),
     (
-      answers_for([(:colonoscopy, 10, 14 * hour)], 150, :escort),
+      sound_sleeper([(:colonoscopy, "2027-03-10", "14:00")], 150, :escort),
       "You would be travelling when you have to be at home",
     ),
-    (answers_for([(:bone, 10, 8 * hour)], 60, :escort), "You would be out while you are asleep"),
     (
-      answers_for([(:eyes, 10, 9 * hour), (:bone, 10, 16 * hour + 20)], 30, :driving),
+      sound_sleeper([(:bone, "2027-03-10", "08:00")], 60, :escort),
+      "You would be out while you are asleep",
+    ),
+    (
+      sound_sleeper([(:eyes, "2027-03-10", "09:00"), (:bone, "2027-03-10", "16:20")], 30, :driving),
       "You need another way to get to your bone density scan",
     ),
   )
@@ -90,6 +80,6 @@ test "no referral gives an unconfirmed journey as her answer" (
   ride: Ride,
 ) {
   set_time_limit(120s)
-  placed = booked.map(((test, day, at)) => (test, Int(day), at * hour))
-  _ = expect_no_guess_as_her_answer(answers_for(placed, journey, ride))
+  placed = booked.map(((test, day, at)) => (test, "2027-03-{day}", "{at.zero_pad(2)}:00"))
+  _ = expect_no_guess_as_her_answer(sound_sleeper(placed, journey, ride))
 }

@@ -1,11 +1,18 @@
-// The page's clock starts at 9:00 on Monday 1 March 2027, in UTC.
+// What the page's tests share. Unless a test says `Clock = june()`, the page's clock starts at 9:00
+// on Monday 1 March 2027, in UTC.
 import clock { FakeClock }
 import json
 import test_tabs { BrowserTab, css, open_blank_tab }
 import time { Date, TimeOfDay }
 import ./answers { Answers, Entry }
-import ./rules/circumstances { Way }
+import ./rules/circumstances { Ride, Way }
 import ./rules/leaflets { Leaflet, Test }
+
+pub const utc = "UTC"
+pub const london = "Europe/London"
+
+// A test, with its date and its time as they're typed.
+pub type Appointment = (Test, Text, Text)
 
 pub fn book(tab: BrowserTab, test: Test, date: Str, time: Str) {
   tab.click(test.title)
@@ -16,67 +23,71 @@ pub fn book(tab: BrowserTab, test: Test, date: Str, time: Str) {
 // A clock that starts at 9:00 in London on Monday 7 June 2027.
 pub fn june() -> FakeClock { FakeClock { ms: 1_812_355_200_000 } }
 
-// Enters these appointments in London, and answers nothing else.
-pub fn enter(booked: [(Test, Str, Str)]) -> BrowserTab {
+// A tab whose device is in this time zone, before it has loaded the page.
+pub fn open_blank(zone: Str) -> BrowserTab {
   tab = open_blank_tab()
-  tab.set_time_zone("Europe/London")
+  tab.set_time_zone(zone)
+  tab
+}
+
+// Types these appointments on the first screen, and answers nothing else.
+pub fn open_typed(zone: Str, booked: [Appointment]) -> BrowserTab {
+  tab = open_blank(zone)
   tab.visit("/")
   for (test, date, time) in booked { book(tab, test, date, time) }
   tab
 }
 
-// Opens the last step for these appointments, each of which is a test, a date and a time. Wherever
-// she's asked, the person says that an adult will take her, and will stay.
-pub fn open_outcome(booked: [(Test, Str, Str)], zone: Str = "UTC") -> BrowserTab {
-  tab = open_blank_tab()
-  tab.set_time_zone(zone)
-  tab.visit("/")
-  for (test, date, time) in booked { book(tab, test, date, time) }
+// Types them, takes an adult wherever she's asked, and confirms, which leads to the last screen.
+pub fn open_typed_and_confirmed(zone: Str, booked: [Appointment]) -> BrowserTab {
+  tab = open_typed(zone, booked)
   tab.click("About you")
-  for (test, _, _) in booked {
-    for way in Way.all {
-      escort = css("#ride-{way.name}-{test.name}-escort")
-      if tab.count(escort) == 1 { tab.click(escort) }
-    }
-
-    stay = css("#stay-{test.name}-true")
-    if tab.count(stay) == 1 { tab.click(stay) }
-  }
-
+  take_an_adult(tab, booked.map(it => it.0))
   tab.click("Check my appointments")
   tab
 }
 
-// Opens the last step in London, as it was saved by someone who has confirmed her answers and has
-// an adult for every ride and stay. Each appointment is a test, a date and a time.
-pub fn open_saved(booked: [(Test, Str, Str)], copies: [Leaflet]) -> BrowserTab {
-  entries = Map.of(
-    booked,
-    ((test, date, time)) => (
-      test,
-      Entry {
-        date: Date.parse(date),
-        time: TimeOfDay.parse(time),
-        ride_there: :escort,
-        ride_home: :escort,
-        will_adult_stay: true,
-        her_copy: copies.first_where(it => it.test == test),
-      },
-    ),
-  )
-
-  tab = open_blank_tab()
-  tab.set_time_zone("Europe/London")
-  answers = Answers { entries, has_confirmed_sleep: true, has_confirmed_journey: true }
+// Types nothing, but stores confirmed answers for them, and opens the last screen.
+pub fn open_stored(zone: Str, booked: [Appointment], copies: [Leaflet] = []) -> BrowserTab {
+  unconfirmed = answers_for(booked, copies: copies)
+  answers = Answers { ..unconfirmed, has_confirmed_sleep: true, has_confirmed_journey: true }
+  tab = open_blank(zone)
   tab.store(:local, "answers", json.encode(answers))
   tab.visit("/?step=plan")
   tab
 }
 
-// The same, where each appointment is a test, a day in June and a time.
-pub fn open_june(booked: [(Test, Int, Str)], copies: [Leaflet] = []) -> BrowserTab {
-  dated = booked.map(((test, day, time)) => (test, "2027-06-{day.zero_pad(2)}", time))
-  open_saved(dated.map(it => (it.0, it.1[..], it.2)), copies)
+// Answers to store, with nothing confirmed. She has this ride each way, and an adult will stay.
+// That "Yes" has no hours, as an older page saved it.
+pub fn answers_for(booked: [Appointment], copies: [Leaflet] = [], ride: Ride = :escort) -> Answers {
+  var answers = Answers {}
+  for (test, date, time) in booked {
+    answers.entries[test] = Entry {
+      date: Date.parse(date),
+      time: TimeOfDay.parse(time),
+      ride_there: ride,
+      ride_home: ride,
+      will_adult_stay: true,
+      her_copy: copies.first_where(it => it.test == test),
+    }
+  }
+
+  answers
+}
+
+// Wherever she's asked and hasn't yet said, she says that an adult will take her, and will stay.
+pub fn take_an_adult(tab: BrowserTab, tests: [Test]) {
+  for test in tests {
+    for way in Way.all {
+      if tab.count(css(".ride-{way.name}-{test.name}:not(:has(:checked))")) == 1 {
+        tab.click(css("#ride-{way.name}-{test.name}-escort"))
+      }
+    }
+
+    if tab.count(css(".stay-{test.name}:not(:has(:checked))")) == 1 {
+      tab.click(css("#stay-{test.name}-true"))
+    }
+  }
 }
 
 // Opens the form for this test's leaflet, makes some changes, and saves it.

@@ -1,7 +1,7 @@
 // What unticking a test drops, and when ticking it brings that back.
 import json
 import test_tabs { BrowserTab, css, open_tab }
-import ./helpers { june, open_june }
+import ./helpers { june, london, open_stored }
 import ./rules/helpers as rule_helpers { retiming }
 import ./rules/span { hour }
 
@@ -27,7 +27,11 @@ fn saved_entries(tab: BrowserTab) -> Map<Test, Entry> {
 
 fn open_both() -> BrowserTab {
   long_fast = retiming(:blood, 0, :before(12 * hour), :after(0))
-  tab = open_june([(:blood, 15, "08:30"), (:colonoscopy, 22, "08:30")], copies: [long_fast])
+  tab = open_stored(
+    london,
+    [(:blood, "2027-06-15", "08:30"), (:colonoscopy, "2027-06-22", "08:30")],
+    copies: [long_fast],
+  )
   tab.click("Appointments")
   tab
 }

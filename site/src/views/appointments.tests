@@ -1,5 +1,5 @@
 import test_tabs { BrowserTab, css, open_tab, role }
-import ../helpers { book, june, open_june }
+import ../helpers { book, june, london, open_stored }
 import ../rules/helpers as rule_helpers { retiming }
 import ../rules/span { hour }
 
@@ -40,7 +40,7 @@ test "an appointment that's unticked by mistake can be put back" {
 fn open_long_fast() -> BrowserTab {
   var leaflet = retiming(:blood, 0, :before(12 * hour), :after(0))
   leaflet.clauses[1].from = :before(12 * hour)
-  tab = open_june([(:blood, 15, "09:00")], copies: [leaflet])
+  tab = open_stored(london, [(:blood, "2027-06-15", "09:00")], copies: [leaflet])
   tab.click("Appointments")
   tab
 }

@@ -1,6 +1,6 @@
 // Tests of a copy that leaves food or drink free again before its test.
 import test_tabs { BrowserTab, css, wait }
-import ../helpers { copy_leaflet, june, open_june }
+import ../helpers { copy_leaflet, june, london, open_stored }
 import ../rules/helpers as rule_helpers { retiming }
 import ../rules/span { hour }
 
@@ -17,7 +17,7 @@ fn warnings(tab: BrowserTab) -> List<Text> { tab.texts(css(".gap")) }
 
 test "a gap for food is warned of in the form and at its all clear, until she closes it" {
   set_time_limit(120s)
-  tab = open_june([(:colonoscopy, 15, "14:00")])
+  tab = open_stored(london, [(:colonoscopy, "2027-06-15", "14:00")])
   copy_leaflet(tab, :colonoscopy, () => {
     expect warnings(tab) == []
     tab.type("Line 2 from: hours", "20")
@@ -54,7 +54,7 @@ test "a gap for food is warned of in the form and at its all clear, until she cl
 test "a gap for drink ends at the next line, or else as the test starts" {
   (is_removed, until, end) =
     each((false, "1 hour before", "1:00 pm"), (true, "the test starts", "2:00 pm"))
-  tab = open_june([(:gastroscopy, 15, "14:00")])
+  tab = open_stored(london, [(:gastroscopy, "2027-06-15", "14:00")])
   copy_leaflet(tab, :gastroscopy, () => {
     tab.type("Line 3 from: hours", "1")
     if is_removed { tab.click("Remove line 3: Nothing to drink") }
@@ -76,7 +76,7 @@ test "a gap for drink ends at the next line, or else as the test starts" {
 
 test "the form's warnings stay in sight on a phone, and while another line is unfinished" {
   set_time_limit(120s)
-  tab = open_june([(:colonoscopy, 15, "14:00")])
+  tab = open_stored(london, [(:colonoscopy, "2027-06-15", "14:00")])
   tab.resize(340, 700)
   copy_leaflet(tab, :colonoscopy, () => {
     tab.type("Line 2 from: hours", "20")
@@ -89,7 +89,11 @@ test "the form's warnings stay in sight on a phone, and while another line is un
 
 test "another leaflet's all clear is warned of if it's in a gap of its kind, in its own plan too" {
   late_fast = retiming(:colonoscopy, 1, :before(10 * hour), :after(0))
-  tab = open_june([(:blood, 14, "15:00"), (:colonoscopy, 15, "14:00")], copies: [late_fast])
+  tab = open_stored(
+    london,
+    [(:blood, "2027-06-14", "15:00"), (:colonoscopy, "2027-06-15", "14:00")],
+    copies: [late_fast],
+  )
   if each(true, false) { tab.click("Just this one: Fasting blood test") }
   expect all_clears(tab)[..3] == [
     "3:15 pm",
@@ -102,7 +106,7 @@ test "another leaflet's all clear is warned of if it's in a gap of its kind, in 
 test "“Right now” doesn't say that nothing is restricted in a gap without a warning" {
   // It's 9:00 am. The low-fibre line ends at 9:30, and the rest begins at 10:30.
   early_end = retiming(:colonoscopy, 0, :before(72 * hour), :before(25 * hour))
-  tab = open_june([(:colonoscopy, 8, "10:30")], copies: [early_end])
+  tab = open_stored(london, [(:colonoscopy, "2027-06-08", "10:30")], copies: [early_end])
   said = css(".right-now :is(li, .gap)")
   expect tab.count(css(".right-now")) == 1 and tab.count(css(".right-now .gap")) == 0
   wait(31m)

@@ -1,6 +1,6 @@
 // Tests of the plan for one appointment.
 import test_tabs { BrowserTab, css, open_tab }
-import ../helpers { calendar_entries, june, open_june, open_saved }
+import ../helpers { calendar_entries, june, london, open_stored }
 import ../rules/helpers as rule_helpers { adding, retiming }
 import ../rules/leaflets { Demand, Edge, Test }
 import ../rules/span { day, hour }
@@ -28,7 +28,7 @@ fn printed_copies(tab: BrowserTab) -> List<Text> {
 }
 
 fn open_weeks_apart() -> BrowserTab {
-  open_june([(:blood, 15, "09:00"), (:gastroscopy, 24, "14:00")])
+  open_stored(london, [(:blood, "2027-06-15", "09:00"), (:gastroscopy, "2027-06-24", "14:00")])
 }
 
 test "just the gastroscopy has its own two days" {
@@ -84,7 +84,11 @@ test "just the blood test has its own medicines and calendar, until she shows ev
 test "a printout has just what's shown, and ends with only the copies that it quotes" {
   set_time_limit(120s)
   water = adding(:bone, [(:water(750), :before(hour), :before(30))])
-  tab = open_june([(:colonoscopy, 15, "14:00"), (:bone, 24, "11:00")], copies: [water])
+  tab = open_stored(
+    london,
+    [(:colonoscopy, "2027-06-15", "14:00"), (:bone, "2027-06-24", "11:00")],
+    copies: [water],
+  )
   just(tab, :colonoscopy)
   expect days(tab) == [
     "Saturday 12 June", "Sunday 13 June", "Monday 14 June", "Tuesday 15 June", "Wednesday 16 June",
@@ -127,9 +131,10 @@ test "a reload or leaving the screen brings back the whole plan, and no answer h
 test "only a plan for two or more has the button" {
   button = css("button", text: "Just this one")
   expect open_weeks_apart().count(button) == 2
-  alone = open_june([(:gastroscopy, 24, "14:00")])
+  alone = open_stored(london, [(:gastroscopy, "2027-06-24", "14:00")])
   expect alone.texts(css("h1")) == ["Your plan"] and alone.count(button) == 0
-  referral = open_june([(:abdomen, 15, "10:00"), (:pelvis, 15, "11:00")])
+  referral =
+    open_stored(london, [(:abdomen, "2027-06-15", "10:00"), (:pelvis, "2027-06-15", "11:00")])
   expect referral.texts(css("h1")) == ["Ring the booking desk first"]
   expect referral.count(button) == 0
 }
@@ -147,7 +152,11 @@ test "it follows another tab, and is the whole plan again once one appointment i
 test "a stricter limit that began earlier comes first, with its real start and each line under it" {
   set_time_limit(120s)
   long_fast = retiming(:blood, 0, :before(12 * hour), :after(0))
-  tab = open_june([(:blood, 15, "09:00"), (:abdomen, 15, "13:00")], copies: [long_fast])
+  tab = open_stored(
+    london,
+    [(:blood, "2027-06-15", "09:00"), (:abdomen, "2027-06-15", "13:00")],
+    copies: [long_fast],
+  )
   just(tab, :abdomen)
   expect rows(tab)[..6] == [
     "Tuesday 15 June",
@@ -170,7 +179,10 @@ test "a stricter limit that began earlier comes first, with its real start and e
 }
 
 test "the day after sedation, she still isn't to travel alone" {
-  tab = open_june([(:gastroscopy, 14, "14:00"), (:bone, 15, "11:00"), (:blood, 24, "09:00")])
+  tab = open_stored(london, [
+    (:gastroscopy, "2027-06-14", "14:00"), (:bone, "2027-06-15", "11:00"),
+    (:blood, "2027-06-24", "09:00"),
+  ])
   just(tab, :bone)
   expect tab.is_visible("You have 2 other appointments.")
   expect rows(tab) == [
@@ -187,7 +199,9 @@ test "the day after sedation, she still isn't to travel alone" {
 }
 
 test "an all clear comes with a warning if another fast begins later that day" {
-  tab = open_june([(:blood, 15, "09:00"), (:gastroscopy, 15, "16:00")])
+  tab = open_stored(london, [
+    (:blood, "2027-06-15", "09:00"), (:gastroscopy, "2027-06-15", "16:00"),
+  ])
   expect tab.count(css(".left-out")) == 0 and tab.count(css(".chart")) == 3
   just(tab, :blood)
   expect tab.is_visible("You can eat as usual")
@@ -199,7 +213,9 @@ test "an all clear comes with a warning if another fast begins later that day" {
 }
 
 test "another trip during the preparation is only named, and its fast is kept" {
-  tab = open_june([(:blood, 13, "11:00"), (:colonoscopy, 15, "14:00")])
+  tab = open_stored(london, [
+    (:blood, "2027-06-13", "11:00"), (:colonoscopy, "2027-06-15", "14:00"),
+  ])
   just(tab, :colonoscopy)
   expect tab.texts(css(".day:has(.left-out) :is(h2, .left-out, time, .headline strong)")) == [
     "Sunday 13 June",
@@ -220,7 +236,11 @@ fn warned_days(tab: BrowserTab) -> List<Text> {
 
 test "a day that only has another trip is shown, with its warning" {
   no_caffeine = adding(:eyes, [(:limit(:no_caffeine), :before(3 * day), :before(2 * day))])
-  tab = open_june([(:bone, 16, "10:00"), (:eyes, 17, "11:00")], copies: [no_caffeine])
+  tab = open_stored(
+    london,
+    [(:bone, "2027-06-16", "10:00"), (:eyes, "2027-06-17", "11:00")],
+    copies: [no_caffeine],
+  )
   just(tab, :eyes)
   expect days(tab) == ["Monday 14 June", "Tuesday 15 June", "Wednesday 16 June", "Thursday 17 June"]
   expect warned_days(tab) == [
@@ -233,7 +253,10 @@ test "a day that only has another trip is shown, with its warning" {
 test "another trip is warned of on each day from leaving home until she's back" {
   (date, time, named) =
     each((14, "00:30", "12:30 am on Monday 14 June"), (13, "23:20", "11:20 pm on Sunday 13 June"))
-  tab = open_june([(:bone, date, time), (:colonoscopy, 15, "14:00")])
+  tab = open_stored(london, [
+    (:bone, "2027-06-{date}", time),
+    (:colonoscopy, "2027-06-15", "14:00"),
+  ])
   just(tab, :colonoscopy)
   expect days(tab) == [
     "Saturday 12 June", "Sunday 13 June", "Monday 14 June", "Tuesday 15 June", "Wednesday 16 June",
@@ -247,7 +270,11 @@ test "a trip is warned of on a last day that has no row, and not on the day afte
   // She's to drink until 2:30 pm on the 17th.
   drinking = retiming(:ct, 3, :after(0), :after(2 * day))
   date = each(17, 18)
-  tab = open_june([(:ct, 15, "14:00"), (:eyes, date, "17:00")], copies: [drinking])
+  tab = open_stored(
+    london,
+    [(:ct, "2027-06-15", "14:00"), (:eyes, "2027-06-{date}", "17:00")],
+    copies: [drinking],
+  )
   just(tab, :ct)
   expect days(tab)
     == [Text("Tuesday 15 June"), "Thursday 17 June"][..if date == 17 { 2 } else { 1 }]
@@ -267,9 +294,11 @@ test "each day that another trip touches, from the first to the last, is shown a
   line = (Demand.limit(:no_caffeine), Edge.before(before * day), Edge.before(before * day - hour))
   start = scan_day * day + tens * 10
   time = "{(start % day / hour).zero_pad(2)}:{(start % hour).zero_pad(2)}"
-  tab = open_june([(:bone, start / day, time), (:eyes, 20, "12:00")], copies: [
-    adding(:eyes, [line]),
-  ])
+  tab = open_stored(
+    london,
+    [(:bone, "2027-06-{start / day}", time), (:eyes, "2027-06-20", "12:00")],
+    copies: [adding(:eyes, [line])],
+  )
   just(tab, :eyes)
 
   // She leaves 40 minutes before the scan starts, and is back 50 minutes after.
@@ -284,7 +313,7 @@ test "each day that another trip touches, from the first to the last, is shown a
 
 test "another leaflet's fast adds the medicines for diabetes, and no others" {
   (time, diabetes) = each(("14:00", 1), ("20:00", 0))
-  tab = open_june([(:bone, 15, "11:00"), (:gastroscopy, 15, time)])
+  tab = open_stored(london, [(:bone, "2027-06-15", "11:00"), (:gastroscopy, "2027-06-15", time)])
   just(tab, :bone)
   expect tab.texts(css(".medicines li"))
     == List.filled(diabetes, Text("Insulin or tablets for diabetes Gastroscopy leaflet"))
@@ -292,7 +321,7 @@ test "another leaflet's fast adds the medicines for diabetes, and no others" {
 }
 
 test "a drink that's under way as the part begins is still due" {
-  tab = open_june([(:ct, 15, "09:00"), (:eyes, 15, "13:00")])
+  tab = open_stored(london, [(:ct, "2027-06-15", "09:00"), (:eyes, "2027-06-15", "13:00")])
   just(tab, :eyes)
   expect rows(tab)[..4] == [
     "Tuesday 15 June",
@@ -303,7 +332,7 @@ test "a drink that's under way as the part begins is still due" {
 }
 
 test "the clocks are only said to change if that's within the part" {
-  tab = open_saved([(:bone, "2027-10-20", "11:00"), (:blood, "2027-10-31", "09:00")], [])
+  tab = open_stored(london, [(:bone, "2027-10-20", "11:00"), (:blood, "2027-10-31", "09:00")])
   test = each(Test.bone, :blood)
   just(tab, test)
   expect tab.has_text(css("main"), "The clocks change during this plan.") == (test == :blood)

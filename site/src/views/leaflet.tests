@@ -1,5 +1,5 @@
 import test_tabs { css }
-import ../helpers { june, open_saved }
+import ../helpers { june, london, open_stored }
 import ../rules/helpers as rule_helpers { retiming }
 
 with test_tabs, Clock = june()
@@ -18,9 +18,10 @@ fn blood_copy() -> leaflets.Leaflet {
 }
 
 test "reading a leaflet shows her copy, and the sample where she has none" {
-  tab = open_saved(
+  tab = open_stored(
+    london,
     [(:blood, "2027-06-15", "09:00"), (:bone, "2027-06-15", "11:00")],
-    [blood_copy()],
+    copies: [blood_copy()],
   )
   tab.click(each("Your plan", "Appointments"))
   tab.click("Read leaflet: Fasting blood test")
@@ -34,9 +35,10 @@ test "reading a leaflet shows her copy, and the sample where she has none" {
 test "a printed plan or referral ends with each copy in full" {
   set_time_limit(120s)
   (time, heading) = each(("11:00", "Your plan"), ("09:00", "Ring the booking desk first"))
-  tab = open_saved(
+  tab = open_stored(
+    london,
     [(:blood, "2027-06-15", "09:00"), (:bone, "2027-06-15", time), (:eyes, "2027-06-17", "11:00")],
-    [blood_copy(), retiming(:eyes, 0, :after(0), :after(4 * 60))],
+    copies: [blood_copy(), retiming(:eyes, 0, :after(0), :after(4 * 60))],
   )
   expect tab.texts(css("h1")) == [heading] and not tab.is_visible(css(".copies"))
   tab.set_printing(true)

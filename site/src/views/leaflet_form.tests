@@ -1,5 +1,5 @@
 import test_tabs { BrowserTab, css, open_tab, role, wait }
-import ../helpers { calendar_entries, copy_leaflet, enter, june, open_june, open_saved }
+import ../helpers { calendar_entries, copy_leaflet, june, london, open_stored, open_typed }
 import ../rules/helpers as rule_helpers { retiming }
 
 with test_tabs, Clock = june()
@@ -24,7 +24,7 @@ fn rows(tab: BrowserTab, kind: Str) -> List<Text> {
 }
 
 fn open_long_fast() -> BrowserTab {
-  tab = open_june([(:blood, 15, "09:00")])
+  tab = open_stored(london, [(:blood, "2027-06-15", "09:00")])
   copy_leaflet(tab, :blood, () => {
     retime(tab, "1 from", hours: 12)
     retime(tab, "2 from", hours: 12)
@@ -84,7 +84,7 @@ test "an example opens with the samples, and a copy that's made in it isn't kept
 }
 
 test "a copy that allows clear fluids turns a referral into a plan" {
-  tab = open_june([(:abdomen, 15, "10:00"), (:pelvis, 15, "11:00")])
+  tab = open_stored(london, [(:abdomen, "2027-06-15", "10:00"), (:pelvis, "2027-06-15", "11:00")])
   expect tab.texts(css("h1")) == ["Ring the booking desk first"]
   said = tab.texts(css("main"))[0].lower_ascii()
   expect not ["your copy", "my copy", "different", "sample"].any(it => said.contains(it))
@@ -106,7 +106,7 @@ test "a copy that allows clear fluids turns a referral into a plan" {
 }
 
 test "a stricter copy turns a plan into a referral, whose order follows the copy" {
-  tab = open_june([(:pelvis, 15, "09:00"), (:abdomen, 15, "11:00")])
+  tab = open_stored(london, [(:pelvis, "2027-06-15", "09:00"), (:abdomen, "2027-06-15", "11:00")])
   expect tab.texts(css("h1")) == ["Your plan"]
   copy_leaflet(tab, :abdomen, () => retime(tab, "3 from", hours: 4))
   tab.click("Your plan")
@@ -129,7 +129,7 @@ fn say_she_cannot_get_up(tab: BrowserTab) {
 }
 
 test "a litre of bowel preparation can be retimed to the evening before" {
-  tab = open_june([(:colonoscopy, 15, "09:00")])
+  tab = open_stored(london, [(:colonoscopy, "2027-06-15", "09:00")])
   say_she_cannot_get_up(tab)
   expect tab.texts(css("h1")) == ["Ring the booking desk first"]
   copy_leaflet(tab, :colonoscopy, () => {
@@ -154,7 +154,7 @@ fn time_second_litre(tab: BrowserTab, from: Int, until: Int) {
 
 test "saving is refused if the second litre begins before the first ends" {
   (from, until) = each((21, 20), (18, 17))
-  tab = open_june([(:colonoscopy, 15, "14:00")])
+  tab = open_stored(london, [(:colonoscopy, "2027-06-15", "14:00")])
   saved = tab.stored(:local, "answers")
   copy_leaflet(tab, :colonoscopy, () => time_second_litre(tab, from, until))
   wait(100ms)
@@ -176,7 +176,7 @@ test "saving is refused if the second litre begins before the first ends" {
 
 test "a copy that was saved with an early second litre is still followed, but can't be saved again" {
   early = retiming(:colonoscopy, 5, :before(21 * 60), :before(20 * 60))
-  tab = open_saved([(:colonoscopy, "2027-06-15", "14:00")], [early])
+  tab = open_stored(london, [(:colonoscopy, "2027-06-15", "14:00")], copies: [early])
   plan: List<Text> = [
     "Monday 14 June",
     "5:00 pm",
@@ -193,7 +193,7 @@ test "a copy that was saved with an early second litre is still followed, but ca
 
 test "bowel preparation and the limits on travel can't be removed, or added to any leaflet" {
   test = each(Test.all)
-  tab = enter([(test, "", "")])
+  tab = open_typed(london, [(test, "", "")])
   tab.click("My leaflet is different: {test.title}")
   expect tab.count(css(".clock")) == 0
   expect tab.texts(css(".adding option")) == [
@@ -225,7 +225,7 @@ test "bowel preparation and the limits on travel can't be removed, or added to a
 }
 
 test "a copy that clashes with itself is saved and referred, and she's told to check it" {
-  tab = open_june([(:bone, 15, "11:00")])
+  tab = open_stored(london, [(:bone, "2027-06-15", "11:00")])
   copy_leaflet(tab, :bone, () => {
     add_line(tab, "Drink water")
     tab.type("Line 1: how much", "750 ml")
@@ -261,7 +261,10 @@ test "a copy that clashes with its own test gets no order, even for another prob
     ("Stay at home", "An appointment falls when you have to be at home"),
   )
 
-  tab = open_june([(:abdomen, 15, "10:00"), (:pelvis, 15, "11:00"), (:bone, 17, "11:00")])
+  tab = open_stored(london, [
+    (:abdomen, "2027-06-15", "10:00"), (:pelvis, "2027-06-15", "11:00"),
+    (:bone, "2027-06-17", "11:00"),
+  ])
   expect tab.count(css(".orders")) == 1 and tab.count(css(".faulty")) == 0
   copy_leaflet(tab, :bone, () => {
     add_line(tab, line)
@@ -277,7 +280,7 @@ test "a copy that clashes with its own test gets no order, even for another prob
 }
 
 test "a meal that's most of a week before its test gets an alarm, or a referral" {
-  tab = open_june([(:bone, 22, "11:00")])
+  tab = open_stored(london, [(:bone, "2027-06-22", "11:00")])
   copy_leaflet(tab, :bone, () => {
     add_line(tab, "Eat a light meal, such as white toast")
     retime(tab, "1 from", days: 6, hours: 8)
@@ -296,7 +299,7 @@ test "a meal that's most of a week before its test gets an alarm, or a referral"
 }
 
 test "each line shows its own times, and those from the end move with the length" {
-  tab = enter([(:ct, "2027-06-15", "14:00"), (:bone, "", "")])
+  tab = open_typed(london, [(:ct, "2027-06-15", "14:00"), (:bone, "", "")])
   tab.click("My leaflet is different: CT scan with contrast")
   tab.type("The test takes: hours", "1")
   tab.type("Check in: minutes", "45")
@@ -325,7 +328,7 @@ test "saving is refused with the reason in place, and leaving keeps the plan as 
     ("Check in: hours", "2", "Check in", "Checking in can be up to 2 hours before."),
   )
 
-  tab = open_june([(:abdomen, 15, "14:00")])
+  tab = open_stored(london, [(:abdomen, "2027-06-15", "14:00")])
   plan = tab.texts(css("main"))
   copy_leaflet(tab, :abdomen, () => {
     tab.type("Line 3 until: before or after", "before the test starts")
@@ -342,7 +345,7 @@ test "saving is refused with the reason in place, and leaving keeps the plan as 
 }
 
 test "nothing but the button saves, and the form opens afresh" {
-  tab = open_june([(:blood, 15, "09:00")])
+  tab = open_stored(london, [(:blood, "2027-06-15", "09:00")])
   saved = tab.stored(:local, "answers")
   tab.click("Appointments")
   tab.click("My leaflet is different: Fasting blood test")
@@ -357,7 +360,7 @@ test "nothing but the button saves, and the form opens afresh" {
 
 test "a thirteenth line can't be added, and twelve fit a small phone" {
   set_time_limit(120s)
-  tab = enter([(:colonoscopy, "2027-06-15", "14:00")])
+  tab = open_typed(london, [(:colonoscopy, "2027-06-15", "14:00")])
   tab.resize(340, 700)
   tab.click("My leaflet is different: Colonoscopy")
   for _ in 0..3 { add_line(tab, "Drink water") }
@@ -373,7 +376,7 @@ test "a thirteenth line can't be added, and twelve fit a small phone" {
 }
 
 test "saving a copy keeps what another tab has entered meanwhile" {
-  tab = open_june([(:blood, 15, "09:00"), (:abdomen, 16, "14:00")])
+  tab = open_stored(london, [(:blood, "2027-06-15", "09:00"), (:abdomen, "2027-06-16", "14:00")])
   other = open_tab("/")
   copy_leaflet(tab, :blood, () => {
     retime(tab, "1 from", hours: 12)

@@ -1,12 +1,14 @@
 import test_tabs { BrowserTab, css, open_tab, wait }
-import ../helpers { calendar_entries, june, open_outcome }
-import ../rules/circumstances { Ride, Way }
+import ../helpers {
+  Appointment, calendar_entries, june, london, open_typed_and_confirmed, take_an_adult, utc,
+}
+import ../rules/circumstances { Ride }
 import ../rules/leaflets { Test }
 
 with test_tabs
 
 fn open_spoiled_scan() -> BrowserTab {
-  open_outcome([(:barium, "2027-03-05", "09:00"), (:bone, "2027-03-08", "14:00")])
+  open_typed_and_confirmed(utc, [(:barium, "2027-03-05", "09:00"), (:bone, "2027-03-08", "14:00")])
 }
 
 fn question(tab: BrowserTab) -> Text? { tab.texts(css(".script p")).last() }
@@ -30,7 +32,9 @@ test "the question asks for the order that's chosen" {
 }
 
 test "no time is suggested at a weekend" {
-  tab = open_outcome([(:ct, "2027-03-05", "16:00"), (:blood, "2027-03-06", "09:00")])
+  tab = open_typed_and_confirmed(utc, [
+    (:ct, "2027-03-05", "16:00"), (:blood, "2027-03-06", "09:00"),
+  ])
   tab.click("Option 2")
   expect tab.texts(css(".moved span:not([class])")) == ["8:00 am on Monday 8 March"]
 }
@@ -58,13 +62,17 @@ test "Undo doesn't erase what another tab has entered since" {
 }
 
 test "the ride home is asked about again when its day changes" {
-  tab = open_outcome([(:barium, "2027-02-26", "09:00"), (:colonoscopy, "2027-03-03", "14:00")])
+  tab = open_typed_and_confirmed(utc, [
+    (:barium, "2027-02-26", "09:00"), (:colonoscopy, "2027-03-03", "14:00"),
+  ])
   tab.click("The desk agreed to these times")
   expect tab.texts(css("h1")) == ["One more question"]
 }
 
 test "an adult who would stay on the old day is asked about again for the new one" {
-  tab = open_outcome([(:barium, "2027-02-26", "09:00"), (:colonoscopy, "2027-03-03", "14:00")])
+  tab = open_typed_and_confirmed(utc, [
+    (:barium, "2027-02-26", "09:00"), (:colonoscopy, "2027-03-03", "14:00"),
+  ])
   tab.click("The desk agreed to these times")
   tab.click("About you")
   tab.click("An adult will take me home")
@@ -73,14 +81,18 @@ test "an adult who would stay on the old day is asked about again for the new on
 }
 
 test "when no move can help, the desk is simply asked" {
-  tab = open_outcome([(:barium, "2027-02-25", "09:00"), (:bone, "2027-02-26", "14:00")])
+  tab = open_typed_and_confirmed(utc, [
+    (:barium, "2027-02-25", "09:00"), (:bone, "2027-02-26", "14:00"),
+  ])
   expect tab.count(css(".orders")) == 0
   expect question(tab) == "I can't follow all of this. What should I do?"
 }
 
 test "no time is suggested that she would sleep through, even beside a far later appointment" {
   // Whatever time a clinic offers, the second litre is due between 3:00 am and 12:30 pm.
-  tab = open_outcome([(:colonoscopy, "2027-03-10", "09:00"), (:bone, "2027-07-07", "14:00")])
+  tab = open_typed_and_confirmed(utc, [
+    (:colonoscopy, "2027-03-10", "09:00"), (:bone, "2027-07-07", "14:00"),
+  ])
   tab.click("About you")
   tab.type("I go to bed at", "8:00 pm")
   tab.type("I get up at", "1:00 pm")
@@ -91,7 +103,9 @@ test "no time is suggested that she would sleep through, even beside a far later
 
 test "a colonoscopy isn't moved once its bowel preparation has come due" {
   // The first litre is due at 3:00 pm today, and keeps her at home until 6:00 pm.
-  tab = open_outcome([(:colonoscopy, "2027-03-02", "09:00"), (:eyes, "2027-03-01", "17:00")])
+  tab = open_typed_and_confirmed(utc, [
+    (:colonoscopy, "2027-03-02", "09:00"), (:eyes, "2027-03-01", "17:00"),
+  ])
   wait(7h)
   tab.reload()
   expect tab.texts(css(".moved strong")) == ["Dilated eye exam"]
@@ -100,7 +114,9 @@ test "a colonoscopy isn't moved once its bowel preparation has come due" {
 
 test "the time that she asked the desk for is the one that's saved, though the call takes a while" {
   // 10:30 tomorrow is the first time that leaves a day's notice, and only until 9:01.
-  tab = open_outcome([(:abdomen, "2027-03-01", "15:00"), (:pelvis, "2027-03-01", "16:00")])
+  tab = open_typed_and_confirmed(utc, [
+    (:abdomen, "2027-03-01", "15:00"), (:pelvis, "2027-03-01", "16:00"),
+  ])
   expect tab.texts(css(".moved span:not([class])")) == ["10:30 am on Tuesday 2 March"]
   wait(5m)
   tab.click("The desk agreed to these times")
@@ -111,7 +127,9 @@ test "the time that she asked the desk for is the one that's saved, though the c
 }
 
 test "times that have gone out of date are pointed out, and only replaced when she asks" {
-  tab = open_outcome([(:abdomen, "2027-03-01", "15:00"), (:pelvis, "2027-03-01", "16:00")])
+  tab = open_typed_and_confirmed(utc, [
+    (:abdomen, "2027-03-01", "15:00"), (:pelvis, "2027-03-01", "16:00"),
+  ])
   expect tab.count(css(".orders .alert")) == 0
   wait(5m)
   expect tab.has_text(css(".orders .alert"), "they may now be too soon")
@@ -129,7 +147,7 @@ type Delay = Int where 1 <= it <= 180
 fn open_overlap(first: Test, second: Test, slot: Slot) -> BrowserTab {
   date = if slot < 18 { "2027-03-01" } else { "2027-03-02" }
   time = "{(8 + slot % 18 / 2).zero_pad(2)}:{slot % 2 * 3}0"
-  open_outcome(Set.of([first, second]).keys().map(test => (test, date, time[..])))
+  open_typed_and_confirmed(utc, Set.of([first, second]).keys().map(test => (test, date, time)))
 }
 
 test "the question and its order stay as she read them, however long she waits" (
@@ -155,7 +173,9 @@ test "the question and its order stay as she read them, however long she waits" 
 
 test "an order says which rides it would need, before she asks for it" {
   // By 4:30 pm, the first time with a day's notice is on the morning after sedation.
-  tab = open_outcome([(:colonoscopy, "2027-03-02", "10:00"), (:bone, "2027-03-01", "18:00")])
+  tab = open_typed_and_confirmed(utc, [
+    (:colonoscopy, "2027-03-02", "10:00"), (:bone, "2027-03-01", "18:00"),
+  ])
   wait(7h + 30m)
   tab.reload()
   expect tab.texts(css(".orders h2, .sequence strong, .need")) == [
@@ -170,13 +190,17 @@ test "an order says which rides it would need, before she asks for it" {
 }
 
 test "after eye drops, an order only says that she couldn't drive" {
-  tab = open_outcome([(:eyes, "2027-03-10", "14:00"), (:bone, "2027-03-10", "14:00")])
+  tab = open_typed_and_confirmed(utc, [
+    (:eyes, "2027-03-10", "14:00"), (:bone, "2027-03-10", "14:00"),
+  ])
   expect tab.texts(css(".sequence strong, .need"))
     == ["Bone density scan", "Dilated eye exam", "You could not drive home."]
 }
 
 test "an order that leaves her journey unsettled isn't said to work" {
-  tab = open_outcome([(:colonoscopy, "2027-03-10", "14:00"), (:bone, "2027-03-10", "10:00")])
+  tab = open_typed_and_confirmed(utc, [
+    (:colonoscopy, "2027-03-10", "14:00"), (:bone, "2027-03-10", "10:00"),
+  ])
   tab.click("About you")
   tab.type("Getting to the hospital takes", "2 hours")
   tab.click("Your plan")
@@ -187,10 +211,9 @@ test "an order that leaves her journey unsettled isn't said to work" {
 }
 
 test "an order only helps someone who has nobody to stay with her" with Clock = june() {
-  tab = open_outcome(
-    [(:gastroscopy, "2027-06-15", "14:00"), (:bone, "2027-06-15", "14:00")],
-    zone: "Europe/London",
-  )
+  tab = open_typed_and_confirmed(london, [
+    (:gastroscopy, "2027-06-15", "14:00"), (:bone, "2027-06-15", "14:00"),
+  ])
   tab.click("About you")
   tab.click("No, nobody can stay until then")
   tab.click("Check my appointments")
@@ -201,28 +224,12 @@ test "an order only helps someone who has nobody to stay with her" with Clock = 
   ]
 }
 
-// Wherever she's asked and hasn't yet said, she says that an adult will take her, and will stay.
-fn take_an_adult(tab: BrowserTab, tests: [Test]) {
-  for test in tests {
-    for way in Way.all {
-      if tab.count(css(".ride-{way.name}-{test.name}:not(:has(:checked))")) == 1 {
-        tab.click(css("#ride-{way.name}-{test.name}-escort"))
-      }
-    }
-
-    if tab.count(css(".stay-{test.name}:not(:has(:checked))")) == 1 {
-      tab.click(css("#stay-{test.name}-true"))
-    }
-  }
-}
-
 test "a long fast is pointed out beside its order, in the plan and in the calendar"
     with Clock = june() {
   warning: Text = "Together, your leaflets mean no food for 30 hours 15 minutes, from 10:00 am on Monday 14 June. That is longer than any one of them asks, so check with the department if you are frail, pregnant or have diabetes."
-  tab = open_outcome(
-    [(:colonoscopy, "2027-06-15", "10:00"), (:blood, "2027-06-15", "14:00")],
-    zone: "Europe/London",
-  )
+  tab = open_typed_and_confirmed(london, [
+    (:colonoscopy, "2027-06-15", "10:00"), (:blood, "2027-06-15", "14:00"),
+  ])
   expect tab.texts(css(".moved strong, .moved span:not([class]), .orders .alert"))
     == ["Fasting blood test", "4:00 pm on Tuesday 15 June", warning]
   tab.click("The desk agreed to these times")
@@ -236,7 +243,7 @@ test "a long fast is pointed out beside its order, in the plan and in the calend
 }
 
 test "a colonoscopy alone has no warning of a long fast" with Clock = june() {
-  tab = open_outcome([(:colonoscopy, "2027-06-15", "10:00")], zone: "Europe/London")
+  tab = open_typed_and_confirmed(london, [(:colonoscopy, "2027-06-15", "10:00")])
   expect tab.texts(css("h1, main > .alert")) == ["Your plan"]
   entries = calendar_entries(tab)
   expect entries.any(entry => entry.has("SUMMARY:No food"))
@@ -244,13 +251,13 @@ test "a colonoscopy alone has no warning of a long fast" with Clock = june() {
 }
 
 test "each order warns of just the fasts that its own plan would, with or without drink" {
-  booked: List<(Test, Str, Str)> = each(
+  booked: List<Appointment> = each(
     [(Test.colonoscopy, "2027-03-10", "10:00"), (Test.blood, "2027-03-10", "14:00")],
     [(Test.abdomen, "2027-03-10", "10:00"), (Test.barium, "2027-03-10", "10:00")],
     [(Test.abdomen, "2027-03-10", "10:00"), (Test.gastroscopy, "2027-03-10", "10:00")],
   )
 
-  tab = open_outcome(booked)
+  tab = open_typed_and_confirmed(utc, booked)
   tab.click(each("Option 1", "Option 2"))
   warnings = tab.texts(css(".orders .alert"))
   tab.click("The desk agreed to these times")

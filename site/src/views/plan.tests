@@ -1,10 +1,10 @@
 import test_tabs { BrowserTab, css, open_tab }
-import ../helpers { book, calendar_entries, open_outcome }
+import ../helpers { book, calendar_entries, london, open_typed_and_confirmed, utc }
 
 with test_tabs
 
 fn open_busy_morning() -> BrowserTab {
-  open_outcome([
+  open_typed_and_confirmed(utc, [
     (:gastroscopy, "2027-03-10", "13:00"),
     (:blood, "2027-03-10", "08:30"),
     (:pelvis, "2027-03-10", "09:30"),
@@ -72,7 +72,9 @@ test "each instruction names its leaflet and its interval, even one that's overr
 }
 
 test "caffeine stays ruled out when clear fluids take over from no caffeine" {
-  tab = open_outcome([(:ct, "2027-03-10", "15:00"), (:treadmill, "2027-03-11", "09:00")])
+  tab = open_typed_and_confirmed(utc, [
+    (:ct, "2027-03-10", "15:00"), (:treadmill, "2027-03-11", "09:00"),
+  ])
   expect tab.texts(css(".limit.topic-drink .headline, .limit.topic-drink .wording"))[..6] == [
     "No caffeine until 11:00 am, then clear fluids only (no caffeine)",
     "Have no tea, coffee, cola or energy drinks.",
@@ -97,7 +99,7 @@ test "each visit says when it starts and ends, and each all clear names the leaf
 }
 
 test "an early start has its notes about sleep" {
-  tab = open_outcome([(:ct, "2027-03-10", "07:30")])
+  tab = open_typed_and_confirmed(utc, [(:ct, "2027-03-10", "07:30")])
   expect tab.texts(css(".event:has(.note) .headline strong, .note")) == [
     "No food",
     "This begins while you are usually asleep.",
@@ -114,7 +116,7 @@ test "an early start has its notes about sleep" {
 }
 
 test "a fast that begins at midnight is listed once, on the day that it begins" {
-  tab = open_outcome([(:blood, "2027-03-10", "10:00")])
+  tab = open_typed_and_confirmed(utc, [(:blood, "2027-03-10", "10:00")])
   expect tab.texts(css(".day h2, .carried li, .moment time"))
     == ["Wednesday 10 March", "midnight", "9:20 am", "9:50 am", "10:15 am"]
 }
@@ -126,7 +128,7 @@ test "a fast that two leaflets lengthen is pointed out" {
 }
 
 test "a dose in the night keeps its time, and gets an alarm" {
-  tab = open_outcome([(:colonoscopy, "2027-03-10", "09:00")])
+  tab = open_typed_and_confirmed(utc, [(:colonoscopy, "2027-03-10", "09:00")])
   expect tab.texts(css(".task .headline, .task .note")) == [
     "Drink the first litre of bowel preparation by 4:00 pm",
     "Drink the second litre of bowel preparation by 5:00 am",
@@ -135,7 +137,7 @@ test "a dose in the night keeps its time, and gets an alarm" {
 }
 
 test "a day with nothing new still says what's in force" {
-  tab = open_outcome([(:colonoscopy, "2027-03-10", "09:00")])
+  tab = open_typed_and_confirmed(utc, [(:colonoscopy, "2027-03-10", "09:00")])
   expect tab.texts(css(".day h2, .carried li"))[..3] == [
     "Sunday 7 March",
     "Monday 8 March",
@@ -144,7 +146,7 @@ test "a day with nothing new still says what's in force" {
 }
 
 test "a drink that's due on the way is to be taken along" {
-  tab = open_outcome([(:pelvis, "2027-03-10", "14:00")])
+  tab = open_typed_and_confirmed(utc, [(:pelvis, "2027-03-10", "14:00")])
   expect tab.count(css(".note")) == 0
   tab.click("About you")
   tab.type("Getting to the hospital takes", "1 hour")
@@ -153,25 +155,31 @@ test "a drink that's due on the way is to be taken along" {
 }
 
 test "a journey on the morning after sedation has a reminder" {
-  tab = open_outcome([(:gastroscopy, "2027-03-10", "14:00"), (:bone, "2027-03-11", "09:00")])
+  tab = open_typed_and_confirmed(utc, [
+    (:gastroscopy, "2027-03-10", "14:00"), (:bone, "2027-03-11", "09:00"),
+  ])
   expect tab.texts(css(".note")) == ["“No driving, and no travelling alone” still applies."]
 }
 
 test "the all clear to drive doesn't lift a limit on leaving home" {
   // Her sight is back at 4:30 pm, and the bowel preparation keeps her in from 3:00 to 6:00 pm.
-  tab = open_outcome([(:eyes, "2027-03-09", "09:00"), (:colonoscopy, "2027-03-10", "09:00")])
+  tab = open_typed_and_confirmed(utc, [
+    (:eyes, "2027-03-09", "09:00"), (:colonoscopy, "2027-03-10", "09:00"),
+  ])
   expect tab.texts(css(".all-clear:has(.note) strong, .all-clear .note"))
     == ["You can drive and travel as usual", "“Stay at home” still applies."]
 }
 
 test "the all clear to go out doesn't lift a limit on travel" {
-  tab = open_outcome([(:eyes, "2027-03-09", "12:00"), (:colonoscopy, "2027-03-10", "09:00")])
+  tab = open_typed_and_confirmed(utc, [
+    (:eyes, "2027-03-09", "12:00"), (:colonoscopy, "2027-03-10", "09:00"),
+  ])
   expect tab.texts(css(".all-clear:has(.note) strong, .all-clear .note"))
     == ["You can go out", "“No driving” still applies."]
 }
 
 test "ten hours are ten real hours on the night that the clocks go forward" {
-  tab = open_outcome([(:blood, "2027-03-28", "09:00")], zone: "Europe/London")
+  tab = open_typed_and_confirmed(london, [(:blood, "2027-03-28", "09:00")])
   expect tab.texts(css(".moment time")) == ["10:00 pm", "8:20 am", "8:50 am", "9:15 am"]
   expect tab.has_text(css(".alert"), "The clocks change during this plan.")
 }
@@ -183,7 +191,7 @@ test "a time in the hour that the clocks repeat says which of the two it is" {
     ("12:00", "2:00 am"),
   )
 
-  tab = open_outcome([(:blood, "2027-10-31", time)], zone: "Europe/London")
+  tab = open_typed_and_confirmed(london, [(:blood, "2027-10-31", time)])
   expect tab.texts(css(".moment time"))[0] == fast
 }
 
@@ -197,7 +205,7 @@ test "no two times are written alike, around any change of the clocks" {
     ("Australia/Lord_Howe", "2027-04-04"),
   )
 
-  tab = open_outcome([(:blood, date, "09:00")], zone: zone)
+  tab = open_typed_and_confirmed(zone, [(:blood, date, "09:00")])
   var written = List<Text>()
   for quarter in 9 * 4..13 * 4 {
     tab.click("Appointments")
@@ -232,7 +240,9 @@ test "medicines are only named as something to ask about" {
 }
 
 test "a day's chart has each bar at its time" {
-  tab = open_outcome([(:ct, "2027-03-10", "12:00"), (:abdomen, "2027-03-10", "09:00")])
+  tab = open_typed_and_confirmed(utc, [
+    (:ct, "2027-03-10", "12:00"), (:abdomen, "2027-03-10", "09:00"),
+  ])
   expect tab.texts(css(".lane-name")) == ["Food", "Drink", "To do", "Hospital"]
   expect tab.texts(css(".axis span")) == ["6 am", "12 noon", "6 pm"]
   expect hours_of_bars(tab, ".topic-food") == [(3.0, 12.5)]
@@ -261,10 +271,9 @@ test "the printout has the whole plan, and no controls" {
 }
 
 test "the calendar file has the merged plan, in real time" {
-  tab = open_outcome(
-    [(:blood, "2027-07-07", "09:00"), (:abdomen, "2027-07-07", "10:00")],
-    zone: "Europe/London",
-  )
+  tab = open_typed_and_confirmed(london, [
+    (:blood, "2027-07-07", "09:00"), (:abdomen, "2027-07-07", "10:00"),
+  ])
   tab.click("Add to my calendar")
   file = tab.downloads()[0].text()
   expect file.lines().all(line => line.size <= 75)
@@ -290,7 +299,9 @@ test "the calendar file has the merged plan, in real time" {
 }
 
 test "the calendar file has each drink and each limit on travel, with its leaflet" {
-  tab = open_outcome([(:pelvis, "2027-03-10", "11:00"), (:eyes, "2027-03-10", "14:00")])
+  tab = open_typed_and_confirmed(utc, [
+    (:pelvis, "2027-03-10", "11:00"), (:eyes, "2027-03-10", "14:00"),
+  ])
   tab.click("Add to my calendar")
   events = tab.downloads()[0]
     .text()
@@ -307,7 +318,9 @@ test "the calendar file has each drink and each limit on travel, with its leafle
 }
 
 test "the calendar rings for each time that she leaves home, and says how she must travel" {
-  tab = open_outcome([(:gastroscopy, "2027-03-10", "09:00"), (:bone, "2027-03-11", "10:15")])
+  tab = open_typed_and_confirmed(utc, [
+    (:gastroscopy, "2027-03-10", "09:00"), (:bone, "2027-03-11", "10:15"),
+  ])
   leaving = calendar_entries(tab).filter(entry => entry[4].starts_with("SUMMARY:Leave home"))
   expect leaving.map(entry => entry[2..5].join(" ")) == [
     "DTSTART:20270310T080000Z DTEND:20270310T083000Z SUMMARY:Leave home",

@@ -1,5 +1,8 @@
 import test_tabs { BrowserTab, css, open_blank_tab, open_tab, role, wait }
-import ../helpers { book, calendar_entries, copy_leaflet, enter, june, open_outcome, open_saved }
+import ../helpers {
+  Appointment, book, calendar_entries, copy_leaflet, june, london, open_stored, open_typed,
+  open_typed_and_confirmed, utc,
+}
 import ../rules/leaflets { Test }
 
 with test_tabs
@@ -44,7 +47,7 @@ test "someone who can't get up is asked about her journey to an early appointmen
 }
 
 fn enter_scan(time: Str) -> BrowserTab {
-  tab = enter([(:bone, "2027-06-15", time)])
+  tab = open_typed(london, [(:bone, "2027-06-15", time)])
   tab.click("Continue")
   tab
 }
@@ -87,7 +90,7 @@ test "a morning scan has a time to leave home" with Clock = june() {
 }
 
 test "a test in her sleep has a time to leave home, and an alarm" with Clock = june() {
-  tab = enter([(:blood, "2027-06-15", "07:00")])
+  tab = open_typed(london, [(:blood, "2027-06-15", "07:00")])
   tab.click("Continue")
   tab.type("I get up at", "8:00 am")
   tab.type("Getting to the hospital takes", "30 minutes")
@@ -161,7 +164,9 @@ test "the morning after sedation, there's no plan until the way there is known" 
 }
 
 test "the way there is asked about again when its day changes" {
-  tab = open_outcome([(:gastroscopy, "2027-03-10", "09:00"), (:bone, "2027-03-11", "10:15")])
+  tab = open_typed_and_confirmed(utc, [
+    (:gastroscopy, "2027-03-10", "09:00"), (:bone, "2027-03-11", "10:15"),
+  ])
   tab.click("Appointments")
   tab.type("Date of bone density scan", "2027-03-12")
   tab.type("Date of bone density scan", "2027-03-11")
@@ -197,7 +202,7 @@ test "answers that were saved before they had to be confirmed are kept, and conf
 }
 
 test "there's no plan from a journey that she never gave" with Clock = june() {
-  tab = enter([(:pelvis, "2027-06-15", "09:00")])
+  tab = open_typed(london, [(:pelvis, "2027-06-15", "09:00")])
   tab.click("Your plan")
   expect tab.texts(css("h1")) == ["One more question"]
   tab.click(css(".notice a"))
@@ -213,7 +218,7 @@ test "there's no plan from a journey that she never gave" with Clock = june() {
 }
 
 test "sleep is asked about once a new time makes it matter" with Clock = june() {
-  tab = enter([(:abdomen, "2027-06-15", "15:00"), (:pelvis, "2027-06-15", "16:00")])
+  tab = open_typed(london, [(:abdomen, "2027-06-15", "15:00"), (:pelvis, "2027-06-15", "16:00")])
   tab.click("Continue")
   expect tab.texts(css(".question:not(.optional) h2")) == ["Your journey"]
   tab.click("Check my appointments")
@@ -227,7 +232,7 @@ test "sleep is asked about once a new time makes it matter" with Clock = june() 
 }
 
 test "someone who sleeps by day can say so, and nobody else has to" with Clock = june() {
-  tab = enter([(:pelvis, "2027-06-15", "14:00")])
+  tab = open_typed(london, [(:pelvis, "2027-06-15", "14:00")])
   tab.click("About you")
   sleeps_by_day = each(true, false)
   if sleeps_by_day {
@@ -242,7 +247,7 @@ test "someone who sleeps by day can say so, and nobody else has to" with Clock =
 }
 
 test "a referral comes at once, and a journey alone is asked about by name" {
-  tab = enter([(:abdomen, "2027-03-10", "15:00"), (:pelvis, "2027-03-10", "16:00")])
+  tab = open_typed(london, [(:abdomen, "2027-03-10", "15:00"), (:pelvis, "2027-03-10", "16:00")])
   tab.click("Your plan")
   expect tab.texts(css("h1")) == ["Ring the booking desk first"]
   tab.click("Option 2")
@@ -251,7 +256,7 @@ test "a referral comes at once, and a journey alone is asked about by name" {
 }
 
 test "hours of sleep that make no sense only stop her where sleep matters" {
-  tab = enter([(:bone, "2027-03-10", "14:00")])
+  tab = open_typed(london, [(:bone, "2027-03-10", "14:00")])
   tab.click("About you")
   tab.type("I go to bed at", "7:00 am")
   tab.click("Check my appointments")
@@ -259,7 +264,7 @@ test "hours of sleep that make no sense only stop her where sleep matters" {
 }
 
 test "an example confirms nothing for her own appointments" {
-  tab = enter([(:pelvis, "2027-03-10", "09:00")])
+  tab = open_typed(london, [(:pelvis, "2027-03-10", "09:00")])
   tab.click("Three tests that fit")
   tab.click("About you")
   tab.click("Check my appointments")
@@ -270,7 +275,7 @@ test "an example confirms nothing for her own appointments" {
 
 test "there's no plan with sedation until she says that an adult will stay with her"
     with Clock = june() {
-  tab = enter([(:gastroscopy, "2027-06-15", "14:00")])
+  tab = open_typed(london, [(:gastroscopy, "2027-06-15", "14:00")])
   tab.click("Continue")
   tab.click("An adult will take me home")
   tab.click("Check my appointments")
@@ -297,7 +302,9 @@ test "there's no plan with sedation until she says that an adult will stay with 
 }
 
 test "each test with sedation has its own answer, which an earlier time on the same day keeps" {
-  tab = open_outcome([(:gastroscopy, "2027-03-10", "14:00"), (:colonoscopy, "2027-03-17", "14:00")])
+  tab = open_typed_and_confirmed(utc, [
+    (:gastroscopy, "2027-03-10", "14:00"), (:colonoscopy, "2027-03-17", "14:00"),
+  ])
   tab.click("Appointments")
   tab.type("Time of gastroscopy", "13:00")
   tab.type("Date of colonoscopy", "2027-03-18")
@@ -318,11 +325,11 @@ fn heading_at(tab: BrowserTab, time: Str) -> List<Text> {
 test "who will stay is asked again whenever a new time ends the hours later than she said yes to"
     with Clock = june() {
   // An older page saved her "Yes" without its hours.
-  booked: List<(Test, Str, Str)> = [(:gastroscopy, "2027-06-15", "14:00")]
+  booked: List<Appointment> = [(:gastroscopy, "2027-06-15", "14:00")]
   tab = if each(true, false) {
-    open_saved(booked, [])
+    open_stored(london, booked)
   } else {
-    open_outcome(booked, zone: "Europe/London")
+    open_typed_and_confirmed(london, booked)
   }
 
   expect heading_at(tab, "13:00") == ["Your plan"]
@@ -342,7 +349,7 @@ test "who will stay is asked again whenever a new time ends the hours later than
 }
 
 test "who will stay is asked again when her copy ends the hours later" with Clock = june() {
-  tab = open_saved([(:gastroscopy, "2027-06-15", "14:00")], [])
+  tab = open_stored(london, [(:gastroscopy, "2027-06-15", "14:00")])
   copy_leaflet(tab, :gastroscopy, () => {
     tab.type("The test takes: hours", "2")
     tab.type("The test takes: minutes", "0")
@@ -359,7 +366,7 @@ test "who will stay is asked again when her copy ends the hours later" with Cloc
 }
 
 test "going back to the sample asks again, if she only said yes to her copy's shorter hours" {
-  tab = open_outcome([(:gastroscopy, "2027-03-10", "14:00")])
+  tab = open_typed_and_confirmed(utc, [(:gastroscopy, "2027-03-10", "14:00")])
   copy_leaflet(tab, :gastroscopy, () => tab.type("Line 4 until: hours", "12"))
   tab.click("About you")
   expect tab.is_checked("Yes, an adult will stay with me")
@@ -372,14 +379,16 @@ test "going back to the sample asks again, if she only said yes to her copy's sh
 }
 
 test "an order that's later on the same day asks again who will stay" {
-  tab = open_outcome([(:gastroscopy, "2027-03-10", "14:00"), (:bone, "2027-03-10", "14:00")])
+  tab = open_typed_and_confirmed(utc, [
+    (:gastroscopy, "2027-03-10", "14:00"), (:bone, "2027-03-10", "14:00"),
+  ])
   expect tab.texts(css(".moved span:not([class])")) == ["3:00 pm on Wednesday 10 March"]
   tab.click("The desk agreed to these times")
   expect tab.texts(css(".notice a")) == ["Say whether an adult will stay"]
 }
 
 test "one tab confirms only what it asked, and keeps what another has entered" {
-  tab = enter([(:pelvis, "2027-03-10", "14:00")])
+  tab = open_typed(london, [(:pelvis, "2027-03-10", "14:00")])
   tab.click("Continue")
   other = open_tab("/")
   other.type("Time of pelvic ultrasound", "15:00")

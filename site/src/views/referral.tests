@@ -1,10 +1,12 @@
 import test_tabs { BrowserTab, css, wait }
-import ../helpers { enter, june, open_outcome }
+import ../helpers { june, london, open_typed, open_typed_and_confirmed, utc }
 
 with test_tabs
 
 fn open_clash() -> BrowserTab {
-  open_outcome([(:abdomen, "2027-03-10", "10:00"), (:pelvis, "2027-03-10", "11:00")])
+  open_typed_and_confirmed(utc, [
+    (:abdomen, "2027-03-10", "10:00"), (:pelvis, "2027-03-10", "11:00"),
+  ])
 }
 
 fn answer(tab: BrowserTab, change: fn()) {
@@ -45,7 +47,9 @@ test "the question is copied as it's shown" {
 }
 
 test "every question for the desk is bold, and nothing else is" {
-  tab = open_outcome([(:gastroscopy, "2027-03-10", "14:00"), (:bone, "2027-03-10", "14:00")])
+  tab = open_typed_and_confirmed(utc, [
+    (:gastroscopy, "2027-03-10", "14:00"), (:bone, "2027-03-10", "14:00"),
+  ])
   answer(tab, () => {
     tab.click(css("#ride-home-gastroscopy-alone"))
     tab.click("No, nobody can stay until then")
@@ -60,7 +64,9 @@ test "every question for the desk is bold, and nothing else is" {
 }
 
 test "a test that spoils another says how long to wait" {
-  tab = open_outcome([(:barium, "2027-03-09", "09:00"), (:bone, "2027-03-11", "14:00")])
+  tab = open_typed_and_confirmed(utc, [
+    (:barium, "2027-03-09", "09:00"), (:bone, "2027-03-11", "14:00"),
+  ])
   expect tab.texts(css(".problem h3, .side p")) == [
     "Your barium meal comes too soon before your bone density scan",
     "The bone density scan leaflet says to wait 7 days after a test with barium. Barium makes bones look denser than they are. After the barium meal, that means waiting until 9:45 am on Tuesday 16 March.",
@@ -69,7 +75,7 @@ test "a test that spoils another says how long to wait" {
 }
 
 test "each problem has its own sentence for the desk" {
-  tab = open_outcome([
+  tab = open_typed_and_confirmed(utc, [
     (:barium, "2027-03-09", "09:00"), (:bone, "2027-03-11", "14:00"),
     (:eyes, "2027-03-11", "14:30"),
   ])
@@ -80,7 +86,9 @@ test "each problem has its own sentence for the desk" {
 }
 
 test "a drink that's due inside the scanner is a question for staff" {
-  tab = open_outcome([(:ct, "2027-03-10", "09:35"), (:pelvis, "2027-03-10", "11:00")])
+  tab = open_typed_and_confirmed(utc, [
+    (:ct, "2027-03-10", "09:35"), (:pelvis, "2027-03-10", "11:00"),
+  ])
   expect tab.texts(css(".script p"))[1]
     == "The pelvic ultrasound leaflet says “Drink 1 litre of water” from 9:30 am to 10:00 am on Wednesday 10 March, but I will be having my CT scan from 9:35 am to 10:05 am on Wednesday 10 March."
   expect tab.texts(css(".side p"))[1]
@@ -88,7 +96,7 @@ test "a drink that's due inside the scanner is a question for staff" {
 }
 
 test "going home alone after sedation is a question for staff" {
-  tab = open_outcome([(:gastroscopy, "2027-03-10", "14:00")])
+  tab = open_typed_and_confirmed(utc, [(:gastroscopy, "2027-03-10", "14:00")])
   answer(tab, () => tab.click("On my own, by taxi, bus or on foot"))
   expect tab.texts(css(".script p"))[1..] == [
     "I would be going home on my own after my gastroscopy, but the gastroscopy leaflet says “No driving, and no travelling alone” from 3:30 pm on Wednesday 10 March to 3:30 pm on Thursday 11 March.",
@@ -99,7 +107,7 @@ test "going home alone after sedation is a question for staff" {
 }
 
 test "having nobody to stay after sedation is a question for staff" with Clock = june() {
-  tab = open_outcome([(:gastroscopy, "2027-06-15", "14:00")], zone: "Europe/London")
+  tab = open_typed_and_confirmed(london, [(:gastroscopy, "2027-06-15", "14:00")])
   answer(tab, () => tab.click("No, nobody can stay until then"))
   expect tab.texts(css(".verdict, .problem h3, .side p")) == [
     "1 thing needs sorting out",
@@ -115,7 +123,9 @@ test "having nobody to stay after sedation is a question for staff" with Clock =
 }
 
 test "driving in on the morning after sedation is a question for staff" {
-  tab = open_outcome([(:gastroscopy, "2027-03-10", "09:00"), (:bone, "2027-03-11", "10:15")])
+  tab = open_typed_and_confirmed(utc, [
+    (:gastroscopy, "2027-03-10", "09:00"), (:bone, "2027-03-11", "10:15"),
+  ])
   answer(tab, () => tab.click(css("#ride-there-bone-driving")))
   expect tab.texts(css(".script p"))[1..] == [
     "I would be driving myself in for my bone density scan, but the gastroscopy leaflet says “No driving, and no travelling alone” from 10:30 am on Wednesday 10 March to 10:30 am on Thursday 11 March.",
@@ -128,7 +138,7 @@ test "driving in on the morning after sedation is a question for staff" {
 }
 
 test "a journey that's too long for the leaflet is a question for staff" {
-  tab = open_outcome([(:colonoscopy, "2027-03-10", "14:00")])
+  tab = open_typed_and_confirmed(utc, [(:colonoscopy, "2027-03-10", "14:00")])
   answer(tab, () => tab.type("Getting to the hospital takes", "2 hours 30 minutes"))
   expect tab.texts(css(".script p"))[1]
     == "My journey for the colonoscopy takes 2 hours 30 minutes, but the colonoscopy leaflet says “Stay at home” from 9:00 am to 12 noon on Wednesday 10 March."
@@ -139,7 +149,7 @@ test "a journey that's too long for the leaflet is a question for staff" {
 }
 
 test "a dose that someone can't get up for is a question for staff, and isn't moved" {
-  tab = open_outcome([(:colonoscopy, "2027-03-10", "09:00")])
+  tab = open_typed_and_confirmed(utc, [(:colonoscopy, "2027-03-10", "09:00")])
   answer(tab, () => tab.click("I can get up in the night if I have to"))
   expect tab.texts(css(".side p")) == [
     "The colonoscopy leaflet says “Drink the second litre of bowel preparation” from 5 hours before until 4 hours before. That is from 4:00 am to 5:00 am on Wednesday 10 March.",
@@ -148,7 +158,7 @@ test "a dose that someone can't get up for is a question for staff, and isn't mo
 }
 
 test "setting off before she can get up is a question for staff" {
-  tab = open_outcome([(:gastroscopy, "2027-03-10", "08:00")])
+  tab = open_typed_and_confirmed(utc, [(:gastroscopy, "2027-03-10", "08:00")])
   answer(tab, () => {
     tab.type("Getting to the hospital takes", "2 hours")
     tab.click("I can get up in the night if I have to")
@@ -170,7 +180,7 @@ const assumption = "We have assumed that your journey takes 30 minutes. Confirm 
 
 // With 30 minutes, she'd still be on her way home from the scan as the first litre comes due.
 fn open_unconfirmed() -> BrowserTab {
-  tab = enter([(:bone, "2027-06-14", "14:20"), (:colonoscopy, "2027-06-15", "09:00")])
+  tab = open_typed(london, [(:bone, "2027-06-14", "14:20"), (:colonoscopy, "2027-06-15", "09:00")])
   tab.click("Your plan")
   tab
 }
@@ -217,7 +227,7 @@ test "a journey that she confirms gives a plan, or else is her answer" with Cloc
 }
 
 test "appointments that are over can be unticked, to plan the rest" with Clock = june() {
-  tab = enter([
+  tab = open_typed(london, [
     (:abdomen, "2027-06-01", "10:00"),
     (:pelvis, "2027-06-01", "11:00"),
     (:bone, "2027-06-15", "11:00"),
@@ -236,7 +246,7 @@ test "appointments that are over can be unticked, to plan the rest" with Clock =
 }
 
 test "nothing is to be unticked if it spoils a test that's still to come" with Clock = june() {
-  tab = enter([(:barium, "2027-06-04", "10:00"), (:ct, "2027-06-10", "10:00")])
+  tab = open_typed(london, [(:barium, "2027-06-04", "10:00"), (:ct, "2027-06-10", "10:00")])
   tab.click("Your plan")
   expect tab.texts(css("h1, .orders h2, .problem h3")) == [
     "Ring the booking desk first",
@@ -248,7 +258,9 @@ test "nothing is to be unticked if it spoils a test that's still to come" with C
 
 test "a test with sedation isn't over until its 24 hours are" {
   // They end at 9:30 today.
-  tab = open_outcome([(:gastroscopy, "2027-02-28", "08:00"), (:bone, "2027-03-10", "14:00")])
+  tab = open_typed_and_confirmed(utc, [
+    (:gastroscopy, "2027-02-28", "08:00"), (:bone, "2027-03-10", "14:00"),
+  ])
   answer(tab, () => tab.click("No, nobody can stay until then"))
   expect tab.count(css(".problem")) == 1 and tab.count(css(".past")) == 0
   wait(31m)

@@ -1,10 +1,10 @@
 import test_tabs { css, wait }
-import ../helpers { open_outcome }
+import ../helpers { open_typed_and_confirmed, utc }
 
 with test_tabs
 
 test "the page follows a plan as its day goes by" {
-  tab = open_outcome([(:ct, "2027-03-01", "13:30")])
+  tab = open_typed_and_confirmed(utc, [(:ct, "2027-03-01", "13:30")])
   expect tab.count(css(".right-now")) == 0
   wait(3h + 46m)
   expect tab.texts(css(".right-now li, .right-now p")) == [
@@ -21,12 +21,14 @@ test "the page follows a plan as its day goes by" {
 }
 
 test "after sedation, driving is ruled out even with company" {
-  tab = open_outcome([(:gastroscopy, "2027-02-28", "14:00")])
+  tab = open_typed_and_confirmed(utc, [(:gastroscopy, "2027-02-28", "14:00")])
   expect tab.texts(css(".right-now strong")) == ["No driving, and no travelling alone"]
 }
 
 test "between two appointments, nothing is restricted" {
-  tab = open_outcome([(:blood, "2027-02-26", "09:00"), (:bone, "2027-03-03", "14:00")])
+  tab = open_typed_and_confirmed(utc, [
+    (:blood, "2027-02-26", "09:00"), (:bone, "2027-03-03", "14:00"),
+  ])
   expect tab.texts(css(".right-now li")) == ["Nothing is restricted just now."]
   expect tab.has_text(css(".right-now"), "Your next step is at 1:20 pm on Wednesday 3 March.")
 }

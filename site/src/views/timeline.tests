@@ -2,7 +2,7 @@
 // plain model that has only the leaflets. Its minutes count from the start of March 2027, in UTC.
 import test_tabs { BrowserTab, css }
 import time { Date }
-import ../helpers { calendar_entries, open_outcome, open_saved }
+import ../helpers { Appointment, calendar_entries, london, open_stored, open_typed_and_confirmed }
 import ../rules/helpers as rule_helpers { Edits }
 import ../rules/leaflets { Clause, Edge, Leaflet, Line, Test }
 import ../rules/limits { Limit, Topic }
@@ -26,16 +26,11 @@ fn on_the_wall(minute: Int) -> (Date, Int) {
   (Date { year: 2027, month: 3, day: local / day + 1 }, local % day)
 }
 
-fn as_typed(starts: Map<Test, Int>) -> List<(Test, Text, Text)> {
+fn as_typed(starts: Map<Test, Int>) -> List<Appointment> {
   starts.map((test, start) => {
     (date, of_day) = on_the_wall(start)
     (test, "{date}", "{(of_day / hour).zero_pad(2)}:{(of_day % hour).zero_pad(2)}")
   })
-}
-
-fn open_in_london(starts: Map<Test, Int>) -> BrowserTab {
-  typed = as_typed(starts)
-  open_outcome(typed.map(it => (it.0, it.1[..], it.2[..])), zone: "Europe/London")
 }
 
 fn strictest(lines: [Placed], topic: Topic, minute: Int) -> Limit? {
@@ -211,7 +206,7 @@ test "a crowded weekend is drawn as its leaflets have it" {
     it => it,
   )
 
-  tab = open_in_london(starts)
+  tab = open_typed_and_confirmed(london, as_typed(starts))
   expect_timeline(tab, starts)
   expect_alarms(tab)
   for test, start in starts { expect_part(tab, test.sample(), start, false) }
@@ -222,7 +217,7 @@ type Start = Int where 25 * 48 <= it < 29 * 48
 test "any plan is drawn as its leaflets have it" (booked: [(Test, Start); 3]) {
   set_time_limit(120s)
   starts = Map.of(booked, ((test, half_hour)) => (test, half_hour * 30))
-  tab = open_in_london(starts)
+  tab = open_typed_and_confirmed(london, as_typed(starts))
   if tab.count(css(".script")) > 0 { return }
   expect_timeline(tab, starts)
   expect_alarms(tab)
@@ -243,8 +238,7 @@ test "any plan from her copies is drawn as they have it" (
     if edits is some(made) { copies.push(made.applied_to(test)) }
   }
 
-  typed = as_typed(starts)
-  tab = open_saved(typed.map(it => (it.0, it.1[..], it.2[..])), copies)
+  tab = open_stored(london, as_typed(starts), copies: copies)
   if tab.count(css(".script")) > 0 { return }
 
   // A copy may need the adult for longer than the sample's hours, which are what she said yes to.
@@ -283,7 +277,6 @@ test "an all clear has a warning for each copy whose gap it's in, and no other" 
   start = 27 * day + 4 * hour
   starts = Map.of([(Test.bone, start), (Test.blood, start + apart * hour)], it => it)
   copies = [fasting(:bone, first), fasting(:blood, second)]
-  typed = as_typed(starts)
-  tab = open_saved(typed.map(it => (it.0, it.1[..], it.2[..])), copies)
+  tab = open_stored(london, as_typed(starts), copies: copies)
   expect_timeline(tab, starts, copies: copies)
 }
