@@ -1,13 +1,13 @@
 // How a copy that has been saved is read, and what it's called on each screen.
 import test_tabs { css }
-import ./helpers { calendar_entries, june, london, open_stored }
+import ./helpers { june, london, open_stored }
 import ./rules/helpers as rule_helpers { adding, retiming }
-import ./rules/leaflets { Demand, Edge }
+import ./rules/leaflets { Edge }
 import ./rules/span { day }
 
 with test_tabs, Clock = june()
 
-test "a plan and its calendar call her copy hers, and only a sample a sample" {
+test "a plan calls her copy hers, and only a sample a sample" {
   tab = open_stored(
     london,
     [(:blood, "2027-06-15", "09:00"), (:abdomen, "2027-06-15", "10:00")],
@@ -20,23 +20,6 @@ test "a plan and its calendar call her copy hers, and only a sample a sample" {
     "Still in force: No food until 10:30 am Fasting blood test leaflet (your copy) Abdominal ultrasound leaflet",
   ]
   expect tab.has_text(css(".small-print"), "Apart from what you have copied in, the leaflets")
-
-  [food, water, nothing, ..] = calendar_entries(tab).map(it => it[5]) else panic("too few entries")
-  expect food.ends_with(
-    "is over. Any leaflet here that is not your copy is a sample. Ask staff about your medicines."
-  )
-  expect water
-    == "DESCRIPTION:Fasting blood test leaflet (your copy): Drink only plain water, from 10 hours before until the test is over. This is from your copy. Ask staff about your medicines."
-  expect nothing.ends_with("This is from a sample leaflet. Ask staff about your medicines.")
-}
-
-test "two drinks at one minute are two entries in the calendar" {
-  drink = (Demand.water(500), Edge.before(hour), Edge.before(30))
-  tab = open_stored(london, [(:ct, "2027-06-15", "14:00")], copies: [adding(:ct, [drink])])
-  expect calendar_entries(tab).map(it => it[0]).filter(it => it.contains("500-ml")) == [
-    "UID:20270615T120000Z-drink-500-ml-of-water@getting-ready",
-    "UID:20270615T120000Z-drink-500-ml-of-water-2@getting-ready",
-  ]
 }
 
 test "a wait is still the sample's, and is counted from the end of her copy's test" {

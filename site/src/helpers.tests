@@ -98,12 +98,45 @@ pub fn copy_leaflet(tab: BrowserTab, test: Test, make_changes: fn()) {
   tab.click("Save my leaflet")
 }
 
-// Downloads the plan, and gives each entry's lines, unfolded and without their escapes.
-pub fn calendar_entries(tab: BrowserTab) -> List<List<Text>> {
+// An entry of the calendar file. Its times are as they're written there, such as 20270615T075000Z.
+pub data CalendarEntry {
+  id: Text,
+  start: Text,
+  end: Text,
+  title: Text,
+  description: Text,
+  alarm: List<Text>,
+}
+
+// Downloads the plan, and gives the file's lines, unfolded.
+pub fn calendar_lines(tab: BrowserTab) -> List<Text> {
   tab.click("Add to my calendar")
   file = tab.downloads().last() else panic("nothing was downloaded")
-  unfolded = file.text().replace("\r\n ", "").replace(`\,`, ",")
-  unfolded.split_text("BEGIN:VEVENT\r\n")
-    .list()[1..]
-    .map(entry => entry.lines().map(it => Text(it)))
+  file.text().replace("\r\n ", "").lines().map(it => Text(it))
 }
+
+// Downloads the plan, and gives its entries in the file's order.
+pub fn calendar_entries(tab: BrowserTab) -> List<CalendarEntry> {
+  calendar_lines(tab).join("\n").split_text("BEGIN:VEVENT\n").list()[1..].map(entry => {
+    lines = entry.lines().map(it => Text(it))
+    [id, _, start, end, title, description, ..] = lines else panic("an entry is cut short")
+    CalendarEntry {
+      id: value_of("UID", id),
+      start: value_of("DTSTART", start),
+      end: value_of("DTEND", end),
+      title: value_of("SUMMARY", title),
+      description: value_of("DESCRIPTION", description),
+      alarm: lines[6..lines.find("END:VEVENT") else panic("an entry doesn't end")],
+    }
+  })
+}
+
+// What a line of that name says, without its escapes.
+fn value_of(name: Str, line: Str) -> Text {
+  value = line.strip_prefix("{name}:") else panic("a line of an entry is out of place")
+  if value.replace(`\,`, "").has(',') { panic("a comma isn't escaped") }
+  value.replace(`\,`, ",")
+}
+
+// As in "20270615T072000Z to 20270615T075000Z: Leave home".
+pub fn CalendarEntry.outline(self) -> Text { "{@start} to {@end}: {@title}" }

@@ -17,7 +17,7 @@ fn rows(tab: BrowserTab) -> List<Text> {
 
 // The start and the title of each entry in the calendar file.
 fn entries(tab: BrowserTab) -> List<Text> {
-  calendar_entries(tab).map(it => "{it[2]} {it[4]}".replace("DTSTART:", "").replace("SUMMARY:", ""))
+  calendar_entries(tab).map(it => "{it.start} {it.title}")
 }
 
 fn printed_copies(tab: BrowserTab) -> List<Text> {

@@ -45,11 +45,13 @@ test "a longer fast is in the plan and the calendar, and lasts until she uses th
   expect Set.of(tab.texts(css(".day .leaflet-tag"))).keys()
     == ["Fasting blood test leaflet (your copy)"]
   entries = calendar_entries(tab)
-  expect entries[..2].map(it => it[2..5].join(" ")) == [
-    "DTSTART:20270614T200000Z DTEND:20270615T081500Z SUMMARY:No food",
-    "DTSTART:20270614T200000Z DTEND:20270615T081500Z SUMMARY:Water only",
+  expect entries[..2].map(it => it.outline()) == [
+    "20270614T200000Z to 20270615T081500Z: No food",
+    "20270614T200000Z to 20270615T081500Z: Water only",
   ]
-  expect entries.all(it => it[5].contains("your copy") and not it[5].contains("sample"))
+  expect entries.all(
+    it => it.description.contains("your copy") and not it.description.contains("sample")
+  )
 
   tab.click("Appointments")
   tab.type("Date of fasting blood test", "2027-06-16")

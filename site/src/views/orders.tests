@@ -1,6 +1,7 @@
 import test_tabs { BrowserTab, css, open_tab, wait }
 import ../helpers {
-  Appointment, calendar_entries, june, london, open_typed_and_confirmed, take_an_adult, utc,
+  Appointment, calendar_entries, calendar_lines, june, london, open_typed_and_confirmed,
+  take_an_adult, utc,
 }
 import ../rules/circumstances { Ride }
 import ../rules/leaflets { Test }
@@ -237,17 +238,17 @@ test "a long fast is pointed out beside its order, in the plan and in the calend
   take_an_adult(tab, [:colonoscopy, :blood])
   tab.click("Check my appointments")
   expect tab.texts(css("h1, main > .alert")) == ["Your plan", warning]
-  [fast] = calendar_entries(tab).filter(entry => entry.any(it => it.contains("Together")))
+  [fast] = calendar_entries(tab).filter(it => it.description.contains("Together"))
     else panic("just one entry has a warning")
-  expect fast[4] == "SUMMARY:No food" and fast[5].starts_with("DESCRIPTION:{warning} Colonoscopy")
+  expect fast.title == "No food" and fast.description.starts_with("{warning} Colonoscopy")
+  expect calendar_lines(tab).count(it => it.contains("Together")) == 1
 }
 
 test "a colonoscopy alone has no warning of a long fast" with Clock = june() {
   tab = open_typed_and_confirmed(london, [(:colonoscopy, "2027-06-15", "10:00")])
   expect tab.texts(css("h1, main > .alert")) == ["Your plan"]
-  entries = calendar_entries(tab)
-  expect entries.any(entry => entry.has("SUMMARY:No food"))
-  expect not entries.any(entry => entry.any(it => it.contains("Together")))
+  expect calendar_entries(tab).any(it => it.title == "No food")
+  expect not calendar_lines(tab).any(it => it.contains("Together"))
 }
 
 test "each order warns of just the fasts that its own plan would, with or without drink" {
@@ -265,8 +266,9 @@ test "each order warns of just the fasts that its own plan would, with or withou
   take_an_adult(tab, booked.map(it => it.0))
   tab.click("Check my appointments")
   expect tab.texts(css("h1")) == ["Your plan"] and tab.texts(css("main > .alert")) == warnings
-  lines = calendar_entries(tab).flat_map(it => it).filter(it => it.contains("Together"))
-  expect lines.size == warnings.size and warnings.all(it => lines.any(line => line.contains(it)))
+  expect calendar_lines(tab).count(it => it.contains("Together")) == warnings.size
+  entries = calendar_entries(tab)
+  expect warnings.all(warning => entries.any(it => it.description.contains(warning)))
 }
 
 type LimitsTravel = Test where it is :eyes | :gastroscopy | :colonoscopy

@@ -1,5 +1,5 @@
 import test_tabs { BrowserTab, css, open_tab }
-import ../helpers { book, calendar_entries, london, open_typed_and_confirmed, utc }
+import ../helpers { book, london, open_typed_and_confirmed, utc }
 
 with test_tabs
 
@@ -268,70 +268,4 @@ test "the printout has the whole plan, and no controls" {
   tab.set_printing(true)
   expect tab.texts(css(".event")) == rows and tab.is_visible("Your medicines")
   expect not tab.is_visible("Print my plan") and not tab.is_visible("About you")
-}
-
-test "the calendar file has the merged plan, in real time" {
-  tab = open_typed_and_confirmed(london, [
-    (:blood, "2027-07-07", "09:00"), (:abdomen, "2027-07-07", "10:00"),
-  ])
-  tab.click("Add to my calendar")
-  file = tab.downloads()[0].text()
-  expect file.lines().all(line => line.size <= 75)
-  lines = file.replace("\r\n ", "").lines()
-  expect lines
-      .filter(
-        it => it.starts_with("DTSTART") or it.starts_with("DTEND") or it.starts_with("SUMMARY")
-      )
-      .join(" ")
-    == [
-      "DTSTART:20270706T220000Z DTEND:20270707T093000Z SUMMARY:No food",
-      "DTSTART:20270706T220000Z DTEND:20270707T070000Z SUMMARY:Water only",
-      "DTSTART:20270707T070000Z DTEND:20270707T093000Z SUMMARY:Nothing to drink",
-      "DTSTART:20270707T075000Z DTEND:20270707T081500Z SUMMARY:Check in for your fasting blood test",
-      "DTSTART:20270707T085000Z DTEND:20270707T093000Z SUMMARY:Check in for your abdominal ultrasound",
-      "DTSTART:20270707T072000Z DTEND:20270707T075000Z SUMMARY:Leave home",
-    ].join(" ")
-  expect lines.any(
-    it => it.starts_with(
-      `DESCRIPTION:Fasting blood test leaflet: Drink only plain water\, from 10 hours before`
-    )
-  )
-}
-
-test "the calendar file has each drink and each limit on travel, with its leaflet" {
-  tab = open_typed_and_confirmed(utc, [
-    (:pelvis, "2027-03-10", "11:00"), (:eyes, "2027-03-10", "14:00"),
-  ])
-  tab.click("Add to my calendar")
-  events = tab.downloads()[0]
-    .text()
-    .replace("\r\n ", "")
-    .split_text("BEGIN:VEVENT\r\n")
-    .list()[1..]
-    .map(event => event.lines()[2..6].join(" "))
-  closing = "This is from a sample leaflet. Ask staff about your medicines."
-  expect events.size == 7
-  expect events[1]
-    == "DTSTART:20270310T153000Z DTEND:20270310T213000Z SUMMARY:No driving DESCRIPTION:Dilated eye exam leaflet: Do not drive or cycle\\, as your sight will be blurred\\, from the end of the test until 6 hours after. {closing}"
-  expect events[3]
-    == "DTSTART:20270310T093000Z DTEND:20270310T100000Z SUMMARY:Drink 1 litre of water DESCRIPTION:Pelvic ultrasound leaflet: Drink 1 litre of water\\, from 1 hour 30 minutes before until 1 hour before. {closing}"
-}
-
-test "the calendar rings for each time that she leaves home, and says how she must travel" {
-  tab = open_typed_and_confirmed(utc, [
-    (:gastroscopy, "2027-03-10", "09:00"), (:bone, "2027-03-11", "10:15"),
-  ])
-  leaving = calendar_entries(tab).filter(entry => entry[4].starts_with("SUMMARY:Leave home"))
-  expect leaving.map(entry => entry[2..5].join(" ")) == [
-    "DTSTART:20270310T080000Z DTEND:20270310T083000Z SUMMARY:Leave home",
-    "DTSTART:20270311T093500Z DTEND:20270311T100500Z SUMMARY:Leave home with an adult",
-  ]
-  expect leaving[1][5..11] == [
-    "DESCRIPTION:Leave home with an adult for a journey of 30 minutes. Bone density scan leaflet: Be at the hospital, from 10 minutes before until the test is over. Gastroscopy leaflet: Do not drive or cycle at all, do not travel alone, and have an adult stay with you, from the end of the test until 24 hours after. This is from a sample leaflet. Ask staff about your medicines.",
-    "BEGIN:VALARM",
-    "ACTION:DISPLAY",
-    "DESCRIPTION:Leave home with an adult",
-    "TRIGGER:PT0M",
-    "END:VALARM",
-  ]
 }

@@ -98,8 +98,8 @@ test "a test in her sleep has a time to leave home, and an alarm" with Clock = j
   expect tab.texts(css(".moment:has(.journey .note) :is(time, strong, .note)"))
     == ["6:20 am", "Leave home", "Set an alarm for this."]
   entry = calendar_entries(tab).last() else panic("the calendar is empty")
-  expect entry[2] == "DTSTART:20270615T052000Z" and entry[4] == "SUMMARY:Leave home"
-  expect entry.has("TRIGGER:PT0M")
+  expect entry.start == "20270615T052000Z" and entry.title == "Leave home"
+  expect entry.alarm.has("TRIGGER:PT0M")
 }
 
 test "the ride home has to be chosen, and the answers are kept" {
@@ -211,8 +211,8 @@ test "there's no plan from a journey that she never gave" with Clock = june() {
   leaving = css(".moment:first-child time, .moment:first-child .headline")
   expect tab.texts(leaving) == ["6:50 am", "Leave home for a journey of 2 hours"]
   entry = calendar_entries(tab).last() else panic("the calendar is empty")
-  expect entry[2] == "DTSTART:20270615T055000Z" and entry[4] == "SUMMARY:Leave home"
-  expect entry.has("TRIGGER:PT0M")
+  expect entry.start == "20270615T055000Z" and entry.title == "Leave home"
+  expect entry.alarm.has("TRIGGER:PT0M")
   tab.reload()
   expect tab.texts(leaving) == ["6:50 am", "Leave home for a journey of 2 hours"]
 }

@@ -177,18 +177,18 @@ fn expect_alarms(tab: BrowserTab) {
     }
   }
 
-  leaving = calendar_entries(tab).filter(entry => entry[4].starts_with("SUMMARY:Leave home"))
+  leaving = calendar_entries(tab).filter(it => it.title.starts_with("Leave home"))
   expect drawn == leaving.map(entry => {
-    (local_date, of_day) = on_the_wall(minute_in(entry[2]))
-    said = entry[5].cut(':').1?.cut('.').0
-    "{words.full_date(local_date)}, {words.time_of_day(of_day)}: {said else ""}"
+    (local_date, of_day) = on_the_wall(minute_in(entry.start))
+    said = entry.description.cut('.').0
+    "{words.full_date(local_date)}, {words.time_of_day(of_day)}: {said}"
   })
 }
 
-// Reads a line such as "DTSTART:20270326T083000Z".
-fn minute_in(line: Str) -> Int {
-  [date, hours, minutes] = [14, 17, 19].filter_map(at => line.bytes[at..at + 2].utf8()?.to_int())
-    else panic("the line has no time")
+// Reads a time such as "20270326T083000Z".
+fn minute_in(stamp: Str) -> Int {
+  [date, hours, minutes] = [6, 9, 11].filter_map(at => stamp.bytes[at..at + 2].utf8()?.to_int())
+    else panic("that is no time")
   (date - 1) * day + hours * hour + minutes
 }
 
