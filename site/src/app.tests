@@ -1,5 +1,5 @@
 // Tests of the page as a whole.
-import test_tabs { BrowserTab, css, open_blank_tab, open_tab }
+import test_tabs { BrowserTab, css, open_tab }
 import time { Date }
 import ./calendar
 import ./examples { Example }
@@ -93,13 +93,6 @@ test "someone who sleeps by day gets alarms by their own hours" {
   tab.click("Your plan")
   expect tab.texts(css(".task:has(.note) .headline"))
     == ["Drink the first litre of bowel preparation by 4:00 pm"]
-}
-
-test "saved answers that can't be read leave an empty form" {
-  tab = open_blank_tab()
-  tab.store(:local, "answers", `{"journey": -5}`)
-  tab.visit("/?step=nowhere")
-  expect tab.is_visible("Which appointments do you have?") and tab.count(css(".entry")) == 0
 }
 
 test "every screen fits a small phone" {

@@ -2,8 +2,7 @@
 import json
 import test_tabs { BrowserTab, css, open_tab }
 import ./helpers { june, london, open_stored }
-import ./rules/helpers as rule_helpers { retiming }
-import ./rules/span { hour }
+import ./rules/helpers as rule_helpers { twelve_hour_fast }
 
 with test_tabs, Clock = june()
 
@@ -26,11 +25,10 @@ fn saved_entries(tab: BrowserTab) -> Map<Test, Entry> {
 }
 
 fn open_both() -> BrowserTab {
-  long_fast = retiming(:blood, 0, :before(12 * hour), :after(0))
   tab = open_stored(
     london,
     [(:blood, "2027-06-15", "08:30"), (:colonoscopy, "2027-06-22", "08:30")],
-    copies: [long_fast],
+    copies: [twelve_hour_fast()],
   )
   tab.click("Appointments")
   tab

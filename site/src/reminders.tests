@@ -3,7 +3,7 @@ import test_tabs
 import ./helpers {
   calendar_entries, calendar_lines, june, london, open_stored, open_typed_and_confirmed, utc,
 }
-import ./rules/helpers as rule_helpers { adding, retiming }
+import ./rules/helpers as rule_helpers { adding, twelve_hour_fast }
 import ./rules/leaflets { Demand, Edge }
 import ./rules/span { hour }
 
@@ -71,7 +71,7 @@ test "the calendar calls her copy hers, and only a sample a sample" with Clock =
   tab = open_stored(
     london,
     [(:blood, "2027-06-15", "09:00"), (:abdomen, "2027-06-15", "10:00")],
-    copies: [retiming(:blood, 0, :before(12 * hour), :after(0))],
+    copies: [twelve_hour_fast()],
   )
   [food, water, nothing, ..] = calendar_entries(tab) else panic("too few entries")
   expect food.description.ends_with(

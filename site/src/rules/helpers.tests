@@ -3,6 +3,7 @@ import ./bookings { Booking }
 import ./circumstances { Circumstances, Journey, Ride, Way }
 import ./leaflets { CheckIn, Clause, Demand, Edge, Leaflet, Length, Test }
 import ./limits { Limit }
+import ./span { hour }
 import ./verdict
 
 // The same ride there and back, for every test.
@@ -34,6 +35,9 @@ pub fn retiming(test: Test, index: Int, from: Edge, until: Edge) -> Leaflet {
   clauses[index] = Clause { ..clauses[index], from, until }
   Leaflet { ..test.sample(), clauses }
 }
+
+// A copy of the blood test's leaflet, with no food for 12 hours where the sample has 10.
+pub fn twelve_hour_fast() -> Leaflet { retiming(:blood, 0, :before(12 * hour), :after(0)) }
 
 pub fn with_lines(test: Test, start: Int, added: [(Demand, Edge, Edge)]) -> Booking {
   Booking { test, start, her_copy: Frozen.of(adding(test, added)) }

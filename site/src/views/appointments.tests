@@ -1,7 +1,6 @@
 import test_tabs { BrowserTab, css, open_tab, role }
 import ../helpers { book, june, london, open_stored }
-import ../rules/helpers as rule_helpers { retiming }
-import ../rules/span { hour }
+import ../rules/helpers as rule_helpers { twelve_hour_fast }
 
 with test_tabs
 
@@ -36,17 +35,14 @@ test "an appointment that's unticked by mistake can be put back" {
   expect tab.texts(css(".entry-note")) == ["2:05 pm on Wednesday 10 March"]
 }
 
-// A blood test at 9:00 am on the 15th, whose two lines begin 12 hours before.
-fn open_long_fast() -> BrowserTab {
-  var leaflet = retiming(:blood, 0, :before(12 * hour), :after(0))
-  leaflet.clauses[1].from = :before(12 * hour)
-  tab = open_stored(london, [(:blood, "2027-06-15", "09:00")], copies: [leaflet])
+fn open_blood_test_with_copy() -> BrowserTab {
+  tab = open_stored(london, [(:blood, "2027-06-15", "09:00")], copies: [twelve_hour_fast()])
   tab.click("Appointments")
   tab
 }
 
 test "a double click on a tile loses nothing" with Clock = june() {
-  tab = open_long_fast()
+  tab = open_blood_test_with_copy()
   saved = tab.stored(:local, "answers")
   tab.double_click("Fasting blood test")
   expect tab.texts(css(".entry .badge, .entry-note"))
@@ -59,7 +55,7 @@ test "a double click on a tile loses nothing" with Clock = june() {
 }
 
 test "a test that's ticked again after a reload is blank, and has the sample" with Clock = june() {
-  tab = open_long_fast()
+  tab = open_blood_test_with_copy()
   tab.click("Fasting blood test")
   tab.reload()
   tab.click("Fasting blood test")

@@ -1,7 +1,7 @@
 // Tests of the plan for one appointment.
 import test_tabs { BrowserTab, css, open_tab }
 import ../helpers { calendar_entries, june, london, open_stored }
-import ../rules/helpers as rule_helpers { adding, retiming }
+import ../rules/helpers as rule_helpers { adding, retiming, twelve_hour_fast }
 import ../rules/leaflets { Demand, Edge, Test }
 import ../rules/span { day, hour }
 
@@ -151,11 +151,10 @@ test "it follows another tab, and is the whole plan again once one appointment i
 
 test "a stricter limit that began earlier comes first, with its real start and each line under it" {
   set_time_limit(120s)
-  long_fast = retiming(:blood, 0, :before(12 * hour), :after(0))
   tab = open_stored(
     london,
     [(:blood, "2027-06-15", "09:00"), (:abdomen, "2027-06-15", "13:00")],
-    copies: [long_fast],
+    copies: [twelve_hour_fast()],
   )
   just(tab, :abdomen)
   expect rows(tab)[..6] == [

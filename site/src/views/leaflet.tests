@@ -1,10 +1,10 @@
 import test_tabs { css }
 import ../helpers { june, london, open_stored }
-import ../rules/helpers as rule_helpers { retiming }
+import ../rules/helpers as rule_helpers { retiming, twelve_hour_fast }
 
 with test_tabs, Clock = june()
 
-const long_fast: List<Text> = [
+const blood_copy_in_words: List<Text> = [
   "Fasting blood test",
   "Your copy. Allow 20 minutes for the test.",
   "Do not eat anything, even sweets or gum, from 12 hours before until the test is over.",
@@ -14,7 +14,7 @@ const long_fast: List<Text> = [
 ]
 
 fn blood_copy() -> leaflets.Leaflet {
-  leaflets.Leaflet { ..retiming(:blood, 0, :before(12 * 60), :after(0)), length: 20, check_in: 5 }
+  leaflets.Leaflet { ..twelve_hour_fast(), length: 20, check_in: 5 }
 }
 
 test "reading a leaflet shows her copy, and the sample where she has none" {
@@ -25,7 +25,7 @@ test "reading a leaflet shows her copy, and the sample where she has none" {
   )
   tab.click(each("Your plan", "Appointments"))
   tab.click("Read leaflet: Fasting blood test")
-  expect tab.texts(css("dialog :is(hgroup > *, .lines li, .muted)")) == long_fast
+  expect tab.texts(css("dialog :is(hgroup > *, .lines li, .muted)")) == blood_copy_in_words
   tab.click("Close")
   tab.click("Read leaflet: Bone density scan")
   expect tab.texts(css("dialog :is(hgroup p, .muted)"))
@@ -43,7 +43,7 @@ test "a printed plan or referral ends with each copy in full" {
   expect tab.texts(css("h1")) == [heading] and not tab.is_visible(css(".copies"))
   tab.set_printing(true)
   expect tab.texts(css("main > :last-child .leaflet :is(hgroup > *, .lines li, .muted)"))
-    == long_fast + [
+    == blood_copy_in_words + [
       "Dilated eye exam",
       "Your copy. Allow 1 hour 30 minutes for the test.",
       "Be at the hospital, from 15 minutes before until the test is over.",

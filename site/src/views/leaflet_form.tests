@@ -23,7 +23,8 @@ fn rows(tab: BrowserTab, kind: Str) -> List<Text> {
   tab.texts(css(".day:has({row}) h2, .moment:has({row}) time, {row} .headline"))
 }
 
-fn open_long_fast() -> BrowserTab {
+// She makes her copy in the form, where both of its lines now begin 12 hours before.
+fn open_and_type_copy() -> BrowserTab {
   tab = open_stored(london, [(:blood, "2027-06-15", "09:00")])
   copy_leaflet(tab, :blood, () => {
     retime(tab, "1 from", hours: 12)
@@ -34,7 +35,7 @@ fn open_long_fast() -> BrowserTab {
 }
 
 test "a longer fast is in the plan and the calendar, and lasts until she uses the sample again" {
-  tab = open_long_fast()
+  tab = open_and_type_copy()
   tab.reload()
   expect rows(tab, ".limit") == [
     "Monday 14 June",
@@ -64,7 +65,7 @@ test "a longer fast is in the plan and the calendar, and lasts until she uses th
 }
 
 test "Undo brings back her copy, and so does ticking its test, unless she has started again" {
-  tab = open_long_fast()
+  tab = open_and_type_copy()
   (first, second) = (each("Fasting blood test", "Start again"), each("Undo", "Fasting blood test"))
   tab.click(first)
   tab.click(second)
@@ -75,7 +76,7 @@ test "Undo brings back her copy, and so does ticking its test, unless she has st
 }
 
 test "an example opens with the samples, and a copy that's made in it isn't kept" {
-  tab = open_long_fast()
+  tab = open_and_type_copy()
   saved = tab.stored(:local, "answers")
   tab.click("Three tests that fit")
   expect not tab.has_text(css("body"), "your copy")

@@ -1,10 +1,12 @@
 import test_tabs { BrowserTab, css, open_tab, wait }
 import ../helpers {
-  Appointment, calendar_entries, calendar_lines, june, london, open_typed_and_confirmed,
-  take_an_adult, utc,
+  Appointment, calendar_entries, calendar_lines, june, london, open_stored,
+  open_typed_and_confirmed, take_an_adult, utc,
 }
 import ../rules/circumstances { Ride }
-import ../rules/leaflets { Test }
+import ../rules/helpers as rule_helpers { adding }
+import ../rules/leaflets { Edge, Test }
+import ../rules/span { day }
 
 with test_tabs
 
@@ -296,4 +298,17 @@ test "an order that would work gives a plan, with no help but what it named" (
   take_an_adult(tab, [limiting, other])
   tab.click("Check my appointments")
   expect (tab.texts(css("h1")) == ["Your plan"]) == would_work
+}
+
+test "a line that's a week from its test is checked against that night, at any time on offer"
+    with Clock = june() {
+  (from, until) =
+    each((Edge.before(7 * day), Edge.before(6 * day)), (Edge.after(6 * day), Edge.after(7 * day)))
+  tab = open_stored(london, [(:bone, "2027-06-22", "11:00")], copies: [
+    adding(:bone, [(:meal, from, until)]),
+  ])
+  tab.click("About you")
+  tab.click("I can get up in the night if I have to")
+  tab.click("Check my appointments")
+  expect tab.texts(css(".problem h3, .orders h2")) == ["A step falls while you are asleep"]
 }

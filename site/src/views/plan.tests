@@ -1,5 +1,6 @@
 import test_tabs { BrowserTab, css, open_tab }
-import ../helpers { book, london, open_typed_and_confirmed, utc }
+import ../helpers { book, june, london, open_stored, open_typed_and_confirmed, utc }
+import ../rules/helpers as rule_helpers { twelve_hour_fast }
 
 with test_tabs
 
@@ -268,4 +269,19 @@ test "the printout has the whole plan, and no controls" {
   tab.set_printing(true)
   expect tab.texts(css(".event")) == rows and tab.is_visible("Your medicines")
   expect not tab.is_visible("Print my plan") and not tab.is_visible("About you")
+}
+
+test "a plan calls her copy hers, and only a sample a sample" with Clock = june() {
+  tab = open_stored(
+    london,
+    [(:blood, "2027-06-15", "09:00"), (:abdomen, "2027-06-15", "10:00")],
+    copies: [twelve_hour_fast()],
+  )
+  expect tab.texts(css(".topic-food .source, .carried li:first-child, .medicines li")) == [
+    "Insulin or tablets for diabetes Fasting blood test sample leaflet Abdominal ultrasound leaflet",
+    "Fasting blood test leaflet (your copy) From 12 hours before until the test is over.",
+    "Abdominal ultrasound leaflet From 6 hours before until the test is over.",
+    "Still in force: No food until 10:30 am Fasting blood test leaflet (your copy) Abdominal ultrasound leaflet",
+  ]
+  expect tab.has_text(css(".small-print"), "Apart from what you have copied in, the leaflets")
 }

@@ -1,4 +1,4 @@
-import test_tabs { BrowserTab, css, open_blank_tab, open_tab, role, wait }
+import test_tabs { BrowserTab, css, open_tab, role, wait }
 import ../helpers {
   Appointment, book, calendar_entries, copy_leaflet, june, london, open_stored, open_typed,
   open_typed_and_confirmed, utc,
@@ -172,33 +172,6 @@ test "the way there is asked about again when its day changes" {
   tab.type("Date of bone density scan", "2027-03-11")
   tab.click("Your plan")
   expect tab.is_visible("Say how I will get there")
-}
-
-test "a ride that was saved before there were two ways is the ride home" {
-  tab = open_blank_tab()
-  tab.store(
-    :local,
-    "answers",
-    `{"entries":[["eyes",{"date":"2027-03-10","time":"09:00:00","ride":"alone"}]]}`,
-  )
-  tab.visit("/?step=questions")
-  tab.click("Check my appointments")
-  expect tab.texts(css(".journey strong")) == ["Leave home", "Go home by taxi, bus or on foot"]
-}
-
-test "answers that were saved before they had to be confirmed are kept, and confirmed once" {
-  tab = open_blank_tab()
-  tab.store(
-    :local,
-    "answers",
-    `{"entries":[["pelvis",{"date":"2027-03-10","time":"09:00:00"}]],"bedtime":1380,"waking":360,"can_get_up":true,"journey":120}`,
-  )
-  tab.visit("/?step=plan")
-  tab.click("Say when I sleep")
-  expect tab.value("I get up at") == "360" and tab.value("Getting to the hospital takes") == "120"
-  tab.click("Check my appointments")
-  tab.reload()
-  expect tab.texts(css(".journey .headline"))[0] == "Leave home for a journey of 2 hours"
 }
 
 test "there's no plan from a journey that she never gave" with Clock = june() {

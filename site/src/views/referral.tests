@@ -1,5 +1,8 @@
 import test_tabs { BrowserTab, css, wait }
-import ../helpers { june, london, open_typed, open_typed_and_confirmed, utc }
+import ../helpers { june, london, open_stored, open_typed, open_typed_and_confirmed, utc }
+import ../rules/helpers as rule_helpers { adding, retiming }
+import ../rules/leaflets { Leaflet }
+import ../rules/span { hour }
 
 with test_tabs
 
@@ -266,5 +269,51 @@ test "a test with sedation isn't over until its 24 hours are" {
   wait(31m)
   expect tab.texts(css(".past p")) == [
     "Your gastroscopy at 8:00 am on Sunday 28 February is over. You can untick it to plan the rest.",
+  ]
+}
+
+test "a wait is still the sample's, and is counted from the end of her copy's test"
+    with Clock = june() {
+  tab = open_stored(
+    london,
+    [(:barium, "2027-06-15", "09:00"), (:bone, "2027-06-22", "10:00")],
+    copies: [Leaflet { ..Test.barium.sample(), length: 2 * hour }, Test.bone.sample()],
+  )
+  expect tab.texts(css(".script p:nth-child(2), .side > *")) == [
+    "The sample bone density scan leaflet says to wait 7 days after a test with barium, and my barium meal is closer than that.",
+    "Bone density scan sample leaflet",
+    "The sample bone density scan leaflet says to wait 7 days after a test with barium. Barium makes bones look denser than they are. After the barium meal, that means waiting until 11:00 am on Tuesday 22 June.",
+    "Bone density scan leaflet (your copy)",
+    "With checking in, the bone density scan runs from 9:50 am to 10:20 am on Tuesday 22 June.",
+  ]
+}
+
+test "sedation needs an adult, however short her copy's limit is" with Clock = june() {
+  tab = open_stored(london, [(:gastroscopy, "2027-06-15", "14:00")], copies: [
+    retiming(:gastroscopy, 3, :after(0), :after(1)),
+  ])
+  tab.click("About you")
+  expect tab.texts(css(".question:last-of-type .muted")) == [
+    "Your copy of the gastroscopy leaflet says: “Do not drive or cycle at all, do not travel alone, and have an adult stay with you”, from the end of the test until 1 minute after.",
+  ]
+  tab.click("On my own, by taxi, bus or on foot")
+  tab.click("No, nobody can stay until then")
+  tab.click("Check my appointments")
+  [_, ride, stay, ..] = tab.texts(css(".script p")) else panic("too few paragraphs")
+  expect ride.contains("but my copy of the gastroscopy leaflet says “No driving, and no travelling")
+  expect stay.contains("after my gastroscopy, but my copy of its leaflet says “Do not drive")
+}
+
+test "a wait between two appointments is explained, if her copy wants her at home then"
+    with Clock = june() {
+  tab = open_stored(
+    london,
+    [(:bone, "2027-06-15", "09:00"), (:blood, "2027-06-15", "11:15")],
+    copies: [adding(:bone, [(:limit(:stay_home), :after(40), :after(70))])],
+  )
+  expect tab.texts(css(".script p:nth-child(2), .problem h3, .side:first-child p")) == [
+    "I would be waiting between my bone density scan and my fasting blood test from 9:20 am to 11:05 am on Tuesday 15 June, but my copy of the bone density scan leaflet says “Stay at home” from 10:00 am to 10:30 am on Tuesday 15 June.",
+    "You would be between appointments when you have to be at home",
+    "My journey takes 30 minutes, so between the bone density scan and the fasting blood test I would not have an hour at home. I would be waiting from 9:20 am to 11:05 am on Tuesday 15 June.",
   ]
 }
