@@ -98,6 +98,14 @@ pub fn copy_leaflet(tab: BrowserTab, test: Test, make_changes: fn()) {
   tab.click("Save my leaflet")
 }
 
+// The titles of the copies that the printout ends with.
+pub fn printed_copies(tab: BrowserTab) -> List<Text> {
+  tab.set_printing(true)
+  titles = tab.texts(css("main > :last-child .leaflet h2"))
+  tab.set_printing(false)
+  titles
+}
+
 // An entry of the calendar file. Its times are as they're written there, such as 20270615T075000Z.
 pub data CalendarEntry {
   id: Text,

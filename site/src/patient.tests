@@ -1,7 +1,7 @@
 // What unticking a test drops, and when ticking it brings that back.
 import json
 import test_tabs { BrowserTab, css, open_tab }
-import ./helpers { june, london, open_stored }
+import ./helpers { june, london, open_stored, open_typed_and_confirmed }
 import ./rules/helpers as rule_helpers { twelve_hour_fast }
 
 with test_tabs, Clock = june()
@@ -122,4 +122,22 @@ test "a time that she has since replaced never comes back" {
   other.click("Fasting blood test")
   tab.click("Fasting blood test")
   expect tab.value("Time of fasting blood test") == ""
+}
+
+test "a test that's ticked again comes last with all its answers, but not after starting again" {
+  tab = open_typed_and_confirmed(london, [
+    (:gastroscopy, "2027-06-15", "14:00"), (:bone, "2027-06-22", "14:00"),
+  ])
+  for label in ["Appointments", "Gastroscopy", "Gastroscopy"] { tab.click(label) }
+  expect tab.texts(css(".entry-name strong")) == ["Bone density scan", "Gastroscopy"]
+  tab.click("Your plan")
+  expect tab.texts(css("h1")) == ["Your plan"]
+  expect tab.texts(css(".day:has(.visit.test-gastroscopy) :is(h2, .journey strong)"))
+    == ["Tuesday 15 June", "Leave home", "Go home with an adult"]
+
+  for label in ["Appointments", "Gastroscopy", "Start again", "Undo"] { tab.click(label) }
+  expect tab.texts(css(".entry-name strong, .entry-note"))
+    == ["Bone density scan", "2:00 pm on Tuesday 22 June"]
+  tab.click("Gastroscopy")
+  expect tab.value("Date of gastroscopy") == "" and tab.value("Time of gastroscopy") == ""
 }

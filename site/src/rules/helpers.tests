@@ -3,7 +3,7 @@ import ./bookings { Booking }
 import ./circumstances { Circumstances, Journey, Ride, Way }
 import ./leaflets { CheckIn, Clause, Demand, Edge, Leaflet, Length, Test }
 import ./limits { Limit }
-import ./span { hour }
+import ./span { day, hour }
 import ./verdict
 
 // The same ride there and back, for every test.
@@ -38,6 +38,11 @@ pub fn retiming(test: Test, index: Int, from: Edge, until: Edge) -> Leaflet {
 
 // A copy of the blood test's leaflet, with no food for 12 hours where the sample has 10.
 pub fn twelve_hour_fast() -> Leaflet { retiming(:blood, 0, :before(12 * hour), :after(0)) }
+
+// A copy of the eye exam's leaflet, which leaves a gap for drink in its last two days.
+pub fn early_no_caffeine() -> Leaflet {
+  adding(:eyes, [(:limit(:no_caffeine), :before(3 * day), :before(2 * day))])
+}
 
 pub fn with_lines(test: Test, start: Int, added: [(Demand, Edge, Edge)]) -> Booking {
   Booking { test, start, her_copy: Frozen.of(adding(test, added)) }

@@ -1,7 +1,7 @@
 // Tests of a copy that leaves food or drink free again before its test.
 import test_tabs { BrowserTab, css, wait }
-import ../helpers { copy_leaflet, june, london, open_stored }
-import ../rules/helpers as rule_helpers { retiming }
+import ../helpers { Appointment, copy_leaflet, june, london, open_stored }
+import ../rules/helpers as rule_helpers { early_no_caffeine, retiming }
 import ../rules/span { hour }
 
 with test_tabs, Clock = june()
@@ -116,4 +116,23 @@ test "“Right now” doesn't say that nothing is restricted in a gap without a 
   ]
   wait(1h)
   expect tab.count(css(".right-now")) == 1 and tab.count(css(".right-now .gap")) == 0
+}
+
+test "“Right now” warns of a gap only while no other leaflet restricts that" {
+  (eyes, treadmill): (Appointment, Appointment) =
+    ((:eyes, "2027-06-09", "09:00"), (:treadmill, "2027-06-08", "09:00"))
+  said = css(".right-now :is(h2, li, .gap)")
+  alone = open_stored(london, [eyes], copies: [early_no_caffeine()])
+  wait(1h)
+  expect alone.texts(said) == [
+    "Right now, at 10:00 am",
+    "Nothing is restricted just now.",
+    "Your copy of the eye exam leaflet has a gap for drink, which ends at 9:00 am on Wednesday 9 June. {advice}",
+  ]
+
+  both = open_stored(london, [eyes, treadmill], copies: [early_no_caffeine()])
+  expect both.texts(said) == [
+    "Right now, at 10:00 am",
+    "No caffeine until 9:00 am on Tuesday 8 June, then nothing to drink Exercise ECG leaflet Dilated eye exam leaflet (your copy)",
+  ]
 }

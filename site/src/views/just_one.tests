@@ -1,7 +1,7 @@
 // Tests of the plan for one appointment.
 import test_tabs { BrowserTab, css, open_tab }
-import ../helpers { calendar_entries, june, london, open_stored }
-import ../rules/helpers as rule_helpers { adding, retiming, twelve_hour_fast }
+import ../helpers { calendar_entries, june, london, open_stored, printed_copies }
+import ../rules/helpers as rule_helpers { adding, early_no_caffeine, retiming, twelve_hour_fast }
 import ../rules/leaflets { Demand, Edge, Test }
 import ../rules/span { day, hour }
 
@@ -18,13 +18,6 @@ fn rows(tab: BrowserTab) -> List<Text> {
 // The start and the title of each entry in the calendar file.
 fn entries(tab: BrowserTab) -> List<Text> {
   calendar_entries(tab).map(it => "{it.start} {it.title}")
-}
-
-fn printed_copies(tab: BrowserTab) -> List<Text> {
-  tab.set_printing(true)
-  titles = tab.texts(css("main > :last-child .leaflet h2"))
-  tab.set_printing(false)
-  titles
 }
 
 fn open_weeks_apart() -> BrowserTab {
@@ -234,11 +227,10 @@ fn warned_days(tab: BrowserTab) -> List<Text> {
 }
 
 test "a day that only has another trip is shown, with its warning" {
-  no_caffeine = adding(:eyes, [(:limit(:no_caffeine), :before(3 * day), :before(2 * day))])
   tab = open_stored(
     london,
     [(:bone, "2027-06-16", "10:00"), (:eyes, "2027-06-17", "11:00")],
-    copies: [no_caffeine],
+    copies: [early_no_caffeine()],
   )
   just(tab, :eyes)
   expect days(tab) == ["Monday 14 June", "Tuesday 15 June", "Wednesday 16 June", "Thursday 17 June"]
@@ -247,6 +239,30 @@ test "a day that only has another trip is shown, with its warning" {
     "Your whole plan has more on this day, for your bone density scan at 10:00 am on Wednesday 16 June. Follow that too.",
   ]
   expect tab.count(css(".day:has(.left-out) .event")) == 0
+}
+
+test "a copy that it doesn't quote is named for its day and its gap, and isn't printed" {
+  set_time_limit(120s)
+  tab = open_stored(
+    london,
+    [(:blood, "2027-06-16", "09:00"), (:eyes, "2027-06-17", "11:00")],
+    copies: [early_no_caffeine()],
+  )
+  just(tab, :blood)
+  expect days(tab) == ["Tuesday 15 June", "Wednesday 16 June"]
+  expect warned_days(tab) == [
+    "Tuesday 15 June",
+    "Your whole plan has more on this day, for your eye exam at 11:00 am on Thursday 17 June. Follow that too.",
+  ]
+  expect tab.texts(css(".moment:has(.all-clear) time, .all-clear :is(strong, .gap)")) == [
+    "9:15 am",
+    "You can eat as usual",
+    "You can drink as usual",
+    "Your copy of the eye exam leaflet has a gap for drink, which ends at 11:00 am on Thursday 17 June. Check your leaflet or ask the department first.",
+  ]
+  expect printed_copies(tab) == []
+  tab.click("Show everything")
+  expect printed_copies(tab) == ["Dilated eye exam"]
 }
 
 test "another trip is warned of on each day from leaving home until she's back" {

@@ -287,10 +287,10 @@ test "each test with sedation has its own answer, which an earlier time on the s
     and tab.count(css(".stay-colonoscopy :checked")) == 0
 }
 
-// Moves the gastroscopy, and gives the heading of the last step.
-fn heading_at(tab: BrowserTab, time: Str) -> List<Text> {
+// Moves an appointment, and gives the heading of the last screen.
+fn heading_at(tab: BrowserTab, test: Test, time: Str) -> List<Text> {
   tab.click("Appointments")
-  tab.type("Time of gastroscopy", time)
+  tab.type("Time of {test.noun}", time)
   tab.click("Your plan")
   tab.texts(css("h1"))
 }
@@ -305,20 +305,20 @@ test "who will stay is asked again whenever a new time ends the hours later than
     open_typed_and_confirmed(london, booked)
   }
 
-  expect heading_at(tab, "13:00") == ["Your plan"]
-  expect heading_at(tab, "") == ["First, your appointments"]
-  expect heading_at(tab, "14:00") == ["Your plan"]
-  expect heading_at(tab, "14:01") == ["One more question"]
-  expect heading_at(tab, "15:00") == ["One more question"]
+  expect heading_at(tab, :gastroscopy, "13:00") == ["Your plan"]
+  expect heading_at(tab, :gastroscopy, "") == ["First, your appointments"]
+  expect heading_at(tab, :gastroscopy, "14:00") == ["Your plan"]
+  expect heading_at(tab, :gastroscopy, "14:01") == ["One more question"]
+  expect heading_at(tab, :gastroscopy, "15:00") == ["One more question"]
   tab.reload()
   tab.click("Say whether an adult will stay")
   expect tab.has_text(css(".stay-gastroscopy legend"), "until 4:30 pm on Wednesday 16 June?")
   expect tab.count(css(".stay-gastroscopy :checked")) == 0
-  expect heading_at(tab, "14:00") == ["Your plan"]
-  expect heading_at(tab, "15:00") == ["One more question"]
+  expect heading_at(tab, :gastroscopy, "14:00") == ["Your plan"]
+  expect heading_at(tab, :gastroscopy, "15:00") == ["One more question"]
   tab.click("Say whether an adult will stay")
   tab.click("Yes, an adult will stay with me")
-  expect heading_at(tab, "15:00") == ["Your plan"]
+  expect heading_at(tab, :gastroscopy, "15:00") == ["Your plan"]
 }
 
 test "who will stay is asked again when her copy ends the hours later" with Clock = june() {
@@ -417,4 +417,36 @@ test "whatever she does, there's a plan only once she has confirmed each questio
     if heading is "Ring the booking desk first" | "First, your appointments" { continue }
     expect heading == if unconfirmed.is_empty() { "Your plan" } else { "One more question" }
   }
+}
+
+test "a limit on drink that's no fast raises the question on sleep, and not on the journey"
+    with Clock = june() {
+  tab = open_typed(london, [(:bone, "2027-06-15", "14:00")])
+  copy_leaflet(tab, :bone, () => {
+    tab.type("Another line", "No caffeine")
+    tab.click("Add this line")
+    tab.type("Line 1 from: hours", "12")
+    tab.type("Line 1 until: before or after", "after the test ends")
+  })
+
+  tab.click("Continue")
+  expect tab.texts(css(".question:not(.optional) h2")) == ["Your sleep"]
+  tab.click("Check my appointments")
+  expect tab.texts(css(".moment:first-child :is(time, strong, .note)"))
+    == ["2:00 am", "No caffeine", "This begins while you are usually asleep."]
+  expect tab.count(css(".journey")) == 0
+  expect tab.texts(css(".medicines li")) == ["Calcium supplements Bone density scan sample leaflet"]
+}
+
+test "an example's “Yes” lapses as her own would, and a “No” stands at a later time"
+    with Clock = june() {
+  tab = open_typed(london, [])
+  tab.click("Three tests that fit")
+  expect heading_at(tab, :colonoscopy, "10:30") == ["One more question"]
+  expect tab.is_visible("Say whether an adult will stay")
+  expect heading_at(tab, :colonoscopy, "10:00") == ["Your plan"]
+  tab.click("About you")
+  tab.click("No, nobody can stay until then")
+  expect heading_at(tab, :colonoscopy, "10:30") == ["Ring the booking desk first"]
+  expect tab.is_visible("I have no adult to stay with me until 12:30 pm on Saturday 26 June.")
 }

@@ -317,3 +317,38 @@ test "a wait between two appointments is explained, if her copy wants her at hom
     "My journey takes 30 minutes, so between the bone density scan and the fasting blood test I would not have an hour at home. I would be waiting from 9:20 am to 11:05 am on Tuesday 15 June.",
   ]
 }
+
+test "a journey that she chose and didn't confirm is still assumed, in the question too"
+    with Clock = june() {
+  tab = open_typed(london, [(:colonoscopy, "2027-06-15", "14:00")])
+  tab.click("About you")
+  tab.type("Getting to the hospital takes", "2 hours 30 minutes")
+  tab.click("Your plan")
+  expect tab.texts(css(".assumed strong, .script strong, .orders")) == [
+    "We have assumed that your journey takes 2 hours 30 minutes.",
+    "No other time would help with a journey that long. What should I do about it?",
+  ]
+}
+
+test "a night out says that its journey is assumed" with Clock = june() {
+  tab = open_typed(london, [(:bone, "2027-06-15", "07:30")])
+  tab.click("About you")
+  tab.click("I can get up in the night if I have to")
+  tab.click("Your plan")
+  expect tab.texts(css(".script p:nth-child(2), .side:first-child > *")) == [
+    "With an assumed journey of 30 minutes, the bone density scan runs from 6:50 am to 7:50 am on Tuesday 15 June, but I can't be up then.",
+    "Bone density scan leaflet",
+    "With an assumed journey of 30 minutes and checking in, the bone density scan runs from 6:50 am to 7:50 am on Tuesday 15 June.",
+  ]
+}
+
+test "a ride there is her answer, but its time rests on the assumed journey" with Clock = june() {
+  tab = open_typed(london, [(:gastroscopy, "2027-06-14", "09:00"), (:bone, "2027-06-15", "10:15")])
+  tab.click("About you")
+  tab.click(css("#ride-there-bone-driving"))
+  tab.click("Your plan")
+  expect tab.texts(css(".side:first-child > *")) == [
+    "Your answer",
+    "I would be driving myself in for the bone density scan, at about 9:35 am on Tuesday 15 June, if the assumed journey is right.",
+  ]
+}
