@@ -45,7 +45,7 @@ fn reason(problem: Problem, person: Circumstances) -> Text {
     :overlap(first, second) => "I have to check in for my {second.test.noun} at {words.clock(second.visit().from)}, but my {first.test.noun} runs until {words.clock(first.end())}."
     :no_time(task, during) => "{words.capitalized(citing(task))}, but I will be having my {during.test.noun} {words.between(during.under_way())}."
     :spoiled(earlier, later, caution) => "{words.capitalized(words.sample_of(later))} says to wait {words.length(caution.wait)} after a test with {caution.trace.label}, and my {earlier.test.noun} is closer than that."
-    :journey(booking, restriction) if is_assumed => "{words.assuming(person)}, I would be out for the {booking.test.noun} {words.between(booking.visit().widened(person.journey))}, but {citing(restriction)}."
+    :journey(booking, restriction) if is_assumed => "{words.assuming(person)}, I would be out for the {booking.test.noun} {words.between(booking.round_trip(person.journey))}, but {citing(restriction)}."
     :journey(booking, restriction) => "My journey for the {booking.test.noun} takes {words.length(person.journey)}, but {citing(restriction)}."
     :waiting(wait, restriction) => {
       waiting = "I would be waiting between my {wait.earlier.test.noun} and my {wait.later.test.noun} {words.between(wait.span())}, but {citing(restriction)}."
@@ -54,7 +54,7 @@ fn reason(problem: Problem, person: Circumstances) -> Text {
     :night(task) => "{words.capitalized(citing(task))}, but I can't get up then."
     :night_out(booking) => {
       opening: Text = if is_assumed { words.assuming(person) } else { "With my journey" }
-      "{opening}, the {booking.test.noun} runs {words.between(booking.outing(person.journey))}, but I can't be up then."
+      "{opening}, the {booking.test.noun} runs {words.between(booking.way_there_and_visit(person.journey))}, but I can't be up then."
     }
     :ride(leg, ride, restriction) => "I would be {words.travelling(leg.way, ride)} {words.link_to_test(leg.way)} my {leg.booking.test.noun}, but {citing(restriction)}."
     :no_stay(restriction) => "I have no adult to stay with me after my {restriction.booking.test.noun}, but {its_leaflet(restriction.booking)} says “{restriction.line.words}” {words.between(restriction.span)}."

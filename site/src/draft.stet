@@ -39,23 +39,24 @@ fn Boxes.total(self, too_large: Fault) -> Int {
     + number_in(@minutes, too_large)
 }
 
-pub table Side | label: Str {
-  before       | "before the test starts"
-  after        | "after the test ends"
+// Which way a time is counted from the test.
+pub table Direction | label: Str {
+  before            | "before the test starts"
+  after             | "after the test ends"
 }
 
-pub data DraftEdge { boxes: Boxes = Boxes {}, side: Side = :before }
+pub data DraftEdge { boxes: Boxes = Boxes {}, direction: Direction = :before }
 
 fn DraftEdge.of(edge: Edge) -> DraftEdge {
   match edge {
-    :before(minutes) => DraftEdge { boxes: Boxes.of(minutes), side: :before }
-    :after(minutes) => DraftEdge { boxes: Boxes.of(minutes), side: :after }
+    :before(minutes) => DraftEdge { boxes: Boxes.of(minutes), direction: :before }
+    :after(minutes) => DraftEdge { boxes: Boxes.of(minutes), direction: :after }
   }
 }
 
 pub fn DraftEdge.edge(self) -> Edge {
   minutes = Interval.of(@boxes.total(:interval)) else fail Fault.interval
-  match @side {
+  match @direction {
     :before => :before(minutes)
     :after => :after(minutes)
   }

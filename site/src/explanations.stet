@@ -31,7 +31,7 @@ pub fn explain(problem: Problem, person: Circumstances) -> Explanation {
       (Text("A step falls during another test"), quoted(task), under_way(during))
     :spoiled(earlier, later, caution) => (
       "Your {earlier.test.noun} comes too soon before your {later.test.noun}",
-      waiting(earlier, later, caution),
+      spoiled(earlier, later, caution),
       visit(later),
     )
     :journey(booking, restriction) => (
@@ -41,15 +41,15 @@ pub fn explain(problem: Problem, person: Circumstances) -> Explanation {
     )
     :waiting(wait, restriction) => (
       Text("You would be between appointments when you have to be at home"),
-      kept_out(wait, person),
+      waiting(wait, person),
       quoted(restriction),
     )
     :night(task) =>
       (Text("A step falls while you are asleep"), quoted(task), sleep(task.span, person))
     :night_out(booking) => (
       Text("You would be out while you are asleep"),
-      outing(booking, person),
-      sleep(booking.outing(person.journey), person),
+      night_out(booking, person),
+      sleep(booking.way_there_and_visit(person.journey), person),
     )
     :ride(leg, ride, restriction) =>
       (ride_title(leg), travel(leg, ride, person), quoted(restriction))
@@ -110,7 +110,7 @@ fn under_way(booking: Booking) -> Side {
   }
 }
 
-fn waiting(earlier: Booking, later: Booking, caution: Caution) -> Side {
+fn spoiled(earlier: Booking, later: Booking, caution: Caution) -> Side {
   until = earlier.end() + caution.wait
   wait = words.length(caution.wait)
   Side {
@@ -134,17 +134,17 @@ fn away(span: Span, person: Circumstances, outcome: Str) -> Side {
 }
 
 fn journey(booking: Booking, person: Circumstances) -> Side {
-  span = booking.visit().widened(person.journey)
+  span = booking.round_trip(person.journey)
   away(span, person, "for the {booking.test.noun} I would be out {words.between(span)}.")
 }
 
-fn kept_out(wait: Wait, person: Circumstances) -> Side {
+fn waiting(wait: Wait, person: Circumstances) -> Side {
   outcome = "between the {wait.earlier.test.noun} and the {wait.later.test.noun} I would not have an hour at home. I would be waiting {words.between(wait.span())}."
   away(wait.span(), person, outcome)
 }
 
-fn outing(booking: Booking, person: Circumstances) -> Side {
-  span = booking.outing(person.journey)
+fn night_out(booking: Booking, person: Circumstances) -> Side {
+  span = booking.way_there_and_visit(person.journey)
   opening = if person.has_confirmed_journey {
     "With a journey of {words.length(person.journey)}"
   } else {

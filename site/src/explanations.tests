@@ -47,12 +47,11 @@ fn expect_no_guess_as_her_answer(answers: Answers) -> List<Text> {
 }
 
 test "each kind of problem that rests on an unconfirmed journey says that it's assumed" {
-  waiting =
+  var waiting =
     sound_sleeper([(:bone, "2027-03-10", "09:00"), (:blood, "2027-03-10", "11:15")], 30, :escort)
-  var kept_out = waiting
-  kept_out.entries[:bone].her_copy = adding(:bone, [(:limit(:stay_home), :after(40), :after(70))])
+  waiting.entries[:bone].her_copy = adding(:bone, [(:limit(:stay_home), :after(40), :after(70))])
   (answers, title) = each(
-    (kept_out, "You would be between appointments when you have to be at home"),
+    (waiting, "You would be between appointments when you have to be at home"),
     (
       sound_sleeper([(:colonoscopy, "2027-03-10", "14:00")], 150, :escort),
       "You would be travelling when you have to be at home",

@@ -24,8 +24,11 @@ pub fn Booking.visit(self) -> Span { Span { from: @start - @leaflet().check_in, 
 // The test itself, without the wait after checking in.
 pub fn Booking.under_way(self) -> Span { Span { from: @start, until: @end() } }
 
-// From setting off until the test is over. The way home is left out, since it wakes nobody.
-pub fn Booking.outing(self, journey: Int) -> Span {
+// From setting off until she's home again, if she goes for this appointment alone.
+pub fn Booking.round_trip(self, journey: Int) -> Span { @visit().widened(journey) }
+
+// The part of the round trip that she has to be up for. The way home wakes nobody.
+pub fn Booking.way_there_and_visit(self, journey: Int) -> Span {
   Span { from: @visit().from - journey, until: @end() }
 }
 
@@ -56,6 +59,10 @@ pub fn Instruction.is_visit(self) -> Bool { @act() == :attend }
 pub fn Instruction.is_preparation(self) -> Bool { @act() is not none and not @is_visit() }
 
 pub fn Instruction.is_about(self, topic: Topic) -> Bool { @limit()?.topic == topic }
+
+pub fn Instruction.limits_food_or_drink(self) -> Bool {
+  @limit() is some(limit) and limit.topic.is_food_or_drink()
+}
 
 pub fn Instruction.rules_out(self, act: Act?) -> Bool {
   @limit() is some(limit) and act is some(wanted) and forbids(limit, wanted)

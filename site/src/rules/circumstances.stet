@@ -45,12 +45,13 @@ fn may_be_out_in(bookings: [Booking], nights: [Span]) -> Bool {
   claim result == not safety.is_never_out_in(bookings, nights)
 
   spec furthest = Circumstances { journey: longest_journey, nights, can_get_up: false }
-  may_be_out = bookings.any(it => it.outing(longest_journey).falls_in(nights))
+  may_be_out = bookings.any(it => it.way_there_and_visit(longest_journey).falls_in(nights))
   prove may_be_out == not safety.can_wake_for_visits(bookings, furthest)
   may_be_out
 }
 
-// Sleep matters if she may be out or have something to do in the night, or a fast begins in it.
+// Sleep matters if she may be out or have something to do in the night, or a limit on food or
+// drink begins in it.
 pub fn sleep_matters(bookings: [Booking], nights: [Span]) -> Bool {
   claim result or every night in nights { safety.has_no_step_in(bookings, night) }
   claim result or safety.is_never_out_in(bookings, nights)
@@ -58,9 +59,8 @@ pub fn sleep_matters(bookings: [Booking], nights: [Span]) -> Bool {
   if may_be_out_in(bookings, nights) { return true }
 
   instructions_for(bookings).any(it => {
-    is_fast = it.is_about(:food) or it.is_about(:drink)
     (it.is_preparation() and it.span.falls_in(nights))
-      or (is_fast and nights.any(night => night.has(it.span.from)))
+      or (it.limits_food_or_drink() and nights.any(night => night.has(it.span.from)))
   })
 }
 
@@ -69,9 +69,9 @@ pub fn asks_sleep(bookings: [Booking], person: Circumstances) -> Bool {
   sleep_matters(bookings, person.usual_nights) or sleep_matters(bookings, person.nights)
 }
 
-// The journey matters if an instruction could come up on the way there or back. A fast doesn't
-// count, since it's kept just as well on a bus. It also matters if she might be out in the night,
-// or might not get home between two appointments when she has to.
+// The journey matters if an instruction could come up on the way there or back. A limit on food or
+// drink doesn't count, since it's kept just as well on a bus. The journey also matters if she might
+// be out in the night, or might not get home between two appointments when she has to.
 pub fn journey_matters(bookings: [Booking], person: Circumstances) -> Bool {
   claim if instructions_for(bookings).any(it => it.is_about(:travel)) { result }
   claim result
@@ -92,9 +92,8 @@ pub fn journey_matters(bookings: [Booking], person: Circumstances) -> Bool {
   if may_be_kept_out(bookings) { return true }
 
   instructions_for(bookings).any(it => {
-    is_awkward = not (it.is_visit() or it.is_about(:food) or it.is_about(:drink))
-    is_awkward
-      and bookings.any(booking => booking.visit().widened(longest_journey).overlaps(it.span))
+    is_awkward = not (it.is_visit() or it.limits_food_or_drink())
+    is_awkward and bookings.any(booking => booking.round_trip(longest_journey).overlaps(it.span))
   })
 }
 

@@ -19,7 +19,7 @@ fn gap_at(lines: [Line], topic: Topic, minute: Int) -> Span? {
       and every other in gap.from..gap.until { safety.is_in_gap(lines, topic, other) }
   }
 
-  if topic is not :food | :drink or minute >= 0 { return none }
+  if not topic.is_food_or_drink() or minute >= 0 { return none }
   limits = lines.filter(it => it.rule is :limit(limit) and limit.topic == topic)
   if limits.any(it => it.from <= minute < it.until) { return none }
   last = try limits.filter(it => it.until <= minute).max_by(it => it.until)

@@ -9,6 +9,8 @@ pub table Topic | label: Str | all_clear: Str {
   travel        | "Travel"   | "You can drive and travel as usual"
 }
 
+pub fn Topic.is_food_or_drink(self) -> Bool { self is :food | :drink }
+
 pub table Limit | topic: Topic | strictness: Int | label: Str {
   low_fibre     | :food        | 1               | "Low-fibre food only"
   no_food       | :food        | 2               | "No food"
@@ -52,6 +54,7 @@ pub table forbids(limit: Limit, act: Act) -> Bool {
   _                                         | _                                  => false
 }
 
+// A fast is going without altogether. A lesser limit, such as "No caffeine", isn't one.
 pub fn Limit.is_fast(self) -> Bool { self == :no_food or self == :no_drink }
 
 pub fn Limit.covers(self, other: Limit) -> Bool {

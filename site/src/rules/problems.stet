@@ -154,9 +154,9 @@ pub fn groundings(bookings: [Booking]) -> List<Instruction> {
   instructions_for(bookings).filter(it => it.rules_out(:attend))
 }
 
-proof fn outing_is_clear(bookings: [Booking], booking: Booking, journey: Journey) {
+proof fn round_trip_is_clear(bookings: [Booking], booking: Booking, journey: Journey) {
   claim safety.can_go_out(bookings, booking, journey)
-    == groundings(bookings).all(it => not it.span.overlaps(booking.visit().widened(journey)))
+    == groundings(bookings).all(it => not it.span.overlaps(booking.round_trip(journey)))
 }
 
 // A restriction that reaches the visit itself is a clash, and isn't reported twice.
@@ -165,10 +165,10 @@ fn journeys(booking: Booking, bookings: [Booking], minutes: Journey) -> List<Pro
     result.is_empty() == safety.can_go_out(bookings, booking, minutes)
   }
 
-  visit = booking.visit()
-  proof outing_is_clear(bookings, booking, 0)
+  (visit, round_trip) = (booking.visit(), booking.round_trip(minutes))
+  proof round_trip_is_clear(bookings, booking, 0)
   groundings(bookings)
-    .filter(it => it.span.overlaps(visit.widened(minutes)) and not it.span.overlaps(visit))
+    .filter(it => it.span.overlaps(round_trip) and not it.span.overlaps(visit))
     .map(restriction => Problem.journey(booking, restriction))
 }
 
@@ -180,9 +180,8 @@ pub fn waits_away(bookings: [Booking], journey: Journey) -> List<Problem> {
   }
 
   (at_home, waits) = (groundings(bookings), waits_for(bookings, journey))
-  between = at_home.filter(
-    it => not bookings.any(booking => it.span.overlaps(booking.visit().widened(journey)))
-  )
+  between =
+    at_home.filter(it => not bookings.any(booking => it.span.overlaps(booking.round_trip(journey))))
 
   // If every journey is clear, no restriction was left out as already reported.
   prove if bookings.all(it => safety.can_go_out(bookings, it, journey)) {
@@ -299,7 +298,9 @@ fn nights_out(bookings: [Booking], person: Circumstances) -> List<Problem> {
   claim result.all(it => it.bars_order())
 
   bookings
-    .filter(it => not person.can_get_up and it.outing(person.journey).falls_in(person.nights))
+    .filter(
+      it => not person.can_get_up and it.way_there_and_visit(person.journey).falls_in(person.nights)
+    )
     .map(booking => Problem.night_out(booking))
 }
 
@@ -325,11 +326,11 @@ fn obstacles(bookings: [Booking], person: Circumstances) -> List<Problem> {
     safety.visit_is_required(bookings, booking)
   }
 
-  outings = bookings.flat_map(it => journeys(it, bookings, person.journey))
+  while_away = bookings.flat_map(it => journeys(it, bookings, person.journey))
     + waits_away(bookings, person.journey)
   nights = broken_nights(bookings, person) + nights_out(bookings, person)
-  spec first_night = outings.size
-  found = outings + nights + unsafe_rides(bookings, person)
+  spec first_night = while_away.size
+  found = while_away + nights + unsafe_rides(bookings, person)
   prove if not safety.can_wake(bookings, person) { found[first_night].bars_order() }
   found
 }

@@ -81,7 +81,7 @@ pub fn trips_for(bookings: [Booking], journey: Journey) -> List<Trip> {
     invariant every i in 0..found.size - 1 { safety.goes_home(bookings, found[i].last, journey) }
     invariant every done in sorted[..at] { found.any(trip => trip.includes(done)) }
 
-    away = booking.visit().widened(journey)
+    away = booking.round_trip(journey)
     if found.last() is some(trip) and not can_go_home_between(trip.last, booking, journey) {
       found[found.size - 1] = Trip {
         ..trip,

@@ -18,8 +18,8 @@ input, select { width: 100%; min-width: 0 }
 .time > strong, .time > p { grid-column: 1 / -1; font-size: 0.9rem }
 .time label { gap: 0; font-size: 0.8rem; font-weight: 400; color: var(--muted-foreground) }
 .time input { color: var(--foreground) }
-span.side { grid-column: span 2; padding-block: 0.6rem }
-.line:not(.visit) span.side { grid-column: auto }
+span.direction { grid-column: span 2; padding-block: 0.6rem }
+.line:not(.visit) span.direction { grid-column: auto }
 .amount { max-width: 12rem; font-size: 0.9rem; font-weight: 700 }
 .amount select { font-weight: 400 }
 
@@ -35,6 +35,6 @@ span.side { grid-column: span 2; padding-block: 0.6rem }
   .leaflet-form { width: 100%; max-width: none; height: 100dvh; max-height: none; margin: 0; border-radius: 0 }
   footer .primary { flex: 1 }
   .time { grid-template-columns: repeat(3, minmax(0, 1fr)) }
-  .time .side, .line:not(.visit) span.side { grid-column: 1 / -1; padding-block: 0 }
+  .time .direction, .line:not(.visit) span.direction { grid-column: 1 / -1; padding-block: 0 }
   .adding { grid-template-columns: minmax(0, 1fr) }
 }

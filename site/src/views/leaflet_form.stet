@@ -1,7 +1,7 @@
 // The form in which she copies the leaflet that she was sent. Nothing counts until she saves it.
 import icons { Icon }
 import widgets/dialog
-import ../draft { Boxes, Draft, DraftEdge, DraftLine, Fault, Side, additions }
+import ../draft { Boxes, Direction, Draft, DraftEdge, DraftLine, Fault, additions }
 import ../patient
 import ../rules/leaflets { Demand, Leaflet, Length, Millilitres, Test, most_clauses }
 import ../rules/limits { Topic }
@@ -145,7 +145,7 @@ view Visit(edit form: Draft, start: Int?, shows_fault: Bool) {
       fault={fault_in(() => { _ = @form.read_check_in() })}
       shows_fault={shows_fault}
     >
-      <span class="side">{Side.before.label}</span>
+      <span class="direction">{Direction.before.label}</span>
     </Time>
     if start is some(at) and visit is some((check_in, length)) {
       <ClockTimes span={Span { from: at - check_in, until: at + length }}/>
@@ -197,7 +197,7 @@ view LineFields(
       edge={edit @line.until}
       title="Until"
       label="Line {number} until"
-      has_side={not demand.limits_travel()}
+      has_direction={not demand.limits_travel()}
       misplaced={if is_backwards { :backwards } else { none }}
       shows_fault={shows_fault}
     />
@@ -227,7 +227,7 @@ view End(
   title: Str,
   label: Str,
   shows_fault: Bool,
-  has_side: Bool = true,
+  has_direction: Bool = true,
   misplaced: Fault? = none,
 ) {
   fault = if misplaced is none {
@@ -243,12 +243,14 @@ view End(
     fault={fault}
     shows_fault={shows_fault}
   >
-    if has_side {
-      <select class="side" aria-label="{label}: before or after" value={edit @edge.side}>
-        for side in Side.all { <option value={side.name}>{side.label}</option> }
+    if has_direction {
+      <select class="direction" aria-label="{label}: before or after" value={edit @edge.direction}>
+        for direction in Direction.all {
+          <option value={direction.name}>{direction.label}</option>
+        }
       </select>
     } else {
-      <span class="side">{@edge.side.label}</span>
+      <span class="direction">{@edge.direction.label}</span>
     }
   </Time>
 }

@@ -94,7 +94,7 @@ view Source(instruction: Instruction, is_overruled: Bool = false) {
 
 view Begins(period: Period, since: Str) {
   from = period.span.from
-  is_fast = period.limit.topic is :food | :drink
+  is_food_or_drink = period.limit.topic.is_food_or_drink()
 
   <Row
     class="limit topic-{period.limit.topic.name}"
@@ -105,7 +105,9 @@ view Begins(period: Period, since: Str) {
     <p class="wording">"{leaflets.wording(period.limit)}."</p>
     for i, source in period.sources key i { <Source instruction={source}/> }
     for i, looser in period.overruled key i { <Source instruction={looser} is_overruled={true}/> }
-    if is_fast and patient.person.nights.any(night => night.has(from)) and patient.asks_sleep {
+    if is_food_or_drink
+        and patient.person.nights.any(night => night.has(from))
+        and patient.asks_sleep {
       <Note icon={icons.moon} text="This begins while you are usually asleep."/>
     }
   </Row>

@@ -254,11 +254,11 @@ test "any plan from her copies is drawn as they have it" (
   if starts.size == 2 { expect_part(tab, copies[0], starts[first.0], true) }
 }
 
-type Fast = Limit where it.topic is :food | :drink
+type FoodOrDrink = Limit where it.topic is :food | :drink
 type FewHours = Int where 1 <= it <= 6
 
 // Each line is a limit, the hours before the test at which it begins, and the hours that it lasts.
-fn fasting(test: Test, lines: [(Fast, FewHours, FewHours)]) -> Leaflet {
+fn restricting(test: Test, lines: [(FoodOrDrink, FewHours, FewHours)]) -> Leaflet {
   clauses = lines.map(((limit, from, hours)) => Clause {
     demand: :limit(limit),
     from: :before(from * hour),
@@ -269,14 +269,14 @@ fn fasting(test: Test, lines: [(Fast, FewHours, FewHours)]) -> Leaflet {
 }
 
 test "an all clear has a warning for each copy whose gap it's in, and no other" (
-  first: [(Fast, FewHours, FewHours); 4],
-  second: [(Fast, FewHours, FewHours); 4],
+  first: [(FoodOrDrink, FewHours, FewHours); 4],
+  second: [(FoodOrDrink, FewHours, FewHours); 4],
   apart: FewHours,
 ) {
   set_time_limit(120s)
   start = 27 * day + 4 * hour
   starts = Map.of([(Test.bone, start), (Test.blood, start + apart * hour)], it => it)
-  copies = [fasting(:bone, first), fasting(:blood, second)]
+  copies = [restricting(:bone, first), restricting(:blood, second)]
   tab = open_stored(london, as_typed(starts), copies: copies)
   expect_timeline(tab, starts, copies: copies)
 }
