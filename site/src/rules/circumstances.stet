@@ -78,9 +78,6 @@ pub fn journey_matters(bookings: [Booking], person: Circumstances) -> Bool {
     or every booking in bookings { safety.can_go_out(bookings, booking, longest_journey) }
 
   claim result or safety.can_wait(bookings, longest_journey)
-  claim result
-    or safety.can_wake_for_visits(bookings, Circumstances { ..person, journey: longest_journey })
-
   claim result or every minute: Int { safety.may_travel(bookings, none, minute) }
   claim result or safety.is_never_out_in(bookings, person.usual_nights)
   claim result or safety.is_never_out_in(bookings, person.nights)
