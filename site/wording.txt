@@ -132,12 +132,6 @@ Nobody with me
 
 # patient.stet
 answers
-Your {} has been removed.
-Your {} uses the sample leaflet again.
-Your appointments have their new times.
-Your answers have been cleared.
-Undo
-That can't be undone, as your answers have changed since.
 
 # reminders.stet
 BEGIN:VCALENDAR
@@ -273,6 +267,14 @@ top
 [class*="test-"]
 [class*="topic-"]
 button, .masthead nav, .actions, .panel > footer, [role="tablist"], .toasts
+
+# undo.stet
+Your {} has been removed.
+Your {} uses the sample leaflet again.
+Your appointments have their new times.
+Your answers have been cleared.
+Undo
+That can't be undone, as your answers have changed since.
 
 # views/appointments.stet
 time

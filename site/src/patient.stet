@@ -1,32 +1,27 @@
 // The page's state: the person's answers, which are kept in this browser, and what follows from
-// them.
+// them. The changes that lose an answer are in ticking.stet and undo.stet.
 import storage
 import time { Date, TimeOfDay }
-import widgets/toasts
 import ./answers { Answers, Entry }
 import ./calendar { MinuteOfDay }
 import ./examples { Example }
-import ./rules/bookings { Booking, Instruction }
+import ./rules/bookings { Instruction }
 import ./rules/circumstances { Journey, Leg, Ride }
 import ./rules/leaflets { Leaflet, Test }
 import ./rules/reorder { Diary, Order }
 import ./rules/span { Minute }
 import ./rules/verdict
+import ./ticking
 
 live saved = storage.slot("answers", Answers {})
 
 // While an example is open it stands in for the saved answers, which it never touches.
 var example: Answers? = none
 
-// What unticking each test dropped, by whether that was in an example. It's never saved.
-var unticked = Map<(Bool, Test), Entry>()
-
-// The test whose removal the latest notice was about.
-var noticed_removal: Test? = none
-
 pub var now = calendar.minute_of(Clock.now())
 
-pub live answers = @example else @saved.value
+pub live own_answers = @saved.value
+pub live answers = @example else @own_answers
 pub live is_example = @example is not none
 pub live today = calendar.date_at(@now)
 pub live bookings = @answers.bookings(@today)
@@ -59,18 +54,6 @@ task keep_time {
   }
 }
 
-// Undo or another tab can tick a test too, and what was dropped before that is then out of date.
-task forget_ticked {
-  restart on @saved.value
-
-  @unticked.retain(((in_example, test), _) => in_example or not @saved.value.entries.has(test))
-}
-
-// This is for the answers that are open, and leaves the others alone.
-fn forget_unticked() {
-  @unticked.retain(((in_example, _), _) => in_example != @is_example)
-}
-
 fn change(make_change: pure fn(edit Answers)) {
   if edit @example is some(shown) {
     make_change(edit shown)
@@ -79,50 +62,34 @@ fn change(make_change: pure fn(edit Answers)) {
   }
 }
 
+fn change_entry(test: Test, make_change: pure fn(edit Entry)) {
+  change(it => make_change(edit it.entries.get_or_insert(test, Entry {})))
+}
+
 pub fn show_example(chosen: Example) {
   @example = chosen.answers(@today)
-  forget_unticked()
+  ticking.forget_dropped()
 }
 
 pub fn leave_example() { @example = none }
 
-pub fn set_booked(test: Test, is_booked: Bool) {
-  if is_booked {
-    entry = @unticked.swap_remove((@is_example, test)) else Entry {}
-    change(it => { _ = it.entries.get_or_insert(test, copy entry) })
-    if @noticed_removal == test { replace_answers.stop() }
-  } else {
-    if @answers.entries.get(test) is some(entry) { @unticked[(@is_example, test)] = entry }
-    var rest = copy @answers
-    rest.entries.retain((other, _) => other != test)
-    replace_answers(rest, "Your {test.noun} has been removed.", removed: test)
-  }
+pub fn set_answers(replacement: Answers) { change(it => it = copy replacement) }
+
+// If another tab has just ticked the test, its entry stays.
+pub fn add_entry(test: Test, entry: Entry) {
+  change(it => { _ = it.entries.get_or_insert(test, copy entry) })
 }
 
-pub fn set_date(test: Test, date: Date?) {
-  change(it => it.entries.get_or_insert(test, Entry {}).move_to(date))
-}
-
-pub fn set_time(test: Test, time: TimeOfDay?) {
-  change(it => it.entries.get_or_insert(test, Entry {}).set_time(test, time))
-}
-
-pub fn save_copy(leaflet: Leaflet) {
-  change(it => it.entries.get_or_insert(leaflet.test, Entry {}).her_copy = copy leaflet)
-}
-
-pub fn use_sample(test: Test) {
-  var rest = copy @answers
-  if edit rest.entries.get(test) is some(entry) { entry.her_copy = none }
-  replace_answers(rest, "Your {test.noun} uses the sample leaflet again.")
-}
+pub fn set_date(test: Test, date: Date?) { change_entry(test, it => it.move_to(date)) }
+pub fn set_time(test: Test, time: TimeOfDay?) { change_entry(test, it => it.set_time(test, time)) }
+pub fn save_copy(leaflet: Leaflet) { change_entry(leaflet.test, it => it.her_copy = copy leaflet) }
 
 pub fn set_ride(leg: Leg, ride: Ride) {
-  change(it => it.entries.get_or_insert(leg.booking.test, Entry {}).set_ride(leg.way, ride))
+  change_entry(leg.booking.test, it => it.set_ride(leg.way, ride))
 }
 
 pub fn set_stay(stay: Instruction, will_stay: Bool) {
-  change(it => it.entries.get_or_insert(stay.booking.test, Entry {}).set_stay(stay, will_stay))
+  change_entry(stay.booking.test, it => it.set_stay(stay, will_stay))
 }
 
 pub fn set_bedtime(bedtime: MinuteOfDay) { change(it => it.bedtime = bedtime) }
@@ -137,31 +104,4 @@ pub fn confirm_answers() {
     if sleep { it.has_confirmed_sleep = true }
     if journey { it.has_confirmed_journey = true }
   })
-}
-
-pub fn rebook(bookings: [Booking]) {
-  var rebooked = copy @answers
-  rebooked.rebook(bookings)
-  replace_answers(rebooked, "Your appointments have their new times.")
-}
-
-pub fn start_again() {
-  forget_unticked()
-  replace_answers(Answers {}, "Your answers have been cleared.")
-}
-
-action replace_answers(replacement: Answers, notice: Text, removed: Test? = none) {
-  restart if running
-
-  @noticed_removal = removed
-  (before, was_example) = (copy @answers, @is_example)
-  change(it => it = copy replacement)
-  if not await toasts.show_with_button(notice, "Undo") { return }
-
-  // Undo mustn't erase what has been entered since, in this tab or another.
-  if @answers == replacement and @is_example == was_example {
-    change(it => it = copy before)
-  } else {
-    toasts.show("That can't be undone, as your answers have changed since.", kind: :warning)
-  }
 }

@@ -4,6 +4,8 @@ import time { Date, TimeOfDay }
 import ../answers { Entry }
 import ../patient
 import ../rules/leaflets { Test }
+import ../ticking
+import ../undo
 import ../words
 import ./leaflet { LeafletButton }
 import ./leaflet_form { LeafletForm }
@@ -42,7 +44,7 @@ pub view Appointments(on.done) {
         }
       </ul>
       <footer>
-        <button type="button" class="ghost" on.click={patient.start_again()}>"Start again"</button>
+        <button type="button" class="ghost" on.click={ticking.start_again()}>"Start again"</button>
         <button class="primary">"Continue"<Icon name={icons.arrow_right}/></button>
       </footer>
     </form>
@@ -57,7 +59,7 @@ view Tile(test: Test) {
     <input
       type="checkbox"
       checked={patient.answers.entries.has(test)}
-      on.change={patient.set_booked(test, checked)}
+      on.change={if checked { ticking.tick(test) } else { ticking.untick(test) }}
     />
     <TestIcon test={test}/>
     <span>{test.title}</span>
@@ -92,7 +94,7 @@ view EntryRow(test: Test, entry: Entry, shows_fault: Bool, on.differ) {
             class="link"
             aria-label="Use the sample again: {test.title}"
             on.click={
-              patient.use_sample(test)
+              undo.use_sample(test)
               Window.focus("differs-{test.name}")
             }
           >

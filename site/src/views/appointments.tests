@@ -1,6 +1,5 @@
 import test_tabs { BrowserTab, css, open_tab, role }
-import ../helpers { book, june, london, open_stored }
-import ../rules/helpers as rule_helpers { twelve_hour_fast }
+import ../helpers { book }
 
 with test_tabs
 
@@ -33,36 +32,6 @@ test "an appointment that's unticked by mistake can be put back" {
   expect tab.is_visible("Your CT scan has been removed.")
   tab.click("Undo")
   expect tab.texts(css(".entry-note")) == ["2:05 pm on Wednesday 10 March"]
-}
-
-fn open_blood_test_with_copy() -> BrowserTab {
-  tab = open_stored(london, [(:blood, "2027-06-15", "09:00")], copies: [twelve_hour_fast()])
-  tab.click("Appointments")
-  tab
-}
-
-test "a double click on a tile loses nothing" with Clock = june() {
-  tab = open_blood_test_with_copy()
-  saved = tab.stored(:local, "answers")
-  tab.double_click("Fasting blood test")
-  expect tab.texts(css(".entry .badge, .entry-note"))
-    == ["Using your copy", "9:00 am on Tuesday 15 June"]
-  expect not tab.is_visible("Your fasting blood test has been removed.")
-  expect tab.stored(:local, "answers") == saved
-  tab.click("Your plan")
-  expect tab.texts(css(".day h2, .moment time, .headline strong"))[..3]
-    == ["Monday 14 June", "9:00 pm", "No food"]
-}
-
-test "a test that's ticked again after a reload is blank, and has the sample" with Clock = june() {
-  tab = open_blood_test_with_copy()
-  tab.click("Fasting blood test")
-  tab.reload()
-  tab.click("Fasting blood test")
-  expect tab.value("Date of fasting blood test") == ""
-    and tab.value("Time of fasting blood test") == ""
-  tab.click("My leaflet is different: Fasting blood test")
-  expect tab.value("Line 1 from: hours") == "10"
 }
 
 test "a half-filled appointment is pointed out when the person tries to go on" {

@@ -7,6 +7,7 @@ import ../rules/bookings { Booking }
 import ../rules/circumstances { Leg, Way }
 import ../rules/reorder { Order }
 import ../steps
+import ../undo
 import ../words
 import ./parts { TestIcon }
 
@@ -60,7 +61,7 @@ pub view Orders(orders: [Order], chosen: Int, is_stale: Bool, on.choose: Int, on
       <button
         class="primary"
         on.click={
-          patient.rebook(order.bookings)
+          undo.rebook(order.bookings)
           steps.show_top()
         }
       >

@@ -1,6 +1,7 @@
 // What unticking a test drops, and when ticking it brings that back.
 import json
 import test_tabs { BrowserTab, css, open_tab }
+import time { TimeOfDay }
 import ./helpers { june, london, open_stored, open_typed_and_confirmed }
 import ./rules/helpers as rule_helpers { twelve_hour_fast }
 
@@ -140,4 +141,34 @@ test "a test that's ticked again comes last with all its answers, but not after 
     == ["Bone density scan", "2:00 pm on Tuesday 22 June"]
   tab.click("Gastroscopy")
   expect tab.value("Date of gastroscopy") == "" and tab.value("Time of gastroscopy") == ""
+}
+
+fn open_blood_test_with_copy() -> BrowserTab {
+  tab = open_stored(london, [(:blood, "2027-06-15", "09:00")], copies: [twelve_hour_fast()])
+  tab.click("Appointments")
+  tab
+}
+
+test "a double click on a tile loses nothing" {
+  tab = open_blood_test_with_copy()
+  saved = tab.stored(:local, "answers")
+  tab.double_click("Fasting blood test")
+  expect tab.texts(css(".entry .badge, .entry-note"))
+    == ["Using your copy", "9:00 am on Tuesday 15 June"]
+  expect not tab.is_visible("Your fasting blood test has been removed.")
+  expect tab.stored(:local, "answers") == saved
+  tab.click("Your plan")
+  expect tab.texts(css(".day h2, .moment time, .headline strong"))[..3]
+    == ["Monday 14 June", "9:00 pm", "No food"]
+}
+
+test "a test that's ticked again after a reload is blank, and has the sample" {
+  tab = open_blood_test_with_copy()
+  tab.click("Fasting blood test")
+  tab.reload()
+  tab.click("Fasting blood test")
+  expect tab.value("Date of fasting blood test") == ""
+    and tab.value("Time of fasting blood test") == ""
+  tab.click("My leaflet is different: Fasting blood test")
+  expect tab.value("Line 1 from: hours") == "10"
 }
