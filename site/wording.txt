@@ -53,8 +53,6 @@ I would be {} {} my {}, but {}.
 I have no adult to stay with me after my {}, but {} says “{}” {}.
 my
 {} says “{}” {}
-its leaflet
-my copy of its leaflet
 I can't follow all of this. What should I do?
 my {} to {}
 , then
@@ -130,6 +128,17 @@ Nobody with me
 <body></body>
 </html>
 
+# leaflet_names.stet
+{} leaflet
+{} leaflet (your copy)
+your
+the {} leaflet
+{} copy of the {} leaflet
+its leaflet
+my copy of its leaflet
+{} sample leaflet
+the sample {} leaflet
+
 # patient.stet
 answers
 
@@ -158,6 +167,23 @@ This is from your copy.
 Any leaflet here that is not your copy is a sample.
 {}\r\n
 {}\r\n{}
+
+# rides.stet
+coming in with an adult
+coming in on my own
+driving myself in
+going home with an adult
+going home on my own
+driving myself home
+for
+after
+Leave home with an adult
+Leave home by taxi, bus or on foot
+Leave home
+Go home with an adult
+Go home by taxi, bus or on foot
+Go home
+for a journey of {}
 
 # rules/leaflets.stet
 Fasting blood test
@@ -517,6 +543,11 @@ Do not eat anything
 Drink 1 litre of water
 Do not drink anything
 
+# warnings.stet
+Together, your leaflets mean {} for {}, from {}. That is longer than any one of them asks, so check with the department if you are frail, pregnant or have diabetes.
+{} has a gap for {}, which ends at {}. Check your leaflet or ask the department first.
+Your copy has a gap for {}, {}.
+
 # words.stet
 Monday
 Tuesday
@@ -537,41 +568,17 @@ on
 from {} to {}
 , then {}
 until {}{}
-Together, your leaflets mean {} for {}, from {}. That is longer than any one of them asks, so check with the department if you are frail, pregnant or have diabetes.
-{} has a gap for {}, which ends at {}. Check your leaflet or ask the department first.
-Your copy has a gap for {}, from {} before until {}.
 {} days
 hour
 hours
 minute
 minutes
-{} leaflet
-{} leaflet (your copy)
-your
-the {} leaflet
-{} copy of the {} leaflet
-{} sample leaflet
-the sample {} leaflet
-{} before
 the start of the test
 the end of the test
 the test starts
 the test is over
 from {} until {}
+{} before
 {} after
-coming in with an adult
-coming in on my own
-driving myself in
-going home with an adult
-going home on my own
-driving myself home
-Leave home with an adult
-Leave home by taxi, bus or on foot
-Leave home
-Go home with an adult
-Go home by taxi, bus or on foot
-Go home
-for a journey of {}
 With an assumed journey of {}
-for
 and

@@ -1,5 +1,7 @@
 // The question for the booking desk, in words that are short enough to say on the phone.
 import time { Date }
+import ./leaflet_names
+import ./rides
 import ./rules/bookings { Booking, Instruction }
 import ./rules/circumstances { Circumstances }
 import ./rules/problems { Problem }
@@ -44,7 +46,7 @@ fn reason(problem: Problem, person: Circumstances) -> Text {
     :clash(task, restriction) => "{words.capitalized(citing(task))}, but {citing(restriction)}."
     :overlap(first, second) => "I have to check in for my {second.test.noun} at {words.clock(second.visit().from)}, but my {first.test.noun} runs until {words.clock(first.end())}."
     :no_time(task, during) => "{words.capitalized(citing(task))}, but I will be having my {during.test.noun} {words.between(during.under_way())}."
-    :spoiled(earlier, later, caution) => "{words.capitalized(words.sample_of(later))} says to wait {words.length(caution.wait)} after a test with {caution.trace.label}, and my {earlier.test.noun} is closer than that."
+    :spoiled(earlier, later, caution) => "{words.capitalized(leaflet_names.sample_in_sentence(later))} says to wait {words.length(caution.wait)} after a test with {caution.trace.label}, and my {earlier.test.noun} is closer than that."
     :journey(booking, restriction) if is_assumed => "{words.assuming(person)}, I would be out for the {booking.test.noun} {words.between(booking.round_trip(person.journey))}, but {citing(restriction)}."
     :journey(booking, restriction) => "My journey for the {booking.test.noun} takes {words.length(person.journey)}, but {citing(restriction)}."
     :waiting(wait, restriction) => {
@@ -56,18 +58,14 @@ fn reason(problem: Problem, person: Circumstances) -> Text {
       opening: Text = if is_assumed { words.assuming(person) } else { "With my journey" }
       "{opening}, the {booking.test.noun} runs {words.between(booking.way_there_and_visit(person.journey))}, but I can't be up then."
     }
-    :ride(leg, ride, restriction) => "I would be {words.travelling(leg.way, ride)} {words.link_to_test(leg.way)} my {leg.booking.test.noun}, but {citing(restriction)}."
-    :no_stay(restriction) => "I have no adult to stay with me after my {restriction.booking.test.noun}, but {its_leaflet(restriction.booking)} says “{restriction.line.words}” {words.between(restriction.span)}."
+    :ride(leg, ride, restriction) => "I would be {rides.travelling(leg.way, ride)} {rides.link_to_test(leg.way)} my {leg.booking.test.noun}, but {citing(restriction)}."
+    :no_stay(restriction) => "I have no adult to stay with me after my {restriction.booking.test.noun}, but {leaflet_names.after_its_test(restriction.booking)} says “{restriction.line.words}” {words.between(restriction.span)}."
   }
 }
 
 fn citing(instruction: Instruction) -> Text {
   said = instruction.limit()?.label else instruction.line.words
-  "{words.leaflet_of(instruction.booking, whose: "my")} says “{said}” {words.between(instruction.span)}"
-}
-
-fn its_leaflet(booking: Booking) -> Text {
-  if booking.her_copy is none { "its leaflet" } else { "my copy of its leaflet" }
+  "{leaflet_names.in_sentence(instruction.booking, whose: "my")} says “{said}” {words.between(instruction.span)}"
 }
 
 fn ask_to_move(bookings: [Booking], proposed: List<Booking>?, today: Date) -> Text {

@@ -1,4 +1,6 @@
 // Explains a problem in full, as two things that can't both happen.
+import ./leaflet_names
+import ./rides
 import ./rules/bookings { Booking, Instruction }
 import ./rules/circumstances { Circumstances, Leg, Ride }
 import ./rules/leaflets { Caution, Test }
@@ -83,17 +85,17 @@ fn quoted(instruction: Instruction) -> Side {
   (booking, line, span) = (instruction.booking, instruction.line, instruction.span)
   Side {
     leaflet: booking.test,
-    source: words.label(booking),
+    source: leaflet_names.as_label(booking),
     label: instruction.limit()?.label else line.words,
     span,
-    sentence: "{words.capitalized(words.leaflet_of(booking))} says “{line.words}” {words.interval(booking.leaflet(), line)}. That is {words.between(span)}.",
+    sentence: "{words.capitalized(leaflet_names.in_sentence(booking))} says “{line.words}” {words.interval(booking.leaflet(), line)}. That is {words.between(span)}.",
   }
 }
 
 fn visit(booking: Booking) -> Side {
   Side {
     leaflet: booking.test,
-    source: words.label(booking),
+    source: leaflet_names.as_label(booking),
     label: booking.test.title,
     span: booking.visit(),
     sentence: "With checking in, the {booking.test.noun} runs {words.between(booking.visit())}.",
@@ -103,7 +105,7 @@ fn visit(booking: Booking) -> Side {
 fn under_way(booking: Booking) -> Side {
   Side {
     leaflet: booking.test,
-    source: words.label(booking),
+    source: leaflet_names.as_label(booking),
     label: booking.test.title,
     span: booking.under_way(),
     sentence: "The {booking.test.noun} itself runs {words.between(booking.under_way())}.",
@@ -115,10 +117,10 @@ fn spoiled(earlier: Booking, later: Booking, caution: Caution) -> Side {
   wait = words.length(caution.wait)
   Side {
     leaflet: later.test,
-    source: words.sample_label(later),
+    source: leaflet_names.sample_as_label(later),
     label: "Wait after the {earlier.test.noun}",
     span: Span { from: earlier.start, until },
-    sentence: "{words.capitalized(words.sample_of(later))} says to wait {wait} after a test with {caution.trace.label}. {caution.reason}. After the {earlier.test.noun}, that means waiting until {words.clock_and_date(until)}.",
+    sentence: "{words.capitalized(leaflet_names.sample_in_sentence(later))} says to wait {wait} after a test with {caution.trace.label}. {caution.reason}. After the {earlier.test.noun}, that means waiting until {words.clock_and_date(until)}.",
   }
 }
 
@@ -154,7 +156,7 @@ fn night_out(booking: Booking, person: Circumstances) -> Side {
   sentence = "{opening} and checking in, the {booking.test.noun} runs {words.between(span)}."
   Side {
     leaflet: booking.test,
-    source: words.label(booking),
+    source: leaflet_names.as_label(booking),
     label: booking.test.title,
     span,
     sentence,
@@ -168,14 +170,14 @@ fn sleep(awake: Span, person: Circumstances) -> Side {
 }
 
 fn travel(leg: Leg, ride: Ride, person: Circumstances) -> Side {
-  (how, span) = (words.travelling(leg.way, ride), leg.span(person.journey))
+  (how, span) = (rides.travelling(leg.way, ride), leg.span(person.journey))
   is_guess = leg.way == :there and not person.has_confirmed_journey
   proviso = if is_guess { ", if the assumed journey is right" } else { "" }
   Side {
     leaflet: none,
     label: words.capitalized(how),
     span,
-    sentence: "I would be {how} {words.link_to_test(leg.way)} the {leg.booking.test.noun}, at about {words.clock_and_date(span.from)}{proviso}.",
+    sentence: "I would be {how} {rides.link_to_test(leg.way)} the {leg.booking.test.noun}, at about {words.clock_and_date(span.from)}{proviso}.",
   }
 }
 

@@ -1,12 +1,15 @@
 // Writes a plan as an iCalendar file (RFC 5545), so that a phone can ring for each step.
 import time
 import ./calendar
+import ./leaflet_names
+import ./rides
 import ./rules/agenda { Agenda, Period }
 import ./rules/bookings { Instruction }
 import ./rules/circumstances { Leg }
 import ./rules/excerpt { Excerpt }
 import ./rules/span { Span }
 import ./rules/trips { Trip }
+import ./warnings
 import ./words
 
 const longest_line = 75
@@ -36,14 +39,14 @@ fn with_distinct_ids(lines: [Text]) -> List<Text> {
 }
 
 fn period_event(period: Period, now: Int) -> List<Text> {
-  warning = if period.is_lengthened_fast() { words.fast_warning(period) } else { none }
+  warning = if period.is_lengthened_fast() { warnings.lengthened_fast(period) } else { none }
   event(period.limit.label, period.span, period.sources, now, note: warning)
 }
 
 // It quotes the visit that she's leaving for, and any limit on how she gets there.
 fn leaving_event(trip: Trip, agenda: Agenda, now: Int) -> List<Text> {
   (plan, leg) = (agenda.plan, Leg { booking: trip.first, way: :there })
-  title = words.setting_off(leg, plan)
+  title = rides.setting_off(leg, plan)
   sources = agenda.tasks.filter(it => it.is_visit() and it.booking == trip.first)
     + circumstances.travel_limits_on(leg, plan.bookings, plan.person.journey)
 
@@ -52,7 +55,7 @@ fn leaving_event(trip: Trip, agenda: Agenda, now: Int) -> List<Text> {
     leg.span(plan.person.journey),
     sources,
     now,
-    note: "{title} {words.for_journey(plan)}.",
+    note: "{title} {rides.for_journey(plan)}.",
   )
 }
 
@@ -68,7 +71,7 @@ fn event(
   note: Text? = none,
 ) -> List<Text> {
   var sentences = sources.map(it => {
-    "{words.label(it.booking)}: {it.line.words}, {words.interval(it.booking.leaflet(), it.line)}."
+    "{leaflet_names.as_label(it.booking)}: {it.line.words}, {words.interval(it.booking.leaflet(), it.line)}."
   })
 
   // A phone may show only the start of a description.

@@ -1,14 +1,10 @@
-// Times, dates and intervals in plain words.
+// Times, dates and intervals in plain words, and two helpers for joining words into a sentence.
 import time { Date }
 import ./calendar { MinuteOfDay }
 import ./rules/agenda { Period }
-import ./rules/bookings { Booking }
-import ./rules/circumstances { Circumstances, Leg, Ride, Way, ride_matters }
-import ./rules/gaps { Gap }
+import ./rules/circumstances { Circumstances }
 import ./rules/leaflets { Leaflet, Line }
-import ./rules/limits { Topic }
 import ./rules/span { Span, day, hour }
-import ./rules/verdict { Plan }
 
 const weekdays: [Str; 7] = [
   "Monday", "Tuesday", "Wednesday", "Thursday", "Friday", "Saturday", "Sunday",
@@ -67,51 +63,12 @@ pub fn ending(period: Period, seen_from: Int) -> Text {
   "until {clock_seen_from(seen_from, period.span.until)}{then}"
 }
 
-pub fn fast_warning(fast: Period) -> Text {
-  "Together, your leaflets mean {fast.limit.label.lower_ascii()} for {length(fast.span.length())}, from {clock_and_date(fast.span.from)}. That is longer than any one of them asks, so check with the department if you are frail, pregnant or have diabetes."
-}
-
-pub fn gap_warning(gap: Gap, seen_from: Int) -> Text {
-  "{capitalized(leaflet_of(gap.booking))} has a gap for {gap.topic.name}, which ends at {clock_seen_from(seen_from, gap.until)}. Check your leaflet or ask the department first."
-}
-
-// The same for the form, where a gap is counted from the start of the test.
-pub fn gap_in_copy(topic: Topic, gap: Span) -> Text {
-  until: Text = if gap.until < 0 { "{distance(-gap.until)} before" } else { "the test starts" }
-  "Your copy has a gap for {topic.name}, from {distance(-gap.from)} before until {until}."
-}
-
 // A length of time, exactly.
 pub fn length(minutes: Int) -> Text {
   if minutes >= 2 * day and minutes % day == 0 { return "{minutes / day} days" }
   hours = (minutes / hour).with_noun("hour", "hours")
   rest = (minutes % hour).with_noun("minute", "minutes")
   if minutes < hour { rest } else if minutes % hour == 0 { hours } else { "{hours} {rest}" }
-}
-
-// Where an instruction comes from, as a label.
-pub fn label(booking: Booking) -> Text {
-  title = booking.test.title
-  if booking.her_copy is none { "{title} leaflet" } else { "{title} leaflet (your copy)" }
-}
-
-// The same in a sentence, where `whose` is "your", or "my" to the desk.
-pub fn leaflet_of(booking: Booking, whose: Str = "your") -> Text {
-  noun = booking.test.noun
-  if booking.her_copy is none { "the {noun} leaflet" } else { "{whose} copy of the {noun} leaflet" }
-}
-
-// The waits and the medicines are always the sample's, which has to be said once she has a copy.
-pub fn sample_label(booking: Booking) -> Text {
-  if booking.her_copy is none { label(booking) } else { "{booking.test.title} sample leaflet" }
-}
-
-pub fn sample_of(booking: Booking) -> Text {
-  if booking.her_copy is none {
-    leaflet_of(booking)
-  } else {
-    "the sample {booking.test.noun} leaflet"
-  }
 }
 
 // A leaflet would say "6 days 8 hours before", and not "152 hours before".
@@ -126,64 +83,25 @@ fn distance(minutes: Int) -> Text {
 
 // When a line applies, as its leaflet says it.
 pub fn interval(leaflet: Leaflet, line: Line) -> Text {
-  from = if line.from < 0 {
-    "{distance(-line.from)} before"
-  } else if line.from == 0 {
-    "the start of the test"
-  } else {
-    after_end(line.from - leaflet.length, "the end of the test")
-  }
+  around_test(Span { from: line.from, until: line.until }, test_length: leaflet.length)
+}
 
-  until = if line.until < 0 {
-    "{distance(-line.until)} before"
-  } else if line.until == 0 {
-    "the test starts"
-  } else {
-    after_end(line.until - leaflet.length, "the test is over")
-  }
-
+// The same for any span that's counted from the start of a test.
+pub fn around_test(span: Span, test_length: Int) -> Text {
+  from = edge(span.from, test_length, "the start of the test", "the end of the test")
+  until = edge(span.until, test_length, "the test starts", "the test is over")
   "from {from} until {until}"
 }
 
-fn after_end(minutes: Int, at_end: Str) -> Text {
-  if minutes == 0 { at_end } else { "{distance(minutes)} after" }
+fn edge(offset: Int, test_length: Int, at_start: Str, at_end: Str) -> Text {
+  if offset < 0 { return "{distance(-offset)} before" }
+  if offset == 0 { return at_start }
+  if offset == test_length { at_end } else { "{distance(offset - test_length)} after" }
 }
-
-pub table travelling(way: Way, ride: Ride) -> Str {
-  :there | :escort  => "coming in with an adult"
-  :there | :alone   => "coming in on my own"
-  :there | :driving => "driving myself in"
-  :home  | :escort  => "going home with an adult"
-  :home  | :alone   => "going home on my own"
-  :home  | :driving => "driving myself home"
-}
-
-table departure(way: Way, ride: Ride?) -> Str {
-  :there | some(:escort) => "Leave home with an adult"
-  :there | some(:alone)  => "Leave home by taxi, bus or on foot"
-  :there | _             => "Leave home"
-  :home  | some(:escort) => "Go home with an adult"
-  :home  | some(:alone)  => "Go home by taxi, bus or on foot"
-  :home  | _             => "Go home"
-}
-
-// An answer is left out once its question no longer matters.
-pub fn setting_off(leg: Leg, plan: Plan) -> Text {
-  is_asked = ride_matters(leg, plan.bookings, plan.person.journey)
-  departure(leg.way, if is_asked { plan.person.ride_for(leg) } else { none })
-}
-
-pub fn for_journey(plan: Plan) -> Text { "for a journey of {length(plan.person.journey)}" }
 
 // Until she confirms her journey, a sentence that rests on it begins with this.
 pub fn assuming(person: Circumstances) -> Text {
   "With an assumed journey of {length(person.journey)}"
-}
-
-// As in "coming in for my scan" and "going home after my scan".
-pub table link_to_test(way: Way) -> Str {
-  :there => "for"
-  :home  => "after"
 }
 
 // Joins the items as in "a, b and c".

@@ -6,6 +6,7 @@ import ../patient
 import ../rules/leaflets { Demand, Leaflet, Length, Millilitres, Test, most_clauses }
 import ../rules/limits { Topic }
 import ../rules/span { Span }
+import ../warnings
 import ../words
 import ./parts { TestIcon }
 
@@ -96,15 +97,15 @@ pub view LeafletForm(test: Test, on.close) {
 
 // These stay in sight beside the button that saves, however far she has scrolled.
 view Gaps(form: Draft) {
-  warnings = Topic.all.flat_map(topic => {
+  sentences = Topic.all.flat_map(topic => {
     gaps = form.gaps(topic) catch _ { [] }
-    gaps.map(gap => words.gap_in_copy(topic, gap))
+    gaps.map(gap => warnings.gap_in_form(topic, gap))
   })
 
   <div class="gaps" role="status">
-    if not warnings.is_empty() {
+    if not sentences.is_empty() {
       <div class="alert warning">
-        for warning in warnings { <p class="gap">{warning}</p> }
+        for sentence in sentences { <p class="gap">{sentence}</p> }
         <p>"Check this against your leaflet. If it says the same, you can still save."</p>
       </div>
     }

@@ -1,5 +1,6 @@
 // All that the page says about a person's own medicines, which is to ask.
 import icons { Icon }
+import ../leaflet_names
 import ../rules/bookings { Booking }
 import ../rules/leaflets { Medicine, mentions }
 import ../words
@@ -24,9 +25,9 @@ pub view Medicines(bookings: [Booking], fasting: [Booking] = []) {
           "{words.capitalized(medicine.label)} "
           for booking in asking key booking.test {
             if mentions(booking.test, medicine) {
-              <LeafletTag test={booking.test} label={words.sample_label(booking)}/>
+              <LeafletTag test={booking.test} label={leaflet_names.sample_as_label(booking)}/>
             } else {
-              <LeafletTag test={booking.test} label={words.label(booking)}/>
+              <LeafletTag test={booking.test} label={leaflet_names.as_label(booking)}/>
               "because your copy has a fast "
             }
           }

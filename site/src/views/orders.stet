@@ -8,6 +8,7 @@ import ../rules/circumstances { Leg, Way }
 import ../rules/reorder { Order }
 import ../steps
 import ../undo
+import ../warnings
 import ../words
 import ./parts { TestIcon }
 
@@ -34,7 +35,7 @@ pub view Orders(orders: [Order], chosen: Int, is_stale: Bool, on.choose: Int, on
       <Sequence order={order}/>
     }
     for i, fast in agenda.lengthened_fasts(order.bookings) key i {
-      <p class="alert warning">{words.fast_warning(fast)}</p>
+      <p class="alert warning">{warnings.lengthened_fast(fast)}</p>
     }
     if unsettled.any(it => it is not :no_stay(_)) {
       <p class="alert warning">

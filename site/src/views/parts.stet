@@ -1,10 +1,11 @@
 // Small pieces that several screens share.
 import icons { Drawing, Icon }
+import ../leaflet_names
 import ../rules/bookings { Booking, Instruction }
 import ../rules/gaps { gaps_at }
 import ../rules/leaflets { Test }
 import ../rules/limits { Limit, Topic }
-import ../words
+import ../warnings
 
 pub table picture(test: Test) -> Drawing {
   :blood       => icons.test_tube_diagonal
@@ -40,16 +41,15 @@ pub view LeafletTag(test: Test, label: Str) {
 
 // Names each leaflet once, though a copy may have several of these lines.
 pub view Sources(lines: [Instruction]) {
-  for (test, label) in Set.of(lines.map(it => (it.booking.test, words.label(it.booking)))).keys()
-      key test {
-    <LeafletTag test={test} label={label}/>
-  }
+  named = Set.of(lines.map(it => (it.booking.test, leaflet_names.as_label(it.booking))))
+
+  for (test, label) in named.keys() key test { <LeafletTag test={test} label={label}/> }
 }
 
 // This goes with anything that tells her that a topic is free at this minute.
 pub view GapWarnings(bookings: [Booking], topic: Topic, minute: Int) {
   for gap in gaps_at(bookings, topic, minute) key gap.booking.test {
-    <p class="alert warning gap">{words.gap_warning(gap, seen_from: minute)}</p>
+    <p class="alert warning gap">{warnings.gap_in_plan(gap, seen_from: minute)}</p>
   }
 }
 

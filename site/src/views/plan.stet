@@ -13,6 +13,7 @@ import ../rules/leaflets { Test }
 import ../rules/span { Span }
 import ../rules/verdict { Plan }
 import ../steps
+import ../warnings
 import ../words
 import ./booking_list { BookingList }
 import ./day_chart { DayChart }
@@ -129,7 +130,7 @@ view Warnings(excerpt: Excerpt) {
   first = minutes.first() else return
 
   for i, fast in periods.filter(it => it.is_lengthened_fast()) key i {
-    <p class="alert warning">{words.fast_warning(fast)}</p>
+    <p class="alert warning">{warnings.lengthened_fast(fast)}</p>
   }
   if minutes.any(minute => calendar.offset_at(minute) != calendar.offset_at(first)) {
     <p class="alert">

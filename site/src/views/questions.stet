@@ -1,6 +1,7 @@
 // The second screen, which asks about sleep, travel and rides where each one matters.
 import icons { Drawing, Icon }
 import ../calendar { MinuteOfDay }
+import ../leaflet_names
 import ../patient
 import ../rules/bookings { Instruction }
 import ../rules/circumstances { Journey, Leg, Ride, Way }
@@ -136,7 +137,7 @@ fn how_asked(leg: Leg, journey: Journey) -> Text {
 
 fn quoting(instruction: Instruction) -> Text {
   (booking, line) = (instruction.booking, instruction.line)
-  "{words.capitalized(words.leaflet_of(booking))} says: “{line.words}”, {words.interval(booking.leaflet(), line)}."
+  "{words.capitalized(leaflet_names.in_sentence(booking))} says: “{line.words}”, {words.interval(booking.leaflet(), line)}."
 }
 
 view RideQuestion(leg: Leg, shows_fault: Bool) {

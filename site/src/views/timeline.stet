@@ -1,6 +1,7 @@
 // One day of a plan, as a list of what happens at each time.
 import icons { Drawing, Icon }
 import ../patient
+import ../rides
 import ../rules/agenda { Event, Period }
 import ../rules/bookings { Instruction }
 import ../rules/circumstances { Leg }
@@ -173,8 +174,8 @@ view LeaveHome(trip: Trip, plan: Plan, holding: [Period]) {
   <Row
     class="journey"
     icon={icons.door_open}
-    title={words.setting_off(Leg { booking: trip.first, way: :there }, plan)}
-    detail={words.for_journey(plan)}
+    title={rides.setting_off(Leg { booking: trip.first, way: :there }, plan)}
+    detail={rides.for_journey(plan)}
   >
     if patient.person.nights.any(night => night.has(trip.away.from)) {
       <Note icon={icons.alarm_clock} text="Set an alarm for this."/>
@@ -189,7 +190,7 @@ view GoHome(trip: Trip, plan: Plan) {
   <Row
     class="journey"
     icon={icons.house}
-    title={words.setting_off(Leg { booking: trip.last, way: :home }, plan)}
+    title={rides.setting_off(Leg { booking: trip.last, way: :home }, plan)}
     detail="and be back by about {words.clock(trip.away.until)}"
   ></Row>
 }
