@@ -34,8 +34,6 @@ Enter my appointments
 # desk.stet
 my {} at {}
 I am ringing about {}.
-my journey
-a journey that long
 No other time would help with {}. What should I do about it?
 Can the hospital help me get home, or should I rebook for a day when I have help?
 Can the hospital help, or should I rebook for a day when I have someone to stay with me?
@@ -43,12 +41,8 @@ Can the hospital help, or should I rebook for a day when I have someone to stay 
 I have to check in for my {} at {}, but my {} runs until {}.
 {}, but I will be having my {} {}.
 {} says to wait {} after a test with {}, and my {} is closer than that.
-{}, I would be out for the {} {}, but {}.
-My journey for the {} takes {}, but {}.
-I would be waiting between my {} and my {} {}, but {}.
 {}, but I can't get up then.
-With my journey
-{}, the {} runs {}, but I can't be up then.
+{}, but I can't be up then.
 I would be {} {} my {}, but {}.
 I have no adult to stay with me after my {}, but {} says “{}” {}.
 my
@@ -76,7 +70,6 @@ One test spoils another
 Three tests that fit
 
 # explanations.stet
-Your answer
 Two lines of your copy clash
 Two appointments overlap
 A step falls during its own test
@@ -99,17 +92,8 @@ With checking in, the {} runs {}.
 The {} itself runs {}.
 Wait after the {}
 {} says to wait {} after a test with {}. {}. After the {}, that means waiting until {}.
-My journey takes {}, so {}
-Assumed by this page
-Away from home
-for the {} I would be out {}.
-between the {} and the {} I would not have an hour at home. I would be waiting {}.
-With a journey of {}
-{} and checking in, the {} runs {}.
 I sleep from {} to {}, and can't get up in between.
 Asleep
-, if the assumed journey is right
-I would be {} {} the {}, at about {}{}.
 I have no adult to stay with me until {}.
 Nobody with me
 
@@ -277,6 +261,30 @@ Keep your bladder full
 Stay at home
 No driving
 No driving, and no travelling alone
+
+# side.stet
+Your answer
+
+# stated_journey.stet
+With an assumed journey of {}
+We have assumed that your journey takes {}.
+my journey
+a journey that long
+My journey for the {} takes {}
+{}, I would be out for the {} {}
+I would be waiting between my {} and my {} {}
+With my journey
+{}, the {} runs {}
+for the {} I would be out {}.
+between the {} and the {} I would not have an hour at home. I would be waiting {}.
+Your answer
+Assumed by this page
+Away from home
+My journey takes {}, so {}
+With a journey of {}
+{} and checking in, the {} runs {}.
+I would be {} {} the {}, at about {}
+{}, if the assumed journey is right.
 
 # steps.stet
 Appointments
@@ -487,7 +495,6 @@ sorting out
 Ring the booking desk first
 These instructions can't all be followed. Please don't choose between them yourself. That is for staff to decide.
 Why, in detail
-We have assumed that your journey takes {}.
 Confirm that before you ring, as it could change what you need to ask.
 Say how long my journey takes
 Check your copy of the {} leaflet.
@@ -580,5 +587,4 @@ the test is over
 from {} until {}
 {} before
 {} after
-With an assumed journey of {}
 and

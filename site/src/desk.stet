@@ -3,26 +3,25 @@ import time { Date }
 import ./leaflet_names
 import ./rides
 import ./rules/bookings { Booking, Instruction }
-import ./rules/circumstances { Circumstances }
 import ./rules/problems { Problem }
+import ./stated_journey { StatedJourney }
 import ./words
 
 // What to say, a paragraph at a time. `proposed` is an order that would work, if any does.
 pub fn script(
   bookings: [Booking],
   problems: [Problem],
-  person: Circumstances,
+  journey: StatedJourney,
   proposed: List<Booking>?,
   today: Date,
 ) -> List<Text> {
   booked = bookings.map(it => "my {it.test.noun} at {words.appointment(it.start, today)}")
   var paragraphs: List<Text> = ["I am ringing about {words.series(booked)}."]
-  paragraphs.append(problems.map(problem => reason(problem, person)))
+  paragraphs.append(problems.map(problem => reason(problem, journey)))
   if problems.any(it => it.bars_order()) { paragraphs.push(ask_to_move(bookings, proposed, today)) }
 
   if problems.any(it => it is :journey(_, _) and not it.is_about_timing()) {
-    journey = if person.has_confirmed_journey { "my journey" } else { "a journey that long" }
-    paragraphs.push("No other time would help with {journey}. What should I do about it?")
+    paragraphs.push("No other time would help with {journey.name()}. What should I do about it?")
   }
 
   if problems.any(it => it is :ride(_, _, _) and not it.is_about_timing()) {
@@ -40,24 +39,17 @@ pub fn script(
   paragraphs
 }
 
-fn reason(problem: Problem, person: Circumstances) -> Text {
-  is_assumed = not person.has_confirmed_journey
+fn reason(problem: Problem, journey: StatedJourney) -> Text {
   match problem {
     :clash(task, restriction) => "{words.capitalized(citing(task))}, but {citing(restriction)}."
     :overlap(first, second) => "I have to check in for my {second.test.noun} at {words.clock(second.visit().from)}, but my {first.test.noun} runs until {words.clock(first.end())}."
     :no_time(task, during) => "{words.capitalized(citing(task))}, but I will be having my {during.test.noun} {words.between(during.under_way())}."
     :spoiled(earlier, later, caution) => "{words.capitalized(leaflet_names.sample_in_sentence(later))} says to wait {words.length(caution.wait)} after a test with {caution.trace.label}, and my {earlier.test.noun} is closer than that."
-    :journey(booking, restriction) if is_assumed => "{words.assuming(person)}, I would be out for the {booking.test.noun} {words.between(booking.round_trip(person.journey))}, but {citing(restriction)}."
-    :journey(booking, restriction) => "My journey for the {booking.test.noun} takes {words.length(person.journey)}, but {citing(restriction)}."
-    :waiting(wait, restriction) => {
-      waiting = "I would be waiting between my {wait.earlier.test.noun} and my {wait.later.test.noun} {words.between(wait.span())}, but {citing(restriction)}."
-      if is_assumed { "{words.assuming(person)}, {waiting}" } else { waiting }
-    }
+    :journey(booking, restriction) =>
+      "{journey.round_trip_reason(booking)}, but {citing(restriction)}."
+    :waiting(wait, restriction) => "{journey.waiting_reason(wait)}, but {citing(restriction)}."
     :night(task) => "{words.capitalized(citing(task))}, but I can't get up then."
-    :night_out(booking) => {
-      opening: Text = if is_assumed { words.assuming(person) } else { "With my journey" }
-      "{opening}, the {booking.test.noun} runs {words.between(booking.way_there_and_visit(person.journey))}, but I can't be up then."
-    }
+    :night_out(booking) => "{journey.night_out_reason(booking)}, but I can't be up then."
     :ride(leg, ride, restriction) => "I would be {rides.travelling(leg.way, ride)} {rides.link_to_test(leg.way)} my {leg.booking.test.noun}, but {citing(restriction)}."
     :no_stay(restriction) => "I have no adult to stay with me after my {restriction.booking.test.noun}, but {leaflet_names.after_its_test(restriction.booking)} says “{restriction.line.words}” {words.between(restriction.span)}."
   }

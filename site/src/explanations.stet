@@ -1,27 +1,17 @@
 // Explains a problem in full, as two things that can't both happen.
 import ./leaflet_names
-import ./rides
 import ./rules/bookings { Booking, Instruction }
-import ./rules/circumstances { Circumstances, Leg, Ride }
-import ./rules/leaflets { Caution, Test }
+import ./rules/circumstances { Leg }
+import ./rules/leaflets { Caution }
 import ./rules/problems { Problem }
 import ./rules/span { Span }
-import ./rules/trips { Wait }
+import ./side { Side }
+import ./stated_journey { StatedJourney }
 import ./words
-
-// One of the two things that can't both happen. It has no leaflet if it's from the person's
-// answers.
-pub data Side {
-  leaflet: Test?,
-  source: Text = "Your answer",
-  label: Text,
-  span: Span,
-  sentence: Text,
-}
 
 pub data Explanation { title: Text, first: Side, second: Side }
 
-pub fn explain(problem: Problem, person: Circumstances) -> Explanation {
+pub fn explain(problem: Problem, journey: StatedJourney, nights: [Span]) -> Explanation {
   (title, first, second) = match problem {
     :clash(task, restriction) if task.booking == restriction.booking and not task.is_visit() =>
       (Text("Two lines of your copy clash"), quoted(task), quoted(restriction))
@@ -38,23 +28,22 @@ pub fn explain(problem: Problem, person: Circumstances) -> Explanation {
     )
     :journey(booking, restriction) => (
       Text("You would be travelling when you have to be at home"),
-      journey(booking, person),
+      journey.round_trip_side(booking),
       quoted(restriction),
     )
     :waiting(wait, restriction) => (
       Text("You would be between appointments when you have to be at home"),
-      waiting(wait, person),
+      journey.waiting_side(wait),
       quoted(restriction),
     )
     :night(task) =>
-      (Text("A step falls while you are asleep"), quoted(task), sleep(task.span, person))
-    :night_out(booking) => (
-      Text("You would be out while you are asleep"),
-      night_out(booking, person),
-      sleep(booking.way_there_and_visit(person.journey), person),
-    )
+      (Text("A step falls while you are asleep"), quoted(task), sleep(task.span, nights))
+    :night_out(booking) => {
+      out = journey.night_out_side(booking)
+      (Text("You would be out while you are asleep"), out, sleep(out.span, nights))
+    }
     :ride(leg, ride, restriction) =>
-      (ride_title(leg), travel(leg, ride, person), quoted(restriction))
+      (ride_title(leg), journey.ride_side(leg, ride), quoted(restriction))
     :no_stay(restriction) => (
       "You need an adult to stay with you after your {restriction.booking.test.noun}",
       alone(restriction.span),
@@ -93,23 +82,14 @@ fn quoted(instruction: Instruction) -> Side {
 }
 
 fn visit(booking: Booking) -> Side {
-  Side {
-    leaflet: booking.test,
-    source: leaflet_names.as_label(booking),
-    label: booking.test.title,
-    span: booking.visit(),
-    sentence: "With checking in, the {booking.test.noun} runs {words.between(booking.visit())}.",
-  }
+  span = booking.visit()
+  sentence = "With checking in, the {booking.test.noun} runs {words.between(span)}."
+  Side.of_appointment(booking, span, sentence)
 }
 
 fn under_way(booking: Booking) -> Side {
-  Side {
-    leaflet: booking.test,
-    source: leaflet_names.as_label(booking),
-    label: booking.test.title,
-    span: booking.under_way(),
-    sentence: "The {booking.test.noun} itself runs {words.between(booking.under_way())}.",
-  }
+  span = booking.under_way()
+  Side.of_appointment(booking, span, "The {booking.test.noun} itself runs {words.between(span)}.")
 }
 
 fn spoiled(earlier: Booking, later: Booking, caution: Caution) -> Side {
@@ -124,61 +104,10 @@ fn spoiled(earlier: Booking, later: Booking, caution: Caution) -> Side {
   }
 }
 
-// Her journey is only her answer once she has confirmed it.
-fn away(span: Span, person: Circumstances, outcome: Str) -> Side {
-  (source, sentence) = if person.has_confirmed_journey {
-    ("Your answer", "My journey takes {words.length(person.journey)}, so {outcome}")
-  } else {
-    ("Assumed by this page", "{words.assuming(person)}, {outcome}")
-  }
-
-  Side { leaflet: none, source, label: "Away from home", span, sentence }
-}
-
-fn journey(booking: Booking, person: Circumstances) -> Side {
-  span = booking.round_trip(person.journey)
-  away(span, person, "for the {booking.test.noun} I would be out {words.between(span)}.")
-}
-
-fn waiting(wait: Wait, person: Circumstances) -> Side {
-  outcome = "between the {wait.earlier.test.noun} and the {wait.later.test.noun} I would not have an hour at home. I would be waiting {words.between(wait.span())}."
-  away(wait.span(), person, outcome)
-}
-
-fn night_out(booking: Booking, person: Circumstances) -> Side {
-  span = booking.way_there_and_visit(person.journey)
-  opening = if person.has_confirmed_journey {
-    "With a journey of {words.length(person.journey)}"
-  } else {
-    words.assuming(person)
-  }
-
-  sentence = "{opening} and checking in, the {booking.test.noun} runs {words.between(span)}."
-  Side {
-    leaflet: booking.test,
-    source: leaflet_names.as_label(booking),
-    label: booking.test.title,
-    span,
-    sentence,
-  }
-}
-
-fn sleep(awake: Span, person: Circumstances) -> Side {
-  span = person.nights.first_where(it => it.overlaps(awake)) else panic("it's in no night")
+fn sleep(awake: Span, nights: [Span]) -> Side {
+  span = nights.first_where(it => it.overlaps(awake)) else panic("it's in no night")
   sentence = "I sleep from {words.clock(span.from)} to {words.clock(span.until)}, and can't get up in between."
   Side { leaflet: none, label: "Asleep", span, sentence }
-}
-
-fn travel(leg: Leg, ride: Ride, person: Circumstances) -> Side {
-  (how, span) = (rides.travelling(leg.way, ride), leg.span(person.journey))
-  is_guess = leg.way == :there and not person.has_confirmed_journey
-  proviso = if is_guess { ", if the assumed journey is right" } else { "" }
-  Side {
-    leaflet: none,
-    label: words.capitalized(how),
-    span,
-    sentence: "I would be {how} {rides.link_to_test(leg.way)} the {leg.booking.test.noun}, at about {words.clock_and_date(span.from)}{proviso}.",
-  }
 }
 
 fn alone(span: Span) -> Side {

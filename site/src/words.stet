@@ -2,7 +2,6 @@
 import time { Date }
 import ./calendar { MinuteOfDay }
 import ./rules/agenda { Period }
-import ./rules/circumstances { Circumstances }
 import ./rules/leaflets { Leaflet, Line }
 import ./rules/span { Span, day, hour }
 
@@ -97,11 +96,6 @@ fn edge(offset: Int, test_length: Int, at_start: Str, at_end: Str) -> Text {
   if offset < 0 { return "{distance(-offset)} before" }
   if offset == 0 { return at_start }
   if offset == test_length { at_end } else { "{distance(offset - test_length)} after" }
-}
-
-// Until she confirms her journey, a sentence that rests on it begins with this.
-pub fn assuming(person: Circumstances) -> Text {
-  "With an assumed journey of {length(person.journey)}"
 }
 
 // Joins the items as in "a, b and c".

@@ -1,6 +1,7 @@
 // One problem: the two things that can't both happen, in words and on a line of time.
-import ../explanations { Explanation, Side }
+import ../explanations { Explanation }
 import ../rules/span { Span }
+import ../side { Side }
 import ../words
 import ./chart { Bar, Chart, Lane }
 import ./parts { LeafletTag }

@@ -6,6 +6,7 @@ import ../explanations
 import ../patient
 import ../rules/leaflets { Test }
 import ../rules/problems { Problem, in_past_problems }
+import ../stated_journey { StatedJourney }
 import ../steps { Step }
 import ../words
 import ./leaflet { PrintedCopies }
@@ -16,6 +17,8 @@ import ./problem { ProblemCard }
 
 pub view Referral(problems: [Problem]) {
   var picked = 0
+
+  live journey = StatedJourney.of(patient.person)
 
   // The orders don't follow the clock, or they could change while she's on the phone to the desk.
   var suggested_at = patient.now
@@ -37,14 +40,14 @@ pub view Referral(problems: [Problem]) {
       "These instructions can't all be followed. Please don't choose between them yourself. That is for staff to decide."
     </p>
   </header>
-  <AssumedJourney/>
+  <AssumedJourney journey={@journey}/>
   for test in Set.of(problems.filter_map(it => it.faulty_copy()?.test)).keys() {
     <FaultyCopy test={test}/>
   }
   <PastProblems problems={problems}/>
   <div class="overview">
     <Script
-      paragraphs={desk.script(patient.bookings, problems, patient.person, @proposed, patient.today)}
+      paragraphs={desk.script(patient.bookings, problems, @journey, @proposed, patient.today)}
     />
     <Orders
       orders={@orders}
@@ -59,21 +62,21 @@ pub view Referral(problems: [Problem]) {
   </div>
   <h2 class="why">"Why, in detail"</h2>
   for i, problem in problems key i {
-    <ProblemCard explanation={explanations.explain(problem, patient.person)}/>
+    <ProblemCard explanation={explanations.explain(problem, @journey, patient.person.nights)}/>
   }
   <Medicines bookings={patient.bookings}/>
   <PrintedCopies bookings={patient.bookings}/>
 }
 
 // A referral doesn't wait for her journey, so its problems and its orders may rest on a guess.
-view AssumedJourney() {
-  if patient.person.has_confirmed_journey or not patient.asks_journey { return }
+view AssumedJourney(journey: StatedJourney) {
+  assumption = journey.assumption() else return
+
+  if not patient.asks_journey { return }
 
   <section class="panel notice assumed">
     <p>
-      <strong>
-        "We have assumed that your journey takes {words.length(patient.person.journey)}."
-      </strong>
+      <strong>{assumption}</strong>
       " Confirm that before you ring, as it could change what you need to ask."
     </p>
     <a class="button" href={Step.questions.address()}>"Say how long my journey takes"</a>

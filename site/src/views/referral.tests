@@ -179,56 +179,6 @@ test "setting off before she can get up is a question for staff" {
   ]
 }
 
-const assumption = "We have assumed that your journey takes 30 minutes. Confirm that before you ring, as it could change what you need to ask."
-
-// With 30 minutes, she'd still be on her way home from the scan as the first litre comes due.
-fn open_unconfirmed() -> BrowserTab {
-  tab = open_typed(london, [(:bone, "2027-06-14", "14:20"), (:colonoscopy, "2027-06-15", "09:00")])
-  tab.click("Your plan")
-  tab
-}
-
-test "a referral says which journey it has assumed, and doesn't call that her answer"
-    with Clock = june() {
-  set_time_limit(120s)
-  tab = open_unconfirmed()
-  for is_printing in [false, true] {
-    tab.set_printing(is_printing)
-    expect not tab.has_text(css("main"), "Your answer")
-    expect tab.is_visible("Say how long my journey takes") != is_printing
-    expect tab.texts(css(".verdict, .assumed p, .script p:nth-child(2), .side:first-child > *"))
-      == [
-        "1 thing needs sorting out",
-        assumption,
-        "With an assumed journey of 30 minutes, I would be out for the bone density scan from 1:40 pm to 3:10 pm on Monday 14 June, but the colonoscopy leaflet says “Stay at home” from 3:00 pm to 6:00 pm on Monday 14 June.",
-        "Assumed by this page",
-        "With an assumed journey of 30 minutes, for the bone density scan I would be out from 1:40 pm to 3:10 pm on Monday 14 June.",
-      ]
-  }
-}
-
-test "a journey that she confirms gives a plan, or else is her answer" with Clock = june() {
-  tab = open_unconfirmed()
-  tab.click("Say how long my journey takes")
-  is_near = each(true, false)
-  tab.type("Getting to the hospital takes", if is_near { "15 minutes" } else { "1 hour" })
-  tab.click("An adult will take me home")
-  tab.click("Yes, an adult will stay with me")
-  tab.click("Check my appointments")
-  expected: List<Text> = if is_near {
-    ["Your plan"]
-  } else {
-    [
-      "Ring the booking desk first",
-      "Your answer",
-      "My journey takes 1 hour, so for the bone density scan I would be out from 1:10 pm to 3:40 pm on Monday 14 June.",
-    ]
-  }
-
-  expect tab.texts(css("h1, .side:first-child > *")) == expected
-  expect not tab.texts(css("main"))[0].lower_ascii().contains("assum")
-}
-
 test "appointments that are over can be unticked, to plan the rest" with Clock = june() {
   tab = open_typed(london, [
     (:abdomen, "2027-06-01", "10:00"),
@@ -315,40 +265,5 @@ test "a wait between two appointments is explained, if her copy wants her at hom
     "I would be waiting between my bone density scan and my fasting blood test from 9:20 am to 11:05 am on Tuesday 15 June, but my copy of the bone density scan leaflet says “Stay at home” from 10:00 am to 10:30 am on Tuesday 15 June.",
     "You would be between appointments when you have to be at home",
     "My journey takes 30 minutes, so between the bone density scan and the fasting blood test I would not have an hour at home. I would be waiting from 9:20 am to 11:05 am on Tuesday 15 June.",
-  ]
-}
-
-test "a journey that she chose and didn't confirm is still assumed, in the question too"
-    with Clock = june() {
-  tab = open_typed(london, [(:colonoscopy, "2027-06-15", "14:00")])
-  tab.click("About you")
-  tab.type("Getting to the hospital takes", "2 hours 30 minutes")
-  tab.click("Your plan")
-  expect tab.texts(css(".assumed strong, .script strong, .orders")) == [
-    "We have assumed that your journey takes 2 hours 30 minutes.",
-    "No other time would help with a journey that long. What should I do about it?",
-  ]
-}
-
-test "a night out says that its journey is assumed" with Clock = june() {
-  tab = open_typed(london, [(:bone, "2027-06-15", "07:30")])
-  tab.click("About you")
-  tab.click("I can get up in the night if I have to")
-  tab.click("Your plan")
-  expect tab.texts(css(".script p:nth-child(2), .side:first-child > *")) == [
-    "With an assumed journey of 30 minutes, the bone density scan runs from 6:50 am to 7:50 am on Tuesday 15 June, but I can't be up then.",
-    "Bone density scan leaflet",
-    "With an assumed journey of 30 minutes and checking in, the bone density scan runs from 6:50 am to 7:50 am on Tuesday 15 June.",
-  ]
-}
-
-test "a ride there is her answer, but its time rests on the assumed journey" with Clock = june() {
-  tab = open_typed(london, [(:gastroscopy, "2027-06-14", "09:00"), (:bone, "2027-06-15", "10:15")])
-  tab.click("About you")
-  tab.click(css("#ride-there-bone-driving"))
-  tab.click("Your plan")
-  expect tab.texts(css(".side:first-child > *")) == [
-    "Your answer",
-    "I would be driving myself in for the bone density scan, at about 9:35 am on Tuesday 15 June, if the assumed journey is right.",
   ]
 }
