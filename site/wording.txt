@@ -286,6 +286,10 @@ With a journey of {}
 I would be {} {} the {}, at about {}
 {}, if the assumed journey is right.
 
+# stay.stet
+will_adult_stay
+stay_hours
+
 # steps.stet
 Appointments
 About you

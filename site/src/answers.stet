@@ -1,28 +1,25 @@
 // What the person has entered, as it's saved. An appointment may still be half filled in.
+import format
 import json { Json }
 import time { Date, TimeOfDay }
 import ./calendar { MinuteOfDay }
 import ./rules/bookings { Booking, Instruction }
 import ./rules/circumstances { Circumstances, Journey, Ride, Way }
-import ./rules/leaflets { Leaflet, Offset, Test }
+import ./rules/leaflets { Leaflet, Test }
 import ./rules/span { hour }
+import ./stay { Stay }
 
 // A date further off than this is more likely a year that's mistyped, or only half typed.
 const furthest_days = 2 * 366
-
-// The hours that she was asked about end this long after this time, on her appointment's date.
-pub data StayHours { start: TimeOfDay, minutes: Offset }
-
-pub StayHours is Json
 
 pub data Entry {
   date: Date? = none,
   time: TimeOfDay? = none,
   ride_there: Ride? = none,
   ride_home: Ride? = none,
-  will_adult_stay: Bool? = none,
   her_copy: Leaflet? = none,
-  stay_hours: StayHours? = none,
+  // Its fields are saved as the entry's own.
+  stay: format.Flat<Stay> = format.Flat(Stay.unanswered()),
 }
 
 pub Entry is Json { ride_home as "ride" }
@@ -50,15 +47,14 @@ pub fn Entry.fault(self, today: Date) -> Text? {
   if @time is none { "Enter the time." } else { none }
 }
 
-// Whoever could give a ride or stay on one day may not be free on another, so that's asked again.
+// Whoever could give a ride on one day may not be free on another, so that's asked again.
 pub fn Entry.move_to(edit self, date: Date?) {
-  claim if date != old @date { @will_adult_stay is none }
+  claim if date != old @date { @stay.value.last_said is none }
 
   if date != @date {
     @ride_there = none
     @ride_home = none
-    @will_adult_stay = none
-    @stay_hours = none
+    @stay.value.leave_date()
   }
 
   @date = date
@@ -66,41 +62,16 @@ pub fn Entry.move_to(edit self, date: Date?) {
 
 pub fn Entry.set_time(edit self, test: Test, time: TimeOfDay?) {
   // A new time never changes which hours she said yes to.
-  claim if @will_adult_stay == true { @agreed_hours(test) == old @agreed_hours(test) }
-
-  if @will_adult_stay == true {
-    @stay_hours = @agreed_hours(test)
-    if @stay_hours is none { @will_adult_stay = none }
+  claim if @stay.value.last_said == true {
+    @stay.value.agreed_hours(test, @time) == old @stay.value.agreed_hours(test, @time)
   }
 
+  @stay.value.leave_time(test, @time)
   @time = time
 }
 
-pub fn Entry.set_stay(edit self, stay: Instruction, will_stay: Bool) {
-  @will_adult_stay = will_stay
-  @stay_hours = StayHours { start: calendar.time_at(stay.booking.start), minutes: stay.line.until }
-}
-
-// An example or an older page saved no hours with its "Yes", which was to the sample's at that
-// time.
-fn Entry.agreed_hours(self, test: Test) -> StayHours? {
-  if @stay_hours is some(hours) { return hours }
-  line = try test.sample().lines().first_where(it => it.rule == :limit(:escorted))
-  StayHours { start: try @time, minutes: line.until }
-}
-
-fn Entry.agreed_until(self, test: Test) -> Int? {
-  hours = try @agreed_hours(test)
-  calendar.minute_at(try @date, calendar.minute_of_day(hours.start)) + hours.minutes
-}
-
-// Her answer, unless it was a "Yes" to hours that ended sooner than they now do.
-pub fn Entry.will_stay(self, test: Test) -> Bool? {
-  claim result == @will_adult_stay or (result is none and @will_adult_stay == true)
-
-  if @will_adult_stay != true { return @will_adult_stay }
-  stay = try @placed(test)?.stay()
-  if stay.span.until <= try @agreed_until(test) { true } else { none }
+pub fn Entry.set_stay(edit self, asked: Instruction, will_stay: Bool) {
+  @stay.value = Stay.answered(asked, will_stay)
 }
 
 pub fn Entry.set_ride(edit self, way: Way, ride: Ride) {
@@ -162,15 +133,16 @@ pub fn Answers.circumstances(self, bookings: [Booking]) -> Circumstances {
 
   // Her answer on who will stay is never changed, and only a "Yes" can lapse.
   claim every test: Test {
-    result.stays.get(test) == @entries.get(test)?.will_adult_stay
-      or (result.stays.get(test) is none and @entries.get(test)?.will_adult_stay == true)
+    result.stays.get(test) == @entries.get(test)?.stay.value.last_said
+      or (result.stays.get(test) is none and @entries.get(test)?.stay.value.last_said == true)
   }
 
   var rides = Map<(Test, Way), Ride>(), stays = Map<Test, Bool>()
   for test, entry in @entries {
     if entry.ride_there is some(ride) { rides[(test, :there)] = ride }
     if entry.ride_home is some(ride) { rides[(test, :home)] = ride }
-    if entry.will_stay(test) is some(will_stay) { stays[test] = will_stay }
+    standing = entry.stay.value.standing(entry.placed(test), entry.date, entry.time)
+    if standing is some(will_stay) { stays[test] = will_stay }
   }
 
   dates = calendar.dates_near(bookings)

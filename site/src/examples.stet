@@ -25,13 +25,15 @@ fn Example.appointments(self) -> List<(Test, Int, Int)> {
 pub fn Example.answers(self, today: Date) -> Answers {
   monday = calendar.plus_days(today.monday(), 14)
   var answers = Answers { has_confirmed_sleep: true, has_confirmed_journey: true }
-  answers.rebook(@appointments().map(((test, days, of_day)) => {
+  bookings = @appointments().map(((test, days, of_day)) => {
     Booking { test, start: calendar.minute_at(calendar.plus_days(monday, days), of_day) }
-  }))
+  })
 
-  for _, edit entry in answers.entries {
-    entry.ride_home = :escort
-    entry.will_adult_stay = true
+  answers.rebook(bookings)
+  for booking in bookings {
+    edit entry = answers.entries[booking.test]
+    entry.set_ride(:home, :escort)
+    if booking.stay() is some(asked) { entry.set_stay(asked, will_stay: true) }
   }
 
   answers

@@ -1,12 +1,14 @@
 // What the page's tests share. Unless a test says `Clock = june()`, the page's clock starts at 9:00
 // on Monday 1 March 2027, in UTC.
 import clock { FakeClock }
+import format
 import json
 import test_tabs { BrowserTab, css, open_blank_tab }
 import time { Date, TimeOfDay }
 import ./answers { Answers, Entry }
 import ./rules/circumstances { Ride, Way }
 import ./rules/leaflets { Leaflet, Test }
+import ./stay { Stay }
 
 pub const utc = "UTC"
 pub const london = "Europe/London"
@@ -67,7 +69,7 @@ pub fn answers_for(booked: [Appointment], copies: [Leaflet] = [], ride: Ride = :
       time: TimeOfDay.parse(time),
       ride_there: ride,
       ride_home: ride,
-      will_adult_stay: true,
+      stay: format.Flat(json.decode<Stay>(`{"will_adult_stay":true}`)),
       her_copy: copies.first_where(it => it.test == test),
     }
   }
