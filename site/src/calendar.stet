@@ -55,6 +55,12 @@ pub fn whole_day(date: Date) -> Span {
   Span { from: minute_at(date, 0), until: minute_at(plus_days(date, 1), 0) }
 }
 
+// Each whole day that has a minute of one of these spans, earliest first.
+pub fn days_touching(spans: [Span]) -> List<Span> {
+  dates = spans.flat_map(span => date_at(span.from).through(date_at(span.until - 1)))
+  Set.of(dates).keys().sorted().map(whole_day)
+}
+
 fn dates_around(bookings: [Booking], margin: Int) -> List<Date> {
   var dates = Set<Date>()
   for booking in bookings {

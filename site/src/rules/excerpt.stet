@@ -105,10 +105,6 @@ pub fn Excerpt.listed_at(self, minute: Int) -> Int {
   if @focus is some(focus) { max(minute, focus.window.from) } else { minute }
 }
 
-pub fn Excerpt.part_of(self, span: Span) -> Span {
-  if @focus is some(focus) { span.shared_with(focus.window) } else { span }
-}
-
 fn Excerpt.bookings_of(self, lines: [Instruction]) -> List<Booking> {
   claim result.is_empty() == not lines.any(it => @whole.plan.bookings.has(it.booking))
 
@@ -188,6 +184,30 @@ fn Excerpt.with_trips_left_out(self, span: Span) -> List<Booking> {
 
   trips = @whole.trips.filter(it => it.away.overlaps(span) and not @shows(:leave_home(it)))
   @whole.plan.bookings.filter(booking => trips.any(it => it.includes(booking)))
+}
+
+// The time that it covers, which is the window of each appointment that it's the plan for.
+pub fn Excerpt.windows(self) -> List<Span> {
+  if @focus is some(focus) { return [focus.window] }
+  @whole.plan.bookings.map(booking => Focus.on(booking, @whole).window)
+}
+
+// Of the days that its windows touch, it shows each that has a row, a restriction in force, or
+// something left out to warn of.
+pub fn Excerpt.days_shown(self, touched: [Span]) -> List<Span> {
+  claim every day in touched {
+    result.has(day)
+      == (@events().any(it => day.has(@listed_at(it.minute())))
+        or @whole.periods.any(it => it.span.overlaps(day))
+        or not (@has_lines_in(day) and @has_trips_in(day)))
+  }
+
+  rows = @events().map(it => @listed_at(it.minute()))
+  touched.filter(day => {
+    rows.any(it => day.has(it))
+      or @whole.periods.any(it => it.span.overlaps(day))
+      or not @left_out_of(day).is_empty()
+  })
 }
 
 // The plan for one appointment has every line of its leaflet.

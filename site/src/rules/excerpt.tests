@@ -1,4 +1,4 @@
-import ./helpers { Edits, agenda_for, booked_with, summary }
+import ./helpers { Edits, agenda_for, booked_with, summary, with_lines }
 import ./limits { Topic }
 import ./span { day, hour }
 
@@ -77,5 +77,36 @@ test "any appointment's part has its lines, and each limit in its time, and noth
       asked = all_lines.filter(it => it.is_about(topic) and it.span.has(minute))
       expect shown?.limit == asked.filter_map(it => it.limit()).max_by(it => it.strictness)
     }
+  }
+}
+
+fn days_of(excerpt: Excerpt) -> List<Int> {
+  calendar = List.filled_by(14, i => Span { from: i * day, until: (i + 1) * day })
+  excerpt.days_shown(calendar.filter(it => it.falls_in(excerpt.windows()))).map(it => it.from / day)
+}
+
+test "a day is shown for a row, a restriction or a trip that's left out, and not for nothing" {
+  // Her copy has a line on day 1, and then nothing until the test on day 6.
+  eyes = with_lines(:eyes, 6 * day + 11 * hour, [
+    (:limit(:no_caffeine), :before(5 * day), :before(5 * day - hour)),
+  ])
+
+  others = [(Test.bone, 3 * day + 11 * hour), (:colonoscopy, 11 * day + 14 * hour)]
+  bookings = [eyes] + others.map(((test, start)) => Booking { test, start })
+  agenda = agenda_for(bookings) else panic("these fit")
+  expect days_of(Excerpt.of(agenda, none)) == [1, 3, 6, 8, 9, 10, 11, 12]
+  expect days_of(Excerpt.of(agenda, :eyes)) == [1, 3, 6]
+  expect days_of(Excerpt.of(agenda, :bone)) == [3]
+}
+
+test "no row falls outside the windows, where it would have no day to be shown on" (
+  booked: [(Test, HalfHour, Edits?); 2],
+) {
+  bookings = booked.map(((test, half_hour, edits)) => booked_with(test, half_hour * 30, edits))
+  if bookings[0].test == bookings[1].test { return }
+  agenda = agenda_for(bookings) else return
+  for excerpt in [Excerpt.of(agenda, none), Excerpt.of(agenda, bookings[0].test)] {
+    rows = excerpt.events().map(it => excerpt.listed_at(it.minute()))
+    expect rows.all(minute => excerpt.windows().any(it => it.has(minute)))
   }
 }

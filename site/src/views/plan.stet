@@ -1,7 +1,6 @@
 // The plan, for appointments that all fit together.
 import browser
 import icons { Icon }
-import time { Date }
 import widgets/toasts
 import ../calendar
 import ../patient
@@ -29,6 +28,7 @@ pub view PlanScreen(plan: Plan) {
 
   live agenda = Agenda.of(plan)
   live excerpt = Excerpt.of(@agenda, @only)
+  live days = @excerpt.days_shown(calendar.days_touching(@excerpt.windows()))
   live listed: List<Booking> = if @excerpt.focus is some(it) { [it.booking] } else { plan.bookings }
 
   fn show(test: Test?) {
@@ -86,7 +86,7 @@ pub view PlanScreen(plan: Plan) {
     <Medicines bookings={@listed} fasting={@excerpt.fasting()}/>
   </div>
   <Warnings excerpt={@excerpt}/>
-  for date in dates_of(@excerpt) { <Day excerpt={@excerpt} date={date}/> }
+  for day in @days key day.from { <Day excerpt={@excerpt} day={day}/> }
   <PrintedCopies bookings={@excerpt.quoted()}/>
 }
 
@@ -107,23 +107,6 @@ fn download_reminders(excerpt: Excerpt) {
   )
 }
 
-// The dates on which something happens or a restriction holds, and those within the part for one
-// appointment on which something is left out.
-fn dates_of(excerpt: Excerpt) -> List<Date> {
-  var dates = excerpt.events().map(event => calendar.date_at(excerpt.listed_at(event.minute())))
-  for period in excerpt.periods() {
-    Span { from, until } = excerpt.part_of(period.span)
-    dates.append(calendar.date_at(from).through(calendar.date_at(until - 1)))
-  }
-
-  if excerpt.focus is some(focus) {
-    covered = calendar.date_at(focus.window.from).through(calendar.date_at(focus.window.until - 1))
-    dates.append(covered.filter(it => not excerpt.left_out_of(calendar.whole_day(it)).is_empty()))
-  }
-
-  Set.of(dates).keys().sorted()
-}
-
 view Warnings(excerpt: Excerpt) {
   periods = excerpt.periods()
   minutes = excerpt.events().map(event => event.minute()) + periods.map(it => it.span.until)
@@ -139,15 +122,14 @@ view Warnings(excerpt: Excerpt) {
   }
 }
 
-view Day(excerpt: Excerpt, date: Date) {
-  day = calendar.whole_day(date)
+view Day(excerpt: Excerpt, day: Span) {
   carried = excerpt.periods()
     .filter(period => period.span.has(day.from) and excerpt.listed_at(period.span.from) < day.from)
   left_out = excerpt.left_out_of(day)
     .map(it => "your {it.test.noun} at {words.appointment(it.start, patient.today)}")
 
   <section class="panel day">
-    <h2>{words.full_date(date)}</h2>
+    <h2>{words.full_date(calendar.date_at(day.from))}</h2>
     // A chart of the whole day would show her as free wherever something is left out.
     if left_out.is_empty() {
       <DayChart excerpt={excerpt} day={day}/>
