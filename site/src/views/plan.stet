@@ -7,7 +7,7 @@ import ../patient
 import ../reminders
 import ../rules/agenda { Agenda }
 import ../rules/bookings { Booking }
-import ../rules/excerpt { Excerpt }
+import ../rules/excerpt { Excerpt, Focus }
 import ../rules/leaflets { Test }
 import ../rules/span { Span }
 import ../rules/verdict { Plan }
@@ -29,7 +29,7 @@ pub view PlanScreen(plan: Plan) {
   live agenda = Agenda.of(plan)
   live excerpt = Excerpt.of(@agenda, @only)
   live days = @excerpt.days_shown(calendar.days_touching(@excerpt.windows()))
-  live listed: List<Booking> = if @excerpt.focus is some(it) { [it.booking] } else { plan.bookings }
+  live framing = Framing.of(@excerpt)
 
   fn show(test: Test?) {
     // Looking at one appointment never changes her answers, or those of an example.
@@ -42,25 +42,10 @@ pub view PlanScreen(plan: Plan) {
 
   <header class="intro">
     <p class="verdict success"><Icon name={icons.circle_check}/>"Nothing clashes"</p>
-    <h1>
-      if @excerpt.focus is some(it) {
-        "Your plan for your {it.booking.test.noun}"
-      } else {
-        "Your plan"
-      }
-    </h1>
+    <h1>{@framing.title}</h1>
     <p class="lead">
-      if @excerpt.focus is some(it) {
-        <Scope
-          window={it.window}
-          others={plan.bookings.size - 1}
-          is_merged={@excerpt.quoted().size > 1}
-        />
-      } else if plan.bookings.size == 1 {
-        "Here is your leaflet, with its times worked out."
-      } else {
-        "Your {plan.bookings.size} leaflets are merged into one timeline. Where two restrictions overlap, the stricter one is shown."
-      }
+      if @framing.others is some(others) { <strong>{others}</strong>" " }
+      {@framing.lead}
       " If a test runs late, so does everything that is timed from its end."
     </p>
     <div class="actions">
@@ -70,7 +55,7 @@ pub view PlanScreen(plan: Plan) {
       <button on.click={download_reminders(@excerpt)}>
         <Icon name={icons.calendar_plus}/>"Add to my calendar"
       </button>
-      if @excerpt.focus is not none {
+      if @framing.can_show_more {
         <button on.click={show(none)}><Icon name={icons.list}/>"Show everything"</button>
       }
     </div>
@@ -78,24 +63,61 @@ pub view PlanScreen(plan: Plan) {
   <RightNow agenda={@agenda}/>
   <div class="overview">
     <section class="panel">
-      <h2>
-        if @excerpt.focus is none { "Your appointments" } else { "This appointment" }
-      </h2>
-      <BookingList bookings={@listed} on.choose={show(value)}/>
+      <h2>{@framing.list_title}</h2>
+      <BookingList bookings={@framing.listed} on.choose={show(value)}/>
     </section>
-    <Medicines bookings={@listed} fasting={@excerpt.fasting()}/>
+    <Medicines bookings={@framing.listed} fasting={@excerpt.fasting()}/>
   </div>
   <Warnings excerpt={@excerpt}/>
   for day in @days key day.from { <Day excerpt={@excerpt} day={day}/> }
   <PrintedCopies bookings={@excerpt.quoted()}/>
 }
 
+// All that the screen does one way for the whole plan, and another for one appointment.
+data Framing {
+  title: Text,
+  others: Text? = none,
+  lead: Text,
+  list_title: Text,
+  listed: List<Booking>,
+  can_show_more: Bool = false,
+}
+
+fn Framing.of(excerpt: Excerpt) -> Framing {
+  match excerpt.focus {
+    none => Framing.whole(excerpt.whole.plan.bookings)
+    some(focus) => Framing.just_one(focus, excerpt)
+  }
+}
+
+fn Framing.whole(bookings: [Booking]) -> Framing {
+  lead: Text = if bookings.size == 1 {
+    "Here is your leaflet, with its times worked out."
+  } else {
+    "Your {bookings.size} leaflets are merged into one timeline. Where two restrictions overlap, the stricter one is shown."
+  }
+
+  Framing { title: "Your plan", lead, list_title: "Your appointments", listed: bookings }
+}
+
 // Someone may be handed this sheet alone, so it says where it stops.
-view Scope(window: Span, others: Int, is_merged: Bool) {
-  <strong>"You have {others.with_noun("other appointment", "other appointments")}."</strong>
-  " This is only the part of your plan {words.between(Span { ..window, until: window.until - 1 })}."
-  if is_merged {
-    " Another leaflet applies then too. Where two restrictions overlap, the stricter one is shown."
+fn Framing.just_one(focus: Focus, excerpt: Excerpt) -> Framing {
+  others = excerpt.whole.plan.bookings.size - 1
+  covered = Span { ..focus.window, until: focus.window.until - 1 }
+  var lead = "This is only the part of your plan {words.between(covered)}."
+  if excerpt.quoted().size > 1 {
+    lead.add(
+      " Another leaflet applies then too. Where two restrictions overlap, the stricter one is shown."
+    )
+  }
+
+  Framing {
+    title: "Your plan for your {focus.booking.test.noun}",
+    others: "You have {others.with_noun("other appointment", "other appointments")}.",
+    lead,
+    list_title: "This appointment",
+    listed: [focus.booking],
+    can_show_more: true,
   }
 }
 
