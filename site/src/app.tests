@@ -1,14 +1,63 @@
 // Tests of the page as a whole.
-import test_tabs { BrowserTab, css, open_tab }
+import test_tabs { BrowserTab, css, open_tab, wait }
 import time { Date }
 import ./calendar
 import ./examples { Example }
-import ./helpers { book, london, open_stored, open_typed_and_confirmed, utc }
+import ./helpers { book, london, open_blank, open_stored, open_typed_and_confirmed, utc }
 import ./rules/helpers as rule_helpers { adding }
 import ./rules/leaflets { Demand, Edge, Medicine, Test }
 import ./rules/span
 
 with test_tabs
+
+// The days are a week's worth, and then just before each change of the clocks and the new year.
+test "the example in README.md runs as shown, on any day" {
+  set_time_limit(120s)
+  days_on = each(0, 1, 2, 3, 4, 5, 6, 21, 238, 300)
+  tab = open_blank(london)
+  wait(24h * days_on)
+  tab.visit("/")
+  today = calendar.plus_days(Date { year: 2027, month: 3, day: 1 }, days_on)
+  weeks = if calendar.days_since_monday(today) <= 2 { 1 } else { 2 }
+  date = calendar.plus_days(today.monday(), weeks * 7 + 2)
+  book(tab, :abdomen, "{date}", "10:00")
+  book(tab, :pelvis, "{date}", "11:00")
+  tab.click("Continue")
+  tab.click("Check my appointments")
+  wednesday = "Wednesday {date.day} {time.month_names[date.month - 1]}"
+  year = if date.year == today.year { "" } else { " {date.year}" }
+  expect tab.texts(css("h1, .script p:last-child, .problem h3")) == [
+    "Ring the booking desk first",
+    "Could you move my abdominal ultrasound to 9:00 am on {wednesday}{year}? The order would be abdominal ultrasound, then pelvic ultrasound. If not, what should I do?",
+    "One leaflet says to drink, and another says not to",
+  ]
+
+  tab.click("The desk agreed to these times")
+  expect tab.texts(css("h1, .day h2, .moment time, .headline")) == [
+    "Your plan",
+    wednesday,
+    "3:00 am",
+    "No food until 9:30 am",
+    "Clear fluids only (no caffeine) until 7:00 am, then nothing to drink",
+    "7:00 am",
+    "Nothing to drink until 9:30 am",
+    "8:20 am",
+    "Leave home for a journey of 30 minutes",
+    "8:50 am",
+    "Check in for your abdominal ultrasound",
+    "9:30 am",
+    "You can eat as usual",
+    "You can drink as usual",
+    "Drink 1 litre of water by 10:00 am",
+    "10:00 am",
+    "Keep your bladder full until 11:30 am",
+    "10:50 am",
+    "Check in for your pelvic ultrasound",
+    "11:30 am",
+    "You can use the toilet",
+    "Go home and be back by about 12 noon",
+  ]
+}
 
 // Ten tests, each a week after the last, with barium at the end.
 fn open_every_plan() -> BrowserTab {
